@@ -1,0 +1,24 @@
+// Evens out the spacing and case of what people type.
+import unicode
+
+// Trims the text, and makes each run of white space a single plain space.
+pub fn tidy(text: Str) -> Text {
+  var tidied = "", is_after_space = false
+  for char in unicode.trim(text).chars {
+    if not char.is_space() {
+      if is_after_space { tidied.push(' ') }
+      tidied.push_char(char)
+    }
+
+    is_after_space = char.is_space()
+  }
+
+  tidied
+}
+
+// Two names are the same if their keys are.
+pub fn key(name: Str) -> Text { unicode.name_key(tidy(name)) }
+
+expect tidy(" Loss\u{a0} on\ndrying ") == "Loss on drying"
+expect key("LOSS  on Drying") == key("loss on drying")
+expect key("Impurity A") != key("Impurity B")
