@@ -1,0 +1,98 @@
+// Reads the numeric wording that results and limits share: "12.4 %", "less than 0.05 percent" and
+// "4.0 to 7.0".
+import ./names
+import ./number { DecimalMark, Number }
+import ./units { Unit }
+
+pub data Edge { number: Number, is_included: Bool }
+pub data Bounds { low: Edge?, high: Edge? }
+pub type Extent = single(Number) | bounded(Bounds)
+pub data Amount { extent: Extent, unit: Unit }
+
+type Comparison = below | at_most | above | at_least
+
+// A phrase comes before any other that it starts with. A word that may be abbreviated needs a space
+// after it, since the point in "max.5" could belong to either side.
+const comparisons: List<(Text, Comparison)> = [
+  ("less than or equal to", :at_most),
+  ("greater than or equal to", :at_least),
+  ("<=", :at_most),
+  ("≤", :at_most),
+  ("nmt ", :at_most),
+  ("not more than", :at_most),
+  ("no more than", :at_most),
+  ("at most", :at_most),
+  ("maximum ", :at_most),
+  ("max. ", :at_most),
+  ("max ", :at_most),
+  (">=", :at_least),
+  ("≥", :at_least),
+  ("nlt ", :at_least),
+  ("not less than", :at_least),
+  ("no less than", :at_least),
+  ("at least", :at_least),
+  ("minimum ", :at_least),
+  ("min. ", :at_least),
+  ("min ", :at_least),
+  ("<", :below),
+  ("less than", :below),
+  ("below", :below),
+  (">", :above),
+  ("more than", :above),
+  ("greater than", :above),
+  ("above", :above),
+]
+
+// Returns what follows a lower-case phrase, which the text may have in any case.
+pub fn after_phrase(text: Str, phrase: Str) -> Str? {
+  from text
+
+  if text.lower_ascii().starts_with(phrase) { text[phrase.size..].trim() } else { none }
+}
+
+fn bounds_of(comparison: Comparison, number: Number) -> Bounds {
+  match comparison {
+    :below => Bounds { low: none, high: Edge { number, is_included: false } }
+    :at_most => Bounds { low: none, high: Edge { number, is_included: true } }
+    :above => Bounds { low: Edge { number, is_included: false }, high: none }
+    :at_least => Bounds { low: Edge { number, is_included: true }, high: none }
+  }
+}
+
+// Reads a number and its unit.
+pub fn read_single(text: Str, mark: DecimalMark) -> (Number, Unit)? {
+  (value, rest) = try number.read(text.trim(), mark)
+  (value, try units.read(rest))
+}
+
+fn read_range(text: Str, mark: DecimalMark) -> Amount? {
+  (low, rest) = try number.read(text, mark)
+  for separator in ["to ", "–", "-"] {
+    (low_unit_text, some(upper)) = rest.cut_text(separator) else continue
+    low_unit = units.read(low_unit_text) else continue
+    (high, unit) = read_single(upper, mark) else continue
+    if low_unit.kind is :plain_number or low_unit.is_same_as(unit) {
+      bounds = Bounds {
+        low: Edge { number: low, is_included: true },
+        high: Edge { number: high, is_included: true },
+      }
+
+      return Amount { extent: :bounded(bounds), unit }
+    }
+  }
+
+  none
+}
+
+// Returns none unless the whole text is a number, a bound or a range.
+pub fn read(written: Str, mark: DecimalMark) -> Amount? {
+  text = names.tidy(written)
+  for (phrase, comparison) in comparisons {
+    (value, unit) = try read_single(after_phrase(text, phrase) else continue, mark)
+    return Amount { extent: :bounded(bounds_of(comparison, value)), unit }
+  }
+
+  if read_range(text, mark) is some(range) { return range }
+  (value, unit) = try read_single(text, mark)
+  Amount { extent: :single(value), unit }
+}
