@@ -1,0 +1,111 @@
+// Reads what a result line says, without regard to any specification.
+import ./amount { Amount, Bounds, Edge, after_phrase }
+import ./names
+import ./number { DecimalMark, Number }
+import ./units { Unit }
+
+// The cells of a line that make up its result. The last two may be blank.
+pub data Reported { result: Text, unit: Text = "", detection_limit: Text = "" }
+
+// How much material a test for absence used, such as 25 g.
+pub data Sample { size: Number, unit: Unit }
+
+pub type Finding =
+  | measured(Amount)
+  | below_detection(Amount)  // "Not detected", with the bound that its detection limit sets.
+  | not_detected
+  | absent_in(Sample)
+  | detected
+  | complies
+  | does_not_comply
+  | not_reported
+  | bare_nd  // This may mean "not detected" or "not determined".
+  | unreadable
+
+table plain_wording(key: Str) -> Finding? {
+  "detected" or "present" or "positive" => :detected
+  "complies" or "conforms" or "pass" or "passes" or "passed" or "passes test" => :complies
+  "does not comply" or "does not conform" or "fail" or "fails" or "failed" => :does_not_comply
+  "" or "-" or "–" or "n/a" or "na" or "nt" or "pending" => :not_reported
+  "not tested" or "not determined"      => :not_reported
+  else                                  => none
+}
+
+const absence_phrases: List<(Text, Finding)> = [
+  ("not detected", :not_detected),
+  ("none detected", :not_detected),
+  ("absent", :not_detected),
+  ("negative", :not_detected),
+  ("nd", :bare_nd),
+  ("n.d.", :bare_nd),
+]
+
+// The unit may be beside the number or in a column of its own. If it's in both, they must agree.
+fn with_unit_column(take stated: Amount, column: Str) -> Amount? {
+  unit = try units.read(column)
+  if stated.unit.kind is :plain_number { return Amount { ..stated, unit } }
+  if unit.kind is :plain_number or unit.is_same_as(stated.unit) { stated } else { none }
+}
+
+// Reads a sample such as "in 25 g", "per 10 mL" or "/g".
+fn read_sample(text: Str, mark: DecimalMark) -> Sample? {
+  rest =
+    try (after_phrase(text, "in ") else after_phrase(text, "per ") else after_phrase(text, "/"))
+  (size, unit) = try (amount.read_single(rest, mark) else amount.read_single("1 {rest}", mark))
+  if size.digits.sign() > 0 and unit.kind is :simple(:mass | :volume) {
+    Sample { size, unit }
+  } else {
+    none
+  }
+}
+
+// Reads a detection limit such as "(LOD 0.1 ppm)", "(< 0.1 ppm)" or "0.1".
+fn read_detection_limit(text: Str, unit_column: Str, mark: DecimalMark) -> Amount? {
+  var rest = names.tidy(text.strip_prefix("(")?.strip_suffix(")") else text)
+  for label in ["detection limit", "lod", "loq", "dl", ":", "=", "<"] {
+    rest = after_phrase(rest, label) else continue
+  }
+
+  (number, unit) = try amount.read_single(rest, mark)
+  bounds = Bounds { low: none, high: Edge { number, is_included: false } }
+  with_unit_column(Amount { extent: :bounded(bounds), unit }, unit_column)
+}
+
+// Beside a result in words, anything in the unit's cell but a unit may change what the words mean.
+fn is_plain_unit(column: Str) -> Bool {
+  units.read(column) is some(unit) and unit.kind is not :other(_)
+}
+
+// `detail` is whatever follows the words that say that nothing was found.
+fn read_absence(bare: Finding, detail: Str, reported: Reported, mark: DecimalMark) -> Finding? {
+  if bare is :not_detected
+      and read_sample("{detail} {reported.unit}".trim(), mark) is some(sample) {
+    return :absent_in(sample)
+  }
+
+  limit = if detail.is_empty() { reported.detection_limit.trim() } else { detail }
+  if limit is "" | "-" | "–" {
+    return if is_plain_unit(reported.unit) { bare } else { none }
+  }
+
+  :below_detection(try read_detection_limit(limit, reported.unit, mark))
+}
+
+pub fn read(reported: Reported, mark: DecimalMark) -> Finding {
+  text = names.tidy(reported.result)
+  if plain_wording(text.lower_ascii()) is some(finding) {
+    return if finding is :complies and not is_plain_unit(reported.unit) {
+      :unreadable
+    } else {
+      finding
+    }
+  }
+
+  for (phrase, bare) in absence_phrases {
+    detail = after_phrase(text, phrase) else continue
+    return read_absence(bare, detail, reported, mark) else :unreadable
+  }
+
+  stated = amount.read(text, mark) else return :unreadable
+  :measured(with_unit_column(stated, reported.unit) else return :unreadable)
+}

@@ -1,0 +1,43 @@
+fn found(result: Str, unit: Str = "", detection_limit: Str = "") -> Finding {
+  read(Reported { result, unit, detection_limit }, :point)
+}
+
+fn stated(text: Str) -> Amount { amount.read(text, :point) else panic("it's an amount") }
+
+test "the unit may be in either cell, or the same in both" {
+  expect found("12.4", "%") == :measured(stated("12.4 %"))
+  expect found("12.4 %", each("", "-", "percent")) == :measured(stated("12.4 %"))
+  expect found("12.4 %", "ppm") == :unreadable
+}
+
+test "a decimal comma that split the cell isn't read as a whole number" {
+  expect found("12", each("4", "4 %")) == :unreadable
+}
+
+test "not detected is a bound if its detection limit is given" {
+  expected = Finding.below_detection(stated("< 0.1 ppm"))
+  expect found(each("ND (LOD 0.1 ppm)", "Not detected (<0.1 ppm)", "n.d. (LOQ = 0.1 ppm)"))
+    == expected
+  expect found("ND (detection limit: 0.1)", "ppm") == expected
+  expect found("ND", "ppm", "0.1") == expected
+  expect found("Not Detected", "ppm", each("", "-")) == :not_detected
+  expect found(each("ND", "n.d.")) == :bare_nd
+}
+
+test "an absence may give its sample" {
+  expect found(each("Absent in 25 g", "negative/25g", "not detected per 25 g"))
+      is :absent_in(sample)
+    and sample.size.text() == "25"
+    and sample.unit.written == "g"
+  expect found("Absent", "/g") is :absent_in(sample) and sample.size.text() == "1"
+}
+
+test "words are only understood if nothing qualifies them" {
+  expect found("Conforms") == :complies
+  expect found("Does not comply") == :does_not_comply
+  expect found("Present") == :detected
+  expect found(each("", "Pending", "not determined", "N/A")) == :not_reported
+  expect found(each("complies except color", "absent in 2 of 3", "absent in 0 g", "not detected?"))
+    == :unreadable
+  expect found(each("Complies", "Absent"), "Fails") == :unreadable
+}
