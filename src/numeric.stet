@@ -1,0 +1,146 @@
+// A limit with its unit and precision. This works out which values a stated amount allows, in the
+// steps that the limit module counts in.
+import big { Integer, power }
+import ./amount { Amount, Bounds, Edge, Extent }
+import ./fraction { Fraction }
+import ./interval { End, Interval }
+import ./limit { Fit, Limit, Threshold, fit_holds_for_every_value }
+import ./number { Number }
+import ./units { Unit }
+
+pub data NumericLimit { limit: Limit, unit: Unit, places: Int }
+
+pub table Problem | message: Str {
+  uneven_places   | "the ends of the range have different numbers of places, so declare the places"
+  too_few_places  | "the limit has more decimal places than are declared"
+  accepts_none    | "no value could meet the limit"
+}
+
+pub type Assessment = compared(Fit) | wrong_unit | no_such_value
+
+fn threshold(edge: Edge?, places: Int) -> Threshold? {
+  some(stated) = edge else return none
+  Threshold {
+    steps: stated.number.times_ten_to(places).fraction().numerator,
+    is_included: stated.is_included,
+  }
+}
+
+// Unless the places are declared, they're the ones that the limit is written with.
+pub fn NumericLimit.new(
+  bounds: Bounds,
+  unit: Unit,
+  rounding: Round?,
+  declared_places: Int?,
+) -> NumericLimit {
+  written = [bounds.low, bounds.high].filter_map(edge => edge?.number.places())
+  most = written.max() else panic("a bound has an edge")
+  if declared_places is none and written.min() != most { fail Problem.uneven_places }
+  places = declared_places else most
+  if places < most { fail Problem.too_few_places }
+
+  limit = Limit {
+    min: threshold(bounds.low, places),
+    max: threshold(bounds.high, places),
+    rounding,
+  }
+
+  numeric = NumericLimit { limit, unit, places }
+  if numeric.possible_part(limit.accepted()).is_empty() { fail Problem.accepts_none }
+  numeric
+}
+
+// A limit such as "-2 to 2 %" shows that this quantity can be negative, whatever its unit.
+fn NumericLimit.may_be_negative(self) -> Bool {
+  @unit.may_be_negative()
+    or (@limit.min is some(min) and min.steps.negative)
+    or (@limit.max is some(max) and max.steps.negative)
+}
+
+// Leaves out the values below zero, if there can't be any.
+fn NumericLimit.possible_part(self, take values: Interval) -> Interval {
+  zero = Fraction.whole(Integer.from_int(0))
+  if @may_be_negative() or (values.low is some(low) and low.value.compare(zero) >= 0) {
+    return values
+  }
+
+  Interval { low: End { value: zero, is_included: true }, high: values.high }
+}
+
+// Returns the power of ten that turns a number in this unit into a count of steps.
+pub fn NumericLimit.shift_from(self, unit: Unit) -> Int? { (try unit.shift_to(@unit)) + @places }
+
+// Returns true if the number's last digit is worth more than a step.
+pub fn is_coarse(number: Number, shift: Int) -> Bool { number.exponent + shift > 0 }
+
+fn end_at(number: Number, shift: Int, is_included: Bool) -> End {
+  End { value: number.times_ten_to(shift).fraction(), is_included }
+}
+
+fn stated_values(extent: Extent, shift: Int) -> Interval {
+  match extent {
+    // We don't know how the supplier rounds a tie, so both ends are included.
+    :single(number) if is_coarse(number, shift) => Interval {
+      low: end_at(number.plus_halves(-1), shift, true),
+      high: end_at(number.plus_halves(1), shift, true),
+    }
+    :single(number) => Interval.point(number.times_ten_to(shift).fraction())
+    :bounded(bounds) => Interval {
+      low: bounds.low.map(edge => end_at(edge.number, shift, edge.is_included)),
+      high: bounds.high.map(edge => end_at(edge.number, shift, edge.is_included)),
+    }
+  }
+}
+
+// This has the sign of the value minus the number, once the number is multiplied by ten to `shift`.
+spec fn excess(value: Fraction, number: Number, shift: Int) -> Int {
+  value.numerator.value() * power(10, -(number.exponent + shift))
+    - number.digits.value() * power(10, number.exponent + shift) * value.denominator.value()
+}
+
+// Whether the amount allows a value, which is counted in the limit's steps. This says nothing of a
+// coarse number.
+pub spec fn NumericLimit.allows(self, stated: Amount, value: Fraction) -> Bool {
+  shift = stated.unit.power - @unit.power + @places
+  (value.numerator.value() >= 0 or @may_be_negative()) and match stated.extent {
+    :single(number) => number.exponent + shift <= 0 and excess(value, number, shift) == 0
+    :bounded(bounds) => (if bounds.low is some(edge) {
+      excess(value, edge.number, shift) >= if edge.is_included { 0 } else { 1 }
+    })
+      and (if bounds.high is some(edge) {
+        excess(value, edge.number, shift) <= if edge.is_included { 0 } else { -1 }
+      })
+  }
+}
+
+// An amount is inside only if every value that it allows would pass, once that value is converted
+// exactly and rounded once. It's outside only if every such value would fail.
+pub fn NumericLimit.assess(self, stated: Amount) -> Assessment {
+  claim (result is :wrong_unit) == (stated.unit.kind != @unit.kind)
+  claim every value: Fraction, rounded: Int {
+    if @allows(stated, value) and @limit.rounds_to(value, rounded) {
+      (if result is :compared(:inside) { @limit.would_pass(value, rounded) })
+        and (if result is :compared(:outside) { not @limit.would_pass(value, rounded) })
+    }
+  }
+
+  shift = @shift_from(stated.unit) else return :wrong_unit
+  allowed = @possible_part(stated_values(stated.extent, shift))
+  if allowed.is_empty() { return :no_such_value }
+
+  fit = @limit.fit(allowed)
+  prove every value: Fraction {
+    if @allows(stated, value) { allowed.has(value) }
+  }
+
+  prove every value: Fraction, rounded: Int {
+    if allowed.has(value) and @limit.rounds_to(value, rounded) {
+      (if fit is :inside { @limit.would_pass(value, rounded) })
+        and (if fit is :outside { not @limit.would_pass(value, rounded) })
+    }
+  } by {
+    fit_holds_for_every_value(@limit, allowed, value, rounded)
+  }
+
+  :compared(fit)
+}
