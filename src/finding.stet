@@ -7,6 +7,16 @@ import ./units { Unit }
 // The cells of a line that make up its result. The last two may be blank.
 pub data Reported { result: Text, unit: Text = "", detection_limit: Text = "" }
 
+// Returns the cells as one phrase, leaving out those that are blank or a dash.
+pub fn Reported.text(self) -> Text {
+  var text = copy @result
+  if not is_blank(@unit) { text.add(" {@unit}") }
+  if not is_blank(@detection_limit) { text.add(" (LOD {@detection_limit})") }
+  names.tidy(text)
+}
+
+fn is_blank(cell: Str) -> Bool { cell.trim() is "" | "-" | "–" }
+
 // How much material a test for absence used, such as 25 g.
 pub data Sample { size: Number, unit: Unit }
 
@@ -84,7 +94,7 @@ fn read_absence(bare: Finding, detail: Str, reported: Reported, mark: DecimalMar
   }
 
   limit = if detail.is_empty() { reported.detection_limit.trim() } else { detail }
-  if limit is "" | "-" | "–" {
+  if is_blank(limit) {
     return if is_plain_unit(reported.unit) { bare } else { none }
   }
 

@@ -72,6 +72,12 @@ pub fn Number.fraction(self) -> Fraction {
   Fraction(@digits.mul(ten.pow(max(@exponent, 0))), ten.pow(@places()))
 }
 
+pub fn Number.rounded(self, places: Int, mode: Round) -> Number {
+  exact = @times_ten_to(places).fraction()
+  digits = exact.numerator.div_rounded(exact.denominator, mode) else panic("a denominator isn't 0")
+  Number { digits, exponent: -places }
+}
+
 pub fn Number.text(self) -> Text {
   sign = if @digits.negative { "-" } else { "" }
   digits = @fraction().numerator.magnitude.decimal().pad_start(@places() + 1, '0')
