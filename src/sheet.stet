@@ -1,0 +1,65 @@
+// Reads a delimited file into rows of tidy cells.
+import csv
+import ./names
+
+pub data Row { line: Int, cells: List<Text> }
+
+// Why a file was refused. There's no line if the fault is in the file as a whole.
+pub data Invalid { line: Int?, message: Text }
+
+// A row may leave off its last cells, which are then blank, as is a column that doesn't exist.
+pub fn Row.cell(self, column: Int?) -> Str {
+  if column is some(index) and index < @cells.size { @cells[index] } else { "" }
+}
+
+pub fn Row.invalid(self, message: Str) -> Invalid { Invalid { line: @line, message } }
+
+// Leaves out blank rows, and the blank cells at the end of a row, which spreadsheets add.
+pub fn read(bytes: [u8], separator: csv.Separator? = none) -> List<Row> {
+  text = bytes.utf8() else fail Invalid { line: none, message: "the file isn't UTF-8 text" }
+  var reader = csv.reader(text, separator else csv.guess_separator(text)), rows = List<Row>()
+  loop {
+    has_row = reader.next() catch e { fail Invalid { line: e.line, message: "{e.kind.message()}" } }
+    if not has_row { return rows }
+
+    last = reader.row.find_last_where(cell => not names.tidy(cell).is_empty()) else continue
+    rows.push(Row {
+      line: reader.line,
+      cells: reader.row[..last + 1].map(cell => names.tidy(cell)),
+    })
+  }
+}
+
+// The rows of one of the buyer's own files, under a row of column names.
+pub type Table { columns: List<Text>, pub readonly rows: List<Row> }
+
+// An unknown column is refused, since it's likely a misspelling of one that matters.
+pub fn read_table(bytes: [u8], needed: [Str], optional: [Str]) -> Table {
+  var rows = read(bytes)
+  if rows.is_empty() { fail Invalid { line: none, message: "the file is empty" } }
+  heading = rows.remove(0)
+  columns = heading.cells.map(cell => names.key(cell))
+  for name in needed {
+    if not columns.has(name) { fail heading.invalid("there's no column called \"{name}\"") }
+  }
+
+  for index, name in columns {
+    if not needed.has(name) and not optional.has(name) {
+      fail heading.invalid("unknown column \"{name}\"")
+    }
+
+    if columns[..index].has(name) { fail heading.invalid("two columns are called \"{name}\"") }
+  }
+
+  for row in rows {
+    if row.cells.size > columns.size { fail row.invalid("there are more cells than columns") }
+  }
+
+  Table { columns, rows }
+}
+
+pub fn Table.cell(self, row: Row, column: Str) -> Str {
+  from row
+
+  row.cell(@columns.find(column))
+}

@@ -1,0 +1,100 @@
+// Reads the buyer's specification for one material.
+import ./amount { after_phrase }
+import ./criterion { Criterion }
+import ./finding { Reported }
+import ./names
+import ./numeric { NumericLimit }
+import ./sheet { Invalid, Row }
+
+pub data Requirement { test: Text, limit: Text, criterion: Criterion, is_required: Bool }
+
+// `positions` maps the key of each test's name to its place in `requirements`.
+pub type Specification { pub readonly requirements: List<Requirement>, positions: Map<Text, Size> }
+
+// As with an exponent, this keeps a few bytes from asking for millions of digits.
+type Places = Int where 0 <= it <= 999
+
+fn read_rounding(row: Row, cell: Str) -> Round? {
+  word = names.key(cell).replace(" ", "_").replace("-", "_")
+  if word == "none" { return none }
+  mode = Round.read(word) else fail row.invalid(
+    "the rounding must be half up, half even, half down, up, down, ceiling, floor or none"
+  )
+
+  mode
+}
+
+fn read_places(row: Row, cell: Str) -> Int? {
+  if cell.is_empty() { return none }
+  if cell.to_int() is some(count) and Places.of(count) is some(places) { return places }
+  fail row.invalid("the places must be a whole number from 0 to 999")
+}
+
+fn read_is_required(row: Row, cell: Str) -> Bool {
+  match cell.lower_ascii() {
+    "" | "yes" => true
+    "no" => false
+    else => fail row.invalid("required must be yes or no")
+  }
+}
+
+fn worded_criterion(limit: Str) -> Criterion? {
+  if after_phrase(limit, "text:") is some(wording) and not wording.is_empty() {
+    return :wording(wording)
+  }
+
+  match finding.read(Reported { result: limit }, :point) {
+    :not_detected => :absent(none)
+    :absent_in(sample) => :absent(sample)
+    :complies => :complies
+    else => none
+  }
+}
+
+fn read_criterion(row: Row, limit: Str, rounding: Str, places: Str) -> Criterion {
+  if worded_criterion(limit) is some(worded) {
+    if rounding.lower_ascii() is "" | "none" and places.is_empty() { return worded }
+    fail row.invalid("only a numeric limit can have rounding or places")
+  }
+
+  stated = amount.read(limit, :point) else fail row.invalid("can't read the limit \"{limit}\"")
+  :bounded(bounds) = stated.extent
+    else fail row.invalid("the limit must be a bound or a range, such as NMT 5.0 % or 4.0 to 7.0")
+
+  (mode, declared_places) = (read_rounding(row, rounding), read_places(row, places))
+  :numeric(NumericLimit(bounds, stated.unit, mode, declared_places) catch problem {
+    fail row.invalid(problem.message)
+  })
+}
+
+pub fn read(bytes: [u8]) -> Specification {
+  // Otherwise a lot with no results at all would pass.
+  claim if succeeds {
+    result.requirements.any(requirement => requirement.is_required)
+  }
+
+  file = sheet.read_table(bytes, ["test", "limit"], ["rounding", "places", "required", "note"])
+  var requirements = List<Requirement>(), positions = Map<Text, Size>()
+  for row in file.rows {
+    (name, limit) = (file.cell(row, "test"), file.cell(row, "limit"))
+    if name.is_empty() { fail row.invalid("the test has no name") }
+    if positions.has(names.key(name)) { fail row.invalid("\"{name}\" is listed twice") }
+
+    positions[names.key(name)] = requirements.size
+    requirements.push(Requirement {
+      test: name,
+      limit,
+      criterion: read_criterion(row, limit, file.cell(row, "rounding"), file.cell(row, "places")),
+      is_required: read_is_required(row, file.cell(row, "required")),
+    })
+  }
+
+  if not requirements.any(requirement => requirement.is_required) {
+    fail Invalid { line: none, message: "the specification has no required test" }
+  }
+
+  Specification { requirements, positions }
+}
+
+// Returns the place in `requirements` of the test that has this name.
+pub fn Specification.position_of(self, name: Str) -> Size? { @positions.get(names.key(name)) }
