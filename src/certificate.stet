@@ -1,0 +1,156 @@
+// Splits a supplier's certificate into lots and their lines.
+//
+// Results from two lots must never be pooled, and the supplier's own limits must never be read as
+// results. So where the layout is in doubt, this refuses the certificate.
+import csv
+import ./finding { Reported }
+import ./names
+import ./sheet { Invalid, Row }
+
+// `text` is the whole line. If the cells `are_clear`, nothing else on it can change its result.
+pub data Line { number: Int, text: Text, test: Text, reported: Reported, are_clear: Bool }
+pub data Lot { id: Text, lines: List<Line> }
+
+// `details` has the lines before the first lot, such as the supplier's name.
+pub data Certificate { details: List<Text>, lots: List<Lot> }
+
+data Columns { count: Int, test: Int, result: Int, unit: Int?, detection_limit: Int? }
+
+const default_columns = Columns { count: 3, test: 0, result: 1, unit: 2, detection_limit: none }
+
+type Heading = test_name | result_value | unit | detection_limit
+
+table heading_of(key: Str) -> Heading? {
+  "test" or "tests" or "test name" or "parameter" or "analyte" => :test_name
+  "result" or "results" or "test result" or "value" or "found" => :result_value
+  "unit" or "units" or "uom"                  => :unit
+  "lod" or "loq" or "dl" or "detection limit" => :detection_limit
+  else                                        => none
+}
+
+const punctuation = ascii_set(" .:#/-_()")
+
+// Returns a label's words, apart from those that only say that a number follows.
+fn label_words(label: Str) -> List<Text> {
+  var words = List<Text>()
+  for word in label.lower_ascii().split_in(punctuation) {
+    if word is not "" | "no" | "nr" | "number" | "id" | "code" { words.push(word) }
+  }
+
+  words
+}
+
+fn is_lot_word(word: Str) -> Bool { word is "lot" | "batch" }
+
+fn is_lot_label(label: Str) -> Bool {
+  words = label_words(label)
+  not words.is_empty() and words.all(word => is_lot_word(word))
+}
+
+// Returns the lot's number, if the row is a header such as `Lot,A1` or `Batch No.: A1`.
+fn lot_header(row: Row) -> Text? {
+  (label, after_colon) = row.cell(0).cut(':')
+  if not is_lot_label(label) { return none }
+  id = if after_colon is some(rest) and not rest.is_blank() { rest.trim() } else { row.cell(1) }
+  if id.is_empty() { fail row.invalid("the lot header has no lot number") }
+  id
+}
+
+// Returns true for a row that isn't a lot header as we know them, but may be meant as one.
+fn may_start_lot(row: Row) -> Bool {
+  row.cells.any(cell => {
+    words = label_words(cell)
+    words.any(
+      word => is_lot_word(word)
+        or (word.starts_with("lot") and word.bytes.any(byte => byte.is_digit()))
+    ) and not words.any(word => word is "size" | "quantity" | "weight" | "date")
+  })
+}
+
+// Returns the columns, if the row has their headings.
+fn read_headings(row: Row) -> Columns? {
+  headings = row.cells.map(cell => heading_of(names.key(cell)))
+  (test_column, result_column) = (headings.find(:test_name), headings.find(:result_value))
+
+  // A closing line such as `Result,Approved` isn't a row of headings.
+  if test_column is none and result_column is none | some(0) { return none }
+  (some(test), some(result)) = (test_column, result_column)
+    else fail row.invalid("the headings must include both Test and Result")
+
+  if row.cells.any(cell => is_lot_label(cell)) {
+    fail row.invalid("a lot needs a header line, and can't be a column")
+  }
+
+  for heading in [Heading.test_name, Heading.result_value, Heading.unit] {
+    if headings.count(other => other == heading) > 1 {
+      fail row.invalid("two columns have the same meaning")
+    }
+  }
+
+  Columns {
+    count: row.cells.size,
+    test,
+    result,
+    unit: headings.find(:unit),
+    detection_limit: headings.find(:detection_limit),
+  }
+}
+
+fn row_text(row: Row) -> Text { row.cells.filter(cell => not cell.is_empty()).join(" | ") }
+
+fn read_line(row: Row, columns: Columns) -> Line {
+  // A sign in a cell of its own would turn the result into a bound.
+  has_stray_sign = row.cells.any(cell => cell is "<" | ">" | "<=" | ">=" | "≤" | "≥")
+  Line {
+    number: row.line,
+    text: row_text(row),
+    test: row.cell(columns.test),
+    reported: Reported {
+      result: row.cell(columns.result),
+      unit: row.cell(columns.unit),
+      detection_limit: row.cell(columns.detection_limit),
+    },
+    are_clear: row.cells.size <= columns.count and not has_stray_sign,
+  }
+}
+
+// `is_test` says whether a name is one that the specification knows. If a lot has several headers,
+// as it may on a second page, all of its lines are gathered under the first.
+pub fn read(bytes: [u8], separator: csv.Separator?, is_test: fn(Str) -> Bool) -> Certificate {
+  var details = List<Text>(), lots = Map<Text, List<Line>>(), columns = default_columns
+  var current_lot: Text? = none, doubtful_header: Row? = none
+  for row in sheet.read(bytes, separator) {
+    line = read_line(row, columns)
+    if is_test(line.test) and not is_lot_label(row.cell(0).cut(':').0) {
+      if doubtful_header is some(header) {
+        fail header.invalid("this may start a lot, but isn't a header such as Lot,A123")
+      }
+
+      id = current_lot else fail row.invalid("this result comes before any lot header")
+      lots.get_or_insert(id, []).push(line)
+    } else if read_headings(row) is some(headed) {
+      columns = headed
+    } else if lot_header(row) is some(id) {
+      _ = lots.get_or_insert(id, [])
+      (current_lot, doubtful_header) = (id, none)
+    } else {
+      if may_start_lot(row) { doubtful_header = row }
+      id = current_lot else {
+        details.push(line.text)
+        continue
+      }
+
+      if line.test.is_empty() and not line.reported.result.is_empty() {
+        fail row.invalid("this result has no test name")
+      }
+
+      lots.get_or_insert(id, []).push(line)
+    }
+  }
+
+  if lots.is_empty() {
+    fail Invalid { line: none, message: "there's no lot header, such as Lot,A123" }
+  }
+
+  Certificate { details, lots: lots.map((id, lines) => Lot { id, lines }) }
+}

@@ -1,0 +1,70 @@
+fn read_text(text: Str) -> Certificate {
+  read(text, none, name => name is "pH" | "Lead" | "Batch uniformity")
+}
+
+// Returns each lot's results on one line, or why the certificate was refused.
+fn outline(text: Str) -> Text {
+  certificate = read_text(text) catch e { return "{e.line else 0}: {e.message}" }
+  certificate.lots
+    .map(lot => {
+      lines = lot.lines.map(
+        line => "{line.test}={line.reported.text()}{if line.are_clear { "" } else { "?" }}"
+      )
+      "{lot.id}: {lines.join(", ")}"
+    })
+    .join("; ")
+}
+
+test "lines belong to the lot above them, whatever the separator" {
+  text = "Supplier,Acme\nLot,A\npH,5.5\nLead,1,ppm\n,,\nLot,B\nLot,C\npH,6\n".replace(
+    ",",
+    each(",", ";", "\t", "|"),
+  )
+  expect outline(text) == "A: pH=5.5, Lead=1 ppm; B: ; C: pH=6"
+  expect read_text(text).details == ["Supplier | Acme"]
+}
+
+test "a lot header has several spellings" {
+  header = each("LOT,B", "Lot No.,B", "Lot #,B,", "Batch number:,B", "Batch: B", "Lot/Batch ID,B")
+  expect outline("Lot,A\n{header}\npH,5") == "A: ; B: pH=5"
+}
+
+test "a lot that's continued keeps all of its lines" {
+  expect outline("Lot,A\npH,9\nLot,B\npH,6\nLot,A\npH,5") == "A: pH=9, pH=5; B: pH=6"
+}
+
+test "results after a doubtful header don't join the lot before it" {
+  header = each("Lot B", "Lot2", "Supplier batch,B", "Product,Starch,Lot,B")
+  expect outline("Lot,A\n{header}\npH,5").starts_with("2: this may start a lot")
+  expect outline("Lot,A\n,Lot,B\npH,5") == "2: this result has no test name"
+}
+
+test "other mentions of a lot are harmless" {
+  expect outline("Batch certificate\nLot,A\nLot size,5 t\nBatch uniformity,pass\nThis lot complies")
+    == "A: Lot size=5 t, Batch uniformity=pass, This lot complies="
+}
+
+test "headings choose the columns, until there are new ones" {
+  text = "Method,Parameter,Limit,Unit,Result,LOD\nLot,A\nICP,Lead,NMT 5,ppm,ND,0.1\nTest,Result\npH,5\nResult,OK"
+  expect outline(text) == "A: Lead=ND ppm (LOD 0.1), pH=5, Result=OK"
+}
+
+test "a line with a cell too many, or a sign in its own cell, isn't clear" {
+  expect outline("Lot,A\nLead,1,5,ppm") == "A: Lead=1 5?"
+  expect outline("Lot,A\nTest,Sign,Result\nLead,>,1 ppm") == "A: Lead=1 ppm?"
+}
+
+test "a layout that could be misread is refused" {
+  expect outline(each("Test,Limit,Observed", "Property,Limit,Result"))
+    == "1: the headings must include both Test and Result"
+  expect outline("Test,Result,Result") == "1: two columns have the same meaning"
+  expect outline("Lot,Test,Result\nA,pH,5") == "1: a lot needs a header line, and can't be a column"
+  expect outline("pH,9\nLot,A\npH,5") == "1: this result comes before any lot header"
+  expect outline("Lot,A\npH,5\n,9") == "3: this result has no test name"
+  expect outline("Lot,,A") == "1: the lot header has no lot number"
+  expect outline(each("", "Supplier,Acme")) == "0: there's no lot header, such as Lot,A123"
+  expect read([0xff], none, _ => true) fails Invalid {
+    line: none,
+    message: "the file isn't UTF-8 text",
+  }
+}
