@@ -9,12 +9,11 @@ import ./units { Unit }
 
 pub type Criterion = numeric(NumericLimit) | absent(Sample?) | complies | wording(Text)
 
-// If a test has several results, the verdict with the highest severity counts.
-pub table Verdict | label: Str     | severity: Int {
-  passing         | "pass"         | 0
-  missing         | "missing"      | 1
-  unjudgeable     | "cannot judge" | 2
-  failing         | "FAIL"         | 3
+pub table Verdict | label: Str {
+  passing         | "pass"
+  failing         | "FAIL"
+  missing         | "missing"
+  unjudgeable     | "cannot judge"
 }
 
 // The reason is empty if the result and the limit speak for themselves.

@@ -10,6 +10,7 @@ pub data Requirement { test: Text, limit: Text, criterion: Criterion, is_require
 
 // `positions` maps the key of each test's name to its place in `requirements`.
 pub type Specification { pub readonly requirements: List<Requirement>, positions: Map<Text, Size> }
+  claim every _, position in @positions { position < @requirements.size }
 
 // As with an exponent, this keeps a few bytes from asking for millions of digits.
 type Places = Int where 0 <= it <= 999
@@ -97,4 +98,8 @@ pub fn read(bytes: [u8]) -> Specification {
 }
 
 // Returns the place in `requirements` of the test that has this name.
-pub fn Specification.position_of(self, name: Str) -> Size? { @positions.get(names.key(name)) }
+pub fn Specification.position_of(self, name: Str) -> Size? {
+  claim if result is some(position) { position < @requirements.size }
+
+  @positions.get(names.key(name))
+}

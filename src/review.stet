@@ -1,0 +1,114 @@
+// Judges a lot: each test in the specification, and then the lot as a whole.
+import ./certificate { Line, Lot }
+import ./criterion { Judgment, Verdict }
+import ./number { DecimalMark }
+import ./specification { Requirement, Specification }
+
+pub data JudgedLine { line: Line, judgment: Judgment }
+
+// One test's results for a lot. There are none if it's missing, and several if it was repeated.
+pub data TestReview { requirement: Requirement, results: List<JudgedLine> }
+
+pub table Outcome | label: Str {
+  passing         | "PASS"
+  held            | "HOLD"
+  failing         | "FAIL"
+}
+
+// `others` has the lines that name no test in the specification.
+pub data LotReview { id: Text, outcome: Outcome, tests: List<TestReview>, others: List<Line> }
+
+fn judge_line(requirement: Requirement, line: Line, mark: DecimalMark) -> Judgment {
+  if line.are_clear { return requirement.criterion.judge(line.reported, mark) }
+  Judgment { verdict: :unjudgeable, reason: "the line has a stray cell" }
+}
+
+// The worst result counts, so that a retest can't hide a failure.
+pub fn TestReview.verdict(self) -> Verdict {
+  claim (result is :passing)
+    == (@results.size > 0 and every each in @results { each.judgment.verdict is :passing })
+  claim (result is :failing) == any each in @results { each.judgment.verdict is :failing }
+  claim if result is :missing {
+    every each in @results { each.judgment.verdict is not :unjudgeable }
+  }
+
+  for worst in [Verdict.failing, Verdict.unjudgeable, Verdict.missing] {
+    if @results.any(each => each.judgment.verdict == worst) { return worst }
+  }
+
+  if @results.is_empty() { :missing } else { :passing }
+}
+
+// Returns true if this test is no obstacle to accepting the lot.
+pub fn TestReview.is_settled(self) -> Bool {
+  match @verdict() {
+    :passing => true
+    :missing => not @requirement.is_required
+    :unjudgeable | :failing => false
+  }
+}
+
+fn outcome_of(tests: [TestReview]) -> Outcome {
+  if tests.any(test => test.verdict() is :failing) { return :failing }
+  if tests.all(test => test.is_settled()) { :passing } else { :held }
+}
+
+pub fn review_lot(standard: Specification, lot: Lot, mark: DecimalMark) -> LotReview {
+  // A lot passes only if it has a passing result for every required test.
+  claim if result.outcome is :passing {
+    every position, requirement in standard.requirements {
+      if requirement.is_required {
+        any line in lot.lines {
+          standard.position_of(line.test) == position
+            and judge_line(requirement, line, mark).verdict is :passing
+        }
+      }
+    }
+  }
+
+  // One failing result fails the lot, and one that can't be judged keeps it from passing.
+  claim every line in lot.lines {
+    if standard.position_of(line.test) is some(position) {
+      verdict = judge_line(standard.requirements[position], line, mark).verdict
+      (if verdict is :failing { result.outcome is :failing })
+        and (if verdict is :unjudgeable { result.outcome is not :passing })
+    }
+  }
+
+  var tests = standard.requirements.map(requirement => TestReview { requirement, results: [] })
+  var others = List<Line>()
+  for done, line in lot.lines {
+    invariant tests.size == standard.requirements.size
+    invariant every position, test in tests {
+      test.requirement.is_required == standard.requirements[position].is_required
+    }
+
+    invariant every position, test in tests {
+      every judged in test.results {
+        any earlier in lot.lines[..done] {
+          standard.position_of(earlier.test) == position
+            and judge_line(standard.requirements[position], earlier, mark).verdict
+              == judged.judgment.verdict
+        }
+      }
+    }
+
+    invariant every earlier in lot.lines[..done] {
+      if standard.position_of(earlier.test) is some(position) {
+        any judged in tests[position].results {
+          judge_line(standard.requirements[position], earlier, mark).verdict
+            == judged.judgment.verdict
+        }
+      }
+    }
+
+    if standard.position_of(line.test) is some(position) {
+      judgment = judge_line(standard.requirements[position], line, mark)
+      tests[position].results.push(JudgedLine { line, judgment })
+    } else {
+      others.push(line)
+    }
+  }
+
+  LotReview { id: lot.id, outcome: outcome_of(tests), tests, others }
+}

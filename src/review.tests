@@ -1,0 +1,64 @@
+const standard_text = """
+  test,limit,rounding,required
+  Ash,NMT 0.5 %,half up,yes
+  Water,NMT 0.5 %,half up,yes
+  Fat,NMT 0.5 %,half up,no
+  """
+
+table Name | text: Str | is_required: Bool {
+  ash      | "ASH"     | true
+  water    | "water"   | true
+  fat      | "Fat"     | false
+  unknown  | "Color"   | false
+}
+
+table Value  | text: Str {
+  good       | "0.2 %"
+  good_bound | "< 100 ppm"
+  bad        | "0.6 %"
+  vague      | "< 1 %"
+  split      | "0,2,%"
+  blank      | "pending"
+}
+
+fn reviewed(lines: [(Name, Value)]) -> LotReview {
+  standard = specification.read(standard_text)
+  text = "Lot,A\n" + lines.map(((name, value)) => "{name.text},{value.text}\n").join("")
+  paper = certificate.read(text, ',', name => standard.position_of(name) is not none)
+  review_lot(standard, paper.lots[0], :point)
+}
+
+test "a required test that's missing holds the lot, and an optional one doesn't" {
+  expect reviewed([(:ash, :good), (:water, :good)]).outcome == :passing
+  expect reviewed([(:ash, :good), (:ash, :good), (:fat, :good)]).outcome == :held
+  expect reviewed([(:ash, :good), (:water, :blank)]).outcome == :held
+  expect reviewed([]).tests.map(test => test.verdict()) == [:missing, :missing, :missing]
+}
+
+test "a retest doesn't hide a failure" {
+  expect reviewed([(:ash, :bad), (:ash, :good), (:water, :good)]).outcome == :failing
+}
+
+test "a lot's outcome matches a simple model" (lines: List<(Name, Value)>, starts_complete: Bool) {
+  var all = copy lines
+  if starts_complete {
+    all.extend([(Name.ash, Value.good), (Name.water, Value.good)])
+  }
+
+  known = all.filter(((name, _)) => name != :unknown)
+  is_complete = [Name.ash, Name.water].all(needed => known.any(((name, _)) => name == needed))
+  has_doubt =
+    known.any(((name, value)) => value is :vague | :split or (value == :blank and name.is_required))
+  expected: Outcome = if known.any(((_, value)) => value == :bad) {
+    :failing
+  } else if is_complete and not has_doubt {
+    :passing
+  } else {
+    :held
+  }
+
+  lot = reviewed(all)
+  expect lot.outcome == expected
+  expect lot.tests.sum(test => test.results.size) == known.size
+  expect lot.others.size == all.size - known.size
+}
