@@ -1,0 +1,66 @@
+// Lays out the reviews of lots.
+import printf { replace_control_chars }
+import unicode
+import ./criterion { Verdict }
+import ./review { LotReview, Outcome, TestReview }
+
+// One row of the report, in which `line` is the result's line on the certificate.
+data Entry { line: Text, test: Text, result: Text, limit: Text, verdict: Verdict, note: Text }
+
+// A test has a row for each of its results, or a single row if it has none.
+fn entries(reviewed: TestReview) -> List<Entry> {
+  requirement = reviewed.requirement
+  (test, limit) = (requirement.test, requirement.limit)
+  var rows = reviewed.results.map(judged => Entry {
+    line: "{judged.line.number}",
+    test,
+    result: if judged.line.are_clear { judged.line.reported.text() } else { judged.line.text },
+    limit,
+    verdict: judged.judgment.verdict,
+    note: judged.judgment.reason,
+  })
+
+  if rows.is_empty() {
+    rows.push(Entry { line: "", test, result: "", limit, verdict: :missing, note: "" })
+  }
+
+  for edit row in rows {
+    if row.verdict is :missing and not requirement.is_required { row.note = "not required" }
+  }
+
+  rows
+}
+
+fn lot_text(lot: LotReview) -> Text {
+  var rows: List<List<Text>> = [["Line", "Test", "Result", "Limit", "Verdict", "Note"]]
+  for entry in lot.tests.flat_map(test => entries(test)) {
+    rows.push([entry.line, entry.test, entry.result, entry.limit, entry.verdict.label, entry.note])
+  }
+
+  var text = "Lot {replace_control_chars(lot.id)}: {lot.outcome.label}\n"
+  for line in unicode.format_table(rows, [:right]).lines() { text.add("  {line.trim_end()}\n") }
+  if not lot.others.is_empty() { text.add("  Not in the specification:\n") }
+  for line in lot.others {
+    text.add("  {"{line.number}".pad_start(4)}  {replace_control_chars(line.text)}\n")
+  }
+
+  text
+}
+
+pub fn certificate_text(name: Str, details: [Text], lots: [LotReview]) -> Text {
+  var text = "Certificate {replace_control_chars(name)}\n"
+  for detail in details { text.add("  {replace_control_chars(detail)}\n") }
+  for lot in lots { text.add("\n{lot_text(lot)}") }
+  text + "\n"
+}
+
+pub fn summary(outcomes: [Outcome], refused: Int) -> Text {
+  counts = Outcome.all.map(outcome => "{outcomes.count(other => other == outcome)} {outcome.label}")
+  unread = if refused > 0 {
+    "; {refused.with_noun("certificate", "certificates")} couldn't be read"
+  } else {
+    ""
+  }
+
+  "{outcomes.size.with_noun("lot", "lots")}: {counts.join(", ")}{unread}\n"
+}
