@@ -1,4 +1,4 @@
-// certcheck --spec FILE CERTIFICATE...
+// certcheck --spec FILE [--aliases FILE] CERTIFICATE...
 //
 // This is the only module that reads files or prints.
 import cli
@@ -17,10 +17,11 @@ type Certificates = List<cli.FileOrDash> where it.size > 0
 data Options {
   certificates: Certificates,  // delimited files of lots and results, or - for standard input
   specification: cli.File,     // the tests, with their limits and rounding
+  aliases: cli.File?,          // the suppliers' names for those tests
 }
 
 Options is cli.Cli {
-  certificates as "CERTIFICATE", specification as "-s --spec FILE"
+  certificates as "CERTIFICATE", specification as "-s --spec FILE", aliases as "-a --aliases FILE"
 }
 
 data Refusal { message: Text }
@@ -38,7 +39,13 @@ fn read_file(path: Path?) -> List<u8> {
 
 fn read_specification(options: Options) -> Specification {
   bytes = read_file(options.specification.path())
-  specification.read(bytes) catch e { fail refusal(options.specification.text(), e) }
+  var standard = specification.read(bytes) catch e { fail refusal(options.specification.text(), e) }
+  if options.aliases is some(file) {
+    aliases = read_file(file.path())
+    standard.add_aliases(aliases) catch e { fail refusal(file.text(), e) }
+  }
+
+  standard
 }
 
 fn read_certificate(file: cli.FileOrDash, standard: Specification) -> certificate.Certificate {

@@ -13,6 +13,7 @@ const good = "Lot,A\nWater,15.04,%\nLead,less than 0.0001 percent\n"
 fn with_tool(scene: fn()) {
   files = [
     ("spec", standard),
+    ("aliases", "alias,test\nMoisture,Water\nPb,Lead\n"),
     ("good", good),
     ("bad", "Lot,B\nWater,15.05 %\n"),
     ("short", "Lot,C\nLead,1 ppm\n"),
@@ -62,6 +63,18 @@ test "the exit code is that of the worst lot" with scenarios {
     expect run_command("--spec spec good").exit_code == 0
     expect run_command("--spec spec good short").exit_code == 3
     expect run_command("--spec spec bad short good").exit_code == 1
+  })
+}
+
+test "a supplier's names count only if they're in the alias list" with scenarios {
+  input = "Lot,A\nMoisture,12.0 %\nPb,1 ppm"
+  with_tool(() => {
+    expect run_command("-s spec -a aliases -", input: input).exit_code == 0
+    expect run_command("-s spec -", input: input).exit_code == 3
+    expect run_command("-s spec -a spec good") == CommandResult {
+      exit_code: 2,
+      stderr: "certcheck: spec:1: there's no column called \"alias\"\n",
+    }
   })
 }
 

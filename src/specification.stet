@@ -103,3 +103,25 @@ pub fn Specification.position_of(self, name: Str) -> Size? {
 
   @positions.get(names.key(name))
 }
+
+// Reads an alias list. One list may serve many materials, so an alias for a test that isn't in this
+// specification is skipped. An alias has to name the test itself, and not another alias.
+pub fn Specification.add_aliases(edit self, bytes: [u8]) {
+  // An alias never takes over a name that already stands for a test.
+  claim every name, position in old @positions { @positions.get(name) == position }
+
+  file = sheet.read_table(bytes, ["alias", "test"], ["note"])
+  tests = copy @positions
+  for row in file.rows {
+    (alias, test) = (file.cell(row, "alias"), file.cell(row, "test"))
+    if alias.is_empty() or test.is_empty() {
+      fail row.invalid("a row needs both an alias and a test")
+    }
+
+    position = tests.get(names.key(test)) else continue
+    taken = @positions.get_or_insert(names.key(alias), position)
+    if taken != position {
+      fail row.invalid("\"{alias}\" already stands for \"{@requirements[taken].test}\"")
+    }
+  }
+}

@@ -57,3 +57,40 @@ test "a specification that asks for nothing is refused" {
   expect refusal("") == "0: the file is empty"
   expect row_refusal(each("", "Lead,absent,,,no")) == "0: the specification has no required test"
 }
+
+fn with_aliases(rows: Str) -> Specification {
+  var standard = read("test,limit\nLead,absent\nIron,absent")
+  standard.add_aliases("alias,test\n{rows}")
+  standard
+}
+
+test "an alias stands for its test" {
+  standard = with_aliases("Pb,lead\nFe,Iron\nPB,Lead\nIron,Iron")
+  expect standard.position_of(each("pb", "Lead")) == 0
+  expect standard.position_of(each("Fe", "Iron")) == 1
+}
+
+test "an alias for another material's test, or for an alias, is skipped" {
+  standard = with_aliases("Zn,Zinc\nIron,Total iron\nPb,Lead\nPlomb,Pb")
+  expect standard.position_of(each("Zn", "Plomb")) is none
+  expect standard.position_of("Iron") == 1
+}
+
+test "a name can't stand for two tests" {
+  expect with_aliases("Metal,Lead\nmetal,Iron") fails Invalid {
+    line: some(3),
+    message: `"metal" already stands for "Lead"`,
+  }
+
+  expect with_aliases("Iron,Lead") fails Invalid {
+    line: some(2),
+    message: `"Iron" already stands for "Iron"`,
+  }
+}
+
+test "a blank alias is refused" {
+  expect with_aliases(each(",Lead", "Pb")) fails Invalid {
+    message: "a row needs both an alias and a test",
+    ..,
+  }
+}
