@@ -47,13 +47,18 @@ fn is_lot_label(label: Str) -> Bool {
   not words.is_empty() and words.all(word => is_lot_word(word))
 }
 
-// Returns the lot's number, if the row is a header such as `Lot,A1` or `Batch No.: A1`.
+// Returns the lot's number, if the row is a header such as `Lot,A1` or `Batch No.: A1`. Any later
+// cells count as part of it, since they may be all that tells two lots apart.
 fn lot_header(row: Row) -> Text? {
   (label, after_colon) = row.cell(0).cut(':')
   if not is_lot_label(label) { return none }
-  id = if after_colon is some(rest) and not rest.is_blank() { rest.trim() } else { row.cell(1) }
-  if id.is_empty() { fail row.invalid("the lot header has no lot number") }
-  id
+  var parts = copy row.cells[1..]
+  if after_colon is some(rest) and not rest.is_blank() { parts.insert(0, rest.trim()) }
+  if parts.is_empty() or parts[0].is_empty() {
+    fail row.invalid("the lot header has no lot number")
+  }
+
+  joined(parts)
 }
 
 // Returns true for a row that isn't a lot header as we know them, but may be meant as one.
@@ -96,14 +101,14 @@ fn read_headings(row: Row) -> Columns? {
   }
 }
 
-fn row_text(row: Row) -> Text { row.cells.filter(cell => not cell.is_empty()).join(" | ") }
+fn joined(cells: [Text]) -> Text { cells.filter(cell => not cell.is_empty()).join(" | ") }
 
 fn read_line(row: Row, columns: Columns) -> Line {
   // A sign in a cell of its own would turn the result into a bound.
   has_stray_sign = row.cells.any(cell => cell is "<" | ">" | "<=" | ">=" | "≤" | "≥")
   Line {
     number: row.line,
-    text: row_text(row),
+    text: joined(row.cells),
     test: row.cell(columns.test),
     reported: Reported {
       result: row.cell(columns.result),
@@ -114,12 +119,34 @@ fn read_line(row: Row, columns: Columns) -> Line {
   }
 }
 
+const separators: List<csv.Separator> = ['\t', ';', '|', ',']
+const lines_to_sample = 200
+
+// An address or a decimal comma can mislead a guess from the shape of the rows, so this looks for
+// the separator that sets off the most test names. A comma is the likeliest to be mere punctuation,
+// so it loses a tie.
+fn guess_separator(text: Str, is_test: fn(Str) -> Bool) -> csv.Separator {
+  sample = text.split('\n').list()
+  var best = csv.guess_separator(text), most = 0
+  for separator in separators {
+    found = sample.first_items(lines_to_sample).count(line => {
+      line.has(separator)
+        and line.split(separator).any(cell => is_test(cell.trim().trim_chars("\"")))
+    })
+
+    if found > most { (best, most) = (separator, found) }
+  }
+
+  best
+}
+
 // `is_test` says whether a name is one that the specification knows. If a lot has several headers,
 // as it may on a second page, all of its lines are gathered under the first.
 pub fn read(bytes: [u8], separator: csv.Separator?, is_test: fn(Str) -> Bool) -> Certificate {
   var details = List<Text>(), lots = Map<Text, List<Line>>(), columns = default_columns
   var current_lot: Text? = none, doubtful_header: Row? = none
-  for row in sheet.read(bytes, separator) {
+  text = sheet.as_text(bytes)
+  for row in sheet.read(text, separator else guess_separator(text, is_test)) {
     line = read_line(row, columns)
     if is_test(line.test) and not is_lot_label(row.cell(0).cut(':').0) {
       if doubtful_header is some(header) {

@@ -24,6 +24,12 @@ test "lines belong to the lot above them, whatever the separator" {
   expect read_text(text).details == ["Supplier | Acme"]
 }
 
+test "an address or a decimal comma doesn't hide the separator" {
+  expect outline("Acme, Inc\nDock Road, Hull\nKent, UK\nTel, 1\nLot|A\npH|5") == "A: pH=5"
+  expect outline("Lot: A\npH;5,5\nLead;< 1,0;ppm") == "A: pH=5,5, Lead=< 1,0 ppm"
+  expect outline("Lot;A\nLead, soluble;1\n\"pH\";5") == "A: Lead, soluble=1, pH=5"
+}
+
 test "a lot header has several spellings" {
   header = each("LOT,B", "Lot No.,B", "Lot #,B,", "Batch number:,B", "Batch: B", "Lot/Batch ID,B")
   expect outline("Lot,A\n{header}\npH,5") == "A: ; B: pH=5"
@@ -31,6 +37,11 @@ test "a lot header has several spellings" {
 
 test "a lot that's continued keeps all of its lines" {
   expect outline("Lot,A\npH,9\nLot,B\npH,6\nLot,A\npH,5") == "A: pH=9, pH=5; B: pH=6"
+}
+
+test "headers that differ only in a later cell start different lots" {
+  expect outline("Lot,A,drum 1\npH,5\nLot: A,drum 2\nLead,1")
+    == "A | drum 1: pH=5; A | drum 2: Lead=1"
 }
 
 test "results after a doubtful header don't join the lot before it" {

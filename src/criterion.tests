@@ -66,3 +66,34 @@ test "a blank is missing and a reported failure fails, whatever the limit" {
   expect verdict(criterion, each("", "not tested")) == :missing
   expect verdict(criterion, "does not comply") == :failing
 }
+
+table Piece | text: Str {
+  zero      | "0"
+  nine      | "9"
+  point     | "."
+  dash      | "-"
+  space     | " "
+  exponent  | "e"
+  at_most   | "≤"
+  to        | " to "
+  unit      | "µg/g"
+  absent    | "absent"
+  slash     | "/"
+  open      | "("
+  close     | ")"
+}
+
+test "any wording gets a verdict, and a doubt gets a reason" (
+  result: List<Piece>,
+  unit: List<Piece>,
+  limit: Text,
+) {
+  reported = Reported {
+    result: result.map(piece => piece.text).join(""),
+    unit: unit.map(piece => piece.text).join(""),
+    detection_limit: limit,
+  }
+
+  judgment = each(at_most_ten_ppm(), absent_in("25 g")).judge(reported, :point)
+  expect judgment.verdict is not :unjudgeable or not judgment.reason.is_empty()
+}

@@ -7,10 +7,10 @@ import ./units { Unit }
 // The cells of a line that make up its result. The last two may be blank.
 pub data Reported { result: Text, unit: Text = "", detection_limit: Text = "" }
 
-// Returns the cells as one phrase, leaving out those that are blank or a dash.
+// Returns the cells as one phrase, leaving out those that are blank, a dash or a repeated unit.
 pub fn Reported.text(self) -> Text {
   var text = copy @result
-  if not is_blank(@unit) { text.add(" {@unit}") }
+  if not is_blank(@unit) and not text.ends_with(" {@unit}") { text.add(" {@unit}") }
   if not is_blank(@detection_limit) { text.add(" (LOD {@detection_limit})") }
   names.tidy(text)
 }

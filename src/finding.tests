@@ -41,3 +41,8 @@ test "words are only understood if nothing qualifies them" {
     == :unreadable
   expect found(each("Complies", "Absent"), "Fails") == :unreadable
 }
+
+test "a unit that's in both cells is shown once" {
+  expect Reported { result: each("5", "5 mg"), unit: "mg" }.text() == "5 mg"
+  expect Reported { result: "5 mg", unit: "g" }.text() == "5 mg g"
+}

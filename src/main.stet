@@ -1,10 +1,12 @@
-// certcheck --spec FILE [--aliases FILE] CERTIFICATE...
+// certcheck --spec FILE [--aliases FILE] [options] CERTIFICATE...
 //
 // This is the only module that reads files or prints.
 import cli
+import csv
 import io
 import system
 import ./certificate
+import ./number { DecimalMark }
 import ./report
 import ./review { Outcome }
 import ./sheet { Invalid }
@@ -12,21 +14,41 @@ import ./specification { Specification }
 
 type Certificates = List<cli.FileOrDash> where it.size > 0
 
+type Format = text | csv
+
+table Delimiter | separator: csv.Separator {
+  comma         | ','
+  semicolon     | ';'
+  tab           | '\t'
+  bar           | '|'
+}
+
 // Judges suppliers' test certificates against a specification. Exits with 0 if every lot passes, 1
 // if any fails, 3 if any other is held, and 2 if a file can't be read.
 data Options {
   certificates: Certificates,  // delimited files of lots and results, or - for standard input
   specification: cli.File,     // the tests, with their limits and rounding
   aliases: cli.File?,          // the suppliers' names for those tests
+  delimiter: Delimiter?,       // what separates a certificate's cells, if the guess is wrong
+  decimal_comma: Bool,         // the certificates write 0,05 for 0.05
+  format: Format = :text,      // how to write the report
 }
 
 Options is cli.Cli {
-  certificates as "CERTIFICATE", specification as "-s --spec FILE", aliases as "-a --aliases FILE"
+  certificates as "CERTIFICATE",
+  specification as "-s --spec FILE",
+  aliases as "-a --aliases FILE",
+  delimiter as "--delimiter",
+  format as "--format"
 }
 
 data Refusal { message: Text }
 
 const error_code: u8 = 2
+
+fn name_of(file: cli.FileOrDash) -> Str {
+  if file.path() is none { "stdin" } else { file.text() }
+}
 
 fn refusal(file_name: Str, invalid: Invalid) -> Refusal {
   place = if invalid.line is some(line) { "{file_name}:{line}" } else { "{file_name}" }
@@ -48,10 +70,18 @@ fn read_specification(options: Options) -> Specification {
   standard
 }
 
-fn read_certificate(file: cli.FileOrDash, standard: Specification) -> certificate.Certificate {
+fn read_certificate(
+  file: cli.FileOrDash,
+  standard: Specification,
+  delimiter: Delimiter?,
+) -> certificate.Certificate {
   bytes = read_file(file.path())
-  certificate.read(bytes, none, name => standard.position_of(name) is not none) catch e {
-    fail refusal(file.text(), e)
+  certificate.read(
+    bytes,
+    delimiter?.separator,
+    name => standard.position_of(name) is not none,
+  ) catch e {
+    fail refusal(name_of(file), e)
   }
 }
 
@@ -73,20 +103,25 @@ fn exit_code(outcomes: [Outcome], refused: Int) -> u8 {
 // A certificate that can't be read doesn't stop the others from being judged.
 fn run(options: Options) -> u8 {
   standard = read_specification(options)
+  mark: DecimalMark = if options.decimal_comma { :comma } else { :point }
   var outcomes = List<Outcome>(), refused = 0
+  if options.format is :csv { print(report.csv_heading) }
   for file in options.certificates {
-    paper = read_certificate(file, standard) catch e {
+    paper = read_certificate(file, standard, options.delimiter) catch e {
       _ = complain(e)
       refused += 1
       continue
     }
 
-    lots = paper.lots.map(lot => review.review_lot(standard, lot, :point))
+    lots = paper.lots.map(lot => review.review_lot(standard, lot, mark))
     outcomes.append(lots.map(lot => lot.outcome))
-    print(report.certificate_text(file.text(), paper.details, lots))
+    print(match options.format {
+      :text => report.certificate_text(name_of(file), paper.details, lots)
+      :csv => report.certificate_csv(name_of(file), lots)
+    })
   }
 
-  print(report.summary(outcomes, refused))
+  if options.format is :text { print(report.summary(outcomes, refused)) }
   exit_code(outcomes, refused)
 }
 

@@ -1,5 +1,6 @@
 // These tests run the real main on a simulated machine.
-import server/scenarios { CommandResult, run_command, start_command }
+import decimal
+import server/scenarios { CommandResult, run_command, start_command, write_file }
 
 const standard = """
   test,limit,rounding,required
@@ -25,7 +26,7 @@ test "the report shows each test of each lot" with scenarios {
   input =
     "Supplier,Acme\n{good}Color,white\nLot,B\nLead,3 ppm\nLead,not detected\nLot,C\nWater,1,5,%\n"
   expected = """
-    Certificate -
+    Certificate stdin
       Supplier | Acme
 
     Lot A: PASS
@@ -58,6 +59,20 @@ test "the report shows each test of each lot" with scenarios {
   })
 }
 
+test "the CSV report has a row for each result, and no formula" with scenarios {
+  with_tool(() => {
+    ran = run_command("-s spec --format csv -", input: "Lot,A\nLead,2.5,ppm\nColor,=1+1")
+    expect ran.exit_code == 1
+    expect csv.rows(ran.stdout, ',').map(row => row.join("|")) == [
+      "certificate|lot|outcome|line|test|result|limit|verdict|note",
+      "stdin|A|FAIL||Water||NMT 15.0 %|missing|",
+      "stdin|A|FAIL|2|Lead|2.5 ppm|NMT 2 ppm|FAIL|rounds to 3 ppm",
+      "stdin|A|FAIL||Salmonella||absent|missing|not required",
+      "stdin|A|FAIL|3|Color|'=1+1|||not in the specification",
+    ]
+  })
+}
+
 test "the exit code is that of the worst lot" with scenarios {
   with_tool(() => {
     expect run_command("--spec spec good").exit_code == 0
@@ -78,6 +93,23 @@ test "a supplier's names count only if they're in the alias list" with scenarios
   })
 }
 
+test "a decimal comma is read only if it's declared, and then a point isn't" with scenarios {
+  input = "Lot;A\nWater;12,5;%\nLead;< 0,5;mg/kg"
+  with_tool(() => {
+    expect run_command("-s spec --decimal-comma -", input: input).exit_code == 0
+    expect run_command("-s spec -", input: input).exit_code == 3
+    expect run_command("-s spec --decimal-comma good").exit_code == 3
+  })
+}
+
+test "a declared delimiter replaces the guess" with scenarios {
+  input = "Lead, tested by us\nLead, tested again\nLead, ditto\nLot|A\nWater|12.5 %\nLead|1 ppm"
+  with_tool(() => {
+    expect run_command("-s spec -", input: input).exit_code == 2
+    expect run_command("-s spec --delimiter bar -", input: input).exit_code == 0
+  })
+}
+
 test "another certificate doesn't fill in a lot's missing tests" with scenarios {
   with_tool(() => {
     expect run_command("-s spec short -", input: "Lot,C\nWater,10.0 %").stdout
@@ -90,7 +122,7 @@ test "a certificate that can't be read is reported, and the others are judged" w
     ran = run_command("-s spec absent - good", input: "Water,1 %")
     expect ran.exit_code == 2
     expect ran.stderr
-      == "certcheck: absent: no such file or folder\ncertcheck: -:1: this result comes before any lot header\n"
+      == "certcheck: absent: no such file or folder\ncertcheck: stdin:1: this result comes before any lot header\n"
     expect ran.stdout.ends_with("1 lot: 1 PASS, 0 HOLD, 0 FAIL; 2 certificates couldn't be read\n")
   })
 }
@@ -121,5 +153,113 @@ test "a report that can't be written isn't a pass" with scenarios {
     process = start_command("-s spec good")
     process.close_output()
     expect process.wait_for_exit(1m) == 2
+  })
+}
+
+// The model below works on plain integers, in tenths of a ppb, and shares no code with the program.
+table ModelUnit | text: Str | zeros: Int {
+  percent       | "%"       | 8
+  mg_per_g      | "mg/g"    | 7
+  ppm           | "ppm"     | 4
+}
+
+table ModelSign | text: Str {
+  exactly       | ""
+  below         | "less than "
+  at_most       | "<= "
+  above         | "> "
+  at_least      | "NLT "
+}
+
+type ModelDigits = Int where 1 <= it <= 120
+type ModelPlaces = Int where 0 <= it <= 2
+data ModelAmount { sign: ModelSign, digits: ModelDigits, places: ModelPlaces, unit: ModelUnit }
+
+fn ModelAmount.text(self) -> Text { "{@sign.text}{decimal.text(@digits, @places)} {@unit.text}" }
+fn ModelAmount.last_digit(self) -> Int { 10.pow(@unit.zeros - @places) }
+fn ModelAmount.value(self) -> Int { @digits * @last_digit() }
+
+fn ModelAmount.has(self, value: Int) -> Bool {
+  match @sign {
+    :exactly => value == @value()
+    :below => value < @value()
+    :at_most => value <= @value()
+    :above => value > @value()
+    :at_least => value >= @value()
+  }
+}
+
+// A limit with one side passes all of an interval if it passes both ends, and fails it likewise.
+fn model_exit_code(limit: ModelAmount, rounding: Round?, found: ModelAmount) -> Int {
+  (value, half, step, huge) = (found.value(), found.last_digit() / 2, limit.last_digit(), 1 << 50)
+  ends = match found.sign {
+    :exactly => if found.last_digit() > step {
+      [value - half, value + half]
+    } else {
+      [value, value]
+    }
+    :below => [0, value - 1]
+    :at_most => [0, value]
+    :above => [value + 1, huge]
+    :at_least => [value, huge]
+  }
+
+  passing = ends.count(end => {
+    mode = rounding else return limit.has(end)
+    limit.has(step * (end.mul_div(1, step, mode) else panic("it fits")))
+  })
+
+  [1, 3, 0][passing]
+}
+
+test "a verdict matches a simple model" (
+  limit: ModelAmount,
+  rounding: Round?,
+  found: ModelAmount,
+  is_close: Bool,
+) with scenarios {
+  // Unrelated amounts are seldom near enough for rounding to matter.
+  result = if is_close and limit.digits <= 11 and limit.places < 2 {
+    ModelAmount {
+      ..limit,
+      sign: found.sign,
+      digits: limit.digits * 10 + found.digits % 19 - 9,
+      places: limit.places + 1,
+    }
+  } else {
+    found
+  }
+
+  rounding_text = rounding.map(mode => mode.text()) else "none"
+  expected = if limit.sign is :exactly { 2 } else { model_exit_code(limit, rounding, result) }
+  with_tool(() => {
+    write_file("model", "test,limit,rounding\nAsh,{limit.text()},{rounding_text}")
+    expect run_command("-s model -", input: "Lot,A\nAsh,{result.text()}").exit_code == expected
+  })
+}
+
+// Changes one byte of a valid file, or truncates the file there.
+fn damaged(text: Str, position: u16, new_byte: u8?) -> List<u8> {
+  var bytes = copy text.bytes
+  index = Int(position) % bytes.size
+  if new_byte is some(byte) { bytes[index] = byte } else { bytes.truncate(index) }
+  bytes
+}
+
+test "damage to a certificate doesn't crash, or pass a lot that lacks a test" (
+  position: u16,
+  new_byte: u8?,
+) with scenarios {
+  input = "Lot: A\nTest,Result,Unit,LOD\nWater,\"1.2 x 10^1\",%\nSalmonella,absent in 25 g\nWater,1-2 µg/g\nTin,ND,ppm,0.1"
+  with_tool(() => {
+    expect run_command("-s spec -", input: damaged(input, position, new_byte)).exit_code is 1 | 2
+      | 3
+  })
+}
+
+test "damage to a specification doesn't crash" (position: u16, new_byte: u8?) with scenarios {
+  with_tool(() => {
+    write_file("damaged", damaged(standard, position, new_byte))
+    expect run_command("-s damaged good").exit_code <= 3
   })
 }

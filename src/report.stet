@@ -1,4 +1,5 @@
-// Lays out the reviews of lots.
+// Lays out the reviews of lots, as text for a terminal or as CSV for a spreadsheet.
+import csv
 import printf { replace_control_chars }
 import unicode
 import ./criterion { Verdict }
@@ -6,6 +7,8 @@ import ./review { LotReview, Outcome, TestReview }
 
 // One row of the report, in which `line` is the result's line on the certificate.
 data Entry { line: Text, test: Text, result: Text, limit: Text, verdict: Verdict, note: Text }
+
+fn Entry.cells(self) -> List<Text> { [@line, @test, @result, @limit, @verdict.label, @note] }
 
 // A test has a row for each of its results, or a single row if it has none.
 fn entries(reviewed: TestReview) -> List<Entry> {
@@ -33,9 +36,7 @@ fn entries(reviewed: TestReview) -> List<Entry> {
 
 fn lot_text(lot: LotReview) -> Text {
   var rows: List<List<Text>> = [["Line", "Test", "Result", "Limit", "Verdict", "Note"]]
-  for entry in lot.tests.flat_map(test => entries(test)) {
-    rows.push([entry.line, entry.test, entry.result, entry.limit, entry.verdict.label, entry.note])
-  }
+  for entry in lot.tests.flat_map(test => entries(test)) { rows.push(entry.cells()) }
 
   var text = "Lot {replace_control_chars(lot.id)}: {lot.outcome.label}\n"
   for line in unicode.format_table(rows, [:right]).lines() { text.add("  {line.trim_end()}\n") }
@@ -55,7 +56,9 @@ pub fn certificate_text(name: Str, details: [Text], lots: [LotReview]) -> Text {
 }
 
 pub fn summary(outcomes: [Outcome], refused: Int) -> Text {
-  counts = Outcome.all.map(outcome => "{outcomes.count(other => other == outcome)} {outcome.label}")
+  counts = Outcome.all.map(
+    outcome => "{outcomes.count(other => other == outcome).with_commas()} {outcome.label}"
+  )
   unread = if refused > 0 {
     "; {refused.with_noun("certificate", "certificates")} couldn't be read"
   } else {
@@ -63,4 +66,36 @@ pub fn summary(outcomes: [Outcome], refused: Int) -> Text {
   }
 
   "{outcomes.size.with_noun("lot", "lots")}: {counts.join(", ")}{unread}\n"
+}
+
+pub const csv_heading = "certificate,lot,outcome,line,test,result,limit,verdict,note\n"
+
+// The cells hold a supplier's text, so they're written in a way that can't run as a formula.
+pub fn certificate_csv(name: Str, lots: [LotReview]) -> Text {
+  var writer = csv.Writer.for_people(',', line_ending: :lf)
+  for lot in lots {
+    var rows = List<List<Text>>()
+    for entry in lot.tests.flat_map(test => entries(test)) { rows.push(entry.cells()) }
+    for line in lot.others {
+      rows.push([
+        "{line.number}",
+        line.test,
+        line.reported.text(),
+        "",
+        "",
+        "not in the specification",
+      ])
+    }
+
+    for row in rows {
+      for cell in [name, lot.id, lot.outcome.label] {
+        writer.write_cell(replace_control_chars(cell))
+      }
+
+      for cell in row { writer.write_cell(replace_control_chars(cell)) }
+      writer.end_row()
+    }
+  }
+
+  writer.take_text()
 }

@@ -14,10 +14,13 @@ pub fn Row.cell(self, column: Int?) -> Str {
 
 pub fn Row.invalid(self, message: Str) -> Invalid { Invalid { line: @line, message } }
 
+pub fn as_text(bytes: [u8]) -> Str {
+  bytes.utf8() else fail Invalid { line: none, message: "the file isn't UTF-8 text" }
+}
+
 // Leaves out blank rows, and the blank cells at the end of a row, which spreadsheets add.
-pub fn read(bytes: [u8], separator: csv.Separator? = none) -> List<Row> {
-  text = bytes.utf8() else fail Invalid { line: none, message: "the file isn't UTF-8 text" }
-  var reader = csv.reader(text, separator else csv.guess_separator(text)), rows = List<Row>()
+pub fn read(text: Str, separator: csv.Separator) -> List<Row> {
+  var reader = csv.reader(text, separator), rows = List<Row>()
   loop {
     has_row = reader.next() catch e { fail Invalid { line: e.line, message: "{e.kind.message()}" } }
     if not has_row { return rows }
@@ -35,7 +38,8 @@ pub type Table { columns: List<Text>, pub readonly rows: List<Row> }
 
 // An unknown column is refused, since it's likely a misspelling of one that matters.
 pub fn read_table(bytes: [u8], needed: [Str], optional: [Str]) -> Table {
-  var rows = read(bytes)
+  text = as_text(bytes)
+  var rows = read(text, csv.guess_separator(text))
   if rows.is_empty() { fail Invalid { line: none, message: "the file is empty" } }
   heading = rows.remove(0)
   columns = heading.cells.map(cell => names.key(cell))

@@ -1,0 +1,25 @@
+#!/bin/sh
+# Runs the built program, $PROGRAM, on many lots, on a long specification and on huge numbers.
+set -eu
+
+printf 'test,limit,rounding\nWater,NMT 15.0 %%,half up\nLead,NMT 2 ppm,half even\n' > spec.csv
+awk 'BEGIN {
+  for (lot = 0; lot < 30000; lot++) {
+    print "Lot,L" lot
+    print "Water," (lot % 3 == 0 ? "15.05" : "15.049") ",%"
+    if (lot % 3 != 1) print "Lead,less than 0.0001 percent"
+  }
+}' > lots.csv
+code=0
+"$PROGRAM" --spec spec.csv lots.csv > out || code=$?
+test "$code" = 1
+test "$(tail -n 1 out)" = '30,000 lots: 10,000 PASS, 10,000 HOLD, 10,000 FAIL'
+
+awk 'BEGIN { print "test,limit,rounding"; for (n = 0; n < 20000; n++) print "T" n ",NMT 1.0 %,none" }' > long.csv
+awk 'BEGIN { print "Lot,A"; for (n = 0; n < 20000; n++) print "T" n ",0.5 %" }' > results.csv
+"$PROGRAM" --spec long.csv results.csv > out
+
+# The 5,000 digits of this result are just under the tie.
+awk 'BEGIN { printf "Lot,A\nLead,1e-999 ppm\nWater,15.04"; for (n = 0; n < 4996; n++) printf "9"; print " %" }' > digits.csv
+"$PROGRAM" --spec spec.csv digits.csv > out
+grep -q 'rounds to 15.0 %' out
