@@ -22,3 +22,36 @@ chose the answer that can't accept a bad lot.
 5. Nothing is guessed. A result that can't be read, is in a unit that can't be converted, or is too
    coarse to decide never passes.
 6. A result counts only for the lot that it's listed under, and only for the test that it names.
+
+## Other rules
+**Results**
+- The edge of a bound or a range is exact, however few places it has.
+- Rounding applies to a strict limit too. With rounding, "< 10 ppm" can't be judged against a limit
+  of "< 10 ppm", since it allows 9.7, which rounds to 10.
+- With the rounding `none`, the places still decide whether a result is coarse.
+- A quantity in a known unit, other than an angle, can't be negative unless its limit has a negative
+  number. So "< 0.1 %" meets "0.0 to 0.5 %", and "-1 %" can't be judged.
+- A result with no unit isn't assumed to be in the limit's. A bare % or ppm is by mass.
+- Thousands separators aren't read, since 1,500 may be a decimal. A specification always uses a point.
+- "Complies" meets only the limit `complies`. "Does not comply" fails any limit.
+- Against a limit of absence, any amount above zero fails, while 0 or "< 10" can't be judged. If the
+  limit names a sample, the result has to name one that's at least as large.
+- A `text:` limit passes only the same words. Other words can't be judged.
+- A blank, a dash, "n/a", "pending" or "not tested" is missing, even beside a passing result.
+- A number may have 5,000 digits and an exponent of three digits, and a specification may declare 999
+  places. These keep a short file from taking hours.
+
+**Certificates**
+- The material that a certificate names is shown, but isn't checked. The user chooses the specification.
+- A line that names no known test is listed in the report, and doesn't affect the lot.
+- Identical lot headers in one file are one lot. Lots in different files are never combined.
+- A line with more cells than there are columns, or a sign such as > alone in a cell, can't be judged.
+- A certificate is refused if it has no lot, a result before the first lot, a result with no test
+  name, unclear headings, lots in a column, or results after a line that mentions a lot or a batch but
+  isn't a header. A lot's size, quantity, weight or date may be given. Other certificates are still judged.
+
+**The buyer's files**
+- A specification is refused if it has an unknown column, a repeated test, a limit that nothing could
+  meet, or no required test.
+- An alias for a test that isn't in the specification is skipped, so one list can serve many
+  materials. A name that would stand for two of the specification's tests is refused.
