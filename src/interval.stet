@@ -64,11 +64,6 @@ pub proof fn comparisons_cover_every_value(inner: Interval, outer: Interval, val
   claim if inner.is_apart_from(outer) { not outer.has(value) }
 
   if inner.low is some(end) and outer.low is some(edge) { any_order(end.value, edge.value, value) }
-  if inner.low is some(end) and outer.high is some(edge) { any_order(end.value, edge.value, value) }
-  if inner.high is some(end) and outer.low is some(edge) { any_order(end.value, edge.value, value) }
-  if inner.high is some(end) and outer.high is some(edge) {
-    any_order(end.value, edge.value, value)
-  }
 }
 
 // The order of fractions is transitive, whichever way round these three lie.

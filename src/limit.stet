@@ -114,6 +114,7 @@ proof fn accepts_what_would_pass(limit: Limit, value: Fraction, rounded: Int) {
   require limit.rounds_to(value, rounded)
   claim limit.accepted().has(value) == limit.would_pass(value, rounded)
 
+  // The two ends are independent, and each rests on the boundary between two neighboring steps.
   if limit.max is some(max) { high_end_is_exact(limit, max, value, rounded) }
   if limit.min is some(min) { low_end_is_exact(limit, min, value, rounded) }
 }
@@ -156,7 +157,5 @@ proof fn low_end_is_exact(limit: Limit, min: Threshold, value: Fraction, rounded
 
 proof fn boundary_is_exact(below: Integer, mode: Round, value: Fraction, rounded: Int) {
   require is_rounded_quotient(rounded, value.numerator.value(), value.denominator.value(), mode)
-  claim meets_high(value, last_to_round_to(below, mode)) == (rounded <= below.value()) by {
-    cases mode
-  }
+  claim meets_high(value, last_to_round_to(below, mode)) == (rounded <= below.value())
 }
