@@ -67,6 +67,80 @@ test "a blank is missing and a reported failure fails, whatever the limit" {
   expect verdict(criterion, "does not comply") == :failing
 }
 
+// Returns the verdicts against NMT 10.0 ppm, absent, absent in 25 g, complies and text: white.
+fn verdicts(result: Str) -> List<Verdict> {
+  criteria: List<Criterion> = [
+    at_most_ten_ppm(),
+    :absent(none),
+    absent_in("25 g"),
+    :complies,
+    :wording("white"),
+  ]
+  criteria.map(criterion => verdict(criterion, result))
+}
+
+const doubt = Verdict.unjudgeable
+
+const compliance_words: List<Text> = [
+  "complies", "conforms", "pass", "passes", "passed", "passes test",
+]
+
+const absence_words: List<Text> = ["not detected", "none detected", "absent", "negative"]
+
+fn in_either_case(words: Str) -> Text { each(words.lower_ascii(), words.upper_ascii()) }
+
+test "each word for compliance meets only the limit complies" {
+  expect verdicts(in_either_case(each(compliance_words))) == [doubt, doubt, doubt, :passing, doubt]
+}
+
+test "each word for a failure fails every limit" {
+  words = each("does not comply", "does not conform", "fail", "fails", "failed")
+  expect verdicts(in_either_case(words)) == [:failing, :failing, :failing, :failing, :failing]
+}
+
+test "each word for a detection fails a limit of absence, and meets no limit" {
+  words = each("detected", "present", "positive")
+  expect verdicts(in_either_case(words)) == [doubt, :failing, :failing, doubt, doubt]
+}
+
+test "each word for no result is missing, whatever the limit" {
+  words = each("", "-", "–", "n/a", "na", "nt", "pending", "not tested", "not determined")
+  expect verdicts(in_either_case(words)) == [:missing, :missing, :missing, :missing, :missing]
+}
+
+test "each word for an absence meets only what its detail shows" {
+  words = in_either_case(each(absence_words))
+  expect verdicts(words) == [doubt, :passing, doubt, doubt, doubt]
+  expect verdicts("{words} in 25 g") == [doubt, :passing, :passing, doubt, doubt]
+  expect verdicts("{words} (LOD 1 ppm)") == [:passing, :passing, doubt, doubt, doubt]
+}
+
+test "ND means nothing without a detection limit" {
+  words = in_either_case(each("nd", "n.d."))
+  expect verdicts(each(words, "{words} in 25 g")) == [doubt, doubt, doubt, doubt, doubt]
+  expect verdicts("{words} (LOD 1 ppm)") == [:passing, :passing, doubt, doubt, doubt]
+}
+
+const vocabulary = """
+  not non no none does did un comply complies compliant conform conforms conforming pass passes
+  passed test tested fail fails failed detected determined found absent present negative positive
+  nd n.d. nt na n/a pending trace traces oos ok yes retest except
+  """
+
+test "no other phrase of up to three such words meets a limit" {
+  words = vocabulary.words().list() + [""]
+  criteria: List<Criterion> = [at_most_ten_ppm(), :absent(none), :complies]
+  for first in words {
+    for second in words {
+      for third in words {
+        phrase = names.tidy("{first} {second} {third}")
+        if compliance_words.has(phrase) or absence_words.has(phrase) { continue }
+        expect criteria.all(criterion => verdict(criterion, phrase) is not :passing)
+      }
+    }
+  }
+}
+
 table Piece | text: Str {
   zero      | "0"
   nine      | "9"
