@@ -28,6 +28,69 @@ test "units of different kinds don't convert" {
   expect shift("CFU/g", "CFU/mL") is none
 }
 
+// What a unit measures, and the power of ten that it is of the family's smallest member. These come
+// from the units' definitions, and use none of the program's kinds.
+data Known { spelling: Text, measures: Text, zeros: Int }
+
+fn family(measures: Str, members: [(Str, Int)]) -> List<Known> {
+  members.flat_map(((spellings, zeros)) => {
+    spellings.split(',').map(spelling => Known { spelling: spelling.trim(), measures, zeros })
+  })
+}
+
+fn simple_units() -> List<Known> {
+  family("mass", [("ng", 0), ("ug, mcg, µg", 3), ("mg", 6), ("g", 9), ("kg", 12)])
+    + family("volume", [("uL", 0), ("mL, cm3, cm³, cc", 3), ("dL", 5), ("L", 6)])
+    + family("length", [("nm", 0), ("um, micron, microns", 3), ("mm", 6), ("cm", 7), ("m", 9)])
+    + family("colonies", [("CFU", 0)])
+    + family("endotoxin", [("EU", 0)])
+    + family("viscosity", [("mPa.s, mPas, cP, cps", 0), ("Pa.s, Pas", 3)])
+    + family("angle", [("°, deg, degrees", 0)])
+}
+
+// Each simple unit, each of those in a given amount, and the units that have names of their own.
+fn known_units() -> List<Known> {
+  amounts = family("mass", [("mg", 6), ("g", 9), ("10 g", 10), ("100 g", 11), ("kg, 1000 g", 12)])
+    + family("volume", [("mL", 3), ("100 mL", 5), ("L", 6)])
+  ratios = simple_units().flat_map(top => amounts.map(bottom => Known {
+    spelling: "{top.spelling}/{bottom.spelling}",
+    measures: "{top.measures} per {bottom.measures}",
+    zeros: top.zeros - bottom.zeros,
+  }))
+
+  simple_units()
+    + ratios
+    + family("mass per mass", [("ppb", -9), ("ppm", -6), ("%, percent, % w/w, % m/m", -2)])
+    + family("mass per volume", [("% w/v, % m/v", 9 - 5)])  // A gram in 100 mL.
+    + family("volume per volume", [("% v/v", -2)])
+    + family("conductivity", [("uS/cm", 0), ("mS/cm", 3)])
+    + family("nothing", [("", 0)])
+}
+
+test "any two units convert only if they measure the same thing, and then by their sizes" {
+  all = known_units().map(known => (known, unit(known.spelling)))
+  for (from, from_unit) in all {
+    for (to, to_unit) in all {
+      expected = if from.measures == to.measures { some(from.zeros - to.zeros) } else { none }
+      expect (from.spelling, to.spelling, from_unit.shift_to(to_unit))
+        == (from.spelling, to.spelling, expected)
+    }
+  }
+}
+
+test "of the known units, only an angle or a plain number can be negative" {
+  for known in known_units() {
+    expect unit(known.spelling).may_be_negative() == (known.measures is "angle" | "nothing")
+  }
+
+  expect unit("°C").may_be_negative()
+}
+
+test "a unit that's only like a known one converts to none of them" {
+  other = unit(each("IU/g", "MPN/g", "PFU/g", "U/mg", "mmol/L", "ppt", "cSt", "mg/25 g", "mg/g/h"))
+  expect known_units().all(known => other.shift_to(unit(known.spelling)) is none)
+}
+
 test "an unknown unit matches only its own spelling" {
   expect shift("mg KOH/g", " mg  KOH/g") == 0
   expect shift("mU/g", "MU/g") is none
