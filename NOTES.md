@@ -45,7 +45,8 @@ chose the answer that can't accept a bad lot.
 - The material that a certificate names is shown, but isn't checked. The user chooses the specification.
 - A line that names no known test is listed in the report, and doesn't affect the lot.
 - Identical lot headers in one file are one lot. Lots in different files are never combined.
-- A line with more cells than there are columns, or a sign such as > alone in a cell, can't be judged.
+- A line with more cells than there are columns, or with a comparison such as > or NLT alone in a
+  cell, can't be judged. As a unit, "min" is minutes.
 - A certificate is refused if it has no lot, a result before the first lot, a result with no test
   name, unclear headings, lots in a column, or results after a line that mentions a lot or a batch but
   isn't a header. A lot's size, quantity, weight or date may be given. Other certificates are still judged.

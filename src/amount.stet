@@ -1,5 +1,6 @@
 // Reads the numeric wording that results and limits share: "12.4 %", "less than 0.05 percent" and
 // "4.0 to 7.0".
+import unicode
 import ./names
 import ./number { DecimalMark, Number }
 import ./units { Unit }
@@ -48,6 +49,17 @@ pub fn after_phrase(text: Str, phrase: Str) -> Str? {
   from text
 
   if text.lower_ascii().starts_with(phrase) { text[phrase.size..].trim() } else { none }
+}
+
+fn is_sign(char: Char) -> Bool {
+  char is '<' | '>' | '≤' | '≥' | '≦' | '≧' | '⩽' | '⩾' | '＜' | '＞' | '≪' | '≫'
+}
+
+// Returns true for a comparison that has no number, such as "≥", "=>" or "NLT".
+pub fn is_bare_comparison(text: Str) -> Bool {
+  comparisons.any(((phrase, _)) => text.equals_no_case_ascii(phrase.trim()))
+    or (text.chars.any(char => is_sign(char))
+      and not text.chars.any(char => unicode.is_letter(char) or char.is_digit()))
 }
 
 fn bounds_of(comparison: Comparison, number: Number) -> Bounds {

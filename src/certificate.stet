@@ -3,6 +3,7 @@
 // Results from two lots must never be pooled, and the supplier's own limits must never be read as
 // results. So where the layout is in doubt, this refuses the certificate.
 import csv
+import ./amount
 import ./finding { Reported }
 import ./names
 import ./sheet { Invalid, Row }
@@ -103,9 +104,17 @@ fn read_headings(row: Row) -> Columns? {
 
 fn joined(cells: [Text]) -> Text { cells.filter(cell => not cell.is_empty()).join(" | ") }
 
+// A sign in a cell of its own would turn the result into a bound.
+fn has_stray_sign(row: Row, columns: Columns) -> Bool {
+  for column, cell in row.cells {
+    is_minutes = column == columns.unit and cell is "min" | "min."
+    if column != columns.test and not is_minutes and amount.is_bare_comparison(cell) { return true }
+  }
+
+  false
+}
+
 fn read_line(row: Row, columns: Columns) -> Line {
-  // A sign in a cell of its own would turn the result into a bound.
-  has_stray_sign = row.cells.any(cell => cell is "<" | ">" | "<=" | ">=" | "≤" | "≥")
   Line {
     number: row.line,
     text: joined(row.cells),
@@ -115,7 +124,7 @@ fn read_line(row: Row, columns: Columns) -> Line {
       unit: row.cell(columns.unit),
       detection_limit: row.cell(columns.detection_limit),
     },
-    are_clear: row.cells.size <= columns.count and not has_stray_sign,
+    are_clear: row.cells.size <= columns.count and not has_stray_sign(row, columns),
   }
 }
 

@@ -65,6 +65,31 @@ test "a line with a cell too many, or a sign in its own cell, isn't clear" {
   expect outline("Lot,A\nTest,Sign,Result\nLead,>,1 ppm") == "A: Lead=1 ppm?"
 }
 
+const signs = """
+  <,>,<=,>=,≤,≥,=<,=>,</=,> =,>>,(>),≦,≧,⩽,⩾,＜,＞,≪,≫,less than,Greater Than,more than,below,above,
+  less than or equal to,greater than or equal to,NMT,NLT,not more than,not less than,no more than,
+  no less than,at most,at least,max,Max.,maximum,MIN,Min.,minimum
+  """
+
+test "no sign or word of comparison is overlooked in a cell of its own" {
+  sign = each(signs.split(',').list()).trim()
+  layout = each(
+    "Test,Sign,Result\nLead,{sign},5 ppm",
+    "Test,Result,Sign\nLead,5 ppm,{sign}",
+    "Sign,Test,Result\n{sign},Lead,5 ppm",
+    "Test,Result,LOD\nLead,5 ppm,{sign}",
+    "Lead,5 ppm,{sign}",
+  )
+
+  expect read_text("Lot,A\n{layout}").lots[0].lines.map(line => line.are_clear) == [false]
+}
+
+test "an equals sign, a supplier's limit and minutes aren't stray signs" {
+  cell = each("=", "-", "≤ 10 ppm", "NMT 10", "<LOQ")
+  expect outline("Lot,A\nTest,Remark,Result\nLead,{cell},1 ppm") == "A: Lead=1 ppm"
+  expect outline("Lot,A\nSetting time,5,min\nMaximum,7") == "A: Setting time=5 min, Maximum=7"
+}
+
 test "a layout that could be misread is refused" {
   expect outline(each("Test,Limit,Observed", "Property,Limit,Result"))
     == "1: the headings must include both Test and Result"
