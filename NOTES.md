@@ -49,7 +49,8 @@ chose the answer that can't accept a bad lot.
   cell, can't be judged. As a unit, "min" is minutes.
 - A certificate is refused if it has no lot, a result before the first lot, a result with no test
   name, unclear headings, lots in a column, or results after a line that mentions a lot or a batch but
-  isn't a header. A lot's size, quantity, weight or date may be given. Other certificates are still judged.
+  isn't a header. Other certificates are still judged.
+- A lot's size, quantity, weight or date isn't such a mention, and nor is "every batch".
 
 **The buyer's files**
 - A specification is refused if it has an unknown column, a repeated test, a limit that nothing could

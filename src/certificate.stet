@@ -5,6 +5,7 @@
 import csv
 import ./amount
 import ./finding { Reported }
+import ./lot_words { is_lot_label, may_name_lot }
 import ./names
 import ./sheet { Invalid, Row }
 
@@ -29,25 +30,6 @@ table heading_of(key: Str) -> Heading? {
   else                                        => none
 }
 
-const punctuation = ascii_set(" .:#/-_()")
-
-// Returns a label's words, apart from those that only say that a number follows.
-fn label_words(label: Str) -> List<Text> {
-  var words = List<Text>()
-  for word in label.lower_ascii().split_in(punctuation) {
-    if word is not "" | "no" | "nr" | "number" | "id" | "code" { words.push(word) }
-  }
-
-  words
-}
-
-fn is_lot_word(word: Str) -> Bool { word is "lot" | "batch" }
-
-fn is_lot_label(label: Str) -> Bool {
-  words = label_words(label)
-  not words.is_empty() and words.all(word => is_lot_word(word))
-}
-
 // Returns the lot's number, if the row is a header such as `Lot,A1` or `Batch No.: A1`. Any later
 // cells count as part of it, since they may be all that tells two lots apart.
 fn lot_header(row: Row) -> Text? {
@@ -60,17 +42,6 @@ fn lot_header(row: Row) -> Text? {
   }
 
   joined(parts)
-}
-
-// Returns true for a row that isn't a lot header as we know them, but may be meant as one.
-fn may_start_lot(row: Row) -> Bool {
-  row.cells.any(cell => {
-    words = label_words(cell)
-    words.any(
-      word => is_lot_word(word)
-        or (word.starts_with("lot") and word.bytes.any(byte => byte.is_digit()))
-    ) and not words.any(word => word is "size" | "quantity" | "weight" | "date")
-  })
 }
 
 // Returns the columns, if the row has their headings.
@@ -170,7 +141,7 @@ pub fn read(bytes: [u8], separator: csv.Separator?, is_test: fn(Str) -> Bool) ->
       _ = lots.get_or_insert(id, [])
       (current_lot, doubtful_header) = (id, none)
     } else {
-      if may_start_lot(row) { doubtful_header = row }
+      if row.cells.any(cell => may_name_lot(cell)) { doubtful_header = row }
       id = current_lot else {
         details.push(line.text)
         continue

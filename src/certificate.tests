@@ -50,6 +50,40 @@ test "results after a doubtful header don't join the lot before it" {
   expect outline("Lot,A\n,Lot,B\npH,5") == "2: this result has no test name"
 }
 
+test "a header in a form that we don't know is never passed over" {
+  header = each(
+    "Lot B (mfg date 2026-01-01)",
+    "Lot B date,2026-01-01",
+    "Date of batch 2,2026-01-01",
+    "Lot No./Date,B",
+    "Lot date/No.,B",
+    "Lot date and number,B",
+    "Lot size: 5 t Lot: B",
+    "Lot size 5 t for batch B",
+    "\u{feff}Lot,B",  // Two files were joined.
+    "Note,\"see below\nLot,B\nLead,1\"",
+    "{each("LotNo", "LOTID", "Lots", "Sublot", "Sub-lot", "SupplierLot", "Batches", "BatchNo")},B",
+    each("Batch2", "LotB", "LOTA12", "[Lot B]", "*Lot* B", "Lot=B", "Lot;B", "Lot–B", "Lot№2"),
+  )
+
+  expect outline("Lot,A\n{header}\npH,5").starts_with("2: this may start a lot")
+}
+
+test "a lot's size or date isn't a header, and nor is a word that only looks like lot" {
+  remark = each(
+    "Lot {each("size", "quantity", "weight", "date")},5",
+    "Batch size: 5 t",
+    "Batch size 500 kg",
+    "Lot net weight (kg),500",
+    "Batch manufacturing date,2026-01-01",
+    "Date of batch release: 2026-01-01",
+    "Tin,1,every batch",
+    each("Pilot plant", "Gel clot", "Lotion grade", "Allotted to,Acme"),
+  )
+
+  expect outline("Lot,A\n{remark}\npH,5").ends_with(", pH=5")
+}
+
 test "other mentions of a lot are harmless" {
   expect outline("Batch certificate\nLot,A\nLot size,5 t\nBatch uniformity,pass\nThis lot complies")
     == "A: Lot size=5 t, Batch uniformity=pass, This lot complies="

@@ -1,0 +1,59 @@
+// Tells the label of a lot's header from other mentions of a lot.
+//
+// A label is recognized narrowly and a mention widely, since a header that goes unnoticed would add
+// one lot's results to another's.
+import unicode
+
+const punctuation = ascii_set(" .:#/-_()")
+const spacing = ascii_set(" -_()")
+
+fn is_lot_word(word: Str) -> Bool { word is "lot" | "batch" }
+fn is_numbering(word: Str) -> Bool { word is "no" | "nr" | "number" | "id" | "code" }
+fn is_property(word: Str) -> Bool { word is "size" | "quantity" | "weight" | "date" }
+
+fn is_qualifier(word: Str) -> Bool {
+  word is "of" | "the" | "net" | "gross" | "total" | "mfg" | "mfg." | "manufacture"
+    | "manufacturing" | "production" | "release" | "retest" | "expiry" | "expiration"
+}
+
+// Returns true for a label such as "Lot" or "Batch No.".
+pub fn is_lot_label(label: Str) -> Bool {
+  lower = label.lower_ascii()
+  words = lower.split_in(punctuation).filter(word => not word.is_empty() and not is_numbering(word))
+  not words.is_empty() and words.all(word => is_lot_word(word))
+}
+
+fn words_of(text: Str) -> List<Str> {
+  unicode.split_where(text, char => not unicode.is_letter(char) and not char.is_digit())
+}
+
+// Returns true for a word such as "Lots", "LotNo", "lot12" or "SupplierLot", but not for "pilot".
+fn is_like_lot_word(word: Str) -> Bool {
+  lower = word.lower_ascii()
+  if lower.contains("batch") or word.ends_with("Lot") { return true }
+  rest = lower.trim_prefix("sub").strip_prefix("lot") else return false
+  rest.size <= 1 or is_numbering(rest) or rest.bytes.any(byte => byte.is_digit())
+}
+
+fn mentions_lot(text: Str) -> Bool { words_of(text).any(word => is_like_lot_word(word)) }
+
+// Returns true for a phrase that can't say which lot is meant, such as "Lot size" or "every batch".
+fn is_general(phrase: Str) -> Bool {
+  lower = phrase.lower_ascii()
+  words = lower.split_in(spacing).filter(word => not word.is_empty() and not is_qualifier(word))
+  [first, second, ..] = words else return false
+  if is_lot_word(first) {
+    rest = words[2..].join(" ")
+    return is_property(second)
+      and not words_of(rest).any(word => is_like_lot_word(word) or is_numbering(word))
+  }
+
+  words.size == 2
+    and is_lot_word(second)
+    and (is_property(first) or first is "every" | "each" | "per" | "skip")
+}
+
+// Returns true if the cell may be meant to say which lot some results are for.
+pub fn may_name_lot(cell: Str) -> Bool {
+  cell.split(':').any(phrase => mentions_lot(phrase) and not is_general(phrase))
+}
