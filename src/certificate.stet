@@ -44,6 +44,17 @@ fn lot_header(row: Row) -> Text? {
   joined(parts)
 }
 
+const lot_in_column = "a lot needs a header line, and can't be a column"
+
+// Returns true if a cell beside a result, such as a sample's name, may put it in another lot.
+fn names_own_lot(row: Row, columns: Columns) -> Bool {
+  for column, cell in row.cells {
+    if column != columns.test and column != columns.result and may_name_lot(cell) { return true }
+  }
+
+  false
+}
+
 // Returns the columns, if the row has their headings.
 fn read_headings(row: Row) -> Columns? {
   headings = row.cells.map(cell => heading_of(names.key(cell)))
@@ -54,9 +65,7 @@ fn read_headings(row: Row) -> Columns? {
   (some(test), some(result)) = (test_column, result_column)
     else fail row.invalid("the headings must include both Test and Result")
 
-  if row.cells.any(cell => is_lot_label(cell)) {
-    fail row.invalid("a lot needs a header line, and can't be a column")
-  }
+  if row.cells.any(cell => may_name_lot(cell)) { fail row.invalid(lot_in_column) }
 
   for heading in [Heading.test_name, Heading.result_value, Heading.unit] {
     if headings.count(other => other == heading) > 1 {
@@ -133,6 +142,7 @@ pub fn read(bytes: [u8], separator: csv.Separator?, is_test: fn(Str) -> Bool) ->
         fail header.invalid("this may start a lot, but isn't a header such as Lot,A123")
       }
 
+      if names_own_lot(row, columns) { fail row.invalid(lot_in_column) }
       id = current_lot else fail row.invalid("this result comes before any lot header")
       lots.get_or_insert(id, []).push(line)
     } else if read_headings(row) is some(headed) {

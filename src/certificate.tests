@@ -89,6 +89,16 @@ test "other mentions of a lot are harmless" {
     == "A: Lot size=5 t, Batch uniformity=pass, This lot complies="
 }
 
+test "lots in a column aren't pooled" {
+  expect outline("Lot,A\nTest,Result,{each("Supplier lot", "LotNo", "Batch (ours)")}\npH,5,B")
+    == "2: {lot_in_column}"
+  expect outline("Lot,A\nSample,Test,Result\n{each("Lot B", "batch 2")},pH,5")
+    == "3: {lot_in_column}"
+  expect outline("Lot,A\nTest,Result,Note\npH,5,\"see\nLot,B\"\nLead,1") == "3: {lot_in_column}"
+  expect outline("Lot,A\nTest,Result,Frequency\npH,5,{each("Every batch", "skip-lot")}")
+    == "A: pH=5"
+}
+
 test "headings choose the columns, until there are new ones" {
   text = "Method,Parameter,Limit,Unit,Result,LOD\nLot,A\nICP,Lead,NMT 5,ppm,ND,0.1\nTest,Result\npH,5\nResult,OK"
   expect outline(text) == "A: Lead=ND ppm (LOD 0.1), pH=5, Result=OK"
