@@ -50,6 +50,8 @@ chose the answer that can't accept a bad lot.
 - A certificate is refused if it has no lot, a result before the first lot, a result with no test
   name, unclear headings, lots in a column, or results after a line that mentions a lot or a batch but
   isn't a header. Other certificates are still judged.
+- Headings are unclear if they have two columns of results, such as Result and Retest. So is a line
+  that has a word such as Specification where the result should be. Other columns are ignored.
 - A lot's size, quantity, weight or date isn't such a mention, and nor is "every batch".
 
 **The buyer's files**

@@ -55,22 +55,39 @@ fn names_own_lot(row: Row, columns: Columns) -> Bool {
   false
 }
 
-// Returns the columns, if the row has their headings.
-fn read_headings(row: Row) -> Columns? {
+fn is_limit_heading(cell: Str) -> Bool {
+  names.key(cell).trim_suffix(".").trim_suffix("s") is "limit" | "specification" | "spec"
+    | "specification limit" | "requirement" | "acceptance criteria" | "acceptance criterion" | "min"
+    | "max" | "minimum" | "maximum" | "typical" | "typical value"
+}
+
+const numbering = ascii_set("0123456789 #()")
+
+// Returns true for the heading of any column of results, such as "Result 2" or "Retest".
+fn heads_results(cell: Str) -> Bool {
+  key = names.key(cell)
+  name = key.trim_chars(numbering)
+  heading_of(name) is :result_value or name is "retest" | "retest result" | "repeat result"
+}
+
+// Returns the columns, if the row has their headings. The `current` ones apply otherwise.
+fn read_headings(row: Row, current: Columns) -> Columns? {
   headings = row.cells.map(cell => heading_of(names.key(cell)))
   (test_column, result_column) = (headings.find(:test_name), headings.find(:result_value))
 
-  // A closing line such as `Result,Approved` isn't a row of headings.
-  if test_column is none and result_column is none | some(0) { return none }
+  // A closing line such as `Result,Approved` isn't a row of headings. But one that we don't know
+  // mustn't be passed over if it puts the supplier's limits where we look for results.
+  heads_limits = is_limit_heading(row.cell(current.result))
+  if test_column is none and result_column is none | some(0) and not heads_limits { return none }
   (some(test), some(result)) = (test_column, result_column)
     else fail row.invalid("the headings must include both Test and Result")
 
   if row.cells.any(cell => may_name_lot(cell)) { fail row.invalid(lot_in_column) }
 
-  for heading in [Heading.test_name, Heading.result_value, Heading.unit] {
-    if headings.count(other => other == heading) > 1 {
-      fail row.invalid("two columns have the same meaning")
-    }
+  if headings.count(heading => heading is :test_name) > 1
+      or headings.count(heading => heading is :unit) > 1
+      or row.cells.count(cell => heads_results(cell)) > 1 {
+    fail row.invalid("two columns have the same meaning")
   }
 
   Columns {
@@ -145,7 +162,7 @@ pub fn read(bytes: [u8], separator: csv.Separator?, is_test: fn(Str) -> Bool) ->
       if names_own_lot(row, columns) { fail row.invalid(lot_in_column) }
       id = current_lot else fail row.invalid("this result comes before any lot header")
       lots.get_or_insert(id, []).push(line)
-    } else if read_headings(row) is some(headed) {
+    } else if read_headings(row, columns) is some(headed) {
       columns = headed
     } else if lot_header(row) is some(id) {
       _ = lots.get_or_insert(id, [])

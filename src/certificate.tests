@@ -134,6 +134,25 @@ test "an equals sign, a supplier's limit and minutes aren't stray signs" {
   expect outline("Lot,A\nSetting time,5,min\nMaximum,7") == "A: Setting time=5 min, Maximum=7"
 }
 
+test "the supplier's limits aren't read as results under headings that we don't know" {
+  limit = each(
+    "{each("Limit", "Specification", "Spec", "Specification limit", "Requirement")}{each("", "s")}",
+    each("Spec.", "Acceptance criteria", "Acceptance criterion", "Typical", "Typical values"),
+    each("Min.", "MAX", "Minimum", "Maximum"),
+  )
+
+  expect outline("Lot,A\nAnalysis,{limit},Observed\nLead,NMT 1 ppm,")
+    == "2: the headings must include both Test and Result"
+  expect outline("Lot,A\nTest,{limit},Result\nLead,NMT 1 ppm,") == "A: Lead="
+}
+
+test "a second column of results isn't ignored" {
+  second = each("Result 2", "Value #2", "Results (2)", "Retest", "Retest result", "Repeat result")
+  expect outline("Test,Result,{each(second, "Parameter", "Unit,Units")}")
+    == "1: two columns have the same meaning"
+  expect outline("Lot,A\nTest,Result,Result date,Retest date\npH,5") == "A: pH=5"
+}
+
 test "a layout that could be misread is refused" {
   expect outline(each("Test,Limit,Observed", "Property,Limit,Result"))
     == "1: the headings must include both Test and Result"
