@@ -36,6 +36,8 @@ chose the answer that can't accept a bad lot.
 - "Complies" meets only the limit `complies`. "Does not comply" fails any limit.
 - Against a limit of absence, any amount above zero fails, while 0 or "< 10" can't be judged. If the
   limit names a sample, the result has to name one that's at least as large.
+- A detection limit is above zero. In the result's own cell it needs LOD, LOQ, DL, "detection limit"
+  or < before it, so "ND (5 ppm)" can't be judged.
 - A `text:` limit passes only the same words. Other words can't be judged.
 - A blank, a dash, "n/a", "pending" or "not tested" is missing, even beside a passing result.
 - A number may have 5,000 digits and an exponent of three digits, and a specification may declare 999

@@ -69,14 +69,27 @@ fn read_sample(text: Str, mark: DecimalMark) -> Sample? {
   }
 }
 
+const limit_labels: List<Text> = ["detection limit", "lod", "loq", "dl", "<"]
+
+fn without_brackets(text: Str) -> Text {
+  names.tidy(text.strip_prefix("(")?.strip_suffix(")") else text)
+}
+
+// A number that merely follows the words may be a count, a footnote or the end of a range.
+fn is_labeled_limit(detail: Str) -> Bool {
+  text = without_brackets(detail)
+  limit_labels.any(label => after_phrase(text, label) is not none)
+}
+
 // Reads a detection limit such as "(LOD 0.1 ppm)", "(< 0.1 ppm)" or "0.1".
 fn read_detection_limit(text: Str, unit_column: Str, mark: DecimalMark) -> Amount? {
-  var rest = names.tidy(text.strip_prefix("(")?.strip_suffix(")") else text)
+  var rest = without_brackets(text)
   for label in ["detection limit", "lod", "loq", "dl", ":", "=", "<"] {
     rest = after_phrase(rest, label) else continue
   }
 
   (number, unit) = try amount.read_single(rest, mark)
+  if number.digits.sign() <= 0 { return none }
   bounds = Bounds { low: none, high: Edge { number, is_included: false } }
   with_unit_column(Amount { extent: :bounded(bounds), unit }, unit_column)
 }
@@ -93,6 +106,7 @@ fn read_absence(bare: Finding, detail: Str, reported: Reported, mark: DecimalMar
     return :absent_in(sample)
   }
 
+  if not is_blank(detail) and not is_labeled_limit(detail) { return none }
   limit = if detail.is_empty() { reported.detection_limit.trim() } else { detail }
   if is_blank(limit) {
     return if is_plain_unit(reported.unit) { bare } else { none }

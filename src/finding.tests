@@ -24,6 +24,18 @@ test "not detected is a bound if its detection limit is given" {
   expect found(each("ND", "n.d.")) == :bare_nd
 }
 
+test "a number after an absence isn't taken for a detection limit unless it's called one" {
+  words = each("ND", "Absent", "Negative")
+  expect found("{words}{each("-5 ppm", " 5 CFU/g", " 5", " (1 positive)", " (1)", ": 5 ppm")}")
+    == :unreadable
+}
+
+test "a detection limit is above zero" {
+  limit = each("0", "0.00 ppm", "-1 ppm")
+  expect found("ND (LOD {limit})") == :unreadable
+  expect found("ND", "ppm", limit) == :unreadable
+}
+
 test "an absence may give its sample" {
   expect found(each("Absent in 25 g", "negative/25g", "not detected per 25 g"))
       is :absent_in(sample)
