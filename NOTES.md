@@ -39,7 +39,8 @@ chose the answer that can't accept a bad lot.
 - A detection limit is above zero. In the result's own cell it needs LOD, LOQ, DL, "detection limit"
   or < before it, so "ND (5 ppm)" can't be judged.
 - A `text:` limit passes only the same words. Other words can't be judged.
-- A blank, a dash, "n/a", "pending" or "not tested" is missing, even beside a passing result.
+- A blank, a dash, "n/a", "pending" or "not tested" is missing, even beside a passing result. But if the
+  unit's cell then holds a number or a failure, the line can't be judged.
 - A number may have 5,000 digits and an exponent of three digits, and a specification may declare 999
   places. These keep a short file from taking hours.
 

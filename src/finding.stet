@@ -99,6 +99,12 @@ fn is_plain_unit(column: Str) -> Bool {
   units.read(column) is some(unit) and unit.kind is not :other(_)
 }
 
+// A result that has slipped into the unit's cell isn't missing, which an optional test would allow.
+fn may_be_result(unit_column: Str) -> Bool {
+  units.read(unit_column) is none
+    or plain_wording(unit_column.lower_ascii()) is :detected | :does_not_comply
+}
+
 // `detail` is whatever follows the words that say that nothing was found.
 fn read_absence(bare: Finding, detail: Str, reported: Reported, mark: DecimalMark) -> Finding? {
   if bare is :not_detected
@@ -118,10 +124,10 @@ fn read_absence(bare: Finding, detail: Str, reported: Reported, mark: DecimalMar
 pub fn read(reported: Reported, mark: DecimalMark) -> Finding {
   text = names.tidy(reported.result)
   if plain_wording(text.lower_ascii()) is some(finding) {
-    return if finding is :complies and not is_plain_unit(reported.unit) {
-      :unreadable
-    } else {
-      finding
+    return match finding {
+      :complies if not is_plain_unit(reported.unit) => :unreadable
+      :not_reported if may_be_result(reported.unit) => :unreadable
+      else => finding
     }
   }
 

@@ -54,6 +54,12 @@ test "words are only understood if nothing qualifies them" {
   expect found(each("Complies", "Absent"), "Fails") == :unreadable
 }
 
+test "a result in the unit's cell isn't missing" {
+  expect found(each("", "-"), each("50 ppm", "50", "> 50", "NLT 50", "Fails", "Present"))
+    == :unreadable
+  expect found(each("", "-"), each("", "-", "ppm", "mg KOH/g", "n/a")) == :not_reported
+}
+
 test "a unit that's in both cells is shown once" {
   expect Reported { result: each("5", "5 mg"), unit: "mg" }.text() == "5 mg"
   expect Reported { result: "5 mg", unit: "g" }.text() == "5 mg g"
