@@ -32,6 +32,7 @@ chose the answer that can't accept a bad lot.
 - A quantity in a known unit, other than an angle, can't be negative unless its limit has a negative
   number. So "< 0.1 %" meets "0.0 to 0.5 %", and "-1 %" can't be judged.
 - A result with no unit isn't assumed to be in the limit's. A bare % or ppm is by mass.
+- A range such as "2 - 5 x 10^3 cP" isn't read, since the power of ten may or may not be for both ends.
 - Thousands separators aren't read, since 1,500 may be a decimal. A specification always uses a point.
 - "Complies" meets only the limit `complies`. "Does not comply" fails any limit.
 - Against a limit of absence, any amount above zero fails, while 0 or "< 10" can't be judged. If the

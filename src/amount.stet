@@ -83,6 +83,14 @@ fn read_range(text: Str, mark: DecimalMark) -> Amount? {
     (low_unit_text, some(upper)) = rest.cut_text(separator) else continue
     low_unit = units.read(low_unit_text) else continue
     (high, unit) = read_single(upper, mark) else continue
+
+    // In "2 - 5 x 10^3 cP", the low end may be either 2 or 2000.
+    if low_unit.kind is :plain_number
+        and number.has_exponent(upper.trim())
+        and not number.has_exponent(text) {
+      continue
+    }
+
     if low_unit.kind is :plain_number or low_unit.is_same_as(unit) {
       bounds = Bounds {
         low: Edge { number: low, is_included: true },

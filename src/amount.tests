@@ -59,6 +59,12 @@ test "a range includes both ends" {
   expect shown(each("-53 to -52 °", "-53° - -52°")) == "[-53..-52]|°"
 }
 
+test "a range is refused if its power of ten may or may not be for both ends" {
+  expect shown(each("2 - 5 x 10^3 cP", "2.0 to 5.0e3", "2–5×10^3 cP", "-5 to -2e-3")) == "none"
+  expect shown("2 x 10^3 - 5 x 10^3 cP") == "[2000..5000]|cP"
+  expect shown("2 cP - 5 x 10^3 cP") == "[2..5000]|cP"
+}
+
 test "wording that can't be read in full is refused" {
   expect shown(
     each("", "<", "< LOQ", "max.5", "about 5", "1,500", "1 000", "1.2.3", "5 ± 1", "1 ppm to 2 %")

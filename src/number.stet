@@ -36,6 +36,14 @@ fn read_exponent(text: Str) -> (Int, Str)? {
   none
 }
 
+const mantissa = ascii_set("0123456789.,")
+
+// Returns true if the text starts with a number that has a power of ten, such as 5 x 10^3.
+pub fn has_exponent(text: Str) -> Bool {
+  (_, unsigned) = split_sign(text)
+  read_exponent(unsigned[unsigned.skip(0, mantissa)..]) is not none
+}
+
 // Reads the number at the start of the text, and returns it with what follows. The caller has to
 // account for that, since it's ",500" if the text was "1,500" and the mark is a point.
 pub fn read(text: Str, mark: DecimalMark) -> (Number, Str)? {

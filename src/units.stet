@@ -80,6 +80,7 @@ fn known_unit(written: Str) -> (Kind, Int)? {
 fn looks_like_unit(written: Str) -> Bool {
   first = written.char_list().first() else return false
   (unicode.is_letter(first) or first is '%' | '°')
+    and not written.starts_with("to ")
     and not written.words().any(word => word[0].is_digit())
 }
 

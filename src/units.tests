@@ -98,5 +98,5 @@ test "an unknown unit matches only its own spelling" {
 }
 
 test "the rest of a number isn't a unit" {
-  expect read(each(",500", "000 CFU/g", "4 %", "^3", "and NMT 7.0", "± 0.2")) is none
+  expect read(each(",500", "000 CFU/g", "4 %", "^3", "and NMT 7.0", "± 0.2", "to -2")) is none
 }
