@@ -167,3 +167,116 @@ test "a layout that could be misread is refused" {
     message: "the file isn't UTF-8 text",
   }
 }
+
+// The rest writes a certificate from a plan, and checks that reading it gives the plan back. Each
+// cell holds its own line's number, so one that's taken from the wrong place can't go unnoticed.
+table Column | heading: Str | other_heading: Str {
+  name       | "Test"       | "PARAMETER"
+  value      | "Result"     | "found"
+  unit       | "Unit"       | "UoM"
+  detection  | "LOD"        | "Detection  limit"
+  limit      | "Limit"      | "Specification"
+  method     | "Method"     | "Remarks"
+}
+
+table LotName | id: Str {
+  first       | "A1"
+  longer      | "A10"
+  lower_case  | "a1"
+}
+
+table TestName | text: Str          | is_known: Bool {
+  ph           | "pH"               | true
+  lead         | "Lead"             | true
+  uniformity   | "Batch uniformity" | true
+  unknown      | "Tin"              | false
+}
+
+type HeaderForm = two_cells | colon | numbered
+
+type Step =
+  | header(LotName, HeaderForm)
+  | headings(List<Column>, Bool)
+  | entry(TestName, Column?)  // It may leave one column blank.
+  | doubtful_header
+  | blank_line
+
+data Plan { rows: List<List<Text>>, lots: Map<Text, List<Text>>, first_fault: Int? }
+
+fn planned(steps: [Step]) -> Plan {
+  var plan = Plan { rows: [], lots: Map<Text, List<Text>>(), first_fault: none }
+  var columns: List<Column> = [:name, :value, :unit], lot = "", doubt: Int? = none
+  for index, step in steps {
+    number = index + 1
+    match step {
+      :header(name, form) => {
+        (lot, doubt) = (name.id, none)
+        _ = plan.lots.get_or_insert(lot, [])
+        plan.rows.push(match form {
+          :two_cells => ["Lot", lot]
+          :colon => ["Batch: {lot}"]
+          :numbered => [" LOT No. ", " {lot} ", ""]
+        })
+      }
+      :headings(chosen, is_usual) => {
+        columns = []
+        for column in chosen + [Column.value, Column.name] { columns.push_unique(column) }
+        plan.rows.push(columns.map(it => "{if is_usual { it.heading } else { it.other_heading }}"))
+      }
+      :entry(name, blank) => {
+        cells = Column.all.map(column => {
+          if column is :name { return "{name.text}" }
+          if column == blank or not columns.has(column) { "" } else { "{column.name} {number}" }
+        })
+
+        plan.rows.push(columns.map(column => cells[Int(column)]))
+        plan.lots.get_or_insert(lot, []).push("{number}: {cells[..4].join("/")}")
+        if name.is_known { plan.first_fault = plan.first_fault else doubt }
+      }
+      :doubtful_header => {
+        doubt = number
+        plan.rows.push(columns.map(column => if column is :name { "Our lot Z" } else { "" }))
+        plan.lots.get_or_insert(lot, []).push("{number}: Our lot Z///")
+      }
+      :blank_line => plan.rows.push(["", " "])
+    }
+  }
+
+  plan
+}
+
+test "any layout gives each lot its own lines, and each line its own cells" (
+  steps: List<Step>,
+  allows_doubt: Bool,
+  is_quoted: Bool,
+  has_returns: Bool,
+) {
+  start: List<Step> = [:header(:first, :two_cells), :entry(:ph, none)]
+  plan = planned(start + steps.filter(step => allows_doubt or step is not :doubtful_header))
+  separator = each(",", ";", "\t", "|")
+  text = plan.rows
+    .map(row => row.map(cell => if is_quoted { "\"{cell}\"" } else { "{cell}" }).join(separator))
+    .join(if has_returns { "\r\n" } else { "\n" })
+  if plan.first_fault is some(number) {
+    expect outline(text).starts_with("{number}: this may start a lot")
+    return
+  }
+
+  lots = read_text(text).lots
+  expect lots.map(lot => lot.id) == plan.lots.keys()
+  for lot in lots {
+    expect lot.lines.all(line => line.are_clear)
+    expect plan.lots.get(lot.id) == lot.lines.map(line => {
+      cells = line.reported
+      "{line.number}: {line.test}/{cells.result}/{cells.unit}/{cells.detection_limit}"
+    })
+  }
+}
+
+test "each heading names its column" {
+  test_name = each("Test", "Tests", "Test name", "Parameter", "Analyte")
+  result = each("Result", "Results", "Test result", "Value", "Found")
+  (unit, limit) = (each("Unit", "Units", "UOM"), each("LOD", "LOQ", "DL", "Detection limit"))
+  expect outline("Lot,A\nLimit,{limit},{unit},{result},{test_name}\n9,0.1,ppm,ND,Lead")
+    == "A: Lead=ND ppm (LOD 0.1)"
+}
