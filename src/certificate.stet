@@ -5,8 +5,8 @@
 import csv
 import ./amount
 import ./finding { Reported }
+import ./headings { Columns, default_columns, lot_in_column, read_headings }
 import ./lot_words { is_lot_label, may_name_lot }
-import ./names
 import ./sheet { Invalid, Row }
 
 // `text` is the whole line. If the cells `are_clear`, nothing else on it can change its result.
@@ -15,20 +15,6 @@ pub data Lot { id: Text, lines: List<Line> }
 
 // `details` has the lines before the first lot, such as the supplier's name.
 pub data Certificate { details: List<Text>, lots: List<Lot> }
-
-data Columns { count: Int, test: Int, result: Int, unit: Int?, detection_limit: Int? }
-
-const default_columns = Columns { count: 3, test: 0, result: 1, unit: 2, detection_limit: none }
-
-type Heading = test_name | result_value | unit | detection_limit
-
-table heading_of(key: Str) -> Heading? {
-  "test" or "tests" or "test name" or "parameter" or "analyte" => :test_name
-  "result" or "results" or "test result" or "value" or "found" => :result_value
-  "unit" or "units" or "uom"                  => :unit
-  "lod" or "loq" or "dl" or "detection limit" => :detection_limit
-  else                                        => none
-}
 
 // Returns the lot's number, if the row is a header such as `Lot,A1` or `Batch No.: A1`. Any later
 // cells count as part of it, since they may be all that tells two lots apart.
@@ -44,8 +30,6 @@ fn lot_header(row: Row) -> Text? {
   joined(parts)
 }
 
-const lot_in_column = "a lot needs a header line, and can't be a column"
-
 // Returns true if a cell beside a result, such as a sample's name, may put it in another lot.
 fn names_own_lot(row: Row, columns: Columns) -> Bool {
   for column, cell in row.cells {
@@ -53,50 +37,6 @@ fn names_own_lot(row: Row, columns: Columns) -> Bool {
   }
 
   false
-}
-
-fn is_limit_heading(cell: Str) -> Bool {
-  names.key(cell).trim_suffix(".").trim_suffix("s") is "limit" | "specification" | "spec"
-    | "specification limit" | "requirement" | "acceptance criteria" | "acceptance criterion" | "min"
-    | "max" | "minimum" | "maximum" | "typical" | "typical value"
-}
-
-const numbering = ascii_set("0123456789 #()")
-
-// Returns true for the heading of any column of results, such as "Result 2" or "Retest".
-fn heads_results(cell: Str) -> Bool {
-  key = names.key(cell)
-  name = key.trim_chars(numbering)
-  heading_of(name) is :result_value or name is "retest" | "retest result" | "repeat result"
-}
-
-// Returns the columns, if the row has their headings. The `current` ones apply otherwise.
-fn read_headings(row: Row, current: Columns) -> Columns? {
-  headings = row.cells.map(cell => heading_of(names.key(cell)))
-  (test_column, result_column) = (headings.find(:test_name), headings.find(:result_value))
-
-  // A closing line such as `Result,Approved` isn't a row of headings. But one that we don't know
-  // mustn't be passed over if it puts the supplier's limits where we look for results.
-  heads_limits = is_limit_heading(row.cell(current.result))
-  if test_column is none and result_column is none | some(0) and not heads_limits { return none }
-  (some(test), some(result)) = (test_column, result_column)
-    else fail row.invalid("the headings must include both Test and Result")
-
-  if row.cells.any(cell => may_name_lot(cell)) { fail row.invalid(lot_in_column) }
-
-  if headings.count(heading => heading is :test_name) > 1
-      or headings.count(heading => heading is :unit) > 1
-      or row.cells.count(cell => heads_results(cell)) > 1 {
-    fail row.invalid("two columns have the same meaning")
-  }
-
-  Columns {
-    count: row.cells.size,
-    test,
-    result,
-    unit: headings.find(:unit),
-    detection_limit: headings.find(:detection_limit),
-  }
 }
 
 fn joined(cells: [Text]) -> Text { cells.filter(cell => not cell.is_empty()).join(" | ") }

@@ -1,0 +1,64 @@
+// Reads the row of headings that says which of a certificate's columns is which.
+import ./lot_words { may_name_lot }
+import ./names
+import ./sheet { Row }
+
+pub data Columns { count: Int, test: Int, result: Int, unit: Int?, detection_limit: Int? }
+
+pub const default_columns = Columns { count: 3, test: 0, result: 1, unit: 2, detection_limit: none }
+
+type Heading = test_name | result_value | unit | detection_limit
+
+table heading_of(key: Str) -> Heading? {
+  "test" or "tests" or "test name" or "parameter" or "analyte" => :test_name
+  "result" or "results" or "test result" or "value" or "found" => :result_value
+  "unit" or "units" or "uom"                  => :unit
+  "lod" or "loq" or "dl" or "detection limit" => :detection_limit
+  else                                        => none
+}
+
+pub const lot_in_column = "a lot needs a header line, and can't be a column"
+
+fn is_limit_heading(cell: Str) -> Bool {
+  names.key(cell).trim_suffix(".").trim_suffix("s") is "limit" | "specification" | "spec"
+    | "specification limit" | "requirement" | "acceptance criteria" | "acceptance criterion" | "min"
+    | "max" | "minimum" | "maximum" | "typical" | "typical value"
+}
+
+const numbering = ascii_set("0123456789 #()")
+
+// Returns true for the heading of any column of results, such as "Result 2" or "Retest".
+fn heads_results(cell: Str) -> Bool {
+  key = names.key(cell)
+  name = key.trim_chars(numbering)
+  heading_of(name) is :result_value or name is "retest" | "retest result" | "repeat result"
+}
+
+// Returns the columns, if the row has their headings. The `current` ones apply otherwise.
+pub fn read_headings(row: Row, current: Columns) -> Columns? {
+  meanings = row.cells.map(cell => heading_of(names.key(cell)))
+  (test_column, result_column) = (meanings.find(:test_name), meanings.find(:result_value))
+
+  // A closing line such as `Result,Approved` isn't a row of headings. But one that we don't know
+  // mustn't be passed over if it puts the supplier's limits where we look for results.
+  heads_limits = is_limit_heading(row.cell(current.result))
+  if test_column is none and result_column is none | some(0) and not heads_limits { return none }
+  (some(test), some(result)) = (test_column, result_column)
+    else fail row.invalid("the headings must include both Test and Result")
+
+  if row.cells.any(cell => may_name_lot(cell)) { fail row.invalid(lot_in_column) }
+
+  if meanings.count(heading => heading is :test_name) > 1
+      or meanings.count(heading => heading is :unit) > 1
+      or row.cells.count(cell => heads_results(cell)) > 1 {
+    fail row.invalid("two columns have the same meaning")
+  }
+
+  Columns {
+    count: row.cells.size,
+    test,
+    result,
+    unit: meanings.find(:unit),
+    detection_limit: meanings.find(:detection_limit),
+  }
+}
