@@ -17,6 +17,8 @@ table heading_of(key: Str) -> Heading? {
   else                                        => none
 }
 
+fn meaning_of(cell: Str) -> Heading? { heading_of(names.key(cell)) }
+
 pub const lot_in_column = "a lot needs a header line, and can't be a column"
 
 fn is_limit_heading(cell: Str) -> Bool {
@@ -34,9 +36,32 @@ fn heads_results(cell: Str) -> Bool {
   heading_of(name) is :result_value or name is "retest" | "retest result" | "repeat result"
 }
 
+fn is_repeated(meanings: [Heading?], heading: Heading) -> Bool {
+  meanings.find(heading) != meanings.find_last_where(meaning => meaning == heading)
+}
+
 // Returns the columns, if the row has their headings. The `current` ones apply otherwise.
 pub fn read_headings(row: Row, current: Columns) -> Columns? {
-  meanings = row.cells.map(cell => heading_of(names.key(cell)))
+  // The test, the result and the unit are each in the one column that's headed so.
+  claim if succeeds and result is some(columns) {
+    columns.count == row.cells.size
+      and 0 <= columns.test < columns.count
+      and 0 <= columns.result < columns.count
+      and every column, cell in row.cells {
+        meaning = meaning_of(cell)
+        (meaning is :test_name) == (column == columns.test)
+          and (meaning is :result_value) == (column == columns.result)
+          and (meaning is :unit) == (column == columns.unit)
+          and (if column == columns.detection_limit { meaning is :detection_limit })
+      }
+  }
+
+  // A row that heads a column of tests is never passed over.
+  claim if succeeds and result is none {
+    every cell in row.cells { meaning_of(cell) is not :test_name }
+  }
+
+  meanings = row.cells.map(cell => meaning_of(cell))
   (test_column, result_column) = (meanings.find(:test_name), meanings.find(:result_value))
 
   // A closing line such as `Result,Approved` isn't a row of headings. But one that we don't know
@@ -48,8 +73,9 @@ pub fn read_headings(row: Row, current: Columns) -> Columns? {
 
   if row.cells.any(cell => may_name_lot(cell)) { fail row.invalid(lot_in_column) }
 
-  if meanings.count(heading => heading is :test_name) > 1
-      or meanings.count(heading => heading is :unit) > 1
+  if is_repeated(meanings, :test_name)
+      or is_repeated(meanings, :result_value)
+      or is_repeated(meanings, :unit)
       or row.cells.count(cell => heads_results(cell)) > 1 {
     fail row.invalid("two columns have the same meaning")
   }
