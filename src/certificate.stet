@@ -86,45 +86,79 @@ fn guess_separator(text: Str, is_test: fn(Str) -> Bool) -> csv.Separator {
   best
 }
 
-// `is_test` says whether a name is one that the specification knows. If a lot has several headers,
-// as it may on a second page, all of its lines are gathered under the first.
-pub fn read(bytes: [u8], separator: csv.Separator?, is_test: fn(Str) -> Bool) -> Certificate {
-  var details = List<Text>(), lots = Map<Text, List<Line>>(), columns = default_columns
-  var current_lot: Text? = none, doubtful_header: Row? = none
-  text = sheet.as_text(bytes)
-  for row in sheet.read(text, separator else guess_separator(text, is_test)) {
-    line = read_line(row, columns)
-    if is_test(line.test) and not is_lot_label(row.cell(0).cut(':').0) {
-      if doubtful_header is some(header) {
-        fail header.invalid("this may start a lot, but isn't a header such as Lot,A123")
-      }
+// What a row turned out to be. A `remark` is a line that names no test that we know.
+type Entry = header(Text) | headings(Columns) | result(Line) | remark(Line)
 
-      if names_own_lot(row, columns) { fail row.invalid(lot_in_column) }
-      id = current_lot else fail row.invalid("this result comes before any lot header")
-      lots.get_or_insert(id, []).push(line)
-    } else if read_headings(row, columns) is some(headed) {
-      columns = headed
-    } else if lot_header(row) is some(id) {
-      _ = lots.get_or_insert(id, [])
-      (current_lot, doubtful_header) = (id, none)
-    } else {
-      if row.cells.any(cell => may_name_lot(cell)) { doubtful_header = row }
-      id = current_lot else {
+fn has_lot_label(row: Row) -> Bool { is_lot_label(row.cell(0).cut(':').0) }
+fn may_start_lot(row: Row) -> Bool { row.cells.any(cell => may_name_lot(cell)) }
+
+fn read_entry(row: Row, columns: Columns, is_test: fn(Str) -> Bool) -> Entry {
+  line = read_line(row, columns)
+  if is_test(line.test) and not has_lot_label(row) { return :result(line) }
+  if read_headings(row, columns) is some(headed) { return :headings(headed) }
+  if lot_header(row) is some(id) { :header(id) } else { :remark(line) }
+}
+
+// Refuses the first row that leaves a result's lot in doubt.
+fn read_entries(rows: [Row], is_test: fn(Str) -> Bool) -> List<Entry> {
+  var entries = List<Entry>(), columns = default_columns
+  var is_in_lot = false, doubtful_header: Size? = none
+  for at, row in rows {
+    entry = read_entry(row, columns, is_test)
+    match entry {
+      :header(_) => (is_in_lot, doubtful_header) = (true, none)
+      :headings(headed) => columns = headed
+      :result(_) => {
+        if doubtful_header is some(header) {
+          fail rows[header].invalid("this may start a lot, but isn't a header such as Lot,A123")
+        }
+
+        if names_own_lot(row, columns) { fail row.invalid(lot_in_column) }
+        if not is_in_lot { fail row.invalid("this result comes before any lot header") }
+      }
+      :remark(line) => {
+        if may_start_lot(row) { doubtful_header = at }
+        if is_in_lot and line.test.is_empty() and not line.reported.result.is_empty() {
+          fail row.invalid("this result has no test name")
+        }
+      }
+    }
+
+    entries.push(entry)
+  }
+
+  entries
+}
+
+// If a lot has several headers, as it may on a second page, all of its lines go under the first.
+fn gather(take entries: List<Entry>) -> Certificate {
+  var details = List<Text>(), lots = Map<Text, List<Line>>(), current_lot: Text? = none
+  for entry in take entries {
+    match take entry {
+      :header(id) => {
+        _ = lots.get_or_insert(id, [])
+        current_lot = id
+      }
+      :headings(_) => {}
+      :result(line) | :remark(line) => if current_lot is some(id) {
+        lots.get_or_insert(id, []).push(line)
+      } else {
         details.push(line.text)
-        continue
       }
-
-      if line.test.is_empty() and not line.reported.result.is_empty() {
-        fail row.invalid("this result has no test name")
-      }
-
-      lots.get_or_insert(id, []).push(line)
     }
   }
 
-  if lots.is_empty() {
+  Certificate { details, lots: lots.map((id, lines) => Lot { id, lines }) }
+}
+
+// `is_test` says whether a name is one that the specification knows.
+pub fn read(bytes: [u8], separator: csv.Separator?, is_test: fn(Str) -> Bool) -> Certificate {
+  text = sheet.as_text(bytes)
+  entries = read_entries(sheet.read(text, separator else guess_separator(text, is_test)), is_test)
+  certificate = gather(entries)
+  if certificate.lots.is_empty() {
     fail Invalid { line: none, message: "there's no lot header, such as Lot,A123" }
   }
 
-  Certificate { details, lots: lots.map((id, lines) => Lot { id, lines }) }
+  certificate
 }
