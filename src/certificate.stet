@@ -86,25 +86,111 @@ fn guess_separator(text: Str, is_test: fn(Str) -> Bool) -> csv.Separator {
   best
 }
 
-// What a row turned out to be. A `remark` is a line that names no test that we know.
-type Entry = header(Text) | headings(Columns) | result(Line) | remark(Line)
+// What a row turned out to be.
+type Entry =
+  | header(Text)
+  | headings(Columns)
+  | result(Line)
+  | remark(Line)    // It names no test that we know.
+  | doubtful(Line)  // It isn't a header as we know them, but may be meant as one.
 
 fn has_lot_label(row: Row) -> Bool { is_lot_label(row.cell(0).cut(':').0) }
 fn may_start_lot(row: Row) -> Bool { row.cells.any(cell => may_name_lot(cell)) }
 
-fn read_entry(row: Row, columns: Columns, is_test: fn(Str) -> Bool) -> Entry {
+fn read_entry(row: Row, columns: Columns, names_test: Bool) -> Entry {
+  // A line's test and result are the cells in those columns, and it has no cell beyond the last.
+  claim if succeeds and result is :result(line) | :remark(line) | :doubtful(line) {
+    line.number == row.line
+      and line.test == row.cell(columns.test)
+      and line.reported.result == row.cell(columns.result)
+      and line.reported.unit == row.cell(columns.unit)
+      and line.reported.detection_limit == row.cell(columns.detection_limit)
+      and line.are_clear == (row.cells.size <= columns.count and not has_stray_sign(row, columns))
+  }
+
+  // No result is taken for anything else, and no mention of a lot goes unnoticed.
+  claim if succeeds {
+    (result is :result(_)) == (names_test and not has_lot_label(row)) and match result {
+      :header(id) => lot_header(row) == id
+      :headings(headed) => read_headings(row, columns) == headed and not may_start_lot(row)
+      :result(_) => not names_own_lot(row, columns)
+      :remark(_) => not has_lot_label(row) and not may_start_lot(row)
+      :doubtful(_) => not has_lot_label(row)
+    }
+  }
+
+  // No row of headings is passed over.
+  claim if succeeds and result is not :result(_) | :headings(_) {
+    read_headings(row, columns) is none
+  }
+
   line = read_line(row, columns)
-  if is_test(line.test) and not has_lot_label(row) { return :result(line) }
+  if names_test and not has_lot_label(row) {
+    if names_own_lot(row, columns) { fail row.invalid(lot_in_column) }
+    return :result(line)
+  }
+
   if read_headings(row, columns) is some(headed) { return :headings(headed) }
-  if lot_header(row) is some(id) { :header(id) } else { :remark(line) }
+  if lot_header(row) is some(id) { return :header(id) }
+  if may_start_lot(row) { :doubtful(line) } else { :remark(line) }
+}
+
+// The columns that the last headings gave.
+spec fn columns_after(entries: [Entry]) -> Columns {
+  last = entries.last() else return default_columns
+  if last is :headings(columns) { columns } else { columns_after(entries[..entries.size - 1]) }
+}
+
+// The lot that the last header named.
+spec fn lot_after(entries: [Entry]) -> Text? {
+  last = entries.last() else return none
+  if last is :header(id) { id } else { lot_after(entries[..entries.size - 1]) }
+}
+
+// Whether a doubtful line has come since the last header.
+spec fn is_in_doubt(entries: [Entry]) -> Bool {
+  last = entries.last() else return false
+  last is :doubtful(_) or (last is not :header(_) and is_in_doubt(entries[..entries.size - 1]))
 }
 
 // Refuses the first row that leaves a result's lot in doubt.
 fn read_entries(rows: [Row], is_test: fn(Str) -> Bool) -> List<Entry> {
+  // Each row is read by the nearest headings above it.
+  claim if succeeds {
+    result.size == rows.size and every at, entry in result {
+      headed = columns_after(result[..at])
+      read_entry(rows[at], headed, is_test(rows[at].cell(headed.test))) == entry
+    }
+  }
+
+  // Each result has a header above it, with nothing between them that may start another lot.
+  claim if succeeds {
+    every at, entry in result {
+      if entry is :result(_) {
+        lot_after(result[..at]) is not none and not is_in_doubt(result[..at])
+      }
+    }
+  }
+
   var entries = List<Entry>(), columns = default_columns
   var is_in_lot = false, doubtful_header: Size? = none
   for at, row in rows {
-    entry = read_entry(row, columns, is_test)
+    invariant entries.size == at
+    invariant columns == columns_after(entries)
+    invariant is_in_lot == (lot_after(entries) is not none)
+    invariant (doubtful_header is not none) == is_in_doubt(entries)
+    invariant every done, entry in entries {
+      headed = columns_after(entries[..done])
+      read_entry(rows[done], headed, is_test(rows[done].cell(headed.test))) == entry
+    }
+
+    invariant every done, entry in entries {
+      if entry is :result(_) {
+        lot_after(entries[..done]) is not none and not is_in_doubt(entries[..done])
+      }
+    }
+
+    entry = read_entry(row, columns, is_test(row.cell(columns.test)))
     match entry {
       :header(_) => (is_in_lot, doubtful_header) = (true, none)
       :headings(headed) => columns = headed
@@ -113,11 +199,10 @@ fn read_entries(rows: [Row], is_test: fn(Str) -> Bool) -> List<Entry> {
           fail rows[header].invalid("this may start a lot, but isn't a header such as Lot,A123")
         }
 
-        if names_own_lot(row, columns) { fail row.invalid(lot_in_column) }
         if not is_in_lot { fail row.invalid("this result comes before any lot header") }
       }
-      :remark(line) => {
-        if may_start_lot(row) { doubtful_header = at }
+      :remark(line) | :doubtful(line) => {
+        if entry is :doubtful(_) { doubtful_header = at }
         if is_in_lot and line.test.is_empty() and not line.reported.result.is_empty() {
           fail row.invalid("this result has no test name")
         }
@@ -130,17 +215,51 @@ fn read_entries(rows: [Row], is_test: fn(Str) -> Bool) -> List<Entry> {
   entries
 }
 
+// The lines whose nearest header above names this lot, in order.
+spec fn lines_under(entries: [Entry], id: Text) -> [Line] {
+  last = entries.last() else return []
+  above = entries[..entries.size - 1]
+  if last is :result(line) | :remark(line) | :doubtful(line) and lot_after(above) == id {
+    lines_under(above, id) + [line]
+  } else {
+    lines_under(above, id)
+  }
+}
+
 // If a lot has several headers, as it may on a second page, all of its lines go under the first.
 fn gather(take entries: List<Entry>) -> Certificate {
+  // A lot has all of the lines that are listed under it, and no others.
+  claim every lot in result.lots { lot.lines == lines_under(old entries, lot.id) }
+
+  // Every header's lot is there, and just once.
+  claim every entry in old entries {
+    if entry is :header(id) {
+      any lot in result.lots { lot.id == id }
+    }
+  }
+
+  claim every at, lot in result.lots {
+    every earlier in result.lots[..at] { earlier.id != lot.id }
+  }
+
   var details = List<Text>(), lots = Map<Text, List<Line>>(), current_lot: Text? = none
-  for entry in take entries {
+  for at, entry in take entries {
+    invariant current_lot == lot_after((old entries)[..at])
+    invariant every id: Text {
+      (lots.get(id) else []) == lines_under((old entries)[..at], id)
+    }
+
+    invariant every earlier in (old entries)[..at] {
+      if earlier is :header(id) { lots.has(id) }
+    }
+
     match take entry {
       :header(id) => {
         _ = lots.get_or_insert(id, [])
         current_lot = id
       }
       :headings(_) => {}
-      :result(line) | :remark(line) => if current_lot is some(id) {
+      :result(line) | :remark(line) | :doubtful(line) => if current_lot is some(id) {
         lots.get_or_insert(id, []).push(line)
       } else {
         details.push(line.text)

@@ -9,6 +9,12 @@ pub data Invalid { line: Int?, message: Text }
 
 // A row may leave off its last cells, which are then blank, as is a column that doesn't exist.
 pub fn Row.cell(self, column: Int?) -> Str {
+  claim every index, cell in @cells {
+    if column == index { result == cell }
+  }
+
+  claim if column is none or (column is some(index) and index >= @cells.size) { result.is_empty() }
+
   if column is some(index) and index < @cells.size { @cells[index] } else { "" }
 }
 
