@@ -78,6 +78,10 @@ fn end_at(number: Number, shift: Int, is_included: Bool) -> End {
 }
 
 fn stated_values(extent: Extent, shift: Int) -> Interval {
+  claim every value: Fraction {
+    if states(extent, shift, value) { result.has(value) }
+  }
+
   match extent {
     // We don't know how the supplier rounds a tie, so both ends are included.
     :single(number) if is_coarse(number, shift) => Interval {
@@ -98,12 +102,16 @@ spec fn excess(value: Fraction, number: Number, shift: Int) -> Int {
     - number.digits.value() * power(10, number.exponent + shift) * value.denominator.value()
 }
 
-// Whether the amount allows a value, which is counted in the limit's steps. This says nothing of a
-// coarse number.
-pub spec fn NumericLimit.allows(self, stated: Amount, value: Fraction) -> Bool {
-  shift = stated.unit.power - @unit.power + @places
-  (value.numerator.value() >= 0 or @may_be_negative()) and match stated.extent {
-    :single(number) => number.exponent + shift <= 0 and excess(value, number, shift) == 0
+// Whether the value is no further from a coarse number than half of that number's last digit.
+spec fn is_within_half_digit(value: Fraction, number: Number, shift: Int) -> Bool {
+  last_digit = power(10, number.exponent + shift) * value.denominator.value()
+  -last_digit <= 2 * excess(value, number, shift) <= last_digit
+}
+
+spec fn states(extent: Extent, shift: Int, value: Fraction) -> Bool {
+  match extent {
+    :single(number) if number.exponent + shift > 0 => is_within_half_digit(value, number, shift)
+    :single(number) => excess(value, number, shift) == 0
     :bounded(bounds) => (if bounds.low is some(edge) {
       excess(value, edge.number, shift) >= if edge.is_included { 0 } else { 1 }
     })
@@ -111,6 +119,12 @@ pub spec fn NumericLimit.allows(self, stated: Amount, value: Fraction) -> Bool {
         excess(value, edge.number, shift) <= if edge.is_included { 0 } else { -1 }
       })
   }
+}
+
+// Whether the amount allows a value, which is counted in the limit's steps.
+pub spec fn NumericLimit.allows(self, stated: Amount, value: Fraction) -> Bool {
+  (value.numerator.value() >= 0 or @may_be_negative())
+    and states(stated.extent, stated.unit.power - @unit.power + @places, value)
 }
 
 // An amount is inside only if every value that it allows would pass, once that value is converted
@@ -122,6 +136,14 @@ pub fn NumericLimit.assess(self, stated: Amount) -> Assessment {
       (if result is :compared(:inside) { @limit.would_pass(value, rounded) })
         and (if result is :compared(:outside) { not @limit.would_pass(value, rounded) })
     }
+  }
+
+  // A possible number that has enough places is never left undecided.
+  claim if stated.unit.kind == @unit.kind
+      and stated.extent is :single(number)
+      and number.exponent + stated.unit.power - @unit.power + @places <= 0
+      and (number.digits.value() >= 0 or @may_be_negative()) {
+    result is :compared(:inside | :outside)
   }
 
   shift = @shift_from(stated.unit) else return :wrong_unit
