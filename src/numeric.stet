@@ -131,10 +131,10 @@ pub spec fn NumericLimit.allows(self, stated: Amount, value: Fraction) -> Bool {
 // exactly and rounded once. It's outside only if every such value would fail.
 pub fn NumericLimit.assess(self, stated: Amount) -> Assessment {
   claim (result is :wrong_unit) == (stated.unit.kind != @unit.kind)
-  claim every value: Fraction, rounded: Int {
-    if @allows(stated, value) and @limit.rounds_to(value, rounded) {
-      (if result is :compared(:inside) { @limit.would_pass(value, rounded) })
-        and (if result is :compared(:outside) { not @limit.would_pass(value, rounded) })
+  claim every value: Fraction, rounded: Integer {
+    if @allows(stated, value) and @limit.rounds_to(value, rounded.value()) {
+      (if result is :compared(:inside) { @limit.would_pass(value, rounded.value()) })
+        and (if result is :compared(:outside) { not @limit.would_pass(value, rounded.value()) })
     }
   }
 
@@ -155,13 +155,13 @@ pub fn NumericLimit.assess(self, stated: Amount) -> Assessment {
     if @allows(stated, value) { allowed.has(value) }
   }
 
-  prove every value: Fraction, rounded: Int {
-    if allowed.has(value) and @limit.rounds_to(value, rounded) {
-      (if fit is :inside { @limit.would_pass(value, rounded) })
-        and (if fit is :outside { not @limit.would_pass(value, rounded) })
+  prove every value: Fraction, rounded: Integer {
+    if allowed.has(value) and @limit.rounds_to(value, rounded.value()) {
+      (if fit is :inside { @limit.would_pass(value, rounded.value()) })
+        and (if fit is :outside { not @limit.would_pass(value, rounded.value()) })
     }
   } by {
-    fit_holds_for_every_value(@limit, allowed, value, rounded)
+    fit_holds_for_every_value(@limit, allowed, value, rounded.value())
   }
 
   :compared(fit)
