@@ -26,6 +26,38 @@ fn threshold(edge: Edge?, places: Int) -> Threshold? {
   }
 }
 
+// Whether the threshold is exactly the edge, counted in steps of that many places.
+spec fn is_threshold_for(compared: Threshold?, written: Edge?, places: Int) -> Bool {
+  some(edge) = written else return compared is none
+  compared is some(threshold)
+    and threshold.is_included == edge.is_included
+    and edge.number.exponent + places >= 0
+    and threshold.steps.value()
+      == edge.number.digits.value() * power(10, edge.number.exponent + places)
+}
+
+spec fn has_places(written: Edge?, places: Int) -> Bool {
+  if written is some(edge) { places == max(-edge.number.exponent, 0) }
+}
+
+// Whether this is the limit that's written so, with nothing moved, dropped or rounded.
+pub spec fn NumericLimit.is_written_as(
+  self,
+  bounds: Bounds,
+  unit: Unit,
+  rounding: Round?,
+  declared_places: Int?,
+) -> Bool {
+  @unit == unit
+    and @limit.rounding == rounding
+    and is_threshold_for(@limit.min, bounds.low, @places)
+    and is_threshold_for(@limit.max, bounds.high, @places)
+    and match declared_places {
+      some(declared) => @places == declared
+      none => has_places(bounds.low, @places) and has_places(bounds.high, @places)
+    }
+}
+
 // Unless the places are declared, they're the ones that the limit is written with.
 pub fn NumericLimit.new(
   bounds: Bounds,
@@ -33,6 +65,17 @@ pub fn NumericLimit.new(
   rounding: Round?,
   declared_places: Int?,
 ) -> NumericLimit {
+  claim if succeeds {
+    result.is_written_as(bounds, unit, rounding, declared_places)
+  }
+
+  // With no rounding, a value passes just when the limit's own words would allow it as a result.
+  claim if succeeds and rounding is none {
+    every value: Fraction {
+      result.limit.would_pass(value, 0) == states(:bounded(bounds), result.places, value)
+    }
+  }
+
   written = [bounds.low, bounds.high].filter_map(edge => edge?.number.places())
   most = written.max() else panic("a bound has an edge")
   if declared_places is none and written.min() != most { fail Problem.uneven_places }

@@ -53,6 +53,25 @@ fn worded_criterion(limit: Str) -> Criterion? {
 }
 
 fn read_criterion(row: Row, limit: Str, rounding: Str, places: Str) -> Criterion {
+  // The limit that's compared is the one that's written, with that row's rounding and places.
+  claim if succeeds {
+    worded = finding.read(Reported { result: limit }, :point)
+    match result {
+      :numeric(rule) => amount.read(limit, :point) is some(stated)
+        and stated.extent is :bounded(bounds)
+        and rule.is_written_as(
+          bounds,
+          stated.unit,
+          read_rounding(row, rounding),
+          read_places(row, places),
+        )
+      :absent(none) => worded is :not_detected
+      :absent(some(sample)) => worded is :absent_in(written) and written == sample
+      :complies => worded is :complies
+      :wording(words) => after_phrase(limit, "text:") is some(written) and written == words
+    }
+  }
+
   if worded_criterion(limit) is some(worded) {
     if rounding.lower_ascii() is "" | "none" and places.is_empty() { return worded }
     fail row.invalid("only a numeric limit can have rounding or places")
