@@ -87,26 +87,61 @@ fn read_criterion(row: Row, limit: Str, rounding: Str, places: Str) -> Criterion
   })
 }
 
-pub fn read(bytes: [u8]) -> Specification {
+fn read_requirement(file: sheet.Table, row: Row) -> Requirement {
+  // A test has the limit on its own row, and is required unless that row says no.
+  claim if succeeds {
+    (rounding, places) = (file.cell(row, "rounding"), file.cell(row, "places"))
+    result.test == file.cell(row, "test")
+      and result.criterion == read_criterion(row, file.cell(row, "limit"), rounding, places)
+      and result.is_required == (file.cell(row, "required").lower_ascii() != "no")
+  }
+
+  limit = file.cell(row, "limit")
+  Requirement {
+    test: file.cell(row, "test"),
+    limit,
+    criterion: read_criterion(row, limit, file.cell(row, "rounding"), file.cell(row, "places")),
+    is_required: read_is_required(row, file.cell(row, "required")),
+  }
+}
+
+fn read_rows(file: sheet.Table) -> Specification {
+  // No row is dropped, and each test's name stands for its own requirement.
+  claim if succeeds {
+    result.requirements.size == file.rows.size and every position, row in file.rows {
+      if read_requirement(file, row) returns written { result.requirements[position] == written }
+    }
+  }
+
+  claim if succeeds {
+    every position, requirement in result.requirements {
+      if result.position_of(requirement.test) returns found { found == position }
+    }
+  }
+
   // Otherwise a lot with no results at all would pass.
   claim if succeeds {
     result.requirements.any(requirement => requirement.is_required)
   }
 
-  file = sheet.read_table(bytes, ["test", "limit"], ["rounding", "places", "required", "note"])
   var requirements = List<Requirement>(), positions = Map<Text, Size>()
-  for row in file.rows {
-    (name, limit) = (file.cell(row, "test"), file.cell(row, "limit"))
+  for at, row in file.rows {
+    invariant requirements.size == at
+    invariant every _, position in positions { position < at }
+    invariant every position, earlier in file.rows[..at] {
+      if read_requirement(file, earlier) returns written { requirements[position] == written }
+    }
+
+    invariant every position, requirement in requirements {
+      if names.key(requirement.test) returns key { positions.get(key) == position }
+    }
+
+    name = file.cell(row, "test")
     if name.is_empty() { fail row.invalid("the test has no name") }
     if positions.has(names.key(name)) { fail row.invalid("\"{name}\" is listed twice") }
 
     positions[names.key(name)] = requirements.size
-    requirements.push(Requirement {
-      test: name,
-      limit,
-      criterion: read_criterion(row, limit, file.cell(row, "rounding"), file.cell(row, "places")),
-      is_required: read_is_required(row, file.cell(row, "required")),
-    })
+    requirements.push(read_requirement(file, row))
   }
 
   if not requirements.any(requirement => requirement.is_required) {
@@ -114,6 +149,10 @@ pub fn read(bytes: [u8]) -> Specification {
   }
 
   Specification { requirements, positions }
+}
+
+pub fn read(bytes: [u8]) -> Specification {
+  read_rows(sheet.read_table(bytes, ["test", "limit"], ["rounding", "places", "required", "note"]))
 }
 
 // Returns the place in `requirements` of the test that has this name.
