@@ -1,4 +1,5 @@
 // Judges one result against what the specification asks of its test, and says why.
+import big { exponents_add, power }
 import ./amount { Amount }
 import ./finding { Finding, Reported, Sample }
 import ./limit { Fit }
@@ -89,8 +90,37 @@ fn is_above_zero(stated: Amount) -> Bool {
   }
 }
 
+// Whether the sample is of the same kind as the other, and no smaller.
+spec fn is_at_least(sample: Sample, other: Sample) -> Bool {
+  gap = (sample.size.exponent + sample.unit.power) - (other.size.exponent + other.unit.power)
+  sample.unit.kind == other.unit.kind
+    and sample.size.digits.value() * power(10, gap) >= other.size.digits.value() * power(10, -gap)
+}
+
+// Two numbers compare the same once the powers of ten that they share are canceled.
+proof fn shared_powers_cancel(left: Int, m: Int, right: Int, n: Int) {
+  claim (left * power(10, m) * power(10, -n) >= right * power(10, n) * power(10, -m))
+    == (left * power(10, m - n) >= right * power(10, n - m))
+
+  shared = min(max(m, 0) + max(-n, 0), max(n, 0) + max(-m, 0))
+  exponents_add(10, max(m, 0), max(-n, 0))
+  exponents_add(10, max(n, 0), max(-m, 0))
+  exponents_add(10, max(m - n, 0), shared)
+  exponents_add(10, max(n - m, 0), shared)
+  prove power(10, m) * power(10, -n) == power(10, m - n) * power(10, shared)
+  prove power(10, n) * power(10, -m) == power(10, n - m) * power(10, shared)
+}
+
 fn covers(tested: Sample, needed: Sample) -> Bool {
+  claim result == is_at_least(tested, needed)
+
   shift = tested.unit.shift_to(needed.unit) else return false
+  proof shared_powers_cancel(
+    tested.size.digits.value(),
+    tested.size.exponent + shift,
+    needed.size.digits.value(),
+    needed.size.exponent,
+  )
   tested.size.times_ten_to(shift).fraction().compare(needed.size.fraction()) >= 0
 }
 
@@ -126,12 +156,47 @@ fn judge_any(found: Finding) -> Judgment {
 }
 
 pub fn Criterion.judge(self, reported: Reported, mark: DecimalMark) -> Judgment {
-  claim if finding.read(reported, mark) is :not_reported { result.verdict is :missing }
+  spec said = finding.read(reported, mark)
+
+  // Whatever the limit, only a result that isn't given is missing, and a reported failure fails.
+  claim (result.verdict is :missing) == (said is :not_reported)
+  claim if said is :does_not_comply { result.verdict is :failing }
 
   // A numeric limit is only met by an amount that's assessed as inside it.
-  claim if self is :numeric(rule) and result.verdict is :passing {
-    finding.read(reported, mark) is :measured(stated) | :below_detection(stated)
-      and rule.assess(stated) is :compared(:inside)
+  claim if self is :numeric(rule) {
+    if said is :measured(stated) | :below_detection(stated) {
+      (result.verdict is :passing) == (rule.assess(stated) is :compared(:inside))
+        and (result.verdict is :failing) == (rule.assess(stated) is :compared(:outside))
+    } else {
+      result.verdict is not :passing and (result.verdict is :failing) == (said is :does_not_comply)
+    }
+  }
+
+  // A limit of absence is met just when none was found, in a large enough sample if it names one.
+  claim if self is :absent(needed) {
+    (result.verdict is :passing) == match needed {
+      none => said is :not_detected | :below_detection(_) | :absent_in(_)
+      some(sample) => said is :absent_in(tested) and is_at_least(tested, sample)
+    }
+  }
+
+  // Anything that was found fails it.
+  claim if self is :absent(_) {
+    (if said is :detected { result.verdict is :failing })
+      and (if said is :measured(stated) {
+        (result.verdict is :failing) == match stated.extent {
+          :single(number) => number.digits.value() > 0
+          :bounded(bounds) => bounds.low is some(low)
+            and (low.number.digits.value() > 0
+              or (low.number.digits.value() == 0 and not low.is_included))
+        }
+      })
+  }
+
+  // A limit in words is only met by those words.
+  claim if self is :complies { (result.verdict is :passing) == (said is :complies) }
+  claim if self is :wording(wanted) and result.verdict is :passing {
+    names.key(reported.text()) == names.key(wanted)
   }
 
   found = finding.read(reported, mark)
