@@ -19,6 +19,12 @@ pub table Outcome | label: Str {
 pub data LotReview { id: Text, outcome: Outcome, tests: List<TestReview>, others: List<Line> }
 
 fn judge_line(requirement: Requirement, line: Line, mark: DecimalMark) -> Judgment {
+  claim if line.are_clear {
+    result == requirement.criterion.judge(line.reported, mark)
+  } else {
+    result.verdict is :unjudgeable
+  }
+
   if line.are_clear { return requirement.criterion.judge(line.reported, mark) }
   Judgment { verdict: :unjudgeable, reason: "the line has a stray cell" }
 }
@@ -30,6 +36,10 @@ pub fn TestReview.verdict(self) -> Verdict {
   claim (result is :failing) == any each in @results { each.judgment.verdict is :failing }
   claim if result is :missing {
     every each in @results { each.judgment.verdict is not :unjudgeable }
+  }
+
+  claim if result is :unjudgeable {
+    any each in @results { each.judgment.verdict is :unjudgeable }
   }
 
   for worst in [Verdict.failing, Verdict.unjudgeable, Verdict.missing] {
@@ -75,21 +85,52 @@ pub fn review_lot(standard: Specification, lot: Lot, mark: DecimalMark) -> LotRe
     }
   }
 
+  // A result is shown for the test that it names, and for no other.
+  claim result.id == lot.id and result.tests.size == standard.requirements.size
+  claim every position, test in result.tests {
+    test.requirement == standard.requirements[position] and every judged in test.results {
+      lot.lines.has(judged.line)
+        and standard.position_of(judged.line.test) == position
+        and judged.judgment == judge_line(test.requirement, judged.line, mark)
+    }
+  }
+
+  // A required test that's listed with no result holds the lot, even beside one that passes.
+  claim every line in lot.lines {
+    if standard.position_of(line.test) is some(position) {
+      requirement = standard.requirements[position]
+      if requirement.is_required and judge_line(requirement, line, mark).verdict is :missing {
+        result.outcome is not :passing
+      }
+    }
+  }
+
+  // A lot isn't failed or held without a cause.
+  claim (result.outcome is :failing) == any test in result.tests {
+    any judged in test.results { judged.judgment.verdict is :failing }
+  }
+
+  claim if result.outcome is :held {
+    any position, test in result.tests {
+      is_required = test.requirement.is_required
+      (is_required and every line in lot.lines { standard.position_of(line.test) != position })
+        or any judged in test.results {
+          judged.judgment.verdict is :unjudgeable
+            or (is_required and judged.judgment.verdict is :missing)
+        }
+    }
+  }
+
   var tests = standard.requirements.map(requirement => TestReview { requirement, results: [] })
   var others = List<Line>()
   for done, line in lot.lines {
     invariant tests.size == standard.requirements.size
-    invariant every position, test in tests {
-      test.requirement.is_required == standard.requirements[position].is_required
-    }
-
+    invariant every position, test in tests { test.requirement == standard.requirements[position] }
     invariant every position, test in tests {
       every judged in test.results {
-        any earlier in lot.lines[..done] {
-          standard.position_of(earlier.test) == position
-            and judge_line(standard.requirements[position], earlier, mark).verdict
-              == judged.judgment.verdict
-        }
+        lot.lines.has(judged.line)
+          and standard.position_of(judged.line.test) == position
+          and judged.judgment == judge_line(standard.requirements[position], judged.line, mark)
       }
     }
 
