@@ -162,15 +162,38 @@ pub fn Specification.position_of(self, name: Str) -> Size? {
   @positions.get(names.key(name))
 }
 
-// Reads an alias list. One list may serve many materials, so an alias for a test that isn't in this
-// specification is skipped. An alias has to name the test itself, and not another alias.
-pub fn Specification.add_aliases(edit self, bytes: [u8]) {
+// Whether the row makes this name stand for the test at this position.
+spec fn sets_alias(
+  file: sheet.Table,
+  row: Row,
+  tests: Map<Text, Size>,
+  name: Str,
+  position: Size,
+) -> Bool {
+  names.key(file.cell(row, "alias")) == name
+    and tests.get(names.key(file.cell(row, "test"))) == position
+}
+
+// One list may serve many materials, so an alias for a test that isn't in this specification is
+// skipped. An alias has to name the test itself, and not another alias.
+fn Specification.add_alias_rows(edit self, file: sheet.Table) {
   // An alias never takes over a name that already stands for a test.
   claim every name, position in old @positions { @positions.get(name) == position }
 
-  file = sheet.read_table(bytes, ["alias", "test"], ["note"])
+  // A new name stands for the test on its own row, whose requirement is unchanged.
+  claim @requirements == old @requirements
+  claim every name, position in @positions {
+    (old @positions).has(name)
+      or any row in file.rows { sets_alias(file, row, old @positions, name, position) }
+  }
+
   tests = copy @positions
   for row in file.rows {
+    invariant every name, position in @positions {
+      tests.has(name)
+        or any earlier in file.rows { sets_alias(file, earlier, tests, name, position) }
+    }
+
     (alias, test) = (file.cell(row, "alias"), file.cell(row, "test"))
     if alias.is_empty() or test.is_empty() {
       fail row.invalid("a row needs both an alias and a test")
@@ -182,4 +205,9 @@ pub fn Specification.add_aliases(edit self, bytes: [u8]) {
       fail row.invalid("\"{alias}\" already stands for \"{@requirements[taken].test}\"")
     }
   }
+}
+
+// Reads an alias list.
+pub fn Specification.add_aliases(edit self, bytes: [u8]) {
+  @add_alias_rows(sheet.read_table(bytes, ["alias", "test"], ["note"]))
 }
