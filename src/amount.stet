@@ -57,9 +57,15 @@ fn is_sign(char: Char) -> Bool {
 
 // Returns true for a comparison that has no number, such as "≥", "=>" or "NLT".
 pub fn is_bare_comparison(text: Str) -> Bool {
-  comparisons.any(((phrase, _)) => text.equals_no_case_ascii(phrase.trim()))
-    or (text.chars.any(char => is_sign(char))
-      and not text.chars.any(char => unicode.is_letter(char) or char.is_digit()))
+  if text.is_empty() or text.bytes.any(byte => byte.is_digit()) { return false }
+  if text.chars.any(char => is_sign(char)) {
+    return not text.chars.any(char => unicode.is_letter(char))
+  }
+
+  // The size is only a quick test. A phrase may end with a space.
+  comparisons.any(
+    ((phrase, _)) => 0 <= phrase.size - text.size <= 1 and text.equals_no_case_ascii(phrase.trim())
+  )
 }
 
 fn bounds_of(comparison: Comparison, number: Number) -> Bounds {

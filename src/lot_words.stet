@@ -55,5 +55,8 @@ fn is_general(phrase: Str) -> Bool {
 
 // Returns true if the cell may be meant to say which lot some results are for.
 pub fn may_name_lot(cell: Str) -> Bool {
+  // Most cells have neither word, and this spares splitting them.
+  lower = cell.lower_ascii()
+  if not lower.contains("lot") and not lower.contains("batch") { return false }
   cell.split(':').any(phrase => mentions_lot(phrase) and not is_general(phrase))
 }
