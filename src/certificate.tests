@@ -110,7 +110,7 @@ test "a line with a cell too many, or a sign in its own cell, isn't clear" {
 }
 
 const signs = """
-  <,>,<=,>=,≤,≥,=<,=>,</=,> =,>>,(>),≦,≧,⩽,⩾,＜,＞,≪,≫,less than,Greater Than,more than,below,above,
+  <,>,<=,>=,≤,≥,=<,=>,</=,> =,>>,(≥),(≤),≦,≧,⩽,⩾,＜,＞,≪,≫,less than,Greater Than,more than,below,above,
   less than or equal to,greater than or equal to,NMT,NLT,not more than,not less than,no more than,
   no less than,at most,at least,max,Max.,maximum,MIN,Min.,minimum
   """

@@ -41,6 +41,8 @@ test "an absence may give its sample" {
       is :absent_in(sample)
     and sample.size.text() == "25"
     and sample.unit.written == "g"
+  expect found(each("absent in 3 CFU", "absent in 2 cm", "absent in 5 %", "absent in 25"))
+    == :unreadable
   expect found("Absent", "/g") is :absent_in(sample) and sample.size.text() == "1"
 }
 

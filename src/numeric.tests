@@ -65,7 +65,7 @@ test "a content is never negative, unless its limit is" {
   expect fit("0.0 to 0.5 %", each("< 0.1 %", "0 %")) == :inside
   expect fit("0.0 to 0.5", "< 0.1") == :straddling
   expect fit("-2.0 to 2.0 %", "< 1.0 %") == :straddling
-  expect fit("-2.0 to 2.0 %", "-1.0 %") == :inside
+  expect fit(each("-2.0 to 2.0 %", "NMT -0.5 %"), "-1.0 %") == :inside
   expect limit_of("NMT 5 %").assess(stated(each("-1 %", "-0.1 %", "< 0 %", "3 to 2 %")))
     == :no_such_value
 }
