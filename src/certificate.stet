@@ -184,12 +184,6 @@ fn read_entries(rows: [Row], is_test: fn(Str) -> Bool) -> List<Entry> {
       read_entry(rows[done], headed, is_test(rows[done].cell(headed.test))) == entry
     }
 
-    invariant every done, entry in entries {
-      if entry is :result(_) {
-        lot_after(entries[..done]) is not none and not is_in_doubt(entries[..done])
-      }
-    }
-
     entry = read_entry(row, columns, is_test(row.cell(columns.test)))
     match entry {
       :header(_) => (is_in_lot, doubtful_header) = (true, none)

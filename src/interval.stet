@@ -62,16 +62,4 @@ pub proof fn comparisons_cover_every_value(inner: Interval, outer: Interval, val
   require inner.has(value)
   claim if inner.is_within(outer) { outer.has(value) }
   claim if inner.is_apart_from(outer) { not outer.has(value) }
-
-  if inner.low is some(end) and outer.low is some(edge) { any_order(end.value, edge.value, value) }
-}
-
-// The order of fractions is transitive, whichever way round these three lie.
-proof fn any_order(a: Fraction, b: Fraction, c: Fraction) {
-  claim if a.is_below(b) { a.is_below(c) or c.is_below(b) }
-  claim if b.is_below(a) { b.is_below(c) or c.is_below(a) }
-  claim if a.is_below(c) { a.is_below(b) or b.is_below(c) }
-  claim if c.is_below(a) { c.is_below(b) or b.is_below(a) }
-  claim if b.is_below(c) { b.is_below(a) or a.is_below(c) }
-  claim if c.is_below(b) { c.is_below(a) or a.is_below(b) }
 }

@@ -116,6 +116,8 @@ proof fn accepts_what_would_pass(limit: Limit, value: Fraction, rounded: Int) {
 
   // The two ends are independent, and each rests on the boundary between two neighboring steps.
   if limit.max is some(max) { high_end_is_exact(limit, max, value, rounded) }
+
+  // The low end is the high end's mirror image.
   if limit.min is some(min) { low_end_is_exact(limit, min, value, rounded) }
 }
 

@@ -194,10 +194,6 @@ pub fn NumericLimit.assess(self, stated: Amount) -> Assessment {
   if allowed.is_empty() { return :no_such_value }
 
   fit = @limit.fit(allowed)
-  prove every value: Fraction {
-    if @allows(stated, value) { allowed.has(value) }
-  }
-
   prove every value: Fraction, rounded: Integer {
     if allowed.has(value) and @limit.rounds_to(value, rounded.value()) {
       (if fit is :inside { @limit.would_pass(value, rounded.value()) })

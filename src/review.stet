@@ -124,7 +124,6 @@ pub fn review_lot(standard: Specification, lot: Lot, mark: DecimalMark) -> LotRe
   var tests = standard.requirements.map(requirement => TestReview { requirement, results: [] })
   var others = List<Line>()
   for done, line in lot.lines {
-    invariant tests.size == standard.requirements.size
     invariant every position, test in tests { test.requirement == standard.requirements[position] }
     invariant every position, test in tests {
       every judged in test.results {

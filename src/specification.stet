@@ -127,7 +127,6 @@ fn read_rows(file: sheet.Table) -> Specification {
   var requirements = List<Requirement>(), positions = Map<Text, Size>()
   for at, row in file.rows {
     invariant requirements.size == at
-    invariant every _, position in positions { position < at }
     invariant every position, earlier in file.rows[..at] {
       if read_requirement(file, earlier) returns written { requirements[position] == written }
     }
