@@ -2,7 +2,7 @@
 
 ## Open questions about the spec
 SPEC.md is a brief, so the file formats in README.md are our own. Where it leaves a verdict open, we
-chose the answer that can't accept a bad lot.
+mostly chose the answer that can't accept a bad lot.
 
 - **What does "stated precision" ask of a coarse result?** We take a result with fewer places than
   the specification to allow half of its last digit either way. So 15 % can't be judged against
@@ -11,6 +11,11 @@ chose the answer that can't accept a bad lot.
   can't be judged unless a detection limit comes with it.
 - **May a retest replace a failing result?** We say no: the worst of a test's results counts.
 - **Can an optional test stop a lot?** We say yes, if it's reported and fails or can't be judged.
+- **Does any detection limit meet a plain `absent`?** We say yes, however high it is, since the limit
+  names no level. A buyer who cares should write a numeric limit.
+- **Are identical headers always one lot?** We say yes, so that a lot can go on to a second page. So
+  two products, or two lots with a `Batch,1` header under each, are pooled if they share a number.
+  That could accept a bad lot.
 
 ## Rules that must always hold
 1. A lot with a missing required test is never reported as passing.
@@ -31,6 +36,7 @@ chose the answer that can't accept a bad lot.
 - With the rounding `none`, the places still decide whether a result is coarse.
 - A quantity in a known unit, other than an angle, can't be negative unless its limit has a negative
   number. So "< 0.1 %" meets "0.0 to 0.5 %", and "-1 %" can't be judged.
+- Case doesn't matter in a known unit, so mM is read as millimeters.
 - A result with no unit isn't assumed to be in the limit's. A bare % or ppm is by mass.
 - A range such as "2 - 5 x 10^3 cP" isn't read, since the power of ten may or may not be for both ends.
 - Thousands separators aren't read, since 1,500 may be a decimal. A specification always uses a point.
@@ -54,9 +60,10 @@ chose the answer that can't accept a bad lot.
 - A certificate is refused if it has no lot, a result before the first lot, a result with no test
   name, unclear headings, lots in a column, or results after a line that mentions a lot or a batch but
   isn't a header. Other certificates are still judged.
+- A lot's size, quantity, weight or date isn't such a mention, and nor is "every batch". A cell beside
+  a result that does mention a lot, such as a sample's name, counts as lots in a column.
 - Headings are unclear if they have two columns of results, such as Result and Retest. So is a line
   that has a word such as Specification where the result should be. Other columns are ignored.
-- A lot's size, quantity, weight or date isn't such a mention, and nor is "every batch".
 
 **The buyer's files**
 - A specification is refused if it has an unknown column, a repeated test, a limit that nothing could

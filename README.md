@@ -63,20 +63,57 @@ as `mg KOH/g`, has to be spelled just as in the specification.
 NOTES.md has the finer rules, and the questions that the brief left open.
 
 ## What's proved
-These hold from the point where the files have been read into lots, numbers and units.
+Each step below is proved for any input, given what the step before it read. The few lines that pass
+one step's answer to the next are only tested. No proof says that a run ends without a panic.
 
-- A lot passes only if it has a passing result for every required test.
-- One failing result fails its lot, and one that can't be judged keeps it from passing.
-- Against a numeric limit, a bound passes only if every value that it allows would pass, once that
+**From a certificate's rows to lots**
+- A lot has all of the lines whose nearest header above names it, and no others.
+- A line's test, result and unit are its cells in the columns that the nearest headings above name.
+  Each of the three is headed at most once, and a row of headings that names a Test column is never
+  passed over, unless it's the result of a known test.
+- Every result has a header above it, and no remark between them was seen to mention a lot.
+- *The proofs stop at the words.* Which ones make a header, a heading, a mention of a lot or a stray
+  sign is only tested.
+
+**From a specification's rows to limits**
+- Every row becomes the requirement for its own test, and is required unless it says no.
+- A numeric limit is compared with exactly the edges, unit, places and rounding that were read from
+  its row. A limit of absence keeps its sample.
+- An alias stands for the test on its own row, and never takes over a name that's already in use.
+- *The proofs stop at the cells.* Finding each by its heading, and reading its text, is only tested.
+
+**From a result to a verdict**
+- Against a numeric limit, a result passes only if every value that it allows would pass, once that
   value is converted exactly and rounded once. The comparison fails it only if every such value would
-  fail. The same holds for a number with at least the specification's places.
+  fail. That holds for a bound, a range and a number, and a coarse number allows half of its last
+  digit either way. Any other number that's possible, in a unit that converts, passes or fails.
 - A result in a different kind of unit never passes a numeric limit.
-- An alias never takes over a name that already stands for a test.
+- A limit of absence is met just when the result says that none was found, and in a sample at least
+  as large if the limit names one. A detection or an amount above zero fails it.
+- `complies` is met just by a word for compliance, and a `text:` limit only by the same words.
+- A reported failure fails any limit, and a result is missing just when it's read as not given. But a
+  line with a stray cell can't be judged, whatever it says.
+- *The proofs stop at the text.* They take the numbers, words and units as they were read.
+
+**From verdicts to a lot's outcome**
+- A lot passes only if it has a passing result for every required test.
+- A result counts only for the test that its name stands for.
+- A lot fails just when one of its results does. It's held just when none fails, and a result can't be
+  judged or a required test is missing or blank.
 
 ## What's only tested
-- Reading the files: numbers, wording, each unit's kind and size, the limit and its places, which
-  quantities can be negative, and which lot and test a line belongs to.
-- Results that are coarser than the specification, and limits in words.
-- That a result or a lot which should pass does, and isn't merely held. Tests compare both with
-  simple models.
-- The reports and the exit code.
+- Splitting a file into rows and cells, guessing its separator, and when two names are the same.
+- Each word for a result, against each kind of limit. No other phrase of up to three words from a
+  laboratory's vocabulary passes.
+- Each unit's kind and size, by comparing pairs of units with a separate table, and which quantities
+  can be negative.
+- Reading numbers, bounds, ranges, samples and detection limits.
+- The words of headers and headings, signs in a cell of their own, and the columns of a certificate
+  that has no headings.
+- That a valid file is accepted, and that a bound or a coarse number which should pass or fail does.
+  Tests compare generated layouts, amounts and lots with simple models.
+- The reports. The exit code is proved to be 0 just when no certificate was refused and every lot
+  passed, but collecting those is only tested.
+
+## What's checked as it runs
+- A specification has a required test. One that doesn't is refused.
