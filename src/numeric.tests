@@ -70,6 +70,14 @@ test "a content is never negative, unless its limit is" {
     == :no_such_value
 }
 
+test "a range that starts below zero doesn't pass on its upper part alone" {
+  expect limit_of("0.0 to 2.0 %").assess(stated(each("-5.0 to 1.0 %", "-5 to 0 %")))
+    == :no_such_value
+  expect limit_of("NLT 0.0 %").assess(stated("> -5.0 %")) == :no_such_value
+  expect fit("0.0 to 2.0 %", each("0.0 to 1.0 %", "-0.0 to 1.0 %")) == :inside
+  expect fit("-2.0 to 2.0 %", "-1.0 to 1.0 %") == :inside
+}
+
 test "a limit that's unclear or can't be met is refused" {
   expect limit_of("4 to 7.0") fails :uneven_places
   expect limit_of("NMT 0.15 %", places: 1) fails :too_few_places
