@@ -164,9 +164,17 @@ spec fn states(extent: Extent, shift: Int, value: Fraction) -> Bool {
   }
 }
 
+// Whether the extent reaches below zero without saying so, as "< 5" and a coarse 0 do.
+spec fn has_unwritten_low_end(extent: Extent) -> Bool {
+  match extent {
+    :single(number) => number.digits.value() == 0
+    :bounded(bounds) => bounds.low is none
+  }
+}
+
 // Whether the amount allows a value, which is counted in the limit's steps.
 pub spec fn NumericLimit.allows(self, stated: Amount, value: Fraction) -> Bool {
-  (value.numerator.value() >= 0 or @may_be_negative())
+  (value.numerator.value() >= 0 or @may_be_negative() or not has_unwritten_low_end(stated.extent))
     and states(stated.extent, stated.unit.power - @unit.power + @places, value)
 }
 
