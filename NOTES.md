@@ -35,7 +35,7 @@ mostly chose the answer that can't accept a bad lot.
   of "< 10 ppm", since it allows 9.7, which rounds to 10.
 - With the rounding `none`, the places still decide whether a result is coarse.
 - A quantity in a known unit, other than an angle, can't be negative unless its limit has a negative
-  number. So "< 0.1 %" meets "0.0 to 0.5 %", and "-1 %" can't be judged.
+  number. So "< 0.1 %" meets "0.0 to 0.5 %", while "-1 %" and "-1 to 1 %" can't be judged.
 - Case doesn't matter in a known unit, so mM is read as millimeters.
 - A result with no unit isn't assumed to be in the limit's. A bare % or ppm is by mass.
 - A range such as "2 - 5 x 10^3 cP" isn't read, since the power of ten may or may not be for both ends.

@@ -110,6 +110,14 @@ fn NumericLimit.possible_part(self, take values: Interval) -> Interval {
   Interval { low: End { value: zero, is_included: true }, high: values.high }
 }
 
+fn starts_below_zero(extent: Extent) -> Bool {
+  zero = Integer.from_int(0)
+  match extent {
+    :single(number) => number.digits.compare(zero) < 0
+    :bounded(bounds) => bounds.low is some(low) and low.number.digits.compare(zero) < 0
+  }
+}
+
 // Returns the power of ten that turns a number in this unit into a count of steps.
 pub fn NumericLimit.shift_from(self, unit: Unit) -> Int? { (try unit.shift_to(@unit)) + @places }
 
@@ -178,6 +186,12 @@ pub spec fn NumericLimit.allows(self, stated: Amount, value: Fraction) -> Bool {
     and states(stated.extent, stated.unit.power - @unit.power + @places, value)
 }
 
+proof fn negative_value_has_a_cause(extent: Extent, shift: Int, value: Fraction) {
+  claim if states(extent, shift, value) and value.numerator.value() < 0 {
+    starts_below_zero(extent) or has_unwritten_low_end(extent)
+  }
+}
+
 // An amount is inside only if every value that it allows would pass, once that value is converted
 // exactly and rounded once. It's outside only if every such value would fail.
 pub fn NumericLimit.assess(self, stated: Amount) -> Assessment {
@@ -199,7 +213,15 @@ pub fn NumericLimit.assess(self, stated: Amount) -> Assessment {
 
   shift = @shift_from(stated.unit) else return :wrong_unit
   allowed = @possible_part(stated_values(stated.extent, shift))
-  if allowed.is_empty() { return :no_such_value }
+  if allowed.is_empty() or (starts_below_zero(stated.extent) and not @may_be_negative()) {
+    return :no_such_value
+  }
+
+  prove every value: Fraction {
+    if @allows(stated, value) { allowed.has(value) }
+  } by {
+    negative_value_has_a_cause(stated.extent, shift, value)
+  }
 
   fit = @limit.fit(allowed)
   prove every value: Fraction, rounded: Integer {
