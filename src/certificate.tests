@@ -39,6 +39,24 @@ test "a lot that's continued keeps all of its lines" {
   expect outline("Lot,A\npH,9\nLot,B\npH,6\nLot,A\npH,5") == "A: pH=9, pH=5; B: pH=6"
 }
 
+test "two materials or two lots that share a number aren't pooled" {
+  text = each(
+    "Product,Starch\nLot,1\npH,5\nProduct,Talc\nLot,1\nLead,1",
+    "Lot,1\nMaterial name: Starch\npH,5\nLot,1\nMaterial name: Talc\nLead,1",
+    "Lot,1\nItem No.,7,Grade,A\npH,5\n\nItem No.,7,Grade,B\nLead,1",
+    "Lot,1\nProduct,Test,Result\nStarch,pH,5\n\n\nTalc,Lead,1",
+    "Lot,A\nBatch,1\npH,5\nLot,B\nBatch,1\nLead,1",
+  )
+
+  expect outline(text).starts_with("6: this result may not be for the same lot as line 3")
+}
+
+test "a heading or a placeholder isn't a lot's number" {
+  header = each("Lot No.,Mfg date,Expiry", "Batch,Product", "Lot,No.", "Lot,n/a", "Lot: -")
+  expect outline("{header}\nA1\npH,5\n{header}\nB2\nLead,1")
+    == "1: the lot header has no lot number"
+}
+
 test "headers that differ only in a later cell start different lots" {
   expect outline("Lot,A,drum 1\npH,5\nLot: A,drum 2\nLead,1")
     == "A | drum 1: pH=5; A | drum 2: Lead=1"
