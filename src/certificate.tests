@@ -298,3 +298,39 @@ test "each heading names its column" {
   expect outline("Lot,A\nLimit,{limit},{unit},{result},{test_name}\n9,0.1,ppm,ND,Lead")
     == "A: Lead=ND ppm (LOD 0.1)"
 }
+
+// Ways to write a result whose true lot takes two names to identify.
+table Nesting   | form: Str {
+  product_above | "Product,OUTER\nGrade,USP\nLot,INNER\nRESULT"
+  product_below | "Lot,INNER\nSupplier,Acme,Material code: OUTER\nRESULT"
+  product_cell  | "Lot,INNER\nTest,Result,Product name\nRESULT,OUTER"
+  batch_of_lot  | "Lot,OUTER\nBatch,INNER\nRESULT"
+  code_of_lot   | "Lot No.: OUTER\nTin,1\nLot code: INNER\nRESULT"
+  one_header    | "Lot,INNER,OUTER\nRESULT"
+}
+
+type Choice = Int where 0 <= it <= 1
+
+test "the results of different lots are never pooled, and a lot can go on to another page" (
+  pages: List<(Choice, Choice)>,
+) {
+  nesting = each(Nesting.all)
+  var truth: List<(Choice, Choice)> = [(0, 0)], text = ""
+  truth.extend(pages)
+  for page, (outer, inner) in truth {
+    named = nesting.form.replace("OUTER", "X{outer}").replace("INNER", "{inner}")
+    text.add("Page,{page}\n{named.replace("RESULT", "pH,{outer}.{inner}")}\n")
+  }
+
+  certificate = read_text(text) catch _ {
+    // A number may only be in doubt if it comes back after something else.
+    truth.dedup()
+    expect Set.of(truth.map(pair => pair.1)).size < truth.size
+    return
+  }
+
+  for lot in certificate.lots {
+    results = lot.lines.filter(line => line.test == "pH")
+    expect results.all(line => line.reported == results[0].reported)
+  }
+}
