@@ -6,7 +6,8 @@ import csv
 import ./amount
 import ./finding { Reported }
 import ./headings { Columns, default_columns, lot_in_column, read_headings }
-import ./lot_words { is_lot_label, may_name_lot }
+import ./lot_words { is_lot_label, may_be_lot_number, may_name_lot }
+import ./sections { Sections }
 import ./sheet { Invalid, Row }
 
 // `text` is the whole line. If the cells `are_clear`, nothing else on it can change its result.
@@ -23,7 +24,7 @@ fn lot_header(row: Row) -> Text? {
   if not is_lot_label(label) { return none }
   var parts = copy row.cells[1..]
   if after_colon is some(rest) and not rest.is_blank() { parts.insert(0, rest.trim()) }
-  if parts.is_empty() or parts[0].is_empty() {
+  if parts.is_empty() or not may_be_lot_number(parts[0]) {
     fail row.invalid("the lot header has no lot number")
   }
 
@@ -94,7 +95,8 @@ type Entry =
   | remark(Line)    // It names no test that we know.
   | doubtful(Line)  // It isn't a header as we know them, but may be meant as one.
 
-fn has_lot_label(row: Row) -> Bool { is_lot_label(row.cell(0).cut(':').0) }
+fn label_of(row: Row) -> Str { row.cell(0).cut(':').0 }
+fn has_lot_label(row: Row) -> Bool { is_lot_label(label_of(row)) }
 fn may_start_lot(row: Row) -> Bool { row.cells.any(cell => may_name_lot(cell)) }
 
 fn read_entry(row: Row, columns: Columns, names_test: Bool) -> Entry {
@@ -209,6 +211,26 @@ fn read_entries(rows: [Row], is_test: fn(Str) -> Bool) -> List<Entry> {
   entries
 }
 
+// Refuses the first result that may be for another lot with the same number.
+fn check_sections(rows: [Row], entries: [Entry]) {
+  var seen = Sections()
+  for at, row in rows {
+    match entries[at] {
+      :header(id) => seen.add_header(label_of(row), id)
+      :headings(_) => seen.add_headings(row)
+      :result(_) => seen.add_result(row)
+      :remark(_) | :doubtful(_) => seen.add_remark(row)
+    }
+  }
+}
+
+fn checked_entries(text: Str, separator: csv.Separator, is_test: fn(Str) -> Bool) -> List<Entry> {
+  rows = sheet.read(text, separator)
+  entries = read_entries(rows, is_test)
+  check_sections(rows, entries)
+  entries
+}
+
 // The lines whose nearest header above names this lot, in order.
 spec fn lines_under(entries: [Entry], id: Text) -> [Line] {
   last = entries.last() else return []
@@ -267,7 +289,7 @@ fn gather(take entries: List<Entry>) -> Certificate {
 // `is_test` says whether a name is one that the specification knows.
 pub fn read(bytes: [u8], separator: csv.Separator?, is_test: fn(Str) -> Bool) -> Certificate {
   text = sheet.as_text(bytes)
-  entries = read_entries(sheet.read(text, separator else guess_separator(text, is_test)), is_test)
+  entries = checked_entries(text, separator else guess_separator(text, is_test), is_test)
   certificate = gather(entries)
   if certificate.lots.is_empty() {
     fail Invalid { line: none, message: "there's no lot header, such as Lot,A123" }

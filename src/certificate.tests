@@ -51,6 +51,11 @@ test "two materials or two lots that share a number aren't pooled" {
   expect outline(text).starts_with("6: this result may not be for the same lot as line 3")
 }
 
+test "one material's lot goes on over pages, and a column of items isn't of materials" {
+  expect outline("Product,Talc\nLot,A\npH,5\nPRODUCT: talc\nBatch,A\nLead,1").ends_with(", Lead=1")
+  expect outline("Lot,A\nItem,Product,Test,Result\n1,Talc,pH,5\n2,,Lead,1") == "A: pH=5, Lead=1"
+}
+
 test "a heading or a placeholder isn't a lot's number" {
   header = each("Lot No.,Mfg date,Expiry", "Batch,Product", "Lot,No.", "Lot,n/a", "Lot: -")
   expect outline("{header}\nA1\npH,5\n{header}\nB2\nLead,1")
@@ -219,15 +224,19 @@ type Step =
   | doubtful_header
   | blank_line
 
-data Plan { rows: List<List<Text>>, lots: Map<Text, List<Text>>, first_fault: Int? }
+data Plan { rows: List<List<Text>>, lots: Map<Text, List<Text>>, first_fault: Text? }
 
 fn planned(steps: [Step]) -> Plan {
   var plan = Plan { rows: [], lots: Map<Text, List<Text>>(), first_fault: none }
-  var columns: List<Column> = [:name, :value, :unit], lot = "", doubt: Int? = none
+  var columns: List<Column> = [:name, :value, :unit], lot = "", doubt: Text? = none
+  var latest = Map<HeaderForm, Text>(), tested = Set<Text>(), ended = Set<Text>()
   for index, step in steps {
     number = index + 1
     match step {
       :header(name, form) => {
+        is_mixed = latest.keys().any(other => other != form)
+        if is_mixed and name.id != (latest.get(form) else lot) { ended.add_all(tested) }
+        latest[form] = name.id
         (lot, doubt) = (name.id, none)
         _ = plan.lots.get_or_insert(lot, [])
         plan.rows.push(match form {
@@ -249,10 +258,17 @@ fn planned(steps: [Step]) -> Plan {
 
         plan.rows.push(columns.map(column => cells[Int(column)]))
         plan.lots.get_or_insert(lot, []).push("{number}: {cells[..4].join("/")}")
-        if name.is_known { plan.first_fault = plan.first_fault else doubt }
+        if name.is_known {
+          if ended.has(lot) {
+            doubt = doubt else "{number}: this result may not be for the same lot"
+          }
+
+          plan.first_fault = plan.first_fault else doubt
+          tested.add(lot)
+        }
       }
       :doubtful_header => {
-        doubt = number
+        doubt = "{number}: this may start a lot"
         plan.rows.push(columns.map(column => if column is :name { "Our lot Z" } else { "" }))
         plan.lots.get_or_insert(lot, []).push("{number}: Our lot Z///")
       }
@@ -266,17 +282,25 @@ fn planned(steps: [Step]) -> Plan {
 test "any layout gives each lot its own lines, and each line its own cells" (
   steps: List<Step>,
   allows_doubt: Bool,
+  mixes_headers: Bool,
   is_quoted: Bool,
   has_returns: Bool,
 ) {
   start: List<Step> = [:header(:first, :two_cells), :entry(:ph, none)]
-  plan = planned(start + steps.filter(step => allows_doubt or step is not :doubtful_header))
+  chosen = steps
+    .filter(step => allows_doubt or step is not :doubtful_header)
+    .map(step => match step {
+      :header(name, _) if not mixes_headers => Step.header(name, :two_cells)
+      else => step
+    })
+
+  plan = planned(start + chosen)
   separator = each(",", ";", "\t", "|")
   text = plan.rows
     .map(row => row.map(cell => if is_quoted { "\"{cell}\"" } else { "{cell}" }).join(separator))
     .join(if has_returns { "\r\n" } else { "\n" })
-  if plan.first_fault is some(number) {
-    expect outline(text).starts_with("{number}: this may start a lot")
+  if plan.first_fault is some(fault) {
+    expect outline(text).starts_with(fault)
     return
   }
 
@@ -318,7 +342,7 @@ test "the results of different lots are never pooled, and a lot can go on to ano
   var truth: List<(Choice, Choice)> = [(0, 0)], text = ""
   truth.extend(pages)
   for page, (outer, inner) in truth {
-    named = nesting.form.replace("OUTER", "X{outer}").replace("INNER", "{inner}")
+    named = nesting.form.replace("OUTER", "{outer}").replace("INNER", "{inner}")
     text.add("Page,{page}\n{named.replace("RESULT", "pH,{outer}.{inner}")}\n")
   }
 

@@ -8,6 +8,11 @@ const punctuation = ascii_set(" .:#/-_()")
 const spacing = ascii_set(" -_()")
 
 fn is_lot_word(word: Str) -> Bool { word is "lot" | "batch" }
+
+fn is_material_word(word: Str) -> Bool {
+  word is "product" | "material" | "item" | "article" | "grade"
+}
+
 fn is_numbering(word: Str) -> Bool { word is "no" | "nr" | "number" | "id" | "code" }
 fn is_property(word: Str) -> Bool { word is "size" | "quantity" | "weight" | "date" }
 
@@ -21,6 +26,26 @@ pub fn is_lot_label(label: Str) -> Bool {
   lower = label.lower_ascii()
   words = lower.split_in(punctuation).filter(word => not word.is_empty() and not is_numbering(word))
   not words.is_empty() and words.all(word => is_lot_word(word))
+}
+
+// Returns true for a label such as "Product" or "Material code".
+pub fn is_material_label(label: Str) -> Bool {
+  lower = label.lower_ascii()
+  lower.split_in(punctuation).any(word => is_material_word(word))
+    and lower.split_in(punctuation).all(word => {
+      is_material_word(word) or is_numbering(word) or word is "" | "name" | "description"
+    })
+}
+
+// Returns false for a placeholder, or for the next label in a row of them, such as "Mfg date".
+pub fn may_be_lot_number(text: Str) -> Bool {
+  if text.bytes.any(byte => byte.is_digit()) { return true }
+  lower = text.lower_ascii()
+  words = words_of(lower).filter(word => not word.is_empty())
+  lower is not "n/a" | "none" | "unknown" | "pending" | "tbd"
+    and not is_material_label(text)
+    and not words.any(word => is_property(word))
+    and not words.all(word => is_lot_word(word) or is_numbering(word) or is_qualifier(word))
 }
 
 fn words_of(text: Str) -> List<Str> {
