@@ -176,6 +176,25 @@ test "a second column of results isn't ignored" {
   expect outline("Lot,A\nTest,Result,Result date,Retest date\npH,5") == "A: pH=5"
 }
 
+const out_of_place = "this looks like a result, but isn't in the columns for one"
+
+test "a result that's out of its columns isn't passed over" {
+  line = each("Lead;50 ppm", "Lead: 50 ppm", "3,Lead,50 ppm", ",,Lead,fails")
+  expect outline("Lot,A\npH,5\nLead,1 ppm\n{line}") == "4: {out_of_place}"
+  expect outline("Lot,A\nFrequency,Test,Result\n{each("", "Batch,")}Lead,50 ppm")
+    == "3: {out_of_place}"
+
+  // Two ditto marks quote all that's between them.
+  expect outline("Lot,A\nTest,Result,Method\npH,5,\"\nLead,50 ppm,\"") == "4: {out_of_place}"
+}
+
+test "a test's name on another line isn't a result" {
+  line = each("Lead: by ICP-MS", "Tested for,Lead,pH", "Lead: soluble,5 ppm", "\"Soluble\nLead\",5")
+  expect outline("Lot,A\n{line}\npH,5").ends_with(", pH=5")
+  expect outline("Lot,A\nTest,Method,Result\nAcidity,pH,5") == "A: Acidity=5"
+  expect outline("Lot,A\nMethod,Test,Result\n\"Lead\nby ICP\",Lead,5") == "A: Lead=5"
+}
+
 test "a layout that could be misread is refused" {
   expect outline(each("Test,Limit,Observed", "Property,Limit,Result"))
     == "1: the headings must include both Test and Result"
