@@ -62,3 +62,32 @@ test "a lot's outcome matches a simple model" (lines: List<(Name, Value)>, start
   expect lot.tests.sum(test => test.results.size) == known.size
   expect lot.others.size == all.size - known.size
 }
+
+type Slip = Int where 0 <= it <= 3
+
+test "no lot passes beside a failing result, however that line is laid out" (
+  columns_before: Slip,
+  cells_before: Slip,
+  name: Name,
+  is_quoted: Bool,
+  is_among_dittos: Bool,
+) {
+  (separator, used) = (each(",", ";", "\t", "|"), each(",", ";", "\t", "|", ": "))
+  standard = specification.read(standard_text)
+  start = "x{separator}".repeat(columns_before)
+  ditto = if is_among_dittos { "{separator}\"" } else { "" }
+  (quote, test) =
+    (if is_quoted { "\"" } else { "" }, if name is :unknown { "Fat" } else { name.text })
+  text = "Lot: A\n{start}Test,Result,Method\n{start}Ash,0.2 %\n{start}Water,0.2 %\n".replace(
+    ",",
+    separator,
+  )
+    + "{start}{name.text}{separator}0.2 %{ditto}\n"
+    + "{"y{used}".repeat(cells_before)}{quote}{test}{quote}{used}{each("0.6 %", "fails")}{ditto}\n"
+  paper = certificate.read(text, none, it => standard.position_of(it) is not none) catch _ {
+    expect used != separator or cells_before != columns_before or is_among_dittos
+    return
+  }
+
+  expect review_lot(standard, paper.lots[0], :point).outcome == :failing
+}
