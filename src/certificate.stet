@@ -7,6 +7,7 @@ import ./amount
 import ./finding { Reported }
 import ./headings { Columns, default_columns, lot_in_column, read_headings }
 import ./lot_words { is_lot_label, may_be_lot_number, may_name_lot }
+import ./misplaced
 import ./sections { Sections }
 import ./sheet { Invalid, Row }
 
@@ -224,9 +225,34 @@ fn check_sections(rows: [Row], entries: [Entry]) {
   }
 }
 
+// Refuses the first line that has a result which no entry took.
+fn check_lines(
+  text: Str,
+  rows: [Row],
+  entries: [Entry],
+  separator: csv.Separator,
+  is_test: fn(Str) -> Bool,
+) {
+  lines = text.split('\n').list()
+  for at, row in rows {
+    end = if rows.get(at + 1) is some(next) { next.line - 1 } else { lines.size }
+    (test, result) = match entries[at] {
+      :result(line) | :remark(line) | :doubtful(line) => (line.test[..], line.reported.result[..])
+      :header(_) | :headings(_) => ("", "")
+    }
+
+    below = misplaced.find(lines[row.line - 1..end], test, result, separator, is_test) else continue
+    fail Invalid {
+      line: row.line + below,
+      message: "this looks like a result, but isn't in the columns for one",
+    }
+  }
+}
+
 fn checked_entries(text: Str, separator: csv.Separator, is_test: fn(Str) -> Bool) -> List<Entry> {
   rows = sheet.read(text, separator)
   entries = read_entries(rows, is_test)
+  check_lines(text, rows, entries, separator, is_test)
   check_sections(rows, entries)
   entries
 }
