@@ -93,6 +93,12 @@ test "a supplier's names count only if they're in the alias list" with scenarios
   })
 }
 
+test "an invisible character in a test's name doesn't hide its failure" with scenarios {
+  with_tool(() => {
+    expect run_command("-s spec -", input: "{good}Lead\u{200b},50 ppm").exit_code == 1
+  })
+}
+
 test "a decimal comma is read only if it's declared, and then a point isn't" with scenarios {
   input = "Lot;A\nWater;12,5;%\nLead;< 0,5;mg/kg"
   with_tool(() => {
