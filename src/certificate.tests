@@ -1,3 +1,5 @@
+import ./names
+
 fn read_text(text: Str) -> Certificate {
   read(text, none, name => name is "pH" | "Lead" | "Batch uniformity")
 }
@@ -376,4 +378,13 @@ test "the results of different lots are never pooled, and a lot can go on to ano
     results = lot.lines.filter(line => line.test == "pH")
     expect results.all(line => line.reported == results[0].reported)
   }
+}
+
+test "no invisible character changes a name or hides a lot, wherever it is" {
+  unseen = each("\u{ad}", "\u{200b}", "\u{200d}", "\u{200e}", "\u{2060}", "\u{feff}")
+  name = each("Lot No", "Batch ID")
+  at = each(0..=name.size)
+  marked = "{name[..at]}{unseen}{name[at..]}"
+  expect names.key("{unseen} {marked}") == names.key(name)
+  expect outline("Lot,A\n{marked},B\npH,5").starts_with("2: this may start a lot")
 }
