@@ -3,6 +3,7 @@
 // A label is recognized narrowly and a mention widely, since a header that goes unnoticed would add
 // one lot's results to another's.
 import unicode
+import ./names
 
 const punctuation = ascii_set(" .:#/-_()")
 const spacing = ascii_set(" -_()")
@@ -80,8 +81,10 @@ fn is_general(phrase: Str) -> Bool {
 
 // Returns true if the cell may be meant to say which lot some results are for.
 pub fn may_name_lot(cell: Str) -> Bool {
+  text = names.visible(cell)
+
   // Most cells have neither word, and this spares splitting them.
-  lower = cell.lower_ascii()
+  lower = text.lower_ascii()
   if not lower.contains("lot") and not lower.contains("batch") { return false }
-  cell.split(':').any(phrase => mentions_lot(phrase) and not is_general(phrase))
+  text.split(':').any(phrase => mentions_lot(phrase) and not is_general(phrase))
 }

@@ -16,8 +16,15 @@ pub fn tidy(text: Str) -> Text {
   tidied
 }
 
+// Leaves out the characters that show as nothing, such as a zero-width space. It's not for numbers,
+// where a soft hyphen may be meant as a minus sign.
+pub fn visible(text: Str) -> Text {
+  if text.is_ascii() { return text }
+  unicode.split_where(text, char => unicode.is_default_ignorable(char)).join("")
+}
+
 // Two names are the same if their keys are.
-pub fn key(name: Str) -> Text { unicode.name_key(tidy(name)) }
+pub fn key(name: Str) -> Text { unicode.name_key(tidy(visible(name))) }
 
 expect tidy(" Loss\u{a0} on\ndrying ") == "Loss on drying"
 expect key("LOSS  on Drying") == key("loss on drying")

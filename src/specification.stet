@@ -136,7 +136,7 @@ fn read_rows(file: sheet.Table) -> Specification {
     }
 
     name = file.cell(row, "test")
-    if name.is_empty() { fail row.invalid("the test has no name") }
+    if names.key(name).is_empty() { fail row.invalid("the test has no name") }
     if positions.has(names.key(name)) { fail row.invalid("\"{name}\" is listed twice") }
 
     positions[names.key(name)] = requirements.size
@@ -194,7 +194,7 @@ fn Specification.add_alias_rows(edit self, file: sheet.Table) {
     }
 
     (alias, test) = (file.cell(row, "alias"), file.cell(row, "test"))
-    if alias.is_empty() or test.is_empty() {
+    if names.key(alias).is_empty() or test.is_empty() {
       fail row.invalid("a row needs both an alias and a test")
     }
 

@@ -42,7 +42,7 @@ test "a row that's unclear is refused, with its line" {
   expect row_refusal("Lead,absent,half up") == "2: only a numeric limit can have rounding or places"
   expect row_refusal("Lead,absent,,,maybe") == "2: required must be yes or no"
   expect row_refusal("Lead,absent,,,yes,1") == "2: there are more cells than columns"
-  expect row_refusal(",absent") == "2: the test has no name"
+  expect row_refusal("{each("", "\u{200b}")},absent") == "2: the test has no name"
   expect row_refusal("Lead,absent\nLEAD,complies") == `3: "LEAD" is listed twice`
   expect row_refusal(`Lead,"absent`) == "2: a quote isn't closed"
 }
@@ -89,7 +89,7 @@ test "a name can't stand for two tests" {
 }
 
 test "a blank alias is refused" {
-  expect with_aliases(each(",Lead", "Pb")) fails Invalid {
+  expect with_aliases(each(",Lead", "\u{200b},Lead", "Pb")) fails Invalid {
     message: "a row needs both an alias and a test",
     ..,
   }
