@@ -99,6 +99,15 @@ test "an invisible character in a test's name doesn't hide its failure" with sce
   })
 }
 
+test "a line that the supplier marks as failed or untested doesn't pass" with scenarios {
+  line = each("Lead,1 ppm,FAIL", "Salmonella,,Fail", "Lead,< 1 ppm,Not tested")
+  with_tool(() => {
+    ran = run_command("-s spec -", input: "{good}Test,Result,Status\n{line}")
+    expect ran.exit_code == 3
+    expect ran.stdout.contains("another cell says")
+  })
+}
+
 test "a decimal comma is read only if it's declared, and then a point isn't" with scenarios {
   input = "Lot;A\nWater;12,5;%\nLead;< 0,5;mg/kg"
   with_tool(() => {
