@@ -91,3 +91,28 @@ test "no lot passes beside a failing result, however that line is laid out" (
 
   expect review_lot(standard, paper.lots[0], :point).outcome == :failing
 }
+
+test "a word of failure or of no test counts in any column, and never softens a failure" {
+  (word, is_failure) = each(
+    (each("Fail", "FAILED", "fails", "Does not comply", "does not conform."), true),
+    (each("OOS", "Out of specification", "Rejected", "Non-conforming", "TNTC"), true),
+    (each("Not tested", "not determined", "Pending"), false),
+  )
+
+  (name, value) = (each(Name.ash, Name.fat), each(Value.good, Value.bad, Value.blank))
+  layout = each(
+    "Test,Result,{each("Status", "LOD")}\n{name.text},{value.text},{word}",
+    "Remark,Test,Result\n{word},{name.text},{value.text}",
+  )
+
+  standard = specification.read(standard_text)
+  text = "Lot,A\nAsh,0.2 %\nWater,0.2 %\n{layout}"
+  paper = certificate.read(text, ',', it => standard.position_of(it) is not none)
+  expected: Outcome = match value {
+    :bad => :failing
+    :blank if not is_failure and not name.is_required => :passing
+    else => :held
+  }
+
+  expect review_lot(standard, paper.lots[0], :point).outcome == expected
+}
