@@ -4,15 +4,23 @@
 // results. So where the layout is in doubt, this refuses the certificate.
 import csv
 import ./amount
-import ./finding { Reported }
+import ./finding { Caveat, Reported, read_caveat }
 import ./headings { Columns, default_columns, lot_in_column, read_headings }
 import ./lot_words { is_lot_label, may_be_lot_number, may_name_lot }
 import ./misplaced
 import ./sections { Sections }
 import ./sheet { Invalid, Row }
 
-// `text` is the whole line. If the cells `are_clear`, nothing else on it can change its result.
-pub data Line { number: Int, text: Text, test: Text, reported: Reported, are_clear: Bool }
+// `text` is the whole line. If the cells `are_clear`, nothing else on it is part of its result.
+pub data Line {
+  number: Int,
+  text: Text,
+  test: Text,
+  reported: Reported,
+  are_clear: Bool,
+  caveat: Caveat?,
+}
+
 pub data Lot { id: Text, lines: List<Line> }
 
 // `details` has the lines before the first lot, such as the supplier's name.
@@ -53,6 +61,23 @@ fn has_stray_sign(row: Row, columns: Columns) -> Bool {
   false
 }
 
+fn caveat_of(row: Row, columns: Columns) -> Caveat? {
+  // No other cell's caveat is lost, and a failure comes first.
+  claim every column, cell in row.cells {
+    if column != columns.test and column != columns.result and read_caveat(cell) is some(said) {
+      result == said or result is :failed
+    }
+  }
+
+  var worst: Caveat? = none
+  for column, cell in row.cells {
+    if column == columns.test or column == columns.result or worst is :failed { continue }
+    worst = read_caveat(cell) else worst
+  }
+
+  worst
+}
+
 fn read_line(row: Row, columns: Columns) -> Line {
   Line {
     number: row.line,
@@ -64,6 +89,7 @@ fn read_line(row: Row, columns: Columns) -> Line {
       detection_limit: row.cell(columns.detection_limit),
     },
     are_clear: row.cells.size <= columns.count and not has_stray_sign(row, columns),
+    caveat: caveat_of(row, columns),
   }
 }
 
@@ -109,6 +135,7 @@ fn read_entry(row: Row, columns: Columns, names_test: Bool) -> Entry {
       and line.reported.unit == row.cell(columns.unit)
       and line.reported.detection_limit == row.cell(columns.detection_limit)
       and line.are_clear == (row.cells.size <= columns.count and not has_stray_sign(row, columns))
+      and line.caveat == caveat_of(row, columns)
   }
 
   // No result is taken for anything else, and no mention of a lot goes unnoticed.

@@ -41,6 +41,21 @@ table plain_wording(key: Str) -> Finding? {
   else                                  => none
 }
 
+// What another cell, such as a status, says against a line's result.
+pub table Caveat | reason: Str {
+  failed         | "another cell says that it failed"
+  untested       | "another cell says that it wasn't tested"
+}
+
+table caveat_wording(key: Str) -> Caveat? {
+  "does not comply" or "does not conform" or "fail" or "fails" or "failed" => :failed
+  "oos" or "out of specification" or "rejected" or "non-conforming" or "tntc" => :failed
+  "not tested" or "not determined" or "pending" => :untested
+  else => none
+}
+
+pub fn read_caveat(cell: Str) -> Caveat? { caveat_wording(cell.lower_ascii().trim_suffix(".")) }
+
 const absence_phrases: List<(Text, Finding)> = [
   ("not detected", :not_detected),
   ("none detected", :not_detected),

@@ -19,14 +19,25 @@ pub table Outcome | label: Str {
 pub data LotReview { id: Text, outcome: Outcome, tests: List<TestReview>, others: List<Line> }
 
 fn judge_line(requirement: Requirement, line: Line, mark: DecimalMark) -> Judgment {
-  claim if line.are_clear {
-    result == requirement.criterion.judge(line.reported, mark)
-  } else {
-    result.verdict is :unjudgeable
+  spec alone = requirement.criterion.judge(line.reported, mark)
+  claim if not line.are_clear { result.verdict is :unjudgeable }
+  claim if line.are_clear and (line.caveat is none or alone.verdict is :failing) { result == alone }
+  claim result == alone or result.verdict is :unjudgeable
+
+  // A line that's marked as failed or untested never passes, and a failed one isn't just missing.
+  claim if line.caveat is not none { result.verdict is not :passing }
+  claim if line.caveat is :failed { result.verdict is not :missing }
+
+  if not line.are_clear {
+    return Judgment { verdict: :unjudgeable, reason: "the line has a stray cell" }
   }
 
-  if line.are_clear { return requirement.criterion.judge(line.reported, mark) }
-  Judgment { verdict: :unjudgeable, reason: "the line has a stray cell" }
+  judgment = requirement.criterion.judge(line.reported, mark)
+  caveat = line.caveat else return judgment
+  match (judgment.verdict, caveat) {
+    (:passing, _) | (:missing, :failed) => Judgment { verdict: :unjudgeable, reason: caveat.reason }
+    else => judgment
+  }
 }
 
 // The worst result counts, so that a retest can't hide a failure.
