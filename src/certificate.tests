@@ -153,6 +153,10 @@ test "no sign or word of comparison is overlooked in a cell of its own" {
   expect read_text("Lot,A\n{layout}").lots[0].lines.map(line => line.are_clear) == [false]
 }
 
+test "a comparison isn't overlooked for its points, or as a laboratory system's code" {
+  expect outline("Lot,A\nTest,Sign,Result\nLead,{each("N.L.T.", "GT")},5 ppm") == "A: Lead=5 ppm?"
+}
+
 test "an equals sign, a supplier's limit and minutes aren't stray signs" {
   cell = each("=", "-", "≤ 10 ppm", "NMT 10", "<LOQ")
   expect outline("Lot,A\nTest,Remark,Result\nLead,{cell},1 ppm") == "A: Lead=1 ppm"
