@@ -137,11 +137,14 @@ test "a line with a cell too many, or a sign in its own cell, isn't clear" {
 const signs = """
   <,>,<=,>=,≤,≥,=<,=>,</=,> =,>>,(≥),(≤),≦,≧,⩽,⩾,＜,＞,≪,≫,less than,Greater Than,more than,below,above,
   less than or equal to,greater than or equal to,NMT,NLT,not more than,not less than,no more than,
-  no less than,at most,at least,max,Max.,maximum,MIN,Min.,minimum
+  no less than,at most,at least,max,Max.,maximum,MIN,Min.,minimum,GT,LT,GTE,LTE,over,under,exceeds,
+  up to
   """
 
 test "no sign or word of comparison is overlooked in a cell of its own" {
-  sign = each(signs.split(',').list()).trim()
+  bare = each(signs.split(',').list()).trim()
+  dotted = bare.char_list().map(char => "{char}.").join("")
+  sign = each("{bare}", "({bare})", "{bare}:", dotted)
   layout = each(
     "Test,Sign,Result\nLead,{sign},5 ppm",
     "Test,Result,Sign\nLead,5 ppm,{sign}",
