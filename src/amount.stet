@@ -55,6 +55,8 @@ fn is_sign(char: Char) -> Bool {
   char is '<' | '>' | '≤' | '≥' | '≦' | '≧' | '⩽' | '⩾' | '＜' | '＞' | '≪' | '≫'
 }
 
+const punctuation = ascii_set(".:()")
+
 // Returns true for a comparison that has no number, such as "≥", "=>" or "NLT".
 pub fn is_bare_comparison(text: Str) -> Bool {
   if text.is_empty() or text.bytes.any(byte => byte.is_digit()) { return false }
@@ -62,10 +64,9 @@ pub fn is_bare_comparison(text: Str) -> Bool {
     return not text.chars.any(char => unicode.is_letter(char))
   }
 
-  // The size is only a quick test. A phrase may end with a space.
-  comparisons.any(
-    ((phrase, _)) => 0 <= phrase.size - text.size <= 1 and text.equals_no_case_ascii(phrase.trim())
-  )
+  words = text.lower_ascii().split_in(punctuation).list().join("")
+  words is "gt" | "lt" | "gte" | "lte" | "over" | "under" | "exceeds" | "up to"
+    or comparisons.any(((phrase, _)) => words == phrase.trim())
 }
 
 fn bounds_of(comparison: Comparison, number: Number) -> Bounds {
