@@ -185,6 +185,17 @@ test "a second column of results isn't ignored" {
   expect outline("Lot,A\nTest,Result,Result date,Retest date\npH,5") == "A: pH=5"
 }
 
+test "results aren't ignored because of how their column is headed" {
+  expect outline("Lot,A\nTest,Result,{each("Re-test", "Final result")}\nLead,1 ppm,50 ppm")
+    == "2: two columns have the same meaning"
+  expect outline("Lot,A\nItem,Standard,Observed\nLead,NMT 1 ppm,-")
+    == "2: the headings must include both Test and Result"
+
+  // A spreadsheet writes a heading that spans two columns only over the first.
+  expect outline("Lot,A\n,Test,Result,,Unit\n1,Lead,1,50,ppm\n2,Lead,1,{each("", "-")},ppm")
+    == "A: Lead=1 ppm?, Lead=1 ppm"
+}
+
 const out_of_place = "this looks like a result, but isn't in the columns for one"
 
 test "a result that's out of its columns isn't passed over" {
