@@ -196,6 +196,22 @@ test "results aren't ignored because of how their column is headed" {
     == "A: Lead=1 ppm?, Lead=1 ppm"
 }
 
+test "no column of results is passed over, beside Result or beside a heading that we don't know" {
+  noun =
+    each("Result", "values", "Retest", "Re-test", "Duplicate", "Replicate", "Actual", "Observation")
+  heading =
+    "{each("", "2nd ", "Final ", "Test ", "Mean ")}{noun}{each("", " B", " #2", " (repeat)")}"
+  expect outline("Lot,A\nTest,Result,{heading}") == "2: two columns have the same meaning"
+  expect outline("Lot,A\nItem,{each("Standard", "Limit (USP)", "Ph. Eur.")},{heading}")
+    == "2: the headings must include both Test and Result"
+}
+
+test "a column that's only about the results isn't a second one" {
+  heading =
+    each("Typical value", "Limit value", "Result status", "Retest period", "Test method", "n")
+  expect outline("Lot,A\nTest,Result,{heading}\npH,5\nTin,1,Actual") == "A: pH=5, Tin=1"
+}
+
 const out_of_place = "this looks like a result, but isn't in the columns for one"
 
 test "a result that's out of its columns isn't passed over" {
