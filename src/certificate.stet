@@ -88,7 +88,9 @@ fn read_line(row: Row, columns: Columns) -> Line {
       unit: row.cell(columns.unit),
       detection_limit: row.cell(columns.detection_limit),
     },
-    are_clear: row.cells.size <= columns.count and not has_stray_sign(row, columns),
+    are_clear: row.cells.size <= columns.count
+      and not has_stray_sign(row, columns)
+      and finding.is_blank(row.cell(columns.second_result)),
     caveat: caveat_of(row, columns),
   }
 }
@@ -134,7 +136,10 @@ fn read_entry(row: Row, columns: Columns, names_test: Bool) -> Entry {
       and line.reported.result == row.cell(columns.result)
       and line.reported.unit == row.cell(columns.unit)
       and line.reported.detection_limit == row.cell(columns.detection_limit)
-      and line.are_clear == (row.cells.size <= columns.count and not has_stray_sign(row, columns))
+      and line.are_clear
+        == (row.cells.size <= columns.count
+          and not has_stray_sign(row, columns)
+          and finding.is_blank(row.cell(columns.second_result)))
       and line.caveat == caveat_of(row, columns)
   }
 

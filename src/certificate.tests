@@ -209,7 +209,8 @@ test "no column of results is passed over, beside Result or beside a heading tha
 test "a column that's only about the results isn't a second one" {
   heading =
     each("Typical value", "Limit value", "Result status", "Retest period", "Test method", "n")
-  expect outline("Lot,A\nTest,Result,{heading}\npH,5\nTin,1,Actual") == "A: pH=5, Tin=1"
+  expect outline("Made,2026,Retest,2028\nLot,A\nTest,Result,{heading}\npH,5\nTin,1,Actual")
+    == "A: pH=5, Tin=1"
 }
 
 const out_of_place = "this looks like a result, but isn't in the columns for one"

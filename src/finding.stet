@@ -15,7 +15,7 @@ pub fn Reported.text(self) -> Text {
   names.tidy(text)
 }
 
-fn is_blank(cell: Str) -> Bool { cell.trim() is "" | "-" | "–" }
+pub fn is_blank(cell: Str) -> Bool { cell.trim() is "" | "-" | "–" }
 
 // How much material a test for absence used, such as 25 g.
 pub data Sample { size: Number, unit: Unit }

@@ -3,7 +3,16 @@ import ./lot_words { may_name_lot }
 import ./names
 import ./sheet { Row }
 
-pub data Columns { count: Int, test: Int, result: Int, unit: Int?, detection_limit: Int? }
+// A heading that spans two columns is written only over the first. So a column with no heading just
+// after the result's may hold a `second_result`.
+pub data Columns {
+  count: Int,
+  test: Int,
+  result: Int,
+  unit: Int?,
+  detection_limit: Int?,
+  second_result: Int? = none,
+}
 
 pub const default_columns = Columns { count: 3, test: 0, result: 1, unit: 2, detection_limit: none }
 
@@ -27,13 +36,33 @@ fn is_limit_heading(cell: Str) -> Bool {
     | "max" | "minimum" | "maximum" | "typical" | "typical value"
 }
 
-const numbering = ascii_set("0123456789 #()")
+const punctuation = ascii_set("0123456789 #().")
 
-// Returns true for the heading of any column of results, such as "Result 2" or "Retest".
+fn is_result_word(word: Str) -> Bool {
+  word is "result" | "results" | "value" | "values" | "found" | "actual" | "observed"
+    | "observation" | "retest" | "re-test" | "repeat" | "duplicate" | "replicate"
+}
+
+fn is_qualifier(word: Str) -> Bool {
+  word.size <= 1
+    or word is "st" | "nd" | "rd" | "th" | "first" | "second" | "initial" | "final" | "test"
+      | "measured" | "mean" | "average"
+}
+
+// Returns true for the heading of any column of results, such as "2nd result" or "Retest".
 fn heads_results(cell: Str) -> Bool {
   key = names.key(cell)
-  name = key.trim_chars(numbering)
-  heading_of(name) is :result_value or name is "retest" | "retest result" | "repeat result"
+  key.split_in(punctuation).any(word => is_result_word(word))
+    and key.split_in(punctuation).all(word => is_result_word(word) or is_qualifier(word))
+}
+
+// Returns true if the row says that the results aren't in the column that we take them from.
+fn moves_results(row: Row, current: Columns) -> Bool {
+  if is_limit_heading(row.cell(current.result)) { return true }
+
+  // A row such as `Made,2026,Retest,2028` isn't one of headings.
+  heads_results(row.cell(current.unit))
+    and row.cells.all(cell => heads_results(cell) or not cell.bytes.any(byte => byte.is_digit()))
 }
 
 fn is_repeated(meanings: [Heading?], heading: Heading) -> Bool {
@@ -66,8 +95,10 @@ pub fn read_headings(row: Row, current: Columns) -> Columns? {
 
   // A closing line such as `Result,Approved` isn't a row of headings. But one that we don't know
   // mustn't be passed over if it puts the supplier's limits where we look for results.
-  heads_limits = is_limit_heading(row.cell(current.result))
-  if test_column is none and result_column is none | some(0) and not heads_limits { return none }
+  if test_column is none and result_column is none | some(0) and not moves_results(row, current) {
+    return none
+  }
+
   (some(test), some(result)) = (test_column, result_column)
     else fail row.invalid("the headings must include both Test and Result")
 
@@ -86,5 +117,6 @@ pub fn read_headings(row: Row, current: Columns) -> Columns? {
     result,
     unit: meanings.find(:unit),
     detection_limit: meanings.find(:detection_limit),
+    second_result: if row.cell(result + 1).is_empty() { result + 1 } else { none },
   }
 }
