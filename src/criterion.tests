@@ -39,6 +39,11 @@ test "words meet a numeric limit only with a detection limit" {
     == :unjudgeable
 }
 
+test "a low detection limit doesn't hide a higher one on the same line" {
+  reported = Reported { result: "ND (LOD 0.1 ppm)", unit: "ppm", detection_limit: "50" }
+  expect at_most_ten_ppm().judge(reported, :point).verdict == :unjudgeable
+}
+
 test "an absence has to be stated" {
   absent = Criterion.absent(none)
   expect verdict(absent, each("not detected", "absent in 1 g", "ND (LOD 1 ppm)")) == :passing
