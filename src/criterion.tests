@@ -44,6 +44,21 @@ test "a low detection limit doesn't hide a higher one on the same line" {
   expect at_most_ten_ppm().judge(reported, :point).verdict == :unjudgeable
 }
 
+type Level = Int where 0 <= it <= 20
+
+fn passes(result: Str, detection_limit: Str) -> Bool {
+  at_most_ten_ppm().judge(Reported { result, detection_limit }, :point).verdict is :passing
+}
+
+test "a line with two detection limits passes just when it would with each alone" (
+  first: Level,
+  second: Level,
+) {
+  result = "ND (LOD {first} {each("ppm", "ppb", "%")})"
+  column = "{second} {each("ppm", "ppb", "%", "mg/L", "?")}"
+  expect passes(result, column) == (passes(result, each("", "-", "n/a")) and passes("ND", column))
+}
+
 test "an absence has to be stated" {
   absent = Criterion.absent(none)
   expect verdict(absent, each("not detected", "absent in 1 g", "ND (LOD 1 ppm)")) == :passing
