@@ -96,8 +96,21 @@ fn is_labeled_limit(detail: Str) -> Bool {
   limit_labels.any(label => after_phrase(text, label) is not none)
 }
 
+data DetectionLimit { number: Number, unit: Unit }
+
+fn DetectionLimit.bound(self) -> Amount {
+  high = Edge { number: @number, is_included: false }
+  Amount { extent: :bounded(Bounds { low: none, high }), unit: @unit }
+}
+
+// Returns none if their units don't convert.
+fn higher(first: DetectionLimit, second: DetectionLimit) -> DetectionLimit? {
+  converted = second.number.times_ten_to(try second.unit.shift_to(first.unit))
+  if converted.fraction().compare(first.number.fraction()) > 0 { second } else { first }
+}
+
 // Reads a detection limit such as "(LOD 0.1 ppm)", "(< 0.1 ppm)" or "0.1".
-fn read_detection_limit(text: Str, unit_column: Str, mark: DecimalMark) -> Amount? {
+fn read_detection_limit(text: Str, unit_column: Str, mark: DecimalMark) -> DetectionLimit? {
   var rest = without_brackets(text)
   for label in ["detection limit", "lod", "loq", "dl", ":", "=", "<"] {
     rest = after_phrase(rest, label) else continue
@@ -105,8 +118,8 @@ fn read_detection_limit(text: Str, unit_column: Str, mark: DecimalMark) -> Amoun
 
   (number, unit) = try amount.read_single(rest, mark)
   if number.digits.sign() <= 0 { return none }
-  bounds = Bounds { low: none, high: Edge { number, is_included: false } }
-  with_unit_column(Amount { extent: :bounded(bounds), unit }, unit_column)
+  stated = try with_unit_column(Amount { extent: :single(number), unit }, unit_column)
+  DetectionLimit { number, unit: stated.unit }
 }
 
 // Beside a result in words, anything in the unit's cell but a unit may change what the words mean.
@@ -128,12 +141,19 @@ fn read_absence(bare: Finding, detail: Str, reported: Reported, mark: DecimalMar
   }
 
   if not is_blank(detail) and not is_labeled_limit(detail) { return none }
-  limit = if detail.is_empty() { reported.detection_limit.trim() } else { detail }
-  if is_blank(limit) {
+  column = reported.detection_limit.trim()
+  written = if detail.is_empty() { column } else { detail }
+  if is_blank(written) {
     return if is_plain_unit(reported.unit) { bare } else { none }
   }
 
-  :below_detection(try read_detection_limit(limit, reported.unit, mark))
+  limit = try read_detection_limit(written, reported.unit, mark)
+  if is_blank(detail) or plain_wording(column.lower_ascii()) is :not_reported {
+    return :below_detection(limit.bound())
+  }
+
+  worst = try higher(limit, try read_detection_limit(column, reported.unit, mark))
+  :below_detection(worst.bound())
 }
 
 pub fn read(reported: Reported, mark: DecimalMark) -> Finding {
