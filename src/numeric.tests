@@ -40,6 +40,11 @@ test "a result is converted before it's rounded" {
   expect limit_of("NMT 5 ppm").assess(stated(each("1 mg/L", "1"))) == :wrong_unit
 }
 
+test "a length doesn't meet a limit in millimolar" {
+  expect limit_of("NMT 5 mM").assess(stated("100 µm")) == :wrong_unit
+  expect fit("NMT 5 mM", "100 µM") == :inside
+}
+
 test "a bound passes only if all that it allows would pass" {
   expect fit("NMT 0.0 %", "< 0.05 %") == :inside
   expect fit("NMT 0.0 %", "<= 0.05 %") == :straddling
