@@ -41,7 +41,8 @@ fn family(measures: Str, members: [(Str, Int)]) -> List<Known> {
 fn simple_units() -> List<Known> {
   family("mass", [("ng", 0), ("ug, mcg, µg", 3), ("mg", 6), ("g", 9), ("kg", 12)])
     + family("volume", [("uL", 0), ("mL, cm3, cm³, cc", 3), ("dL", 5), ("L", 6)])
-    + family("length", [("nm", 0), ("um, micron, microns", 3), ("mm", 6), ("cm", 7), ("m", 9)])
+    + family("length", [("nm", 0), ("um, micron, microns", 3), ("mm, MM", 6), ("cm", 7), ("m", 9)])
+    + family("molarity", [("nM", 0), ("uM, \u{b5}M, \u{3bc}M", 3), ("mM", 6), ("M", 9)])
     + family("colonies", [("CFU", 0)])
     + family("endotoxin", [("EU", 0)])
     + family("viscosity", [("mPa.s, mPas, cP, cps", 0), ("Pa.s, Pas", 3)])
