@@ -2,7 +2,16 @@
 import unicode
 import ./names
 
-pub type Measure = mass | volume | length | colonies | endotoxin | viscosity | conductance | angle
+pub type Measure =
+  | mass
+  | volume
+  | length
+  | colonies
+  | endotoxin
+  | viscosity
+  | conductance
+  | angle
+  | molarity
 
 pub type Kind =
   | plain_number
@@ -36,6 +45,15 @@ table simple_unit(spelling: Str) -> (Measure, Int)? {
   else                               => none
 }
 
+// These differ from lengths only by their case.
+table molar_unit(spelling: Str) -> (Measure, Int)? {
+  "M"                             => (:molarity, 0)
+  "mM"                            => (:molarity, -3)
+  "uM" or "\u{b5}M" or "\u{3bc}M" => (:molarity, -6)
+  "nM"                            => (:molarity, -9)
+  else                            => none
+}
+
 // Ratios that have names of their own. A percentage is by mass unless it says otherwise.
 table named_ratio(spelling: Str) -> (Measure, Measure, Int)? {
   "%" or "percent" or "%w/w" or "%m/m" => (:mass, :mass, -2)
@@ -59,20 +77,16 @@ fn divisor(spelling: Str) -> (Measure, Int)? {
 }
 
 fn known_unit(written: Str) -> (Kind, Int)? {
+  compact = written.replace("·", ".").replace("(", "").replace(")", "").replace(" ", "")
+
   // The micro sign and the Greek letter mu look the same, and both are in use.
-  spelling = unicode.lower(written)
-    .replace("\u{b5}", "u")
-    .replace("\u{3bc}", "u")
-    .replace("·", ".")
-    .replace("(", "")
-    .replace(")", "")
-    .replace(" ", "")
-  if simple_unit(spelling) is some((measure, power)) { return (:simple(measure), power) }
+  spelling = unicode.lower(compact).replace("\u{b5}", "u").replace("\u{3bc}", "u")
   if named_ratio(spelling) is some((top, bottom, power)) { return (:ratio(top, bottom), power) }
 
   (before, after) = spelling.cut('/')
-  (top, top_power) = try simple_unit(before)
-  (bottom, bottom_power) = try divisor(try after)
+  (top, top_power) = try (molar_unit(compact.cut('/').0) else simple_unit(before))
+  per = after else return (:simple(top), top_power)
+  (bottom, bottom_power) = try divisor(per)
   (:ratio(top, bottom), top_power - bottom_power)
 }
 
