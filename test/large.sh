@@ -23,3 +23,13 @@ awk 'BEGIN { print "Lot,A"; for (n = 0; n < 20000; n++) print "T" n ",0.5 %" }' 
 awk 'BEGIN { printf "Lot,A\nLead,1e-999 ppm\nWater,15.04"; for (n = 0; n < 4996; n++) printf "9"; print " %" }' > digits.csv
 "$PROGRAM" --spec spec.csv digits.csv > out
 grep -q 'rounds to 15.0 %' out
+
+# One long result doesn't make every row of the report as long.
+awk 'BEGIN {
+  printf "Lot,A\nLead,"; for (n = 0; n < 10000; n++) printf "x"; print ""
+  for (n = 0; n < 2500; n++) print "Lead,1 ppm"
+}' > wide.csv
+code=0
+"$PROGRAM" --spec spec.csv wide.csv > out || code=$?
+test "$code" = 3
+test "$(wc -c < out)" -lt 1000000
