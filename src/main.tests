@@ -163,6 +163,22 @@ test "a supplier's text can't forge a line of the report, or control the termina
   })
 }
 
+test "a long cell is shown whole, and doesn't widen the report's other rows" with scenarios {
+  long = "x".repeat(1000)
+  form = "@0\nLot,A@1\nTest,Result,Unit,LOD\nWater,1.0 %\nLead@2,1@3,ppm@4,@5,@6"
+  chosen = each(0..=6)
+  var input = "{form}"
+  for place in 0..=6 {
+    input = input.replace("@{place}", if place == chosen { long } else { "" })
+  }
+
+  with_tool(() => {
+    report = run_command("-s spec -", input: input).stdout
+    expect report.contains(long)
+    expect report.lines().count(line => line.size > 200) == 1
+  })
+}
+
 test "a report that can't be written isn't a pass" with scenarios {
   with_tool(() => {
     process = start_command("-s spec good")
