@@ -34,9 +34,21 @@ fn entries(reviewed: TestReview) -> List<Entry> {
   rows
 }
 
+const max_result_bytes = 80
+
+// Every row is padded to the widest, so a long result goes in the note, which is the last column.
+fn Entry.narrowed(self) -> Entry {
+  if @result.size <= max_result_bytes { return self }
+  Entry {
+    ..self,
+    result: "{@result.first_bytes(max_result_bytes)}…",
+    note: "{@note} (in full: {@result})".trim(),
+  }
+}
+
 fn lot_text(lot: LotReview) -> Text {
   var rows: List<List<Text>> = [["Line", "Test", "Result", "Limit", "Verdict", "Note"]]
-  for entry in lot.tests.flat_map(test => entries(test)) { rows.push(entry.cells()) }
+  for entry in lot.tests.flat_map(test => entries(test)) { rows.push(entry.narrowed().cells()) }
 
   var text = "Lot {replace_control_chars(lot.id)}: {lot.outcome.label}\n"
   for line in unicode.format_table(rows, [:right]).lines() { text.add("  {line.trim_end()}\n") }
