@@ -65,8 +65,12 @@ pub fn is_bare_comparison(text: Str) -> Bool {
   }
 
   words = text.lower_ascii().split_in(punctuation).list().join("")
+
+  // The size is only a quick test. A phrase may end with a space.
   words is "gt" | "lt" | "gte" | "lte" | "over" | "under" | "exceeds" | "up to"
-    or comparisons.any(((phrase, _)) => words == phrase.trim())
+    or comparisons.any(
+      ((phrase, _)) => 0 <= phrase.size - words.size <= 1 and words == phrase.trim()
+    )
 }
 
 fn bounds_of(comparison: Comparison, number: Number) -> Bounds {

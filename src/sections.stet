@@ -13,7 +13,7 @@ pub type Sections {
   lot: Text = "",
   headers: Map<Text, Text> = Map(),    // The latest number for each label, such as "batch".
   materials: Map<Text, Text> = Map(),  // The latest name for each label, such as "product".
-  material_columns: List<(Int, Text)> = [],
+  material_columns: Map<Int, Text> = Map(),
   first_results: Map<Text, FirstResult> = Map(),
 }
 
@@ -36,10 +36,10 @@ fn Sections.name_material(edit self, label: Str, name: Str) {
 
 // A column headed "Item" only numbers the rows.
 pub fn Sections.add_headings(edit self, row: Row) {
-  @material_columns = []
+  @material_columns = Map()
   for column, cell in row.cells {
     if is_material_label(cell) and not names.key(cell).starts_with("item") {
-      @material_columns.push((column, cell))
+      @material_columns[column] = cell
     }
   }
 }
@@ -56,7 +56,11 @@ pub fn Sections.add_remark(edit self, row: Row) {
 
 // Refuses a result whose lot already has one in another section.
 pub fn Sections.add_result(edit self, row: Row) {
-  for (column, label) in copy @material_columns { @name_material(label, row.cell(column)) }
+  for column, cell in row.cells {
+    label = @material_columns.get(column) else continue
+    @name_material(label, cell)
+  }
+
   first = @first_results.get_or_insert(@lot, FirstResult { section: @current, line: row.line })
   if first.section != @current {
     reason = "the material or the kind of header has changed"
