@@ -12,10 +12,24 @@ mostly chose the answer that can't accept a bad lot.
 - **May a retest replace a failing result?** We say no: the worst of a test's results counts.
 - **Can an optional test stop a lot?** We say yes, if it's reported and fails or can't be judged.
 - **Does any detection limit meet a plain `absent`?** We say yes, however high it is, since the limit
-  names no level. A buyer who cares should write a numeric limit.
-- **Are identical headers always one lot?** We say yes, so that a lot can go on to a second page. So
-  two products, or two lots with a `Batch,1` header under each, are pooled if they share a number.
-  That could accept a bad lot.
+  names no level. So "ND (LOD 99 %)" passes. A buyer who cares should write a numeric limit. The
+  alternative is to hold every absence that gives a detection limit.
+
+Each of these answers could accept a bad lot, and its alternative would stop some good ones.
+
+- **Is everything under one header one lot?** We say yes, unless the material or another kind of
+  header changes. So samples A and B, or drums 1 and 2, are pooled. So is a second lot that's only
+  marked by a word we don't know, such as "Charge" or "B.No.", and `Lot,A,B` is a single lot. The
+  alternative is to refuse every line and column that we don't know.
+- **Can a line that names no known test stop a lot?** We say no, and only list it. So "Lead*,50 ppm",
+  "Lead 50 ppm", "Retest,50 ppm" or a closing "Result,Rejected" leaves a complete lot passing. And a
+  line such as "Lot B", with no known test after it, is listed but not counted as a lot. The
+  alternative is to hold the lot until the buyer has accounted for each such line.
+- **Is `1,500` one number if it isn't quoted?** We say that it's two cells. If the next column is one
+  that we ignore, such as Remarks, the result is read as 1. The alternative is to hold every whole
+  number that has digits in the next cell, which may be the supplier's limit.
+- **Is a number below its own detection limit believed?** We say yes, so 0 or "< 1" is taken as written
+  beside an LOD of 50. The alternative is to read it as less than 50.
 
 ## Rules that must always hold
 1. A lot with a missing required test is never reported as passing.
@@ -36,7 +50,7 @@ mostly chose the answer that can't accept a bad lot.
 - With the rounding `none`, the places still decide whether a result is coarse.
 - A quantity in a known unit, other than an angle, can't be negative unless its limit has a negative
   number. So "< 0.1 %" meets "0.0 to 0.5 %", while "-1 %" and "-1 to 1 %" can't be judged.
-- Case doesn't matter in a known unit, so mM is read as millimeters.
+- Case doesn't matter in a known unit, so MPa.s is read as mPa.s. But M, mM, µM and nM are molarities.
 - A result with no unit isn't assumed to be in the limit's. A bare % or ppm is by mass.
 - A range such as "2 - 5 x 10^3 cP" isn't read, since the power of ten may or may not be for both ends.
 - Thousands separators aren't read, since 1,500 may be a decimal. A specification always uses a point.
@@ -44,7 +58,10 @@ mostly chose the answer that can't accept a bad lot.
 - Against a limit of absence, any amount above zero fails, while 0 or "< 10" can't be judged. If the
   limit names a sample, the result has to name one that's at least as large.
 - A detection limit is above zero. In the result's own cell it needs LOD, LOQ, DL, "detection limit"
-  or < before it, so "ND (5 ppm)" can't be judged.
+  or < before it, so "ND (5 ppm)" can't be judged. If that cell and the LOD column both give one, the
+  higher counts, and their units have to convert. Of two such columns, only the first is read.
+- If another cell on the line says "fail", "OOS", "rejected" or the like, a passing or blank result
+  can't be judged. Nor can a passing one beside "not tested" or "pending". A failing one still fails.
 - A `text:` limit passes only the same words. Other words can't be judged.
 - A blank, a dash, "n/a", "pending" or "not tested" is missing, even beside a passing result. But if the
   unit's cell then holds a number or a failure, the line can't be judged.
@@ -54,16 +71,27 @@ mostly chose the answer that can't accept a bad lot.
 **Certificates**
 - The material that a certificate names is shown, but isn't checked. The user chooses the specification.
 - A line that names no known test is listed in the report, and doesn't affect the lot.
+- Invisible characters, such as a zero-width space, are ignored in a name, but not in a result.
 - Identical lot headers in one file are one lot. Lots in different files are never combined.
+- A certificate is refused if a product, material, item, article or grade is first named or changes
+  between two results of a lot. If it has two kinds of header, such as Lot and Batch, it's also
+  refused if either changes between them.
+- A placeholder or a label, such as "n/a" or "Mfg date", is refused as a lot's number.
+- A certificate is refused if a known test and its result are outside their columns, are split by
+  another separator or a colon, or are inside another row's quotes. A line that has a readable result
+  in the right column doesn't count as that.
 - A line with more cells than there are columns, or with a comparison such as > or NLT alone in a
-  cell, can't be judged. As a unit, "min" is minutes.
+  cell, can't be judged. As a unit, "min" is minutes. Nor can one with a value under a blank heading
+  just after Result.
 - A certificate is refused if it has no lot, a result before the first lot, a result with no test
   name, unclear headings, lots in a column, or results after a line that mentions a lot or a batch but
   isn't a header. Other certificates are still judged.
 - A lot's size, quantity, weight or date isn't such a mention, and nor is "every batch". A cell beside
   a result that does mention a lot, such as a sample's name, counts as lots in a column.
 - Headings are unclear if they have two columns of results, such as Result and Retest. So is a line
-  that has a word such as Specification where the result should be. Other columns are ignored.
+  that has a word such as Specification where the result should be, or Observed where the unit should
+  be. Other columns are ignored.
+- The text report cuts a result at 80 bytes, and then gives all of it in the note.
 
 **The buyer's files**
 - A specification is refused if it has an unknown column, a repeated test, a limit that nothing could

@@ -57,8 +57,8 @@ headings with `Test` and `Result`, and perhaps `Unit` and `LOD`. Use `--decimal-
 - a word: `complies`, `does not comply`, `present`, `not tested`
 
 **Units** convert within one kind: %, ppm, ppb, mg/kg and the like; mass per volume; metric masses,
-volumes and lengths; CFU or EU per mass or volume; viscosity; and conductivity. Any other unit, such
-as `mg KOH/g`, has to be spelled just as in the specification.
+volumes and lengths; CFU or EU per mass or volume; viscosity; conductivity; and molarity. Any other
+unit, such as `mg KOH/g`, has to be spelled just as in the specification.
 
 NOTES.md has the finer rules, and the questions that the brief left open.
 
@@ -73,26 +73,30 @@ one step's answer to the next are only tested. No proof says that a run ends wit
   passed over, unless it's the result of a known test.
 - Every result has a header above it, and no remark between them was seen to mention a lot.
 - *The proofs stop at the words.* Which ones make a header, a heading, a mention of a lot or a stray
-  sign is only tested.
+  sign is only tested. So is noticing that two lots share a header, or that a result is outside its
+  columns.
 
 **From a specification's rows to limits**
 - Every row becomes the requirement for its own test, and is required unless it says no.
 - A numeric limit is compared with exactly the edges, unit, places and rounding that were read from
   its row. A limit of absence keeps its sample.
-- An alias stands for the test on its own row, and never takes over a name that's already in use.
+- An alias stands only for the test on its own row, and never takes over a name that's already in use.
+  That none is left out is only tested.
 - *The proofs stop at the cells.* Finding each by its heading, and reading its text, is only tested.
 
 **From a result to a verdict**
 - Against a numeric limit, a result passes only if every value that it allows would pass, once that
   value is converted exactly and rounded once. The comparison fails it only if every such value would
   fail. That holds for a bound, a range and a number, and a coarse number allows half of its last
-  digit either way. Any other number that's possible, in a unit that converts, passes or fails.
+  digit either way. Any other number that's possible, in a unit that converts, passes or fails. If a
+  quantity can't be negative, "< 5" and a coarse 0 are taken to start at zero.
 - A result in a different kind of unit never passes a numeric limit.
 - A limit of absence is met just when the result says that none was found, and in a sample at least
   as large if the limit names one. A detection or an amount above zero fails it.
 - `complies` is met just by a word for compliance, and a `text:` limit only by the same words.
-- A reported failure fails any limit, and a result is missing just when it's read as not given. But a
-  line with a stray cell can't be judged, whatever it says.
+- A result that reports a failure fails any limit, and one is missing just when it's read as not given.
+  But a line with a stray cell can't be judged, whatever it says. And if another cell is read as
+  "failed" or "not tested", the line never passes. With "failed", it isn't merely missing either.
 - *The proofs stop at the text.* They take the numbers, words and units as they were read.
 
 **From verdicts to a lot's outcome**
@@ -108,8 +112,8 @@ one step's answer to the next are only tested. No proof says that a run ends wit
 - Each unit's kind and size, by comparing pairs of units with a separate table, and which quantities
   can be negative.
 - Reading numbers, bounds, ranges, samples and detection limits.
-- The words of headers and headings, signs in a cell of their own, and the columns of a certificate
-  that has no headings.
+- The words of headers and headings, signs and words of failure in a cell of their own, and the
+  columns of a certificate that has no headings.
 - That a valid file is accepted, and that a bound or a coarse number which should pass or fail does.
   Tests compare generated layouts, amounts and lots with simple models.
 - The reports. The exit code is proved to be 0 just when no certificate was refused and every lot
