@@ -53,6 +53,12 @@ test "two materials or two lots that share a number aren't pooled" {
   expect outline(text).starts_with("6: this result may not be for the same lot as line 3")
 }
 
+test "of two faults, a doubtful header is named before a shared number" {
+  text = "Lot,A\npH,5\nLot No.,B\nBatch: A\npH,5"
+  expect outline(text).starts_with("5: this result may not be for the same lot")
+  expect outline("{text}\nOur lot Z\npH,5").starts_with("6: this may start a lot")
+}
+
 test "one material's lot goes on over pages, and a column of items isn't of materials" {
   expect outline("Product,Talc\nLot,A\npH,5\nPRODUCT: talc\nBatch,A\nLead,1").ends_with(", Lead=1")
   expect outline("Lot,A\nItem,Product,Test,Result\n1,Talc,pH,5\n2,,Lead,1") == "A: pH=5, Lead=1"
@@ -280,7 +286,12 @@ type Step =
   | doubtful_header
   | blank_line
 
-data Plan { rows: List<List<Text>>, lots: Map<Text, List<Text>>, first_fault: Text? }
+data Plan {
+  rows: List<List<Text>>,
+  lots: Map<Text, List<Text>>,
+  first_fault: Text?,
+  first_return: Text? = none,
+}
 
 fn planned(steps: [Step]) -> Plan {
   var plan = Plan { rows: [], lots: Map<Text, List<Text>>(), first_fault: none }
@@ -316,7 +327,8 @@ fn planned(steps: [Step]) -> Plan {
         plan.lots.get_or_insert(lot, []).push("{number}: {cells[..4].join("/")}")
         if name.is_known {
           if ended.has(lot) {
-            doubt = doubt else "{number}: this result may not be for the same lot"
+            plan.first_return =
+              plan.first_return else "{number}: this result may not be for the same lot"
           }
 
           plan.first_fault = plan.first_fault else doubt
@@ -355,7 +367,7 @@ test "any layout gives each lot its own lines, and each line its own cells" (
   text = plan.rows
     .map(row => row.map(cell => if is_quoted { "\"{cell}\"" } else { "{cell}" }).join(separator))
     .join(if has_returns { "\r\n" } else { "\n" })
-  if plan.first_fault is some(fault) {
+  if (plan.first_fault else plan.first_return) is some(fault) {
     expect outline(text).starts_with(fault)
     return
   }
