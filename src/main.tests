@@ -9,11 +9,19 @@ const standard = """
   Salmonella,absent,,no
   """
 
+const metals = """
+  test,limit,rounding,required
+  Iron,NMT 10 ppm,half up,yes
+  Zinc,NMT 10 ppm,half up,yes
+  Lead,NMT 1 ppm,half up,no
+  """
+
 const good = "Lot,A\nWater,15.04,%\nLead,less than 0.0001 percent\n"
 
 fn with_tool(scene: fn()) {
   files = [
     ("spec", standard),
+    ("metals", metals),
     ("aliases", "alias,test\nMoisture,Water\nPb,Lead\n"),
     ("good", good),
     ("bad", "Lot,B\nWater,15.05 %\n"),
@@ -105,6 +113,61 @@ test "a line that the supplier marks as failed or untested doesn't pass" with sc
     ran = run_command("-s spec -", input: "{good}Test,Result,Status\n{line}")
     expect ran.exit_code == 3
     expect ran.stdout.contains("another cell says")
+  })
+}
+
+test "a lot that its supplier rejects is held, and a failing one still fails" with scenarios {
+  input = """
+    Lot,A
+    Iron,5,ppm
+    Zinc,5,ppm
+    Result,Rejected
+    Lot,B
+    Iron,5,ppm
+    Zinc,5,ppm
+    Result,Approved
+    No test failed
+    Lot,C
+    Iron,50,ppm
+    Zinc,5,ppm
+    Conclusion: Does not comply
+    """
+  expected = """
+    certificate,lot,outcome,line,test,result,limit,verdict,note
+    stdin,A,HOLD,2,Iron,5 ppm,NMT 10 ppm,pass,
+    stdin,A,HOLD,3,Zinc,5 ppm,NMT 10 ppm,pass,
+    stdin,A,HOLD,,Lead,,NMT 1 ppm,missing,not required
+    stdin,A,HOLD,4,Result,Rejected,,cannot judge,the supplier reports a failure
+    stdin,B,PASS,6,Iron,5 ppm,NMT 10 ppm,pass,
+    stdin,B,PASS,7,Zinc,5 ppm,NMT 10 ppm,pass,
+    stdin,B,PASS,,Lead,,NMT 1 ppm,missing,not required
+    stdin,B,PASS,8,Result,Approved,,,not in the specification
+    stdin,B,PASS,9,No test failed,,,,not in the specification
+    stdin,C,FAIL,11,Iron,50 ppm,NMT 10 ppm,FAIL,
+    stdin,C,FAIL,12,Zinc,5 ppm,NMT 10 ppm,pass,
+    stdin,C,FAIL,,Lead,,NMT 1 ppm,missing,not required
+    stdin,C,FAIL,13,Conclusion: Does not comply,,,cannot judge,the supplier reports a failure
+
+    """
+  with_tool(() => {
+    expect run_command("-s metals --format csv -", input: input)
+      == CommandResult { exit_code: 1, stdout: expected }
+  })
+}
+
+test "a failure that's reported before any lot refuses the certificate" with scenarios {
+  input = """
+    Status,Rejected
+    Lot,A
+    Iron,5,ppm
+    Zinc,5,ppm
+    """
+  with_tool(() => {
+    expect run_command("-s metals --format csv -", input: input) == CommandResult {
+      exit_code: 2,
+      stdout: report.csv_heading,
+      stderr: "certcheck: stdin:1: the supplier reports a failure before any lot header\n",
+    }
   })
 }
 
