@@ -1,3 +1,5 @@
+import ./sheet { Invalid }
+
 const standard_text = """
   test,limit,rounding,required
   Ash,NMT 0.5 %,half up,yes
@@ -115,4 +117,38 @@ test "a word of failure or of no test counts in any column, and never softens a 
   }
 
   expect review_lot(standard, paper.lots[0], :point).outcome == expected
+}
+
+const complete = "Ash,0.2 %\nWater,0.2 %"
+
+fn reviews(text: Str, aliases: Str = "") -> List<LotReview> {
+  var standard = specification.read(standard_text)
+  standard.add_aliases("alias,test\n{aliases}")
+  paper = certificate.read(text, ',', name => standard.position_of(name) is not none)
+  paper.lots.map(lot => review_lot(standard, lot, :point))
+}
+
+fn outcomes(text: Str, aliases: Str = "") -> List<Outcome> {
+  reviews(text, aliases).map(lot => lot.outcome)
+}
+
+test "a word of failure anywhere on a line with no known test stops just the lot that it's under" {
+  (word, is_failure) = each(
+    (each("Fail", "FAILED", "fails", "Does not comply", "does not conform."), true),
+    (each("OOS", "Out of specification", "Rejected", "Non-conforming", "TNTC"), true),
+    (each("Approved", "Not tested", "Pending", "No test failed", "Key: F: fail"), false),
+  )
+
+  cell = "{each("", "Verdict: ", "Verdict :")}{word}"
+  line = each("@", "@,1", "Tin,@", ",,@", "Tin,1,%,x,@", "Lot status,@").replace("@", cell)
+  expected: Outcome = if is_failure { :held } else { :passing }
+  expect outcomes("Lot,A\n{complete}\n{line}\nLot,B\n{complete}\nLot,C\nAsh,0.6 %\n{line}")
+    == [expected, :passing, :failing]
+
+  early = "{line}\nLot,A\n{complete}"
+  if is_failure {
+    expect outcomes(early) fails Invalid { line: some(1), .. }
+  } else {
+    expect outcomes(early) == [:passing]
+  }
 }
