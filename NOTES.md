@@ -21,8 +21,8 @@ Each of these answers could accept a bad lot, and its alternative would stop som
   header changes. So samples A and B, or drums 1 and 2, are pooled. So is a second lot that's only
   marked by a word we don't know, such as "Charge" or "B.No.", and `Lot,A,B` is a single lot. The
   alternative is to refuse every line and column that we don't know.
-- **Can a line that names no known test stop a lot?** We say no, and only list it. So "Lead*,50 ppm",
-  "Lead 50 ppm", "Retest,50 ppm" or a closing "Result,Rejected" leaves a complete lot passing. And a
+- **Can a line that names no known test stop a lot?** Only if it reports a failure. So "Lead*,50 ppm",
+  "Lead 50 ppm" or "Retest,50 ppm" leaves a complete lot passing. And a
   line such as "Lot B", with no known test after it, is listed but not counted as a lot. The
   alternative is to hold the lot until the buyer has accounted for each such line.
 - **Is `1,500` one number if it isn't quoted?** We say that it's two cells. If the next column is one
@@ -41,6 +41,8 @@ Each of these answers could accept a bad lot, and its alternative would stop som
 5. Nothing is guessed. A result that can't be read, is in a unit that can't be converted, or is too
    coarse to decide never passes.
 6. A result counts only for the lot that it's listed under, and only for the test that it names.
+7. A lot never passes with a line under it that names no known test and reports a failure.
+8. A line that names no known test never supplies a required result, and never makes a lot FAIL.
 
 ## Other rules
 **Results**
@@ -70,7 +72,10 @@ Each of these answers could accept a bad lot, and its alternative would stop som
 
 **Certificates**
 - The material that a certificate names is shown, but isn't checked. The user chooses the specification.
-- A line that names no known test is listed in the report, and doesn't affect the lot.
+- A line that names no known test is listed in the report. If it holds the lot, it has a note, which
+  is in square brackets in text, and goes with the verdict `cannot judge` in CSV.
+- Such a line reports a failure if any cell, or all that follows a cell's first colon, is "fail", "OOS",
+  "rejected" or the like. It holds its lot, and before the first lot header it refuses the certificate.
 - Invisible characters, such as a zero-width space, are ignored in a name, but not in a result.
 - Identical lot headers in one file are one lot. Lots in different files are never combined.
 - A certificate is refused if a product, material, item, article or grade is first named or changes

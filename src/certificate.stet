@@ -12,6 +12,8 @@ import ./sections { Sections }
 import ./sheet { Invalid, Row }
 
 // `text` is the whole line. If the cells `are_clear`, nothing else on it is part of its result.
+// A `caveat` is what the cells beside the test and its result say, while any cell at all counts for
+// `reports_failure`, since a line with no known test needn't keep to the columns.
 pub data Line {
   number: Int,
   text: Text,
@@ -19,6 +21,7 @@ pub data Line {
   reported: Reported,
   are_clear: Bool,
   caveat: Caveat?,
+  reports_failure: Bool,
 }
 
 pub data Lot { id: Text, lines: List<Line> }
@@ -78,6 +81,12 @@ fn caveat_of(row: Row, columns: Columns) -> Caveat? {
   worst
 }
 
+// Returns true for a cell such as "Rejected" or "Conclusion: Does not comply".
+fn says_failed(cell: Str) -> Bool {
+  read_caveat(cell) is :failed
+    or (cell.cut(':').1 is some(rest) and read_caveat(rest.trim()) is :failed)
+}
+
 fn read_line(row: Row, columns: Columns) -> Line {
   Line {
     number: row.line,
@@ -92,6 +101,7 @@ fn read_line(row: Row, columns: Columns) -> Line {
       and not has_stray_sign(row, columns)
       and finding.is_blank(row.cell(columns.second_result)),
     caveat: caveat_of(row, columns),
+    reports_failure: row.cells.any(cell => says_failed(cell)),
   }
 }
 
@@ -141,6 +151,7 @@ fn read_entry(row: Row, columns: Columns, names_test: Bool) -> Entry {
           and not has_stray_sign(row, columns)
           and finding.is_blank(row.cell(columns.second_result)))
       and line.caveat == caveat_of(row, columns)
+      and line.reports_failure == row.cells.any(cell => says_failed(cell))
   }
 
   // No result is taken for anything else, and no mention of a lot goes unnoticed.
@@ -188,7 +199,7 @@ spec fn is_in_doubt(entries: [Entry]) -> Bool {
   last is :doubtful(_) or (last is not :header(_) and is_in_doubt(entries[..entries.size - 1]))
 }
 
-// Refuses the first row that leaves a result's lot in doubt.
+// Refuses the first row that leaves it in doubt which lot a result or a failure is for.
 fn read_entries(rows: [Row], is_test: fn(Str) -> Bool) -> List<Entry> {
   // Each row is read by the nearest headings above it.
   claim if succeeds {
@@ -203,6 +214,15 @@ fn read_entries(rows: [Row], is_test: fn(Str) -> Bool) -> List<Entry> {
     every at, entry in result {
       if entry is :result(_) {
         lot_after(result[..at]) is not none and not is_in_doubt(result[..at])
+      }
+    }
+  }
+
+  // Each report of a failure has a header above it, or it would stop no lot.
+  claim if succeeds {
+    every at, entry in result {
+      if entry is :remark(line) | :doubtful(line) and line.reports_failure {
+        lot_after(result[..at]) is not none
       }
     }
   }
@@ -232,6 +252,10 @@ fn read_entries(rows: [Row], is_test: fn(Str) -> Bool) -> List<Entry> {
       }
       :remark(line) | :doubtful(line) => {
         if entry is :doubtful(_) { doubtful_header = at }
+        if not is_in_lot and line.reports_failure {
+          fail row.invalid("the supplier reports a failure before any lot header")
+        }
+
         if is_in_lot and line.test.is_empty() and not line.reported.result.is_empty() {
           fail row.invalid("this result has no test name")
         }

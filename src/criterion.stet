@@ -20,6 +20,8 @@ pub table Verdict | label: Str {
 // The reason is empty if the result and the limit speak for themselves.
 pub data Judgment { verdict: Verdict, reason: Text = "" }
 
+pub const reported_failure = "the supplier reports a failure"
+
 fn cannot_judge(reason: Str) -> Judgment { Judgment { verdict: :unjudgeable, reason } }
 
 fn with_unit(number: Number, unit: Unit) -> Text { "{number.text()} {unit.written}".trim() }
@@ -149,7 +151,7 @@ fn judge_absence(needed: Sample?, found: Finding) -> Judgment {
 fn judge_any(found: Finding) -> Judgment {
   match found {
     :not_reported => Judgment { verdict: :missing, reason: "listed with no result" }
-    :does_not_comply => Judgment { verdict: :failing, reason: "the supplier reports a failure" }
+    :does_not_comply => Judgment { verdict: :failing, reason: reported_failure }
     :unreadable => cannot_judge("can't read the result or its unit")
     else => cannot_judge("not the wording that the limit asks for")
   }

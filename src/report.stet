@@ -3,7 +3,7 @@ import csv
 import printf { replace_control_chars }
 import unicode
 import ./criterion { Verdict }
-import ./review { LotReview, Outcome, TestReview }
+import ./review { LotReview, OtherLine, Outcome, TestReview }
 
 // One row of the report, in which `line` is the result's line on the certificate.
 data Entry { line: Text, test: Text, result: Text, limit: Text, verdict: Verdict, note: Text }
@@ -53,8 +53,9 @@ fn lot_text(lot: LotReview) -> Text {
   var text = "Lot {replace_control_chars(lot.id)}: {lot.outcome.label}\n"
   for line in unicode.format_table(rows, [:right]).lines() { text.add("  {line.trim_end()}\n") }
   if not lot.others.is_empty() { text.add("  Not in the specification:\n") }
-  for line in lot.others {
-    text.add("  {"{line.number}".pad_start(4)}  {replace_control_chars(line.text)}\n")
+  for OtherLine { line, concern } in lot.others {
+    note = concern.map(reason => "  [{reason}]") else ""
+    text.add("  {"{line.number}".pad_start(4)}  {replace_control_chars(line.text + note)}\n")
   }
 
   text
@@ -88,14 +89,14 @@ pub fn certificate_csv(name: Str, lots: [LotReview]) -> Text {
   for lot in lots {
     var rows = List<List<Text>>()
     for entry in lot.tests.flat_map(test => entries(test)) { rows.push(entry.cells()) }
-    for line in lot.others {
+    for OtherLine { line, concern } in lot.others {
       rows.push([
         "{line.number}",
         line.test,
         line.reported.text(),
         "",
-        "",
-        "not in the specification",
+        if concern is none { "" } else { Verdict.unjudgeable.label },
+        concern else "not in the specification",
       ])
     }
 

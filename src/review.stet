@@ -1,6 +1,6 @@
 // Judges a lot: each test in the specification, and then the lot as a whole.
 import ./certificate { Line, Lot }
-import ./criterion { Judgment, Verdict }
+import ./criterion { Judgment, Verdict, reported_failure }
 import ./number { DecimalMark }
 import ./specification { Requirement, Specification }
 
@@ -15,8 +15,10 @@ pub table Outcome | label: Str {
   failing         | "FAIL"
 }
 
-// `others` has the lines that name no test in the specification.
-pub data LotReview { id: Text, outcome: Outcome, tests: List<TestReview>, others: List<Line> }
+// A line that names no test in the specification. If it raises a `concern`, its lot can't pass.
+pub data OtherLine { line: Line, concern: Text? }
+
+pub data LotReview { id: Text, outcome: Outcome, tests: List<TestReview>, others: List<OtherLine> }
 
 fn judge_line(requirement: Requirement, line: Line, mark: DecimalMark) -> Judgment {
   spec alone = requirement.criterion.judge(line.reported, mark)
@@ -38,6 +40,11 @@ fn judge_line(requirement: Requirement, line: Line, mark: DecimalMark) -> Judgme
     (:passing, _) | (:missing, :failed) => Judgment { verdict: :unjudgeable, reason: caveat.reason }
     else => judgment
   }
+}
+
+// Returns why a line that names no known test holds its lot, if it does.
+fn concern_about(line: Line) -> Text? {
+  if line.reports_failure { reported_failure } else { none }
 }
 
 // The worst result counts, so that a retest can't hide a failure.
@@ -69,8 +76,9 @@ pub fn TestReview.is_settled(self) -> Bool {
   }
 }
 
-fn outcome_of(tests: [TestReview]) -> Outcome {
+fn outcome_of(tests: [TestReview], others: [OtherLine]) -> Outcome {
   if tests.any(test => test.verdict() is :failing) { return :failing }
+  if others.any(other => other.concern is not none) { return :held }
   if tests.all(test => test.is_settled()) { :passing } else { :held }
 }
 
@@ -116,12 +124,25 @@ pub fn review_lot(standard: Specification, lot: Lot, mark: DecimalMark) -> LotRe
     }
   }
 
+  // A lot never passes with an unknown line that reports a failure.
+  claim every line in lot.lines {
+    if standard.position_of(line.test) is none and line.reports_failure {
+      result.outcome is not :passing
+    }
+  }
+
   // A lot isn't failed or held without a cause.
   claim (result.outcome is :failing) == any test in result.tests {
     any judged in test.results { judged.judgment.verdict is :failing }
   }
 
-  claim if result.outcome is :held {
+  claim every other in result.others {
+    lot.lines.has(other.line)
+      and standard.position_of(other.line.test) is none
+      and other.concern == concern_about(other.line)
+  }
+
+  claim if result.outcome is :held and result.others.all(other => other.concern is none) {
     any position, test in result.tests {
       is_required = test.requirement.is_required
       (is_required and every line in lot.lines { standard.position_of(line.test) != position })
@@ -133,7 +154,7 @@ pub fn review_lot(standard: Specification, lot: Lot, mark: DecimalMark) -> LotRe
   }
 
   var tests = standard.requirements.map(requirement => TestReview { requirement, results: [] })
-  var others = List<Line>()
+  var others = List<OtherLine>()
   for done, line in lot.lines {
     invariant every position, test in tests { test.requirement == standard.requirements[position] }
     invariant every position, test in tests {
@@ -153,13 +174,19 @@ pub fn review_lot(standard: Specification, lot: Lot, mark: DecimalMark) -> LotRe
       }
     }
 
+    invariant every earlier in lot.lines[..done] {
+      if standard.position_of(earlier.test) is none and concern_about(earlier) is not none {
+        any other in others { other.concern is not none }
+      }
+    }
+
     if standard.position_of(line.test) is some(position) {
       judgment = judge_line(standard.requirements[position], line, mark)
       tests[position].results.push(JudgedLine { line, judgment })
     } else {
-      others.push(line)
+      others.push(OtherLine { line, concern: concern_about(line) })
     }
   }
 
-  LotReview { id: lot.id, outcome: outcome_of(tests), tests, others }
+  LotReview { id: lot.id, outcome: outcome_of(tests, others), tests, others }
 }
