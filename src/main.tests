@@ -171,6 +171,89 @@ test "a failure that's reported before any lot refuses the certificate" with sce
   })
 }
 
+test "the text report says why an unknown line holds its lot" with scenarios {
+  input = """
+    Test,Result,Unit,Status
+    Lot,A
+    Iron,5,ppm,Pass
+    Zinc,5,ppm,Pass
+    Copper,99,ppm,FAIL
+    Lead*,50,ppm
+    Lead (Pb),50,ppm,OOS
+    Tin,1,ppm,Pass
+    """
+  expected = """
+    Certificate stdin
+
+    Lot A: HOLD
+      Line  Test  Result  Limit       Verdict  Note
+         3  Iron  5 ppm   NMT 10 ppm  pass
+         4  Zinc  5 ppm   NMT 10 ppm  pass
+            Lead          NMT 1 ppm   missing  not required
+      Not in the specification:
+         5  Copper | 99 | ppm | FAIL  [the supplier reports a failure]
+         6  Lead* | 50 | ppm  [may be a result for Lead]
+         7  Lead (Pb) | 50 | ppm | OOS  [the supplier reports a failure]
+         8  Tin | 1 | ppm | Pass
+
+    1 lot: 0 PASS, 1 HOLD, 0 FAIL
+
+    """
+  with_tool(() => {
+    expect run_command("-s metals -", input: input)
+      == CommandResult { exit_code: 3, stdout: expected }
+  })
+}
+
+test "a footnote doesn't hide a failure, or supply a result" with scenarios {
+  input = """
+    Lot,A
+    Iron,5,ppm
+    Zinc,5,ppm
+    fe (retest),50,ppm
+    Lot,B
+    Iron,5,ppm
+    Zinc,5,ppm
+    Lead (Pb),0.2,ppm
+    Lead*,not tested
+    Zinc (in liner),50,ppm
+    Lot,C
+    Iron*,5,ppm
+    Zinc,5,ppm
+    Lot,D
+    Iron,5,ppm
+    Zinc,5,ppm
+    Lead †,ND
+    """
+  expected = """
+    certificate,lot,outcome,line,test,result,limit,verdict,note
+    stdin,A,HOLD,2,Iron,5 ppm,NMT 10 ppm,pass,
+    stdin,A,HOLD,3,Zinc,5 ppm,NMT 10 ppm,pass,
+    stdin,A,HOLD,,Lead,,NMT 1 ppm,missing,not required
+    stdin,A,HOLD,4,fe (retest),50 ppm,,cannot judge,may be a result for Iron
+    stdin,B,PASS,6,Iron,5 ppm,NMT 10 ppm,pass,
+    stdin,B,PASS,7,Zinc,5 ppm,NMT 10 ppm,pass,
+    stdin,B,PASS,,Lead,,NMT 1 ppm,missing,not required
+    stdin,B,PASS,8,Lead (Pb),0.2 ppm,,,not in the specification
+    stdin,B,PASS,9,Lead*,not tested,,,not in the specification
+    stdin,B,PASS,10,Zinc (in liner),50 ppm,,,not in the specification
+    stdin,C,HOLD,,Iron,,NMT 10 ppm,missing,
+    stdin,C,HOLD,13,Zinc,5 ppm,NMT 10 ppm,pass,
+    stdin,C,HOLD,,Lead,,NMT 1 ppm,missing,not required
+    stdin,C,HOLD,12,Iron*,5 ppm,,,not in the specification
+    stdin,D,HOLD,15,Iron,5 ppm,NMT 10 ppm,pass,
+    stdin,D,HOLD,16,Zinc,5 ppm,NMT 10 ppm,pass,
+    stdin,D,HOLD,,Lead,,NMT 1 ppm,missing,not required
+    stdin,D,HOLD,17,Lead †,ND,,cannot judge,may be a result for Lead
+
+    """
+  with_tool(() => {
+    write_file("aliases", "alias,test\nFe,Iron\nZinc (in liner),Liner zinc\n")
+    expect run_command("-s metals -a aliases --format csv -", input: input)
+      == CommandResult { exit_code: 3, stdout: expected }
+  })
+}
+
 test "a decimal comma is read only if it's declared, and then a point isn't" with scenarios {
   input = "Lot;A\nWater;12,5;%\nLead;< 0,5;mg/kg"
   with_tool(() => {
