@@ -12,6 +12,7 @@ table Name | text: Str | is_required: Bool {
   water    | "water"   | true
   fat      | "Fat"     | false
   unknown  | "Color"   | false
+  marked   | "Ash*"    | false
 }
 
 table Value  | text: Str {
@@ -21,6 +22,7 @@ table Value  | text: Str {
   vague      | "< 1 %"
   split      | "0,2,%"
   blank      | "pending"
+  failed     | "fails"
 }
 
 fn reviewed(lines: [(Name, Value)]) -> LotReview {
@@ -47,13 +49,16 @@ test "a lot's outcome matches a simple model" (lines: List<(Name, Value)>, start
     all.extend([(Name.ash, Value.good), (Name.water, Value.good)])
   }
 
-  known = all.filter(((name, _)) => name != :unknown)
+  known = all.filter(((name, _)) => name is not :unknown | :marked)
   is_complete = [Name.ash, Name.water].all(needed => known.any(((name, _)) => name == needed))
   has_doubt =
     known.any(((name, value)) => value is :vague | :split or (value == :blank and name.is_required))
-  expected: Outcome = if known.any(((_, value)) => value == :bad) {
+  has_concern = all.any(
+    ((name, value)) => value == :failed or (name == :marked and value is :bad | :vague | :split)
+  )
+  expected: Outcome = if known.any(((_, value)) => value is :bad | :failed) {
     :failing
-  } else if is_complete and not has_doubt {
+  } else if is_complete and not has_doubt and not has_concern {
     :passing
   } else {
     :held
@@ -79,7 +84,7 @@ test "no lot passes beside a failing result, however that line is laid out" (
   start = "x{separator}".repeat(columns_before)
   ditto = if is_among_dittos { "{separator}\"" } else { "" }
   (quote, test) =
-    (if is_quoted { "\"" } else { "" }, if name is :unknown { "Fat" } else { name.text })
+    (if is_quoted { "\"" } else { "" }, if name is :unknown | :marked { "Fat" } else { name.text })
   text = "Lot: A\n{start}Test,Result,Method\n{start}Ash,0.2 %\n{start}Water,0.2 %\n".replace(
     ",",
     separator,
@@ -151,4 +156,41 @@ test "a word of failure anywhere on a line with no known test stops just the lot
   } else {
     expect outcomes(early) == [:passing]
   }
+}
+
+test "a name with footnotes holds a lot just when the plain name would fail or be in doubt" {
+  (name, position, test) = each(("ASH", 0, "Ash"), ("Fat", 2, "Fat"), ("total oil", 2, "Fat"))
+  footnote = each("*", " †", "‡*", " (retest)", "()", " (a (b) c) (d)*", " (unclosed")
+  marked = each("{name}{footnote}", "(1) {name}{footnote}", "{name.replace(" ", "* (x) ")}†")
+  cells = each("{each(Value.all).text}", each("", "ND", "0.2 mL", "0.2 %,>", "0.2 %,%,pending"))
+
+  aliases = "Total oil,Fat"
+  plain = reviews("Lot,A\n{name},{cells}", aliases)[0].tests[position].verdict()
+  lot = reviews("Lot,A\n{complete}\n{marked},{cells}", aliases)[0]
+  expect lot.tests.map(it => it.results.size) == [1, 1, 0]
+  if plain is :passing | :missing {
+    expect lot.outcome == :passing
+  } else {
+    expect lot.outcome == :held
+    expect lot.others[0].concern
+      == if cells == "fails" {
+        "the supplier reports a failure"
+      } else {
+        "may be a result for {test}"
+      }
+  }
+}
+
+test "the alias list clears a name only by giving it to a test outside the specification" {
+  text = "Lot,A\n{complete}\nFat (in liner),0.6 %"
+  expect outcomes(text, "FAT  (in liner),Liner fat") == [:passing]
+  expect outcomes("{text},OOS", "Fat (in liner),Liner fat") == [:held]
+  expect outcomes(text, "Fat (in liner),Liner fat\nFat (in liner),Fat") == [:failing]
+  aliases = each(
+    "{each("Fat", "Fat (in cap)")},Liner fat",
+    "Oil,Fat\nFat (in liner),Oil",
+    "Fat (in liner),Oil\nOil,Fat",
+  )
+
+  expect outcomes(text, aliases) == [:held]
 }
