@@ -21,10 +21,6 @@ Each of these answers could accept a bad lot, and its alternative would stop som
   header changes. So samples A and B, or drums 1 and 2, are pooled. So is a second lot that's only
   marked by a word we don't know, such as "Charge" or "B.No.", and `Lot,A,B` is a single lot. The
   alternative is to refuse every line and column that we don't know.
-- **Can a line that names no known test stop a lot?** Only if it reports a failure. So "Lead*,50 ppm",
-  "Lead 50 ppm" or "Retest,50 ppm" leaves a complete lot passing. And a
-  line such as "Lot B", with no known test after it, is listed but not counted as a lot. The
-  alternative is to hold the lot until the buyer has accounted for each such line.
 - **Is `1,500` one number if it isn't quoted?** We say that it's two cells. If the next column is one
   that we ignore, such as Remarks, the result is read as 1. The alternative is to hold every whole
   number that has digits in the next cell, which may be the supplier's limit.
@@ -41,7 +37,8 @@ Each of these answers could accept a bad lot, and its alternative would stop som
 5. Nothing is guessed. A result that can't be read, is in a unit that can't be converted, or is too
    coarse to decide never passes.
 6. A result counts only for the lot that it's listed under, and only for the test that it names.
-7. A lot never passes with a line under it that names no known test and reports a failure.
+7. A lot never passes with a line under it that names no known test and reports a failure, or whose
+   name is a test's with footnotes, and which would fail or couldn't be judged as that test.
 8. A line that names no known test never supplies a required result, and never makes a lot FAIL.
 
 ## Other rules
@@ -76,6 +73,8 @@ Each of these answers could accept a bad lot, and its alternative would stop som
   is in square brackets in text, and goes with the verdict `cannot judge` in CSV.
 - Such a line reports a failure if any cell, or all that follows a cell's first colon, is "fail", "OOS",
   "rejected" or the like. It holds its lot, and before the first lot header it refuses the certificate.
+- Footnotes are *, †, ‡, and round brackets with their contents. An unclosed bracket runs to the end of
+  the name. A footnoted line that would pass, or that gives no result, is only listed.
 - Invisible characters, such as a zero-width space, are ignored in a name, but not in a result.
 - Identical lot headers in one file are one lot. Lots in different files are never combined.
 - A certificate is refused if a product, material, item, article or grade is first named or changes
@@ -103,3 +102,5 @@ Each of these answers could accept a bad lot, and its alternative would stop som
   meet, or no required test.
 - An alias for a test that isn't in the specification is skipped, so one list can serve many
   materials. A name that would stand for two of the specification's tests is refused.
+- Such an alias, spelled with its footnotes, isn't taken for a footnoted test, though a word of failure
+  on its line still holds the lot. An alias for another alias of a known test clears nothing.

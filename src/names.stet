@@ -26,6 +26,22 @@ pub fn visible(text: Str) -> Text {
 // Two names are the same if their keys are.
 pub fn key(name: Str) -> Text { unicode.name_key(tidy(visible(name))) }
 
+// Leaves out *, †, ‡, and round brackets with their contents. A bracket that isn't closed runs to
+// the end, since a separator inside it may have cut the name short.
+pub fn without_footnotes(name: Str) -> Text {
+  var bare = "", depth = 0
+  for char in name.chars {
+    match char {
+      '(' => depth += 1
+      ')' => if depth > 0 { depth -= 1 }
+      '*' | '†' | '‡' => {}
+      else => if depth == 0 { bare.push_char(char) }
+    }
+  }
+
+  bare
+}
+
 expect tidy(" Loss\u{a0} on\ndrying ") == "Loss on drying"
 expect key("LOSS  on Drying") == key("loss on drying")
 expect key("Impurity A") != key("Impurity B")

@@ -43,8 +43,20 @@ fn judge_line(requirement: Requirement, line: Line, mark: DecimalMark) -> Judgme
 }
 
 // Returns why a line that names no known test holds its lot, if it does.
-fn concern_about(line: Line) -> Text? {
-  if line.reports_failure { reported_failure } else { none }
+fn concern_about(standard: Specification, line: Line, mark: DecimalMark) -> Text? {
+  // It does just when it reports a failure, or a footnote hides a result that fails or is in doubt.
+  claim (result is not none)
+    == (line.reports_failure
+      or (standard.footnoted_position_of(line.test) is some(position)
+        and judge_line(standard.requirements[position], line, mark).verdict is :failing
+          | :unjudgeable))
+
+  if line.reports_failure { return reported_failure }
+  requirement = standard.requirements[try standard.footnoted_position_of(line.test)]
+  match judge_line(requirement, line, mark).verdict {
+    :failing | :unjudgeable => "may be a result for {requirement.test}"
+    :passing | :missing => none
+  }
 }
 
 // The worst result counts, so that a retest can't hide a failure.
@@ -124,9 +136,9 @@ pub fn review_lot(standard: Specification, lot: Lot, mark: DecimalMark) -> LotRe
     }
   }
 
-  // A lot never passes with an unknown line that reports a failure.
+  // A lot never passes with an unknown line that raises a concern.
   claim every line in lot.lines {
-    if standard.position_of(line.test) is none and line.reports_failure {
+    if standard.position_of(line.test) is none and concern_about(standard, line, mark) is not none {
       result.outcome is not :passing
     }
   }
@@ -139,7 +151,7 @@ pub fn review_lot(standard: Specification, lot: Lot, mark: DecimalMark) -> LotRe
   claim every other in result.others {
     lot.lines.has(other.line)
       and standard.position_of(other.line.test) is none
-      and other.concern == concern_about(other.line)
+      and other.concern == concern_about(standard, other.line, mark)
   }
 
   claim if result.outcome is :held and result.others.all(other => other.concern is none) {
@@ -175,7 +187,8 @@ pub fn review_lot(standard: Specification, lot: Lot, mark: DecimalMark) -> LotRe
     }
 
     invariant every earlier in lot.lines[..done] {
-      if standard.position_of(earlier.test) is none and concern_about(earlier) is not none {
+      if standard.position_of(earlier.test) is none
+          and concern_about(standard, earlier, mark) is not none {
         any other in others { other.concern is not none }
       }
     }
@@ -184,7 +197,7 @@ pub fn review_lot(standard: Specification, lot: Lot, mark: DecimalMark) -> LotRe
       judgment = judge_line(standard.requirements[position], line, mark)
       tests[position].results.push(JudgedLine { line, judgment })
     } else {
-      others.push(OtherLine { line, concern: concern_about(line) })
+      others.push(OtherLine { line, concern: concern_about(standard, line, mark) })
     }
   }
 

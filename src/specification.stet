@@ -8,8 +8,13 @@ import ./sheet { Invalid, Row }
 
 pub data Requirement { test: Text, limit: Text, criterion: Criterion, is_required: Bool }
 
-// `positions` maps the key of each test's name to its place in `requirements`.
-pub type Specification { pub readonly requirements: List<Requirement>, positions: Map<Text, Size> }
+// `positions` maps the key of each test's name to its place in `requirements`. `outside_names` has
+// the keys of the names that the alias list gives to tests outside this specification.
+pub type Specification {
+  pub readonly requirements: List<Requirement>,
+  positions: Map<Text, Size>,
+  outside_names: Set<Text> = Set(),
+}
   claim every _, position in @positions { position < @requirements.size }
 
 // As with an exponent, this keeps a few bytes from asking for millions of digits.
@@ -161,6 +166,15 @@ pub fn Specification.position_of(self, name: Str) -> Size? {
   @positions.get(names.key(name))
 }
 
+// Returns the test that an unknown name stands for once its footnotes are dropped, unless the alias
+// list gives that name to a test outside this specification.
+pub fn Specification.footnoted_position_of(self, name: Str) -> Size? {
+  claim if result is some(position) { position < @requirements.size }
+
+  position = try @position_of(names.without_footnotes(name))
+  if @outside_names.has(names.key(name)) { none } else { position }
+}
+
 // Whether the row makes this name stand for the test at this position.
 spec fn sets_alias(
   file: sheet.Table,
@@ -208,5 +222,13 @@ fn Specification.add_alias_rows(edit self, file: sheet.Table) {
 
 // Reads an alias list.
 pub fn Specification.add_aliases(edit self, bytes: [u8]) {
-  @add_alias_rows(sheet.read_table(bytes, ["alias", "test"], ["note"]))
+  file = sheet.read_table(bytes, ["alias", "test"], ["note"])
+  @add_alias_rows(file)
+
+  // This comes second, since a test that's named by one of its aliases isn't outside.
+  for row in file.rows {
+    if @position_of(file.cell(row, "test")) is none {
+      @outside_names.add(names.key(file.cell(row, "alias")))
+    }
+  }
 }
