@@ -254,6 +254,33 @@ test "a footnote doesn't hide a failure, or supply a result" with scenarios {
   })
 }
 
+test "an unquoted 1,500 isn't read as 1" with scenarios {
+  input = """
+    Test,Unit,Result,Remarks
+    Lot,A
+    Iron,ppm,1,500,
+    Zinc,ppm,5.0,241
+    Lot,B
+    Test,Unit,Result,Max
+    Iron,ppm,5,100
+    Zinc,ppm,5,10
+    """
+  expected = """
+    certificate,lot,outcome,line,test,result,limit,verdict,note
+    stdin,A,HOLD,3,Iron,Iron | ppm | 1 | 500,NMT 10 ppm,cannot judge,the line has a stray cell
+    stdin,A,HOLD,4,Zinc,5.0 ppm,NMT 10 ppm,pass,rounds to 5 ppm
+    stdin,A,HOLD,,Lead,,NMT 1 ppm,missing,not required
+    stdin,B,PASS,7,Iron,5 ppm,NMT 10 ppm,pass,
+    stdin,B,PASS,8,Zinc,5 ppm,NMT 10 ppm,pass,
+    stdin,B,PASS,,Lead,,NMT 1 ppm,missing,not required
+
+    """
+  with_tool(() => {
+    expect run_command("-s metals --format csv -", input: input)
+      == CommandResult { exit_code: 3, stdout: expected }
+  })
+}
+
 test "a decimal comma is read only if it's declared, and then a point isn't" with scenarios {
   input = "Lot;A\nWater;12,5;%\nLead;< 0,5;mg/kg"
   with_tool(() => {
