@@ -140,6 +140,23 @@ test "a line with a cell too many, or a sign in its own cell, isn't clear" {
   expect outline("Lot,A\nTest,Sign,Result\nLead,>,1 ppm") == "A: Lead=1 ppm?"
 }
 
+fn is_clear(layout: Str) -> Bool { read_text("Lot: A\n{layout}").lots[0].lines[0].are_clear }
+
+test "a number that a comma splits is never read as its first part" (first: u8, rest: u16) {
+  number = "{each("", "< ", "max. ", "0 - ")}{first},{rest.zero_pad(each(1, 3))}"
+  next = each("", ",Remarks", ",Unit", ",Method,Max", ",,LOD")
+  expect not is_clear(each("Test,Result{next}\nLead,{number},", "Lead,{number}"))
+}
+
+test "digits after a result are harmless if they're a limit, or can't be the rest of it" {
+  limit = each("Specification", "MAX.", "Limits", "Typical", "LOD", "Detection limit")
+  expect is_clear("Test,{each("Unit", "LOQ")},Result,{limit}\nLead,,1,500")
+  expect is_clear(
+    "Test,Result,Method\nLead,{each("1.0,500", "1 ppm,500", ",500", "1,USP 232", "1,2.4", "1,")}"
+  )
+  expect is_clear("Test,Result,Method\nLead,1,500".replace(",", each(";", "\t", "|")))
+}
+
 const signs = """
   <,>,<=,>=,≤,≥,=<,=>,</=,> =,>>,(≥),(≤),≦,≧,⩽,⩾,＜,＞,≪,≫,less than,Greater Than,more than,below,above,
   less than or equal to,greater than or equal to,NMT,NLT,not more than,not less than,no more than,
