@@ -21,9 +21,6 @@ Each of these answers could accept a bad lot, and its alternative would stop som
   header changes. So samples A and B, or drums 1 and 2, are pooled. So is a second lot that's only
   marked by a word we don't know, such as "Charge" or "B.No.", and `Lot,A,B` is a single lot. The
   alternative is to refuse every line and column that we don't know.
-- **Is `1,500` one number if it isn't quoted?** We say that it's two cells. If the next column is one
-  that we ignore, such as Remarks, the result is read as 1. The alternative is to hold every whole
-  number that has digits in the next cell, which may be the supplier's limit.
 - **Is a number below its own detection limit believed?** We say yes, so 0 or "< 1" is taken as written
   beside an LOD of 50. The alternative is to read it as less than 50.
 
@@ -87,6 +84,9 @@ Each of these answers could accept a bad lot, and its alternative would stop som
 - A line with more cells than there are columns, or with a comparison such as > or NLT alone in a
   cell, can't be judged. As a unit, "min" is minutes. Nor can one with a value under a blank heading
   just after Result.
+- Where commas separate the cells, a result that has no decimal point and ends in a digit can't be judged
+  if the next cell is only digits. That doesn't apply if the next column is headed as a detection limit,
+  or as a limit: Limit, Specification, Requirement, Acceptance criteria, Min, Max, Typical or the like.
 - A certificate is refused if it has no lot, a result before the first lot, a result with no test
   name, unclear headings, lots in a column, or results after a line that mentions a lot or a batch but
   isn't a header. Other certificates are still judged.

@@ -64,6 +64,17 @@ fn has_stray_sign(row: Row, columns: Columns) -> Bool {
   false
 }
 
+// Returns true if the result and the next cell may be one number, such as an unquoted 1,500. The
+// point in "max. 1" isn't the number's.
+fn has_split_number(row: Row, columns: Columns, separator: csv.Separator) -> Bool {
+  if separator != ',' or columns.is_limit_next { return false }
+  (first, rest) = (row.cell(columns.result), row.cell(columns.result + 1))
+  not rest.is_empty()
+    and rest.bytes.all(byte => byte.is_digit())
+    and first.bytes.last() is some('0'..='9')
+    and not first.replace(". ", " ").has('.')
+}
+
 fn caveat_of(row: Row, columns: Columns) -> Caveat? {
   // No other cell's caveat is lost, and a failure comes first.
   claim every column, cell in row.cells {
@@ -87,7 +98,7 @@ fn says_failed(cell: Str) -> Bool {
     or (cell.cut(':').1 is some(rest) and read_caveat(rest.trim()) is :failed)
 }
 
-fn read_line(row: Row, columns: Columns) -> Line {
+fn read_line(row: Row, columns: Columns, separator: csv.Separator) -> Line {
   Line {
     number: row.line,
     text: joined(row.cells),
@@ -99,6 +110,7 @@ fn read_line(row: Row, columns: Columns) -> Line {
     },
     are_clear: row.cells.size <= columns.count
       and not has_stray_sign(row, columns)
+      and not has_split_number(row, columns, separator)
       and finding.is_blank(row.cell(columns.second_result)),
     caveat: caveat_of(row, columns),
     reports_failure: row.cells.any(cell => says_failed(cell)),
@@ -138,7 +150,7 @@ fn label_of(row: Row) -> Str { row.cell(0).cut(':').0 }
 fn has_lot_label(row: Row) -> Bool { is_lot_label(label_of(row)) }
 fn may_start_lot(row: Row) -> Bool { row.cells.any(cell => may_name_lot(cell)) }
 
-fn read_entry(row: Row, columns: Columns, names_test: Bool) -> Entry {
+fn read_entry(row: Row, columns: Columns, separator: csv.Separator, names_test: Bool) -> Entry {
   // A line's test and result are the cells in those columns, and it has no cell beyond the last.
   claim if succeeds and result is :result(line) | :remark(line) | :doubtful(line) {
     line.number == row.line
@@ -149,6 +161,7 @@ fn read_entry(row: Row, columns: Columns, names_test: Bool) -> Entry {
       and line.are_clear
         == (row.cells.size <= columns.count
           and not has_stray_sign(row, columns)
+          and not has_split_number(row, columns, separator)
           and finding.is_blank(row.cell(columns.second_result)))
       and line.caveat == caveat_of(row, columns)
       and line.reports_failure == row.cells.any(cell => says_failed(cell))
@@ -170,7 +183,7 @@ fn read_entry(row: Row, columns: Columns, names_test: Bool) -> Entry {
     read_headings(row, columns) is none
   }
 
-  line = read_line(row, columns)
+  line = read_line(row, columns, separator)
   if names_test and not has_lot_label(row) {
     if names_own_lot(row, columns) { fail row.invalid(lot_in_column) }
     return :result(line)
@@ -200,12 +213,12 @@ spec fn is_in_doubt(entries: [Entry]) -> Bool {
 }
 
 // Refuses the first row that leaves it in doubt which lot a result or a failure is for.
-fn read_entries(rows: [Row], is_test: fn(Str) -> Bool) -> List<Entry> {
+fn read_entries(rows: [Row], separator: csv.Separator, is_test: fn(Str) -> Bool) -> List<Entry> {
   // Each row is read by the nearest headings above it.
   claim if succeeds {
     result.size == rows.size and every at, entry in result {
       headed = columns_after(result[..at])
-      read_entry(rows[at], headed, is_test(rows[at].cell(headed.test))) == entry
+      read_entry(rows[at], headed, separator, is_test(rows[at].cell(headed.test))) == entry
     }
   }
 
@@ -236,10 +249,10 @@ fn read_entries(rows: [Row], is_test: fn(Str) -> Bool) -> List<Entry> {
     invariant (doubtful_header is not none) == is_in_doubt(entries)
     invariant every done, entry in entries {
       headed = columns_after(entries[..done])
-      read_entry(rows[done], headed, is_test(rows[done].cell(headed.test))) == entry
+      read_entry(rows[done], headed, separator, is_test(rows[done].cell(headed.test))) == entry
     }
 
-    entry = read_entry(row, columns, is_test(row.cell(columns.test)))
+    entry = read_entry(row, columns, separator, is_test(row.cell(columns.test)))
     match entry {
       :header(_) => (is_in_lot, doubtful_header) = (true, none)
       :headings(headed) => columns = headed
@@ -307,7 +320,7 @@ fn check_lines(
 
 fn checked_entries(text: Str, separator: csv.Separator, is_test: fn(Str) -> Bool) -> List<Entry> {
   rows = sheet.read(text, separator)
-  entries = read_entries(rows, is_test)
+  entries = read_entries(rows, separator, is_test)
   check_lines(text, rows, entries, separator, is_test)
   check_sections(rows, entries)
   entries

@@ -4,7 +4,8 @@ import ./names
 import ./sheet { Row }
 
 // A heading that spans two columns is written only over the first. So a column with no heading just
-// after the result's may hold a `second_result`.
+// after the result's may hold a `second_result`. `is_limit_next` says whether that column is headed
+// as a limit or a detection limit, and so has numbers of its own.
 pub data Columns {
   count: Int,
   test: Int,
@@ -12,6 +13,7 @@ pub data Columns {
   unit: Int?,
   detection_limit: Int?,
   second_result: Int? = none,
+  is_limit_next: Bool = false,
 }
 
 pub const default_columns = Columns { count: 3, test: 0, result: 1, unit: 2, detection_limit: none }
@@ -111,12 +113,14 @@ pub fn read_headings(row: Row, current: Columns) -> Columns? {
     fail row.invalid("two columns have the same meaning")
   }
 
+  next = row.cell(result + 1)
   Columns {
     count: row.cells.size,
     test,
     result,
     unit: meanings.find(:unit),
     detection_limit: meanings.find(:detection_limit),
-    second_result: if row.cell(result + 1).is_empty() { result + 1 } else { none },
+    second_result: if next.is_empty() { result + 1 } else { none },
+    is_limit_next: is_limit_heading(next) or meaning_of(next) is :detection_limit,
   }
 }
