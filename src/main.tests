@@ -281,6 +281,38 @@ test "an unquoted 1,500 isn't read as 1" with scenarios {
   })
 }
 
+test "a result below its own detection limit passes only if that limit would" with scenarios {
+  input = """
+    Test,Result,Unit,LOD
+    Lot,A
+    Iron,0,ppm,50
+    Zinc,< 1,ppm,0.005 %
+    Lot,B
+    Iron,0,ppm,10
+    Zinc,5,ppm,5
+    Lot,C
+    Iron,20,ppm,50
+    Zinc,2 ppm,,11
+    """
+  expected = """
+    certificate,lot,outcome,line,test,result,limit,verdict,note
+    stdin,A,HOLD,3,Iron,0 ppm (LOD 50),NMT 10 ppm,cannot judge,below its own detection limit
+    stdin,A,HOLD,4,Zinc,"< 1 ppm (LOD 0.005 %)","NMT 10 ppm","cannot judge","below its own detection limit"
+    stdin,A,HOLD,,Lead,,NMT 1 ppm,missing,not required
+    stdin,B,PASS,6,Iron,0 ppm (LOD 10),NMT 10 ppm,pass,
+    stdin,B,PASS,7,Zinc,5 ppm (LOD 5),NMT 10 ppm,pass,
+    stdin,B,PASS,,Lead,,NMT 1 ppm,missing,not required
+    stdin,C,FAIL,9,Iron,20 ppm (LOD 50),NMT 10 ppm,FAIL,
+    stdin,C,FAIL,10,Zinc,2 ppm (LOD 11),NMT 10 ppm,cannot judge,below its own detection limit
+    stdin,C,FAIL,,Lead,,NMT 1 ppm,missing,not required
+
+    """
+  with_tool(() => {
+    expect run_command("-s metals --format csv -", input: input)
+      == CommandResult { exit_code: 1, stdout: expected }
+  })
+}
+
 test "a decimal comma is read only if it's declared, and then a point isn't" with scenarios {
   input = "Lot;A\nWater;12,5;%\nLead;< 0,5;mg/kg"
   with_tool(() => {
