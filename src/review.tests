@@ -194,3 +194,39 @@ test "the alias list clears a name only by giving it to a test outside the speci
 
   expect outcomes(text, aliases) == [:held]
 }
+
+fn iron_judgment(limit: Str, cells: Str) -> Judgment {
+  standard = specification.read("test,limit,rounding\nIron,{limit},half up")
+  text = "Lot;A\nTest;Result;Unit;LOD;Status\nIron;{cells}"
+  paper = certificate.read(text, ';', name => name == "Iron")
+  review_lot(standard, paper.lots[0], :comma).tests[0].results[0].judgment
+}
+
+test "a result that the method couldn't have seen passes only if all that it misses would" {
+  (value, level) = (each(0, 3, 10, 11), each(3, 10, 11, 50))
+  limit = each("NMT 10 ppm", "2 to 10 ppm", "NLT 2 ppm")
+  sign = each("", "< ", "NMT ", "2 to ", "> ")
+  result = each("{sign}{value};ppm", "{sign}{value}000 ppb;")
+  column = if result.ends_with("ppm") {
+    each("{level}", "< {level},0", "{level}000 ppb", "0,{level.zero_pad(4)} %")
+  } else {
+    each("{level}000", "{level} ppm")
+  }
+
+  alone = iron_judgment(limit, result)
+  is_unseen = sign != "> " and value < level
+  misses_failures = limit != "NMT 10 ppm" or level > 10
+  expected = if alone.verdict is :passing and is_unseen and misses_failures {
+    Judgment { verdict: :unjudgeable, reason: "below its own detection limit" }
+  } else {
+    alone
+  }
+
+  expect iron_judgment(limit, "{result};{column}") == expected
+}
+
+test "a detection limit that can't be used changes nothing, and none replaces a supplier's word" {
+  column = each("-", "n/a", "low", "0", "50 mg/L", "50 units", "50.0")
+  expect iron_judgment("NMT 10 ppm", "0;ppm;{column}") == Judgment { verdict: :passing }
+  expect iron_judgment("NMT 10 ppm", "0;ppm;50;OOS").reason == "another cell says that it failed"
+}
