@@ -21,8 +21,6 @@ Each of these answers could accept a bad lot, and its alternative would stop som
   header changes. So samples A and B, or drums 1 and 2, are pooled. So is a second lot that's only
   marked by a word we don't know, such as "Charge" or "B.No.", and `Lot,A,B` is a single lot. The
   alternative is to refuse every line and column that we don't know.
-- **Is a number below its own detection limit believed?** We say yes, so 0 or "< 1" is taken as written
-  beside an LOD of 50. The alternative is to read it as less than 50.
 
 ## Rules that must always hold
 1. A lot with a missing required test is never reported as passing.
@@ -56,6 +54,9 @@ Each of these answers could accept a bad lot, and its alternative would stop som
 - A detection limit is above zero. In the result's own cell it needs LOD, LOQ, DL, "detection limit"
   or < before it, so "ND (5 ppm)" can't be judged. If that cell and the LOD column both give one, the
   higher counts, and their units have to convert. Of two such columns, only the first is read.
+- A number as written, or the upper edge of a bound or a range, that's below the line's detection limit
+  passes only if "less than" that limit would too, and otherwise can't be judged. Other verdicts stay.
+  Here a limit with no unit has the result's, and one that can't be read or converted changes nothing.
 - If another cell on the line says "fail", "OOS", "rejected" or the like, a passing or blank result
   can't be judged. Nor can a passing one beside "not tested" or "pending". A failing one still fails.
 - A `text:` limit passes only the same words. Other words can't be judged.

@@ -22,7 +22,7 @@ pub data Judgment { verdict: Verdict, reason: Text = "" }
 
 pub const reported_failure = "the supplier reports a failure"
 
-fn cannot_judge(reason: Str) -> Judgment { Judgment { verdict: :unjudgeable, reason } }
+pub fn cannot_judge(reason: Str) -> Judgment { Judgment { verdict: :unjudgeable, reason } }
 
 fn with_unit(number: Number, unit: Unit) -> Text { "{number.text()} {unit.written}".trim() }
 
@@ -212,4 +212,11 @@ pub fn Criterion.judge(self, reported: Reported, mark: DecimalMark) -> Judgment 
       cannot_judge("not the wording that the limit asks for")
     }
   }
+}
+
+// Returns true if the result is below its own detection limit, and "less than" that wouldn't pass.
+pub fn Criterion.needs_finer_method(self, reported: Reported, mark: DecimalMark) -> Bool {
+  :numeric(rule) = self else return false
+  unseen = finding.detection_bound_over(reported, mark) else return false
+  rule.assess(unseen) is not :compared(:inside)
 }

@@ -174,3 +174,21 @@ pub fn read(reported: Reported, mark: DecimalMark) -> Finding {
   stated = amount.read(text, mark) else return :unreadable
   :measured(with_unit_column(stated, reported.unit) else return :unreadable)
 }
+
+// Returns "less than" the line's detection limit, if its result is a number, or has an upper edge,
+// that's below that limit. Returns none if the limit can't be read or converted.
+pub fn detection_bound_over(reported: Reported, mark: DecimalMark) -> Amount? {
+  if is_blank(reported.detection_limit) { return none }
+
+  // The limit may have a unit of its own, which needn't be the one in the unit's cell.
+  var limit = try read_detection_limit(reported.detection_limit, "", mark)
+  :measured(stated) = read(reported, mark) else return none
+  if limit.unit.kind is :plain_number { limit.unit = stated.unit }
+  level = limit.number.times_ten_to(try limit.unit.shift_to(stated.unit))
+  top = match stated.extent {
+    :single(number) => number
+    :bounded(bounds) => (try bounds.high).number
+  }
+
+  if top.fraction().compare(level.fraction()) < 0 { limit.bound() } else { none }
+}

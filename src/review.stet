@@ -1,6 +1,7 @@
 // Judges a lot: each test in the specification, and then the lot as a whole.
 import ./certificate { Line, Lot }
-import ./criterion { Judgment, Verdict, reported_failure }
+import ./criterion { Judgment, Verdict, cannot_judge, reported_failure }
+import ./finding
 import ./number { DecimalMark }
 import ./specification { Requirement, Specification }
 
@@ -23,21 +24,34 @@ pub data LotReview { id: Text, outcome: Outcome, tests: List<TestReview>, others
 fn judge_line(requirement: Requirement, line: Line, mark: DecimalMark) -> Judgment {
   spec alone = requirement.criterion.judge(line.reported, mark)
   claim if not line.are_clear { result.verdict is :unjudgeable }
-  claim if line.are_clear and (line.caveat is none or alone.verdict is :failing) { result == alone }
+  claim if line.are_clear and (line.caveat is none or alone.verdict is :failing) {
+    result == alone
+      or (alone.verdict is :passing
+        and requirement.criterion.needs_finer_method(line.reported, mark))
+  }
+
   claim result == alone or result.verdict is :unjudgeable
 
   // A line that's marked as failed or untested never passes, and a failed one isn't just missing.
   claim if line.caveat is not none { result.verdict is not :passing }
   claim if line.caveat is :failed { result.verdict is not :missing }
 
-  if not line.are_clear {
-    return Judgment { verdict: :unjudgeable, reason: "the line has a stray cell" }
+  // A result below its own detection limit passes only if all that the method would miss passes.
+  claim if result.verdict is :passing
+      and requirement.criterion is :numeric(rule)
+      and finding.detection_bound_over(line.reported, mark) is some(unseen) {
+    rule.assess(unseen) is :compared(:inside)
   }
 
+  if not line.are_clear { return cannot_judge("the line has a stray cell") }
+
   judgment = requirement.criterion.judge(line.reported, mark)
-  caveat = line.caveat else return judgment
-  match (judgment.verdict, caveat) {
-    (:passing, _) | (:missing, :failed) => Judgment { verdict: :unjudgeable, reason: caveat.reason }
+  match (judgment.verdict, line.caveat) {
+    (:passing, some(caveat)) => cannot_judge(caveat.reason)
+    (:missing, some(caveat)) if caveat is :failed => cannot_judge(caveat.reason)
+    (:passing, none) if requirement.criterion.needs_finer_method(line.reported, mark) => {
+      cannot_judge("below its own detection limit")
+    }
     else => judgment
   }
 }
