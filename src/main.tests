@@ -313,6 +313,23 @@ test "a result below its own detection limit passes only if that limit would" wi
   })
 }
 
+test "results on either side of Skip lot,B aren't pooled" with scenarios {
+  input = """
+    Lot,A
+    Every batch
+    Iron,5,ppm
+    Skip lot,B
+    Zinc,5,ppm
+    """
+  with_tool(() => {
+    expect run_command("-s metals --format csv -", input: input) == CommandResult {
+      exit_code: 2,
+      stdout: report.csv_heading,
+      stderr: "certcheck: stdin:4: this may start a lot, but isn't a header such as Lot,A123\n",
+    }
+  })
+}
+
 test "a decimal comma is read only if it's declared, and then a point isn't" with scenarios {
   input = "Lot;A\nWater;12,5;%\nLead;< 0,5;mg/kg"
   with_tool(() => {
