@@ -115,6 +115,18 @@ test "a lot's size or date isn't a header, and nor is a word that only looks lik
   expect outline("Lot,A\n{remark}\npH,5").ends_with(", pH=5")
 }
 
+test "a phrase such as skip lot mentions a lot just when it's the label of something" {
+  phrase =
+    "{each("Skip ", "skip-", "EVERY ", "Each production ", "\u{200b}Per ")}{each("lot", "Batch")}"
+  label = each("@,B", "@: B", "@ :,B", "@,,B", ",,@,B", "\u{200b},@,B").replace("@", phrase)
+  expect outline("Lot,A\n{label}\npH,5").starts_with("2: this may start a lot")
+  expect outline("Lot,A\n{phrase},Test,Result\nB,pH,5") == "2: {lot_in_column}"
+
+  harmless =
+    each("@", "@:,,", "Tin,@,1", "Frequency: @,B", "Note,Test,Result\n@,Lead,1\nTest,Result")
+  expect outline("Lot,A\n{harmless.replace("@", phrase)}\npH,5").ends_with(", pH=5")
+}
+
 test "other mentions of a lot are harmless" {
   expect outline("Batch certificate\nLot,A\nLot size,5 t\nBatch uniformity,pass\nThis lot complies")
     == "A: Lot size=5 t, Batch uniformity=pass, This lot complies="
