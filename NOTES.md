@@ -93,6 +93,8 @@ Each of these answers could accept a bad lot, and its alternative would stop som
   isn't a header. Other certificates are still judged.
 - A lot's size, quantity, weight or date isn't such a mention, and nor is "every batch". A cell beside
   a result that does mention a lot, such as a sample's name, counts as lots in a column.
+- But a line does mention a lot if it starts with "every", "each", "per" or "skip" and "lot" or "batch",
+  has anything after that, and has no known test in the Test column. That goes for headings too.
 - Headings are unclear if they have two columns of results, such as Result and Retest. So is a line
   that has a word such as Specification where the result should be, or Observed where the unit should
   be. Other columns are ignored.

@@ -6,7 +6,7 @@ import csv
 import ./amount
 import ./finding { Caveat, Reported, read_caveat }
 import ./headings { Columns, default_columns, lot_in_column, read_headings }
-import ./lot_words { is_lot_label, may_be_lot_number, may_name_lot }
+import ./lot_words { is_lot_label, may_be_lot_number, may_name_lot, may_start_lot }
 import ./misplaced
 import ./sections { Sections }
 import ./sheet { Invalid, Row }
@@ -148,7 +148,6 @@ type Entry =
 
 fn label_of(row: Row) -> Str { row.cell(0).cut(':').0 }
 fn has_lot_label(row: Row) -> Bool { is_lot_label(label_of(row)) }
-fn may_start_lot(row: Row) -> Bool { row.cells.any(cell => may_name_lot(cell)) }
 
 fn read_entry(row: Row, columns: Columns, separator: csv.Separator, names_test: Bool) -> Entry {
   // A line's test and result are the cells in those columns, and it has no cell beyond the last.
@@ -171,9 +170,9 @@ fn read_entry(row: Row, columns: Columns, separator: csv.Separator, names_test: 
   claim if succeeds {
     (result is :result(_)) == (names_test and not has_lot_label(row)) and match result {
       :header(id) => lot_header(row) == id
-      :headings(headed) => read_headings(row, columns) == headed and not may_start_lot(row)
+      :headings(headed) => read_headings(row, columns) == headed and not may_start_lot(row.cells)
       :result(_) => not names_own_lot(row, columns)
-      :remark(_) => not has_lot_label(row) and not may_start_lot(row)
+      :remark(_) => not has_lot_label(row) and not may_start_lot(row.cells)
       :doubtful(_) => not has_lot_label(row)
     }
   }
@@ -191,7 +190,7 @@ fn read_entry(row: Row, columns: Columns, separator: csv.Separator, names_test: 
 
   if read_headings(row, columns) is some(headed) { return :headings(headed) }
   if lot_header(row) is some(id) { return :header(id) }
-  if may_start_lot(row) { :doubtful(line) } else { :remark(line) }
+  if may_start_lot(row.cells) { :doubtful(line) } else { :remark(line) }
 }
 
 // The columns that the last headings gave.

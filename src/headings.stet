@@ -1,5 +1,5 @@
 // Reads the row of headings that says which of a certificate's columns is which.
-import ./lot_words { may_name_lot }
+import ./lot_words { may_start_lot }
 import ./names
 import ./sheet { Row }
 
@@ -104,7 +104,7 @@ pub fn read_headings(row: Row, current: Columns) -> Columns? {
   (some(test), some(result)) = (test_column, result_column)
     else fail row.invalid("the headings must include both Test and Result")
 
-  if row.cells.any(cell => may_name_lot(cell)) { fail row.invalid(lot_in_column) }
+  if may_start_lot(row.cells) { fail row.invalid(lot_in_column) }
 
   if is_repeated(meanings, :test_name)
       or is_repeated(meanings, :result_value)

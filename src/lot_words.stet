@@ -16,6 +16,7 @@ fn is_material_word(word: Str) -> Bool {
 
 fn is_numbering(word: Str) -> Bool { word is "no" | "nr" | "number" | "id" | "code" }
 fn is_property(word: Str) -> Bool { word is "size" | "quantity" | "weight" | "date" }
+fn is_frequency(word: Str) -> Bool { word is "every" | "each" | "per" | "skip" }
 
 fn is_qualifier(word: Str) -> Bool {
   word is "of" | "the" | "net" | "gross" | "total" | "mfg" | "mfg." | "manufacture"
@@ -63,10 +64,14 @@ fn is_like_lot_word(word: Str) -> Bool {
 
 fn mentions_lot(text: Str) -> Bool { words_of(text).any(word => is_like_lot_word(word)) }
 
+fn main_words(lower: Str) -> List<Str> {
+  lower.split_in(spacing).filter(word => not word.is_empty() and not is_qualifier(word))
+}
+
 // Returns true for a phrase that can't say which lot is meant, such as "Lot size" or "every batch".
 fn is_general(phrase: Str) -> Bool {
   lower = phrase.lower_ascii()
-  words = lower.split_in(spacing).filter(word => not word.is_empty() and not is_qualifier(word))
+  words = main_words(lower)
   [first, second, ..] = words else return false
   if is_lot_word(first) {
     rest = words[2..].join(" ")
@@ -74,9 +79,7 @@ fn is_general(phrase: Str) -> Bool {
       and not words_of(rest).any(word => is_like_lot_word(word) or is_numbering(word))
   }
 
-  words.size == 2
-    and is_lot_word(second)
-    and (is_property(first) or first is "every" | "each" | "per" | "skip")
+  words.size == 2 and is_lot_word(second) and (is_property(first) or is_frequency(first))
 }
 
 // Returns true if the cell may be meant to say which lot some results are for.
@@ -87,4 +90,20 @@ pub fn may_name_lot(cell: Str) -> Bool {
   lower = text.lower_ascii()
   if not lower.contains("lot") and not lower.contains("batch") { return false }
   text.split(':').any(phrase => mentions_lot(phrase) and not is_general(phrase))
+}
+
+// Returns true if a line starts with a phrase such as "Skip lot", and has anything after it.
+fn has_frequency_label(cells: [Text]) -> Bool {
+  start = cells.find_where(cell => not names.visible(cell).is_blank()) else return false
+  lower = names.visible(cells[start]).lower_ascii()
+  (label, after_colon) = lower.cut(':')
+  [first, second] = main_words(label) else return false
+  is_frequency(first)
+    and is_lot_word(second)
+    and (start + 1 < cells.size or not (after_colon else "").is_blank())
+}
+
+// Returns true if a line that names no known test may be meant to say which lot comes next.
+pub fn may_start_lot(cells: [Text]) -> Bool {
+  cells.any(cell => may_name_lot(cell)) or has_frequency_label(cells)
 }
