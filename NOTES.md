@@ -35,6 +35,7 @@ Each of these answers could accept a bad lot, and its alternative would stop som
 7. A lot never passes with a line under it that names no known test and reports a failure, or whose
    name is a test's with footnotes, and which would fail or couldn't be judged as that test.
 8. A line that names no known test never supplies a required result, and never makes a lot FAIL.
+9. Two materials' results never make one lot.
 
 ## Other rules
 **Results**

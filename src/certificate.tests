@@ -424,6 +424,7 @@ test "each heading names its column" {
 table Nesting   | form: Str {
   product_above | "Product,OUTER\nGrade,USP\nLot,INNER\nRESULT"
   product_below | "Lot,INNER\nSupplier,Acme,Material code: OUTER\nRESULT"
+  with_mention  | "Product,OUTER,Supplier lot,7\nLot,INNER\nRESULT"
   product_cell  | "Lot,INNER\nTest,Result,Product name\nRESULT,OUTER"
   batch_of_lot  | "Lot,OUTER\nBatch,INNER\nRESULT"
   code_of_lot   | "Lot No.: OUTER\nTin,1\nLot code: INNER\nRESULT"

@@ -330,6 +330,24 @@ test "results on either side of Skip lot,B aren't pooled" with scenarios {
   })
 }
 
+test "two materials aren't pooled when their lines also mention a lot" with scenarios {
+  input = """
+    Product,Starch,Supplier lot,7
+    Lot,A
+    Iron,5,ppm
+    Product,Talc,Supplier lot,8
+    Lot,A
+    Zinc,5,ppm
+    """
+  with_tool(() => {
+    expect run_command("-s metals --format csv -", input: input) == CommandResult {
+      exit_code: 2,
+      stdout: report.csv_heading,
+      stderr: "certcheck: stdin:6: this result may not be for the same lot as line 3, since the material or the kind of header has changed\n",
+    }
+  })
+}
+
 test "a decimal comma is read only if it's declared, and then a point isn't" with scenarios {
   input = "Lot;A\nWater;12,5;%\nLead;< 0,5;mg/kg"
   with_tool(() => {
