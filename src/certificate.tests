@@ -47,6 +47,8 @@ test "two materials or two lots that share a number aren't pooled" {
     "Lot,1\nMaterial name: Starch\npH,5\nLot,1\nMaterial name: Talc\nLead,1",
     "Lot,1\nItem No.,7,Grade,A\npH,5\n\nItem No.,7,Grade,B\nLead,1",
     "Lot,1\nProduct,Test,Result\nStarch,pH,5\n\n\nTalc,Lead,1",
+    "Lot,1\nProduct,Test,Result\nStarch,pH,5\n\nTalc,Color,white\n,Lead,1",
+    "Lot,1\nTest,Result,Note\npH,5,Product: Starch\n\n\nLead,1,Product: Talc",
     "Lot,A\nBatch,1\npH,5\nLot,B\nBatch,1\nLead,1",
   )
 
