@@ -428,6 +428,9 @@ table Nesting   | form: Str {
   product_below | "Lot,INNER\nSupplier,Acme,Material code: OUTER\nRESULT"
   with_mention  | "Product,OUTER,Supplier lot,7\nLot,INNER\nRESULT"
   product_cell  | "Lot,INNER\nTest,Result,Product name\nRESULT,OUTER"
+  cell_above    | "Lot,INNER\nTest,Result,Product\nTin,1,OUTER\nRESULT"
+  beside_result | "Lot,INNER\nTest,Result,Note\nRESULT,Grade: OUTER"
+  in_headings   | "Lot,INNER\nTest,Result,Product: OUTER\nRESULT"
   batch_of_lot  | "Lot,OUTER\nBatch,INNER\nRESULT"
   code_of_lot   | "Lot No.: OUTER\nTin,1\nLot code: INNER\nRESULT"
   one_header    | "Lot,INNER,OUTER\nRESULT"
