@@ -79,6 +79,8 @@ Each of these answers could accept a bad lot, and its alternative would stop som
 - A certificate is refused if a product, material, item, article or grade is first named or changes
   between two results of a lot. If it has two kinds of header, such as Lot and Batch, it's also
   refused if either changes between them.
+- A change also counts if it's written as "Product: Talc" beside a result or among headings. A blank cell
+  in a column of materials repeats the one above it, even if that's on a line with no known test.
 - A placeholder or a label, such as "n/a" or "Mfg date", is refused as a lot's number.
 - A certificate is refused if a known test and its result are outside their columns, are split by
   another separator or a colon, or are inside another row's quotes. A line that has a readable result

@@ -64,6 +64,12 @@ test "of two faults, a doubtful header is named before a shared number" {
 test "one material's lot goes on over pages, and a column of items isn't of materials" {
   expect outline("Product,Talc\nLot,A\npH,5\nPRODUCT: talc\nBatch,A\nLead,1").ends_with(", Lead=1")
   expect outline("Lot,A\nItem,Product,Test,Result\n1,Talc,pH,5\n2,,Lead,1") == "A: pH=5, Lead=1"
+  same = each(
+    "Product,Test,Result\nTalc,pH,5\n{each("Talc,Tin,1\n", "Page 2\nTalc", "Product,Talc\n")},Lead,1",
+    "Product,Talc\nTest,Result,Note\npH,5\nLead,1,{each("Product: talc", "Grade: USP")}",
+  )
+
+  expect outline("Lot,A\n{same}").ends_with(", Lead=1")
 }
 
 test "a heading or a placeholder isn't a lot's number" {

@@ -13,7 +13,9 @@ pub type Sections {
   lot: Text = "",
   headers: Map<Text, Text> = Map(),    // The latest number for each label, such as "batch".
   materials: Map<Text, Text> = Map(),  // The latest name for each label, such as "product".
+  mentions: Map<Text, Text> = Map(),   // The same, counting names that are given in passing.
   material_columns: Map<Int, Text> = Map(),
+  cells_above: Map<Int, Text> = Map(),  // What a blank cell in each of those columns repeats.
   first_results: Map<Text, FirstResult> = Map(),
 }
 
@@ -27,7 +29,24 @@ pub fn Sections.add_header(edit self, label: Str, lot: Str) {
   @lot = lot
 }
 
+// A name that's given in passing starts a section only if it differs from an earlier one.
+fn Sections.mention_material(edit self, label: Str, name: Str) {
+  (key, material) = (names.key(label), names.key(name))
+  if material.is_empty() { return }
+  if @mentions.get(key) is some(latest) and latest != material { @current += 1 }
+  @mentions[key] = material
+}
+
+// Looks for `Product: Starch` among headings or beside a result.
+fn Sections.add_mentions(edit self, row: Row) {
+  for cell in row.cells {
+    (label, some(name)) = cell.cut(':') else continue
+    if is_material_label(label) { @mention_material(label, name) }
+  }
+}
+
 fn Sections.name_material(edit self, label: Str, name: Str) {
+  @mention_material(label, name)
   (key, material) = (names.key(label), names.key(name))
   if material.is_empty() or @materials.get(key) == material { return }
   @materials[key] = material
@@ -36,7 +55,9 @@ fn Sections.name_material(edit self, label: Str, name: Str) {
 
 // A column headed "Item" only numbers the rows.
 pub fn Sections.add_headings(edit self, row: Row) {
+  @add_mentions(row)
   @material_columns = Map()
+  @cells_above = Map()
   for column, cell in row.cells {
     if is_material_label(cell) and not names.key(cell).starts_with("item") {
       @material_columns[column] = cell
@@ -47,8 +68,10 @@ pub fn Sections.add_headings(edit self, row: Row) {
 // Looks for `Product,Starch` or `Product: Starch` anywhere on the row.
 pub fn Sections.add_remark(edit self, row: Row) {
   for column, cell in row.cells {
+    if @material_columns.has(column) and not cell.is_empty() { @cells_above[column] = cell }
     (label, after_colon) = cell.cut(':')
     if not is_material_label(label) { continue }
+    _ = @cells_above.swap_remove(column)
     name = after_colon else ""
     @name_material(label, if name.is_blank() { row.cell(column + 1) } else { name })
   }
@@ -56,9 +79,11 @@ pub fn Sections.add_remark(edit self, row: Row) {
 
 // Refuses a result whose lot already has one in another section.
 pub fn Sections.add_result(edit self, row: Row) {
-  for column, cell in row.cells {
-    label = @material_columns.get(column) else continue
-    @name_material(label, cell)
+  @add_mentions(row)
+  for column, label in copy @material_columns {
+    above = @cells_above.swap_remove(column)
+    if row.cell(column).is_empty() and above is some(name) { @mention_material(label, name) }
+    @name_material(label, row.cell(column))
   }
 
   first = @first_results.get_or_insert(@lot, FirstResult { section: @current, line: row.line })
