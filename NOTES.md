@@ -1,26 +1,16 @@
 # Notes
 
 ## Open questions about the spec
-SPEC.md is a brief, so the file formats in README.md are our own. Where it leaves a verdict open, we
-mostly chose the answer that can't accept a bad lot.
-
-- **What does "stated precision" ask of a coarse result?** We take a result with fewer places than
-  the specification to allow half of its last digit either way. So 15 % can't be judged against
-  NMT 15.0 %, while 12 % passes. A result with enough places is taken as written.
-- **Does a bare "ND" mean "not detected"?** Laboratories also write it for "not determined", so it
-  can't be judged unless a detection limit comes with it.
-- **May a retest replace a failing result?** We say no: the worst of a test's results counts.
-- **Can an optional test stop a lot?** We say yes, if it's reported and fails or can't be judged.
-- **Does any detection limit meet a plain `absent`?** We say yes, however high it is, since the limit
-  names no level. So "ND (LOD 99 %)" passes. A buyer who cares should write a numeric limit. The
-  alternative is to hold every absence that gives a detection limit.
-
 Each of these answers could accept a bad lot, and its alternative would stop some good ones.
 
-- **Is everything under one header one lot?** We say yes, unless the material or another kind of
-  header changes. So samples A and B, or drums 1 and 2, are pooled. So is a second lot that's only
-  marked by a word we don't know, such as "Charge" or "B.No.", and `Lot,A,B` is a single lot. The
-  alternative is to refuse every line and column that we don't know.
+- **Does a word of failure count in a lot's header, or among headings?** We say no. So `Lot,A,Rejected`
+  is a lot called "A | Rejected", which can pass, and a closing "Batch: Rejected" starts an empty lot,
+  which is held while the one above it passes. The alternative is to refuse such a header.
+- **What if a test's own name has brackets?** All brackets are dropped, so "Lead (Pb)*" isn't tied to
+  the test "Lead (Pb)" unless "Lead" is an alias for it. The alternative is to drop them from known
+  names too, which would tie "Arsenic (total)" to "Arsenic (inorganic)".
+- **Is an unquoted `1,500.5` or `0.5 - 1,500` a split number?** We say no, since each has a point. Before
+  a column that we ignore, they're read as 1 and as 0.5 - 1. The alternative is to hold those too.
 
 ## Rules that must always hold
 1. A lot with a missing required test is never reported as passing.
@@ -39,6 +29,12 @@ Each of these answers could accept a bad lot, and its alternative would stop som
 
 ## Other rules
 **Results**
+- A result with fewer places than the specification allows half of its last digit either way. So 15 %
+  can't be judged against NMT 15.0 %, while 12 % passes. One with enough places is taken as written.
+- A bare "ND" may mean "not determined", so it can't be judged without a detection limit.
+- A retest doesn't replace a failing result: the worst of a test's results counts.
+- An optional test stops a lot if it's reported, and fails or can't be judged.
+- Any detection limit meets a plain `absent`, so "ND (LOD 99 %)" passes.
 - The edge of a bound or a range is exact, however few places it has.
 - Rounding applies to a strict limit too. With rounding, "< 10 ppm" can't be judged against a limit
   of "< 10 ppm", since it allows 9.7, which rounds to 10.
@@ -75,6 +71,8 @@ Each of these answers could accept a bad lot, and its alternative would stop som
 - Footnotes are *, †, ‡, and round brackets with their contents. An unclosed bracket runs to the end of
   the name. A footnoted line that would pass, or that gives no result, is only listed.
 - Invisible characters, such as a zero-width space, are ignored in a name, but not in a result.
+- Everything under one header is one lot, unless the material or another kind of header changes. So
+  samples A and B, or drums 1 and 2, are pooled, and `Lot,A,B` is a single lot.
 - Identical lot headers in one file are one lot. Lots in different files are never combined.
 - A certificate is refused if a product, material, item, article or grade is first named or changes
   between two results of a lot. If it has two kinds of header, such as Lot and Batch, it's also

@@ -2,7 +2,9 @@
 
 Reads suppliers' test certificates and judges each lot against the buyer's specification. Each test
 **passes**, **fails**, is **missing** or **can't be judged**. A lot is FAIL if any result fails, HOLD
-if a result can't be judged or a required test is missing, and otherwise PASS.
+if a result can't be judged or a required test is missing, and otherwise PASS. A line that names no
+known test also holds its lot if it reports a failure, as `Result,Rejected` does, or if it may be a bad
+result behind a footnote, such as `Lead*,50,ppm`.
 
     stet build -o tmp/certcheck
     tmp/certcheck --spec examples/starch-spec.csv --aliases examples/aliases.csv examples/certificate.csv
@@ -44,6 +46,8 @@ All are UTF-8, with commas, semicolons, tabs or bars between cells. examples/ ha
 | `note` | Optional, and ignored. |
 
 **An alias list** has the columns `alias` and `test`. Case and spacing don't matter in any name.
+To clear a harmless name that looks like a footnoted test, give it to a test outside the specification,
+as in `Zinc (in liner),Liner zinc`.
 
 **A certificate** has a header for each lot, such as `Lot,A123` or `Batch No.: A123`, and then its
 lines of test, result and optional unit. For any other order, or more columns, it needs a row of
@@ -60,7 +64,14 @@ headings with `Test` and `Result`, and perhaps `Unit` and `LOD`. Use `--decimal-
 volumes and lengths; CFU or EU per mass or volume; viscosity; conductivity; and molarity. Any other
 unit, such as `mg KOH/g`, has to be spelled just as in the specification.
 
-NOTES.md has the finer rules, and the questions that the brief left open.
+NOTES.md has the finer rules, and the questions that are still open.
+
+## How a bad lot can still pass
+- A second lot that's marked only by an unknown word, such as "Charge" or "B.No.", is pooled with the
+  first. A line such as "Lot B" with no known test after it is listed, but isn't counted as a lot.
+- A failing value under any other unknown name, such as `Retest,50 ppm` or `Total lead,50 ppm`, is only
+  listed.
+- An unquoted 1,500 just before the column of a limit or a detection limit is read as 1.
 
 ## What's proved
 Each step below is proved for any input, given what the step before it read. The few lines that pass
@@ -72,9 +83,10 @@ one step's answer to the next are only tested. No proof says that a run ends wit
   Each of the three is headed at most once, and a row of headings that names a Test column is never
   passed over, unless it's the result of a known test.
 - Every result has a header above it, and no remark between them was seen to mention a lot.
-- *The proofs stop at the words.* Which ones make a header, a heading, a mention of a lot or a stray
-  sign is only tested. So is noticing that two lots share a header, or that a result is outside its
-  columns.
+- Every unknown line that's read as reporting a failure has a header above it.
+- *The proofs stop at the words.* Which ones make a header, a heading, a mention of a lot, a failure
+  or a stray sign is only tested. So is noticing that two lots or materials share a header, that a comma
+  has split a number, or that a result is outside its columns.
 
 **From a specification's rows to limits**
 - Every row becomes the requirement for its own test, and is required unless it says no.
@@ -91,6 +103,8 @@ one step's answer to the next are only tested. No proof says that a run ends wit
   digit either way. Any other number that's possible, in a unit that converts, passes or fails. If a
   quantity can't be negative, "< 5" and a coarse 0 are taken to start at zero.
 - A result in a different kind of unit never passes a numeric limit.
+- A result that's found to be below its line's detection limit meets a numeric limit only if "less
+  than" that detection limit would. Finding that it's below is only tested.
 - A limit of absence is met just when the result says that none was found, and in a sample at least
   as large if the limit names one. A detection or an amount above zero fails it.
 - `complies` is met just by a word for compliance, and a `text:` limit only by the same words.
@@ -102,8 +116,12 @@ one step's answer to the next are only tested. No proof says that a run ends wit
 **From verdicts to a lot's outcome**
 - A lot passes only if it has a passing result for every required test.
 - A result counts only for the test that its name stands for.
+- A line that names no known test never supplies a result, and never makes a lot fail. It raises a
+  concern just when it's read as reporting a failure, or when it would fail or couldn't be judged as the
+  test that its footnoted name was matched to. That matching, and which names the alias list clears, are
+  only tested.
 - A lot fails just when one of its results does. It's held just when none fails, and a result can't be
-  judged or a required test is missing or blank.
+  judged, a required test is missing or blank, or a line raises a concern.
 
 ## What's only tested
 - Splitting a file into rows and cells, guessing its separator, and when two names are the same.
