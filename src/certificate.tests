@@ -164,8 +164,8 @@ fn is_clear(layout: Str) -> Bool { read_text("Lot: A\n{layout}").lots[0].lines[0
 
 test "a number that a comma splits is never read as its first part" (first: u8, rest: u16) {
   number = "{each("", "< ", "max. ", "0 - ")}{first},{rest.zero_pad(each(1, 3))}"
-  next = each("", ",Remarks", ",Unit", ",Method,Max", ",,LOD")
-  expect not is_clear(each("Test,Result{next}\nLead,{number},", "Lead,{number}"))
+  headed = each("", "Test,Result{each("", ",Remarks", ",Unit", ",Method,Max", ",,LOD")}")
+  expect not is_clear("{headed}\nLead,{number},")
 }
 
 test "digits after a result are harmless if they're a limit, or can't be the rest of it" {
