@@ -80,10 +80,14 @@ pub fn Sections.add_remark(edit self, row: Row) {
 // Refuses a result whose lot already has one in another section.
 pub fn Sections.add_result(edit self, row: Row) {
   @add_mentions(row)
-  for column, label in copy @material_columns {
-    above = @cells_above.swap_remove(column)
-    if row.cell(column).is_empty() and above is some(name) { @mention_material(label, name) }
-    @name_material(label, row.cell(column))
+  for column, name in replace(edit @cells_above, Map()) {
+    label = @material_columns.get(column) else panic("only a column of materials is kept")
+    if row.cell(column).is_empty() { @mention_material(label, name) }
+  }
+
+  for column, cell in row.cells {
+    label = @material_columns.get(column) else continue
+    @name_material(label, cell)
   }
 
   first = @first_results.get_or_insert(@lot, FirstResult { section: @current, line: row.line })
