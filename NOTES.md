@@ -1,16 +1,14 @@
 # Notes
 
 ## Open questions about the spec
-Each of these answers could accept a bad lot, and its alternative would stop some good ones.
-
-- **Does a word of failure count in a lot's header, or among headings?** We say no. So `Lot,A,Rejected`
-  is a lot called "A | Rejected", which can pass, and a closing "Batch: Rejected" starts an empty lot,
-  which is held while the one above it passes. The alternative is to refuse such a header.
-- **What if a test's own name has brackets?** All brackets are dropped, so "Lead (Pb)*" isn't tied to
-  the test "Lead (Pb)" unless "Lead" is an alias for it. The alternative is to drop them from known
-  names too, which would tie "Arsenic (total)" to "Arsenic (inorganic)".
-- **Is an unquoted `1,500.5` or `0.5 - 1,500` a split number?** We say no, since each has a point. Before
-  a column that we ignore, they're read as 1 and as 0.5 - 1. The alternative is to hold those too.
+- **Is a supplier's limit of absence a numeric one, if the line has a detection limit?** We say no. So
+  5 ppm beside their "Not detected" still meets our NMT 10 ppm. The alternative is to hold it as outside
+  their own limit. A *result* of "ND (LOD 1 ppm)" does count as a bound, and is held beside "2 to 8 ppm".
+- **Does "Complies" beside their "Present" or "Positive" fail our limit of absence?** We say no, since
+  that limit is neither a bound nor an absence. The lot is held, as it is without the option.
+- **What if a comma splits their limit where the rule for results doesn't look?** We keep to that rule.
+  So an unquoted `NMT 1,500` just before Typical is read as NMT 1, and "Complies" can pass on it. The
+  alternative is to take no limit there, which would also hold an honest `NMT 10,2`.
 
 ## Rules that must always hold
 1. A lot with a missing required test is never reported as passing.
@@ -26,6 +24,10 @@ Each of these answers could accept a bad lot, and its alternative would stop som
    name is a test's with footnotes, and which would fail or couldn't be judged as that test.
 8. A line that names no known test never supplies a required result, and never makes a lot FAIL.
 9. Two materials' results never make one lot.
+10. A word for compliance meets our numeric limit only if every value that the supplier's limit allows
+    would pass ours.
+11. The supplier's limit never replaces ours. `--supplier-limits` makes no other kind of result pass, and
+    never hides a failure. Without that option, their limit isn't used.
 
 ## Other rules
 **Results**
@@ -45,7 +47,11 @@ Each of these answers could accept a bad lot, and its alternative would stop som
 - A result with no unit isn't assumed to be in the limit's. A bare % or ppm is by mass.
 - A range such as "2 - 5 x 10^3 cP" isn't read, since the power of ten may or may not be for both ends.
 - Thousands separators aren't read, since 1,500 may be a decimal. A specification always uses a point.
-- "Complies" meets only the limit `complies`. "Does not comply" fails any limit.
+- "Complies" meets only the limit `complies`, unless it's judged by the supplier's limit. "Does not
+  comply" fails any limit.
+- On a certificate, one number may end with max, max., maximum, min, min. or minimum, in any case, which
+  mean NMT and NLT. The word follows a space, a digit, % or °. But min and min. are minutes, unless the
+  number has a unit that we convert, in its own cell or from its line. A specification can't use these.
 - Against a limit of absence, any amount above zero fails, while 0 or "< 10" can't be judged. If the
   limit names a sample, the result has to name one that's at least as large.
 - A detection limit is above zero. In the result's own cell it needs LOD, LOQ, DL, "detection limit"
@@ -62,14 +68,38 @@ Each of these answers could accept a bad lot, and its alternative would stop som
 - A number may have 5,000 digits and an exponent of three digits, and a specification may declare 999
   places. These keep a short file from taking hours.
 
+**The supplier's limits, with `--supplier-limits`**
+- Their limit is under Specification, Limit, Requirement, Acceptance criteria or the like, but never
+  Typical. Or it's under Min, Max or both, where a blank or a dash is no edge, and reads as `NLT 4.0`,
+  `NMT 7.0` or `4.0 to 7.0`. Headings that offer two limits give none.
+- It's read as a result would be on that line. If it still has no unit it takes the result's, which also
+  makes "98.0 min" a bound beside "99.2 %".
+- There's no limit if a comma may have split one of its cells, by the rule for results, unless the Result
+  column is next. One that's blank, unreadable or a single number changes nothing, and nor does "n/a".
+- A numeric one allows each value that meets each edge, as written or once rounded half up to that edge's
+  last digit. A tie rounds away from zero. Rounding adds no negative values to a quantity that can't be
+  negative, which is decided by our limit and not by theirs.
+- A word for compliance gets the verdict and note that their limit would as a result: a bound or range
+  with those values, an absence or, against a `text:` limit, any words. It's shown as
+  `Complies [NMT 10 ppm]`. That doesn't apply to our limit `complies`, or to a test whose `figure` is yes.
+- Every other reason to hold the line still applies. It's their upper edge as written that's compared
+  with a detection limit.
+- A passing number as written, bound or range that shares no value with their numeric limit can't be
+  judged. A limit that no value meets, such as "7.0 to 4.0", shares none. Units that don't convert change
+  nothing, and any other reason to hold the line is given first.
+- A footnoted line is weighed by these rules, but is shown without their limit.
+
 **Certificates**
 - The material that a certificate names is shown, but isn't checked. The user chooses the specification.
 - A line that names no known test is listed in the report. If it holds the lot, it has a note, which
   is in square brackets in text, and goes with the verdict `cannot judge` in CSV.
 - Such a line reports a failure if any cell, or all that follows a cell's first colon, is "fail", "OOS",
   "rejected" or the like. It holds its lot, and before the first lot header it refuses the certificate.
+- A lot header that reports a failure in that way refuses the certificate. A row of headings doesn't.
 - Footnotes are *, †, ‡, and round brackets with their contents. An unclosed bracket runs to the end of
   the name. A footnoted line that would pass, or that gives no result, is only listed.
+- A name is also footnoted if dropping only *, † and ‡ leaves a known one. If "Lead (Pb)" and "Lead" are
+  both tests, "Lead (Pb)*" is weighed as each, and its note names the closer one that would hold it.
 - Invisible characters, such as a zero-width space, are ignored in a name, but not in a result.
 - Everything under one header is one lot, unless the material or another kind of header changes. So
   samples A and B, or drums 1 and 2, are pooled, and `Lot,A,B` is a single lot.
@@ -103,7 +133,7 @@ Each of these answers could accept a bad lot, and its alternative would stop som
 
 **The buyer's files**
 - A specification is refused if it has an unknown column, a repeated test, a limit that nothing could
-  meet, or no required test.
+  meet, a `figure` that isn't yes, no or blank, or no required test.
 - An alias for a test that isn't in the specification is skipped, so one list can serve many
   materials. A name that would stand for two of the specification's tests is refused.
 - Such an alias, spelled with its footnotes, isn't taken for a footnoted test, though a word of failure
