@@ -177,6 +177,9 @@ fn read_entry(row: Row, columns: Columns, separator: csv.Separator, names_test: 
     }
   }
 
+  // A header never reports a failure, which would stop no lot.
+  claim if succeeds and result is :header(_) { not row.cells.any(cell => says_failed(cell)) }
+
   // No row of headings is passed over.
   claim if succeeds and result is not :result(_) | :headings(_) {
     read_headings(row, columns) is none
@@ -189,7 +192,14 @@ fn read_entry(row: Row, columns: Columns, separator: csv.Separator, names_test: 
   }
 
   if read_headings(row, columns) is some(headed) { return :headings(headed) }
-  if lot_header(row) is some(id) { return :header(id) }
+  if lot_header(row) is some(id) {
+    if line.reports_failure {
+      fail row.invalid("the supplier reports a failure in a lot header")
+    }
+
+    return :header(id)
+  }
+
   if may_start_lot(row.cells) { :doubtful(line) } else { :remark(line) }
 }
 

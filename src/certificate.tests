@@ -78,6 +78,14 @@ test "a heading or a placeholder isn't a lot's number" {
     == "1: the lot header has no lot number"
 }
 
+test "a header that reports a failure is refused, but headings may have such a word" {
+  word = each("Rejected", "FAIL", "OOS", "Does not comply.")
+  header = each("Lot,B,@", "Batch: @", "Lot,@", "Lot No.: B,drum 1,Status: @")
+  expect outline("Lot,A\npH,5\n{header.replace("@", word)}")
+    == "3: the supplier reports a failure in a lot header"
+  expect outline("Lot,A,Approved\nTest,Result,{word}\npH,5") == "A | Approved: pH=5"
+}
+
 test "headers that differ only in a later cell start different lots" {
   expect outline("Lot,A,drum 1\npH,5\nLot: A,drum 2\nLead,1")
     == "A | drum 1: pH=5; A | drum 2: Lead=1"

@@ -16,6 +16,7 @@ const metals = """
   Lead,NMT 1 ppm,half up,no
   """
 
+const iron = "test,limit,rounding\nIron,NMT 10 ppm,half up\n"
 const good = "Lot,A\nWater,15.04,%\nLead,less than 0.0001 percent\n"
 
 fn with_tool(scene: fn()) {
@@ -168,6 +169,18 @@ test "a failure that's reported before any lot refuses the certificate" with sce
       stdout: report.csv_heading,
       stderr: "certcheck: stdin:1: the supplier reports a failure before any lot header\n",
     }
+  })
+}
+
+test "a failure that's reported as a lot header refuses the certificate" with scenarios {
+  with_tool(() => {
+    write_file("spec", iron)
+    expect run_command("-s spec --format csv -", input: "Lot,A\nIron,5,ppm\nBatch: Rejected\n")
+      == CommandResult {
+        exit_code: 2,
+        stdout: report.csv_heading,
+        stderr: "certcheck: stdin:3: the supplier reports a failure in a lot header\n",
+      }
   })
 }
 
