@@ -26,6 +26,12 @@ pub fn visible(text: Str) -> Text {
 // Two names are the same if their keys are.
 pub fn key(name: Str) -> Text { unicode.name_key(tidy(visible(name))) }
 
+pub fn is_footnote_mark(char: Char) -> Bool { char is '*' | '†' | '‡' }
+
+pub fn without_footnote_marks(name: Str) -> Text {
+  unicode.split_where(name, char => is_footnote_mark(char)).join("")
+}
+
 // Leaves out *, †, ‡, and round brackets with their contents. A bracket that isn't closed runs to
 // the end, since a separator inside it may have cut the name short.
 pub fn without_footnotes(name: Str) -> Text {
@@ -34,8 +40,7 @@ pub fn without_footnotes(name: Str) -> Text {
     match char {
       '(' => depth += 1
       ')' => if depth > 0 { depth -= 1 }
-      '*' | '†' | '‡' => {}
-      else => if depth == 0 { bare.push_char(char) }
+      else => if depth == 0 and not is_footnote_mark(char) { bare.push_char(char) }
     }
   }
 

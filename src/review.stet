@@ -60,17 +60,20 @@ fn judge_line(requirement: Requirement, line: Line, mark: DecimalMark) -> Judgme
 fn concern_about(standard: Specification, line: Line, mark: DecimalMark) -> Text? {
   // It does just when it reports a failure, or a footnote hides a result that fails or is in doubt.
   claim (result is not none)
-    == (line.reports_failure
-      or (standard.footnoted_position_of(line.test) is some(position)
-        and judge_line(standard.requirements[position], line, mark).verdict is :failing
-          | :unjudgeable))
+    == (line.reports_failure or any position in standard.footnoted_positions_of(line.test) {
+      judge_line(standard.requirements[position], line, mark).verdict is :failing | :unjudgeable
+    })
 
   if line.reports_failure { return reported_failure }
-  requirement = standard.requirements[try standard.footnoted_position_of(line.test)]
-  match judge_line(requirement, line, mark).verdict {
-    :failing | :unjudgeable => "may be a result for {requirement.test}"
-    :passing | :missing => none
+  for position in standard.footnoted_positions_of(line.test) {
+    requirement = standard.requirements[position]
+    match judge_line(requirement, line, mark).verdict {
+      :failing | :unjudgeable => return "may be a result for {requirement.test}"
+      :passing | :missing => {}
+    }
   }
+
+  none
 }
 
 // The worst result counts, so that a retest can't hide a failure.

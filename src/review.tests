@@ -195,6 +195,33 @@ test "the alias list clears a name only by giving it to a test outside the speci
   expect outcomes(text, aliases) == [:held]
 }
 
+fn concern(line: Str, aliases: Str = "") -> Text? {
+  var standard = specification.read("""
+    test,limit,rounding
+    Lead (Pb),NMT 1 ppm,none
+    Tin,NLT 5 ppm,none
+    Tin (free),NMT 10 ppm,none
+    """)
+  standard.add_aliases("alias,test\n{aliases}")
+  paper = certificate.read("Lot,A\n{line}", ',', name => standard.position_of(name) is not none)
+  review_lot(standard, paper.lots[0], :point).others[0].concern
+}
+
+test "a mark doesn't hide a test whose own name has brackets" {
+  name = each("Lead (Pb)*", "†lead (pb)", "Lead* (Pb) ‡", "Lead (Pb*)", "Pb (total)*")
+  aliases = "Pb (total),Lead (Pb)"
+  expect concern("{name},50 ppm", aliases) == "may be a result for Lead (Pb)"
+  expect concern("{name},1 ppm", aliases) is none
+  expect concern("{name},50 ppm", "{aliases}\n{name},Liner lead") is none
+  expect concern("{each("Lead*", "Lead (total)*")},50 ppm") is none
+}
+
+test "a footnoted name that may be either of two tests is weighed as both" {
+  expect concern("Tin (free)*,7 ppm") is none
+  expect concern("Tin (free)*,2 ppm") == "may be a result for Tin"
+  expect concern("Tin (free)*,{each("50 ppm", "ND")}") == "may be a result for Tin (free)"
+}
+
 fn iron_judgment(limit: Str, cells: Str) -> Judgment {
   standard = specification.read("test,limit,rounding\nIron,{limit},half up")
   text = "Lot;A\nTest;Result;Unit;LOD;Status\nIron;{cells}"

@@ -166,13 +166,23 @@ pub fn Specification.position_of(self, name: Str) -> Size? {
   @positions.get(names.key(name))
 }
 
-// Returns the test that an unknown name stands for once its footnotes are dropped, unless the alias
-// list gives that name to a test outside this specification.
-pub fn Specification.footnoted_position_of(self, name: Str) -> Size? {
-  claim if result is some(position) { position < @requirements.size }
+// Returns the tests that an unknown name stands for once its marks, or all of its footnotes, are
+// dropped, in that order. There are none if the alias list gives that name to a test outside this
+// specification.
+pub fn Specification.footnoted_positions_of(self, name: Str) -> List<Size> {
+  claim every position in result { position < @requirements.size }
 
-  position = try @position_of(names.without_footnotes(name))
-  if @outside_names.has(names.key(name)) { none } else { position }
+  var positions = List<Size>()
+  if name.chars.any(char => names.is_footnote_mark(char))
+      and @position_of(names.without_footnote_marks(name)) is some(position) {
+    positions.push(position)
+  }
+
+  if @position_of(names.without_footnotes(name)) is some(position) {
+    positions.push_unique(position)
+  }
+
+  if positions.is_empty() or @outside_names.has(names.key(name)) { [] } else { positions }
 }
 
 // Whether the row makes this name stand for the test at this position.
