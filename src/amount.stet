@@ -127,3 +127,31 @@ pub fn read(written: Str, mark: DecimalMark) -> Amount? {
   (value, unit) = try read_single(text, mark)
   Amount { extent: :single(value), unit }
 }
+
+// The last column says whether the word may also be a unit of time.
+const trailing_words: List<(Text, Comparison, Bool)> = [
+  ("max", :at_most, false),
+  ("max.", :at_most, false),
+  ("maximum", :at_most, false),
+  ("min", :at_least, true),
+  ("min.", :at_least, true),
+  ("minimum", :at_least, false),
+]
+
+// Reads a bound such as "0.1 max" or "98.0 % min", from tidy text. `line_unit` is the text of the
+// unit that the number has if it gives none.
+pub fn read_trailing_bound(text: Str, line_unit: Str, mark: DecimalMark) -> Amount? {
+  for (word, comparison, may_be_minutes) in trailing_words {
+    if not text.last_bytes(word.size).equals_no_case_ascii(word) { continue }
+
+    // The word is part of a unit in "mL/min" and "Vmax".
+    start = text[..text.size - word.size]
+    if start.char_list().last() is not some(' ' | '0'..='9' | '%' | '°') { return none }
+    (value, unit) = try read_single(start, mark)
+    known = if unit.kind is :plain_number { try units.read(line_unit) } else { unit }
+    if may_be_minutes and not known.is_convertible() { return none }
+    return Amount { extent: :bounded(bounds_of(comparison, value)), unit }
+  }
+
+  none
+}

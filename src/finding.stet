@@ -171,7 +171,9 @@ pub fn read(reported: Reported, mark: DecimalMark) -> Finding {
     return read_absence(bare, detail, reported, mark) else :unreadable
   }
 
-  stated = amount.read(text, mark) else return :unreadable
+  stated = amount.read_trailing_bound(text, reported.unit, mark)
+    else amount.read(text, mark)
+    else return :unreadable
   :measured(with_unit_column(stated, reported.unit) else return :unreadable)
 }
 

@@ -14,6 +14,38 @@ test "a decimal comma that split the cell isn't read as a whole number" {
   expect found("12", each("4", "4 %")) == :unreadable
 }
 
+test "a trailing word makes a number a bound" {
+  (word, sign) =
+    each((each("max", "Max.", "MAXIMUM"), "NMT"), (each("MIN", "min.", "Minimum"), "NLT"))
+
+  unit = each("%", "ppm", "mg/L", "°")
+  expected = Finding.measured(stated("{sign} 98.0 {unit}"))
+  expect found("98.0 {unit} {word}", each("", "-", unit)) == expected
+  expect found(each("98.0 {word}", "98.0{word}"), unit) == expected
+  expect found("98.0%{word}") == :measured(stated("{sign} 98.0 %"))
+  expect found("98.0 {unit} {word}", "mm") == :unreadable
+}
+
+test "min is minutes unless the number has a unit that we convert" {
+  word = each("min", "min.", "MIN")
+  expect found("12 {word}", each("", word)) == :measured(stated("12 {word}"))
+  expect found("12 {word}", "mg KOH/g") == :unreadable
+  text = "12 {each("mg KOH/g ", "mL/", "mL / ", "g/10 ", "m")}{word}"
+  expect found(text) == :measured(stated(text))
+}
+
+test "the other trailing words need no such unit" {
+  unit = each("", "min", "mg KOH/g")
+  expect found("12 {unit} max") == :measured(stated("NMT 12 {unit}"))
+  expect found("12 minimum", unit) == :measured(stated("NLT 12 {unit}"))
+}
+
+test "a trailing word changes nothing but a single number" {
+  text = each("NMT 15 min", "NMT 5 % min", "> 5 max", "2 to 5 % max", "5 Vmax", "254 λmax")
+  expect found(text) == :measured(stated(text))
+  expect found(each("max", "% min", "1,500 max", "about 5 max")) == :unreadable
+}
+
 test "not detected is a bound if its detection limit is given" {
   expected = Finding.below_detection(stated("< 0.1 ppm"))
   expect found(each("ND (LOD 0.1 ppm)", "Not detected (<0.1 ppm)", "n.d. (LOQ = 0.1 ppm)"))

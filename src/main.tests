@@ -361,6 +361,50 @@ test "two materials aren't pooled when their lines also mention a lot" with scen
   })
 }
 
+test "trailing words and marked names need no option, but the supplier's limits do" with scenarios {
+  limits = """
+    test,limit,rounding
+    Assay,NLT 98.0 %,half up
+    Solution time,NMT 15 min,half up
+    Lead (Pb),NMT 1 ppm,half up
+    """
+  input = """
+    Test,Specification,Result,Unit
+    Lot,A
+    Assay,NLT 99.5 %,99.0,%
+    Solution time,,12 min,
+    Lead (Pb),,1 ppm Max.,
+    Lot,B
+    Assay,,98.0 min,%
+    Solution time,,12 min,min
+    Lead (Pb),NMT 1,Complies,ppm
+    Lot,C
+    Assay,,98.5 % minimum,
+    Solution time,,15 max,min
+    Lead (Pb),,0,ppm
+    Lead (Pb)*,,50,ppm
+    """
+  expected = """
+    certificate,lot,outcome,line,test,result,limit,verdict,note
+    stdin,A,PASS,3,Assay,99.0 %,NLT 98.0 %,pass,
+    stdin,A,PASS,4,Solution time,12 min,NMT 15 min,pass,
+    stdin,A,PASS,5,Lead (Pb),1 ppm Max.,NMT 1 ppm,pass,every value it allows passes
+    stdin,B,HOLD,7,Assay,98.0 min %,NLT 98.0 %,pass,every value it allows passes
+    stdin,B,HOLD,8,Solution time,12 min,NMT 15 min,pass,
+    stdin,B,HOLD,9,Lead (Pb),Complies ppm,NMT 1 ppm,cannot judge,the limit needs a number
+    stdin,C,HOLD,11,Assay,98.5 % minimum,NLT 98.0 %,pass,every value it allows passes
+    stdin,C,HOLD,12,Solution time,15 max min,NMT 15 min,pass,every value it allows passes
+    stdin,C,HOLD,13,Lead (Pb),0 ppm,NMT 1 ppm,pass,
+    stdin,C,HOLD,14,Lead (Pb)*,50 ppm,,cannot judge,may be a result for Lead (Pb)
+
+    """
+  with_tool(() => {
+    write_file("spec", limits)
+    expect run_command("-s spec --format csv -", input: input)
+      == CommandResult { exit_code: 3, stdout: expected }
+  })
+}
+
 test "a decimal comma is read only if it's declared, and then a point isn't" with scenarios {
   input = "Lot;A\nWater;12,5;%\nLead;< 0,5;mg/kg"
   with_tool(() => {

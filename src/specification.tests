@@ -37,6 +37,7 @@ test "rounding is never assumed" {
 test "a row that's unclear is refused, with its line" {
   expect row_refusal("Lead,low,none") == `2: can't read the limit "low"`
   expect row_refusal("Lead,5 ppm,none").starts_with("2: the limit must be a bound or a range")
+  expect row_refusal("Lead,5 ppm max,none").starts_with("2: the limit must be a bound or a range")
   expect row_refusal("pH,7.0 to 4.0,none") == "2: no value could meet the limit"
   expect row_refusal("Lead,NMT 5 ppm,up,-1") == "2: the places must be a whole number from 0 to 999"
   expect row_refusal("Lead,absent,half up") == "2: only a numeric limit can have rounding or places"

@@ -113,5 +113,7 @@ pub fn Unit.shift_to(self, target: Unit) -> Int? {
 
 pub fn Unit.is_same_as(self, other: Unit) -> Bool { @shift_to(other) == 0 }
 
+pub fn Unit.is_convertible(self) -> Bool { @kind is :simple(_) | :ratio(_, _) }
+
 // We know nothing about a plain number or an unknown unit, so those may be negative too.
 pub fn Unit.may_be_negative(self) -> Bool { @kind is :plain_number | :other(_) | :simple(:angle) }
