@@ -5,7 +5,7 @@
 import csv
 import ./amount
 import ./finding { Caveat, Reported, read_caveat }
-import ./headings { Columns, default_columns, lot_in_column, read_headings }
+import ./headings { Columns, LimitColumns, default_columns, lot_in_column, read_headings }
 import ./lot_words { is_lot_label, may_be_lot_number, may_name_lot, may_start_lot }
 import ./misplaced
 import ./sections { Sections }
@@ -13,12 +13,14 @@ import ./sheet { Invalid, Row }
 
 // `text` is the whole line. If the cells `are_clear`, nothing else on it is part of its result.
 // A `caveat` is what the cells beside the test and its result say, while any cell at all counts for
-// `reports_failure`, since a line with no known test needn't keep to the columns.
+// `reports_failure`, since a line with no known test needn't keep to the columns. The
+// `supplier_limit` is blank if the line gives none.
 pub data Line {
   number: Int,
   text: Text,
   test: Text,
   reported: Reported,
+  supplier_limit: Text,
   are_clear: Bool,
   caveat: Caveat?,
   reports_failure: Bool,
@@ -64,15 +66,35 @@ fn has_stray_sign(row: Row, columns: Columns) -> Bool {
   false
 }
 
-// Returns true if the result and the next cell may be one number, such as an unquoted 1,500. The
-// point in "max. 1" isn't the number's.
-fn has_split_number(row: Row, columns: Columns, separator: csv.Separator) -> Bool {
-  if separator != ',' or columns.is_limit_next { return false }
-  (first, rest) = (row.cell(columns.result), row.cell(columns.result + 1))
+// Returns true if this cell and the next may be one number, such as an unquoted 1,500. The point in
+// "max. 1" isn't the number's.
+fn may_be_split(row: Row, column: Int, separator: csv.Separator) -> Bool {
+  if separator != ',' { return false }
+  (first, rest) = (row.cell(column), row.cell(column + 1))
   not rest.is_empty()
     and rest.bytes.all(byte => byte.is_digit())
     and first.bytes.last() is some('0'..='9')
     and not first.replace(". ", " ").has('.')
+}
+
+fn has_split_number(row: Row, columns: Columns, separator: csv.Separator) -> Bool {
+  not columns.is_limit_next and may_be_split(row, columns.result, separator)
+}
+
+// Returns the supplier's limit as one phrase, which is blank if a comma may have cut it short.
+fn supplier_limit_of(row: Row, columns: LimitColumns, separator: csv.Separator) -> Text {
+  for headed in [columns.whole, columns.min, columns.max] {
+    column = headed else continue
+    if not column.is_number_next and may_be_split(row, column.position, separator) { return "" }
+  }
+
+  (low, high) = (row.cell(columns.min?.position), row.cell(columns.max?.position))
+  match (finding.is_blank(low), finding.is_blank(high)) {
+    (true, true) => row.cell(columns.whole?.position)
+    (false, true) => "NLT {low}"
+    (true, false) => "NMT {high}"
+    (false, false) => "{low} to {high}"
+  }
 }
 
 fn caveat_of(row: Row, columns: Columns) -> Caveat? {
@@ -108,6 +130,7 @@ fn read_line(row: Row, columns: Columns, separator: csv.Separator) -> Line {
       unit: row.cell(columns.unit),
       detection_limit: row.cell(columns.detection_limit),
     },
+    supplier_limit: supplier_limit_of(row, columns.supplier_limit, separator),
     are_clear: row.cells.size <= columns.count
       and not has_stray_sign(row, columns)
       and not has_split_number(row, columns, separator)
@@ -157,6 +180,7 @@ fn read_entry(row: Row, columns: Columns, separator: csv.Separator, names_test: 
       and line.reported.result == row.cell(columns.result)
       and line.reported.unit == row.cell(columns.unit)
       and line.reported.detection_limit == row.cell(columns.detection_limit)
+      and line.supplier_limit == supplier_limit_of(row, columns.supplier_limit, separator)
       and line.are_clear
         == (row.cells.size <= columns.count
           and not has_stray_sign(row, columns)

@@ -185,6 +185,61 @@ test "digits after a result are harmless if they're a limit, or can't be the res
   expect is_clear("Test,Result,Method\nLead,1,500".replace(",", each(";", "\t", "|")))
 }
 
+fn their_limit(layout: Str) -> Text {
+  read_text("Lot: A\n{layout}").lots[0].lines[0].supplier_limit
+}
+
+test "the supplier's limit is under any heading for one, but never under Typical" {
+  heading = each(
+    "{each("Limit", "SPECIFICATION", "Spec", "Specification limit", "Requirement")}{each("", "s")}",
+    each("Spec.", "Acceptance criteria", "Acceptance criterion"),
+  )
+
+  expect their_limit("Test,Typical,{heading},Result\nLead,< 1,NMT 5,Pass") == "NMT 5"
+  expect their_limit("Test,Result,{each("Typical", "Typical values", "LOD")}\nLead,Pass,< 1") == ""
+  expect their_limit("Test,Result,{heading}\nTest,Result,Note\nLead,Pass,NMT 5") == ""
+}
+
+test "Min and Max make a bound or a range, and a blank or a dash is no edge" {
+  (min, max) = each(("Min", "Max"), ("MIN.", "max."), ("Minimum", "Maximum"))
+  (headed, blank) = ("Test,Result,{max},{min}\npH,Pass", each("", "-", "–"))
+  expect their_limit("{headed},7.0,4.0") == "4.0 to 7.0"
+  expect their_limit("{headed},{blank},4.0") == "NLT 4.0"
+  expect their_limit("{headed},7.0,{blank}") == "NMT 7.0"
+  expect their_limit("{headed},{blank},{blank}") == ""
+  expect their_limit("Test,Result,{min}\npH,Pass,4.0") == "NLT 4.0"
+  expect their_limit("Test,Result,{max}\npH,Pass,7.0") == "NMT 7.0"
+}
+
+test "headings that offer two limits give none" {
+  (first, second) = (each("Limit", "Spec", "Min", "Max"), each("Limit", "Minimum", "Maximum"))
+  is_one_limit = "{first} {second}" is "Min Maximum" | "Max Minimum"
+  expect their_limit("Test,Result,{first},{second}\npH,Pass,5.0,5.0")
+    == if is_one_limit { "5.0 to 5.0" } else { "" }
+  expect their_limit("Test,Result,Min,Max,{second}\npH,Pass,4.0,7.0") == ""
+}
+
+test "a limit that a comma splits is never read as its first part" (first: u8, rest: u16) {
+  number = "{first},{rest.zero_pad(each(1, 3))}"
+  (headings, cells) = each(
+    ("Limit", "{each("NMT ", "max. ", "0 - ")}{number}"),
+    (each("Min", "Max"), number),
+    (each("Min,Max", "Max,Min"), "5,{number}"),
+  )
+
+  expect their_limit("Test,Result,{headings}{each("", ",Remarks", ",Unit")}\nLead,Pass,{cells}")
+    == ""
+}
+
+test "digits after a limit are harmless if they have their own column, or can't be its rest" {
+  expect their_limit("Test,Limit,Result\nLead,NMT 1,500") == "NMT 1"
+  expect their_limit("Test,Min,Max,Result\nLead,1,500,200") == "1 to 500"
+  expect their_limit("Test,Result,Max,{each("Typical", "LOD")}\nLead,Pass,10,2") == "NMT 10"
+  limit = each("NMT 1.0", "NMT 1 ppm", "1 max")
+  expect their_limit("Test,Result,Limit,Method\nLead,Pass,{limit},500") == limit
+  expect their_limit("Test;Result;Limit;Method\nLead;Pass;NMT 1;500") == "NMT 1"
+}
+
 const signs = """
   <,>,<=,>=,≤,≥,=<,=>,</=,> =,>>,(≥),(≤),≦,≧,⩽,⩾,＜,＞,≪,≫,less than,Greater Than,more than,below,above,
   less than or equal to,greater than or equal to,NMT,NLT,not more than,not less than,no more than,
@@ -369,7 +424,7 @@ fn planned(steps: [Step]) -> Plan {
         })
 
         plan.rows.push(columns.map(column => cells[Int(column)]))
-        plan.lots.get_or_insert(lot, []).push("{number}: {cells[..4].join("/")}")
+        plan.lots.get_or_insert(lot, []).push("{number}: {cells[..5].join("/")}")
         if name.is_known {
           if ended.has(lot) {
             plan.first_return =
@@ -383,7 +438,7 @@ fn planned(steps: [Step]) -> Plan {
       :doubtful_header => {
         doubt = "{number}: this may start a lot"
         plan.rows.push(columns.map(column => if column is :name { "Our lot Z" } else { "" }))
-        plan.lots.get_or_insert(lot, []).push("{number}: Our lot Z///")
+        plan.lots.get_or_insert(lot, []).push("{number}: Our lot Z////")
       }
       :blank_line => plan.rows.push(["", " "])
     }
@@ -424,6 +479,7 @@ test "any layout gives each lot its own lines, and each line its own cells" (
     expect plan.lots.get(lot.id) == lot.lines.map(line => {
       cells = line.reported
       "{line.number}: {line.test}/{cells.result}/{cells.unit}/{cells.detection_limit}"
+        + "/{line.supplier_limit}"
     })
   }
 }

@@ -3,6 +3,16 @@ import ./lot_words { may_start_lot }
 import ./names
 import ./sheet { Row }
 
+// `is_number_next` says whether the next column is one of results, limits or detection limits.
+pub data LimitColumn { position: Int, is_number_next: Bool }
+
+// The supplier's limit is either `whole` in one column, or under Min, Max or both.
+pub data LimitColumns {
+  whole: LimitColumn? = none,
+  min: LimitColumn? = none,
+  max: LimitColumn? = none,
+}
+
 // A heading that spans two columns is written only over the first. So a column with no heading just
 // after the result's may hold a `second_result`. `is_limit_next` says whether that column is headed
 // as a limit or a detection limit, and so has numbers of its own.
@@ -14,6 +24,7 @@ pub data Columns {
   detection_limit: Int?,
   second_result: Int? = none,
   is_limit_next: Bool = false,
+  supplier_limit: LimitColumns = LimitColumns {},
 }
 
 pub const default_columns = Columns { count: 3, test: 0, result: 1, unit: 2, detection_limit: none }
@@ -32,10 +43,48 @@ fn meaning_of(cell: Str) -> Heading? { heading_of(names.key(cell)) }
 
 pub const lot_in_column = "a lot needs a header line, and can't be a column"
 
-fn is_limit_heading(cell: Str) -> Bool {
-  names.key(cell).trim_suffix(".").trim_suffix("s") is "limit" | "specification" | "spec"
-    | "specification limit" | "requirement" | "acceptance criteria" | "acceptance criterion" | "min"
-    | "max" | "minimum" | "maximum" | "typical" | "typical value"
+type LimitHeading = whole | min | max | typical
+
+table limit_heading_of(key: Str) -> LimitHeading? {
+  "limit" or "specification" or "spec" or "specification limit" => :whole
+  "requirement" or "acceptance criteria" or "acceptance criterion" => :whole
+  "min" or "minimum"           => :min
+  "max" or "maximum"           => :max
+  "typical" or "typical value" => :typical
+  else                         => none
+}
+
+fn limit_meaning_of(cell: Str) -> LimitHeading? {
+  limit_heading_of(names.key(cell).trim_suffix(".").trim_suffix("s"))
+}
+
+fn is_limit_heading(cell: Str) -> Bool { limit_meaning_of(cell) is not none }
+
+fn heads_any_limit(cell: Str) -> Bool {
+  is_limit_heading(cell) or meaning_of(cell) is :detection_limit
+}
+
+// Headings that offer two limits give none.
+fn limit_columns(row: Row) -> LimitColumns {
+  var found = LimitColumns {}
+  for position, cell in row.cells {
+    heading = limit_meaning_of(cell) else continue
+    next = row.cell(position + 1)
+    column = LimitColumn {
+      position,
+      is_number_next: heads_any_limit(next) or meaning_of(next) is :result_value,
+    }
+
+    match heading {
+      :whole if found == LimitColumns {} => found.whole = column
+      :min if found.whole is none and found.min is none => found.min = column
+      :max if found.whole is none and found.max is none => found.max = column
+      :whole | :min | :max => return LimitColumns {}
+      :typical => {}
+    }
+  }
+
+  found
 }
 
 const punctuation = ascii_set("0123456789 #().")
@@ -121,6 +170,7 @@ pub fn read_headings(row: Row, current: Columns) -> Columns? {
     unit: meanings.find(:unit),
     detection_limit: meanings.find(:detection_limit),
     second_result: if next.is_empty() { result + 1 } else { none },
-    is_limit_next: is_limit_heading(next) or meaning_of(next) is :detection_limit,
+    is_limit_next: heads_any_limit(next),
+    supplier_limit: limit_columns(row),
   }
 }
