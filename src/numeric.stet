@@ -94,7 +94,7 @@ pub fn NumericLimit.new(
 }
 
 // A limit such as "-2 to 2 %" shows that this quantity can be negative, whatever its unit.
-fn NumericLimit.may_be_negative(self) -> Bool {
+pub fn NumericLimit.may_be_negative(self) -> Bool {
   @unit.may_be_negative()
     or (@limit.min is some(min) and min.steps.negative)
     or (@limit.max is some(max) and max.steps.negative)
