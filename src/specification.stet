@@ -6,7 +6,14 @@ import ./names
 import ./numeric { NumericLimit }
 import ./sheet { Invalid, Row }
 
-pub data Requirement { test: Text, limit: Text, criterion: Criterion, is_required: Bool }
+// If a test `needs_figure`, the supplier's limit can't stand in for its result.
+pub data Requirement {
+  test: Text,
+  limit: Text,
+  criterion: Criterion,
+  is_required: Bool,
+  needs_figure: Bool,
+}
 
 // `positions` maps the key of each test's name to its place in `requirements`. `outside_names` has
 // the keys of the names that the alias list gives to tests outside this specification.
@@ -36,11 +43,13 @@ fn read_places(row: Row, cell: Str) -> Int? {
   fail row.invalid("the places must be a whole number from 0 to 999")
 }
 
-fn read_is_required(row: Row, cell: Str) -> Bool {
-  match cell.lower_ascii() {
-    "" | "yes" => true
+// Returns none for a blank.
+fn read_yes_or_no(file: sheet.Table, row: Row, column: Str) -> Bool? {
+  match file.cell(row, column).lower_ascii() {
+    "" => none
+    "yes" => true
     "no" => false
-    else => fail row.invalid("required must be yes or no")
+    else => fail row.invalid("{column} must be yes or no")
   }
 }
 
@@ -99,6 +108,7 @@ fn read_requirement(file: sheet.Table, row: Row) -> Requirement {
     result.test == file.cell(row, "test")
       and result.criterion == read_criterion(row, file.cell(row, "limit"), rounding, places)
       and result.is_required == (file.cell(row, "required").lower_ascii() != "no")
+      and result.needs_figure == (file.cell(row, "figure").lower_ascii() == "yes")
   }
 
   limit = file.cell(row, "limit")
@@ -106,7 +116,8 @@ fn read_requirement(file: sheet.Table, row: Row) -> Requirement {
     test: file.cell(row, "test"),
     limit,
     criterion: read_criterion(row, limit, file.cell(row, "rounding"), file.cell(row, "places")),
-    is_required: read_is_required(row, file.cell(row, "required")),
+    is_required: read_yes_or_no(file, row, "required") else true,
+    needs_figure: read_yes_or_no(file, row, "figure") else false,
   }
 }
 
@@ -156,7 +167,9 @@ fn read_rows(file: sheet.Table) -> Specification {
 }
 
 pub fn read(bytes: [u8]) -> Specification {
-  read_rows(sheet.read_table(bytes, ["test", "limit"], ["rounding", "places", "required", "note"]))
+  read_rows(
+    sheet.read_table(bytes, ["test", "limit"], ["rounding", "places", "required", "figure", "note"])
+  )
 }
 
 // Returns the place in `requirements` of the test that has this name.

@@ -48,6 +48,13 @@ test "a row that's unclear is refused, with its line" {
   expect row_refusal(`Lead,"absent`) == "2: a quote isn't closed"
 }
 
+test "a test needs a figure only if its row says yes" {
+  text = "test,limit,figure\nA,absent,yes\nB,absent,YES\nC,absent,No\nD,absent,\n"
+  expect read(text).requirements.map(it => it.needs_figure) == [true, true, false, false]
+  expect not read("test,limit\nA,absent").requirements[0].needs_figure
+  expect refusal("{text}E,absent,{each("y", "-", "true")}") == "6: figure must be yes or no"
+}
+
 test "the columns have to be the known ones" {
   expect refusal("test,rounding\n") == `1: there's no column called "limit"`
   expect refusal("test,limit,place\n") == `1: unknown column "place"`
