@@ -26,6 +26,9 @@ pub data Line {
   reports_failure: Bool,
 }
 
+// Returns the line's result with the supplier's limit in its place.
+pub fn Line.limit_as_result(self) -> Reported { Reported { ..@reported, result: @supplier_limit } }
+
 pub data Lot { id: Text, lines: List<Line> }
 
 // `details` has the lines before the first lot, such as the supplier's name.

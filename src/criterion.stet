@@ -6,6 +6,7 @@ import ./limit { Fit }
 import ./names
 import ./number { DecimalMark, Number }
 import ./numeric { NumericLimit, is_coarse }
+import ./supplier_limit
 import ./units { Unit }
 
 pub type Criterion = numeric(NumericLimit) | absent(Sample?) | complies | wording(Text)
@@ -212,6 +213,29 @@ pub fn Criterion.judge(self, reported: Reported, mark: DecimalMark) -> Judgment 
       cannot_judge("not the wording that the limit asks for")
     }
   }
+}
+
+// Returns true if a word for compliance can be judged by this limit of the supplier's.
+pub fn Criterion.can_be_judged_by(self, theirs: Reported, mark: DecimalMark) -> Bool {
+  if self is :complies or theirs.word() is :not_reported { return false }
+  match finding.read(theirs, mark) {
+    :measured(stated) => stated.extent is :bounded(_)
+    :below_detection(_) | :not_detected | :absent_in(_) | :bare_nd => true
+    :detected | :complies | :does_not_comply | :unreadable => self is :wording(_)
+    :not_reported => false
+  }
+}
+
+// Judges the supplier's limit as if it were the result. Their rounding only matters to a numeric
+// limit, since it never moves an edge across zero.
+pub fn Criterion.judge_by(self, theirs: Reported, mark: DecimalMark) -> Judgment {
+  if self is :numeric(rule)
+      and finding.read(theirs, mark) is :measured(stated)
+      and stated.extent is :bounded(bounds) {
+    return judge_amount(rule, supplier_limit.as_result(bounds, stated.unit, rule))
+  }
+
+  @judge(theirs, mark)
 }
 
 // Returns true if the result is below its own detection limit, and "less than" that wouldn't pass.

@@ -41,6 +41,9 @@ table plain_wording(key: Str) -> Finding? {
   else                                  => none
 }
 
+// Returns what the result's own cell says, if it's just a word such as "Complies" or "n/a".
+pub fn Reported.word(self) -> Finding? { plain_wording(names.tidy(@result).lower_ascii()) }
+
 // What another cell, such as a status, says against a line's result.
 pub table Caveat | reason: Str {
   failed         | "another cell says that it failed"

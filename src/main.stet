@@ -6,9 +6,8 @@ import csv
 import io
 import system
 import ./certificate
-import ./number { DecimalMark }
 import ./report
-import ./review { Outcome }
+import ./review { Outcome, Settings }
 import ./sheet { Invalid }
 import ./specification { Specification }
 
@@ -31,6 +30,7 @@ data Options {
   aliases: cli.File?,          // the suppliers' names for those tests
   delimiter: Delimiter?,       // what separates a certificate's cells, if the guess is wrong
   decimal_comma: Bool,         // the certificates write 0,05 for 0.05
+  supplier_limits: Bool,       // judge "Complies" by the supplier's limit, and check results by it
   format: Format = :text,      // how to write the report
 }
 
@@ -103,7 +103,11 @@ fn exit_code(outcomes: [Outcome], refused: Int) -> u8 {
 // A certificate that can't be read doesn't stop the others from being judged.
 fn run(options: Options) -> u8 {
   standard = read_specification(options)
-  mark: DecimalMark = if options.decimal_comma { :comma } else { :point }
+  settings = Settings {
+    mark: if options.decimal_comma { :comma } else { :point },
+    uses_supplier_limits: options.supplier_limits,
+  }
+
   var outcomes = List<Outcome>(), refused = 0
   if options.format is :csv { print(report.csv_heading) }
   for file in options.certificates {
@@ -113,7 +117,7 @@ fn run(options: Options) -> u8 {
       continue
     }
 
-    lots = paper.lots.map(lot => review.review_lot(standard, lot, mark))
+    lots = paper.lots.map(lot => review.review_lot(standard, lot, settings))
     outcomes.append(lots.map(lot => lot.outcome))
     print(match options.format {
       :text => report.certificate_text(name_of(file), paper.details, lots)

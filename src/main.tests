@@ -16,6 +16,16 @@ const metals = """
   Lead,NMT 1 ppm,half up,no
   """
 
+const starch = """
+  test,limit,rounding,required,figure
+  Appearance,text: white powder,,yes,
+  Identification,complies,,yes,
+  Iron,NMT 10 ppm,half up,yes,
+  Sulfated ash,NMT 0.6 %,half up,yes,no
+  Assay,NLT 98.0 %,half up,yes,yes
+  Salmonella,absent in 10 g,,yes,
+  """
+
 const iron = "test,limit,rounding\nIron,NMT 10 ppm,half up\n"
 const good = "Lot,A\nWater,15.04,%\nLead,less than 0.0001 percent\n"
 
@@ -401,6 +411,182 @@ test "trailing words and marked names need no option, but the supplier's limits 
   with_tool(() => {
     write_file("spec", limits)
     expect run_command("-s spec --format csv -", input: input)
+      == CommandResult { exit_code: 3, stdout: expected }
+  })
+}
+
+test "a word for compliance is judged by the supplier's limit, and shown with it" with scenarios {
+  input = """
+    Test,Specification,Result,Unit
+    Lot,E4471
+    Appearance,White powder,Conforms,
+    Identification,Positive,Complies,
+    Iron,10 max,Complies,ppm
+    Sulfated ash,0.6 max,0.1 max,%
+    Assay,98.0 min,99.2,%
+    Salmonella,Absent,Conforms,/25 g
+    """
+  expected = """
+    Certificate stdin
+
+    Lot E4471: PASS
+      Line  Test            Result                   Limit               Verdict  Note
+         3  Appearance      Conforms [White powder]  text: white powder  pass
+         4  Identification  Complies                 complies            pass
+         5  Iron            Complies [10 max ppm]    NMT 10 ppm          pass     every value it allows passes
+         6  Sulfated ash    0.1 max %                NMT 0.6 %           pass     every value it allows passes
+         7  Assay           99.2 %                   NLT 98.0 %          pass
+         8  Salmonella      Conforms [Absent /25 g]  absent in 10 g      pass
+
+    1 lot: 1 PASS, 0 HOLD, 0 FAIL
+
+    """
+  with_tool(() => {
+    write_file("spec", starch)
+    expect run_command("-s spec --supplier-limits -", input: input)
+      == CommandResult { exit_code: 0, stdout: expected }
+  })
+}
+
+test "a word for compliance is held if their limit shows too little, or we need a figure"
+    with scenarios {
+  input = """
+    Test,Specification,Result,Unit
+    Lot,A
+    Appearance,Yellow granules,Conforms,
+    Identification,NMT 5,Complies,
+    Iron,10,Complies,ppm
+    Sulfated ash,Report,Complies,
+    Assay,NLT 99.0,Complies,%
+    Salmonella,Absent in 1 g,Conforms,
+    """
+  expected = """
+    certificate,lot,outcome,line,test,result,limit,verdict,note
+    stdin,A,HOLD,3,Appearance,Conforms [Yellow granules],text: white powder,cannot judge,not the wording that the limit asks for
+    stdin,A,HOLD,4,Identification,Complies,complies,pass,
+    stdin,A,HOLD,5,Iron,Complies ppm,NMT 10 ppm,cannot judge,the limit needs a number
+    stdin,A,HOLD,6,Sulfated ash,Complies,NMT 0.6 %,cannot judge,the limit needs a number
+    stdin,A,HOLD,7,Assay,Complies %,NLT 98.0 %,cannot judge,the limit needs a number
+    stdin,A,HOLD,8,Salmonella,Conforms [Absent in 1 g],absent in 10 g,cannot judge,doesn't show that 10 g was tested
+
+    """
+  with_tool(() => {
+    write_file("spec", starch)
+    expect run_command("-s spec --supplier-limits --format csv -", input: input)
+      == CommandResult { exit_code: 3, stdout: expected }
+  })
+}
+
+test "the supplier's limit allows all that rounds to it" with scenarios {
+  limits = """
+    test,limit,rounding
+    Iron,NMT 10 ppm,half up
+    Lead,NMT 1.0 ppm,half up
+    Assay,NLT 98.0 %,none
+    """
+  input = """
+    Test,Acceptance criteria,Result
+    Lot,A
+    Iron,NMT 0.0010 %,Complies
+    Lead,< 1 ppm,Complies
+    Assay,NLT 98.1 %,Complies
+    Lot,B
+    Iron,NMT 0.001 %,Complies
+    Lead,NMT 1 ppm,Complies
+    Assay,NLT 98.0 %,Complies
+    Lot,C
+    Iron,0 to 10 ppm,Complies
+    Lead,NMT 0.5 mg/L,Complies
+    Assay,90.0 to 97.9 %,Complies
+    """
+  expected = """
+    certificate,lot,outcome,line,test,result,limit,verdict,note
+    stdin,A,PASS,3,Iron,Complies [NMT 0.0010 %],NMT 10 ppm,pass,every value it allows passes
+    stdin,A,PASS,4,Lead,Complies [< 1 ppm],NMT 1.0 ppm,pass,every value it allows passes
+    stdin,A,PASS,5,Assay,Complies [NLT 98.1 %],NLT 98.0 %,pass,every value it allows passes
+    stdin,B,HOLD,7,Iron,Complies [NMT 0.001 %],NMT 10 ppm,cannot judge,allows both passing and failing values
+    stdin,B,HOLD,8,Lead,Complies [NMT 1 ppm],NMT 1.0 ppm,cannot judge,allows both passing and failing values
+    stdin,B,HOLD,9,Assay,Complies [NLT 98.0 %],NLT 98.0 %,cannot judge,allows both passing and failing values
+    stdin,C,FAIL,11,Iron,Complies [0 to 10 ppm],NMT 10 ppm,pass,every value it allows passes
+    stdin,C,FAIL,12,Lead,Complies [NMT 0.5 mg/L],NMT 1.0 ppm,cannot judge,can't convert mg/L to ppm
+    stdin,C,FAIL,13,Assay,Complies [90.0 to 97.9 %],NLT 98.0 %,FAIL,every value it allows fails
+
+    """
+  with_tool(() => {
+    write_file("spec", limits)
+    expect run_command("-s spec --supplier-limits --format csv -", input: input)
+      == CommandResult { exit_code: 1, stdout: expected }
+  })
+}
+
+test "the supplier's limit may be under Min and Max, but not Typical or two headings"
+    with scenarios {
+  limits = """
+    test,limit,rounding
+    Iron,NMT 10 ppm,half up
+    pH,4.0 to 7.0,half up
+    """
+  input = """
+    Test,Min,Max,Typical,Result,Unit
+    Lot,A
+    Iron,-,10,2,Pass,ppm
+    pH,4.0,7.0,5.5,Pass,
+    Lot,B
+    Iron,,,2,Pass,ppm
+    pH,4.5,,5.5,Pass,
+    Lot,C
+    Test,Typical,Result
+    Iron,NMT 5 ppm,Pass
+    Test,Specification,Limit,Result
+    pH,5.0 - 6.0,5.0 - 6.0,Pass
+    """
+  expected = """
+    certificate,lot,outcome,line,test,result,limit,verdict,note
+    stdin,A,PASS,3,Iron,Pass [NMT 10 ppm],NMT 10 ppm,pass,every value it allows passes
+    stdin,A,PASS,4,pH,Pass [4.0 to 7.0],4.0 to 7.0,pass,every value it allows passes
+    stdin,B,HOLD,6,Iron,Pass ppm,NMT 10 ppm,cannot judge,the limit needs a number
+    stdin,B,HOLD,7,pH,Pass [NLT 4.5],4.0 to 7.0,cannot judge,allows both passing and failing values
+    stdin,C,HOLD,10,Iron,Pass,NMT 10 ppm,cannot judge,the limit needs a number
+    stdin,C,HOLD,12,pH,Pass,4.0 to 7.0,cannot judge,the limit needs a number
+
+    """
+  with_tool(() => {
+    write_file("spec", limits)
+    expect run_command("-s spec --supplier-limits --format csv -", input: input)
+      == CommandResult { exit_code: 3, stdout: expected }
+  })
+}
+
+test "the supplier's limit doesn't lift any other reason to hold a line" with scenarios {
+  input = """
+    Test,Unit,LOD,Result,Specification,Remarks
+    Lot,A
+    Iron,ppm,50,Complies,NMT 10,
+    Lot,B
+    Iron,ppm,,Complies,NMT 10,OOS
+    Lot,C
+    Iron,ppm,,Complies,NMT 1,500
+    Lot,D
+    Iron,ppm,2,Complies,Not detected,
+    Iron*,ppm,,Complies,NMT 10,
+    Lot,E
+    Iron,ppm,,Complies,NMT 10,
+    Iron*,ppm,,Complies,NMT 20,
+    """
+  expected = """
+    certificate,lot,outcome,line,test,result,limit,verdict,note
+    stdin,A,HOLD,3,Iron,Complies [NMT 10 ppm (LOD 50)],NMT 10 ppm,cannot judge,below its own detection limit
+    stdin,B,HOLD,5,Iron,Complies [NMT 10 ppm],NMT 10 ppm,cannot judge,another cell says that it failed
+    stdin,C,HOLD,7,Iron,Complies ppm,NMT 10 ppm,cannot judge,the limit needs a number
+    stdin,D,PASS,9,Iron,Complies [Not detected ppm (LOD 2)],NMT 10 ppm,pass,every value it allows passes
+    stdin,D,PASS,10,Iron*,Complies ppm,,,not in the specification
+    stdin,E,HOLD,12,Iron,Complies [NMT 10 ppm],NMT 10 ppm,pass,every value it allows passes
+    stdin,E,HOLD,13,Iron*,Complies ppm,,cannot judge,may be a result for Iron
+
+    """
+  with_tool(() => {
+    write_file("spec", iron)
+    expect run_command("-s spec --supplier-limits --format csv -", input: input)
       == CommandResult { exit_code: 3, stdout: expected }
   })
 }

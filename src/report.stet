@@ -3,12 +3,19 @@ import csv
 import printf { replace_control_chars }
 import unicode
 import ./criterion { Verdict }
-import ./review { LotReview, OtherLine, Outcome, TestReview }
+import ./review { JudgedLine, LotReview, OtherLine, Outcome, TestReview }
 
 // One row of the report, in which `line` is the result's line on the certificate.
 data Entry { line: Text, test: Text, result: Text, limit: Text, verdict: Verdict, note: Text }
 
 fn Entry.cells(self) -> List<Text> { [@line, @test, @result, @limit, @verdict.label, @note] }
+
+fn result_text(judged: JudgedLine) -> Text {
+  line = judged.line
+  if not line.are_clear { return line.text }
+  if not judged.is_by_supplier_limit { return line.reported.text() }
+  "{line.reported.result} [{line.limit_as_result().text()}]"
+}
 
 // A test has a row for each of its results, or a single row if it has none.
 fn entries(reviewed: TestReview) -> List<Entry> {
@@ -17,7 +24,7 @@ fn entries(reviewed: TestReview) -> List<Entry> {
   var rows = reviewed.results.map(judged => Entry {
     line: "{judged.line.number}",
     test,
-    result: if judged.line.are_clear { judged.line.reported.text() } else { judged.line.text },
+    result: result_text(judged),
     limit,
     verdict: judged.judgment.verdict,
     note: judged.judgment.reason,

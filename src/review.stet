@@ -1,11 +1,13 @@
 // Judges a lot: each test in the specification, and then the lot as a whole.
 import ./certificate { Line, Lot }
-import ./criterion { Judgment, Verdict, cannot_judge, reported_failure }
-import ./finding
+import ./criterion { Criterion, Judgment, Verdict, cannot_judge, reported_failure }
+import ./finding { Caveat, Reported }
 import ./number { DecimalMark }
 import ./specification { Requirement, Specification }
 
-pub data JudgedLine { line: Line, judgment: Judgment }
+pub data Settings { mark: DecimalMark = :point, uses_supplier_limits: Bool = false }
+
+pub data JudgedLine { line: Line, judgment: Judgment, is_by_supplier_limit: Bool }
 
 // One test's results for a lot. There are none if it's missing, and several if it was repeated.
 pub data TestReview { requirement: Requirement, results: List<JudgedLine> }
@@ -21,13 +23,28 @@ pub data OtherLine { line: Line, concern: Text? }
 
 pub data LotReview { id: Text, outcome: Outcome, tests: List<TestReview>, others: List<OtherLine> }
 
-fn judge_line(requirement: Requirement, line: Line, mark: DecimalMark) -> Judgment {
-  spec alone = requirement.criterion.judge(line.reported, mark)
+// Returns true for a word for compliance that's judged as if the supplier's limit were the result.
+fn is_by_supplier_limit(requirement: Requirement, line: Line, settings: Settings) -> Bool {
+  settings.uses_supplier_limits
+    and not requirement.needs_figure
+    and line.reported.word() is :complies
+    and requirement.criterion.can_be_judged_by(line.limit_as_result(), settings.mark)
+}
+
+fn judge_line(requirement: Requirement, line: Line, settings: Settings) -> Judgment {
+  spec is_by_limit = is_by_supplier_limit(requirement, line, settings)
+  spec judged = if is_by_limit { line.limit_as_result() } else { line.reported }
+  spec alone = if is_by_limit {
+    requirement.criterion.judge_by(judged, settings.mark)
+  } else {
+    requirement.criterion.judge(judged, settings.mark)
+  }
+
   claim if not line.are_clear { result.verdict is :unjudgeable }
   claim if line.are_clear and (line.caveat is none or alone.verdict is :failing) {
     result == alone
       or (alone.verdict is :passing
-        and requirement.criterion.needs_finer_method(line.reported, mark))
+        and requirement.criterion.needs_finer_method(judged, settings.mark))
   }
 
   claim result == alone or result.verdict is :unjudgeable
@@ -39,17 +56,33 @@ fn judge_line(requirement: Requirement, line: Line, mark: DecimalMark) -> Judgme
   // A result below its own detection limit passes only if all that the method would miss passes.
   claim if result.verdict is :passing
       and requirement.criterion is :numeric(rule)
-      and finding.detection_bound_over(line.reported, mark) is some(unseen) {
+      and finding.detection_bound_over(judged, settings.mark) is some(unseen) {
     rule.assess(unseen) is :compared(:inside)
   }
 
   if not line.are_clear { return cannot_judge("the line has a stray cell") }
 
-  judgment = requirement.criterion.judge(line.reported, mark)
-  match (judgment.verdict, line.caveat) {
-    (:passing, some(caveat)) => cannot_judge(caveat.reason)
-    (:missing, some(caveat)) if caveat is :failed => cannot_judge(caveat.reason)
-    (:passing, none) if requirement.criterion.needs_finer_method(line.reported, mark) => {
+  (criterion, mark) = (requirement.criterion, settings.mark)
+  if is_by_supplier_limit(requirement, line, settings) {
+    theirs = line.limit_as_result()
+    return with_doubts(criterion.judge_by(theirs, mark), criterion, theirs, line.caveat, mark)
+  }
+
+  with_doubts(criterion.judge(line.reported, mark), criterion, line.reported, line.caveat, mark)
+}
+
+// Withholds the judgment of what was `reported`, if the rest of its line puts it in doubt.
+fn with_doubts(
+  take judgment: Judgment,
+  criterion: Criterion,
+  reported: Reported,
+  caveat: Caveat?,
+  mark: DecimalMark,
+) -> Judgment {
+  match (judgment.verdict, caveat) {
+    (:passing, some(said)) => cannot_judge(said.reason)
+    (:missing, some(said)) if said is :failed => cannot_judge(said.reason)
+    (:passing, none) if criterion.needs_finer_method(reported, mark) => {
       cannot_judge("below its own detection limit")
     }
     else => judgment
@@ -57,17 +90,17 @@ fn judge_line(requirement: Requirement, line: Line, mark: DecimalMark) -> Judgme
 }
 
 // Returns why a line that names no known test holds its lot, if it does.
-fn concern_about(standard: Specification, line: Line, mark: DecimalMark) -> Text? {
+fn concern_about(standard: Specification, line: Line, settings: Settings) -> Text? {
   // It does just when it reports a failure, or a footnote hides a result that fails or is in doubt.
   claim (result is not none)
     == (line.reports_failure or any position in standard.footnoted_positions_of(line.test) {
-      judge_line(standard.requirements[position], line, mark).verdict is :failing | :unjudgeable
+      judge_line(standard.requirements[position], line, settings).verdict is :failing | :unjudgeable
     })
 
   if line.reports_failure { return reported_failure }
   for position in standard.footnoted_positions_of(line.test) {
     requirement = standard.requirements[position]
-    match judge_line(requirement, line, mark).verdict {
+    match judge_line(requirement, line, settings).verdict {
       :failing | :unjudgeable => return "may be a result for {requirement.test}"
       :passing | :missing => {}
     }
@@ -111,14 +144,14 @@ fn outcome_of(tests: [TestReview], others: [OtherLine]) -> Outcome {
   if tests.all(test => test.is_settled()) { :passing } else { :held }
 }
 
-pub fn review_lot(standard: Specification, lot: Lot, mark: DecimalMark) -> LotReview {
+pub fn review_lot(standard: Specification, lot: Lot, settings: Settings) -> LotReview {
   // A lot passes only if it has a passing result for every required test.
   claim if result.outcome is :passing {
     every position, requirement in standard.requirements {
       if requirement.is_required {
         any line in lot.lines {
           standard.position_of(line.test) == position
-            and judge_line(requirement, line, mark).verdict is :passing
+            and judge_line(requirement, line, settings).verdict is :passing
         }
       }
     }
@@ -127,7 +160,7 @@ pub fn review_lot(standard: Specification, lot: Lot, mark: DecimalMark) -> LotRe
   // One failing result fails the lot, and one that can't be judged keeps it from passing.
   claim every line in lot.lines {
     if standard.position_of(line.test) is some(position) {
-      verdict = judge_line(standard.requirements[position], line, mark).verdict
+      verdict = judge_line(standard.requirements[position], line, settings).verdict
       (if verdict is :failing { result.outcome is :failing })
         and (if verdict is :unjudgeable { result.outcome is not :passing })
     }
@@ -139,7 +172,7 @@ pub fn review_lot(standard: Specification, lot: Lot, mark: DecimalMark) -> LotRe
     test.requirement == standard.requirements[position] and every judged in test.results {
       lot.lines.has(judged.line)
         and standard.position_of(judged.line.test) == position
-        and judged.judgment == judge_line(test.requirement, judged.line, mark)
+        and judged.judgment == judge_line(test.requirement, judged.line, settings)
     }
   }
 
@@ -147,7 +180,7 @@ pub fn review_lot(standard: Specification, lot: Lot, mark: DecimalMark) -> LotRe
   claim every line in lot.lines {
     if standard.position_of(line.test) is some(position) {
       requirement = standard.requirements[position]
-      if requirement.is_required and judge_line(requirement, line, mark).verdict is :missing {
+      if requirement.is_required and judge_line(requirement, line, settings).verdict is :missing {
         result.outcome is not :passing
       }
     }
@@ -155,7 +188,8 @@ pub fn review_lot(standard: Specification, lot: Lot, mark: DecimalMark) -> LotRe
 
   // A lot never passes with an unknown line that raises a concern.
   claim every line in lot.lines {
-    if standard.position_of(line.test) is none and concern_about(standard, line, mark) is not none {
+    if standard.position_of(line.test) is none
+        and concern_about(standard, line, settings) is not none {
       result.outcome is not :passing
     }
   }
@@ -168,7 +202,7 @@ pub fn review_lot(standard: Specification, lot: Lot, mark: DecimalMark) -> LotRe
   claim every other in result.others {
     lot.lines.has(other.line)
       and standard.position_of(other.line.test) is none
-      and other.concern == concern_about(standard, other.line, mark)
+      and other.concern == concern_about(standard, other.line, settings)
   }
 
   claim if result.outcome is :held and result.others.all(other => other.concern is none) {
@@ -190,14 +224,14 @@ pub fn review_lot(standard: Specification, lot: Lot, mark: DecimalMark) -> LotRe
       every judged in test.results {
         lot.lines.has(judged.line)
           and standard.position_of(judged.line.test) == position
-          and judged.judgment == judge_line(standard.requirements[position], judged.line, mark)
+          and judged.judgment == judge_line(standard.requirements[position], judged.line, settings)
       }
     }
 
     invariant every earlier in lot.lines[..done] {
       if standard.position_of(earlier.test) is some(position) {
         any judged in tests[position].results {
-          judge_line(standard.requirements[position], earlier, mark).verdict
+          judge_line(standard.requirements[position], earlier, settings).verdict
             == judged.judgment.verdict
         }
       }
@@ -205,16 +239,20 @@ pub fn review_lot(standard: Specification, lot: Lot, mark: DecimalMark) -> LotRe
 
     invariant every earlier in lot.lines[..done] {
       if standard.position_of(earlier.test) is none
-          and concern_about(standard, earlier, mark) is not none {
+          and concern_about(standard, earlier, settings) is not none {
         any other in others { other.concern is not none }
       }
     }
 
     if standard.position_of(line.test) is some(position) {
-      judgment = judge_line(standard.requirements[position], line, mark)
-      tests[position].results.push(JudgedLine { line, judgment })
+      requirement = standard.requirements[position]
+      tests[position].results.push(JudgedLine {
+        line,
+        judgment: judge_line(requirement, line, settings),
+        is_by_supplier_limit: is_by_supplier_limit(requirement, line, settings),
+      })
     } else {
-      others.push(OtherLine { line, concern: concern_about(standard, line, mark) })
+      others.push(OtherLine { line, concern: concern_about(standard, line, settings) })
     }
   }
 

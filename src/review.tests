@@ -1,3 +1,4 @@
+import ./amount
 import ./sheet { Invalid }
 
 const standard_text = """
@@ -29,7 +30,7 @@ fn reviewed(lines: [(Name, Value)]) -> LotReview {
   standard = specification.read(standard_text)
   text = "Lot,A\n" + lines.map(((name, value)) => "{name.text},{value.text}\n").join("")
   paper = certificate.read(text, ',', name => standard.position_of(name) is not none)
-  review_lot(standard, paper.lots[0], :point)
+  review_lot(standard, paper.lots[0], Settings {})
 }
 
 test "a required test that's missing holds the lot, and an optional one doesn't" {
@@ -96,7 +97,7 @@ test "no lot passes beside a failing result, however that line is laid out" (
     return
   }
 
-  expect review_lot(standard, paper.lots[0], :point).outcome == :failing
+  expect review_lot(standard, paper.lots[0], Settings {}).outcome == :failing
 }
 
 test "a word of failure or of no test counts in any column, and never softens a failure" {
@@ -121,7 +122,7 @@ test "a word of failure or of no test counts in any column, and never softens a 
     else => :held
   }
 
-  expect review_lot(standard, paper.lots[0], :point).outcome == expected
+  expect review_lot(standard, paper.lots[0], Settings {}).outcome == expected
 }
 
 const complete = "Ash,0.2 %\nWater,0.2 %"
@@ -130,7 +131,7 @@ fn reviews(text: Str, aliases: Str = "") -> List<LotReview> {
   var standard = specification.read(standard_text)
   standard.add_aliases("alias,test\n{aliases}")
   paper = certificate.read(text, ',', name => standard.position_of(name) is not none)
-  paper.lots.map(lot => review_lot(standard, lot, :point))
+  paper.lots.map(lot => review_lot(standard, lot, Settings {}))
 }
 
 fn outcomes(text: Str, aliases: Str = "") -> List<Outcome> {
@@ -204,7 +205,7 @@ fn concern(line: Str, aliases: Str = "") -> Text? {
     """)
   standard.add_aliases("alias,test\n{aliases}")
   paper = certificate.read("Lot,A\n{line}", ',', name => standard.position_of(name) is not none)
-  review_lot(standard, paper.lots[0], :point).others[0].concern
+  review_lot(standard, paper.lots[0], Settings {}).others[0].concern
 }
 
 test "a mark doesn't hide a test whose own name has brackets" {
@@ -226,7 +227,7 @@ fn iron_judgment(limit: Str, cells: Str) -> Judgment {
   standard = specification.read("test,limit,rounding\nIron,{limit},half up")
   text = "Lot;A\nTest;Result;Unit;LOD;Status\nIron;{cells}"
   paper = certificate.read(text, ';', name => name == "Iron")
-  review_lot(standard, paper.lots[0], :comma).tests[0].results[0].judgment
+  review_lot(standard, paper.lots[0], Settings { mark: :comma }).tests[0].results[0].judgment
 }
 
 test "a result that the method couldn't have seen passes only if all that it misses would" {
@@ -256,4 +257,52 @@ test "a detection limit that can't be used changes nothing, and none replaces a 
   column = each("-", "n/a", "low", "0", "50 mg/L", "50 units", "50.0")
   expect iron_judgment("NMT 10 ppm", "0;ppm;{column}") == Judgment { verdict: :passing }
   expect iron_judgment("NMT 10 ppm", "0;ppm;50;OOS").reason == "another cell says that it failed"
+}
+
+// The cells are the supplier's limit, the result, its unit, a detection limit and a status.
+fn judged_beside(ours: Str, cells: Str, uses_supplier_limits: Bool = true) -> JudgedLine {
+  rounding = if amount.read(ours, :point) is none { "" } else { "half up" }
+  standard = specification.read("test,limit,rounding\nIron,{ours},{rounding}")
+  text = "Lot;A\nTest;Limit;Result;Unit;LOD;Status\nIron;{cells}"
+  paper = certificate.read(text, ';', name => name == "Iron")
+  settings = Settings { mark: :comma, uses_supplier_limits }
+  review_lot(standard, paper.lots[0], settings).tests[0].results[0]
+}
+
+const our_limits: List<Text> = ["NMT 10 ppm", "absent", "absent in 10 g", "text: white"]
+
+test "any word for compliance is judged as a bound, a range or an absence of theirs would be" {
+  word = each("Complies", "CONFORMS", "pass", "Passes test")
+  theirs = each("NMT 0,5", "< 50", "2 - 3", "20 min", "Absent", "ND", "ND (LOD 1)", "Negative/25g")
+  (ours, rest) = (each(our_limits), each("", "ppm", "ppm;50", "ppm;;Pending"))
+  as_result = judged_beside(ours, ";{theirs};{rest}")
+  if finding.read(as_result.line.reported, :comma) is :unreadable { return }
+  judged = judged_beside(ours, "{theirs};{word};{rest}")
+  is_minutes = theirs == "20 min" and rest == ""
+  expect judged.is_by_supplier_limit == not is_minutes
+  expect is_minutes or judged.judgment == as_result.judgment
+}
+
+test "a limit that's blank or a single number changes nothing, and words only meet words" {
+  (ours, unit) = (each(our_limits), each("", "ppm", "/25 g"))
+  nothing = each("", "-", "n/a", "Not tested", if unit == "/25 g" { "" } else { "5" })
+  words = if ours == "text: white" { "" } else { each("Report", "Positive", "Complies", "NMT 0.5") }
+  cells = "{each(nothing, words)};Complies;{unit}"
+  expect judged_beside(ours, cells) == judged_beside(ours, cells, false)
+}
+
+test "a word for compliance meets a text limit if the supplier's has the same words" {
+  words = each("White to cream", "Positive", "NMT 5 %")
+  expect judged_beside("text: {words}", "{words};Conforms").judgment.verdict == :passing
+  expect judged_beside("text: {words}", "Off {words};Conforms").judgment.verdict == :unjudgeable
+}
+
+test "their limit in a unit that we don't know meets ours in the same unit" {
+  expect judged_beside("NMT 2 mg KOH/g", "2 max;Complies;mg KOH/g").judgment.verdict == :passing
+  expect judged_beside("NMT 2 mg KOH/g", "2 max;Complies;as oleic").judgment.verdict == :unjudgeable
+}
+
+test "our limit complies is judged as it is without the option" {
+  cells = "{each("NMT 5", "Absent", "Positive", "Fails")};Complies;{each("", "ppm", "/25 g")}"
+  expect judged_beside("complies", cells) == judged_beside("complies", cells, false)
 }
