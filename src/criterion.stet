@@ -244,3 +244,16 @@ pub fn Criterion.needs_finer_method(self, reported: Reported, mark: DecimalMark)
   unseen = finding.detection_bound_over(reported, mark) else return false
   rule.assess(unseen) is not :compared(:inside)
 }
+
+// Returns true if the result is an amount that shares no value with the supplier's numeric limit.
+pub fn Criterion.is_outside_theirs(
+  self,
+  reported: Reported,
+  theirs: Reported,
+  mark: DecimalMark,
+) -> Bool {
+  :measured(stated) | :below_detection(stated) = finding.read(reported, mark) else return false
+  (bounds, unit) = finding.read_numeric_limit(theirs, stated.unit, mark) else return false
+  may_be_negative = if self is :numeric(rule) { rule.may_be_negative() } else { true }
+  supplier_limit.rules_out(bounds, unit, stated, may_be_negative)
+}

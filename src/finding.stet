@@ -180,6 +180,21 @@ pub fn read(reported: Reported, mark: DecimalMark) -> Finding {
   :measured(with_unit_column(stated, reported.unit) else return :unreadable)
 }
 
+// Reads a supplier's limit that's a bound or a range. Unless it gives a unit it has the result's,
+// which is tried first so that "98.0 min" isn't taken for minutes beside "99.2 %".
+pub fn read_numeric_limit(
+  theirs: Reported,
+  result_unit: Unit,
+  mark: DecimalMark,
+) -> (Bounds, Unit)? {
+  for unit in [result_unit.written[..], theirs.unit[..]] {
+    :measured(stated) = read(Reported { ..theirs, unit }, mark) else continue
+    if stated.extent is :bounded(bounds) { return (bounds, stated.unit) }
+  }
+
+  none
+}
+
 // Returns "less than" the line's detection limit, if its result is a number, or has an upper edge,
 // that's below that limit. Returns none if the limit can't be read or converted.
 pub fn detection_bound_over(reported: Reported, mark: DecimalMark) -> Amount? {

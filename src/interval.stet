@@ -1,4 +1,5 @@
 // Intervals of exact values. One describes what a result allows, and another what a limit accepts.
+import big { Integer }
 import ./fraction { Fraction }
 
 pub data End { value: Fraction, is_included: Bool }
@@ -39,6 +40,12 @@ fn leaves_no_room(low: End?, high: End?) -> Bool {
 }
 
 pub fn Interval.is_empty(self) -> Bool { leaves_no_room(@low, @high) }
+
+pub fn Interval.without_negatives(take self) -> Interval {
+  zero = Fraction.whole(Integer.from_int(0))
+  if @low is some(low) and low.value.compare(zero) >= 0 { return self }
+  Interval { low: End { value: zero, is_included: true }, high: @high }
+}
 
 pub fn Interval.is_apart_from(self, other: Interval) -> Bool {
   leaves_no_room(@low, other.high) or leaves_no_room(other.low, @high)

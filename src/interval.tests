@@ -1,5 +1,3 @@
-import big { Integer }
-
 fn thirds(count: Int) -> Fraction { Fraction(Integer.from_int(count), Integer.from_int(3)) }
 fn closed(count: Int) -> End { End { value: thirds(count), is_included: true } }
 fn open(count: Int) -> End { End { value: thirds(count), is_included: false } }

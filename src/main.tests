@@ -557,6 +557,49 @@ test "the supplier's limit may be under Min and Max, but not Typical or two head
   })
 }
 
+test "a result that meets our limit is held if it's outside the supplier's" with scenarios {
+  input = """
+    Test,Specification,Result
+    Lot,A
+    Iron,NMT 5 ppm,5.4 ppm
+    Lot,B
+    Iron,NMT 5,5.5 ppm
+    Lot,C
+    Iron,NMT 5 ppm,0.0007 %
+    Lot,D
+    Iron,NMT 5 ppm,NMT 8 ppm
+    Lot,E
+    Iron,NMT 5 ppm,6 to 8 ppm
+    Lot,F
+    Iron,NMT 5 mg/L,7 ppm
+    Lot,G
+    Iron,NMT 20 ppm,15 ppm
+    Lot,H
+    Iron,NMT 5 ppm,15 ppm
+    Test,Min,Max,Result,Unit
+    Lot,I
+    Iron,,5,7,ppm
+    """
+  expected = """
+    certificate,lot,outcome,line,test,result,limit,verdict,note
+    stdin,A,PASS,3,Iron,5.4 ppm,NMT 10 ppm,pass,rounds to 5 ppm
+    stdin,B,HOLD,5,Iron,5.5 ppm,NMT 10 ppm,cannot judge,outside the supplier's own limit
+    stdin,C,HOLD,7,Iron,0.0007 %,NMT 10 ppm,cannot judge,outside the supplier's own limit
+    stdin,D,PASS,9,Iron,NMT 8 ppm,NMT 10 ppm,pass,every value it allows passes
+    stdin,E,HOLD,11,Iron,6 to 8 ppm,NMT 10 ppm,cannot judge,outside the supplier's own limit
+    stdin,F,PASS,13,Iron,7 ppm,NMT 10 ppm,pass,
+    stdin,G,FAIL,15,Iron,15 ppm,NMT 10 ppm,FAIL,
+    stdin,H,FAIL,17,Iron,15 ppm,NMT 10 ppm,FAIL,
+    stdin,I,HOLD,20,Iron,7 ppm,NMT 10 ppm,cannot judge,outside the supplier's own limit
+
+    """
+  with_tool(() => {
+    write_file("spec", iron)
+    expect run_command("-s spec --supplier-limits --format csv -", input: input)
+      == CommandResult { exit_code: 1, stdout: expected }
+  })
+}
+
 test "the supplier's limit doesn't lift any other reason to hold a line" with scenarios {
   input = """
     Test,Unit,LOD,Result,Specification,Remarks

@@ -102,12 +102,7 @@ pub fn NumericLimit.may_be_negative(self) -> Bool {
 
 // Leaves out the values below zero, if there can't be any.
 fn NumericLimit.possible_part(self, take values: Interval) -> Interval {
-  zero = Fraction.whole(Integer.from_int(0))
-  if @may_be_negative() or (values.low is some(low) and low.value.compare(zero) >= 0) {
-    return values
-  }
-
-  Interval { low: End { value: zero, is_included: true }, high: values.high }
+  if @may_be_negative() { values } else { values.without_negatives() }
 }
 
 fn starts_below_zero(extent: Extent) -> Bool {
@@ -128,7 +123,7 @@ fn end_at(number: Number, shift: Int, is_included: Bool) -> End {
   End { value: number.times_ten_to(shift).fraction(), is_included }
 }
 
-fn stated_values(extent: Extent, shift: Int) -> Interval {
+pub fn stated_values(extent: Extent, shift: Int) -> Interval {
   claim every value: Fraction {
     if states(extent, shift, value) { result.has(value) }
   }

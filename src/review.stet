@@ -31,6 +31,11 @@ fn is_by_supplier_limit(requirement: Requirement, line: Line, settings: Settings
     and requirement.criterion.can_be_judged_by(line.limit_as_result(), settings.mark)
 }
 
+fn is_outside_supplier_limit(criterion: Criterion, line: Line, settings: Settings) -> Bool {
+  settings.uses_supplier_limits
+    and criterion.is_outside_theirs(line.reported, line.limit_as_result(), settings.mark)
+}
+
 fn judge_line(requirement: Requirement, line: Line, settings: Settings) -> Judgment {
   spec is_by_limit = is_by_supplier_limit(requirement, line, settings)
   spec judged = if is_by_limit { line.limit_as_result() } else { line.reported }
@@ -44,7 +49,8 @@ fn judge_line(requirement: Requirement, line: Line, settings: Settings) -> Judgm
   claim if line.are_clear and (line.caveat is none or alone.verdict is :failing) {
     result == alone
       or (alone.verdict is :passing
-        and requirement.criterion.needs_finer_method(judged, settings.mark))
+        and (requirement.criterion.needs_finer_method(judged, settings.mark)
+          or is_outside_supplier_limit(requirement.criterion, line, settings)))
   }
 
   claim result == alone or result.verdict is :unjudgeable
@@ -68,7 +74,13 @@ fn judge_line(requirement: Requirement, line: Line, settings: Settings) -> Judgm
     return with_doubts(criterion.judge_by(theirs, mark), criterion, theirs, line.caveat, mark)
   }
 
-  with_doubts(criterion.judge(line.reported, mark), criterion, line.reported, line.caveat, mark)
+  reported = line.reported
+  judgment = with_doubts(criterion.judge(reported, mark), criterion, reported, line.caveat, mark)
+  if judgment.verdict is :passing and is_outside_supplier_limit(criterion, line, settings) {
+    return cannot_judge("outside the supplier's own limit")
+  }
+
+  judgment
 }
 
 // Withholds the judgment of what was `reported`, if the rest of its line puts it in doubt.

@@ -306,3 +306,55 @@ test "our limit complies is judged as it is without the option" {
   cells = "{each("NMT 5", "Absent", "Positive", "Fails")};Complies;{each("", "ppm", "/25 g")}"
   expect judged_beside("complies", cells) == judged_beside("complies", cells, false)
 }
+
+fn is_outside(ours: Str, cells: Str) -> Bool {
+  (judged, before) = (judged_beside(ours, cells), judged_beside(ours, cells, false))
+  expect before.judgment.verdict == :passing
+  if judged == before { return false }
+  expect judged.judgment == cannot_judge("outside the supplier's own limit")
+  true
+}
+
+test "their limit has its own unit, the line's or the result's" {
+  expect is_outside("NLT 95.0 %", each("98,0 min;97,9;%", "98,0 min;97,9 %", "980 mg/g min;97,9 %"))
+  expect not is_outside("NLT 95.0 %", each("98,0 min;97,95 %", "980 mg/g min;97,95 %"))
+  expect not is_outside("NLT 95.0 %", each("NLT 98 min;97,9 %", "NLT 990 mg/g;97,9;%"))
+  expect not is_outside("NMT 15 min", "14 min;12 min")
+  expect is_outside("NMT 15 min", "10 max;12 min")
+}
+
+test "a coarse number is compared with their limit as it's written" {
+  expect is_outside("NMT 10.0 ppm", "NLT 5,3;5 ppm")
+  expect not is_outside("NMT 10.0 ppm", "NLT 5,0;5 ppm")
+}
+
+test "any amount may be outside their limit, but only a bound or a range is a limit" {
+  expect is_outside("NMT 10 ppm", "2 to 8;{each("< 1 ppm", "1 ppm max", "ND (LOD 1 ppm)")}")
+  expect is_outside("text: 5 %", "NMT 3;5 %")
+  expect is_outside("NMT 10 ppm", "{each("7 to 4", "-5 to -1")};< 9 ppm")
+  expect not is_outside(
+    "NMT 10 ppm",
+    "{each("", "2", "Report", "Not detected")};5;ppm;{each("", "1")}",
+  )
+}
+
+test "the option changes no other kind of result, except to hold one that passes" {
+  theirs = each("", "NMT 5", "NMT 50", "NLT 20", "Absent", "white", "Fails")
+  result = each("", "7", "15", "< 20", "ND", "Absent in 10 g", "Present", "white", "Fails", "OK")
+  cells = "{theirs};{result};{each("", "ppm", "ppm;50", "ppm;;OOS", "ppm;;>")}"
+  ours = each(our_limits)
+  before = judged_beside(ours, cells, false)
+  if before.judgment.verdict is :passing {
+    expect is_outside(ours, cells) == (result == "7" and theirs is "NMT 5" | "NLT 20")
+  } else {
+    expect judged_beside(ours, cells) == before
+  }
+}
+
+test "a test that needs a figure, or a footnoted one, is also held outside their limit" {
+  standard = specification.read("test,limit,rounding,figure\nIron,NMT 10 ppm,none,yes")
+  text = "Lot,A\nTest,Limit,Result\nIron,,1 ppm\n{each("Iron", "Iron*")},NMT 5,7 ppm"
+  lot = certificate.read(text, ',', name => name == "Iron").lots[0]
+  expect review_lot(standard, lot, Settings { uses_supplier_limits: true }).outcome == :held
+  expect review_lot(standard, lot, Settings {}).outcome == :passing
+}

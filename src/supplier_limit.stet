@@ -1,7 +1,8 @@
 // Works out which values a supplier's own numeric limit allows. Suppliers round before they
 // compare, so that's more than the limit says.
 import ./amount { Amount, Bounds, Edge }
-import ./numeric { NumericLimit }
+import ./interval { Interval }
+import ./numeric { NumericLimit, stated_values }
 import ./units { Unit }
 
 // The direction in which an edge gives way.
@@ -34,4 +35,18 @@ fn allowed_by(written: Bounds, may_be_negative: Bool) -> Bounds {
 // Returns the result that's known from compliance with the supplier's limit, for judging by ours.
 pub fn as_result(written: Bounds, unit: Unit, ours: NumericLimit) -> Amount {
   Amount { extent: :bounded(allowed_by(written, ours.may_be_negative())), unit }
+}
+
+// Returns true if the result shares no value with what the supplier's limit allows. A number is
+// taken as written, however coarse it is. Returns false if their units don't convert.
+pub fn rules_out(written: Bounds, unit: Unit, stated: Amount, may_be_negative: Bool) -> Bool {
+  shift = stated.unit.shift_to(unit) else return false
+  found = match stated.extent {
+    :single(number) => Interval.point(number.times_ten_to(shift).fraction())
+    :bounded(_) => stated_values(stated.extent, shift)
+  }
+
+  var allowed = stated_values(:bounded(allowed_by(written, may_be_negative)), 0)
+  if not may_be_negative { allowed = allowed.without_negatives() }
+  allowed.is_empty() or allowed.is_apart_from(found)
 }

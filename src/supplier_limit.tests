@@ -1,4 +1,5 @@
 import big { Integer }
+import ./amount { Extent }
 import ./limit { Fit }
 import ./number { Number }
 import ./numeric { Assessment }
@@ -92,4 +93,28 @@ test "a limit meets ours just when each value that a supplier would accept does"
 
   written = Bounds { low: low?.real(), high: high?.real() }
   expect rule.assess(as_result(written, rule.unit, rule)) == expected
+}
+
+test "a result is ruled out just when a supplier would accept none of its values" (
+  low: SmallEdge?,
+  high: SmallEdge?,
+  edge: SmallEdge,
+  may_be_negative: Bool,
+) {
+  // A result that's negative when it can't be has already been held.
+  if edge.digits <= 0 and not may_be_negative { return }
+  (real, at) = (edge.real(), edge.digits * 10.pow(3 - edge.places))
+  (extent, sign) = each(
+    (Extent.single(real.number), 0),
+    (Extent.bounded(Bounds { low: real, high: none }), 1),
+    (Extent.bounded(Bounds { low: none, high: real }), -1),
+  )
+
+  is_shared = model_values(may_be_negative).any(value => {
+    model_allows(low, high, value)
+      and ((value - at).sign() == sign or (edge.is_included and value == at))
+  })
+
+  (written, unit) = (Bounds { low: low?.real(), high: high?.real() }, stated("0 %").unit)
+  expect rules_out(written, unit, Amount { extent, unit }, may_be_negative) == not is_shared
 }
