@@ -1,7 +1,8 @@
 // Judges one result against what the specification asks of its test, and says why.
-import big { exponents_add, power }
+import big { Integer, exponents_add, power }
 import ./amount { Amount }
 import ./finding { Finding, Reported, Sample }
+import ./fraction { Fraction }
 import ./limit { Fit }
 import ./names
 import ./number { DecimalMark, Number }
@@ -165,6 +166,9 @@ pub fn Criterion.judge(self, reported: Reported, mark: DecimalMark) -> Judgment 
   claim (result.verdict is :missing) == (said is :not_reported)
   claim if said is :does_not_comply { result.verdict is :failing }
 
+  // A word for compliance never fails.
+  claim if reported.word() is :complies { result.verdict is not :failing }
+
   // A numeric limit is only met by an amount that's assessed as inside it.
   claim if self is :numeric(rule) {
     if said is :measured(stated) | :below_detection(stated) {
@@ -217,6 +221,10 @@ pub fn Criterion.judge(self, reported: Reported, mark: DecimalMark) -> Judgment 
 
 // Returns true if a word for compliance can be judged by this limit of the supplier's.
 pub fn Criterion.can_be_judged_by(self, theirs: Reported, mark: DecimalMark) -> Bool {
+  spec said = finding.read(theirs, mark)
+  claim if result { self is not :complies and said is not :not_reported }
+  claim if result and said is :measured(stated) { stated.extent is :bounded(_) }
+
   if self is :complies or theirs.word() is :not_reported { return false }
   match finding.read(theirs, mark) {
     :measured(stated) => stated.extent is :bounded(_)
@@ -229,6 +237,29 @@ pub fn Criterion.can_be_judged_by(self, theirs: Reported, mark: DecimalMark) -> 
 // Judges the supplier's limit as if it were the result. Their rounding only matters to a numeric
 // limit, since it never moves an edge across zero.
 pub fn Criterion.judge_by(self, theirs: Reported, mark: DecimalMark) -> Judgment {
+  spec said = finding.read(theirs, mark)
+  claim if result.verdict is :missing { said is :not_reported }
+
+  // It meets our numeric limit only if every value that theirs allows would pass, and fails only if
+  // every such value would fail.
+  claim if self is :numeric(rule)
+      and said is :measured(stated)
+      and stated.extent is :bounded(bounds) {
+    shift = stated.unit.power - rule.unit.power + rule.places
+    (if result.verdict is not :unjudgeable { stated.unit.kind == rule.unit.kind })
+      and every value: Fraction, rounded: Integer {
+        if supplier_limit.allows(bounds, shift, rule.may_be_negative(), value)
+            and rule.limit.rounds_to(value, rounded.value()) {
+          (if result.verdict is :passing { rule.limit.would_pass(value, rounded.value()) })
+            and (if result.verdict is :failing {
+              not rule.limit.would_pass(value, rounded.value())
+            })
+        }
+      }
+  } else {
+    result == @judge(theirs, mark)
+  }
+
   if self is :numeric(rule)
       and finding.read(theirs, mark) is :measured(stated)
       and stated.extent is :bounded(bounds) {

@@ -160,6 +160,8 @@ fn read_absence(bare: Finding, detail: Str, reported: Reported, mark: DecimalMar
 }
 
 pub fn read(reported: Reported, mark: DecimalMark) -> Finding {
+  claim if reported.word() is :complies { result is :complies | :unreadable }
+
   text = names.tidy(reported.result)
   if plain_wording(text.lower_ascii()) is some(finding) {
     return match finding {

@@ -65,6 +65,10 @@ pub fn Interval.is_within(self, outer: Interval) -> Bool {
   true
 }
 
+pub proof fn point_is_inside_or_apart(values: Interval, value: Fraction) {
+  claim values.has(value) == not values.is_apart_from(Interval.point(value))
+}
+
 pub proof fn comparisons_cover_every_value(inner: Interval, outer: Interval, value: Fraction) {
   require inner.has(value)
   claim if inner.is_within(outer) { outer.has(value) }

@@ -128,6 +128,10 @@ pub fn stated_values(extent: Extent, shift: Int) -> Interval {
     if states(extent, shift, value) { result.has(value) }
   }
 
+  claim every value: Fraction {
+    if extent is :bounded(_) and result.has(value) { states(extent, shift, value) }
+  }
+
   match extent {
     // We don't know how the supplier rounds a tie, so both ends are included.
     :single(number) if is_coarse(number, shift) => Interval {
@@ -143,7 +147,7 @@ pub fn stated_values(extent: Extent, shift: Int) -> Interval {
 }
 
 // This has the sign of the value minus the number, once the number is multiplied by ten to `shift`.
-spec fn excess(value: Fraction, number: Number, shift: Int) -> Int {
+pub spec fn excess(value: Fraction, number: Number, shift: Int) -> Int {
   value.numerator.value() * power(10, -(number.exponent + shift))
     - number.digits.value() * power(10, number.exponent + shift) * value.denominator.value()
 }
@@ -154,7 +158,7 @@ spec fn is_within_half_digit(value: Fraction, number: Number, shift: Int) -> Boo
   -last_digit <= 2 * excess(value, number, shift) <= last_digit
 }
 
-spec fn states(extent: Extent, shift: Int, value: Fraction) -> Bool {
+pub spec fn states(extent: Extent, shift: Int, value: Fraction) -> Bool {
   match extent {
     :single(number) if number.exponent + shift > 0 => is_within_half_digit(value, number, shift)
     :single(number) => excess(value, number, shift) == 0

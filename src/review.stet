@@ -66,6 +66,33 @@ fn judge_line(requirement: Requirement, line: Line, settings: Settings) -> Judgm
     rule.assess(unseen) is :compared(:inside)
   }
 
+  // `plain` takes no account of the supplier's limit. That can only release a word for compliance,
+  // which never fails by itself, so it hides no failure.
+  spec own = requirement.criterion.judge(line.reported, settings.mark)
+  spec plain = with_doubts(own, requirement.criterion, line.reported, line.caveat, settings.mark)
+  spec is_word = line.reported.word() is :complies
+  claim if line.are_clear and not settings.uses_supplier_limits { result == plain }
+  claim if not is_word and line.are_clear and own.verdict is :failing { result == own }
+  claim if result.verdict is :missing { own.verdict is :missing }
+  claim if line.are_clear
+      and (not is_word or requirement.needs_figure or requirement.criterion is :complies) {
+    if plain.verdict is :passing
+        and is_outside_supplier_limit(requirement.criterion, line, settings) {
+      result.verdict is :unjudgeable
+    } else {
+      result == plain
+    }
+  }
+
+  // Such a word meets a numeric limit only by a bound, a range or a detection limit of theirs.
+  claim if is_word and requirement.criterion is :numeric(_) and result.verdict is :passing {
+    is_by_limit and match finding.read(judged, settings.mark) {
+      :measured(stated) => stated.extent is :bounded(_)
+      :below_detection(_) => true
+      else => false
+    }
+  }
+
   if not line.are_clear { return cannot_judge("the line has a stray cell") }
 
   (criterion, mark) = (requirement.criterion, settings.mark)
