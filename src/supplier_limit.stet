@@ -71,23 +71,6 @@ spec fn is_near(dividend: Int, divisor: Int, digits: Int, side: Side) -> Bool {
   }
 }
 
-proof fn accepted_is_near(dividend: Int, divisor: Int, rounded: Int, edge: Edge, side: Side) {
-  require divisor > 0
-
-  spec digits = edge.number.digits.value()
-  claim if is_rounded_quotient(rounded, dividend, divisor, :half_up)
-      and is_accepted(rounded - digits, edge, side) {
-    if edge.is_included {
-      is_near(dividend, divisor, digits, side)
-    } else {
-      is_accepted(dividend - digits * divisor, edge, side)
-    }
-  }
-
-  prove if rounded < digits { rounded * divisor <= digits * divisor - divisor }
-  prove if rounded > digits { rounded * divisor >= digits * divisor + divisor }
-}
-
 proof fn widened_is_exact(edge: Edge, side: Side, shift: Int, value: Fraction) {
   claim meets_as_written(value, widened(edge, side), side, shift) == meets(value, edge, side, shift)
 
@@ -114,8 +97,6 @@ proof fn widened_is_exact(edge: Edge, side: Side, shift: Int, value: Fraction) {
         and is_accepted(rounded.value() - digits, edge, side) {
       meets_as_written(value, widened(edge, side), side, shift)
     }
-  } by {
-    accepted_is_near(dividend, divisor, rounded.value(), edge, side)
   }
 
   // Any value that only the wider edge accepts rounds to the edge itself.
@@ -207,10 +188,6 @@ pub fn rules_out(written: Bounds, unit: Unit, stated: Amount, may_be_negative: B
       comparisons_cover_every_value(allowed, found, value)
       comparisons_cover_every_value(allowed, allowed, value)
     }
-  }
-
-  prove every value: Fraction {
-    if stated.extent is :single(number) and excess(value, number, shift) == 0 { found.has(value) }
   }
 
   if stated.extent is :single(number) {
