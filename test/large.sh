@@ -33,3 +33,25 @@ code=0
 "$PROGRAM" --spec spec.csv wide.csv > out || code=$?
 test "$code" = 3
 test "$(wc -c < out)" -lt 1000000
+
+# Every line has the supplier's own limit.
+awk 'BEGIN {
+  print "Test,Min,Max,Result,Unit"
+  for (lot = 0; lot < 30000; lot++) {
+    print "Lot,L" lot
+    print "Water," (lot % 3 == 0 ? "16.0,17.0" : "-,15.0") ",Complies,%"
+    print "Lead,,1," (lot % 3 == 1 ? "1.5" : "1.49") ",ppm"
+  }
+}' > limits.csv
+code=0
+"$PROGRAM" --spec spec.csv --supplier-limits limits.csv > out || code=$?
+test "$code" = 1
+test "$(tail -n 1 out)" = '30,000 lots: 10,000 PASS, 10,000 HOLD, 10,000 FAIL'
+
+# Their edge has 5,000 digits, and all that rounds to it is just under the tie.
+awk 'BEGIN {
+  printf "Lot,A\nTest,Limit,Result\nLead,1e-999 to 1e999,1 ppm\nWater,15.04"
+  for (n = 0; n < 4996; n++) printf "9"
+  print " % max,Complies"
+}' > edges.csv
+"$PROGRAM" --spec spec.csv --supplier-limits edges.csv > out
