@@ -31,6 +31,17 @@ Name any number of certificates, or `-` for standard input. `--format csv` write
 spreadsheet. The exit code is 2 if a file or an option is refused, or else 1 if any lot fails, 3 if
 any is held, and 0 if all pass.
 
+## The supplier's own limits
+With `--supplier-limits`, a certificate's column of limits is used too. That's Specification, Limit,
+Requirement or the like, or Min and Max, but never Typical.
+
+- A word for compliance is judged as if their limit were the result, and is shown with it, as in
+  `Complies [NMT 10 ppm]`. That doesn't apply to our limit `complies`, or to a test that needs a `figure`.
+- A result that meets our limit can't be judged if it's outside theirs.
+
+Suppliers round before they compare, so their `NMT 10` allows anything below 10.5. It meets our
+`NMT 10 ppm` rounded half up, but not our `NMT 10.0 ppm`.
+
 ## The files
 All are UTF-8, with commas, semicolons, tabs or bars between cells. examples/ has one of each.
 
@@ -43,6 +54,7 @@ All are UTF-8, with commas, semicolons, tabs or bars between cells. examples/ ha
 | `rounding` | Needed for a numeric limit: `half up`, `half even`, `half down`, `up`, `down`, `ceiling`, `floor` or `none`. Up and down mean away from zero and toward it. |
 | `places` | Optional. The decimal places to round to, if they're more than the limit is written with. |
 | `required` | Optional. `yes`, which a blank also means, or `no`. |
+| `figure` | Optional. `yes` if the supplier's limit can't stand in for a result, as in an assay. Or `no`, which a blank also means. |
 | `note` | Optional, and ignored. |
 
 **An alias list** has the columns `alias` and `test`. Case and spacing don't matter in any name.
@@ -55,7 +67,8 @@ headings with `Test` and `Result`, and perhaps `Unit` and `LOD`. Use `--decimal-
 0,05, and `--delimiter` if its separator is guessed wrongly. A result may be:
 
 - a number: `12.4 %`, `-52.5`, `1.2 x 10^2 CFU/g`
-- a bound or a range: `less than 0.05 percent`, `≤ 5 ppm`, `NLT 98.0 %`, `5.2 - 5.6`
+- a bound or a range: `less than 0.05 percent`, `≤ 5 ppm`, `NLT 98.0 %`, `0.1 max`, `98.0 % min`,
+  `5.2 - 5.6`. But min is minutes, unless the number has a unit that converts.
 - an absence: `not detected`, `ND (LOD 0.1 ppm)`, `absent in 25 g`. It can meet a numeric limit only
   if it gives a detection limit, and then counts as less than that.
 - a word: `complies`, `does not comply`, `present`, `not tested`
@@ -72,6 +85,8 @@ NOTES.md has the finer rules, and the questions that are still open.
 - A failing value under any other unknown name, such as `Retest,50 ppm` or `Total lead,50 ppm`, is only
   listed.
 - An unquoted 1,500 just before the column of a limit or a detection limit is read as 1.
+- So is an unquoted `1,500.5` or `1,500 ppm` before a column that's ignored, and `0.5 - 1,500` there is
+  read as 0.5 - 1. The same goes for a supplier's limit, which "Complies" may then pass on.
 
 ## What's proved
 Each step below is proved for any input, given what the step before it read. The few lines that pass
@@ -83,13 +98,15 @@ one step's answer to the next are only tested. No proof says that a run ends wit
   Each of the three is headed at most once, and a row of headings that names a Test column is never
   passed over, unless it's the result of a known test.
 - Every result has a header above it, and no remark between them was seen to mention a lot.
-- Every unknown line that's read as reporting a failure has a header above it.
+- Every unknown line that's read as reporting a failure has a header above it, and no header is read
+  as reporting one.
 - *The proofs stop at the words.* Which ones make a header, a heading, a mention of a lot, a failure
   or a stray sign is only tested. So is noticing that two lots or materials share a header, that a comma
-  has split a number, or that a result is outside its columns.
+  has split a number, or that a result is outside its columns, and finding the supplier's limit.
 
 **From a specification's rows to limits**
-- Every row becomes the requirement for its own test, and is required unless it says no.
+- Every row becomes the requirement for its own test, and is required unless it says no. It needs a
+  figure just when it says yes to that.
 - A numeric limit is compared with exactly the edges, unit, places and rounding that were read from
   its row. A limit of absence keeps its sample.
 - An alias stands only for the test on its own row, and never takes over a name that's already in use.
@@ -113,11 +130,22 @@ one step's answer to the next are only tested. No proof says that a run ends wit
   "failed" or "not tested", the line never passes. With "failed", it isn't merely missing either.
 - *The proofs stop at the text.* They take the numbers, words and units as they were read.
 
+**With the supplier's limits**
+- Where their limit stands in for a word for compliance, the rules above hold with it as the result.
+- Such a word meets our numeric limit only by a bound, a range or a detection limit of theirs. Every
+  value that their bound or range allows, as written or rounded half up, would then pass ours. The
+  comparison fails it only if every such value would fail.
+- Their limit never changes a failing result, or makes one missing. It can't make anything pass but a word
+  for compliance, nor even that for a test that needs a figure. Without the option, it changes no verdict.
+- A result is found to be outside their limit only if they share no value. A number that their limit
+  doesn't allow always is, if the units convert, and then it doesn't pass. That a bound or a range always
+  is, and which unit their limit takes, are only tested.
+
 **From verdicts to a lot's outcome**
 - A lot passes only if it has a passing result for every required test.
 - A result counts only for the test that its name stands for.
 - A line that names no known test never supplies a result, and never makes a lot fail. It raises a
-  concern just when it's read as reporting a failure, or when it would fail or couldn't be judged as the
+  concern just when it's read as reporting a failure, or when it would fail or couldn't be judged as a
   test that its footnoted name was matched to. That matching, and which names the alias list clears, are
   only tested.
 - A lot fails just when one of its results does. It's held just when none fails, and a result can't be
@@ -132,8 +160,8 @@ one step's answer to the next are only tested. No proof says that a run ends wit
 - Reading numbers, bounds, ranges, samples and detection limits.
 - The words of headers and headings, signs and words of failure in a cell of their own, and the
   columns of a certificate that has no headings.
-- That a valid file is accepted, and that a bound or a coarse number which should pass or fail does.
-  Tests compare generated layouts, amounts and lots with simple models.
+- That a valid file is accepted, and that a bound, a coarse number or a word for compliance which should
+  pass or fail does. Tests compare generated layouts, amounts, suppliers' limits and lots with simple models.
 - The reports. The exit code is proved to be 0 just when no certificate was refused and every lot
   passed, but collecting those is only tested.
 
