@@ -1,14 +1,11 @@
 # Notes
 
 ## Open questions about the spec
-- **Is a supplier's limit of absence a numeric one, if the line has a detection limit?** We say no. So
-  5 ppm beside their "Not detected" still meets our NMT 10 ppm. The alternative is to hold it as outside
-  their own limit. A *result* of "ND (LOD 1 ppm)" does count as a bound, and is held beside "2 to 8 ppm".
-- **Does "Complies" beside their "Present" or "Positive" fail our limit of absence?** We say no, since
-  that limit is neither a bound nor an absence. The lot is held, as it is without the option.
-- **What if a comma splits their limit where the rule for results doesn't look?** We keep to that rule.
-  So an unquoted `NMT 1,500` just before Typical is read as NMT 1, and "Complies" can pass on it. The
-  alternative is to take no limit there, which would also hold an honest `NMT 10,2`.
+- **Should "<LOQ" take a figure that's called a detection limit?** We say yes, since the figure is found
+  as it is for ND. So "<LOQ" beside only an LOD of 0.2 ppm meets NMT 0.5 ppm, though a limit of
+  quantitation is often about three times the LOD. The alternative is to hold it.
+- **Does "BDL" with no figure still meet the limit `text: BDL`?** We say yes, as "ND" meets `text: ND`.
+  The alternative is that it can't be judged against any limit.
 
 ## Rules that must always hold
 1. A lot with a missing required test is never reported as passing.
@@ -28,6 +25,8 @@
     would pass ours.
 11. The supplier's limit never replaces ours. `--supplier-limits` makes no other kind of result pass, and
     never hides a failure. Without that option, their limit isn't used.
+12. A result such as "<LOQ" or "BDL" meets a numeric limit only if its line gives a figure, in a unit that
+    converts. Those words change the answer for no line that lacks them.
 
 ## Other rules
 **Results**
@@ -57,6 +56,12 @@
 - A detection limit is above zero. In the result's own cell it needs LOD, LOQ, DL, "detection limit"
   or < before it, so "ND (5 ppm)" can't be judged. If that cell and the LOD column both give one, the
   higher counts, and their units have to convert. Of two such columns, only the first is read.
+- "<", "less than" or "below" and then LOD, LOQ, DL or "detection limit" is a result, in any case, and so
+  are BLQ, BQL and BDL. It's less than its line's figure, which is found and judged as it is for ND. But
+  a figure in round brackets needs no label, as in "<LOQ (0.1 ppm)". A specification can't use these
+  words as a numeric limit.
+- With no figure, or "n/a" for one, such a result can't be judged. Against a numeric limit or one of
+  absence, its note is "no detection limit is given".
 - A number as written, or the upper edge of a bound or a range, that's below the line's detection limit
   passes only if "less than" that limit would too, and otherwise can't be judged. Other verdicts stay.
   Here a limit with no unit has the result's, and one that can't be read or converted changes nothing.
@@ -76,6 +81,12 @@
   makes "98.0 min" a bound beside "99.2 %".
 - There's no limit if a comma may have split one of its cells, by the rule for results, unless the Result
   column is next. One that's blank, unreadable or a single number changes nothing, and nor does "n/a".
+  Where that rule doesn't look, it's read as it was split: an unquoted `NMT 1,500` before Typical is NMT 1.
+- Their limit of absence isn't a numeric one, even with a detection limit, and nor is their "<LOQ". So
+  5 ppm beside their "Not detected" still meets our NMT 10 ppm. A *result* of "ND (LOD 1 ppm)" or
+  "<LOQ (1 ppm)" does count as a bound, and is held beside "2 to 8 ppm".
+- "Complies" beside their "Present" or "Positive" is held against our limit of absence, and doesn't fail.
+- Their "<LOQ" or "BDL" stands in for a word for compliance wherever their "ND" would.
 - A numeric one allows each value that meets each edge, as written or once rounded half up to that edge's
   last digit. A tie rounds away from zero. Rounding adds no negative values to a quantity that can't be
   negative, which is decided by our limit and not by theirs.
