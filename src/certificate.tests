@@ -331,6 +331,11 @@ test "a result that's out of its columns isn't passed over" {
   expect outline("Lot,A\nTest,Result,Method\npH,5,\"\nLead,50 ppm,\"") == "4: {out_of_place}"
 }
 
+test "a result such as <LOQ that's out of its columns isn't passed over either" {
+  line = each("Lead;<LOQ (LOD 50 ppm)", "Lead: BDL", "3,Lead,below LOD")
+  expect outline("Lot,A\npH,5\nLead,1 ppm\n{line}") == "4: {out_of_place}"
+}
+
 test "a test's name on another line isn't a result" {
   line = each("Lead: by ICP-MS", "Tested for,Lead,pH", "Lead: soluble,5 ppm", "\"Soluble\nLead\",5")
   expect outline("Lot,A\n{line}\npH,5").ends_with(", pH=5")

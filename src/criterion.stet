@@ -24,6 +24,8 @@ pub data Judgment { verdict: Verdict, reason: Text = "" }
 
 pub const reported_failure = "the supplier reports a failure"
 
+const no_detection_limit = "no detection limit is given"
+
 pub fn cannot_judge(reason: Str) -> Judgment { Judgment { verdict: :unjudgeable, reason } }
 
 fn with_unit(number: Number, unit: Unit) -> Text { "{number.text()} {unit.written}".trim() }
@@ -80,7 +82,9 @@ fn judge_amount(rule: NumericLimit, stated: Amount) -> Judgment {
 fn judge_numeric(rule: NumericLimit, found: Finding) -> Judgment {
   match found {
     :measured(stated) | :below_detection(stated) => judge_amount(rule, stated)
-    :not_detected | :absent_in(_) | :bare_nd => cannot_judge("no detection limit is given")
+    :not_detected | :absent_in(_) | :bare_nd | :below_unstated_limit => {
+      cannot_judge(no_detection_limit)
+    }
     :detected | :complies => cannot_judge("the limit needs a number")
     else => judge_any(found)
   }
@@ -145,6 +149,7 @@ fn judge_absence(needed: Sample?, found: Finding) -> Judgment {
     }
     :measured(_) | :complies => cannot_judge("doesn't say that none was found")
     :bare_nd => cannot_judge("ND may also mean not determined")
+    :below_unstated_limit => cannot_judge(no_detection_limit)
     else => judge_any(found)
   }
 }
@@ -228,7 +233,7 @@ pub fn Criterion.can_be_judged_by(self, theirs: Reported, mark: DecimalMark) -> 
   if self is :complies or theirs.word() is :not_reported { return false }
   match finding.read(theirs, mark) {
     :measured(stated) => stated.extent is :bounded(_)
-    :below_detection(_) | :not_detected | :absent_in(_) | :bare_nd => true
+    :below_detection(_) | :below_unstated_limit | :not_detected | :absent_in(_) | :bare_nd => true
     :detected | :complies | :does_not_comply | :unreadable => self is :wording(_)
     :not_reported => false
   }

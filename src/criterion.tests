@@ -141,6 +141,24 @@ test "ND means nothing without a detection limit" {
   expect verdicts("{words} (LOD 1 ppm)") == [:passing, :passing, doubt, doubt, doubt]
 }
 
+test "words such as <LOQ are judged as ND is with the same figure" {
+  (words, detail) = (each("<LOQ", "below detection limit", "BDL"), each("", " (LOD 1)", " (< 11)"))
+  unit = each("", "ppm", "%", "mg/L")
+  detection_limit =
+    each("0.5", "10.05", "10.06", "5 ppb", "low", if detail == "" { "0" } else { "" })
+  criterion = each(at_most_ten_ppm(), Criterion.absent(none), absent_in("25 g"), Criterion.complies)
+  expect criterion.judge(Reported { result: words + detail, unit, detection_limit }, :point)
+    == criterion.judge(Reported { result: "ND" + detail, unit, detection_limit }, :point)
+}
+
+test "words such as <LOQ mean nothing without a figure, except as a text limit's own" {
+  words = each("<LOQ", "less than LOD", "BLQ", "BDL")
+  expect verdicts(words) == [doubt, doubt, doubt, doubt, doubt]
+  expect judged(each(at_most_ten_ppm(), Criterion.absent(none)), words)
+    == "cannot judge: no detection limit is given"
+  expect verdict(:wording(words), words) == :passing
+}
+
 const vocabulary = """
   not non no none does did un comply complies compliant conform conforms conforming pass passes
   passed test tested fail fails failed detected determined found absent present negative positive

@@ -22,7 +22,8 @@ pub data Sample { size: Number, unit: Unit }
 
 pub type Finding =
   | measured(Amount)
-  | below_detection(Amount)  // "Not detected", with the bound that its detection limit sets.
+  | below_detection(Amount)  // "Not detected" or "<LOQ", with the bound that its figure sets.
+  | below_unstated_limit     // "<LOQ" or the like, with no figure.
   | not_detected
   | absent_in(Sample)
   | detected
@@ -67,6 +68,23 @@ const absence_phrases: List<(Text, Finding)> = [
   ("nd", :bare_nd),
   ("n.d.", :bare_nd),
 ]
+
+const below_phrases: List<Text> = ["< ", "<", "less than ", "below "]
+const limit_names: List<Text> = ["detection limit", "lod", "loq", "dl"]
+const below_abbreviations: List<Text> = ["blq", "bql", "bdl"]
+
+// Returns what follows words such as "<LOQ" or "BDL", in tidy text that starts with them.
+fn after_below_limit(text: Str) -> Str? {
+  lower = text.lower_ascii()
+  start = below_phrases.first_where(phrase => lower.starts_with(phrase))?.size else 0
+  for name in if start == 0 { below_abbreviations } else { limit_names } {
+    if not lower[start..].starts_with(name) { continue }
+    rest = text[start + name.size..]
+    if rest.is_empty() or not rest[0].is_letter() { return rest.trim() }
+  }
+
+  none
+}
 
 // The unit may be beside the number or in a column of its own. If it's in both, they must agree.
 fn with_unit_column(take stated: Amount, column: Str) -> Amount? {
@@ -125,6 +143,28 @@ fn read_detection_limit(text: Str, unit_column: Str, mark: DecimalMark) -> Detec
   DetectionLimit { number, unit: stated.unit }
 }
 
+fn gives_no_limit(column: Str) -> Bool {
+  plain_wording(column.trim().lower_ascii()) is :not_reported
+}
+
+// Returns the higher of the limit and the column's, if that gives one.
+fn raised_by(
+  limit: DetectionLimit,
+  column: Str,
+  unit_column: Str,
+  mark: DecimalMark,
+) -> DetectionLimit? {
+  if gives_no_limit(column) { return limit }
+  higher(limit, try read_detection_limit(column, unit_column, mark))
+}
+
+// Reads the line's detection limit, from the `detail` after the result's words or from its column.
+fn read_figure(detail: Str, reported: Reported, mark: DecimalMark) -> DetectionLimit? {
+  (column, unit) = (reported.detection_limit.trim(), reported.unit[..])
+  if detail.is_empty() { return read_detection_limit(column, unit, mark) }
+  raised_by(try read_detection_limit(detail, unit, mark), column, unit, mark)
+}
+
 // Beside a result in words, anything in the unit's cell but a unit may change what the words mean.
 fn is_plain_unit(column: Str) -> Bool {
   units.read(column) is some(unit) and unit.kind is not :other(_)
@@ -144,19 +184,21 @@ fn read_absence(bare: Finding, detail: Str, reported: Reported, mark: DecimalMar
   }
 
   if not is_blank(detail) and not is_labeled_limit(detail) { return none }
-  column = reported.detection_limit.trim()
-  written = if detail.is_empty() { column } else { detail }
-  if is_blank(written) {
+  if is_blank(if detail.is_empty() { reported.detection_limit } else { detail }) {
     return if is_plain_unit(reported.unit) { bare } else { none }
   }
 
-  limit = try read_detection_limit(written, reported.unit, mark)
-  if is_blank(detail) or plain_wording(column.lower_ascii()) is :not_reported {
-    return :below_detection(limit.bound())
+  :below_detection((try read_figure(detail, reported, mark)).bound())
+}
+
+// `detail` is whatever follows words such as "<LOQ".
+fn read_below_limit(detail: Str, reported: Reported, mark: DecimalMark) -> Finding? {
+  if detail.is_empty() and gives_no_limit(reported.detection_limit) {
+    return if units.read(reported.unit) is none { none } else { :below_unstated_limit }
   }
 
-  worst = try higher(limit, try read_detection_limit(column, reported.unit, mark))
-  :below_detection(worst.bound())
+  if not detail.is_empty() and not is_labeled_limit(detail) { return none }
+  :below_detection((try read_figure(detail, reported, mark)).bound())
 }
 
 pub fn read(reported: Reported, mark: DecimalMark) -> Finding {
@@ -169,6 +211,10 @@ pub fn read(reported: Reported, mark: DecimalMark) -> Finding {
       :not_reported if may_be_result(reported.unit) => :unreadable
       else => finding
     }
+  }
+
+  if after_below_limit(text) is some(detail) {
+    return read_below_limit(detail, reported, mark) else :unreadable
   }
 
   for (phrase, bare) in absence_phrases {

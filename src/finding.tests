@@ -68,6 +68,40 @@ test "a detection limit is above zero" {
   expect found("ND", "ppm", limit) == :unreadable
 }
 
+fn below_limit_words() -> Text {
+  words = each(
+    "{each("<", "< ", "Less than ", "below  ")}{each("LOD", "LoQ", "dl", "Detection limit")}",
+    each("BLQ", "bql", "Bdl"),
+  )
+  each(words, words.upper_ascii())
+}
+
+test "words such as <LOQ are less than the figure that their line gives" {
+  words = below_limit_words()
+  expected = Finding.below_detection(stated("< 0.1 ppm"))
+  expect found("{words} (LOD 0.1 ppm)") == expected
+  expect found("{words}(LOQ = 0.1)", "ppm", "n/a") == expected
+  expect found(words, "ppm", "0.1") == expected
+  expect found("{words} (< 50 ppb)", "", "0.1 ppm") == expected
+  expect found("{words} (DL 0.1 ppm)", "", "50 ppb") == expected
+}
+
+test "words such as <LOQ may have no figure, but not one that can't be read" {
+  words = below_limit_words()
+  expect found(words, each("", "ppm", "Bq/kg"), each("", "-", "n/a")) == :below_unstated_limit
+  expect found(words, "0.1") == :unreadable
+  expect ["low", "0", "-1", "> 5", "5 %"].all(limit => found(words, "ppm", limit) == :unreadable)
+}
+
+test "wording that's only like <LOQ isn't read" {
+  words = each(
+    each("LOQ", "LOD", "DL", ">LOQ", "above LOD", "<=LOQ", "≤ LOQ", "NMT LOQ", "not below LOQ"),
+    each("<<LOQ", "belowLOQ", "<BDL", "<LOQs", "BDLLOD 1", "<LLOQ", "<RL", "below the LOQ"),
+    each("<LOQ 0.1", "<LOQ: 0.1", "<LOQ ppm", "<LOQ*", "BDL in 25 g", "<LOQ but >LOD", "<LOD-5"),
+  )
+  expect found(words, "ppm", each("", "0.1")) == :unreadable
+}
+
 test "an absence may give its sample" {
   expect found(each("Absent in 25 g", "negative/25g", "not detected per 25 g"))
       is :absent_in(sample)

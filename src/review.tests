@@ -358,3 +358,22 @@ test "a test that needs a figure, or a footnoted one, is also held outside their
   expect review_lot(standard, lot, Settings { uses_supplier_limits: true }).outcome == :held
   expect review_lot(standard, lot, Settings {}).outcome == :passing
 }
+
+test "every other reason to hold a line applies to a result such as <LOQ" {
+  (cells, reason) = each(
+    (";<LOQ;ppm;1;OOS", "another cell says that it failed"),
+    (";<LOQ;ppm;1;Pending", "another cell says that it wasn't tested"),
+    (";<LOQ;ppm;1;{each(">", "OK;5")}", "the line has a stray cell"),
+    ("2 to 8;<LOQ;ppm;1", "outside the supplier's own limit"),
+  )
+  expect judged_beside("NMT 10 ppm", cells).judgment == cannot_judge(reason)
+}
+
+test "their limit of <LOQ is used as their ND is" {
+  (ours, rest) = (each(our_limits), each("ppm;1", "ppm;50", "mg/L;1"))
+  result = each("Complies", "5")
+  expect judged_beside(ours, "<LOQ;{result};{rest}").judgment
+    == judged_beside(ours, "ND;{result};{rest}").judgment
+  expect judged_beside("NMT 10 ppm", "<LOQ;Complies;ppm").judgment
+    == cannot_judge("no detection limit is given")
+}

@@ -48,6 +48,11 @@ test "a row that's unclear is refused, with its line" {
   expect row_refusal(`Lead,"absent`) == "2: a quote isn't closed"
 }
 
+test "words such as <LOQ aren't a limit" {
+  limit = "{each("<LOQ", "below LOD", "BDL")}{each("", " (LOD 1 ppm)", " (1 ppm)")}"
+  expect row_refusal("Lead,{limit},{each("", "half up")}") == "2: can't read the limit \"{limit}\""
+}
+
 test "a test needs a figure only if its row says yes" {
   text = "test,limit,figure\nA,absent,yes\nB,absent,YES\nC,absent,No\nD,absent,\n"
   expect read(text).requirements.map(it => it.needs_figure) == [true, true, false, false]
