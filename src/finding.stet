@@ -117,6 +117,11 @@ fn is_labeled_limit(detail: Str) -> Bool {
   limit_labels.any(label => after_phrase(text, label) is not none)
 }
 
+fn is_bracketed_figure(detail: Str, mark: DecimalMark) -> Bool {
+  detail.strip_prefix("(")?.strip_suffix(")") is some(inside)
+    and amount.read_single(inside, mark) is not none
+}
+
 data DetectionLimit { number: Number, unit: Unit }
 
 fn DetectionLimit.bound(self) -> Amount {
@@ -197,7 +202,10 @@ fn read_below_limit(detail: Str, reported: Reported, mark: DecimalMark) -> Findi
     return if units.read(reported.unit) is none { none } else { :below_unstated_limit }
   }
 
-  if not detail.is_empty() and not is_labeled_limit(detail) { return none }
+  if not (detail.is_empty() or is_labeled_limit(detail) or is_bracketed_figure(detail, mark)) {
+    return none
+  }
+
   :below_detection((try read_figure(detail, reported, mark)).bound())
 }
 

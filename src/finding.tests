@@ -86,6 +86,23 @@ test "words such as <LOQ are less than the figure that their line gives" {
   expect found("{words} (DL 0.1 ppm)", "", "50 ppb") == expected
 }
 
+test "after words such as <LOQ, but not ND, a figure in round brackets needs no label" {
+  words = below_limit_words()
+  expected = Finding.below_detection(stated("< 0.1 ppm"))
+  expect found("{words} (0.1 ppm)", "", each("", "50 ppb")) == expected
+  expect found("{words}( 0.1 )", "ppm") == expected
+  expect found("{words} (50 ppb)", "", "0.1 ppm") == expected
+  expect found("ND (0.1 ppm)") == :unreadable
+}
+
+test "only one figure above zero may be in those brackets" {
+  detail = each(
+    each("()", "(0)", "(-1)", "(a)", "(> 1)", "(= 1)", "(1 - 5)", "(1,500)", "(1 %)"),
+    each("(1", "1)", "[1]", "((1))", "(1) (5)", "(1) or 5"),
+  )
+  expect found("<LOQ {detail}", "ppm", each("", "0.1")) == :unreadable
+}
+
 test "words such as <LOQ may have no figure, but not one that can't be read" {
   words = below_limit_words()
   expect found(words, each("", "ppm", "Bq/kg"), each("", "-", "n/a")) == :below_unstated_limit

@@ -634,6 +634,226 @@ test "the supplier's limit doesn't lift any other reason to hold a line" with sc
   })
 }
 
+test "words such as <LOQ take their figure from the LOQ column" with scenarios {
+  limits = """
+    test,limit,rounding
+    Lead,NMT 0.5 ppm,half up
+    Cadmium,NMT 0.2 ppm,half up
+    Methanol,NMT 3000 ppm,half up
+    """
+  input = """
+    Lot,A
+    Test,Result,Unit,LOQ
+    Lead,<LOQ,ppm,0.05
+    Cadmium,BLQ,ppb,20
+    Methanol,Below loq,%,0.01
+    """
+  expected = """
+    certificate,lot,outcome,line,test,result,limit,verdict,note
+    c.csv,A,PASS,3,Lead,"<LOQ ppm (LOD 0.05)","NMT 0.5 ppm","pass","every value it allows passes"
+    c.csv,A,PASS,4,Cadmium,BLQ ppb (LOD 20),NMT 0.2 ppm,pass,every value it allows passes
+    c.csv,A,PASS,5,Methanol,Below loq % (LOD 0.01),NMT 3000 ppm,pass,every value it allows passes
+
+    """
+  with_tool(() => {
+    write_file("s.csv", limits)
+    write_file("c.csv", input)
+    expect run_command("--spec s.csv --format csv c.csv")
+      == CommandResult { exit_code: 0, stdout: expected }
+  })
+}
+
+test "words such as BDL take it from the LOD column, and then meet a limit of absence"
+    with scenarios {
+  limits = """
+    test,limit,rounding
+    Lead,NMT 0.5 ppm,half up
+    Cadmium,NMT 0.2 ppm,half up
+    Methanol,NMT 3000 ppm,half up
+    Melamine,not detected,
+    """
+  input = """
+    Lot,A
+    Test,Result,Unit,LOD
+    Lead,< LOD,mg/kg,0.02
+    Cadmium,bdl,,5 ppb
+    Methanol,less than detection limit,ppm,50
+    Melamine,<DL,ppm,0.1
+    """
+  expected = """
+    certificate,lot,outcome,line,test,result,limit,verdict,note
+    c.csv,A,PASS,3,Lead,"< LOD mg/kg (LOD 0.02)","NMT 0.5 ppm","pass","every value it allows passes"
+    c.csv,A,PASS,4,Cadmium,bdl (LOD 5 ppb),NMT 0.2 ppm,pass,every value it allows passes
+    c.csv,A,PASS,5,Methanol,less than detection limit ppm (LOD 50),NMT 3000 ppm,pass,every value it allows passes
+    c.csv,A,PASS,6,Melamine,"<DL ppm (LOD 0.1)","not detected","pass",""
+
+    """
+  with_tool(() => {
+    write_file("s.csv", limits)
+    write_file("c.csv", input)
+    expect run_command("--spec s.csv --format csv c.csv")
+      == CommandResult { exit_code: 0, stdout: expected }
+  })
+}
+
+test "a figure in brackets is read after <LOQ, but not after ND or other wording" with scenarios {
+  limits = """
+    test,limit,rounding
+    Lead,NMT 0.5 ppm,half up
+    Cadmium,NMT 0.2 ppm,half up
+    Methanol,NMT 3000 ppm,half up
+    """
+  input = """
+    Lot,A
+    Lead,<LOQ (0.1 ppm)
+    Cadmium,<LOD (LOD 50 ppb)
+    Methanol,BQL (0.01),%
+    Lot,B
+    Lead,ND (0.1 ppm)
+    Cadmium,>LOQ (0.1 ppm)
+    Methanol,LOQ,ppm
+    """
+  expected = """
+    certificate,lot,outcome,line,test,result,limit,verdict,note
+    c.csv,A,PASS,2,Lead,"<LOQ (0.1 ppm)","NMT 0.5 ppm","pass","every value it allows passes"
+    c.csv,A,PASS,3,Cadmium,"<LOD (LOD 50 ppb)","NMT 0.2 ppm","pass","every value it allows passes"
+    c.csv,A,PASS,4,Methanol,BQL (0.01) %,NMT 3000 ppm,pass,every value it allows passes
+    c.csv,B,HOLD,6,Lead,ND (0.1 ppm),NMT 0.5 ppm,cannot judge,can't read the result or its unit
+    c.csv,B,HOLD,7,Cadmium,">LOQ (0.1 ppm)","NMT 0.2 ppm","cannot judge","can't read the result or its unit"
+    c.csv,B,HOLD,8,Methanol,LOQ ppm,NMT 3000 ppm,cannot judge,can't read the result or its unit
+
+    """
+  with_tool(() => {
+    write_file("s.csv", limits)
+    write_file("c.csv", input)
+    expect run_command("--spec s.csv --format csv c.csv")
+      == CommandResult { exit_code: 3, stdout: expected }
+  })
+}
+
+test "<LOQ passes or fails only if every value below its figure would" with scenarios {
+  limits = """
+    test,limit,rounding
+    Lead,NMT 0.5 ppm,half up
+    Cadmium,NMT 0.2 ppm,half up
+    Zinc,NLT 5 ppm,half up
+    """
+  input = """
+    Lot,A
+    Test,Result,Unit,LOQ
+    Lead,<LOQ,ppm,0.55
+    Cadmium,<LOQ,ppm,0.26
+    Zinc,BLQ,ppm,4.5
+    """
+  expected = """
+    certificate,lot,outcome,line,test,result,limit,verdict,note
+    c.csv,A,FAIL,3,Lead,"<LOQ ppm (LOD 0.55)","NMT 0.5 ppm","pass","every value it allows passes"
+    c.csv,A,FAIL,4,Cadmium,"<LOQ ppm (LOD 0.26)","NMT 0.2 ppm","cannot judge","allows both passing and failing values"
+    c.csv,A,FAIL,5,Zinc,BLQ ppm (LOD 4.5),NLT 5 ppm,FAIL,every value it allows fails
+
+    """
+  with_tool(() => {
+    write_file("s.csv", limits)
+    write_file("c.csv", input)
+    expect run_command("--spec s.csv --format csv c.csv")
+      == CommandResult { exit_code: 1, stdout: expected }
+  })
+}
+
+test "<LOQ is held with no figure, one that doesn't convert, or a second that's too high"
+    with scenarios {
+  limits = """
+    test,limit,rounding
+    Lead,NMT 0.5 ppm,half up
+    Cadmium,NMT 0.2 ppm,half up
+    Methanol,NMT 3000 ppm,half up
+    """
+  input = """
+    Lot,A
+    Test,Result,Unit,LOQ
+    Lead,<LOQ,ppm,
+    Cadmium,BLQ,mg/L,0.01
+    Methanol,<LOQ (100 ppm),,0.5 %
+    """
+  expected = """
+    certificate,lot,outcome,line,test,result,limit,verdict,note
+    c.csv,A,HOLD,3,Lead,"<LOQ ppm","NMT 0.5 ppm","cannot judge","no detection limit is given"
+    c.csv,A,HOLD,4,Cadmium,BLQ mg/L (LOD 0.01),NMT 0.2 ppm,cannot judge,can't convert mg/L to ppm
+    c.csv,A,HOLD,5,Methanol,"<LOQ (100 ppm) (LOD 0.5 %)","NMT 3000 ppm","cannot judge","allows both passing and failing values"
+
+    """
+  with_tool(() => {
+    write_file("s.csv", limits)
+    write_file("c.csv", input)
+    expect run_command("--spec s.csv --format csv c.csv")
+      == CommandResult { exit_code: 3, stdout: expected }
+  })
+}
+
+test "BDL takes a decimal comma, and is held beside a word of failure" with scenarios {
+  limits = """
+    test,limit,rounding
+    Lead,NMT 0.5 ppm,half up
+    """
+  input = """
+    Lot;A
+    Test;Result;Unit;Detection limit;Status
+    Lead;BDL;ppm;0,05;OK
+    Lot;B
+    Lead;BDL;ppm;0,05;OOS
+    """
+  expected = """
+    certificate,lot,outcome,line,test,result,limit,verdict,note
+    c.csv,A,PASS,3,Lead,"BDL ppm (LOD 0,05)",NMT 0.5 ppm,pass,every value it allows passes
+    c.csv,B,HOLD,5,Lead,"BDL ppm (LOD 0,05)",NMT 0.5 ppm,cannot judge,another cell says that it failed
+
+    """
+  with_tool(() => {
+    write_file("s.csv", limits)
+    write_file("c.csv", input)
+    expect run_command("--spec s.csv --format csv --decimal-comma c.csv")
+      == CommandResult { exit_code: 3, stdout: expected }
+  })
+}
+
+test "a footnoted <LOQ holds its lot only if it wouldn't pass" with scenarios {
+  limits = """
+    test,limit,rounding
+    Lead,NMT 0.5 ppm,half up
+    """
+  input = """
+    Lot,A
+    Lead,0.1 ppm
+    Lead*,<LOQ (0.2 ppm)
+    Lot,B
+    Lead,0.1 ppm
+    Lead*,<LOQ (2 ppm)
+    """
+  expected = """
+    Certificate c.csv
+
+    Lot A: PASS
+      Line  Test  Result   Limit        Verdict  Note
+         2  Lead  0.1 ppm  NMT 0.5 ppm  pass
+      Not in the specification:
+         3  Lead* | <LOQ (0.2 ppm)
+
+    Lot B: HOLD
+      Line  Test  Result   Limit        Verdict  Note
+         5  Lead  0.1 ppm  NMT 0.5 ppm  pass
+      Not in the specification:
+         6  Lead* | <LOQ (2 ppm)  [may be a result for Lead]
+
+    2 lots: 1 PASS, 1 HOLD, 0 FAIL
+
+    """
+  with_tool(() => {
+    write_file("s.csv", limits)
+    write_file("c.csv", input)
+    expect run_command("--spec s.csv c.csv") == CommandResult { exit_code: 3, stdout: expected }
+  })
+}
+
 test "a decimal comma is read only if it's declared, and then a point isn't" with scenarios {
   input = "Lot;A\nWater;12,5;%\nLead;< 0,5;mg/kg"
   with_tool(() => {
