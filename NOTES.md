@@ -4,6 +4,10 @@
 - **Should "<LOQ" take a figure that's called a detection limit?** We say yes, since the figure is found
   as it is for ND. So "<LOQ" beside only an LOD of 0.2 ppm meets NMT 0.5 ppm, though a limit of
   quantitation is often about three times the LOD. The alternative is to hold it.
+- **Which figure does "<LOQ" take under the columns LOD and then LOQ?** ND reads only the first, but that
+  would pass "<LOQ" with an LOD of 0.2 and an LOQ of 0.6 against NMT 0.5, which breaks rule 2. So we take
+  the higher, though the report shows only the first. If the first is blank it's held, as ND is. The
+  alternative is to read and show both columns for every result.
 - **Does "BDL" with no figure still meet the limit `text: BDL`?** We say yes, as "ND" meets `text: ND`.
   The alternative is that it can't be judged against any limit.
 
@@ -55,11 +59,13 @@
   limit names a sample, the result has to name one that's at least as large.
 - A detection limit is above zero. In the result's own cell it needs LOD, LOQ, DL, "detection limit"
   or < before it, so "ND (5 ppm)" can't be judged. If that cell and the LOD column both give one, the
-  higher counts, and their units have to convert. Of two such columns, only the first is read.
+  higher counts, and their units have to convert. Of two such columns, ND reads only the first.
 - "<", "less than" or "below" and then LOD, LOQ, DL or "detection limit" is a result, in any case, and so
   are BLQ, BQL and BDL. It's less than its line's figure, which is found and judged as it is for ND. But
   a figure in round brackets needs no label, as in "<LOQ (0.1 ppm)". A specification can't use these
   words as a numeric limit.
+- If its words are LOQ, BLQ or BQL, a later column headed LOQ can raise that figure, and has to be
+  readable unless it's blank or "n/a". It can't supply the only figure.
 - With no figure, or "n/a" for one, such a result can't be judged. Against a numeric limit or one of
   absence, its note is "no detection limit is given".
 - A number as written, or the upper edge of a bound or a range, that's below the line's detection limit

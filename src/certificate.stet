@@ -132,6 +132,7 @@ fn read_line(row: Row, columns: Columns, separator: csv.Separator) -> Line {
       result: row.cell(columns.result),
       unit: row.cell(columns.unit),
       detection_limit: row.cell(columns.detection_limit),
+      later_loq: row.cell(columns.later_loq),
     },
     supplier_limit: supplier_limit_of(row, columns.supplier_limit, separator),
     are_clear: row.cells.size <= columns.count
@@ -183,6 +184,7 @@ fn read_entry(row: Row, columns: Columns, separator: csv.Separator, names_test: 
       and line.reported.result == row.cell(columns.result)
       and line.reported.unit == row.cell(columns.unit)
       and line.reported.detection_limit == row.cell(columns.detection_limit)
+      and line.reported.later_loq == row.cell(columns.later_loq)
       and line.supplier_limit == supplier_limit_of(row, columns.supplier_limit, separator)
       and line.are_clear
         == (row.cells.size <= columns.count

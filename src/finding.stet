@@ -4,8 +4,14 @@ import ./names
 import ./number { DecimalMark, Number }
 import ./units { Unit }
 
-// The cells of a line that make up its result. The last two may be blank.
-pub data Reported { result: Text, unit: Text = "", detection_limit: Text = "" }
+// The cells of a line that make up its result. All but the first may be blank. `later_loq` is
+// under an LOQ heading that comes after the `detection_limit`'s, and is only read for "<LOQ".
+pub data Reported {
+  result: Text,
+  unit: Text = "",
+  detection_limit: Text = "",
+  later_loq: Text = "",
+}
 
 // Returns the cells as one phrase, leaving out those that are blank, a dash or a repeated unit.
 pub fn Reported.text(self) -> Text {
@@ -73,14 +79,19 @@ const below_phrases: List<Text> = ["< ", "<", "less than ", "below "]
 const limit_names: List<Text> = ["detection limit", "lod", "loq", "dl"]
 const below_abbreviations: List<Text> = ["blq", "bql", "bdl"]
 
-// Returns what follows words such as "<LOQ" or "BDL", in tidy text that starts with them.
-fn after_below_limit(text: Str) -> Str? {
+// Words such as "<LOQ" or "BDL". `detail` is whatever follows them.
+data BelowLimit { names_loq: Bool, detail: Str }
+
+// Reads those words from the start of tidy text.
+fn below_limit_wording(text: Str) -> BelowLimit? {
   lower = text.lower_ascii()
   start = below_phrases.first_where(phrase => lower.starts_with(phrase))?.size else 0
   for name in if start == 0 { below_abbreviations } else { limit_names } {
     if not lower[start..].starts_with(name) { continue }
     rest = text[start + name.size..]
-    if rest.is_empty() or not rest[0].is_letter() { return rest.trim() }
+    if rest.is_empty() or not rest[0].is_letter() {
+      return BelowLimit { names_loq: name is "loq" | "blq" | "bql", detail: rest.trim() }
+    }
   }
 
   none
@@ -196,8 +207,8 @@ fn read_absence(bare: Finding, detail: Str, reported: Reported, mark: DecimalMar
   :below_detection((try read_figure(detail, reported, mark)).bound())
 }
 
-// `detail` is whatever follows words such as "<LOQ".
-fn read_below_limit(detail: Str, reported: Reported, mark: DecimalMark) -> Finding? {
+fn read_below_limit(words: BelowLimit, reported: Reported, mark: DecimalMark) -> Finding? {
+  detail = words.detail
   if detail.is_empty() and gives_no_limit(reported.detection_limit) {
     return if units.read(reported.unit) is none { none } else { :below_unstated_limit }
   }
@@ -206,7 +217,13 @@ fn read_below_limit(detail: Str, reported: Reported, mark: DecimalMark) -> Findi
     return none
   }
 
-  :below_detection((try read_figure(detail, reported, mark)).bound())
+  // "<LOQ" allows any value up to the LOQ, even if a lower LOD comes first on its line.
+  var limit = try read_figure(detail, reported, mark)
+  if words.names_loq {
+    limit = try raised_by(limit, reported.later_loq, reported.unit, mark)
+  }
+
+  :below_detection(limit.bound())
 }
 
 pub fn read(reported: Reported, mark: DecimalMark) -> Finding {
@@ -221,8 +238,8 @@ pub fn read(reported: Reported, mark: DecimalMark) -> Finding {
     }
   }
 
-  if after_below_limit(text) is some(detail) {
-    return read_below_limit(detail, reported, mark) else :unreadable
+  if below_limit_wording(text) is some(words) {
+    return read_below_limit(words, reported, mark) else :unreadable
   }
 
   for (phrase, bare) in absence_phrases {

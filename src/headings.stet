@@ -15,13 +15,15 @@ pub data LimitColumns {
 
 // A heading that spans two columns is written only over the first. So a column with no heading just
 // after the result's may hold a `second_result`. `is_limit_next` says whether that column is headed
-// as a limit or a detection limit, and so has numbers of its own.
+// as a limit or a detection limit, and so has numbers of its own. `later_loq` is a column headed
+// LOQ that comes after the first for a detection limit.
 pub data Columns {
   count: Int,
   test: Int,
   result: Int,
   unit: Int?,
   detection_limit: Int?,
+  later_loq: Int? = none,
   second_result: Int? = none,
   is_limit_next: Bool = false,
   supplier_limit: LimitColumns = LimitColumns {},
@@ -163,12 +165,15 @@ pub fn read_headings(row: Row, current: Columns) -> Columns? {
   }
 
   next = row.cell(result + 1)
+  detection_limit = meanings.find(:detection_limit)
+  loq = row.cells.find_last_where(cell => names.key(cell) == "loq")
   Columns {
     count: row.cells.size,
     test,
     result,
     unit: meanings.find(:unit),
-    detection_limit: meanings.find(:detection_limit),
+    detection_limit,
+    later_loq: if loq == detection_limit { none } else { loq },
     second_result: if next.is_empty() { result + 1 } else { none },
     is_limit_next: heads_any_limit(next),
     supplier_limit: limit_columns(row),

@@ -377,3 +377,26 @@ test "their limit of <LOQ is used as their ND is" {
   expect judged_beside("NMT 10 ppm", "<LOQ;Complies;ppm").judgment
     == cannot_judge("no detection limit is given")
 }
+
+// The cells are the result, its unit, and the figures under LOD and LOQ.
+fn beside_lod_and_loq(limit: Str, cells: Str) -> Verdict {
+  standard = specification.read("test,limit,rounding\nLead,{limit},half up")
+  text = "Lot,A\nTest,Result,Unit,LOD,LOQ\nLead,{cells}"
+  paper = certificate.read(text, ',', name => name == "Lead")
+  review_lot(standard, paper.lots[0], Settings {}).tests[0].verdict()
+}
+
+test "a lower LOD doesn't decide a result of <LOQ whose line gives its LOQ too" {
+  words = each("<LOQ", "below loq", "BLQ", "BQL", "<LOQ (0.1)")
+  expect beside_lod_and_loq("NMT 0.5 ppm", "{words},ppm,0.2,{each("0.5", "", "n/a")}") == :passing
+  expect beside_lod_and_loq("NMT 0.5 ppm", "{words},ppm,{each("0.2,0.6", "0.6,0.2", "0.2,high")}")
+    == :unjudgeable
+  expect beside_lod_and_loq("NLT 5 ppm", "{words},ppm,1,4") == :failing
+  expect beside_lod_and_loq("NLT 5 ppm", "{words},ppm,1,10") == :unjudgeable
+}
+
+test "any other result reads just the first of two such columns, and a later one is no figure alone" {
+  result = each("ND", "<LOD", "BDL", "<DL", "below detection limit", "0.3")
+  expect beside_lod_and_loq("NMT 0.5 ppm", "{result},ppm,0.2,0.6") == :passing
+  expect beside_lod_and_loq("NMT 0.5 ppm", "{each("ND", "<LOQ")},ppm,,0.2") == :unjudgeable
+}
