@@ -184,6 +184,12 @@ pub fn Criterion.judge(self, reported: Reported, mark: DecimalMark) -> Judgment 
     }
   }
 
+  // Words such as "<LOQ" meet it only as a bound in a unit that converts. `finding.read` claims
+  // that this bound is a figure on their line.
+  claim if self is :numeric(rule) and reported.says_below_limit() and result.verdict is :passing {
+    said is :below_detection(bound) and bound.unit.kind == rule.unit.kind
+  }
+
   // A limit of absence is met just when none was found, in a large enough sample if it names one.
   claim if self is :absent(needed) {
     (result.verdict is :passing) == match needed {

@@ -226,8 +226,37 @@ fn read_below_limit(words: BelowLimit, reported: Reported, mark: DecimalMark) ->
   :below_detection(limit.bound())
 }
 
+// Whether the result's cell starts with words such as "<LOQ" or "BDL".
+pub spec fn Reported.says_below_limit(self) -> Bool {
+  @word() is none and below_limit_wording(names.tidy(@result)) is not none
+}
+
+spec fn is_less_than(bound: Amount, cell: Str, unit_column: Str, mark: DecimalMark) -> Bool {
+  read_detection_limit(cell, unit_column, mark) is some(figure)
+    and bound.unit == figure.unit
+    and bound.extent is :bounded(bounds)
+    and bounds.low is none
+    and bounds.high == Edge { number: figure.number, is_included: false }
+}
+
+// Whether the bound is "less than" a figure that's after those words, or in a column for one.
+spec fn Reported.gives_figure_of(self, bound: Amount, mark: DecimalMark) -> Bool {
+  below_limit_wording(names.tidy(@result)) is some(words)
+    and (is_less_than(bound, words.detail, @unit, mark)
+      or is_less_than(bound, @detection_limit.trim(), @unit, mark)
+      or is_less_than(bound, @later_loq, @unit, mark))
+}
+
 pub fn read(reported: Reported, mark: DecimalMark) -> Finding {
   claim if reported.word() is :complies { result is :complies | :unreadable }
+
+  // Words such as "<LOQ" are less than a figure on their line, or else they say nothing.
+  claim if reported.says_below_limit() {
+    match result {
+      :below_detection(bound) => reported.gives_figure_of(bound, mark)
+      else => result is :below_unstated_limit | :unreadable
+    }
+  }
 
   text = names.tidy(reported.result)
   if plain_wording(text.lower_ascii()) is some(finding) {
