@@ -55,3 +55,20 @@ awk 'BEGIN {
   print " % max,Complies"
 }' > edges.csv
 "$PROGRAM" --spec spec.csv --supplier-limits edges.csv > out
+
+# Every line is below a limit of the method, and the last lot's figures have 5,000 digits.
+awk 'BEGIN {
+  print "Test,Result,Unit,LOD,LOQ"
+  for (lot = 0; lot < 30000; lot++) {
+    print "Lot,L" lot
+    print "Water,BDL,%," (lot % 3 == 0 ? "" : "0.1")
+    print "Lead,<LOQ (1e-999),ppm,0.5," (lot % 3 == 1 ? "2.6" : "2.5")
+  }
+  figure = "15.04"
+  for (n = 0; n < 4996; n++) figure = figure "9"
+  print "Lot,Last\nLead,BLQ (1 ppm)\nWater,<LOQ (" figure "),%," figure "," figure
+}' > below.csv
+code=0
+"$PROGRAM" --spec spec.csv below.csv > out || code=$?
+test "$code" = 3
+test "$(tail -n 1 out)" = '30,001 lots: 10,001 PASS, 20,000 HOLD, 0 FAIL'
