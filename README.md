@@ -71,6 +71,9 @@ headings with `Test` and `Result`, and perhaps `Unit` and `LOD`. Use `--decimal-
   `5.2 - 5.6`. But min is minutes, unless the number has a unit that converts.
 - an absence: `not detected`, `ND (LOD 0.1 ppm)`, `absent in 25 g`. It can meet a numeric limit only
   if it gives a detection limit, and then counts as less than that.
+- below a limit of the method: `<LOQ`, `less than LOD`, `below detection limit`, `<DL`, `BLQ`, `BQL`, `BDL`.
+  It counts as less than its line's figure, which is in the LOD or LOQ column or follows the words, as in
+  `<LOQ (0.1 ppm)` or `<LOD (LOD 50 ppb)`. If both give one, the higher counts. With none, it can't be judged.
 - a word: `complies`, `does not comply`, `present`, `not tested`
 
 **Units** convert within one kind: %, ppm, ppb, mg/kg and the like; mass per volume; metric masses,
@@ -87,6 +90,9 @@ NOTES.md has the finer rules, and the questions that are still open.
 - An unquoted 1,500 just before the column of a limit or a detection limit is read as 1.
 - So is an unquoted `1,500.5` or `1,500 ppm` before a column that's ignored, and `0.5 - 1,500` there is
   read as 0.5 - 1. The same goes for a supplier's limit, which "Complies" may then pass on.
+- A detection limit that's an unquoted 1,500 is read as 1, if its line has a column to spare.
+- `<LOQ` takes its line's figure even if that's only an LOD, and the 1 in `<LOQ (1)` is a figure even if
+  it was meant as a footnote.
 
 ## What's proved
 Each step below is proved for any input, given what the step before it read. The few lines that pass
@@ -120,6 +126,9 @@ one step's answer to the next are only tested. No proof says that a run ends wit
   digit either way. Any other number that's possible, in a unit that converts, passes or fails. If a
   quantity can't be negative, "< 5" and a coarse 0 are taken to start at zero.
 - A result in a different kind of unit never passes a numeric limit.
+- A result that's read as `<LOQ`, `BDL` or the like meets a numeric limit only as "less than" a figure
+  that was read from its line, in a unit that converts. Knowing those words, and taking the higher of two
+  figures, are only tested.
 - A result that's found to be below its line's detection limit meets a numeric limit only if "less
   than" that detection limit would. Finding that it's below is only tested.
 - A limit of absence is met just when the result says that none was found, and in a sample at least
@@ -157,7 +166,8 @@ one step's answer to the next are only tested. No proof says that a run ends wit
   laboratory's vocabulary passes.
 - Each unit's kind and size, by comparing pairs of units with a separate table, and which quantities
   can be negative.
-- Reading numbers, bounds, ranges, samples and detection limits.
+- Reading numbers, bounds, ranges, samples and detection limits, and that `<LOQ` and the like are judged
+  as ND is with the same figure.
 - The words of headers and headings, signs and words of failure in a cell of their own, and the
   columns of a certificate that has no headings.
 - That a valid file is accepted, and that a bound, a coarse number or a word for compliance which should
