@@ -94,21 +94,25 @@ NOTES.md has the finer rules, and the questions that are still open.
 - `<LOQ` takes its line's figure even if that's only an LOD, and the 1 in `<LOQ (1)` is a figure even if
   it was meant as a footnote.
 
+REVIEWS.md has more, which a review found.
+
 ## What's proved
 Each step below is proved for any input, given what the step before it read. The few lines that pass
 one step's answer to the next are only tested. No proof says that a run ends without a panic.
 
 **From a certificate's rows to lots**
 - A lot has all of the lines whose nearest header above names it, and no others.
-- A line's test, result and unit are its cells in the columns that the nearest headings above name.
-  Each of the three is headed at most once, and a row of headings that names a Test column is never
-  passed over, unless it's the result of a known test.
-- Every result has a header above it, and no remark between them was seen to mention a lot.
-- Every unknown line that's read as reporting a failure has a header above it, and no header is read
-  as reporting one.
+- A line's test, result and unit are taken from the columns of the last headings that were recognized.
+  Those headings name each of the three at most once. A row that heads a Test column is always
+  recognized or refused, unless it's the result of a known test.
+- A certificate is refused if a result has no header above it, or if a remark between the two is read as
+  mentioning a lot.
+- It's also refused if a header, or a remark before the first one, is read as reporting a failure.
 - *The proofs stop at the words.* Which ones make a header, a heading, a mention of a lot, a failure
-  or a stray sign is only tested. So is noticing that two lots or materials share a header, that a comma
-  has split a number, or that a result is outside its columns, and finding the supplier's limit.
+  or a stray sign is only tested. So is finding the supplier's limit, and noticing that two lots or
+  materials share a header.
+- *It isn't proved that the cell taken is really the result.* After headings in other words, or a comma
+  that splits a cell, it can be the supplier's limit. Noticing such a slip is only tested.
 
 **From a specification's rows to limits**
 - Every row becomes the requirement for its own test, and is required unless it says no. It needs a
@@ -121,44 +125,51 @@ one step's answer to the next are only tested. No proof says that a run ends wit
 
 **From a result to a verdict**
 - Against a numeric limit, a result passes only if every value that it allows would pass, once that
-  value is converted exactly and rounded once. The comparison fails it only if every such value would
-  fail. That holds for a bound, a range and a number, and a coarse number allows half of its last
-  digit either way. Any other number that's possible, in a unit that converts, passes or fails. If a
+  value is converted exactly and rounded once. A number, a bound or a range fails only if every such
+  value would fail.
+- A coarse number, which has fewer places than the limit, allows half of its last digit either way. If a
   quantity can't be negative, "< 5" and a coarse 0 are taken to start at zero.
+- A number that isn't coarse, in a unit that converts, passes or fails, unless it's negative where it
+  can't be, or the rest of its line holds it.
 - A result in a different kind of unit never passes a numeric limit.
 - A result that's read as `<LOQ`, `BDL` or the like meets a numeric limit only as "less than" a figure
-  that was read from its line, in a unit that converts. Knowing those words, and taking the higher of two
-  figures, are only tested.
+  that was read from its line, in a unit that converts. That figure needn't be the LOQ. Knowing those
+  words, and taking the higher of two figures, are only tested.
 - A result that's found to be below its line's detection limit meets a numeric limit only if "less
   than" that detection limit would. Finding that it's below is only tested.
-- A limit of absence is met just when the result says that none was found, and in a sample at least
-  as large if the limit names one. A detection or an amount above zero fails it.
+- A limit of absence is met just by a result that's read as absent or not detected, or as ND, `<LOQ` or
+  the like with a figure, however high. So a trace that was found but not measured can meet it. If the
+  limit names a sample, the result must name one at least as large. "Detected" or an amount above zero
+  fails it.
 - `complies` is met just by a word for compliance, and a `text:` limit only by the same words.
-- A result that reports a failure fails any limit, and one is missing just when it's read as not given.
-  But a line with a stray cell can't be judged, whatever it says. And if another cell is read as
-  "failed" or "not tested", the line never passes. With "failed", it isn't merely missing either.
+- A result that's read as "does not comply" fails any limit. "OOS" and "rejected" aren't read so, and
+  are held. A result is missing just when it's read as not given.
+- The rest of a line can overrule all of these. One that's found to have a stray cell can't be judged.
+  If another cell is read as "failed" or "not tested", the line never passes. With "failed", it isn't
+  merely missing either.
 - *The proofs stop at the text.* They take the numbers, words and units as they were read.
 
 **With the supplier's limits**
 - Where their limit stands in for a word for compliance, the rules above hold with it as the result.
 - Such a word meets our numeric limit only by a bound, a range or a detection limit of theirs. Every
-  value that their bound or range allows, as written or rounded half up, would then pass ours. The
-  comparison fails it only if every such value would fail.
+  value that their bound or range allows, as written or rounded half up, would then pass ours. It fails
+  ours only if every such value would fail.
 - Their limit never changes a failing result, or makes one missing. It can't make anything pass but a word
   for compliance, nor even that for a test that needs a figure. Without the option, it changes no verdict.
-- A result is found to be outside their limit only if they share no value. A number that their limit
-  doesn't allow always is, if the units convert, and then it doesn't pass. That a bound or a range always
-  is, and which unit their limit takes, are only tested.
+- A result that's found to be outside their limit doesn't pass. Once both are read, in units that convert,
+  it's found so only if they share no value, and always if it's a number that their limit doesn't allow.
+  That a bound or a range is always caught is only tested. So is reading their limit, which isn't used
+  if it can't be read, as when its unit differs from the one in the Unit column.
 
 **From verdicts to a lot's outcome**
 - A lot passes only if it has a passing result for every required test.
 - A result counts only for the test that its name stands for.
-- A line that names no known test never supplies a result, and never makes a lot fail. It raises a
-  concern just when it's read as reporting a failure, or when it would fail or couldn't be judged as a
+- A line that names no known test never supplies a result, and never makes a lot fail. It holds its
+  lot just when it's read as reporting a failure, or when it would fail or couldn't be judged as a
   test that its footnoted name was matched to. That matching, and which names the alias list clears, are
   only tested.
 - A lot fails just when one of its results does. It's held just when none fails, and a result can't be
-  judged, a required test is missing or blank, or a line raises a concern.
+  judged, a required test is missing or blank, or an unknown line holds it.
 
 ## What's only tested
 - Splitting a file into rows and cells, guessing its separator, and when two names are the same.
