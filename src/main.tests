@@ -854,6 +854,62 @@ test "a footnoted <LOQ holds its lot only if it wouldn't pass" with scenarios {
   })
 }
 
+test "later headings that move the results refuse their certificate" with scenarios {
+  limits = """
+    test,limit,rounding
+    pH,4.0 to 7.0,half up
+    Lead,NMT 0.5 ppm,none
+    """
+  first = """
+    Lot,A
+    Test,Result,Specification
+    pH,5.6,4.0 to 7.0
+    Lead,0.1 ppm,NMT 0.5 ppm
+    Lot,B
+    Characteristic,Standard,Observed
+    pH,4.0 to 7.0,9.9
+    Lead,NMT 0.5 ppm,50 ppm
+    """
+  second = """
+    Lot,C
+    Test,Result,Specification
+    pH,5.6,4.0 to 7.0
+    Metals,Specification (USP),Results obtained
+    Lead,NMT 0.5 ppm,50 ppm
+    """
+  third = """
+    Lot,D
+    Test,Result,Specification
+    pH,5.6,4.0 to 7.0
+    Metals
+    Test,Specification,Result
+    Lead,NMT 0.5 ppm,0.1 ppm
+    Retest date,2028-01
+    Results were obtained by our laboratory
+    """
+  expected = """
+    certificate,lot,outcome,line,test,result,limit,verdict,note
+    c.csv,D,PASS,3,pH,5.6,4.0 to 7.0,pass,
+    c.csv,D,PASS,6,Lead,0.1 ppm,NMT 0.5 ppm,pass,
+    c.csv,D,PASS,4,Metals,,,,not in the specification
+    c.csv,D,PASS,7,Retest date,,,,not in the specification
+    c.csv,D,PASS,8,Results were obtained by our laboratory,,,,not in the specification
+
+    """
+  unclear = "the headings must include both Test and Result"
+  with_tool(() => {
+    write_file("s.csv", limits)
+    write_file("a.csv", first)
+    write_file("b.csv", second)
+    write_file("c.csv", third)
+    expect run_command("--spec s.csv --format csv a.csv b.csv c.csv") == CommandResult {
+      exit_code: 2,
+      stdout: expected,
+      stderr: "certcheck: a.csv:6: {unclear}\ncertcheck: b.csv:4: {unclear}\n",
+    }
+  })
+}
+
 test "a decimal comma is read only if it's declared, and then a point isn't" with scenarios {
   input = "Lot;A\nWater;12,5;%\nLead;< 0,5;mg/kg"
   with_tool(() => {
