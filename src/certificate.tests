@@ -489,6 +489,50 @@ test "any layout gives each lot its own lines, and each line its own cells" (
   }
 }
 
+// Returns the chosen columns in order, and then any of the needed ones that they lack.
+fn layout_of(chosen: [Column], needed: [Column]) -> List<Column> {
+  var columns = List<Column>()
+  for column in chosen { columns.push_unique(column) }
+  for column in needed { columns.push_unique(column) }
+  columns
+}
+
+table OtherWords | section: Str     | limit: Str            | value: Str {
+  plain          | "Characteristic" | "Standard"            | "Observed"
+  bracketed      | "Metals"         | "Specification (USP)" | "Results obtained"
+  numbered       | "2. Metals"      | "Monograph (USP 43)"  | "Measured (ppm)"
+  qualified      | "Table 2"        | "Ph. Eur."            | "Analytical result"
+}
+
+test "under later headings in other words, a result is taken from its own column or not at all" (
+  earlier: List<Column>,
+  later: List<Column>,
+) {
+  words = each(OtherWords.all)
+  first = layout_of([Column.name] + earlier, [:value])
+  second = layout_of([Column.name] + later, [:value])
+  (headings, cells) = (
+    second.map(column => match column {
+      :name => words.section
+      :limit => words.limit
+      :value => words.value
+      else => column.heading
+    }),
+    second.map(column => match column {
+      :name => "Lead"
+      :value => "50 ppm"
+      else => "NMT 0.5 ppm"
+    }),
+  )
+
+  text = "Lot,A\n{first.map(it => it.heading).join(",")}\n{headings.join(",")}\n{cells.join(",")}"
+  if first.find(:value) == second.find(:value) {
+    expect read_text(text).lots[0].lines[1].reported.result == "50 ppm"
+  } else {
+    expect outline(text) == "3: the headings must include both Test and Result"
+  }
+}
+
 test "each heading names its column" {
   test_name = each("Test", "Tests", "Test name", "Parameter", "Analyte")
   result = each("Result", "Results", "Test result", "Value", "Found")
