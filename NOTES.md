@@ -143,9 +143,13 @@
   a result that does mention a lot, such as a sample's name, counts as lots in a column.
 - But a line does mention a lot if it starts with "every", "each", "per" or "skip" and "lot" or "batch",
   has anything after that, and has no known test in the Test column. That goes for headings too.
-- Headings are unclear if they have two columns of results, such as Result and Retest. So is a line
-  that has a word such as Specification where the result should be, or Observed where the unit should
-  be. Other columns are ignored.
+- Headings are unclear if they have two columns of results, such as Result and Retest. Other columns are
+  ignored.
+- A line with no known test is unclear headings if it has a word such as Specification where the result
+  should be. So it is if a later cell than its first, outside the Test and Result columns, is a word such as
+  Observed with at most one other word. Round brackets and their contents don't count in either.
+- But that heading is overlooked if another cell than the first has a digit, as in `Made,2026,Retest,2028`.
+  Unless it's in the Unit column, it's also overlooked beside a result, as in `Odor,Complies,Observed`.
 - The text report cuts a result at 80 bytes, and then gives all of it in the note.
 
 **The buyer's files**

@@ -319,6 +319,16 @@ test "a column that's only about the results isn't a second one" {
     == "A: pH=5, Tin=1"
 }
 
+test "a remark that has a word for results isn't taken for headings" {
+  remark = each(
+    each("Result,Approved", "Retest,not needed", "Tin,Retest date", "Tin,Not found,None observed"),
+    each("Note,Results were obtained by our laboratory", "Made: May,Retest: June"),
+    each("Made,Jan 2026,Retest,Jan 2028", "Odor,Typical of starch,Complies,Observed"),
+  )
+
+  expect outline("Lot,A\nTest,Limit,Result,Method\n{remark}\npH,,5").ends_with(", pH=5")
+}
+
 const out_of_place = "this looks like a result, but isn't in the columns for one"
 
 test "a result that's out of its columns isn't passed over" {

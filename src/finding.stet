@@ -282,6 +282,11 @@ pub fn read(reported: Reported, mark: DecimalMark) -> Finding {
   :measured(with_unit_column(stated, reported.unit) else return :unreadable)
 }
 
+// Returns true if the cell would be read as a result, with either decimal mark.
+pub fn is_result(cell: Str) -> Bool {
+  read(Reported { result: cell.replace(",", ".") }, :point) is not :unreadable | :not_reported
+}
+
 // Reads a supplier's limit that's a bound or a range. Unless it gives a unit it has the result's,
 // which is tried first so that "98.0 min" isn't taken for minutes beside "99.2 %".
 pub fn read_numeric_limit(

@@ -1,4 +1,5 @@
 // Reads the row of headings that says which of a certificate's columns is which.
+import ./finding
 import ./lot_words { may_start_lot }
 import ./names
 import ./sheet { Row }
@@ -109,13 +110,61 @@ fn heads_results(cell: Str) -> Bool {
     and key.split_in(punctuation).all(word => is_result_word(word) or is_qualifier(word))
 }
 
+// A heading that starts or ends with such a word is about the results, and has none of its own.
+fn is_topic_word(word: Str) -> Bool {
+  limit_heading_of(word.trim_suffix("s")) is not none
+    or word is "target" | "nominal" | "expected" | "reference" | "standard" | "lower" | "upper"
+      | "date" | "period" | "interval" | "due" | "next" | "expiry" | "by" | "on" | "method" | "unit"
+      | "units" | "status" | "type" | "comments" | "remarks" | "uncertainty" | "not" | "none"
+}
+
+const word_breaks = ascii_set("0123456789 #()[].,:/-")
+
+// Returns a heading's words, without its numbers.
+fn words_of(heading: Str) -> List<Text> {
+  key = names.key(names.without_footnote_marks(heading))
+  joined = key.replace("re-test", "retest").replace("re test", "retest")
+  joined.split_in(word_breaks).filter(word => not word.is_empty()).map(word => "{word}")
+}
+
+// Returns true for "Retest (ppm)" or "Third result", but not for "Retest date" or "Typical value".
+fn may_head_results(cell: Str) -> Bool {
+  if not words_of(cell).any(word => is_result_word(word) or word == "measured") { return false }
+  words = words_of(names.without_footnotes(cell))
+  not is_topic_word(words.first() else "") and not is_topic_word(words.last() else "")
+}
+
+// A line that may be only a remark can also have a sentence, or a cell such as "Retest: June".
+fn is_short_heading_of_results(cell: Str) -> Bool {
+  (label, value) = cell.trim_suffix(":").cut(':')
+  if value is not none and label.bytes.last() is some(byte) and byte.is_letter() { return false }
+  if not may_head_results(cell) { return false }
+  words = words_of(names.without_footnotes(cell))
+  words.count(word => not is_result_word(word) and not is_qualifier(word)) <= 1
+}
+
+fn has_figure(cell: Str) -> Bool {
+  names.without_footnotes(cell).bytes.any(byte => byte.is_digit())
+    and not is_short_heading_of_results(cell)
+}
+
 // Returns true if the row says that the results aren't in the column that we take them from.
 fn moves_results(row: Row, current: Columns) -> Bool {
-  if is_limit_heading(row.cell(current.result)) { return true }
+  in_place = row.cell(current.result)
+  if is_limit_heading(names.without_footnotes(in_place)) { return true }
 
-  // A row such as `Made,2026,Retest,2028` isn't one of headings.
-  heads_results(row.cell(current.unit))
-    and row.cells.all(cell => heads_results(cell) or not cell.bytes.any(byte => byte.is_digit()))
+  // A row such as `Made,2026,Retest,2028` isn't one of headings. The first cell may be any title.
+  if row.cells[1..].any(cell => has_figure(cell)) { return false }
+  if is_short_heading_of_results(row.cell(current.unit)) { return true }
+
+  // Nor is `Odor,Complies,Observed`.
+  if finding.is_result(in_place) { return false }
+  for column in 1..row.cells.size {
+    if column == current.test or column == current.result { continue }
+    if is_short_heading_of_results(row.cells[column]) { return true }
+  }
+
+  false
 }
 
 fn is_repeated(meanings: [Heading?], heading: Heading) -> Bool {

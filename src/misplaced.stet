@@ -1,13 +1,7 @@
 // Finds a result that reading by columns would pass over. Its line may have another separator, have
 // slipped sideways, or be inside another row's quotes.
 import csv
-import ./finding { Reported }
-
-fn is_result(cell: Str) -> Bool {
-  // The decimal mark doesn't matter here.
-  finding.read(Reported { result: cell.replace(",", ".") }, :point) is not :unreadable
-    | :not_reported
-}
+import ./finding { is_result }
 
 fn unquoted(cell: Str) -> Str {
   trimmed = cell.trim()
