@@ -910,6 +910,35 @@ test "later headings that move the results refuse their certificate" with scenar
   })
 }
 
+test "a second column of results refuses its certificate, but one that's only about them doesn't"
+    with scenarios {
+  second = each(
+    each("Retest (ppm)", "Result (drum 2)", "Result II", "Third result"),
+    each("Confirmation result", "Repeat analysis", "Re test"),
+  )
+
+  doubled = each(
+    "Test,Result,{second}\nLead,0.1 ppm,50",
+    "Parameter,Value,Measured\nLead,NMT 0.5 ppm,50 ppm",
+  )
+
+  single = """
+    Lot,A
+    Test,Result,Typical value,Retest date,Test method
+    Lead,0.1 ppm,0.2 ppm,2028-01,USP 233
+    """
+  with_tool(() => {
+    write_file("s.csv", "test,limit,rounding\nLead,NMT 0.5 ppm,none\n")
+    write_file("a.csv", "Lot,A\n{doubled}\n")
+    write_file("i.csv", single)
+    expect run_command("--spec s.csv --format csv a.csv i.csv") == CommandResult {
+      exit_code: 2,
+      stdout: "{report.csv_heading}i.csv,A,PASS,3,Lead,0.1 ppm,NMT 0.5 ppm,pass,\n",
+      stderr: "certcheck: a.csv:2: two columns have the same meaning\n",
+    }
+  })
+}
+
 test "a decimal comma is read only if it's declared, and then a point isn't" with scenarios {
   input = "Lot;A\nWater;12,5;%\nLead;< 0,5;mg/kg"
   with_tool(() => {
