@@ -543,6 +543,21 @@ test "under later headings in other words, a result is taken from its own column
   }
 }
 
+type Letter = u8 where 'a' <= it <= 'z'
+
+test "no word that we don't know hides a second column of results, wherever that is" (
+  letters: List<Letter>,
+  others: List<Column>,
+  place: u8,
+) {
+  word = "zz{letters.map(letter => "{Char(letter)}").join("")}"
+  noun = each("Result", "VALUES", "Retest", "Re test", "Repeat", "Observed", "Measured")
+  form = each("? @", "@ ?", "@ (?)", "@ [? 2]", "@: ?", "@-?*", "? (@)", "@ of the ? sample")
+  var headings = layout_of(others, [:name, :value]).map(column => "{column.heading}")
+  headings.insert(Int(place) % (headings.size + 1), form.replace("?", word).replace("@", noun))
+  expect outline("Lot,A\n{headings.join(",")}") == "2: two columns have the same meaning"
+}
+
 test "each heading names its column" {
   test_name = each("Test", "Tests", "Test name", "Parameter", "Analyte")
   result = each("Result", "Results", "Test result", "Value", "Found")
