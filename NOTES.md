@@ -143,8 +143,9 @@
   a result that does mention a lot, such as a sample's name, counts as lots in a column.
 - But a line does mention a lot if it starts with "every", "each", "per" or "skip" and "lot" or "batch",
   has anything after that, and has no known test in the Test column. That goes for headings too.
-- Headings are unclear if they have two columns of results, such as Result and Retest. Other columns are
-  ignored.
+- Headings are unclear if they have two columns of results. That's any heading with a word such as Result,
+  Value, Retest, Repeat, Observed or Measured, unless its first or last word outside round brackets is one
+  such as Typical, Limit, Date, Method or Status. Other columns are ignored.
 - A line with no known test is unclear headings if it has a word such as Specification where the result
   should be. So it is if a later cell than its first, outside the Test and Result columns, is a word such as
   Observed with at most one other word. Round brackets and their contents don't count in either.

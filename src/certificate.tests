@@ -313,8 +313,11 @@ test "no column of results is passed over, beside Result or beside a heading tha
 }
 
 test "a column that's only about the results isn't a second one" {
-  heading =
-    each("Typical value", "Limit value", "Result status", "Retest period", "Test method", "n")
+  heading = each(
+    each("Typical value", "Limit value", "Result status", "Retest period", "Test method", "n"),
+    each("Typical values (ppm)", "Max. value", "Date of retest", "Re-test date*", "Measured by"),
+  )
+
   expect outline("Made,2026,Retest,2028\nLot,A\nTest,Result,{heading}\npH,5\nTin,1,Actual")
     == "A: pH=5, Tin=1"
 }

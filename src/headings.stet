@@ -90,24 +90,15 @@ fn limit_columns(row: Row) -> LimitColumns {
   found
 }
 
-const punctuation = ascii_set("0123456789 #().")
-
 fn is_result_word(word: Str) -> Bool {
   word is "result" | "results" | "value" | "values" | "found" | "actual" | "observed"
-    | "observation" | "retest" | "re-test" | "repeat" | "duplicate" | "replicate"
+    | "observation" | "measured" | "retest" | "repeat" | "duplicate" | "replicate"
 }
 
 fn is_qualifier(word: Str) -> Bool {
   word.size <= 1
     or word is "st" | "nd" | "rd" | "th" | "first" | "second" | "initial" | "final" | "test"
-      | "measured" | "mean" | "average"
-}
-
-// Returns true for the heading of any column of results, such as "2nd result" or "Retest".
-fn heads_results(cell: Str) -> Bool {
-  key = names.key(cell)
-  key.split_in(punctuation).any(word => is_result_word(word))
-    and key.split_in(punctuation).all(word => is_result_word(word) or is_qualifier(word))
+      | "mean" | "average"
 }
 
 // A heading that starts or ends with such a word is about the results, and has none of its own.
@@ -118,18 +109,18 @@ fn is_topic_word(word: Str) -> Bool {
       | "units" | "status" | "type" | "comments" | "remarks" | "uncertainty" | "not" | "none"
 }
 
-const word_breaks = ascii_set("0123456789 #()[].,:/-")
+const punctuation = ascii_set("0123456789 #()[].,:/-")
 
 // Returns a heading's words, without its numbers.
 fn words_of(heading: Str) -> List<Text> {
   key = names.key(names.without_footnote_marks(heading))
   joined = key.replace("re-test", "retest").replace("re test", "retest")
-  joined.split_in(word_breaks).filter(word => not word.is_empty()).map(word => "{word}")
+  joined.split_in(punctuation).filter(word => not word.is_empty()).map(word => "{word}")
 }
 
 // Returns true for "Retest (ppm)" or "Third result", but not for "Retest date" or "Typical value".
-fn may_head_results(cell: Str) -> Bool {
-  if not words_of(cell).any(word => is_result_word(word) or word == "measured") { return false }
+fn heads_results(cell: Str) -> Bool {
+  if not words_of(cell).any(word => is_result_word(word)) { return false }
   words = words_of(names.without_footnotes(cell))
   not is_topic_word(words.first() else "") and not is_topic_word(words.last() else "")
 }
@@ -138,7 +129,7 @@ fn may_head_results(cell: Str) -> Bool {
 fn is_short_heading_of_results(cell: Str) -> Bool {
   (label, value) = cell.trim_suffix(":").cut(':')
   if value is not none and label.bytes.last() is some(byte) and byte.is_letter() { return false }
-  if not may_head_results(cell) { return false }
+  if not heads_results(cell) { return false }
   words = words_of(names.without_footnotes(cell))
   words.count(word => not is_result_word(word) and not is_qualifier(word)) <= 1
 }
