@@ -939,6 +939,60 @@ test "a second column of results refuses its certificate, but one that's only ab
   })
 }
 
+test "an unquoted comma before the result doesn't put another cell in its place" with scenarios {
+  limits = """
+    test,limit,rounding
+    Lead,NMT 0.5 ppm,none
+    TAMC,NMT 1000 CFU/g,none
+    """
+  first = """
+    Lot,A
+    Test,Method,Specification,Result,Remarks
+    Lead,ICP-MS, USP 233,NMT 0.5 ppm,50 ppm,
+    TAMC,USP 61,NMT 1,000 CFU/g,5000 CFU/g
+    Lot,B
+    Lead,"ICP-MS, USP 233",NMT 0.5 ppm,0.1 ppm,
+    TAMC,USP 61,NMT 1000,500 CFU/g
+    Lot,C
+    Test,Unit,Specification,Result,Method
+    Lead,ppm,NMT 0.5,0.1,
+    TAMC,CFU/g,NMT 10,000,Complies
+    """
+  second = """
+    Lot,D,,,
+    Test,Result,Unit,,
+    Lead,0.1,ppm,,
+    TAMC,0,CFU/g,,
+    """
+  third = """
+    Lot,E
+    Lead,0.1,ppm,,
+    TAMC,100,CFU/g,
+    """
+  expected = """
+    certificate,lot,outcome,line,test,result,limit,verdict,note
+    a.csv,A,HOLD,3,Lead,Lead | ICP-MS | USP 233 | NMT 0.5 ppm | 50 ppm,NMT 0.5 ppm,cannot judge,the line has a stray cell
+    a.csv,A,HOLD,4,TAMC,TAMC | USP 61 | NMT 1 | 000 CFU/g | 5000 CFU/g,NMT 1000 CFU/g,cannot judge,the line has a stray cell
+    a.csv,B,PASS,6,Lead,0.1 ppm,NMT 0.5 ppm,pass,
+    a.csv,B,PASS,7,TAMC,500 CFU/g,NMT 1000 CFU/g,pass,
+    a.csv,C,HOLD,10,Lead,0.1 ppm,NMT 0.5 ppm,pass,
+    a.csv,C,HOLD,11,TAMC,TAMC | CFU/g | NMT 10 | 000 | Complies,NMT 1000 CFU/g,cannot judge,the line has a stray cell
+    b.csv,D,PASS,3,Lead,0.1 ppm,NMT 0.5 ppm,pass,
+    b.csv,D,PASS,4,TAMC,0 CFU/g,NMT 1000 CFU/g,pass,
+    c.csv,E,PASS,2,Lead,0.1 ppm,NMT 0.5 ppm,pass,
+    c.csv,E,PASS,3,TAMC,100 CFU/g,NMT 1000 CFU/g,pass,
+
+    """
+  with_tool(() => {
+    write_file("s.csv", limits)
+    write_file("a.csv", first)
+    write_file("b.csv", second)
+    write_file("c.csv", third)
+    expect run_command("--spec s.csv --format csv a.csv b.csv c.csv")
+      == CommandResult { exit_code: 3, stdout: expected }
+  })
+}
+
 test "a decimal comma is read only if it's declared, and then a point isn't" with scenarios {
   input = "Lot;A\nWater;12,5;%\nLead;< 0,5;mg/kg"
   with_tool(() => {
