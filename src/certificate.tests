@@ -561,6 +561,33 @@ test "no word that we don't know hides a second column of results, wherever that
   expect outline("Lot,A\n{headings.join(",")}") == "2: two columns have the same meaning"
 }
 
+type Padding = Int where 0 <= it <= 3
+
+test "a line that fills its columns is clear just when no comma has split a cell" (
+  others: List<Column>,
+  blanks: List<Column>,
+  padding: Padding,
+  split: Column?,
+) {
+  columns = layout_of([Column.name] + others, [:value])
+  cells = columns.map(column => {
+    if column is :name { return "Lead" }
+    if column == split { "a, b" } else if blanks.has(column) { "" } else { "c" }
+  })
+
+  end = ",".repeat(padding)
+  layout = "{columns.map(it => it.heading).join(",")}{end}\n{cells.join(",")}{end}"
+  expect is_clear(layout) == not cells.has("a, b")
+  expect is_clear(layout.replace("a, b", "\"a, b\""))
+}
+
+test "the end of a round number isn't a result, even on a line that leaves off its last cells" (
+  thousands: u8,
+) {
+  number = "{each("", "NMT ")}{thousands},000{each("", ",000", ".0")}{each("", " CFU/g")}"
+  expect not is_clear("Test,{each("Limit", "Typical", "Method")},Result,Max,Note\nLead,{number},5")
+}
+
 test "each heading names its column" {
   test_name = each("Test", "Tests", "Test name", "Parameter", "Analyte")
   result = each("Result", "Results", "Test result", "Value", "Found")
