@@ -133,6 +133,8 @@
 - A line with more cells than there are columns, or with a comparison such as > or NLT alone in a
   cell, can't be judged. As a unit, "min" is minutes. Nor can one with a value under a blank heading
   just after Result.
+- Where commas separate the cells, a line can't be judged if its result starts with 000, or if it has more
+  cells than its row of headings, counting blank ones at the end of both. That goes for a failing result too.
 - Where commas separate the cells, a result that has no decimal point and ends in a digit can't be judged
   if the next cell is only digits. That doesn't apply if the next column is headed as a detection limit,
   or as a limit: Limit, Specification, Requirement, Acceptance criteria, Min, Max, Typical or the like.

@@ -84,6 +84,13 @@ fn has_split_number(row: Row, columns: Columns, separator: csv.Separator) -> Boo
   not columns.is_limit_next and may_be_split(row, columns.result, separator)
 }
 
+// Returns true if an unquoted comma may have pushed the line's later cells to the right.
+fn is_shifted(row: Row, columns: Columns, separator: csv.Separator) -> Bool {
+  if separator != ',' { return false }
+  (columns.width is some(width) and row.width > width)
+    or row.cell(columns.result).starts_with("000")
+}
+
 // Returns the supplier's limit as one phrase, which is blank if a comma may have cut it short.
 fn supplier_limit_of(row: Row, columns: LimitColumns, separator: csv.Separator) -> Text {
   for headed in [columns.whole, columns.min, columns.max] {
@@ -138,6 +145,7 @@ fn read_line(row: Row, columns: Columns, separator: csv.Separator) -> Line {
     are_clear: row.cells.size <= columns.count
       and not has_stray_sign(row, columns)
       and not has_split_number(row, columns, separator)
+      and not is_shifted(row, columns, separator)
       and finding.is_blank(row.cell(columns.second_result)),
     caveat: caveat_of(row, columns),
     reports_failure: row.cells.any(cell => says_failed(cell)),
@@ -190,6 +198,7 @@ fn read_entry(row: Row, columns: Columns, separator: csv.Separator, names_test: 
         == (row.cells.size <= columns.count
           and not has_stray_sign(row, columns)
           and not has_split_number(row, columns, separator)
+          and not is_shifted(row, columns, separator)
           and finding.is_blank(row.cell(columns.second_result)))
       and line.caveat == caveat_of(row, columns)
       and line.reports_failure == row.cells.any(cell => says_failed(cell))

@@ -185,6 +185,13 @@ test "digits after a result are harmless if they're a limit, or can't be the res
   expect is_clear("Test,Result,Method\nLead,1,500".replace(",", each(";", "\t", "|")))
 }
 
+test "blank cells at the end only count against headings, and 000 only where commas separate" {
+  expect is_clear("Lead,1,ppm,,,")
+  expect not is_clear(each("Test,Result\nLead,1,", "Test,Result,,\nLead,1 ppm,,x", "Lead,000"))
+  layout = each("Test,Result\nLead,1,,", "Lead,000")
+  expect is_clear(layout.replace(",", each(";", "\t", "|")))
+}
+
 fn their_limit(layout: Str) -> Text {
   read_text("Lot: A\n{layout}").lots[0].lines[0].supplier_limit
 }

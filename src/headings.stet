@@ -17,9 +17,11 @@ pub data LimitColumns {
 // A heading that spans two columns is written only over the first. So a column with no heading just
 // after the result's may hold a `second_result`. `is_limit_next` says whether that column is headed
 // as a limit or a detection limit, and so has numbers of its own. `later_loq` is a column headed
-// LOQ that comes after the first for a detection limit.
+// LOQ that comes after the first for a detection limit. `width` is that of the row of headings, if
+// there is one.
 pub data Columns {
   count: Int,
+  width: Int? = none,
   test: Int,
   result: Int,
   unit: Int?,
@@ -167,6 +169,7 @@ pub fn read_headings(row: Row, current: Columns) -> Columns? {
   // The test, the result and the unit are each in the one column that's headed so.
   claim if succeeds and result is some(columns) {
     columns.count == row.cells.size
+      and columns.width == row.width
       and 0 <= columns.test < columns.count
       and 0 <= columns.result < columns.count
       and every column, cell in row.cells {
@@ -209,6 +212,7 @@ pub fn read_headings(row: Row, current: Columns) -> Columns? {
   loq = row.cells.find_last_where(cell => names.key(cell) == "loq")
   Columns {
     count: row.cells.size,
+    width: row.width,
     test,
     result,
     unit: meanings.find(:unit),

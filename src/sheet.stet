@@ -2,7 +2,8 @@
 import csv
 import ./names
 
-pub data Row { line: Int, cells: List<Text> }
+// `width` counts the blank cells at the end too, which `cells` leaves out.
+pub data Row { line: Int, cells: List<Text>, width: Int }
 
 // Why a file was refused. There's no line if the fault is in the file as a whole.
 pub data Invalid { line: Int?, message: Text }
@@ -35,6 +36,7 @@ pub fn read(text: Str, separator: csv.Separator) -> List<Row> {
     rows.push(Row {
       line: reader.line,
       cells: reader.row[..last + 1].map(cell => names.tidy(cell)),
+      width: reader.row.size,
     })
   }
 }
