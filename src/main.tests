@@ -993,6 +993,61 @@ test "an unquoted comma before the result doesn't put another cell in its place"
   })
 }
 
+test "a lot is held however its supplier words the rejection" with scenarios {
+  limits = """
+    test,limit,rounding
+    Lead,NMT 0.5 ppm,none
+    """
+  input = """
+    Lot,A
+    Test,Result,Status
+    Lead,0.1 ppm,OK
+    Conclusion,Nonconforming
+    Conclusion,Non-compliant
+    Conclusion,Not compliant
+    Conclusion,Not conforming
+    Conclusion,Out of spec
+    Conclusion,Out-of-specification
+    Conclusion,Reject
+    Conclusion,Failure
+    Conclusion,FAIL*
+    Conclusion,Does not meet specification
+    Conclusion,Does not conform to specification
+    Lot,B
+    Lead,0.1 ppm,non compliant
+    Lot,C
+    Lead,0.1 ppm,Compliant
+    Reject if the seal is broken
+    Conclusion,Conforming
+    """
+  expected = """
+    certificate,lot,outcome,line,test,result,limit,verdict,note
+    c.csv,A,HOLD,3,Lead,0.1 ppm,NMT 0.5 ppm,pass,
+    c.csv,A,HOLD,4,Conclusion,Nonconforming,,cannot judge,the supplier reports a failure
+    c.csv,A,HOLD,5,Conclusion,Non-compliant,,cannot judge,the supplier reports a failure
+    c.csv,A,HOLD,6,Conclusion,Not compliant,,cannot judge,the supplier reports a failure
+    c.csv,A,HOLD,7,Conclusion,Not conforming,,cannot judge,the supplier reports a failure
+    c.csv,A,HOLD,8,Conclusion,Out of spec,,cannot judge,the supplier reports a failure
+    c.csv,A,HOLD,9,Conclusion,Out-of-specification,,cannot judge,the supplier reports a failure
+    c.csv,A,HOLD,10,Conclusion,Reject,,cannot judge,the supplier reports a failure
+    c.csv,A,HOLD,11,Conclusion,Failure,,cannot judge,the supplier reports a failure
+    c.csv,A,HOLD,12,Conclusion,FAIL*,,cannot judge,the supplier reports a failure
+    c.csv,A,HOLD,13,Conclusion,Does not meet specification,,cannot judge,the supplier reports a failure
+    c.csv,A,HOLD,14,Conclusion,Does not conform to specification,,cannot judge,the supplier reports a failure
+    c.csv,B,HOLD,16,Lead,0.1 ppm,NMT 0.5 ppm,cannot judge,another cell says that it failed
+    c.csv,C,PASS,18,Lead,0.1 ppm,NMT 0.5 ppm,pass,
+    c.csv,C,PASS,19,Reject if the seal is broken,,,,not in the specification
+    c.csv,C,PASS,20,Conclusion,Conforming,,,not in the specification
+
+    """
+  with_tool(() => {
+    write_file("s.csv", limits)
+    write_file("c.csv", input)
+    expect run_command("--spec s.csv --format csv c.csv")
+      == CommandResult { exit_code: 3, stdout: expected }
+  })
+}
+
 test "a decimal comma is read only if it's declared, and then a point isn't" with scenarios {
   input = "Lot;A\nWater;12,5;%\nLead;< 0,5;mg/kg"
   with_tool(() => {
