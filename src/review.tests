@@ -159,6 +159,60 @@ test "a word of failure anywhere on a line with no known test stops just the lot
   }
 }
 
+const rejections: List<Text> = [
+  "Rejected",
+  "Reject",
+  "Fail",
+  "Fails",
+  "Failed",
+  "Failure",
+  "OOS",
+  "TNTC",
+  "Nonconforming",
+  "Not conforming",
+  "Noncompliant",
+  "Not compliant",
+  "Does not comply",
+  "Does not conform",
+  "Out of spec",
+  "Out of specification",
+  "Does not meet specification",
+  "Does not meet specifications",
+  "Does not conform to specification",
+]
+
+table Filler    | text: Str {
+  hyphen        | "-"
+  unbroken      | "\u{2011}"
+  space         | " "
+  star          | "*"
+  dagger        | "†"
+  double_dagger | "‡"
+}
+
+test "no hyphen, space or mark hides a rejection, wherever one counts" (
+  fillers: List<(u8, Filler)>,
+  is_closed_up: Bool,
+) {
+  wording = each(rejections)
+  var letters =
+    wording.replace(" ", if is_closed_up { "" } else { " " }).char_list().map(it => "{it}")
+  for (place, filler) in fillers {
+    letters.insert(Int(place) % (letters.size + 1), "{filler.text}")
+  }
+
+  word = letters.join("")
+
+  for line in ["@", "Conclusion,@", "Verdict: @", "Ash,0.2 %,%,@", "Fat,,%,@"] {
+    text = "Lot,A\nTest,Result,Unit,Status\n{complete}\n{line}"
+    expect outcomes(text.replace("@", word)) == [:held]
+    expect outcomes(text.replace("@", "{word} if the seal is broken")) == [:passing]
+  }
+
+  expect outcomes("Status,{word}\nLot,A\n{complete}") fails Invalid { line: some(1), .. }
+  expect outcomes("Lot,A,{word}\n{complete}") fails Invalid { line: some(1), .. }
+}
+
 test "a name with footnotes holds a lot just when the plain name would fail or be in doubt" {
   (name, position, test) = each(("ASH", 0, "Ash"), ("Fat", 2, "Fat"), ("total oil", 2, "Fat"))
   footnote = each("*", " †", "‡*", " (retest)", "()", " (a (b) c) (d)*", " (unclosed")
