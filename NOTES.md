@@ -73,6 +73,8 @@
   Here a limit with no unit has the result's, and one that can't be read or converted changes nothing.
 - If another cell on the line says "fail", "OOS", "rejected" or the like, a passing or blank result
   can't be judged. Nor can a passing one beside "not tested" or "pending". A failing one still fails.
+- Hyphens, dashes, spaces, *, † and ‡ don't matter in those words, and "specification" may be "spec" or
+  plural. As the result itself, `FAIL*` or "Nonconforming" can't be judged, like "Rejected", and doesn't fail.
 - A `text:` limit passes only the same words. Other words can't be judged.
 - A blank, a dash, "n/a", "pending" or "not tested" is missing, even beside a passing result. But if the
   unit's cell then holds a number or a failure, the line can't be judged.

@@ -1,4 +1,5 @@
 // Reads what a result line says, without regard to any specification.
+import unicode
 import ./amount { Amount, Bounds, Edge, after_phrase }
 import ./names
 import ./number { DecimalMark, Number }
@@ -58,13 +59,23 @@ pub table Caveat | reason: Str {
 }
 
 table caveat_wording(key: Str) -> Caveat? {
-  "does not comply" or "does not conform" or "fail" or "fails" or "failed" => :failed
-  "oos" or "out of specification" or "rejected" or "non-conforming" or "tntc" => :failed
-  "not tested" or "not determined" or "pending" => :untested
-  else => none
+  "fail" or "fails" or "failed" or "failure" or "reject" or "rejected" or "tntc" => :failed
+  "doesnotcomply" or "noncompliant" or "notcompliant" => :failed
+  "doesnotconform" or "nonconforming" or "notconforming" => :failed
+  "oos" or "outofspec" or "doesnotmeetspec" or "doesnotconformtospec" => :failed
+  "nottested" or "notdetermined" or "pending" => :untested
+  else                                        => none
 }
 
-pub fn read_caveat(cell: Str) -> Caveat? { caveat_wording(cell.lower_ascii().trim_suffix(".")) }
+fn is_filler(char: Char) -> Bool {
+  char is ' ' | '-' | '\u{ad}' | '\u{2010}'..='\u{2015}' or names.is_footnote_mark(char)
+}
+
+// Reads the whole of a tidy cell, without its hyphens, spaces and footnote marks.
+pub fn read_caveat(cell: Str) -> Caveat? {
+  key = unicode.split_where(cell.lower_ascii(), char => is_filler(char)).join("")
+  caveat_wording(key.trim_suffix(".").replace("specification", "spec").replace("specs", "spec"))
+}
 
 const absence_phrases: List<(Text, Finding)> = [
   ("not detected", :not_detected),
