@@ -1048,6 +1048,52 @@ test "a lot is held however its supplier words the rejection" with scenarios {
   })
 }
 
+test "an optional test isn't just missing if its result is in a column that we ignore"
+    with scenarios {
+  limits = """
+    test,limit,rounding,required
+    pH,4.0 to 7.0,half up,yes
+    Lead,NMT 0.5 ppm,none,no
+    Salmonella,absent in 10 g,,no
+    """
+  input = """
+    Lot,A
+    Test,Method,Result
+    pH,USP 791,5.6
+    Lead,50 ppm
+    Salmonella,Present
+    Lot,B
+    Test,Result,Method
+    pH,5.6
+    Lead,,50 ppm
+    Salmonella,,USP 62
+    Lot,C
+    No,Test,Specification,Typical,LOD,Result
+    1,pH,4.0 to 7.0,5.5,,5.6
+    2,Lead,NMT 10 ppm,2 ppm,1 ppm,
+    3,Salmonella,Absent,,,
+    """
+  expected = """
+    certificate,lot,outcome,line,test,result,limit,verdict,note
+    c.csv,A,HOLD,3,pH,5.6,4.0 to 7.0,pass,
+    c.csv,A,HOLD,4,Lead,Lead | 50 ppm,NMT 0.5 ppm,cannot judge,the line has a stray cell
+    c.csv,A,HOLD,5,Salmonella,Salmonella | Present,absent in 10 g,cannot judge,the line has a stray cell
+    c.csv,B,HOLD,8,pH,5.6,4.0 to 7.0,pass,
+    c.csv,B,HOLD,9,Lead,Lead | 50 ppm,NMT 0.5 ppm,cannot judge,the line has a stray cell
+    c.csv,B,HOLD,10,Salmonella,,absent in 10 g,missing,not required
+    c.csv,C,PASS,13,pH,5.6,4.0 to 7.0,pass,
+    c.csv,C,PASS,14,Lead,"(LOD 1 ppm)","NMT 0.5 ppm","missing","not required"
+    c.csv,C,PASS,15,Salmonella,,absent in 10 g,missing,not required
+
+    """
+  with_tool(() => {
+    write_file("s.csv", limits)
+    write_file("c.csv", input)
+    expect run_command("--spec s.csv --format csv c.csv")
+      == CommandResult { exit_code: 3, stdout: expected }
+  })
+}
+
 test "a decimal comma is read only if it's declared, and then a point isn't" with scenarios {
   input = "Lot;A\nWater;12,5;%\nLead;< 0,5;mg/kg"
   with_tool(() => {
