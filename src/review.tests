@@ -100,6 +100,45 @@ test "no lot passes beside a failing result, however that line is laid out" (
   expect review_lot(standard, paper.lots[0], Settings {}).outcome == :failing
 }
 
+table Heading  | text: Str               | is_for_limits: Bool {
+  method       | "Method"                | false
+  remarks      | "Remarks"               | false
+  unknown      | "Analyst"               | false
+  unheaded     | ""                      | false
+  limit        | "Acceptance criteria"   | true
+  sourced      | "Specification (USP)"   | true
+  max          | "Max."                  | true
+  typical      | "Typical values"        | true
+  detection    | "LOD"                   | true
+  quantitation | "Limit of quantitation" | true
+}
+
+test "an optional test's result isn't lost in any column after its name, but those for limits" (
+  before: List<Heading>,
+  chosen: Heading,
+  after: List<Heading>,
+  result_place: u8,
+) {
+  var columns = before.map(it => (it.text, "")) + [(chosen.text, "@")]
+  columns.extend(after.map(it => (it.text, "")))
+  place = Int(result_place) % (columns.size + 1)
+  columns.insert(place, ("Result", each("", "-")))
+
+  // Result may span a column that has no heading, so anything at all there holds the line.
+  is_under_result = chosen is :unheaded and place == before.size
+  (headings, cells) = (columns.map(it => it.0).join(";"), columns.map(it => it.1).join(";"))
+  text = "Lot;A\nAsh;0.2 %\nWater;0.2 %\nTest;{headings};Note\n{each("Fat", "Fat*")};{cells}"
+
+  standard = specification.read(standard_text)
+  for cell in ["50 %", "0,6", "> 1 %", "Present", "<LOQ (2 %)", "USP 233", "n/a"] {
+    paper =
+      certificate.read(text.replace("@", cell), ';', it => standard.position_of(it) is not none)
+    is_harmless = chosen.is_for_limits or (cell is "USP 233" | "n/a" and not is_under_result)
+    expect review_lot(standard, paper.lots[0], Settings {}).outcome
+      == if is_harmless { :passing } else { :held }
+  }
+}
+
 test "a word of failure or of no test counts in any column, and never softens a failure" {
   (word, is_failure) = each(
     (each("Fail", "FAILED", "fails", "Does not comply", "does not conform."), true),
