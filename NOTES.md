@@ -135,6 +135,9 @@
 - A line with more cells than there are columns, or with a comparison such as > or NLT alone in a
   cell, can't be judged. As a unit, "min" is minutes. Nor can one with a value under a blank heading
   just after Result.
+- Nor can a line whose result is blank or a dash, if a later cell than its name reads as a result in a column
+  that we ignore. A heading with a word such as Limit, Specification, Max, Typical or LOD doesn't count. A word
+  of failure there has its own note, "another cell says that it failed".
 - Where commas separate the cells, a line can't be judged if its result starts with 000, or if it has more
   cells than its row of headings, counting blank ones at the end of both. That goes for a failing result too.
 - Where commas separate the cells, a result that has no decimal point and ends in a digit can't be judged

@@ -91,6 +91,18 @@ fn is_shifted(row: Row, columns: Columns, separator: csv.Separator) -> Bool {
     or row.cell(columns.result).starts_with("000")
 }
 
+// Returns true if the result is blank, and a column that we ignore has one. A word of failure there
+// holds the line anyway, with a note that says more.
+fn has_slipped_result(row: Row, columns: Columns) -> Bool {
+  if not finding.is_blank(row.cell(columns.result)) { return false }
+  for column, cell in row.cells {
+    if columns.is_ignored.get(column) != true or read_caveat(cell) is :failed { continue }
+    if finding.is_result(cell) { return true }
+  }
+
+  false
+}
+
 // Returns the supplier's limit as one phrase, which is blank if a comma may have cut it short.
 fn supplier_limit_of(row: Row, columns: LimitColumns, separator: csv.Separator) -> Text {
   for headed in [columns.whole, columns.min, columns.max] {
@@ -146,6 +158,7 @@ fn read_line(row: Row, columns: Columns, separator: csv.Separator) -> Line {
       and not has_stray_sign(row, columns)
       and not has_split_number(row, columns, separator)
       and not is_shifted(row, columns, separator)
+      and not has_slipped_result(row, columns)
       and finding.is_blank(row.cell(columns.second_result)),
     caveat: caveat_of(row, columns),
     reports_failure: row.cells.any(cell => says_failed(cell)),
@@ -199,6 +212,7 @@ fn read_entry(row: Row, columns: Columns, separator: csv.Separator, names_test: 
           and not has_stray_sign(row, columns)
           and not has_split_number(row, columns, separator)
           and not is_shifted(row, columns, separator)
+          and not has_slipped_result(row, columns)
           and finding.is_blank(row.cell(columns.second_result)))
       and line.caveat == caveat_of(row, columns)
       and line.reports_failure == row.cells.any(cell => says_failed(cell))

@@ -180,8 +180,9 @@ test "digits after a result are harmless if they're a limit, or can't be the res
   limit = each("Specification", "MAX.", "Limits", "Typical", "LOD", "Detection limit")
   expect is_clear("Test,{each("Unit", "LOQ")},Result,{limit}\nLead,,1,500")
   expect is_clear(
-    "Test,Result,Method\nLead,{each("1.0,500", "1 ppm,500", ",500", "1,USP 232", "1,2.4", "1,")}"
+    "Test,Result,Method\nLead,{each("1.0,500", "1 ppm,500", "1,USP 232", "1,2.4", "1,")}"
   )
+  expect is_clear("Result,Method,Test\n,500,Lead")
   expect is_clear("Test,Result,Method\nLead,1,500".replace(",", each(";", "\t", "|")))
 }
 
@@ -190,6 +191,13 @@ test "blank cells at the end only count against headings, and 000 only where com
   expect not is_clear(each("Test,Result\nLead,1,", "Test,Result,,\nLead,1 ppm,,x", "Lead,000"))
   layout = each("Test,Result\nLead,1,,", "Lead,000")
   expect is_clear(layout.replace(",", each(";", "\t", "|")))
+}
+
+test "a result has only slipped if it comes after the name, and its own cell is blank" {
+  expect not is_clear("Test,Result,Method\nLead,{each("", "–")},{each("500", "Complies", "ND")}")
+  expect is_clear(
+    "No,Test,Result,Method\n1,Lead,{each(",USP 233", "1 ppm,50 ppm", "Not tested,233")}"
+  )
 }
 
 fn their_limit(layout: Str) -> Text {

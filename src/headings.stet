@@ -18,7 +18,8 @@ pub data LimitColumns {
 // after the result's may hold a `second_result`. `is_limit_next` says whether that column is headed
 // as a limit or a detection limit, and so has numbers of its own. `later_loq` is a column headed
 // LOQ that comes after the first for a detection limit. `width` is that of the row of headings, if
-// there is one.
+// there is one. `is_ignored` marks each column after the test's that isn't for a result, its unit
+// or any kind of limit.
 pub data Columns {
   count: Int,
   width: Int? = none,
@@ -30,6 +31,7 @@ pub data Columns {
   second_result: Int? = none,
   is_limit_next: Bool = false,
   supplier_limit: LimitColumns = LimitColumns {},
+  is_ignored: List<Bool> = [],
 }
 
 pub const default_columns = Columns { count: 3, test: 0, result: 1, unit: 2, detection_limit: none }
@@ -160,6 +162,12 @@ fn moves_results(row: Row, current: Columns) -> Bool {
   false
 }
 
+// Returns true for a heading such as "Max", "Specification (USP)" or "Limit of quantitation".
+fn is_about_limits(cell: Str) -> Bool {
+  heading = names.without_footnotes(cell)
+  heads_any_limit(heading) or words_of(heading).any(word => heads_any_limit(word))
+}
+
 fn is_repeated(meanings: [Heading?], heading: Heading) -> Bool {
   meanings.find(heading) != meanings.find_last_where(meaning => meaning == heading)
 }
@@ -221,5 +229,8 @@ pub fn read_headings(row: Row, current: Columns) -> Columns? {
     second_result: if next.is_empty() { result + 1 } else { none },
     is_limit_next: heads_any_limit(next),
     supplier_limit: limit_columns(row),
+    is_ignored: List.filled_by(row.cells.size, column => {
+      column > test and meanings[column] is none and not is_about_limits(row.cells[column])
+    }),
   }
 }
