@@ -1094,6 +1094,114 @@ test "an optional test isn't just missing if its result is in a column that we i
   })
 }
 
+test "<LOQ isn't judged by a detection limit" with scenarios {
+  limits = """
+    test,limit,rounding
+    Lead,NMT 0.5 ppm,none
+    """
+  input = """
+    Test,Result,Unit,LOD,Limit of quantitation
+    Lot,A
+    Lead,<LOQ,ppm,0.4
+    Lot,B
+    Lead,BLQ,ppm,0.1,2
+    Lot,C
+    Lead,<LOQ (LOD 0.4 ppm)
+    Lot,D
+    Lead,<LOQ (LOQ 0.3 ppm),,0.1 ppm
+    Lot,E
+    Lead,BDL,ppm,0.4
+    Lot,F
+    Lead,<LOQ,ppm
+    """
+  expected = """
+    certificate,lot,outcome,line,test,result,limit,verdict,note
+    c.csv,A,HOLD,3,Lead,"<LOQ ppm (LOD 0.4)","NMT 0.5 ppm","cannot judge","no quantitation limit is given"
+    c.csv,B,HOLD,5,Lead,BLQ ppm (LOD 0.1),NMT 0.5 ppm,cannot judge,no quantitation limit is given
+    c.csv,C,HOLD,7,Lead,"<LOQ (LOD 0.4 ppm)","NMT 0.5 ppm","cannot judge","no quantitation limit is given"
+    c.csv,D,PASS,9,Lead,"<LOQ (LOQ 0.3 ppm) (LOD 0.1 ppm)","NMT 0.5 ppm","pass","every value it allows passes"
+    c.csv,E,PASS,11,Lead,BDL ppm (LOD 0.4),NMT 0.5 ppm,pass,every value it allows passes
+    c.csv,F,HOLD,13,Lead,"<LOQ ppm","NMT 0.5 ppm","cannot judge","no detection limit is given"
+
+    """
+  with_tool(() => {
+    write_file("s.csv", limits)
+    write_file("c.csv", input)
+    expect run_command("--spec s.csv --format csv c.csv")
+      == CommandResult { exit_code: 3, stdout: expected }
+  })
+}
+
+test "<LOQ is judged by the LOQ column, and never meets a limit of absence" with scenarios {
+  limits = """
+    test,limit,rounding
+    Lead,NMT 0.5 ppm,none
+    Benzene,not detected,
+    """
+  input = """
+    Test,Result,Unit,LOD,LoQ
+    Lot,A
+    Lead,<LOQ,ppm,0.1,2
+    Benzene,<LOQ (50 ppm)
+    Lot,B
+    Lead,<LOQ,ppm,,0.3
+    Benzene,BDL,ppm,1,3
+    Lot,C
+    Lead,BQL,ppm,0.1,
+    Benzene,BLQ,ppm,1,3
+    Lot,D
+    Lead,BLQ,ppm,0.1,0.3
+    Benzene,ND,ppm,1,3
+    """
+  expected = """
+    certificate,lot,outcome,line,test,result,limit,verdict,note
+    c.csv,A,HOLD,3,Lead,"<LOQ ppm (LOD 0.1) (LOQ 2)","NMT 0.5 ppm","cannot judge","allows both passing and failing values"
+    c.csv,A,HOLD,4,Benzene,"<LOQ (50 ppm)","not detected","cannot judge","doesn't say that none was found"
+    c.csv,B,PASS,6,Lead,"<LOQ ppm (LOQ 0.3)","NMT 0.5 ppm","pass","every value it allows passes"
+    c.csv,B,PASS,7,Benzene,BDL ppm (LOD 1),not detected,pass,
+    c.csv,C,HOLD,9,Lead,BQL ppm (LOD 0.1),NMT 0.5 ppm,cannot judge,no quantitation limit is given
+    c.csv,C,HOLD,10,Benzene,BLQ ppm (LOD 1) (LOQ 3),not detected,cannot judge,doesn't say that none was found
+    c.csv,D,PASS,12,Lead,BLQ ppm (LOD 0.1) (LOQ 0.3),NMT 0.5 ppm,pass,every value it allows passes
+    c.csv,D,PASS,13,Benzene,ND ppm (LOD 1),not detected,pass,
+
+    """
+  with_tool(() => {
+    write_file("s.csv", limits)
+    write_file("c.csv", input)
+    expect run_command("--spec s.csv --format csv c.csv")
+      == CommandResult { exit_code: 3, stdout: expected }
+  })
+}
+
+test "a supplier's limit of <LOQ needs an LOQ too" with scenarios {
+  limits = """
+    test,limit,rounding
+    Lead,NMT 0.5 ppm,none
+    """
+  input = """
+    Test,Specification,Result,Unit,LOD
+    Lot,A
+    Lead,<LOQ,Complies,ppm,0.4
+    Lot,B
+    Lead,<LOQ (0.3 ppm),Complies
+    Lot,C
+    Lead,BDL,Complies,ppm,0.4
+    """
+  expected = """
+    certificate,lot,outcome,line,test,result,limit,verdict,note
+    c.csv,A,HOLD,3,Lead,Complies [<LOQ ppm (LOD 0.4)],NMT 0.5 ppm,cannot judge,no quantitation limit is given
+    c.csv,B,PASS,5,Lead,Complies [<LOQ (0.3 ppm)],NMT 0.5 ppm,pass,every value it allows passes
+    c.csv,C,PASS,7,Lead,Complies [BDL ppm (LOD 0.4)],NMT 0.5 ppm,pass,every value it allows passes
+
+    """
+  with_tool(() => {
+    write_file("s.csv", limits)
+    write_file("c.csv", input)
+    expect run_command("--spec s.csv --supplier-limits --format csv c.csv")
+      == CommandResult { exit_code: 3, stdout: expected }
+  })
+}
+
 test "a decimal comma is read only if it's declared, and then a point isn't" with scenarios {
   input = "Lot;A\nWater;12,5;%\nLead;< 0,5;mg/kg"
   with_tool(() => {
