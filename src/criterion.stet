@@ -198,6 +198,9 @@ pub fn Criterion.judge(self, reported: Reported, mark: DecimalMark) -> Judgment 
     }
   }
 
+  // "<LOQ" may be a trace that was found, so it never meets one.
+  claim if self is :absent(_) and reported.says_below_loq() { result.verdict is :unjudgeable }
+
   // Anything that was found fails it.
   claim if self is :absent(_) {
     (if said is :detected { result.verdict is :failing })

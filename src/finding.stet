@@ -242,6 +242,11 @@ pub spec fn Reported.says_below_limit(self) -> Bool {
   @word() is none and below_limit_wording(names.tidy(@result)) is not none
 }
 
+// Whether those words are about the limit of quantitation, as "<LOQ", "BLQ" and "BQL" are.
+pub spec fn Reported.says_below_loq(self) -> Bool {
+  @word() is none and below_limit_wording(names.tidy(@result)) is some(words) and words.names_loq
+}
+
 spec fn is_less_than(bound: Amount, cell: Str, unit_column: Str, mark: DecimalMark) -> Bool {
   read_detection_limit(cell, unit_column, mark) is some(figure)
     and bound.unit == figure.unit

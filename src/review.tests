@@ -493,3 +493,59 @@ test "any other result reads just the first of two such columns, and a later one
   expect beside_lod_and_loq("NMT 0.5 ppm", "{result},ppm,0.2,0.6") == :passing
   expect beside_lod_and_loq("NMT 0.5 ppm", "{each("ND", "<LOQ")},ppm,,0.2") == :unjudgeable
 }
+
+table OwnLabel | text: Str           | is_loq: Bool {
+  bare         | ""                  | true
+  loq          | "LOQ "              | true
+  less_than    | "< "                | true
+  lod          | "LOD = "            | false
+  dl           | "dl "               | false
+  detection    | "Detection limit: " | false
+}
+
+table LimitHeading | text: Str {
+  lod              | "LOD"
+  loq              | "LoQ"
+}
+
+// Our limit is NMT 10 ppm, so a figure of 10 or less would meet it.
+type Level = Int where 8 <= it <= 12
+
+test "<LOQ meets a numeric limit just when its line has an LOQ, and no figure that's too high" (
+  own: (OwnLabel, Level)?,
+  drawn: List<(LimitHeading, Level?)>,
+) {
+  var columns = List<(LimitHeading, Level?)>()
+  for column in drawn {
+    if columns.all(it => it.0 != column.0) { columns.push(column) }
+  }
+
+  var figures = columns.filter_map(((heading, level)) => level.map(it => (heading is :loq, it)))
+  var words = "{each("<LOQ", "below loq", "BLQ", "bql")}"
+  if own is some((label, level)) {
+    figures.push((label.is_loq, level))
+    words.add(" ({label.text}{level})")
+  }
+
+  expected = if figures.is_empty() {
+    cannot_judge("no detection limit is given")
+  } else if not figures.any(it => it.0) {
+    cannot_judge("no quantitation limit is given")
+  } else if figures.any(it => it.1 > 10) {
+    cannot_judge("allows both passing and failing values")
+  } else {
+    Judgment { verdict: :passing, reason: "every value it allows passes" }
+  }
+
+  blank = each("", "-", "n/a")
+  headings = columns.map(it => ";{it.0.text}").join("")
+  cells = columns.map(it => ";{it.1.map(level => "{level}") else blank}").join("")
+  standard = specification.read("test,limit,rounding\nIron,NMT 10 ppm,none\nTin,not detected,")
+  said = each(";{words}", "{words};Complies")
+  text = "Lot;A\nTest;Limit;Result;Unit{headings}\nIron;{said};ppm{cells}\nTin;{said};ppm{cells}"
+  lot = certificate.read(text, ';', name => name is "Iron" | "Tin").lots[0]
+  tests = review_lot(standard, lot, Settings { uses_supplier_limits: true }).tests
+  expect tests[0].results[0].judgment == expected
+  expect tests[1].results[0].judgment
+    == if figures.is_empty() { expected } else { cannot_judge("doesn't say that none was found") }
+}
