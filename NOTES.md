@@ -1,15 +1,11 @@
 # Notes
 
 ## Open questions about the spec
-- **Should "<LOQ" take a figure that's called a detection limit?** We say yes, since the figure is found
-  as it is for ND. So "<LOQ" beside only an LOD of 0.2 ppm meets NMT 0.5 ppm, though a limit of
-  quantitation is often about three times the LOD. The alternative is to hold it.
-- **Which figure does "<LOQ" take under the columns LOD and then LOQ?** ND reads only the first, but that
-  would pass "<LOQ" with an LOD of 0.2 and an LOQ of 0.6 against NMT 0.5, which breaks rule 2. So we take
-  the higher, though the report shows only the first. If the first is blank it's held, as ND is. The
-  alternative is to read and show both columns for every result.
-- **Does "BDL" with no figure still meet the limit `text: BDL`?** We say yes, as "ND" meets `text: ND`.
-  The alternative is that it can't be judged against any limit.
+- **Is "n/a" or "not tested" a blank result, when another column reads as a result?** We say no, and only an
+  empty cell or a dash is. So `Lead,n/a,50 ppm` under `Test,Result,Method` is missing, which an optional test
+  allows. The alternative is to hold it, and also `Lead,Not tested,233`.
+- **Should `FAIL*` as a known test's result fail its lot, as `FAIL` does?** We say that it counts as
+  "Rejected" does there, so it can't be judged and the lot is held.
 
 ## Rules that must always hold
 1. A lot with a missing required test is never reported as passing.
@@ -31,6 +27,8 @@
     never hides a failure. Without that option, their limit isn't used.
 12. A result such as "<LOQ" or "BDL" meets a numeric limit only if its line gives a figure, in a unit that
     converts. Those words change the answer for no line that lacks them.
+13. "<LOQ" meets a numeric limit only if every value below its line's LOQ would. It never meets a limit of
+    absence.
 
 ## Other rules
 **Results**
@@ -64,10 +62,16 @@
   are BLQ, BQL and BDL. It's less than its line's figure, which is found and judged as it is for ND. But
   a figure in round brackets needs no label, as in "<LOQ (0.1 ppm)". A specification can't use these
   words as a numeric limit.
-- If its words are LOQ, BLQ or BQL, a later column headed LOQ can raise that figure, and has to be
-  readable unless it's blank or "n/a". It can't supply the only figure.
 - With no figure, or "n/a" for one, such a result can't be judged. Against a numeric limit or one of
-  absence, its note is "no detection limit is given".
+  absence, its note is "no detection limit is given". But "BDL" meets `text: BDL`.
+- If its words are LOQ, BLQ or BQL, it needs an LOQ. That's a figure in its own cell or under the heading LOQ,
+  unless it's labeled LOD, DL or "detection limit". With only a detection limit, its note against a numeric
+  limit is "no quantitation limit is given". With any figure, its note against a limit of absence is
+  "doesn't say that none was found".
+- For those words, the LOD and LOQ columns are both read, in either order, and the highest figure counts. Each
+  has to be readable unless it's blank or "n/a". An LOD after the LOQ isn't compared with the supplier's limit.
+- For those words alone, the LOQ column is shown as `(LOQ 2)`, after an LOD whose column comes first. A `text:`
+  limit is still compared with the first such column alone, written as `(LOD 2)`.
 - A number as written, or the upper edge of a bound or a range, that's below the line's detection limit
   passes only if "less than" that limit would too, and otherwise can't be judged. Other verdicts stay.
   Here a limit with no unit has the result's, and one that can't be read or converted changes nothing.
@@ -94,7 +98,7 @@
   5 ppm beside their "Not detected" still meets our NMT 10 ppm. A *result* of "ND (LOD 1 ppm)" or
   "<LOQ (1 ppm)" does count as a bound, and is held beside "2 to 8 ppm".
 - "Complies" beside their "Present" or "Positive" is held against our limit of absence, and doesn't fail.
-- Their "<LOQ" or "BDL" stands in for a word for compliance wherever their "ND" would.
+- Their "<LOQ" or "BDL" stands in for a word for compliance wherever their "ND" would, and "<LOQ" needs an LOQ.
 - A numeric one allows each value that meets each edge, as written or once rounded half up to that edge's
   last digit. A tie rounds away from zero. Rounding adds no negative values to a quantity that can't be
   negative, which is decided by our limit and not by theirs.
@@ -152,7 +156,8 @@
   has anything after that, and has no known test in the Test column. That goes for headings too.
 - Headings are unclear if they have two columns of results. That's any heading with a word such as Result,
   Value, Retest, Repeat, Observed or Measured, unless its first or last word outside round brackets is one
-  such as Typical, Limit, Date, Method or Status. Other columns are ignored.
+  such as Typical, Limit, Date, Method or Status. They're also unclear if two LOQ columns follow the first for
+  an LOD or LOQ. Other columns are ignored.
 - A line with no known test is unclear headings if it has a word such as Specification where the result
   should be. So it is if a later cell than its first, outside the Test and Result columns, is a word such as
   Observed with at most one other word. Round brackets and their contents don't count in either.

@@ -151,6 +151,8 @@ fn read_line(row: Row, columns: Columns, separator: csv.Separator) -> Line {
       result: row.cell(columns.result),
       unit: row.cell(columns.unit),
       detection_limit: row.cell(columns.detection_limit),
+      is_loq_first: columns.is_loq_first,
+      later_lod: row.cell(columns.later_lod),
       later_loq: row.cell(columns.later_loq),
     },
     supplier_limit: supplier_limit_of(row, columns.supplier_limit, separator),
@@ -205,6 +207,8 @@ fn read_entry(row: Row, columns: Columns, separator: csv.Separator, names_test: 
       and line.reported.result == row.cell(columns.result)
       and line.reported.unit == row.cell(columns.unit)
       and line.reported.detection_limit == row.cell(columns.detection_limit)
+      and line.reported.is_loq_first == columns.is_loq_first
+      and line.reported.later_lod == row.cell(columns.later_lod)
       and line.reported.later_loq == row.cell(columns.later_loq)
       and line.supplier_limit == supplier_limit_of(row, columns.supplier_limit, separator)
       and line.are_clear

@@ -306,6 +306,12 @@ test "a second column of results isn't ignored" {
   expect outline("Lot,A\nTest,Result,Result date,Retest date\npH,5") == "A: pH=5"
 }
 
+test "headings are refused if a column of LOQs would go unread" {
+  expect outline("Test,Result,{each("LOD", "LOQ")},LOQ,LOQ")
+    == "1: two columns have the same meaning"
+  expect outline("Lot,A\nTest,Result,LOQ,LOD,LOQ\npH,5") == "A: pH=5"
+}
+
 test "results aren't ignored because of how their column is headed" {
   expect outline("Lot,A\nTest,Result,{each("Re-test", "Final result")}\nLead,1 ppm,50 ppm")
     == "2: two columns have the same meaning"

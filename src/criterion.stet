@@ -81,7 +81,8 @@ fn judge_amount(rule: NumericLimit, stated: Amount) -> Judgment {
 
 fn judge_numeric(rule: NumericLimit, found: Finding) -> Judgment {
   match found {
-    :measured(stated) | :below_detection(stated) => judge_amount(rule, stated)
+    :measured(stated) | :below_detection(stated) | :below_loq(stated) => judge_amount(rule, stated)
+    :below_unstated_loq(_) => cannot_judge("no quantitation limit is given")
     :not_detected | :absent_in(_) | :bare_nd | :below_unstated_limit => {
       cannot_judge(no_detection_limit)
     }
@@ -147,7 +148,9 @@ fn judge_absence(needed: Sample?, found: Finding) -> Judgment {
       verdict: :failing,
       reason: "some was found",
     }
-    :measured(_) | :complies => cannot_judge("doesn't say that none was found")
+    :measured(_) | :below_loq(_) | :below_unstated_loq(_) | :complies => {
+      cannot_judge("doesn't say that none was found")
+    }
     :bare_nd => cannot_judge("ND may also mean not determined")
     :below_unstated_limit => cannot_judge(no_detection_limit)
     else => judge_any(found)
@@ -176,7 +179,7 @@ pub fn Criterion.judge(self, reported: Reported, mark: DecimalMark) -> Judgment 
 
   // A numeric limit is only met by an amount that's assessed as inside it.
   claim if self is :numeric(rule) {
-    if said is :measured(stated) | :below_detection(stated) {
+    if said is :measured(stated) | :below_detection(stated) | :below_loq(stated) {
       (result.verdict is :passing) == (rule.assess(stated) is :compared(:inside))
         and (result.verdict is :failing) == (rule.assess(stated) is :compared(:outside))
     } else {
@@ -187,7 +190,7 @@ pub fn Criterion.judge(self, reported: Reported, mark: DecimalMark) -> Judgment 
   // Words such as "<LOQ" meet it only as a bound in a unit that converts. `finding.read` claims
   // that this bound is a figure on their line.
   claim if self is :numeric(rule) and reported.says_below_limit() and result.verdict is :passing {
-    said is :below_detection(bound) and bound.unit.kind == rule.unit.kind
+    said is :below_detection(bound) | :below_loq(bound) and bound.unit.kind == rule.unit.kind
   }
 
   // A limit of absence is met just when none was found, in a large enough sample if it names one.
@@ -242,7 +245,8 @@ pub fn Criterion.can_be_judged_by(self, theirs: Reported, mark: DecimalMark) -> 
   if self is :complies or theirs.word() is :not_reported { return false }
   match finding.read(theirs, mark) {
     :measured(stated) => stated.extent is :bounded(_)
-    :below_detection(_) | :below_unstated_limit | :not_detected | :absent_in(_) | :bare_nd => true
+    :below_detection(_) | :below_loq(_) | :below_unstated_loq(_) | :below_unstated_limit => true
+    :not_detected | :absent_in(_) | :bare_nd => true
     :detected | :complies | :does_not_comply | :unreadable => self is :wording(_)
     :not_reported => false
   }
@@ -297,7 +301,9 @@ pub fn Criterion.is_outside_theirs(
   theirs: Reported,
   mark: DecimalMark,
 ) -> Bool {
-  :measured(stated) | :below_detection(stated) = finding.read(reported, mark) else return false
+  // An LOD that's above the LOQ before it mustn't bring "<LOQ" within their limit.
+  :measured(stated) | :below_detection(stated) | :below_loq(stated) | :below_unstated_loq(stated) =
+    finding.read(Reported { ..reported, later_lod: "" }, mark) else return false
   (bounds, unit) = finding.read_numeric_limit(theirs, stated.unit, mark) else return false
   may_be_negative = if self is :numeric(rule) { rule.may_be_negative() } else { true }
   supplier_limit.rules_out(bounds, unit, stated, may_be_negative)

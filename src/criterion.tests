@@ -141,14 +141,23 @@ test "ND means nothing without a detection limit" {
   expect verdicts("{words} (LOD 1 ppm)") == [:passing, :passing, doubt, doubt, doubt]
 }
 
-test "words such as <LOQ are judged as ND is with the same figure" {
-  (words, detail) = (each("<LOQ", "below detection limit", "BDL"), each("", " (LOD 1)", " (< 11)"))
+test "words such as BDL are judged as ND is with the same figure, and <LOQ with the same LOQ" {
+  (words, detail) = (each("<LOD", "below detection limit", "BDL"), each("", " (LOD 1)", " (< 11)"))
   unit = each("", "ppm", "%", "mg/L")
   detection_limit =
     each("0.5", "10.05", "10.06", "5 ppb", "low", if detail == "" { "0" } else { "" })
   criterion = each(at_most_ten_ppm(), Criterion.absent(none), absent_in("25 g"), Criterion.complies)
+  as_nd = criterion.judge(Reported { result: "ND" + detail, unit, detection_limit }, :point)
   expect criterion.judge(Reported { result: words + detail, unit, detection_limit }, :point)
-    == criterion.judge(Reported { result: "ND" + detail, unit, detection_limit }, :point)
+    == as_nd
+
+  result = "<LOQ" + detail.replace("LOD", "LOQ")
+  as_loq = criterion.judge(Reported { result, unit, detection_limit, is_loq_first: true }, :point)
+  if criterion is :absent(_) and not as_nd.reason.starts_with("can't read") {
+    expect as_loq == cannot_judge("doesn't say that none was found")
+  } else {
+    expect as_loq == as_nd
+  }
 }
 
 test "words such as <LOQ mean nothing without a figure, except as a text limit's own" {

@@ -1,24 +1,39 @@
 // Reads what a result line says, without regard to any specification.
 import unicode
 import ./amount { Amount, Bounds, Edge, after_phrase }
+import ./fraction { Fraction }
 import ./names
 import ./number { DecimalMark, Number }
 import ./units { Unit }
 
-// The cells of a line that make up its result. All but the first may be blank. `later_loq` is
-// under an LOQ heading that comes after the `detection_limit`'s, and is only read for "<LOQ".
+// The cells of a line that make up its result. All but the first may be blank. `detection_limit` is
+// under the first heading for an LOD or an LOQ. Only "<LOQ" asks which that is, or reads later
+// ones.
 pub data Reported {
   result: Text,
   unit: Text = "",
   detection_limit: Text = "",
+  is_loq_first: Bool = false,
+  later_lod: Text = "",
   later_loq: Text = "",
 }
 
 // Returns the cells as one phrase, leaving out those that are blank, a dash or a repeated unit.
-pub fn Reported.text(self) -> Text {
+pub fn Reported.text(self) -> Text { @with_limits([("LOD", @detection_limit)]) }
+
+// Returns that phrase for the report, where words such as "<LOQ" have their LOQ too.
+pub fn Reported.shown(self) -> Text {
+  if not (below_limit_wording(names.tidy(@result))?.names_loq else false) { return @text() }
+  @with_limits([(if @is_loq_first { "LOQ" } else { "LOD" }, @detection_limit), ("LOQ", @later_loq)])
+}
+
+fn Reported.with_limits(self, limits: [(Str, Str)]) -> Text {
   var text = copy @result
   if not is_blank(@unit) and not text.ends_with(" {@unit}") { text.add(" {@unit}") }
-  if not is_blank(@detection_limit) { text.add(" (LOD {@detection_limit})") }
+  for (label, cell) in limits {
+    if not is_blank(cell) { text.add(" ({label} {cell})") }
+  }
+
   names.tidy(text)
 }
 
@@ -29,8 +44,10 @@ pub data Sample { size: Number, unit: Unit }
 
 pub type Finding =
   | measured(Amount)
-  | below_detection(Amount)  // "Not detected" or "<LOQ", with the bound that its figure sets.
-  | below_unstated_limit     // "<LOQ" or the like, with no figure.
+  | below_detection(Amount)     // "Not detected" or "BDL", with the bound that its figure sets.
+  | below_loq(Amount)           // "<LOQ" or the like, with the bound that its highest figure sets.
+  | below_unstated_loq(Amount)  // The same, but each of its figures is only a detection limit.
+  | below_unstated_limit        // "<LOQ", "BDL" or the like, with no figure.
   | not_detected
   | absent_in(Sample)
   | detected
@@ -151,11 +168,8 @@ fn DetectionLimit.bound(self) -> Amount {
   Amount { extent: :bounded(Bounds { low: none, high }), unit: @unit }
 }
 
-// Returns none if their units don't convert.
-fn higher(first: DetectionLimit, second: DetectionLimit) -> DetectionLimit? {
-  converted = second.number.times_ten_to(try second.unit.shift_to(first.unit))
-  if converted.fraction().compare(first.number.fraction()) > 0 { second } else { first }
-}
+// Returns the limit in the base unit of its kind.
+fn DetectionLimit.level(self) -> Fraction { @number.times_ten_to(@unit.power).fraction() }
 
 // Reads a detection limit such as "(LOD 0.1 ppm)", "(< 0.1 ppm)" or "0.1".
 fn read_detection_limit(text: Str, unit_column: Str, mark: DecimalMark) -> DetectionLimit? {
@@ -174,22 +188,21 @@ fn gives_no_limit(column: Str) -> Bool {
   plain_wording(column.trim().lower_ascii()) is :not_reported
 }
 
-// Returns the higher of the limit and the column's, if that gives one.
-fn raised_by(
-  limit: DetectionLimit,
-  column: Str,
-  unit_column: Str,
-  mark: DecimalMark,
-) -> DetectionLimit? {
-  if gives_no_limit(column) { return limit }
-  higher(limit, try read_detection_limit(column, unit_column, mark))
-}
+// Returns none if the cells give no figure, or one that can't be read or converted.
+fn highest_figure(cells: [Str], unit_column: Str, mark: DecimalMark) -> DetectionLimit? {
+  var highest: DetectionLimit? = none
+  for cell in cells {
+    if gives_no_limit(cell) { continue }
+    figure = try read_detection_limit(cell, unit_column, mark)
+    if highest is some(other) {
+      if figure.unit.kind != other.unit.kind { return none }
+      if figure.level().compare(other.level()) <= 0 { continue }
+    }
 
-// Reads the line's detection limit, from the `detail` after the result's words or from its column.
-fn read_figure(detail: Str, reported: Reported, mark: DecimalMark) -> DetectionLimit? {
-  (column, unit) = (reported.detection_limit.trim(), reported.unit[..])
-  if detail.is_empty() { return read_detection_limit(column, unit, mark) }
-  raised_by(try read_detection_limit(detail, unit, mark), column, unit, mark)
+    highest = figure
+  }
+
+  highest
 }
 
 // Beside a result in words, anything in the unit's cell but a unit may change what the words mean.
@@ -215,26 +228,42 @@ fn read_absence(bare: Finding, detail: Str, reported: Reported, mark: DecimalMar
     return if is_plain_unit(reported.unit) { bare } else { none }
   }
 
-  :below_detection((try read_figure(detail, reported, mark)).bound())
+  :below_detection(
+    (try highest_figure([detail, reported.detection_limit], reported.unit, mark)).bound()
+  )
+}
+
+// Returns true if a cell that may have an LOQ has a figure, and doesn't call it a detection limit.
+fn gives_loq(cell: Str) -> Bool {
+  text = without_brackets(cell)
+  rest = after_phrase(text, "loq") else text
+  not gives_no_limit(cell)
+    and ["detection limit", "lod", "dl"].all(label => after_phrase(rest, label) is none)
+}
+
+// Returns the cells that may have a figure for these words.
+fn Reported.figure_cells(self, words: BelowLimit) -> List<Str> {
+  if not words.names_loq { return [words.detail, @detection_limit] }
+  [words.detail, @detection_limit, @later_lod, @later_loq]
 }
 
 fn read_below_limit(words: BelowLimit, reported: Reported, mark: DecimalMark) -> Finding? {
   detail = words.detail
-  if detail.is_empty() and gives_no_limit(reported.detection_limit) {
-    return if units.read(reported.unit) is none { none } else { :below_unstated_limit }
-  }
-
   if not (detail.is_empty() or is_labeled_limit(detail) or is_bracketed_figure(detail, mark)) {
     return none
   }
 
-  // "<LOQ" allows any value up to the LOQ, even if a lower LOD comes first on its line.
-  var limit = try read_figure(detail, reported, mark)
-  if words.names_loq {
-    limit = try raised_by(limit, reported.later_loq, reported.unit, mark)
+  cells = reported.figure_cells(words)
+  if cells.all(cell => gives_no_limit(cell)) {
+    return if units.read(reported.unit) is none { none } else { :below_unstated_limit }
   }
 
-  :below_detection(limit.bound())
+  bound = (try highest_figure(cells, reported.unit, mark)).bound()
+  if not words.names_loq { return :below_detection(bound) }
+  has_loq = gives_loq(detail)
+    or (reported.is_loq_first and gives_loq(reported.detection_limit))
+    or gives_loq(reported.later_loq)
+  if has_loq { :below_loq(bound) } else { :below_unstated_loq(bound) }
 }
 
 // Whether the result's cell starts with words such as "<LOQ" or "BDL".
@@ -259,7 +288,8 @@ spec fn is_less_than(bound: Amount, cell: Str, unit_column: Str, mark: DecimalMa
 spec fn Reported.gives_figure_of(self, bound: Amount, mark: DecimalMark) -> Bool {
   below_limit_wording(names.tidy(@result)) is some(words)
     and (is_less_than(bound, words.detail, @unit, mark)
-      or is_less_than(bound, @detection_limit.trim(), @unit, mark)
+      or is_less_than(bound, @detection_limit, @unit, mark)
+      or is_less_than(bound, @later_lod, @unit, mark)
       or is_less_than(bound, @later_loq, @unit, mark))
 }
 
@@ -269,7 +299,9 @@ pub fn read(reported: Reported, mark: DecimalMark) -> Finding {
   // Words such as "<LOQ" are less than a figure on their line, or else they say nothing.
   claim if reported.says_below_limit() {
     match result {
-      :below_detection(bound) => reported.gives_figure_of(bound, mark)
+      :below_detection(bound) | :below_loq(bound) | :below_unstated_loq(bound) => {
+        reported.gives_figure_of(bound, mark)
+      }
       else => result is :below_unstated_limit | :unreadable
     }
   }

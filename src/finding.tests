@@ -76,19 +76,26 @@ fn below_limit_words() -> Text {
   each(words, words.upper_ascii())
 }
 
+// Returns what the words mean on a line whose highest figure is 0.1 ppm.
+fn below_a_tenth(words: Str, has_loq: Bool) -> Finding {
+  bound = stated("< 0.1 ppm")
+  if not words.lower_ascii().has('q') { return :below_detection(bound) }
+  if has_loq { :below_loq(bound) } else { :below_unstated_loq(bound) }
+}
+
 test "words such as <LOQ are less than the figure that their line gives" {
   words = below_limit_words()
-  expected = Finding.below_detection(stated("< 0.1 ppm"))
-  expect found("{words} (LOD 0.1 ppm)") == expected
-  expect found("{words}(LOQ = 0.1)", "ppm", "n/a") == expected
-  expect found(words, "ppm", "0.1") == expected
-  expect found("{words} (< 50 ppb)", "", "0.1 ppm") == expected
-  expect found("{words} (DL 0.1 ppm)", "", "50 ppb") == expected
+  (with_loq, without_loq) = (below_a_tenth(words, true), below_a_tenth(words, false))
+  expect found("{words} (LOD 0.1 ppm)") == without_loq
+  expect found("{words}(LOQ = 0.1)", "ppm", "n/a") == with_loq
+  expect found(words, "ppm", "0.1") == without_loq
+  expect found("{words} (< 50 ppb)", "", "0.1 ppm") == with_loq
+  expect found("{words} (DL 0.1 ppm)", "", "50 ppb") == without_loq
 }
 
 test "after words such as <LOQ, but not ND, a figure in round brackets needs no label" {
   words = below_limit_words()
-  expected = Finding.below_detection(stated("< 0.1 ppm"))
+  expected = below_a_tenth(words, true)
   expect found("{words} (0.1 ppm)", "", each("", "50 ppb")) == expected
   expect found("{words}( 0.1 )", "ppm") == expected
   expect found("{words} (50 ppb)", "", "0.1 ppm") == expected
@@ -148,4 +155,14 @@ test "a result in the unit's cell isn't missing" {
 test "a unit that's in both cells is shown once" {
   expect Reported { result: each("5", "5 mg"), unit: "mg" }.text() == "5 mg"
   expect Reported { result: "5 mg", unit: "g" }.text() == "5 mg g"
+}
+
+test "only words such as <LOQ show the LOQ column by that name, after an LOD that's before it" {
+  lod_first = Reported { result: "BLQ", detection_limit: "n/a", later_loq: "2" }
+  loq_first = Reported { result: "BLQ", detection_limit: "2", is_loq_first: true, later_lod: "1" }
+  expect lod_first.shown() == "BLQ (LOD n/a) (LOQ 2)"
+  expect loq_first.shown() == "BLQ (LOQ 2)"
+  result = each("ND", "BDL", "<LOD", "5")
+  expect Reported { ..lod_first, result }.shown() == "{result} (LOD n/a)"
+  expect Reported { ..loq_first, result }.shown() == "{result} (LOD 2)"
 }

@@ -14,12 +14,15 @@ pub data LimitColumns {
   max: LimitColumn? = none,
 }
 
+// `count` is the number of columns. `width` also counts the blank cells that end the row of
+// headings, and is none if there's no such row.
+//
+// `detection_limit` is the first column for an LOD or an LOQ, and the `later_` ones come after it.
+//
 // A heading that spans two columns is written only over the first. So a column with no heading just
 // after the result's may hold a `second_result`. `is_limit_next` says whether that column is headed
-// as a limit or a detection limit, and so has numbers of its own. `later_loq` is a column headed
-// LOQ that comes after the first for a detection limit. `width` is that of the row of headings, if
-// there is one. `is_ignored` marks each column after the test's that isn't for a result, its unit
-// or any kind of limit.
+// as a limit or a detection limit, and so has numbers of its own. `is_ignored` marks each column
+// after the test's that isn't for a result, its unit or any kind of limit.
 pub data Columns {
   count: Int,
   width: Int? = none,
@@ -27,6 +30,8 @@ pub data Columns {
   result: Int,
   unit: Int?,
   detection_limit: Int?,
+  is_loq_first: Bool = false,
+  later_lod: Int? = none,
   later_loq: Int? = none,
   second_result: Int? = none,
   is_limit_next: Bool = false,
@@ -47,6 +52,9 @@ table heading_of(key: Str) -> Heading? {
 }
 
 fn meaning_of(cell: Str) -> Heading? { heading_of(names.key(cell)) }
+
+fn heads_loq(cell: Str) -> Bool { names.key(cell) == "loq" }
+fn heads_lod(cell: Str) -> Bool { meaning_of(cell) is :detection_limit and not heads_loq(cell) }
 
 pub const lot_in_column = "a lot needs a header line, and can't be a column"
 
@@ -208,16 +216,19 @@ pub fn read_headings(row: Row, current: Columns) -> Columns? {
 
   if may_start_lot(row.cells) { fail row.invalid(lot_in_column) }
 
+  detection_limit = meanings.find(:detection_limit)
+  is_loq_first = heads_loq(row.cell(detection_limit))
   if is_repeated(meanings, :test_name)
       or is_repeated(meanings, :result_value)
       or is_repeated(meanings, :unit)
-      or row.cells.count(cell => heads_results(cell)) > 1 {
+      or row.cells.count(cell => heads_results(cell)) > 1
+      or row.cells.count(cell => heads_loq(cell)) > (if is_loq_first { 2 } else { 1 }) {
     fail row.invalid("two columns have the same meaning")
   }
 
   next = row.cell(result + 1)
-  detection_limit = meanings.find(:detection_limit)
-  loq = row.cells.find_last_where(cell => names.key(cell) == "loq")
+  lod = row.cells.find_last_where(cell => heads_lod(cell))
+  loq = row.cells.find_last_where(cell => heads_loq(cell))
   Columns {
     count: row.cells.size,
     width: row.width,
@@ -225,6 +236,8 @@ pub fn read_headings(row: Row, current: Columns) -> Columns? {
     result,
     unit: meanings.find(:unit),
     detection_limit,
+    is_loq_first,
+    later_lod: if lod == detection_limit { none } else { lod },
     later_loq: if loq == detection_limit { none } else { loq },
     second_result: if next.is_empty() { result + 1 } else { none },
     is_limit_next: heads_any_limit(next),

@@ -650,9 +650,9 @@ test "words such as <LOQ take their figure from the LOQ column" with scenarios {
     """
   expected = """
     certificate,lot,outcome,line,test,result,limit,verdict,note
-    c.csv,A,PASS,3,Lead,"<LOQ ppm (LOD 0.05)","NMT 0.5 ppm","pass","every value it allows passes"
-    c.csv,A,PASS,4,Cadmium,BLQ ppb (LOD 20),NMT 0.2 ppm,pass,every value it allows passes
-    c.csv,A,PASS,5,Methanol,Below loq % (LOD 0.01),NMT 3000 ppm,pass,every value it allows passes
+    c.csv,A,PASS,3,Lead,"<LOQ ppm (LOQ 0.05)","NMT 0.5 ppm","pass","every value it allows passes"
+    c.csv,A,PASS,4,Cadmium,BLQ ppb (LOQ 20),NMT 0.2 ppm,pass,every value it allows passes
+    c.csv,A,PASS,5,Methanol,Below loq % (LOQ 0.01),NMT 3000 ppm,pass,every value it allows passes
 
     """
   with_tool(() => {
@@ -747,9 +747,9 @@ test "<LOQ passes or fails only if every value below its figure would" with scen
     """
   expected = """
     certificate,lot,outcome,line,test,result,limit,verdict,note
-    c.csv,A,FAIL,3,Lead,"<LOQ ppm (LOD 0.55)","NMT 0.5 ppm","pass","every value it allows passes"
-    c.csv,A,FAIL,4,Cadmium,"<LOQ ppm (LOD 0.26)","NMT 0.2 ppm","cannot judge","allows both passing and failing values"
-    c.csv,A,FAIL,5,Zinc,BLQ ppm (LOD 4.5),NLT 5 ppm,FAIL,every value it allows fails
+    c.csv,A,FAIL,3,Lead,"<LOQ ppm (LOQ 0.55)","NMT 0.5 ppm","pass","every value it allows passes"
+    c.csv,A,FAIL,4,Cadmium,"<LOQ ppm (LOQ 0.26)","NMT 0.2 ppm","cannot judge","allows both passing and failing values"
+    c.csv,A,FAIL,5,Zinc,BLQ ppm (LOQ 4.5),NLT 5 ppm,FAIL,every value it allows fails
 
     """
   with_tool(() => {
@@ -778,8 +778,8 @@ test "<LOQ is held with no figure, one that doesn't convert, or a second that's 
   expected = """
     certificate,lot,outcome,line,test,result,limit,verdict,note
     c.csv,A,HOLD,3,Lead,"<LOQ ppm","NMT 0.5 ppm","cannot judge","no detection limit is given"
-    c.csv,A,HOLD,4,Cadmium,BLQ mg/L (LOD 0.01),NMT 0.2 ppm,cannot judge,can't convert mg/L to ppm
-    c.csv,A,HOLD,5,Methanol,"<LOQ (100 ppm) (LOD 0.5 %)","NMT 3000 ppm","cannot judge","allows both passing and failing values"
+    c.csv,A,HOLD,4,Cadmium,BLQ mg/L (LOQ 0.01),NMT 0.2 ppm,cannot judge,can't convert mg/L to ppm
+    c.csv,A,HOLD,5,Methanol,"<LOQ (100 ppm) (LOQ 0.5 %)","NMT 3000 ppm","cannot judge","allows both passing and failing values"
 
     """
   with_tool(() => {

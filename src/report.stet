@@ -13,8 +13,8 @@ fn Entry.cells(self) -> List<Text> { [@line, @test, @result, @limit, @verdict.la
 fn result_text(judged: JudgedLine) -> Text {
   line = judged.line
   if not line.are_clear { return line.text }
-  if not judged.is_by_supplier_limit { return line.reported.text() }
-  "{line.reported.result} [{line.limit_as_result().text()}]"
+  if not judged.is_by_supplier_limit { return line.reported.shown() }
+  "{line.reported.result} [{line.limit_as_result().shown()}]"
 }
 
 // A test has a row for each of its results, or a single row if it has none.
@@ -100,7 +100,7 @@ pub fn certificate_csv(name: Str, lots: [LotReview]) -> Text {
       rows.push([
         "{line.number}",
         line.test,
-        line.reported.text(),
+        line.reported.shown(),
         "",
         if concern is none { "" } else { Verdict.unjudgeable.label },
         concern else "not in the specification",

@@ -84,11 +84,11 @@ fn judge_line(requirement: Requirement, line: Line, settings: Settings) -> Judgm
     }
   }
 
-  // Such a word meets a numeric limit only by a bound, a range or a detection limit of theirs.
+  // Such a word meets a numeric limit only by a bound, a range, an LOD or an LOQ of theirs.
   claim if is_word and requirement.criterion is :numeric(_) and result.verdict is :passing {
     is_by_limit and match finding.read(judged, settings.mark) {
       :measured(stated) => stated.extent is :bounded(_)
-      :below_detection(_) => true
+      :below_detection(_) | :below_loq(_) => true
       else => false
     }
   }

@@ -454,21 +454,23 @@ test "a test that needs a figure, or a footnoted one, is also held outside their
 
 test "every other reason to hold a line applies to a result such as <LOQ" {
   (cells, reason) = each(
-    (";<LOQ;ppm;1;OOS", "another cell says that it failed"),
-    (";<LOQ;ppm;1;Pending", "another cell says that it wasn't tested"),
-    (";<LOQ;ppm;1;{each(">", "OK;5")}", "the line has a stray cell"),
-    ("2 to 8;<LOQ;ppm;1", "outside the supplier's own limit"),
+    (";<LOQ (1);ppm;1;OOS", "another cell says that it failed"),
+    (";<LOQ (1);ppm;1;Pending", "another cell says that it wasn't tested"),
+    (";<LOQ (1);ppm;1;{each(">", "OK;5")}", "the line has a stray cell"),
+    ("2 to 8;<LOQ (1);ppm;1", "outside the supplier's own limit"),
   )
   expect judged_beside("NMT 10 ppm", cells).judgment == cannot_judge(reason)
 }
 
-test "their limit of <LOQ is used as their ND is" {
+test "their limit of BDL is used as their ND is" {
   (ours, rest) = (each(our_limits), each("ppm;1", "ppm;50", "mg/L;1"))
   result = each("Complies", "5")
-  expect judged_beside(ours, "<LOQ;{result};{rest}").judgment
+  expect judged_beside(ours, "BDL;{result};{rest}").judgment
     == judged_beside(ours, "ND;{result};{rest}").judgment
-  expect judged_beside("NMT 10 ppm", "<LOQ;Complies;ppm").judgment
+  expect judged_beside("NMT 10 ppm", "{each("BDL", "<LOQ")};Complies;ppm").judgment
     == cannot_judge("no detection limit is given")
+  expect judged_beside(ours, "<LOQ (1);5;{rest}").judgment
+    == judged_beside(ours, "ND;5;{rest}").judgment
 }
 
 // The cells are the result, its unit, and the figures under LOD and LOQ.
@@ -481,7 +483,9 @@ fn beside_lod_and_loq(limit: Str, cells: Str) -> Verdict {
 
 test "a lower LOD doesn't decide a result of <LOQ whose line gives its LOQ too" {
   words = each("<LOQ", "below loq", "BLQ", "BQL", "<LOQ (0.1)")
-  expect beside_lod_and_loq("NMT 0.5 ppm", "{words},ppm,0.2,{each("0.5", "", "n/a")}") == :passing
+  expect beside_lod_and_loq("NMT 0.5 ppm", "{words},ppm,0.2,0.5") == :passing
+  expect beside_lod_and_loq("NMT 0.5 ppm", "{words},ppm,0.2,{each("", "n/a")}")
+    == if words == "<LOQ (0.1)" { :passing } else { :unjudgeable }
   expect beside_lod_and_loq("NMT 0.5 ppm", "{words},ppm,{each("0.2,0.6", "0.6,0.2", "0.2,high")}")
     == :unjudgeable
   expect beside_lod_and_loq("NLT 5 ppm", "{words},ppm,1,4") == :failing
@@ -491,7 +495,25 @@ test "a lower LOD doesn't decide a result of <LOQ whose line gives its LOQ too" 
 test "any other result reads just the first of two such columns, and a later one is no figure alone" {
   result = each("ND", "<LOD", "BDL", "<DL", "below detection limit", "0.3")
   expect beside_lod_and_loq("NMT 0.5 ppm", "{result},ppm,0.2,0.6") == :passing
-  expect beside_lod_and_loq("NMT 0.5 ppm", "{each("ND", "<LOQ")},ppm,,0.2") == :unjudgeable
+  expect beside_lod_and_loq("NMT 0.5 ppm", "{each("ND", "BDL")},ppm,,0.2") == :unjudgeable
+}
+
+fn lead_judgment(limit: Str, layout: Str) -> Judgment {
+  standard = specification.read("test,limit,rounding\nLead,{limit},none")
+  lot = certificate.read("Lot,A\n{layout}", ',', name => name == "Lead").lots[0]
+  review_lot(standard, lot, Settings { uses_supplier_limits: true }).tests[0].results[0].judgment
+}
+
+test "showing the LOQ doesn't change which text limits are met" {
+  layout = "Test,Result,LOD,LOQ\nLead,<LOQ,,2"
+  expect lead_judgment("text: <LOQ", layout).verdict == :passing
+  expect lead_judgment("text: <LOQ (LOQ 2)", layout).verdict == :unjudgeable
+}
+
+test "a detection limit doesn't release a <LOQ that's outside the supplier's own limit" {
+  (limit, cells) = each(("NMT 10 ppm", "ppm,<LOQ,1,3"), ("text: <LOQ (LOD 1)", ",<LOQ (LOD 1)"))
+  expect lead_judgment(limit, "Test,Limit,Unit,Result,LOQ,LOD\nLead,2 to 8,{cells}")
+    == cannot_judge("outside the supplier's own limit")
 }
 
 table OwnLabel | text: Str           | is_loq: Bool {
