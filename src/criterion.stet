@@ -1,7 +1,7 @@
 // Judges one result against what the specification asks of its test, and says why.
 import big { Integer, exponents_add, power }
 import ./amount { Amount }
-import ./finding { Finding, Reported, Sample }
+import ./finding { DetectionLimit, Finding, LoqPlace, Reported, Sample }
 import ./fraction { Fraction }
 import ./limit { Fit }
 import ./names
@@ -233,6 +233,63 @@ pub fn Criterion.judge(self, reported: Reported, mark: DecimalMark) -> Judgment 
       if names.key(reported.text()) == names.key(wanted) { return Judgment { verdict: :passing } }
       cannot_judge("not the wording that the limit asks for")
     }
+  }
+}
+
+// If a/b < c/d <= e/f, then a/b < e/f.
+proof fn below_is_transitive(a: Int, b: Int, c: Int, d: Int, e: Int, f: Int) {
+  require b > 0 and d > 0 and f > 0
+  claim if a * d < c * b and c * f <= e * d { a * f < e * b }
+}
+
+proof fn higher_bound_allows_more(
+  rule: NumericLimit,
+  loq: DetectionLimit,
+  bound: Amount,
+  value: Fraction,
+) {
+  require loq.is_within(bound)
+  claim if rule.allows(loq.bound(), value) { rule.allows(bound, value) }
+
+  if bound.extent is :bounded(bounds) and bounds.high is some(edge) {
+    (low, m) = (loq.number.digits.value(), loq.number.exponent + loq.unit.power)
+    (high, n) = (edge.number.digits.value(), edge.number.exponent + bound.unit.power)
+    steps = rule.places - rule.unit.power
+    shared_powers_cancel(high, n, low, m)
+    shared_powers_cancel(high, n + steps, low, m + steps)
+    below_is_transitive(
+      value.numerator.value(),
+      value.denominator.value(),
+      low * power(10, m + steps),
+      power(10, -(m + steps)),
+      high * power(10, n + steps),
+      power(10, -(n + steps)),
+    )
+  }
+}
+
+// "<LOQ" meets a numeric limit only if its line has an LOQ, and every value below that would pass.
+pub proof fn all_below_loq_would_pass(
+  rule: NumericLimit,
+  reported: Reported,
+  mark: DecimalMark,
+  place: LoqPlace,
+  value: Fraction,
+  rounded: Integer,
+) {
+  require reported.says_below_loq()
+  require Criterion.numeric(rule).judge(reported, mark).verdict is :passing
+  claim any given: LoqPlace { reported.loq_in(given, mark) is not none }
+  claim if reported.loq_in(place, mark) is some(loq) {
+    loq.unit.kind == rule.unit.kind
+      and if rule.allows(loq.bound(), value) and rule.limit.rounds_to(value, rounded.value()) {
+        rule.limit.would_pass(value, rounded.value())
+      }
+  }
+
+  if finding.read(reported, mark) is :below_loq(bound)
+      and reported.loq_in(place, mark) is some(loq) {
+    higher_bound_allows_more(rule, loq, bound, value)
   }
 }
 

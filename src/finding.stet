@@ -1,7 +1,7 @@
 // Reads what a result line says, without regard to any specification.
+import big { power }
 import unicode
 import ./amount { Amount, Bounds, Edge, after_phrase }
-import ./fraction { Fraction }
 import ./names
 import ./number { DecimalMark, Number }
 import ./units { Unit }
@@ -161,15 +161,44 @@ fn is_bracketed_figure(detail: Str, mark: DecimalMark) -> Bool {
     and amount.read_single(inside, mark) is not none
 }
 
-data DetectionLimit { number: Number, unit: Unit }
+pub data DetectionLimit { number: Number, unit: Unit }
 
-fn DetectionLimit.bound(self) -> Amount {
+pub fn DetectionLimit.bound(self) -> Amount {
   high = Edge { number: @number, is_included: false }
   Amount { extent: :bounded(Bounds { low: none, high }), unit: @unit }
 }
 
-// Returns the limit in the base unit of its kind.
-fn DetectionLimit.level(self) -> Fraction { @number.times_ten_to(@unit.power).fraction() }
+// Whether it's no higher than this number, once both are in the base unit of their kind.
+spec fn DetectionLimit.is_at_most(self, number: Number, unit: Unit) -> Bool {
+  (own, other) = (@number.exponent + @unit.power, number.exponent + unit.power)
+  @unit.kind == unit.kind
+    and @number.digits.value() * power(10, own) * power(10, -other)
+      <= number.digits.value() * power(10, other) * power(10, -own)
+}
+
+proof fn order_is_transitive(low: DetectionLimit, middle: DetectionLimit, high: DetectionLimit) {
+  claim if low.is_at_most(middle.number, middle.unit)
+      and middle.is_at_most(high.number, high.unit) {
+    low.is_at_most(high.number, high.unit)
+  }
+}
+
+// Returns none if their units don't convert.
+fn higher(first: DetectionLimit, second: DetectionLimit) -> DetectionLimit? {
+  claim if result is some(top) {
+    (top == first or top == second)
+      and first.is_at_most(top.number, top.unit)
+      and second.is_at_most(top.number, top.unit)
+  }
+
+  if first.unit.kind != second.unit.kind { return none }
+  in_base_unit = second.number.times_ten_to(second.unit.power).fraction()
+  if in_base_unit.compare(first.number.times_ten_to(first.unit.power).fraction()) > 0 {
+    second
+  } else {
+    first
+  }
+}
 
 // Reads a detection limit such as "(LOD 0.1 ppm)", "(< 0.1 ppm)" or "0.1".
 fn read_detection_limit(text: Str, unit_column: Str, mark: DecimalMark) -> DetectionLimit? {
@@ -188,18 +217,42 @@ fn gives_no_limit(column: Str) -> Bool {
   plain_wording(column.trim().lower_ascii()) is :not_reported
 }
 
+// Whether the cell has a figure that converts to this one's unit, and is no higher.
+spec fn DetectionLimit.reaches(self, cell: Str, unit_column: Str, mark: DecimalMark) -> Bool {
+  read_detection_limit(cell, unit_column, mark) is some(figure)
+    and figure.is_at_most(@number, @unit)
+}
+
 // Returns none if the cells give no figure, or one that can't be read or converted.
 fn highest_figure(cells: [Str], unit_column: Str, mark: DecimalMark) -> DetectionLimit? {
+  claim if result is some(top) {
+    (any cell in cells { read_detection_limit(cell, unit_column, mark) == top })
+      and every cell in cells { gives_no_limit(cell) or top.reaches(cell, unit_column, mark) }
+  }
+
   var highest: DetectionLimit? = none
-  for cell in cells {
-    if gives_no_limit(cell) { continue }
-    figure = try read_detection_limit(cell, unit_column, mark)
-    if highest is some(other) {
-      if figure.unit.kind != other.unit.kind { return none }
-      if figure.level().compare(other.level()) <= 0 { continue }
+  for at, cell in cells {
+    invariant if highest is some(top) {
+      any done in cells[..at] { read_detection_limit(done, unit_column, mark) == top }
     }
 
-    highest = figure
+    invariant every done in cells[..at] {
+      gives_no_limit(done) or (highest is some(top) and top.reaches(done, unit_column, mark))
+    }
+
+    if gives_no_limit(cell) { continue }
+    figure = try read_detection_limit(cell, unit_column, mark)
+    so_far = highest else figure
+    raised = try higher(so_far, figure)
+    prove every done in cells[..at] {
+      gives_no_limit(done) or raised.reaches(done, unit_column, mark)
+    } by {
+      if read_detection_limit(done, unit_column, mark) is some(lower) {
+        order_is_transitive(lower, so_far, raised)
+      }
+    }
+
+    highest = raised
   }
 
   highest
@@ -248,6 +301,14 @@ fn Reported.figure_cells(self, words: BelowLimit) -> List<Str> {
 }
 
 fn read_below_limit(words: BelowLimit, reported: Reported, mark: DecimalMark) -> Finding? {
+  claim if result
+      is some(:below_detection(bound) | :below_loq(bound) | :below_unstated_loq(bound)) {
+    reported.gives_figure_of(words, bound, mark)
+  }
+
+  claim if words.names_loq { result is not some(:below_detection(_)) }
+  claim if result is some(:below_loq(bound)) { reported.has_loqs_within(words, bound, mark) }
+
   detail = words.detail
   if not (detail.is_empty() or is_labeled_limit(detail) or is_bracketed_figure(detail, mark)) {
     return none
@@ -258,8 +319,30 @@ fn read_below_limit(words: BelowLimit, reported: Reported, mark: DecimalMark) ->
     return if units.read(reported.unit) is none { none } else { :below_unstated_limit }
   }
 
-  bound = (try highest_figure(cells, reported.unit, mark)).bound()
+  highest = try highest_figure(cells, reported.unit, mark)
+  bound = highest.bound()
   if not words.names_loq { return :below_detection(bound) }
+  prove cells[0] == detail
+    and cells[1] == reported.detection_limit
+    and cells[3] == reported.later_loq
+  prove if gives_loq(detail) { highest.reaches(detail, reported.unit, mark) }
+  prove if gives_loq(reported.detection_limit) {
+    highest.reaches(reported.detection_limit, reported.unit, mark)
+  }
+
+  prove if gives_loq(reported.later_loq) {
+    highest.reaches(reported.later_loq, reported.unit, mark)
+  }
+
+  prove if gives_loq(detail) { reported.loq_after(words, :own_cell, mark) is not none }
+  prove if reported.is_loq_first and gives_loq(reported.detection_limit) {
+    reported.loq_after(words, :first_column, mark) is not none
+  }
+
+  prove if gives_loq(reported.later_loq) {
+    reported.loq_after(words, :later_column, mark) is not none
+  }
+
   has_loq = gives_loq(detail)
     or (reported.is_loq_first and gives_loq(reported.detection_limit))
     or gives_loq(reported.later_loq)
@@ -285,12 +368,58 @@ spec fn is_less_than(bound: Amount, cell: Str, unit_column: Str, mark: DecimalMa
 }
 
 // Whether the bound is "less than" a figure that's after those words, or in a column for one.
-spec fn Reported.gives_figure_of(self, bound: Amount, mark: DecimalMark) -> Bool {
-  below_limit_wording(names.tidy(@result)) is some(words)
-    and (is_less_than(bound, words.detail, @unit, mark)
-      or is_less_than(bound, @detection_limit, @unit, mark)
-      or is_less_than(bound, @later_lod, @unit, mark)
-      or is_less_than(bound, @later_loq, @unit, mark))
+spec fn Reported.gives_figure_of(
+  self,
+  words: BelowLimit,
+  bound: Amount,
+  mark: DecimalMark,
+) -> Bool {
+  is_less_than(bound, words.detail, @unit, mark)
+    or is_less_than(bound, @detection_limit, @unit, mark)
+    or is_less_than(bound, @later_lod, @unit, mark)
+    or is_less_than(bound, @later_loq, @unit, mark)
+}
+
+pub type LoqPlace = own_cell | first_column | later_column
+
+spec fn Reported.loq_after(
+  self,
+  words: BelowLimit,
+  place: LoqPlace,
+  mark: DecimalMark,
+) -> DetectionLimit? {
+  cell: Str = match place {
+    :own_cell => words.detail
+    :first_column => if @is_loq_first { @detection_limit } else { return none }
+    :later_column => @later_loq
+  }
+
+  if gives_loq(cell) { read_detection_limit(cell, @unit, mark) } else { none }
+}
+
+// The LOQ that's in this place, on a line whose result is "<LOQ" or the like.
+pub spec fn Reported.loq_in(self, place: LoqPlace, mark: DecimalMark) -> DetectionLimit? {
+  @loq_after(try below_limit_wording(names.tidy(@result)), place, mark)
+}
+
+// Whether the bound is "less than" a figure that's no lower than this one.
+pub spec fn DetectionLimit.is_within(self, bound: Amount) -> Bool {
+  bound.extent is :bounded(bounds)
+    and bounds.low is none
+    and bounds.high is some(edge)
+    and @is_at_most(edge.number, bound.unit)
+}
+
+// Whether the line has an LOQ, and the bound takes in each one that it has.
+spec fn Reported.has_loqs_within(
+  self,
+  words: BelowLimit,
+  bound: Amount,
+  mark: DecimalMark,
+) -> Bool {
+  (any place: LoqPlace { @loq_after(words, place, mark) is not none }) and every place: LoqPlace {
+    if @loq_after(words, place, mark) is some(loq) { loq.is_within(bound) }
+  }
 }
 
 pub fn read(reported: Reported, mark: DecimalMark) -> Finding {
@@ -300,10 +429,21 @@ pub fn read(reported: Reported, mark: DecimalMark) -> Finding {
   claim if reported.says_below_limit() {
     match result {
       :below_detection(bound) | :below_loq(bound) | :below_unstated_loq(bound) => {
-        reported.gives_figure_of(bound, mark)
+        below_limit_wording(names.tidy(reported.result)) is some(words)
+          and reported.gives_figure_of(words, bound, mark)
       }
       else => result is :below_unstated_limit | :unreadable
     }
+  }
+
+  // "<LOQ" is never taken for an absence. It's a bound only by its line's LOQ.
+  claim if reported.says_below_loq() {
+    result is :below_loq(_) | :below_unstated_loq(_) | :below_unstated_limit | :unreadable
+  }
+
+  claim if reported.says_below_loq() and result is :below_loq(bound) {
+    below_limit_wording(names.tidy(reported.result)) is some(words)
+      and reported.has_loqs_within(words, bound, mark)
   }
 
   text = names.tidy(reported.result)
