@@ -322,6 +322,8 @@ fn read_below_limit(words: BelowLimit, reported: Reported, mark: DecimalMark) ->
   highest = try highest_figure(cells, reported.unit, mark)
   bound = highest.bound()
   if not words.names_loq { return :below_detection(bound) }
+
+  // The highest figure reaches each cell that may have an LOQ, and so each of those was read.
   prove cells[0] == detail
     and cells[1] == reported.detection_limit
     and cells[3] == reported.later_loq

@@ -72,3 +72,31 @@ code=0
 "$PROGRAM" --spec spec.csv below.csv > out || code=$?
 test "$code" = 3
 test "$(tail -n 1 out)" = '30,001 lots: 10,001 PASS, 20,000 HOLD, 0 FAIL'
+
+# Six lots of every seven are held: for a stray cell, a rejection, or "<LOQ" with no low LOQ.
+awk 'BEGIN {
+  print "Test,Method,Result,Unit,LOQ,LOD,Status"
+  fault[0] = "Lead,ICP, USP 233,1,ppm,,,"
+  fault[1] = "Lead,ICP,000,ppm"
+  fault[2] = "Lead,ICP,1,ppm,,,Non-compliant*"
+  fault[3] = "Lead,ICP,1,ppm\nLead*,50 ppm"
+  fault[4] = "Lead,ICP,<LOQ,ppm,,1"
+  fault[5] = "Lead,ICP,<LOQ,ppm,3,1"
+  fault[6] = "Lead,ICP,<LOQ,ppm,2,1\nOdor,Smell,Typical of starch"
+  for (lot = 0; lot < 35000; lot++) print "Lot,L" lot "\nWater,KF,12.0,%\n" fault[lot % 7]
+}' > faults.csv
+code=0
+"$PROGRAM" --spec spec.csv faults.csv > out || code=$?
+test "$code" = 3
+test "$(tail -n 1 out)" = '35,000 lots: 5,000 PASS, 30,000 HOLD, 0 FAIL'
+
+# Very wide headings don't slow the short lines under them, and later ones are read to their end.
+awk 'BEGIN {
+  printf "Lot,A\nTest,Result"; for (n = 0; n < 100000; n++) printf ",Note"; print ""
+  for (n = 0; n < 20000; n++) print "Lead,"
+  printf "Metals"; for (n = 0; n < 100000; n++) printf ",Note"; print ",Observed"
+}' > headings.csv
+code=0
+"$PROGRAM" --spec spec.csv headings.csv > out 2> err || code=$?
+test "$code" = 2
+grep -q 'headings.csv:20003: the headings must' err
