@@ -1,14 +1,12 @@
 // Reads what a result line says, without regard to any specification.
 import big { power }
-import unicode
 import ./amount { Amount, Bounds, Edge, after_phrase }
 import ./names
 import ./number { DecimalMark, Number }
 import ./units { Unit }
 
 // The cells of a line that make up its result. All but the first may be blank. `detection_limit` is
-// under the first heading for an LOD or an LOQ. Only "<LOQ" asks which that is, or reads later
-// ones.
+// in the first column for an LOD or an LOQ. Only "<LOQ" asks which that is, or reads a later one.
 pub data Reported {
   result: Text,
   unit: Text = "",
@@ -90,8 +88,18 @@ fn is_filler(char: Char) -> Bool {
 
 // Reads the whole of a tidy cell, without its hyphens, spaces and footnote marks.
 pub fn read_caveat(cell: Str) -> Caveat? {
-  key = unicode.split_where(cell.lower_ascii(), char => is_filler(char)).join("")
-  caveat_wording(key.trim_suffix(".").replace("specification", "spec").replace("specs", "spec"))
+  // Most cells are blank or have a digit, and this spares copying them.
+  if cell.is_empty() or cell.bytes.any(byte => byte.is_digit()) { return none }
+  var key = ""
+  for char in cell.chars {
+    if not is_filler(char) { key.push_char(char.lower_ascii()) }
+  }
+
+  if key.contains("spec") {
+    key = key.replace("specification", "spec").replace("specs", "spec")
+  }
+
+  caveat_wording(key.trim_suffix("."))
 }
 
 const absence_phrases: List<(Text, Finding)> = [
@@ -242,12 +250,11 @@ fn highest_figure(cells: [Str], unit_column: Str, mark: DecimalMark) -> Detectio
 
     if gives_no_limit(cell) { continue }
     figure = try read_detection_limit(cell, unit_column, mark)
-    so_far = highest else figure
-    raised = try higher(so_far, figure)
+    raised = if highest is some(so_far) { try higher(so_far, figure) } else { figure }
     prove every done in cells[..at] {
       gives_no_limit(done) or raised.reaches(done, unit_column, mark)
     } by {
-      if read_detection_limit(done, unit_column, mark) is some(lower) {
+      if highest is some(so_far) and read_detection_limit(done, unit_column, mark) is some(lower) {
         order_is_transitive(lower, so_far, raised)
       }
     }
@@ -288,10 +295,10 @@ fn read_absence(bare: Finding, detail: Str, reported: Reported, mark: DecimalMar
 
 // Returns true if a cell that may have an LOQ has a figure, and doesn't call it a detection limit.
 fn gives_loq(cell: Str) -> Bool {
+  if gives_no_limit(cell) { return false }
   text = without_brackets(cell)
   rest = after_phrase(text, "loq") else text
-  not gives_no_limit(cell)
-    and ["detection limit", "lod", "dl"].all(label => after_phrase(rest, label) is none)
+  ["detection limit", "lod", "dl"].all(label => after_phrase(rest, label) is none)
 }
 
 // Returns the cells that may have a figure for these words.

@@ -125,9 +125,12 @@ const punctuation = ascii_set("0123456789 #()[].,:/-")
 
 // Returns a heading's words, without its numbers.
 fn words_of(heading: Str) -> List<Text> {
-  key = names.key(names.without_footnote_marks(heading))
-  joined = key.replace("re-test", "retest").replace("re test", "retest")
-  joined.split_in(punctuation).filter(word => not word.is_empty()).map(word => "{word}")
+  var key = names.key(names.without_footnote_marks(heading))
+  if key.contains("test") {
+    key = key.replace("re-test", "retest").replace("re test", "retest")
+  }
+
+  key.split_in(punctuation).filter(word => not word.is_empty()).map(word => "{word}")
 }
 
 // Returns true for "Retest (ppm)" or "Third result", but not for "Retest date" or "Typical value".
@@ -160,11 +163,11 @@ fn moves_results(row: Row, current: Columns) -> Bool {
   if row.cells[1..].any(cell => has_figure(cell)) { return false }
   if is_short_heading_of_results(row.cell(current.unit)) { return true }
 
-  // Nor is `Odor,Complies,Observed`.
-  if finding.is_result(in_place) { return false }
   for column in 1..row.cells.size {
     if column == current.test or column == current.result { continue }
-    if is_short_heading_of_results(row.cells[column]) { return true }
+
+    // Nor is `Odor,Complies,Observed`.
+    if is_short_heading_of_results(row.cells[column]) { return not finding.is_result(in_place) }
   }
 
   false
