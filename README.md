@@ -73,7 +73,8 @@ headings with `Test` and `Result`, and perhaps `Unit` and `LOD`. Use `--decimal-
   if it gives a detection limit, and then counts as less than that.
 - below a limit of the method: `<LOQ`, `less than LOD`, `below detection limit`, `<DL`, `BLQ`, `BQL`, `BDL`.
   It counts as less than its line's figure, which is in the LOD or LOQ column or follows the words, as in
-  `<LOQ (0.1 ppm)` or `<LOD (LOD 50 ppb)`. If both give one, the higher counts. With none, it can't be judged.
+  `<LOQ (0.1 ppm)` or `<LOD (LOD 50 ppb)`. The highest counts, and with none it can't be judged. `<LOQ`, `BLQ`
+  and `BQL` need an LOQ, in their own cell or under the heading `LOQ`, and never meet a limit of absence.
 - a word: `complies`, `does not comply`, `present`, `not tested`
 
 **Units** convert within one kind: %, ppm, ppb, mg/kg and the like; mass per volume; metric masses,
@@ -91,10 +92,23 @@ NOTES.md has the finer rules, and the questions that are still open.
 - So is an unquoted `1,500.5` or `1,500 ppm` before a column that's ignored, and `0.5 - 1,500` there is
   read as 0.5 - 1. The same goes for a supplier's limit, which "Complies" may then pass on.
 - A detection limit that's an unquoted 1,500 is read as 1, if its line has a column to spare.
-- `<LOQ` takes its line's figure even if that's only an LOD, and the 1 in `<LOQ (1)` is a figure even if
-  it was meant as a footnote.
+- The 1 in `<LOQ (1)` is an LOQ even if it was meant as a footnote. A higher LOQ isn't seen under any heading
+  but `LOQ`, such as `LOQ (ppm)` or `Limit of quantitation`.
 
-REVIEWS.md has more, which a review found.
+Words can't always settle what a cell is, so each of these has one rule, and a limit:
+
+| To notice | The rule | What it misses |
+|-|-|-|
+| A column of results | Its heading has a word such as Result, Value, Retest or Measured, and doesn't start or end with one such as Typical, Date or Method. | Other words, such as `Drum 2` or `Second analysis`. |
+| Later headings | A line with no known test has a short heading for results in another column, or one for limits where the result should be. | Other words, as in `Property,Standard,Data`. A heading for results in the first cell or the Test column. A line that has a digit outside its first cell, that heading and brackets. |
+| A rejection | A whole cell is a wording that we know, such as `Reject`, `Non-compliant` or `Out of spec`, whatever its hyphens, spaces, *, † and ‡. | Other words, or more of them, as in `Rejected by QA`. |
+| A shifted result | A line of commas has more cells than its headings, or a result that starts with `000`. | A comma on a line that leaves off its last cells, unless the result then starts with `000`. |
+| A slipped result | The result is blank or a dash, and an ignored column after the name reads as one. | A value before the name, under a heading for limits, beside `n/a` or `not tested`, or that can't be read, such as `about 50`. |
+
+The same rules can stop a good lot. `Storage,Dry,Retest yearly` is refused as headings, and a Method of `233`
+beside a blank result is a stray cell.
+
+REVIEWS.md has more, which two reviews found.
 
 ## What's proved
 Each step below is proved for any input, given what the step before it read. The few lines that pass
@@ -133,14 +147,15 @@ one step's answer to the next are only tested. No proof says that a run ends wit
   can't be, or the rest of its line holds it.
 - A result in a different kind of unit never passes a numeric limit.
 - A result that's read as `<LOQ`, `BDL` or the like meets a numeric limit only as "less than" a figure
-  that was read from its line, in a unit that converts. That figure needn't be the LOQ. Knowing those
-  words, and taking the higher of two figures, are only tested.
+  that was read from its line, in a unit that converts.
+- One that's read as `<LOQ`, `BLQ` or `BQL` meets a numeric limit only if an LOQ was read from its line, and
+  every value below each such LOQ would pass. It can't be judged against a limit of absence. Knowing those
+  words, and telling an LOQ from a detection limit by its label or its heading, are only tested.
 - A result that's found to be below its line's detection limit meets a numeric limit only if "less
   than" that detection limit would. Finding that it's below is only tested.
-- A limit of absence is met just by a result that's read as absent or not detected, or as ND, `<LOQ` or
-  the like with a figure, however high. So a trace that was found but not measured can meet it. If the
-  limit names a sample, the result must name one at least as large. "Detected" or an amount above zero
-  fails it.
+- A limit of absence is met just by a result that's read as absent or not detected, or as ND, `BDL` or
+  the like with a figure, however high. If the limit names a sample, the result must name one at least as
+  large. "Detected" or an amount above zero fails it.
 - `complies` is met just by a word for compliance, and a `text:` limit only by the same words.
 - A result that's read as "does not comply" fails any limit. "OOS" and "rejected" aren't read so, and
   are held. A result is missing just when it's read as not given.
@@ -151,7 +166,7 @@ one step's answer to the next are only tested. No proof says that a run ends wit
 
 **With the supplier's limits**
 - Where their limit stands in for a word for compliance, the rules above hold with it as the result.
-- Such a word meets our numeric limit only by a bound, a range or a detection limit of theirs. Every
+- Such a word meets our numeric limit only by a bound, a range, an LOD or an LOQ of theirs. Every
   value that their bound or range allows, as written or rounded half up, would then pass ours. It fails
   ours only if every such value would fail.
 - Their limit never changes a failing result, or makes one missing. It can't make anything pass but a word
@@ -177,10 +192,10 @@ one step's answer to the next are only tested. No proof says that a run ends wit
   laboratory's vocabulary passes.
 - Each unit's kind and size, by comparing pairs of units with a separate table, and which quantities
   can be negative.
-- Reading numbers, bounds, ranges, samples and detection limits, and that `<LOQ` and the like are judged
-  as ND is with the same figure.
-- The words of headers and headings, signs and words of failure in a cell of their own, and the
-  columns of a certificate that has no headings.
+- Reading numbers, bounds, ranges, samples and detection limits, and that `BDL` and the like are judged
+  as ND is with the same figure. `<LOQ` is compared with a simple model.
+- The words of headers and headings, signs and words of failure in a cell of their own, shifted and
+  slipped results, and the columns of a certificate that has no headings.
 - That a valid file is accepted, and that a bound, a coarse number or a word for compliance which should
   pass or fail does. Tests compare generated layouts, amounts, suppliers' limits and lots with simple models.
 - The reports. The exit code is proved to be 0 just when no certificate was refused and every lot

@@ -1,5 +1,8 @@
 # Reviews
 
+Since these reviews, bugs 1, 2 and 4 of the first and bugs 1 and 2 of the second have been fixed. `<LOQ` no
+longer passes on an LOD alone, or meets a limit of absence. The rest are still open.
+
 ## 2027-01-07, of d2a0353
 
 **Tried.** I read all of the code and its claims, and ran the built program on about 60 certificates written
