@@ -81,34 +81,7 @@ headings with `Test` and `Result`, and perhaps `Unit` and `LOD`. Use `--decimal-
 volumes and lengths; CFU or EU per mass or volume; viscosity; conductivity; and molarity. Any other
 unit, such as `mg KOH/g`, has to be spelled just as in the specification.
 
-NOTES.md has the finer rules, and the questions that are still open.
-
-## How a bad lot can still pass
-- A second lot that's marked only by an unknown word, such as "Charge" or "B.No.", is pooled with the
-  first. A line such as "Lot B" with no known test after it is listed, but isn't counted as a lot.
-- A failing value under any other unknown name, such as `Retest,50 ppm` or `Total lead,50 ppm`, is only
-  listed.
-- An unquoted 1,500 just before the column of a limit or a detection limit is read as 1.
-- So is an unquoted `1,500.5` or `1,500 ppm` before a column that's ignored, and `0.5 - 1,500` there is
-  read as 0.5 - 1. The same goes for a supplier's limit, which "Complies" may then pass on.
-- A detection limit that's an unquoted 1,500 is read as 1, if its line has a column to spare.
-- The 1 in `<LOQ (1)` is an LOQ even if it was meant as a footnote. A higher LOQ isn't seen under any heading
-  but `LOQ`, such as `LOQ (ppm)` or `Limit of quantitation`.
-
-Words can't always settle what a cell is, so each of these has one rule, and a limit:
-
-| To notice | The rule | What it misses |
-|-|-|-|
-| A column of results | Its heading has a word such as Result, Value, Retest or Measured, and doesn't start or end with one such as Typical, Date or Method. | Other words, such as `Drum 2` or `Second analysis`. |
-| Later headings | A line with no known test has a short heading for results in another column, or one for limits where the result should be. | Other words, as in `Property,Standard,Data`. A heading for results in the first cell or the Test column. A line that has a digit outside its first cell, that heading and brackets. |
-| A rejection | A whole cell is a wording that we know, such as `Reject`, `Non-compliant` or `Out of spec`, whatever its hyphens, spaces, *, † and ‡. | Other words, or more of them, as in `Rejected by QA`. |
-| A shifted result | A line of commas has more cells than its headings, or a result that starts with `000`. | A comma on a line that leaves off its last cells, unless the result then starts with `000`. |
-| A slipped result | The result is blank or a dash, and an ignored column after the name reads as one. | A value before the name, under a heading for limits, beside `n/a` or `not tested`, or that can't be read, such as `about 50`. |
-
-The same rules can stop a good lot. `Storage,Dry,Retest yearly` is refused as headings, and a Method of `233`
-beside a blank result is a stray cell.
-
-REVIEWS.md has more, which two reviews found.
+NOTES.md has the finer rules.
 
 ## What's proved
 Each step below is proved for any input, given what the step before it read. The few lines that pass
@@ -203,3 +176,54 @@ one step's answer to the next are only tested. No proof says that a run ends wit
 
 ## What's checked as it runs
 - A specification has a required test. One that doesn't is refused.
+
+## Limits
+The program goes by the words that it knows, so read a new supplier's certificate beside its report.
+These are the known bugs and gaps, worst first.
+
+### A bad lot can pass
+1. **A rejection is missed** after a colon beside a known test or among headings, as in `Status: Rejected`.
+   So it is in other words or with another separator, as in `Rejected by QA` or `Conclusion;Rejected`.
+2. **Two materials make one lot** if they share a lot number and are named as in `Product,,Talc` or
+   `Product,Starch, maize`, by `Raw material`, `Name of product` or `Product type`, or under `Item name`.
+3. **Two materials also make one lot** if their files are joined and the second starts with a byte-order mark,
+   as Excel's do. Two suppliers' lots in one file are pooled if they share a number, even `NA`.
+4. **A failing value under an unknown name is only listed,** as with `Retest`, `Total lead`, `Lead:`, `Lead¹`,
+   `Lead [1]` or an unquoted `1,4-Dioxane`. The second of two tables side by side isn't read.
+5. **A footnoted failure is only listed** if the test's own name has brackets too, as in `Arsenic (As) (retest)`,
+   or if it's out of its columns, as in `Lead (Pb): 50 ppm` or `Metals,Lead*,50 ppm`.
+6. **A lot that's marked only by an unknown word,** such as `Charge` or `B.No.`, is pooled with the one above.
+   A line such as `Lot B` with no known test after it is listed, but isn't counted as a lot.
+7. **A rejection holds the lot above it,** even if it's about another, as a closing `Lot A status,Rejected` is.
+8. **A second column of results is ignored** under a heading such as `Drum 2` or `Second analysis`.
+9. **The supplier's limit is read as the result** under later headings such as `Property,Standard,Data`, or ones
+   with a digit after the first cell, or with their word for results in the first cell or the Test column.
+10. **An unquoted comma before the result** can put their limit in its place too, on a line that leaves off its
+    last cells. Words after such a comma are lost, so `Complies, except IR` complies if a column follows.
+11. **An unquoted 1,500 is read as 1** before a column of limits or LODs, or as an LOD with a column to spare. So
+    are `1,500.5` and `1,500 ppm` before an ignored column, and the end of `0.5 - 1,500`, in a result or their limit.
+12. **Two ditto marks (`"`) quote all that's between them.** That can hide a rejection or a footnoted failure on a
+    certificate, and can drop a required test from a specification or a name from an alias list.
+13. **Slips in your own files go unnoticed.** An unquoted `NLT 1,500` before a note is NLT 1. An alias for a misspelled
+    test is skipped, and may clear a footnoted failure. A second `--aliases` replaces the first.
+14. **An optional test's result is lost** if it has slipped before the name or under a heading for limits, is beside
+    `n/a` or `not tested`, or has slipped and can't be read, as in `Lead,,about 50`.
+15. **A column that qualifies a number is ignored,** such as `LOD unit`, or `Sign` with a minus in it.
+16. **A higher LOD or LOQ isn't seen** under a heading such as `LOQ (ppm)` or `Limit of quantitation`. The 1 in
+    `<LOQ (1)` is an LOQ even if it was meant as a footnote.
+17. **Any detection limit meets a limit of absence** that names no sample, so `ND (LOD 99 %)` meets `not detected`.
+18. **The supplier's own limit holds nothing** if its unit isn't the one in the Unit column, if its Min is `n/a`, or
+    if it's in words, as when 5 ppm is beside their `Not detected`.
+
+### A good lot can be stopped
+19. **A certificate is refused** for `Conclusion,Results comply` or `Color,Report result,White` under
+    `Test,Specification,Result`, or for `Storage,Dry,Retest yearly`. Each is taken for unclear headings.
+20. **A certificate is refused** for a column headed `Guaranteed value`, which is taken for a second one of results.
+21. **A dash in the Unit column** holds `Absent in 25 g`, or `Complies` beside that limit, and isn't shown. `N/A` or
+    a long dash there holds a pH, and `n/a` in the LOD column holds a result that meets a `text:` limit.
+22. **A Method such as `233` beside a blank result** is taken for a result that has slipped, and holds the lot.
+
+### The report can mislead
+23. **Nothing checks that the specification is for the certificate's material.** The text report shows the
+    material, but the CSV report leaves out all above the first lot, and any remark outside its columns.
+24. **One lot can be both PASS and FAIL** if one of its headers has more cells than another, such as a date.
