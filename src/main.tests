@@ -32,13 +32,58 @@ const good = "Lot,A\nWater,15.04,%\nLead,less than 0.0001 percent\n"
 fn with_tool(scene: fn()) {
   files = [
     ("spec", standard),
-    ("metals", metals),
     ("aliases", "alias,test\nMoisture,Water\nPb,Lead\n"),
     ("good", good),
     ("bad", "Lot,B\nWater,15.05 %\n"),
     ("short", "Lot,C\nLead,1 ppm\n"),
   ]
   scenarios.run(main, autostart: false, files: files.map(x => (x.0, x.1.bytes)), scene)
+}
+
+const lead = "test,limit,rounding\nLead,NMT 0.5 ppm,none\n"
+const rounded_lead = "test,limit,rounding\nLead,NMT 0.5 ppm,half up\n"
+
+const impurities = """
+  test,limit,rounding
+  Lead,NMT 0.5 ppm,half up
+  Cadmium,NMT 0.2 ppm,half up
+  Methanol,NMT 3000 ppm,half up
+  """
+
+// Runs the command with `limits` as its specification, on a machine that also has these files.
+fn run_with_files(
+  limits: Str,
+  arguments: Str,
+  files: [(Str, Str)],
+  input: Str = "",
+) -> CommandResult {
+  var ran: CommandResult? = none
+  with_tool(() => {
+    write_file("spec", limits)
+    for (name, text) in files { write_file(name, text) }
+    ran = run_command("--spec spec {arguments}", input: input)
+  })
+
+  ran else panic("the command ran")
+}
+
+// Judges one certificate, which is given on standard input.
+fn run_text(limits: Str, input: Str, options: Str = "") -> CommandResult {
+  run_with_files(limits, "{options} -", [], input)
+}
+
+fn run_csv(limits: Str, input: Str, options: Str = "") -> CommandResult {
+  run_text(limits, input, "{options} --format csv")
+}
+
+// How a run ends if its CSV report has these rows, and it refuses certificates for these reasons.
+fn csv_report(exit_code: Int, rows: Str, refusals: [Str] = []) -> CommandResult {
+  heading = "certificate,lot,outcome,line,test,result,limit,verdict,note"
+  CommandResult {
+    exit_code,
+    stdout: if rows.is_empty() { "{heading}\n" } else { "{heading}\n{rows}\n" },
+    stderr: refusals.map(refusal => "certcheck: {refusal}\n").join(""),
+  }
 }
 
 test "the report shows each test of each lot" with scenarios {
@@ -72,10 +117,7 @@ test "the report shows each test of each lot" with scenarios {
     3 lots: 1 PASS, 1 HOLD, 1 FAIL
 
     """
-  with_tool(() => {
-    expect run_command("-s spec -", input: input)
-      == CommandResult { exit_code: 1, stdout: expected }
-  })
+  expect run_text(standard, input) == CommandResult { exit_code: 1, stdout: expected }
 }
 
 test "the CSV report has a row for each result, and no formula" with scenarios {
@@ -144,7 +186,6 @@ test "a lot that its supplier rejects is held, and a failing one still fails" wi
     Conclusion: Does not comply
     """
   expected = """
-    certificate,lot,outcome,line,test,result,limit,verdict,note
     stdin,A,HOLD,2,Iron,5 ppm,NMT 10 ppm,pass,
     stdin,A,HOLD,3,Zinc,5 ppm,NMT 10 ppm,pass,
     stdin,A,HOLD,,Lead,,NMT 1 ppm,missing,not required
@@ -158,12 +199,8 @@ test "a lot that its supplier rejects is held, and a failing one still fails" wi
     stdin,C,FAIL,12,Zinc,5 ppm,NMT 10 ppm,pass,
     stdin,C,FAIL,,Lead,,NMT 1 ppm,missing,not required
     stdin,C,FAIL,13,Conclusion: Does not comply,,,cannot judge,the supplier reports a failure
-
     """
-  with_tool(() => {
-    expect run_command("-s metals --format csv -", input: input)
-      == CommandResult { exit_code: 1, stdout: expected }
-  })
+  expect run_csv(metals, input) == csv_report(1, expected)
 }
 
 test "a failure that's reported before any lot refuses the certificate" with scenarios {
@@ -173,25 +210,13 @@ test "a failure that's reported before any lot refuses the certificate" with sce
     Iron,5,ppm
     Zinc,5,ppm
     """
-  with_tool(() => {
-    expect run_command("-s metals --format csv -", input: input) == CommandResult {
-      exit_code: 2,
-      stdout: report.csv_heading,
-      stderr: "certcheck: stdin:1: the supplier reports a failure before any lot header\n",
-    }
-  })
+  expect run_csv(metals, input)
+    == csv_report(2, "", ["stdin:1: the supplier reports a failure before any lot header"])
 }
 
 test "a failure that's reported as a lot header refuses the certificate" with scenarios {
-  with_tool(() => {
-    write_file("spec", iron)
-    expect run_command("-s spec --format csv -", input: "Lot,A\nIron,5,ppm\nBatch: Rejected\n")
-      == CommandResult {
-        exit_code: 2,
-        stdout: report.csv_heading,
-        stderr: "certcheck: stdin:3: the supplier reports a failure in a lot header\n",
-      }
-  })
+  expect run_csv(iron, "Lot,A\nIron,5,ppm\nBatch: Rejected\n")
+    == csv_report(2, "", ["stdin:3: the supplier reports a failure in a lot header"])
 }
 
 test "the text report says why an unknown line holds its lot" with scenarios {
@@ -222,10 +247,7 @@ test "the text report says why an unknown line holds its lot" with scenarios {
     1 lot: 0 PASS, 1 HOLD, 0 FAIL
 
     """
-  with_tool(() => {
-    expect run_command("-s metals -", input: input)
-      == CommandResult { exit_code: 3, stdout: expected }
-  })
+  expect run_text(metals, input) == CommandResult { exit_code: 3, stdout: expected }
 }
 
 test "a footnote doesn't hide a failure, or supply a result" with scenarios {
@@ -249,7 +271,6 @@ test "a footnote doesn't hide a failure, or supply a result" with scenarios {
     Lead †,ND
     """
   expected = """
-    certificate,lot,outcome,line,test,result,limit,verdict,note
     stdin,A,HOLD,2,Iron,5 ppm,NMT 10 ppm,pass,
     stdin,A,HOLD,3,Zinc,5 ppm,NMT 10 ppm,pass,
     stdin,A,HOLD,,Lead,,NMT 1 ppm,missing,not required
@@ -268,13 +289,10 @@ test "a footnote doesn't hide a failure, or supply a result" with scenarios {
     stdin,D,HOLD,16,Zinc,5 ppm,NMT 10 ppm,pass,
     stdin,D,HOLD,,Lead,,NMT 1 ppm,missing,not required
     stdin,D,HOLD,17,Lead †,ND,,cannot judge,may be a result for Lead
-
     """
-  with_tool(() => {
-    write_file("aliases", "alias,test\nFe,Iron\nZinc (in liner),Liner zinc\n")
-    expect run_command("-s metals -a aliases --format csv -", input: input)
-      == CommandResult { exit_code: 3, stdout: expected }
-  })
+  files = [("aliases", "alias,test\nFe,Iron\nZinc (in liner),Liner zinc\n")]
+  expect run_with_files(metals, "-a aliases --format csv -", files, input)
+    == csv_report(3, expected)
 }
 
 test "an unquoted 1,500 isn't read as 1" with scenarios {
@@ -289,19 +307,14 @@ test "an unquoted 1,500 isn't read as 1" with scenarios {
     Zinc,ppm,5,10
     """
   expected = """
-    certificate,lot,outcome,line,test,result,limit,verdict,note
     stdin,A,HOLD,3,Iron,Iron | ppm | 1 | 500,NMT 10 ppm,cannot judge,the line has a stray cell
     stdin,A,HOLD,4,Zinc,5.0 ppm,NMT 10 ppm,pass,rounds to 5 ppm
     stdin,A,HOLD,,Lead,,NMT 1 ppm,missing,not required
     stdin,B,PASS,7,Iron,5 ppm,NMT 10 ppm,pass,
     stdin,B,PASS,8,Zinc,5 ppm,NMT 10 ppm,pass,
     stdin,B,PASS,,Lead,,NMT 1 ppm,missing,not required
-
     """
-  with_tool(() => {
-    expect run_command("-s metals --format csv -", input: input)
-      == CommandResult { exit_code: 3, stdout: expected }
-  })
+  expect run_csv(metals, input) == csv_report(3, expected)
 }
 
 test "a result below its own detection limit passes only if that limit would" with scenarios {
@@ -318,7 +331,6 @@ test "a result below its own detection limit passes only if that limit would" wi
     Zinc,2 ppm,,11
     """
   expected = """
-    certificate,lot,outcome,line,test,result,limit,verdict,note
     stdin,A,HOLD,3,Iron,0 ppm (LOD 50),NMT 10 ppm,cannot judge,below its own detection limit
     stdin,A,HOLD,4,Zinc,"< 1 ppm (LOD 0.005 %)","NMT 10 ppm","cannot judge","below its own detection limit"
     stdin,A,HOLD,,Lead,,NMT 1 ppm,missing,not required
@@ -328,12 +340,8 @@ test "a result below its own detection limit passes only if that limit would" wi
     stdin,C,FAIL,9,Iron,20 ppm (LOD 50),NMT 10 ppm,FAIL,
     stdin,C,FAIL,10,Zinc,2 ppm (LOD 11),NMT 10 ppm,cannot judge,below its own detection limit
     stdin,C,FAIL,,Lead,,NMT 1 ppm,missing,not required
-
     """
-  with_tool(() => {
-    expect run_command("-s metals --format csv -", input: input)
-      == CommandResult { exit_code: 1, stdout: expected }
-  })
+  expect run_csv(metals, input) == csv_report(1, expected)
 }
 
 test "results on either side of Skip lot,B aren't pooled" with scenarios {
@@ -344,13 +352,8 @@ test "results on either side of Skip lot,B aren't pooled" with scenarios {
     Skip lot,B
     Zinc,5,ppm
     """
-  with_tool(() => {
-    expect run_command("-s metals --format csv -", input: input) == CommandResult {
-      exit_code: 2,
-      stdout: report.csv_heading,
-      stderr: "certcheck: stdin:4: this may start a lot, but isn't a header such as Lot,A123\n",
-    }
-  })
+  expect run_csv(metals, input)
+    == csv_report(2, "", ["stdin:4: this may start a lot, but isn't a header such as Lot,A123"])
 }
 
 test "two materials aren't pooled when their lines also mention a lot" with scenarios {
@@ -362,13 +365,9 @@ test "two materials aren't pooled when their lines also mention a lot" with scen
     Lot,A
     Zinc,5,ppm
     """
-  with_tool(() => {
-    expect run_command("-s metals --format csv -", input: input) == CommandResult {
-      exit_code: 2,
-      stdout: report.csv_heading,
-      stderr: "certcheck: stdin:6: this result may not be for the same lot as line 3, since the material or the kind of header has changed\n",
-    }
-  })
+  expect run_csv(metals, input) == csv_report(2, "", [
+    "stdin:6: this result may not be for the same lot as line 3, since the material or the kind of header has changed",
+  ])
 }
 
 test "trailing words and marked names need no option, but the supplier's limits do" with scenarios {
@@ -395,7 +394,6 @@ test "trailing words and marked names need no option, but the supplier's limits 
     Lead (Pb)*,,50,ppm
     """
   expected = """
-    certificate,lot,outcome,line,test,result,limit,verdict,note
     stdin,A,PASS,3,Assay,99.0 %,NLT 98.0 %,pass,
     stdin,A,PASS,4,Solution time,12 min,NMT 15 min,pass,
     stdin,A,PASS,5,Lead (Pb),1 ppm Max.,NMT 1 ppm,pass,every value it allows passes
@@ -406,13 +404,8 @@ test "trailing words and marked names need no option, but the supplier's limits 
     stdin,C,HOLD,12,Solution time,15 max min,NMT 15 min,pass,every value it allows passes
     stdin,C,HOLD,13,Lead (Pb),0 ppm,NMT 1 ppm,pass,
     stdin,C,HOLD,14,Lead (Pb)*,50 ppm,,cannot judge,may be a result for Lead (Pb)
-
     """
-  with_tool(() => {
-    write_file("spec", limits)
-    expect run_command("-s spec --format csv -", input: input)
-      == CommandResult { exit_code: 3, stdout: expected }
-  })
+  expect run_csv(limits, input) == csv_report(3, expected)
 }
 
 test "a word for compliance is judged by the supplier's limit, and shown with it" with scenarios {
@@ -441,11 +434,8 @@ test "a word for compliance is judged by the supplier's limit, and shown with it
     1 lot: 1 PASS, 0 HOLD, 0 FAIL
 
     """
-  with_tool(() => {
-    write_file("spec", starch)
-    expect run_command("-s spec --supplier-limits -", input: input)
-      == CommandResult { exit_code: 0, stdout: expected }
-  })
+  expect run_text(starch, input, "--supplier-limits")
+    == CommandResult { exit_code: 0, stdout: expected }
 }
 
 test "a word for compliance is held if their limit shows too little, or we need a figure"
@@ -461,20 +451,14 @@ test "a word for compliance is held if their limit shows too little, or we need 
     Salmonella,Absent in 1 g,Conforms,
     """
   expected = """
-    certificate,lot,outcome,line,test,result,limit,verdict,note
     stdin,A,HOLD,3,Appearance,Conforms [Yellow granules],text: white powder,cannot judge,not the wording that the limit asks for
     stdin,A,HOLD,4,Identification,Complies,complies,pass,
     stdin,A,HOLD,5,Iron,Complies ppm,NMT 10 ppm,cannot judge,the limit needs a number
     stdin,A,HOLD,6,Sulfated ash,Complies,NMT 0.6 %,cannot judge,the limit needs a number
     stdin,A,HOLD,7,Assay,Complies %,NLT 98.0 %,cannot judge,the limit needs a number
     stdin,A,HOLD,8,Salmonella,Conforms [Absent in 1 g],absent in 10 g,cannot judge,doesn't show that 10 g was tested
-
     """
-  with_tool(() => {
-    write_file("spec", starch)
-    expect run_command("-s spec --supplier-limits --format csv -", input: input)
-      == CommandResult { exit_code: 3, stdout: expected }
-  })
+  expect run_csv(starch, input, "--supplier-limits") == csv_report(3, expected)
 }
 
 test "the supplier's limit allows all that rounds to it" with scenarios {
@@ -500,7 +484,6 @@ test "the supplier's limit allows all that rounds to it" with scenarios {
     Assay,90.0 to 97.9 %,Complies
     """
   expected = """
-    certificate,lot,outcome,line,test,result,limit,verdict,note
     stdin,A,PASS,3,Iron,Complies [NMT 0.0010 %],NMT 10 ppm,pass,every value it allows passes
     stdin,A,PASS,4,Lead,Complies [< 1 ppm],NMT 1.0 ppm,pass,every value it allows passes
     stdin,A,PASS,5,Assay,Complies [NLT 98.1 %],NLT 98.0 %,pass,every value it allows passes
@@ -510,13 +493,8 @@ test "the supplier's limit allows all that rounds to it" with scenarios {
     stdin,C,FAIL,11,Iron,Complies [0 to 10 ppm],NMT 10 ppm,pass,every value it allows passes
     stdin,C,FAIL,12,Lead,Complies [NMT 0.5 mg/L],NMT 1.0 ppm,cannot judge,can't convert mg/L to ppm
     stdin,C,FAIL,13,Assay,Complies [90.0 to 97.9 %],NLT 98.0 %,FAIL,every value it allows fails
-
     """
-  with_tool(() => {
-    write_file("spec", limits)
-    expect run_command("-s spec --supplier-limits --format csv -", input: input)
-      == CommandResult { exit_code: 1, stdout: expected }
-  })
+  expect run_csv(limits, input, "--supplier-limits") == csv_report(1, expected)
 }
 
 test "the supplier's limit may be under Min and Max, but not Typical or two headings"
@@ -541,20 +519,14 @@ test "the supplier's limit may be under Min and Max, but not Typical or two head
     pH,5.0 - 6.0,5.0 - 6.0,Pass
     """
   expected = """
-    certificate,lot,outcome,line,test,result,limit,verdict,note
     stdin,A,PASS,3,Iron,Pass [NMT 10 ppm],NMT 10 ppm,pass,every value it allows passes
     stdin,A,PASS,4,pH,Pass [4.0 to 7.0],4.0 to 7.0,pass,every value it allows passes
     stdin,B,HOLD,6,Iron,Pass ppm,NMT 10 ppm,cannot judge,the limit needs a number
     stdin,B,HOLD,7,pH,Pass [NLT 4.5],4.0 to 7.0,cannot judge,allows both passing and failing values
     stdin,C,HOLD,10,Iron,Pass,NMT 10 ppm,cannot judge,the limit needs a number
     stdin,C,HOLD,12,pH,Pass,4.0 to 7.0,cannot judge,the limit needs a number
-
     """
-  with_tool(() => {
-    write_file("spec", limits)
-    expect run_command("-s spec --supplier-limits --format csv -", input: input)
-      == CommandResult { exit_code: 3, stdout: expected }
-  })
+  expect run_csv(limits, input, "--supplier-limits") == csv_report(3, expected)
 }
 
 test "a result that meets our limit is held if it's outside the supplier's" with scenarios {
@@ -581,7 +553,6 @@ test "a result that meets our limit is held if it's outside the supplier's" with
     Iron,,5,7,ppm
     """
   expected = """
-    certificate,lot,outcome,line,test,result,limit,verdict,note
     stdin,A,PASS,3,Iron,5.4 ppm,NMT 10 ppm,pass,rounds to 5 ppm
     stdin,B,HOLD,5,Iron,5.5 ppm,NMT 10 ppm,cannot judge,outside the supplier's own limit
     stdin,C,HOLD,7,Iron,0.0007 %,NMT 10 ppm,cannot judge,outside the supplier's own limit
@@ -591,13 +562,8 @@ test "a result that meets our limit is held if it's outside the supplier's" with
     stdin,G,FAIL,15,Iron,15 ppm,NMT 10 ppm,FAIL,
     stdin,H,FAIL,17,Iron,15 ppm,NMT 10 ppm,FAIL,
     stdin,I,HOLD,20,Iron,7 ppm,NMT 10 ppm,cannot judge,outside the supplier's own limit
-
     """
-  with_tool(() => {
-    write_file("spec", iron)
-    expect run_command("-s spec --supplier-limits --format csv -", input: input)
-      == CommandResult { exit_code: 1, stdout: expected }
-  })
+  expect run_csv(iron, input, "--supplier-limits") == csv_report(1, expected)
 }
 
 test "the supplier's limit doesn't lift any other reason to hold a line" with scenarios {
@@ -617,7 +583,6 @@ test "the supplier's limit doesn't lift any other reason to hold a line" with sc
     Iron*,ppm,,Complies,NMT 20,
     """
   expected = """
-    certificate,lot,outcome,line,test,result,limit,verdict,note
     stdin,A,HOLD,3,Iron,Complies [NMT 10 ppm (LOD 50)],NMT 10 ppm,cannot judge,below its own detection limit
     stdin,B,HOLD,5,Iron,Complies [NMT 10 ppm],NMT 10 ppm,cannot judge,another cell says that it failed
     stdin,C,HOLD,7,Iron,Complies ppm,NMT 10 ppm,cannot judge,the limit needs a number
@@ -625,22 +590,11 @@ test "the supplier's limit doesn't lift any other reason to hold a line" with sc
     stdin,D,PASS,10,Iron*,Complies ppm,,,not in the specification
     stdin,E,HOLD,12,Iron,Complies [NMT 10 ppm],NMT 10 ppm,pass,every value it allows passes
     stdin,E,HOLD,13,Iron*,Complies ppm,,cannot judge,may be a result for Iron
-
     """
-  with_tool(() => {
-    write_file("spec", iron)
-    expect run_command("-s spec --supplier-limits --format csv -", input: input)
-      == CommandResult { exit_code: 3, stdout: expected }
-  })
+  expect run_csv(iron, input, "--supplier-limits") == csv_report(3, expected)
 }
 
 test "words such as <LOQ take their figure from the LOQ column" with scenarios {
-  limits = """
-    test,limit,rounding
-    Lead,NMT 0.5 ppm,half up
-    Cadmium,NMT 0.2 ppm,half up
-    Methanol,NMT 3000 ppm,half up
-    """
   input = """
     Lot,A
     Test,Result,Unit,LOQ
@@ -649,29 +603,16 @@ test "words such as <LOQ take their figure from the LOQ column" with scenarios {
     Methanol,Below loq,%,0.01
     """
   expected = """
-    certificate,lot,outcome,line,test,result,limit,verdict,note
-    c.csv,A,PASS,3,Lead,"<LOQ ppm (LOQ 0.05)","NMT 0.5 ppm","pass","every value it allows passes"
-    c.csv,A,PASS,4,Cadmium,BLQ ppb (LOQ 20),NMT 0.2 ppm,pass,every value it allows passes
-    c.csv,A,PASS,5,Methanol,Below loq % (LOQ 0.01),NMT 3000 ppm,pass,every value it allows passes
-
+    stdin,A,PASS,3,Lead,"<LOQ ppm (LOQ 0.05)","NMT 0.5 ppm","pass","every value it allows passes"
+    stdin,A,PASS,4,Cadmium,BLQ ppb (LOQ 20),NMT 0.2 ppm,pass,every value it allows passes
+    stdin,A,PASS,5,Methanol,Below loq % (LOQ 0.01),NMT 3000 ppm,pass,every value it allows passes
     """
-  with_tool(() => {
-    write_file("s.csv", limits)
-    write_file("c.csv", input)
-    expect run_command("--spec s.csv --format csv c.csv")
-      == CommandResult { exit_code: 0, stdout: expected }
-  })
+  expect run_csv(impurities, input) == csv_report(0, expected)
 }
 
 test "words such as BDL take it from the LOD column, and then meet a limit of absence"
     with scenarios {
-  limits = """
-    test,limit,rounding
-    Lead,NMT 0.5 ppm,half up
-    Cadmium,NMT 0.2 ppm,half up
-    Methanol,NMT 3000 ppm,half up
-    Melamine,not detected,
-    """
+  limits = "{impurities}\nMelamine,not detected,"
   input = """
     Lot,A
     Test,Result,Unit,LOD
@@ -681,28 +622,15 @@ test "words such as BDL take it from the LOD column, and then meet a limit of ab
     Melamine,<DL,ppm,0.1
     """
   expected = """
-    certificate,lot,outcome,line,test,result,limit,verdict,note
-    c.csv,A,PASS,3,Lead,"< LOD mg/kg (LOD 0.02)","NMT 0.5 ppm","pass","every value it allows passes"
-    c.csv,A,PASS,4,Cadmium,bdl (LOD 5 ppb),NMT 0.2 ppm,pass,every value it allows passes
-    c.csv,A,PASS,5,Methanol,less than detection limit ppm (LOD 50),NMT 3000 ppm,pass,every value it allows passes
-    c.csv,A,PASS,6,Melamine,"<DL ppm (LOD 0.1)","not detected","pass",""
-
+    stdin,A,PASS,3,Lead,"< LOD mg/kg (LOD 0.02)","NMT 0.5 ppm","pass","every value it allows passes"
+    stdin,A,PASS,4,Cadmium,bdl (LOD 5 ppb),NMT 0.2 ppm,pass,every value it allows passes
+    stdin,A,PASS,5,Methanol,less than detection limit ppm (LOD 50),NMT 3000 ppm,pass,every value it allows passes
+    stdin,A,PASS,6,Melamine,"<DL ppm (LOD 0.1)","not detected","pass",""
     """
-  with_tool(() => {
-    write_file("s.csv", limits)
-    write_file("c.csv", input)
-    expect run_command("--spec s.csv --format csv c.csv")
-      == CommandResult { exit_code: 0, stdout: expected }
-  })
+  expect run_csv(limits, input) == csv_report(0, expected)
 }
 
 test "a figure in brackets is read after <LOQ, but not after ND or other wording" with scenarios {
-  limits = """
-    test,limit,rounding
-    Lead,NMT 0.5 ppm,half up
-    Cadmium,NMT 0.2 ppm,half up
-    Methanol,NMT 3000 ppm,half up
-    """
   input = """
     Lot,A
     Lead,<LOQ (0.1 ppm)
@@ -714,21 +642,14 @@ test "a figure in brackets is read after <LOQ, but not after ND or other wording
     Methanol,LOQ,ppm
     """
   expected = """
-    certificate,lot,outcome,line,test,result,limit,verdict,note
-    c.csv,A,PASS,2,Lead,"<LOQ (0.1 ppm)","NMT 0.5 ppm","pass","every value it allows passes"
-    c.csv,A,PASS,3,Cadmium,"<LOD (LOD 50 ppb)","NMT 0.2 ppm","pass","every value it allows passes"
-    c.csv,A,PASS,4,Methanol,BQL (0.01) %,NMT 3000 ppm,pass,every value it allows passes
-    c.csv,B,HOLD,6,Lead,ND (0.1 ppm),NMT 0.5 ppm,cannot judge,can't read the result or its unit
-    c.csv,B,HOLD,7,Cadmium,">LOQ (0.1 ppm)","NMT 0.2 ppm","cannot judge","can't read the result or its unit"
-    c.csv,B,HOLD,8,Methanol,LOQ ppm,NMT 3000 ppm,cannot judge,can't read the result or its unit
-
+    stdin,A,PASS,2,Lead,"<LOQ (0.1 ppm)","NMT 0.5 ppm","pass","every value it allows passes"
+    stdin,A,PASS,3,Cadmium,"<LOD (LOD 50 ppb)","NMT 0.2 ppm","pass","every value it allows passes"
+    stdin,A,PASS,4,Methanol,BQL (0.01) %,NMT 3000 ppm,pass,every value it allows passes
+    stdin,B,HOLD,6,Lead,ND (0.1 ppm),NMT 0.5 ppm,cannot judge,can't read the result or its unit
+    stdin,B,HOLD,7,Cadmium,">LOQ (0.1 ppm)","NMT 0.2 ppm","cannot judge","can't read the result or its unit"
+    stdin,B,HOLD,8,Methanol,LOQ ppm,NMT 3000 ppm,cannot judge,can't read the result or its unit
     """
-  with_tool(() => {
-    write_file("s.csv", limits)
-    write_file("c.csv", input)
-    expect run_command("--spec s.csv --format csv c.csv")
-      == CommandResult { exit_code: 3, stdout: expected }
-  })
+  expect run_csv(impurities, input) == csv_report(3, expected)
 }
 
 test "<LOQ passes or fails only if every value below its figure would" with scenarios {
@@ -746,28 +667,15 @@ test "<LOQ passes or fails only if every value below its figure would" with scen
     Zinc,BLQ,ppm,4.5
     """
   expected = """
-    certificate,lot,outcome,line,test,result,limit,verdict,note
-    c.csv,A,FAIL,3,Lead,"<LOQ ppm (LOQ 0.55)","NMT 0.5 ppm","pass","every value it allows passes"
-    c.csv,A,FAIL,4,Cadmium,"<LOQ ppm (LOQ 0.26)","NMT 0.2 ppm","cannot judge","allows both passing and failing values"
-    c.csv,A,FAIL,5,Zinc,BLQ ppm (LOQ 4.5),NLT 5 ppm,FAIL,every value it allows fails
-
+    stdin,A,FAIL,3,Lead,"<LOQ ppm (LOQ 0.55)","NMT 0.5 ppm","pass","every value it allows passes"
+    stdin,A,FAIL,4,Cadmium,"<LOQ ppm (LOQ 0.26)","NMT 0.2 ppm","cannot judge","allows both passing and failing values"
+    stdin,A,FAIL,5,Zinc,BLQ ppm (LOQ 4.5),NLT 5 ppm,FAIL,every value it allows fails
     """
-  with_tool(() => {
-    write_file("s.csv", limits)
-    write_file("c.csv", input)
-    expect run_command("--spec s.csv --format csv c.csv")
-      == CommandResult { exit_code: 1, stdout: expected }
-  })
+  expect run_csv(limits, input) == csv_report(1, expected)
 }
 
 test "<LOQ is held with no figure, one that doesn't convert, or a second that's too high"
     with scenarios {
-  limits = """
-    test,limit,rounding
-    Lead,NMT 0.5 ppm,half up
-    Cadmium,NMT 0.2 ppm,half up
-    Methanol,NMT 3000 ppm,half up
-    """
   input = """
     Lot,A
     Test,Result,Unit,LOQ
@@ -776,25 +684,14 @@ test "<LOQ is held with no figure, one that doesn't convert, or a second that's 
     Methanol,<LOQ (100 ppm),,0.5 %
     """
   expected = """
-    certificate,lot,outcome,line,test,result,limit,verdict,note
-    c.csv,A,HOLD,3,Lead,"<LOQ ppm","NMT 0.5 ppm","cannot judge","no detection limit is given"
-    c.csv,A,HOLD,4,Cadmium,BLQ mg/L (LOQ 0.01),NMT 0.2 ppm,cannot judge,can't convert mg/L to ppm
-    c.csv,A,HOLD,5,Methanol,"<LOQ (100 ppm) (LOQ 0.5 %)","NMT 3000 ppm","cannot judge","allows both passing and failing values"
-
+    stdin,A,HOLD,3,Lead,"<LOQ ppm","NMT 0.5 ppm","cannot judge","no detection limit is given"
+    stdin,A,HOLD,4,Cadmium,BLQ mg/L (LOQ 0.01),NMT 0.2 ppm,cannot judge,can't convert mg/L to ppm
+    stdin,A,HOLD,5,Methanol,"<LOQ (100 ppm) (LOQ 0.5 %)","NMT 3000 ppm","cannot judge","allows both passing and failing values"
     """
-  with_tool(() => {
-    write_file("s.csv", limits)
-    write_file("c.csv", input)
-    expect run_command("--spec s.csv --format csv c.csv")
-      == CommandResult { exit_code: 3, stdout: expected }
-  })
+  expect run_csv(impurities, input) == csv_report(3, expected)
 }
 
 test "BDL takes a decimal comma, and is held beside a word of failure" with scenarios {
-  limits = """
-    test,limit,rounding
-    Lead,NMT 0.5 ppm,half up
-    """
   input = """
     Lot;A
     Test;Result;Unit;Detection limit;Status
@@ -803,24 +700,13 @@ test "BDL takes a decimal comma, and is held beside a word of failure" with scen
     Lead;BDL;ppm;0,05;OOS
     """
   expected = """
-    certificate,lot,outcome,line,test,result,limit,verdict,note
-    c.csv,A,PASS,3,Lead,"BDL ppm (LOD 0,05)",NMT 0.5 ppm,pass,every value it allows passes
-    c.csv,B,HOLD,5,Lead,"BDL ppm (LOD 0,05)",NMT 0.5 ppm,cannot judge,another cell says that it failed
-
+    stdin,A,PASS,3,Lead,"BDL ppm (LOD 0,05)",NMT 0.5 ppm,pass,every value it allows passes
+    stdin,B,HOLD,5,Lead,"BDL ppm (LOD 0,05)",NMT 0.5 ppm,cannot judge,another cell says that it failed
     """
-  with_tool(() => {
-    write_file("s.csv", limits)
-    write_file("c.csv", input)
-    expect run_command("--spec s.csv --format csv --decimal-comma c.csv")
-      == CommandResult { exit_code: 3, stdout: expected }
-  })
+  expect run_csv(rounded_lead, input, "--decimal-comma") == csv_report(3, expected)
 }
 
 test "a footnoted <LOQ holds its lot only if it wouldn't pass" with scenarios {
-  limits = """
-    test,limit,rounding
-    Lead,NMT 0.5 ppm,half up
-    """
   input = """
     Lot,A
     Lead,0.1 ppm
@@ -830,7 +716,7 @@ test "a footnoted <LOQ holds its lot only if it wouldn't pass" with scenarios {
     Lead*,<LOQ (2 ppm)
     """
   expected = """
-    Certificate c.csv
+    Certificate stdin
 
     Lot A: PASS
       Line  Test  Result   Limit        Verdict  Note
@@ -847,11 +733,7 @@ test "a footnoted <LOQ holds its lot only if it wouldn't pass" with scenarios {
     2 lots: 1 PASS, 1 HOLD, 0 FAIL
 
     """
-  with_tool(() => {
-    write_file("s.csv", limits)
-    write_file("c.csv", input)
-    expect run_command("--spec s.csv c.csv") == CommandResult { exit_code: 3, stdout: expected }
-  })
+  expect run_text(rounded_lead, input) == CommandResult { exit_code: 3, stdout: expected }
 }
 
 test "later headings that move the results refuse their certificate" with scenarios {
@@ -888,26 +770,16 @@ test "later headings that move the results refuse their certificate" with scenar
     Results were obtained by our laboratory
     """
   expected = """
-    certificate,lot,outcome,line,test,result,limit,verdict,note
     c.csv,D,PASS,3,pH,5.6,4.0 to 7.0,pass,
     c.csv,D,PASS,6,Lead,0.1 ppm,NMT 0.5 ppm,pass,
     c.csv,D,PASS,4,Metals,,,,not in the specification
     c.csv,D,PASS,7,Retest date,,,,not in the specification
     c.csv,D,PASS,8,Results were obtained by our laboratory,,,,not in the specification
-
     """
   unclear = "the headings must include both Test and Result"
-  with_tool(() => {
-    write_file("s.csv", limits)
-    write_file("a.csv", first)
-    write_file("b.csv", second)
-    write_file("c.csv", third)
-    expect run_command("--spec s.csv --format csv a.csv b.csv c.csv") == CommandResult {
-      exit_code: 2,
-      stdout: expected,
-      stderr: "certcheck: a.csv:6: {unclear}\ncertcheck: b.csv:4: {unclear}\n",
-    }
-  })
+  files = [("a.csv", first), ("b.csv", second), ("c.csv", third)]
+  expect run_with_files(limits, "--format csv a.csv b.csv c.csv", files)
+    == csv_report(2, expected, ["a.csv:6: {unclear}", "b.csv:4: {unclear}"])
 }
 
 test "a second column of results refuses its certificate, but one that's only about them doesn't"
@@ -927,16 +799,11 @@ test "a second column of results refuses its certificate, but one that's only ab
     Test,Result,Typical value,Retest date,Test method
     Lead,0.1 ppm,0.2 ppm,2028-01,USP 233
     """
-  with_tool(() => {
-    write_file("s.csv", "test,limit,rounding\nLead,NMT 0.5 ppm,none\n")
-    write_file("a.csv", "Lot,A\n{doubled}\n")
-    write_file("i.csv", single)
-    expect run_command("--spec s.csv --format csv a.csv i.csv") == CommandResult {
-      exit_code: 2,
-      stdout: "{report.csv_heading}i.csv,A,PASS,3,Lead,0.1 ppm,NMT 0.5 ppm,pass,\n",
-      stderr: "certcheck: a.csv:2: two columns have the same meaning\n",
-    }
-  })
+  files = [("a.csv", "Lot,A\n{doubled}\n"[..]), ("i.csv", single)]
+  expect run_with_files(lead, "--format csv a.csv i.csv", files)
+    == csv_report(2, "i.csv,A,PASS,3,Lead,0.1 ppm,NMT 0.5 ppm,pass,", [
+      "a.csv:2: two columns have the same meaning",
+    ])
 }
 
 test "an unquoted comma before the result doesn't put another cell in its place" with scenarios {
@@ -970,7 +837,6 @@ test "an unquoted comma before the result doesn't put another cell in its place"
     TAMC,100,CFU/g,
     """
   expected = """
-    certificate,lot,outcome,line,test,result,limit,verdict,note
     a.csv,A,HOLD,3,Lead,Lead | ICP-MS | USP 233 | NMT 0.5 ppm | 50 ppm,NMT 0.5 ppm,cannot judge,the line has a stray cell
     a.csv,A,HOLD,4,TAMC,TAMC | USP 61 | NMT 1 | 000 CFU/g | 5000 CFU/g,NMT 1000 CFU/g,cannot judge,the line has a stray cell
     a.csv,B,PASS,6,Lead,0.1 ppm,NMT 0.5 ppm,pass,
@@ -981,23 +847,12 @@ test "an unquoted comma before the result doesn't put another cell in its place"
     b.csv,D,PASS,4,TAMC,0 CFU/g,NMT 1000 CFU/g,pass,
     c.csv,E,PASS,2,Lead,0.1 ppm,NMT 0.5 ppm,pass,
     c.csv,E,PASS,3,TAMC,100 CFU/g,NMT 1000 CFU/g,pass,
-
     """
-  with_tool(() => {
-    write_file("s.csv", limits)
-    write_file("a.csv", first)
-    write_file("b.csv", second)
-    write_file("c.csv", third)
-    expect run_command("--spec s.csv --format csv a.csv b.csv c.csv")
-      == CommandResult { exit_code: 3, stdout: expected }
-  })
+  files = [("a.csv", first), ("b.csv", second), ("c.csv", third)]
+  expect run_with_files(limits, "--format csv a.csv b.csv c.csv", files) == csv_report(3, expected)
 }
 
 test "a lot is held however its supplier words the rejection" with scenarios {
-  limits = """
-    test,limit,rounding
-    Lead,NMT 0.5 ppm,none
-    """
   input = """
     Lot,A
     Test,Result,Status
@@ -1021,31 +876,24 @@ test "a lot is held however its supplier words the rejection" with scenarios {
     Conclusion,Conforming
     """
   expected = """
-    certificate,lot,outcome,line,test,result,limit,verdict,note
-    c.csv,A,HOLD,3,Lead,0.1 ppm,NMT 0.5 ppm,pass,
-    c.csv,A,HOLD,4,Conclusion,Nonconforming,,cannot judge,the supplier reports a failure
-    c.csv,A,HOLD,5,Conclusion,Non-compliant,,cannot judge,the supplier reports a failure
-    c.csv,A,HOLD,6,Conclusion,Not compliant,,cannot judge,the supplier reports a failure
-    c.csv,A,HOLD,7,Conclusion,Not conforming,,cannot judge,the supplier reports a failure
-    c.csv,A,HOLD,8,Conclusion,Out of spec,,cannot judge,the supplier reports a failure
-    c.csv,A,HOLD,9,Conclusion,Out-of-specification,,cannot judge,the supplier reports a failure
-    c.csv,A,HOLD,10,Conclusion,Reject,,cannot judge,the supplier reports a failure
-    c.csv,A,HOLD,11,Conclusion,Failure,,cannot judge,the supplier reports a failure
-    c.csv,A,HOLD,12,Conclusion,FAIL*,,cannot judge,the supplier reports a failure
-    c.csv,A,HOLD,13,Conclusion,Does not meet specification,,cannot judge,the supplier reports a failure
-    c.csv,A,HOLD,14,Conclusion,Does not conform to specification,,cannot judge,the supplier reports a failure
-    c.csv,B,HOLD,16,Lead,0.1 ppm,NMT 0.5 ppm,cannot judge,another cell says that it failed
-    c.csv,C,PASS,18,Lead,0.1 ppm,NMT 0.5 ppm,pass,
-    c.csv,C,PASS,19,Reject if the seal is broken,,,,not in the specification
-    c.csv,C,PASS,20,Conclusion,Conforming,,,not in the specification
-
+    stdin,A,HOLD,3,Lead,0.1 ppm,NMT 0.5 ppm,pass,
+    stdin,A,HOLD,4,Conclusion,Nonconforming,,cannot judge,the supplier reports a failure
+    stdin,A,HOLD,5,Conclusion,Non-compliant,,cannot judge,the supplier reports a failure
+    stdin,A,HOLD,6,Conclusion,Not compliant,,cannot judge,the supplier reports a failure
+    stdin,A,HOLD,7,Conclusion,Not conforming,,cannot judge,the supplier reports a failure
+    stdin,A,HOLD,8,Conclusion,Out of spec,,cannot judge,the supplier reports a failure
+    stdin,A,HOLD,9,Conclusion,Out-of-specification,,cannot judge,the supplier reports a failure
+    stdin,A,HOLD,10,Conclusion,Reject,,cannot judge,the supplier reports a failure
+    stdin,A,HOLD,11,Conclusion,Failure,,cannot judge,the supplier reports a failure
+    stdin,A,HOLD,12,Conclusion,FAIL*,,cannot judge,the supplier reports a failure
+    stdin,A,HOLD,13,Conclusion,Does not meet specification,,cannot judge,the supplier reports a failure
+    stdin,A,HOLD,14,Conclusion,Does not conform to specification,,cannot judge,the supplier reports a failure
+    stdin,B,HOLD,16,Lead,0.1 ppm,NMT 0.5 ppm,cannot judge,another cell says that it failed
+    stdin,C,PASS,18,Lead,0.1 ppm,NMT 0.5 ppm,pass,
+    stdin,C,PASS,19,Reject if the seal is broken,,,,not in the specification
+    stdin,C,PASS,20,Conclusion,Conforming,,,not in the specification
     """
-  with_tool(() => {
-    write_file("s.csv", limits)
-    write_file("c.csv", input)
-    expect run_command("--spec s.csv --format csv c.csv")
-      == CommandResult { exit_code: 3, stdout: expected }
-  })
+  expect run_csv(lead, input) == csv_report(3, expected)
 }
 
 test "an optional test isn't just missing if its result is in a column that we ignore"
@@ -1074,31 +922,20 @@ test "an optional test isn't just missing if its result is in a column that we i
     3,Salmonella,Absent,,,
     """
   expected = """
-    certificate,lot,outcome,line,test,result,limit,verdict,note
-    c.csv,A,HOLD,3,pH,5.6,4.0 to 7.0,pass,
-    c.csv,A,HOLD,4,Lead,Lead | 50 ppm,NMT 0.5 ppm,cannot judge,the line has a stray cell
-    c.csv,A,HOLD,5,Salmonella,Salmonella | Present,absent in 10 g,cannot judge,the line has a stray cell
-    c.csv,B,HOLD,8,pH,5.6,4.0 to 7.0,pass,
-    c.csv,B,HOLD,9,Lead,Lead | 50 ppm,NMT 0.5 ppm,cannot judge,the line has a stray cell
-    c.csv,B,HOLD,10,Salmonella,,absent in 10 g,missing,not required
-    c.csv,C,PASS,13,pH,5.6,4.0 to 7.0,pass,
-    c.csv,C,PASS,14,Lead,"(LOD 1 ppm)","NMT 0.5 ppm","missing","not required"
-    c.csv,C,PASS,15,Salmonella,,absent in 10 g,missing,not required
-
+    stdin,A,HOLD,3,pH,5.6,4.0 to 7.0,pass,
+    stdin,A,HOLD,4,Lead,Lead | 50 ppm,NMT 0.5 ppm,cannot judge,the line has a stray cell
+    stdin,A,HOLD,5,Salmonella,Salmonella | Present,absent in 10 g,cannot judge,the line has a stray cell
+    stdin,B,HOLD,8,pH,5.6,4.0 to 7.0,pass,
+    stdin,B,HOLD,9,Lead,Lead | 50 ppm,NMT 0.5 ppm,cannot judge,the line has a stray cell
+    stdin,B,HOLD,10,Salmonella,,absent in 10 g,missing,not required
+    stdin,C,PASS,13,pH,5.6,4.0 to 7.0,pass,
+    stdin,C,PASS,14,Lead,"(LOD 1 ppm)","NMT 0.5 ppm","missing","not required"
+    stdin,C,PASS,15,Salmonella,,absent in 10 g,missing,not required
     """
-  with_tool(() => {
-    write_file("s.csv", limits)
-    write_file("c.csv", input)
-    expect run_command("--spec s.csv --format csv c.csv")
-      == CommandResult { exit_code: 3, stdout: expected }
-  })
+  expect run_csv(limits, input) == csv_report(3, expected)
 }
 
 test "<LOQ isn't judged by a detection limit" with scenarios {
-  limits = """
-    test,limit,rounding
-    Lead,NMT 0.5 ppm,none
-    """
   input = """
     Test,Result,Unit,LOD,Limit of quantitation
     Lot,A
@@ -1115,21 +952,14 @@ test "<LOQ isn't judged by a detection limit" with scenarios {
     Lead,<LOQ,ppm
     """
   expected = """
-    certificate,lot,outcome,line,test,result,limit,verdict,note
-    c.csv,A,HOLD,3,Lead,"<LOQ ppm (LOD 0.4)","NMT 0.5 ppm","cannot judge","no quantitation limit is given"
-    c.csv,B,HOLD,5,Lead,BLQ ppm (LOD 0.1),NMT 0.5 ppm,cannot judge,no quantitation limit is given
-    c.csv,C,HOLD,7,Lead,"<LOQ (LOD 0.4 ppm)","NMT 0.5 ppm","cannot judge","no quantitation limit is given"
-    c.csv,D,PASS,9,Lead,"<LOQ (LOQ 0.3 ppm) (LOD 0.1 ppm)","NMT 0.5 ppm","pass","every value it allows passes"
-    c.csv,E,PASS,11,Lead,BDL ppm (LOD 0.4),NMT 0.5 ppm,pass,every value it allows passes
-    c.csv,F,HOLD,13,Lead,"<LOQ ppm","NMT 0.5 ppm","cannot judge","no detection limit is given"
-
+    stdin,A,HOLD,3,Lead,"<LOQ ppm (LOD 0.4)","NMT 0.5 ppm","cannot judge","no quantitation limit is given"
+    stdin,B,HOLD,5,Lead,BLQ ppm (LOD 0.1),NMT 0.5 ppm,cannot judge,no quantitation limit is given
+    stdin,C,HOLD,7,Lead,"<LOQ (LOD 0.4 ppm)","NMT 0.5 ppm","cannot judge","no quantitation limit is given"
+    stdin,D,PASS,9,Lead,"<LOQ (LOQ 0.3 ppm) (LOD 0.1 ppm)","NMT 0.5 ppm","pass","every value it allows passes"
+    stdin,E,PASS,11,Lead,BDL ppm (LOD 0.4),NMT 0.5 ppm,pass,every value it allows passes
+    stdin,F,HOLD,13,Lead,"<LOQ ppm","NMT 0.5 ppm","cannot judge","no detection limit is given"
     """
-  with_tool(() => {
-    write_file("s.csv", limits)
-    write_file("c.csv", input)
-    expect run_command("--spec s.csv --format csv c.csv")
-      == CommandResult { exit_code: 3, stdout: expected }
-  })
+  expect run_csv(lead, input) == csv_report(3, expected)
 }
 
 test "<LOQ is judged by the LOQ column, and never meets a limit of absence" with scenarios {
@@ -1154,30 +984,19 @@ test "<LOQ is judged by the LOQ column, and never meets a limit of absence" with
     Benzene,ND,ppm,1,3
     """
   expected = """
-    certificate,lot,outcome,line,test,result,limit,verdict,note
-    c.csv,A,HOLD,3,Lead,"<LOQ ppm (LOD 0.1) (LOQ 2)","NMT 0.5 ppm","cannot judge","allows both passing and failing values"
-    c.csv,A,HOLD,4,Benzene,"<LOQ (50 ppm)","not detected","cannot judge","doesn't say that none was found"
-    c.csv,B,PASS,6,Lead,"<LOQ ppm (LOQ 0.3)","NMT 0.5 ppm","pass","every value it allows passes"
-    c.csv,B,PASS,7,Benzene,BDL ppm (LOD 1),not detected,pass,
-    c.csv,C,HOLD,9,Lead,BQL ppm (LOD 0.1),NMT 0.5 ppm,cannot judge,no quantitation limit is given
-    c.csv,C,HOLD,10,Benzene,BLQ ppm (LOD 1) (LOQ 3),not detected,cannot judge,doesn't say that none was found
-    c.csv,D,PASS,12,Lead,BLQ ppm (LOD 0.1) (LOQ 0.3),NMT 0.5 ppm,pass,every value it allows passes
-    c.csv,D,PASS,13,Benzene,ND ppm (LOD 1),not detected,pass,
-
+    stdin,A,HOLD,3,Lead,"<LOQ ppm (LOD 0.1) (LOQ 2)","NMT 0.5 ppm","cannot judge","allows both passing and failing values"
+    stdin,A,HOLD,4,Benzene,"<LOQ (50 ppm)","not detected","cannot judge","doesn't say that none was found"
+    stdin,B,PASS,6,Lead,"<LOQ ppm (LOQ 0.3)","NMT 0.5 ppm","pass","every value it allows passes"
+    stdin,B,PASS,7,Benzene,BDL ppm (LOD 1),not detected,pass,
+    stdin,C,HOLD,9,Lead,BQL ppm (LOD 0.1),NMT 0.5 ppm,cannot judge,no quantitation limit is given
+    stdin,C,HOLD,10,Benzene,BLQ ppm (LOD 1) (LOQ 3),not detected,cannot judge,doesn't say that none was found
+    stdin,D,PASS,12,Lead,BLQ ppm (LOD 0.1) (LOQ 0.3),NMT 0.5 ppm,pass,every value it allows passes
+    stdin,D,PASS,13,Benzene,ND ppm (LOD 1),not detected,pass,
     """
-  with_tool(() => {
-    write_file("s.csv", limits)
-    write_file("c.csv", input)
-    expect run_command("--spec s.csv --format csv c.csv")
-      == CommandResult { exit_code: 3, stdout: expected }
-  })
+  expect run_csv(limits, input) == csv_report(3, expected)
 }
 
 test "a supplier's limit of <LOQ needs an LOQ too" with scenarios {
-  limits = """
-    test,limit,rounding
-    Lead,NMT 0.5 ppm,none
-    """
   input = """
     Test,Specification,Result,Unit,LOD
     Lot,A
@@ -1188,18 +1007,11 @@ test "a supplier's limit of <LOQ needs an LOQ too" with scenarios {
     Lead,BDL,Complies,ppm,0.4
     """
   expected = """
-    certificate,lot,outcome,line,test,result,limit,verdict,note
-    c.csv,A,HOLD,3,Lead,Complies [<LOQ ppm (LOD 0.4)],NMT 0.5 ppm,cannot judge,no quantitation limit is given
-    c.csv,B,PASS,5,Lead,Complies [<LOQ (0.3 ppm)],NMT 0.5 ppm,pass,every value it allows passes
-    c.csv,C,PASS,7,Lead,Complies [BDL ppm (LOD 0.4)],NMT 0.5 ppm,pass,every value it allows passes
-
+    stdin,A,HOLD,3,Lead,Complies [<LOQ ppm (LOD 0.4)],NMT 0.5 ppm,cannot judge,no quantitation limit is given
+    stdin,B,PASS,5,Lead,Complies [<LOQ (0.3 ppm)],NMT 0.5 ppm,pass,every value it allows passes
+    stdin,C,PASS,7,Lead,Complies [BDL ppm (LOD 0.4)],NMT 0.5 ppm,pass,every value it allows passes
     """
-  with_tool(() => {
-    write_file("s.csv", limits)
-    write_file("c.csv", input)
-    expect run_command("--spec s.csv --supplier-limits --format csv c.csv")
-      == CommandResult { exit_code: 3, stdout: expected }
-  })
+  expect run_csv(lead, input, "--supplier-limits") == csv_report(3, expected)
 }
 
 test "a decimal comma is read only if it's declared, and then a point isn't" with scenarios {
