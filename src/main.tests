@@ -1014,6 +1014,235 @@ test "a supplier's limit of <LOQ needs an LOQ too" with scenarios {
   expect run_csv(lead, input, "--supplier-limits") == csv_report(3, expected)
 }
 
+test "a column headed DL isn't an LOQ, and only <LOQ reads a later column" with scenarios {
+  input = """
+    Test,Result,Unit,DL
+    Lot,A
+    Lead,BLQ,ppm,0.1
+    Lot,B
+    Test,Result,Unit,Detection limit
+    Lead,BQL,ppm,0.1
+    Lot,C
+    Test,Result,Unit,LOQ,LOD
+    Lead,BLQ,ppm,0.3,0.1
+    Lot,D
+    Lead,BLQ,ppm,0.3,2
+    Lot,E
+    Lead,BLQ,ppm,,0.1
+    Lot,F
+    Lead,ND,ppm,0.3,2
+    """
+  expected = """
+    stdin,A,HOLD,3,Lead,BLQ ppm (LOD 0.1),NMT 0.5 ppm,cannot judge,no quantitation limit is given
+    stdin,B,HOLD,6,Lead,BQL ppm (LOD 0.1),NMT 0.5 ppm,cannot judge,no quantitation limit is given
+    stdin,C,PASS,9,Lead,BLQ ppm (LOQ 0.3),NMT 0.5 ppm,pass,every value it allows passes
+    stdin,D,HOLD,11,Lead,BLQ ppm (LOQ 0.3),NMT 0.5 ppm,cannot judge,allows both passing and failing values
+    stdin,E,HOLD,13,Lead,BLQ ppm,NMT 0.5 ppm,cannot judge,no quantitation limit is given
+    stdin,F,PASS,15,Lead,ND ppm (LOD 0.3),NMT 0.5 ppm,pass,every value it allows passes
+    """
+  expect run_csv(lead, input) == csv_report(3, expected)
+}
+
+test "a figure is shown, compared with their limit and read by a text limit, by its column's place"
+    with scenarios {
+  limits = """
+    test,limit,rounding
+    Iron,NMT 10 ppm,none
+    Tin,text: BLQ,
+    """
+  input = """
+    Test,Limit,Result,Unit,LOQ,LOD
+    Lot,A
+    Iron,2 to 8,BLQ,ppm,1,3
+    Tin,,BLQ,,,2
+    Lot,B
+    Test,Limit,Result,Unit,LOD,LOQ
+    Iron,2 to 8,BLQ,ppm,1,3
+    Tin,,BLQ,,,2
+    Lot,C
+    Iron,BLQ,Complies,ppm,1,3
+    Tin,,BLQ,,2,
+    """
+  expected = """
+    stdin,A,HOLD,3,Iron,BLQ ppm (LOQ 1),NMT 10 ppm,cannot judge,outside the supplier's own limit
+    stdin,A,HOLD,4,Tin,BLQ,text: BLQ,pass,
+    stdin,B,PASS,7,Iron,BLQ ppm (LOD 1) (LOQ 3),NMT 10 ppm,pass,every value it allows passes
+    stdin,B,PASS,8,Tin,BLQ (LOQ 2),text: BLQ,pass,
+    stdin,C,HOLD,10,Iron,Complies [BLQ ppm (LOD 1) (LOQ 3)],NMT 10 ppm,pass,every value it allows passes
+    stdin,C,HOLD,11,Tin,BLQ (LOD 2),text: BLQ,cannot judge,not the wording that the limit asks for
+    """
+  expect run_csv(limits, input, "--supplier-limits") == csv_report(3, expected)
+}
+
+test "not tested isn't a blank result, and FAIL* is held where FAIL fails" with scenarios {
+  limits = """
+    test,limit,rounding,required
+    pH,4.0 to 7.0,half up,yes
+    Lead,NMT 0.5 ppm,none,no
+    """
+  input = """
+    Test,Result,Method
+    Lot,A
+    pH,5.6
+    Lead,Not tested,233
+    Lot,B
+    pH,5.6
+    Lead,-,233
+    Lot,C
+    pH,5.6
+    Lead,,Fail
+    Lot,D
+    pH,FAIL*
+    Lot,E
+    pH,FAIL
+    """
+  expected = """
+    stdin,A,PASS,3,pH,5.6,4.0 to 7.0,pass,
+    stdin,A,PASS,4,Lead,Not tested,NMT 0.5 ppm,missing,not required
+    stdin,B,HOLD,6,pH,5.6,4.0 to 7.0,pass,
+    stdin,B,HOLD,7,Lead,"Lead | - | 233","NMT 0.5 ppm","cannot judge","the line has a stray cell"
+    stdin,C,HOLD,9,pH,5.6,4.0 to 7.0,pass,
+    stdin,C,HOLD,10,Lead,,NMT 0.5 ppm,cannot judge,another cell says that it failed
+    stdin,D,HOLD,12,pH,FAIL*,4.0 to 7.0,cannot judge,can't read the result or its unit
+    stdin,D,HOLD,,Lead,,NMT 0.5 ppm,missing,not required
+    stdin,E,FAIL,14,pH,FAIL,4.0 to 7.0,FAIL,the supplier reports a failure
+    stdin,E,FAIL,,Lead,,NMT 0.5 ppm,missing,not required
+    """
+  expect run_csv(limits, input) == csv_report(1, expected)
+}
+
+test "three LOQ columns are refused, but remarks and headings that are only about results aren't"
+    with scenarios {
+  first = """
+    Lot,A
+    Test,Result,LOQ,LOQ,LOQ
+    Lead,0.1 ppm
+    """
+  second = """
+    Lot,B
+    Made,2026,Retest,2028
+    Test,Result,Method,Result status,Measured by
+    Lead,0.1 ppm,USP 233,OK,QC
+    Odor,Complies,Observed
+    Made: May,,Retest: June
+    Result,Approved
+    """
+  expected = """
+    b.csv,B,PASS,4,Lead,0.1 ppm,NMT 0.5 ppm,pass,
+    b.csv,B,PASS,2,Made,2026 Retest,,,not in the specification
+    b.csv,B,PASS,5,Odor,Complies,,,not in the specification
+    b.csv,B,PASS,6,Made: May,,,,not in the specification
+    b.csv,B,PASS,7,Result,Approved,,,not in the specification
+    """
+  expect run_with_files(lead, "--format csv a.csv b.csv", [("a.csv", first), ("b.csv", second)])
+    == csv_report(2, expected, ["a.csv:2: two columns have the same meaning"])
+}
+
+test "each test is rounded in its own way, and to its own places" with scenarios {
+  limits = """
+    test,limit,rounding,places
+    Ash,NMT 0.4 %,half even,
+    Water,NMT 15.0 %,half up,
+    Assay,NLT 98.0 %,floor,
+    Iron,NMT 10 ppm,half up,1
+    """
+  input = """
+    Lot,A
+    Ash,0.45 %
+    Water,15.049 %
+    Assay,98.09 %
+    Iron,10.04 ppm
+    Lot,B
+    Ash,0.451 %
+    Water,15 %
+    Assay,97.99 %
+    Iron,10.05 ppm
+    """
+  expected = """
+    stdin,A,PASS,2,Ash,0.45 %,NMT 0.4 %,pass,rounds to 0.4 %
+    stdin,A,PASS,3,Water,15.049 %,NMT 15.0 %,pass,rounds to 15.0 %
+    stdin,A,PASS,4,Assay,98.09 %,NLT 98.0 %,pass,rounds to 98.0 %
+    stdin,A,PASS,5,Iron,10.04 ppm,NMT 10 ppm,pass,rounds to 10.0 ppm
+    stdin,B,FAIL,7,Ash,0.451 %,NMT 0.4 %,FAIL,rounds to 0.5 %
+    stdin,B,FAIL,8,Water,15 %,NMT 15.0 %,cannot judge,"as rounded by the supplier, allows 14.5 to 15.5 %"
+    stdin,B,FAIL,9,Assay,97.99 %,NLT 98.0 %,FAIL,rounds to 97.9 %
+    stdin,B,FAIL,10,Iron,10.05 ppm,NMT 10 ppm,FAIL,rounds to 10.1 ppm
+    """
+  expect run_csv(limits, input) == csv_report(1, expected)
+}
+
+test "an absence and a count need units that convert" with scenarios {
+  limits = """
+    test,limit,rounding
+    Salmonella,absent in 10 g,
+    TAMC,NMT 1000 CFU/g,none
+    """
+  input = """
+    Lot,A
+    Salmonella,Negative/0.01 kg
+    TAMC,1.2 x 10^2 CFU/g
+    Lot,B
+    Salmonella,Absent in 25 mL
+    TAMC,100 CFU/mL
+    Lot,C
+    Salmonella,3 CFU/g
+    TAMC,-5 CFU/g
+    """
+  expected = """
+    stdin,A,PASS,2,Salmonella,Negative/0.01 kg,absent in 10 g,pass,
+    stdin,A,PASS,3,TAMC,1.2 x 10^2 CFU/g,NMT 1000 CFU/g,pass,"as rounded by the supplier, allows 115 to 125 CFU/g"
+    stdin,B,HOLD,5,Salmonella,Absent in 25 mL,absent in 10 g,cannot judge,doesn't show that 10 g was tested
+    stdin,B,HOLD,6,TAMC,100 CFU/mL,NMT 1000 CFU/g,cannot judge,can't convert CFU/mL to CFU/g
+    stdin,C,FAIL,8,Salmonella,3 CFU/g,absent in 10 g,FAIL,some was found
+    stdin,C,FAIL,9,TAMC,"'-5 CFU/g","NMT 1000 CFU/g","cannot judge","not a possible value"
+    """
+  expect run_csv(limits, input) == csv_report(1, expected)
+}
+
+test "each certificate has its own separator and its own lots" with scenarios {
+  limits = """
+    test,limit,rounding
+    pH,4.0 to 7.0,half up
+    Lead,NMT 0.5 ppm,none
+    """
+  first =
+    "Acme, Inc\nProduct\tTalc\nLot No.: A1\npH\t5.6\nPage 2\nLot No.: A1\nLead\t0.1\tppm\t\t\n"
+  second = "Lot|A1\nLead|0.1 ppm\n"
+  expected = """
+    Certificate a.txt
+      Acme, Inc
+      Product | Talc
+
+    Lot A1: PASS
+      Line  Test  Result   Limit        Verdict  Note
+         4  pH    5.6      4.0 to 7.0   pass
+         7  Lead  0.1 ppm  NMT 0.5 ppm  pass
+      Not in the specification:
+         5  Page 2
+
+    Certificate b.txt
+
+    Lot A1: HOLD
+      Line  Test  Result   Limit        Verdict  Note
+            pH             4.0 to 7.0   missing
+         2  Lead  0.1 ppm  NMT 0.5 ppm  pass
+
+    2 lots: 1 PASS, 1 HOLD, 0 FAIL
+
+    """
+  expect run_with_files(limits, "a.txt b.txt", [("a.txt", first), ("b.txt", second)])
+    == CommandResult { exit_code: 3, stdout: expected }
+}
+
+test "a specification with a misspelled column is refused" with scenarios {
+  limits = """
+    test,limit,rounding,requierd
+    Lead,NMT 0.5 ppm,none,no
+    """
+  expect run_text(limits, "Lot,A\nLead,0.1 ppm\n")
+    == CommandResult { exit_code: 2, stderr: "certcheck: spec:1: unknown column \"requierd\"\n" }
+}
+
 test "a decimal comma is read only if it's declared, and then a point isn't" with scenarios {
   input = "Lot;A\nWater;12,5;%\nLead;< 0,5;mg/kg"
   with_tool(() => {
