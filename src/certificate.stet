@@ -4,6 +4,7 @@
 // results. So where the layout is in doubt, this refuses the certificate.
 import csv
 import ./amount
+import ./figure { FigureCell }
 import ./finding { Caveat, Reported, read_caveat }
 import ./headings { Columns, LimitColumns, default_columns, lot_in_column, read_headings }
 import ./lot_words { is_lot_label, may_be_lot_number, may_name_lot, may_start_lot }
@@ -150,10 +151,10 @@ fn read_line(row: Row, columns: Columns, separator: csv.Separator) -> Line {
     reported: Reported {
       result: row.cell(columns.result),
       unit: row.cell(columns.unit),
-      detection_limit: row.cell(columns.detection_limit),
-      is_loq_first: columns.is_loq_first,
-      later_lod: row.cell(columns.later_lod),
-      later_loq: row.cell(columns.later_loq),
+      figures: columns.figures.map(column => FigureCell {
+        kind: column.kind,
+        text: row.cell(column.position),
+      }),
     },
     supplier_limit: supplier_limit_of(row, columns.supplier_limit, separator),
     are_clear: row.cells.size <= columns.count
@@ -206,10 +207,11 @@ fn read_entry(row: Row, columns: Columns, separator: csv.Separator, names_test: 
       and line.test == row.cell(columns.test)
       and line.reported.result == row.cell(columns.result)
       and line.reported.unit == row.cell(columns.unit)
-      and line.reported.detection_limit == row.cell(columns.detection_limit)
-      and line.reported.is_loq_first == columns.is_loq_first
-      and line.reported.later_lod == row.cell(columns.later_lod)
-      and line.reported.later_loq == row.cell(columns.later_loq)
+      and line.reported.figures.size == columns.figures.size
+      and (every at, column in columns.figures {
+        line.reported.figures[at].kind == column.kind
+          and line.reported.figures[at].text == row.cell(column.position)
+      })
       and line.supplier_limit == supplier_limit_of(row, columns.supplier_limit, separator)
       and line.are_clear
         == (row.cells.size <= columns.count

@@ -517,7 +517,7 @@ test "any layout gives each lot its own lines, and each line its own cells" (
     expect lot.lines.all(line => line.are_clear)
     expect plan.lots.get(lot.id) == lot.lines.map(line => {
       cells = line.reported
-      "{line.number}: {line.test}/{cells.result}/{cells.unit}/{cells.detection_limit}"
+      "{line.number}: {line.test}/{cells.result}/{cells.unit}/{cells.first_figure()}"
         + "/{line.supplier_limit}"
     })
   }

@@ -1,7 +1,7 @@
 // Judges one result against what the specification asks of its test, and says why.
 import big { Integer, exponents_add, power }
 import ./amount { Amount }
-import ./finding { DetectionLimit, Finding, LoqPlace, Reported, Sample }
+import ./finding { DetectionLimit, Finding, Reported, Sample }
 import ./fraction { Fraction }
 import ./limit { Fit }
 import ./names
@@ -273,22 +273,21 @@ pub proof fn all_below_loq_would_pass(
   rule: NumericLimit,
   reported: Reported,
   mark: DecimalMark,
-  place: LoqPlace,
+  loq: DetectionLimit,
   value: Fraction,
   rounded: Integer,
 ) {
   require reported.says_below_loq()
   require Criterion.numeric(rule).judge(reported, mark).verdict is :passing
-  claim any given: LoqPlace { reported.loq_in(given, mark) is not none }
-  claim if reported.loq_in(place, mark) is some(loq) {
+  claim reported.has_loq(mark)
+  claim if reported.has_as_loq(loq, mark) {
     loq.unit.kind == rule.unit.kind
       and if rule.allows(loq.bound(), value) and rule.limit.rounds_to(value, rounded.value()) {
         rule.limit.would_pass(value, rounded.value())
       }
   }
 
-  if finding.read(reported, mark) is :below_loq(bound)
-      and reported.loq_in(place, mark) is some(loq) {
+  if finding.read(reported, mark) is :below_loq(bound) and reported.has_as_loq(loq, mark) {
     higher_bound_allows_more(rule, loq, bound, value)
   }
 }
@@ -358,9 +357,8 @@ pub fn Criterion.is_outside_theirs(
   theirs: Reported,
   mark: DecimalMark,
 ) -> Bool {
-  // An LOD that's above the LOQ before it mustn't bring "<LOQ" within their limit.
-  :measured(stated) | :below_detection(stated) | :below_loq(stated) | :below_unstated_loq(stated) =
-    finding.read(Reported { ..reported, later_lod: "" }, mark) else return false
+  // An LOD that's above the LOQ before it isn't shown, and mustn't bring "<LOQ" within their limit.
+  stated = finding.amount_as_shown(reported, mark) else return false
   (bounds, unit) = finding.read_numeric_limit(theirs, stated.unit, mark) else return false
   may_be_negative = if self is :numeric(rule) { rule.may_be_negative() } else { true }
   supplier_limit.rules_out(bounds, unit, stated, may_be_negative)

@@ -1,3 +1,5 @@
+import ./figure { under_lod, under_loq }
+
 fn at_most_ten_ppm() -> Criterion {
   written = amount.read("NMT 10.0 ppm", :point) else panic("it's an amount")
   :bounded(bounds) = written.extent else panic("it's a bound")
@@ -40,14 +42,15 @@ test "words meet a numeric limit only with a detection limit" {
 }
 
 test "a low detection limit doesn't hide a higher one on the same line" {
-  reported = Reported { result: "ND (LOD 0.1 ppm)", unit: "ppm", detection_limit: "50" }
+  reported = Reported { result: "ND (LOD 0.1 ppm)", unit: "ppm", figures: under_lod("50") }
   expect at_most_ten_ppm().judge(reported, :point).verdict == :unjudgeable
 }
 
 type Level = Int where 0 <= it <= 20
 
 fn passes(result: Str, detection_limit: Str) -> Bool {
-  at_most_ten_ppm().judge(Reported { result, detection_limit }, :point).verdict is :passing
+  at_most_ten_ppm().judge(Reported { result, figures: under_lod(detection_limit) }, :point).verdict
+    is :passing
 }
 
 test "a line with two detection limits passes just when it would with each alone" (
@@ -147,12 +150,17 @@ test "words such as BDL are judged as ND is with the same figure, and <LOQ with 
   detection_limit =
     each("0.5", "10.05", "10.06", "5 ppb", "low", if detail == "" { "0" } else { "" })
   criterion = each(at_most_ten_ppm(), Criterion.absent(none), absent_in("25 g"), Criterion.complies)
-  as_nd = criterion.judge(Reported { result: "ND" + detail, unit, detection_limit }, :point)
-  expect criterion.judge(Reported { result: words + detail, unit, detection_limit }, :point)
-    == as_nd
+  as_nd = criterion.judge(
+    Reported { result: "ND" + detail, unit, figures: under_lod(detection_limit) },
+    :point,
+  )
+  expect criterion.judge(
+    Reported { result: words + detail, unit, figures: under_lod(detection_limit) },
+    :point,
+  ) == as_nd
 
   result = "<LOQ" + detail.replace("LOD", "LOQ")
-  as_loq = criterion.judge(Reported { result, unit, detection_limit, is_loq_first: true }, :point)
+  as_loq = criterion.judge(Reported { result, unit, figures: under_loq(detection_limit) }, :point)
   if criterion is :absent(_) and not as_nd.reason.starts_with("can't read") {
     expect as_loq == cannot_judge("doesn't say that none was found")
   } else {
@@ -212,7 +220,7 @@ test "any wording gets a verdict, and a doubt gets a reason" (
   reported = Reported {
     result: result.map(piece => piece.text).join(""),
     unit: unit.map(piece => piece.text).join(""),
-    detection_limit: limit,
+    figures: under_lod(limit),
   }
 
   judgment = each(at_most_ten_ppm(), absent_in("25 g")).judge(reported, :point)

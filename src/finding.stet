@@ -1,35 +1,49 @@
 // Reads what a result line says, without regard to any specification.
 import big { power }
 import ./amount { Amount, Bounds, Edge, after_phrase }
+import ./figure { FigureCell, FigureKind }
 import ./names
 import ./number { DecimalMark, Number }
 import ./units { Unit }
 
-// The cells of a line that make up its result. All but the first may be blank. `detection_limit` is
-// in the first column for an LOD or an LOQ. Only "<LOQ" asks which that is, or reads a later one.
-pub data Reported {
-  result: Text,
-  unit: Text = "",
-  detection_limit: Text = "",
-  is_loq_first: Bool = false,
-  later_lod: Text = "",
-  later_loq: Text = "",
+// The cells of a line that make up its result. All but the first may be blank. `figures` starts
+// with the first column for an LOD or an LOQ.
+pub data Reported { result: Text, unit: Text = "", figures: List<FigureCell> = [] }
+
+// Every result but "<LOQ" takes this cell as its detection limit, even if it's headed LOQ, and
+// reads no later one.
+pub fn Reported.first_figure(self) -> Str {
+  if @figures.is_empty() { "" } else { @figures[0].text }
 }
 
-// Returns the cells as one phrase, leaving out those that are blank, a dash or a repeated unit.
-pub fn Reported.text(self) -> Text { @with_limits([("LOD", @detection_limit)]) }
+// Returns the figures that are shown with "<LOQ", which are the first and any LOQ after it.
+fn Reported.figures_shown_with_loq(self) -> List<FigureCell> {
+  var shown = List<FigureCell>()
+  for at, cell in @figures {
+    if at == 0 or cell.kind is :loq { shown.push(cell) }
+  }
 
-// Returns that phrase for the report, where words such as "<LOQ" have their LOQ too.
+  shown
+}
+
+// Returns the cells as one phrase. It calls the first figure an LOD, since that's how it's used. A
+// `text:` limit is compared with this, so the column's heading doesn't decide whether it's met.
+pub fn Reported.text(self) -> Text { @phrase([(FigureKind.lod, @first_figure())]) }
+
+// Returns that phrase for the report. Only an LOQ lets "<LOQ" pass, so beside those words the
+// reader needs each figure's own label.
 pub fn Reported.shown(self) -> Text {
-  if not (below_limit_wording(names.tidy(@result))?.names_loq else false) { return @text() }
-  @with_limits([(if @is_loq_first { "LOQ" } else { "LOD" }, @detection_limit), ("LOQ", @later_loq)])
+  if below_limit_wording(names.tidy(@result))?.kind is not :loq { return @text() }
+  figures = @figures_shown_with_loq()
+  @phrase(figures.map(cell => (cell.kind, cell.text[..])))
 }
 
-fn Reported.with_limits(self, limits: [(Str, Str)]) -> Text {
+// Leaves out the cells that are blank, a dash or a repeated unit.
+fn Reported.phrase(self, figures: [(FigureKind, Str)]) -> Text {
   var text = copy @result
   if not is_blank(@unit) and not text.ends_with(" {@unit}") { text.add(" {@unit}") }
-  for (label, cell) in limits {
-    if not is_blank(cell) { text.add(" ({label} {cell})") }
+  for (kind, cell) in figures {
+    if not is_blank(cell) { text.add(" ({kind.label} {cell})") }
   }
 
   names.tidy(text)
@@ -112,21 +126,20 @@ const absence_phrases: List<(Text, Finding)> = [
 ]
 
 const below_phrases: List<Text> = ["< ", "<", "less than ", "below "]
-const limit_names: List<Text> = ["detection limit", "lod", "loq", "dl"]
-const below_abbreviations: List<Text> = ["blq", "bql", "bdl"]
+const below_abbreviations: List<(Text, FigureKind)> = [("blq", :loq), ("bql", :loq), ("bdl", :lod)]
 
-// Words such as "<LOQ" or "BDL". `detail` is whatever follows them.
-data BelowLimit { names_loq: Bool, detail: Str }
+// Words such as "<LOQ" or "BDL", which name a `kind` of figure. `detail` is whatever follows them.
+data BelowLimit { kind: FigureKind, detail: Str }
 
 // Reads those words from the start of tidy text.
 fn below_limit_wording(text: Str) -> BelowLimit? {
   lower = text.lower_ascii()
   start = below_phrases.first_where(phrase => lower.starts_with(phrase))?.size else 0
-  for name in if start == 0 { below_abbreviations } else { limit_names } {
+  for (name, kind) in if start == 0 { below_abbreviations } else { figure.labels } {
     if not lower[start..].starts_with(name) { continue }
     rest = text[start + name.size..]
     if rest.is_empty() or not rest[0].is_letter() {
-      return BelowLimit { names_loq: name is "loq" | "blq" | "bql", detail: rest.trim() }
+      return BelowLimit { kind, detail: rest.trim() }
     }
   }
 
@@ -152,8 +165,6 @@ fn read_sample(text: Str, mark: DecimalMark) -> Sample? {
   }
 }
 
-const limit_labels: List<Text> = ["detection limit", "lod", "loq", "dl", "<"]
-
 fn without_brackets(text: Str) -> Text {
   names.tidy(text.strip_prefix("(")?.strip_suffix(")") else text)
 }
@@ -161,7 +172,7 @@ fn without_brackets(text: Str) -> Text {
 // A number that merely follows the words may be a count, a footnote or the end of a range.
 fn is_labeled_limit(detail: Str) -> Bool {
   text = without_brackets(detail)
-  limit_labels.any(label => after_phrase(text, label) is not none)
+  text.starts_with("<") or figure.kind_at_start(text) is not none
 }
 
 fn is_bracketed_figure(detail: Str, mark: DecimalMark) -> Bool {
@@ -199,6 +210,14 @@ fn higher(first: DetectionLimit, second: DetectionLimit) -> DetectionLimit? {
       and second.is_at_most(top.number, top.unit)
   }
 
+  claim every lower: DetectionLimit {
+    if result is some(top) and lower.is_at_most(first.number, first.unit) {
+      lower.is_at_most(top.number, top.unit)
+    }
+  } by {
+    order_is_transitive(lower, first, second)
+  }
+
   if first.unit.kind != second.unit.kind { return none }
   in_base_unit = second.number.times_ten_to(second.unit.power).fraction()
   if in_base_unit.compare(first.number.times_ten_to(first.unit.power).fraction()) > 0 {
@@ -211,9 +230,8 @@ fn higher(first: DetectionLimit, second: DetectionLimit) -> DetectionLimit? {
 // Reads a detection limit such as "(LOD 0.1 ppm)", "(< 0.1 ppm)" or "0.1".
 fn read_detection_limit(text: Str, unit_column: Str, mark: DecimalMark) -> DetectionLimit? {
   var rest = without_brackets(text)
-  for label in ["detection limit", "lod", "loq", "dl", ":", "=", "<"] {
-    rest = after_phrase(rest, label) else continue
-  }
+  for (label, _) in figure.labels { rest = after_phrase(rest, label) else continue }
+  for sign in [":", "=", "<"] { rest = after_phrase(rest, sign) else continue }
 
   (number, unit) = try amount.read_single(rest, mark)
   if number.digits.sign() <= 0 { return none }
@@ -225,41 +243,48 @@ fn gives_no_limit(column: Str) -> Bool {
   plain_wording(column.trim().lower_ascii()) is :not_reported
 }
 
-// Whether the cell has a figure that converts to this one's unit, and is no higher.
+// Whether the cell gives no figure, or one that converts to this one's unit and is no higher.
 spec fn DetectionLimit.reaches(self, cell: Str, unit_column: Str, mark: DecimalMark) -> Bool {
-  read_detection_limit(cell, unit_column, mark) is some(figure)
-    and figure.is_at_most(@number, @unit)
+  gives_no_limit(cell)
+    or (read_detection_limit(cell, unit_column, mark) is some(other)
+      and other.is_at_most(@number, @unit))
 }
 
-// Returns none if the cells give no figure, or one that can't be read or converted.
-fn highest_figure(cells: [Str], unit_column: Str, mark: DecimalMark) -> DetectionLimit? {
+// `own` is the part of the result's own cell that may have a figure. Returns none if there's no
+// figure, or one that can't be read or converted.
+fn highest_figure(
+  own: Str,
+  cells: [FigureCell],
+  unit_column: Str,
+  mark: DecimalMark,
+) -> DetectionLimit? {
   claim if result is some(top) {
-    (any cell in cells { read_detection_limit(cell, unit_column, mark) == top })
-      and every cell in cells { gives_no_limit(cell) or top.reaches(cell, unit_column, mark) }
+    is_less_than(top.bound(), own, unit_column, mark)
+      or any cell in cells { is_less_than(top.bound(), cell.text, unit_column, mark) }
+  }
+
+  claim if result is some(top) {
+    top.reaches(own, unit_column, mark)
+      and every cell in cells { top.reaches(cell.text, unit_column, mark) }
   }
 
   var highest: DetectionLimit? = none
+  if not gives_no_limit(own) { highest = try read_detection_limit(own, unit_column, mark) }
   for at, cell in cells {
     invariant if highest is some(top) {
-      any done in cells[..at] { read_detection_limit(done, unit_column, mark) == top }
+      is_less_than(top.bound(), own, unit_column, mark)
+        or any done in cells[..at] { is_less_than(top.bound(), done.text, unit_column, mark) }
     }
 
+    invariant gives_no_limit(own) or (highest is some(top) and top.reaches(own, unit_column, mark))
     invariant every done in cells[..at] {
-      gives_no_limit(done) or (highest is some(top) and top.reaches(done, unit_column, mark))
+      gives_no_limit(done.text)
+        or (highest is some(top) and top.reaches(done.text, unit_column, mark))
     }
 
-    if gives_no_limit(cell) { continue }
-    figure = try read_detection_limit(cell, unit_column, mark)
-    raised = if highest is some(so_far) { try higher(so_far, figure) } else { figure }
-    prove every done in cells[..at] {
-      gives_no_limit(done) or raised.reaches(done, unit_column, mark)
-    } by {
-      if highest is some(so_far) and read_detection_limit(done, unit_column, mark) is some(lower) {
-        order_is_transitive(lower, so_far, raised)
-      }
-    }
-
-    highest = raised
+    if gives_no_limit(cell.text) { continue }
+    next = try read_detection_limit(cell.text, unit_column, mark)
+    highest = if highest is some(so_far) { try higher(so_far, next) } else { next }
   }
 
   highest
@@ -284,77 +309,46 @@ fn read_absence(bare: Finding, detail: Str, reported: Reported, mark: DecimalMar
   }
 
   if not is_blank(detail) and not is_labeled_limit(detail) { return none }
-  if is_blank(if detail.is_empty() { reported.detection_limit } else { detail }) {
+  if is_blank(if detail.is_empty() { reported.first_figure() } else { detail }) {
     return if is_plain_unit(reported.unit) { bare } else { none }
   }
 
-  :below_detection(
-    (try highest_figure([detail, reported.detection_limit], reported.unit, mark)).bound()
-  )
+  highest = try highest_figure(detail, reported.figures.first_items(1), reported.unit, mark)
+  :below_detection(highest.bound())
 }
 
 // Returns true if a cell that may have an LOQ has a figure, and doesn't call it a detection limit.
 fn gives_loq(cell: Str) -> Bool {
   if gives_no_limit(cell) { return false }
   text = without_brackets(cell)
-  rest = after_phrase(text, "loq") else text
-  ["detection limit", "lod", "dl"].all(label => after_phrase(rest, label) is none)
+  figure.kind_at_start(after_phrase(text, "loq") else text) is not :lod
 }
 
-// Returns the cells that may have a figure for these words.
-fn Reported.figure_cells(self, words: BelowLimit) -> List<Str> {
-  if not words.names_loq { return [words.detail, @detection_limit] }
-  [words.detail, @detection_limit, @later_lod, @later_loq]
-}
-
-fn read_below_limit(words: BelowLimit, reported: Reported, mark: DecimalMark) -> Finding? {
+fn read_below_limit(
+  words: BelowLimit,
+  figures: [FigureCell],
+  unit: Str,
+  mark: DecimalMark,
+) -> Finding? {
   claim if result
       is some(:below_detection(bound) | :below_loq(bound) | :below_unstated_loq(bound)) {
-    reported.gives_figure_of(words, bound, mark)
+    words.is_below_own_figure(bound, figures, unit, mark)
   }
 
-  claim if words.names_loq { result is not some(:below_detection(_)) }
-  claim if result is some(:below_loq(bound)) { reported.has_loqs_within(words, bound, mark) }
+  claim if words.kind is :loq { result is not some(:below_detection(_)) }
+  claim if result is some(:below_loq(bound)) { words.has_loqs_within(bound, figures, unit, mark) }
 
-  detail = words.detail
-  if not (detail.is_empty() or is_labeled_limit(detail) or is_bracketed_figure(detail, mark)) {
-    return none
+  own = words.detail
+  if not (own.is_empty() or is_labeled_limit(own) or is_bracketed_figure(own, mark)) { return none }
+
+  cells = if words.kind is :loq { figures } else { figures.first_items(1) }
+  if gives_no_limit(own) and cells.all(cell => gives_no_limit(cell.text)) {
+    return if units.read(unit) is none { none } else { :below_unstated_limit }
   }
 
-  cells = reported.figure_cells(words)
-  if cells.all(cell => gives_no_limit(cell)) {
-    return if units.read(reported.unit) is none { none } else { :below_unstated_limit }
-  }
-
-  highest = try highest_figure(cells, reported.unit, mark)
-  bound = highest.bound()
-  if not words.names_loq { return :below_detection(bound) }
-
-  // The highest figure reaches each cell that may have an LOQ, and so each of those was read.
-  prove cells[0] == detail
-    and cells[1] == reported.detection_limit
-    and cells[3] == reported.later_loq
-  prove if gives_loq(detail) { highest.reaches(detail, reported.unit, mark) }
-  prove if gives_loq(reported.detection_limit) {
-    highest.reaches(reported.detection_limit, reported.unit, mark)
-  }
-
-  prove if gives_loq(reported.later_loq) {
-    highest.reaches(reported.later_loq, reported.unit, mark)
-  }
-
-  prove if gives_loq(detail) { reported.loq_after(words, :own_cell, mark) is not none }
-  prove if reported.is_loq_first and gives_loq(reported.detection_limit) {
-    reported.loq_after(words, :first_column, mark) is not none
-  }
-
-  prove if gives_loq(reported.later_loq) {
-    reported.loq_after(words, :later_column, mark) is not none
-  }
-
-  has_loq = gives_loq(detail)
-    or (reported.is_loq_first and gives_loq(reported.detection_limit))
-    or gives_loq(reported.later_loq)
+  bound = (try highest_figure(own, cells, unit, mark)).bound()
+  if words.kind is :lod { return :below_detection(bound) }
+  has_loq = gives_loq(own) or cells.any(cell => cell.kind is :loq and gives_loq(cell.text))
   if has_loq { :below_loq(bound) } else { :below_unstated_loq(bound) }
 }
 
@@ -365,50 +359,61 @@ pub spec fn Reported.says_below_limit(self) -> Bool {
 
 // Whether those words are about the limit of quantitation, as "<LOQ", "BLQ" and "BQL" are.
 pub spec fn Reported.says_below_loq(self) -> Bool {
-  @word() is none and below_limit_wording(names.tidy(@result)) is some(words) and words.names_loq
+  @word() is none and below_limit_wording(names.tidy(@result)) is some(words) and words.kind is :loq
 }
 
 spec fn is_less_than(bound: Amount, cell: Str, unit_column: Str, mark: DecimalMark) -> Bool {
-  read_detection_limit(cell, unit_column, mark) is some(figure)
-    and bound.unit == figure.unit
+  read_detection_limit(cell, unit_column, mark) is some(given)
+    and bound.unit == given.unit
     and bound.extent is :bounded(bounds)
     and bounds.low is none
-    and bounds.high == Edge { number: figure.number, is_included: false }
+    and bounds.high == Edge { number: given.number, is_included: false }
 }
 
-// Whether the bound is "less than" a figure that's after those words, or in a column for one.
-spec fn Reported.gives_figure_of(
+// Whether the bound is "less than" a figure that's after these words, or in a column for one.
+spec fn BelowLimit.is_below_own_figure(
   self,
-  words: BelowLimit,
   bound: Amount,
+  figures: [FigureCell],
+  unit: Str,
   mark: DecimalMark,
 ) -> Bool {
-  is_less_than(bound, words.detail, @unit, mark)
-    or is_less_than(bound, @detection_limit, @unit, mark)
-    or is_less_than(bound, @later_lod, @unit, mark)
-    or is_less_than(bound, @later_loq, @unit, mark)
+  is_less_than(bound, @detail, unit, mark)
+    or any cell in figures { is_less_than(bound, cell.text, unit, mark) }
 }
 
-pub type LoqPlace = own_cell | first_column | later_column
+spec fn loq_in(cell: Str, unit: Str, mark: DecimalMark) -> DetectionLimit? {
+  if gives_loq(cell) { read_detection_limit(cell, unit, mark) } else { none }
+}
 
-spec fn Reported.loq_after(
-  self,
-  words: BelowLimit,
-  place: LoqPlace,
-  mark: DecimalMark,
-) -> DetectionLimit? {
-  cell: Str = match place {
-    :own_cell => words.detail
-    :first_column => if @is_loq_first { @detection_limit } else { return none }
-    :later_column => @later_loq
+// Whether an LOQ is read after these words, or in a column that's headed LOQ.
+spec fn BelowLimit.has_loq(self, figures: [FigureCell], unit: Str, mark: DecimalMark) -> Bool {
+  loq_in(@detail, unit, mark) is not none or any cell in figures {
+    cell.kind is :loq and loq_in(cell.text, unit, mark) is not none
   }
-
-  if gives_loq(cell) { read_detection_limit(cell, @unit, mark) } else { none }
 }
 
-// The LOQ that's in this place, on a line whose result is "<LOQ" or the like.
-pub spec fn Reported.loq_in(self, place: LoqPlace, mark: DecimalMark) -> DetectionLimit? {
-  @loq_after(try below_limit_wording(names.tidy(@result)), place, mark)
+// Whether this is such an LOQ.
+spec fn BelowLimit.has_as_loq(
+  self,
+  loq: DetectionLimit,
+  figures: [FigureCell],
+  unit: Str,
+  mark: DecimalMark,
+) -> Bool {
+  loq_in(@detail, unit, mark) == loq
+    or any cell in figures { cell.kind is :loq and loq_in(cell.text, unit, mark) == loq }
+}
+
+// Whether the result is "<LOQ" or the like, and its line has an LOQ.
+pub spec fn Reported.has_loq(self, mark: DecimalMark) -> Bool {
+  below_limit_wording(names.tidy(@result)) is some(words) and words.has_loq(@figures, @unit, mark)
+}
+
+// Whether this is one of that line's LOQs.
+pub spec fn Reported.has_as_loq(self, loq: DetectionLimit, mark: DecimalMark) -> Bool {
+  below_limit_wording(names.tidy(@result)) is some(words)
+    and words.has_as_loq(loq, @figures, @unit, mark)
 }
 
 // Whether the bound is "less than" a figure that's no lower than this one.
@@ -420,14 +425,15 @@ pub spec fn DetectionLimit.is_within(self, bound: Amount) -> Bool {
 }
 
 // Whether the line has an LOQ, and the bound takes in each one that it has.
-spec fn Reported.has_loqs_within(
+spec fn BelowLimit.has_loqs_within(
   self,
-  words: BelowLimit,
   bound: Amount,
+  figures: [FigureCell],
+  unit: Str,
   mark: DecimalMark,
 ) -> Bool {
-  (any place: LoqPlace { @loq_after(words, place, mark) is not none }) and every place: LoqPlace {
-    if @loq_after(words, place, mark) is some(loq) { loq.is_within(bound) }
+  @has_loq(figures, unit, mark) and every loq: DetectionLimit {
+    if @has_as_loq(loq, figures, unit, mark) { loq.is_within(bound) }
   }
 }
 
@@ -439,7 +445,7 @@ pub fn read(reported: Reported, mark: DecimalMark) -> Finding {
     match result {
       :below_detection(bound) | :below_loq(bound) | :below_unstated_loq(bound) => {
         below_limit_wording(names.tidy(reported.result)) is some(words)
-          and reported.gives_figure_of(words, bound, mark)
+          and words.is_below_own_figure(bound, reported.figures, reported.unit, mark)
       }
       else => result is :below_unstated_limit | :unreadable
     }
@@ -452,7 +458,7 @@ pub fn read(reported: Reported, mark: DecimalMark) -> Finding {
 
   claim if reported.says_below_loq() and result is :below_loq(bound) {
     below_limit_wording(names.tidy(reported.result)) is some(words)
-      and reported.has_loqs_within(words, bound, mark)
+      and words.has_loqs_within(bound, reported.figures, reported.unit, mark)
   }
 
   text = names.tidy(reported.result)
@@ -465,7 +471,7 @@ pub fn read(reported: Reported, mark: DecimalMark) -> Finding {
   }
 
   if below_limit_wording(text) is some(words) {
-    return read_below_limit(words, reported, mark) else :unreadable
+    return read_below_limit(words, reported.figures, reported.unit, mark) else :unreadable
   }
 
   for (phrase, bare) in absence_phrases {
@@ -477,6 +483,20 @@ pub fn read(reported: Reported, mark: DecimalMark) -> Finding {
     else amount.read(text, mark)
     else return :unreadable
   :measured(with_unit_column(stated, reported.unit) else return :unreadable)
+}
+
+// Returns the values that the result allows, going by the figures that the report shows with it.
+pub fn amount_as_shown(reported: Reported, mark: DecimalMark) -> Amount? {
+  text = names.tidy(reported.result)
+  found = if below_limit_wording(text) is some(words) and words.kind is :loq {
+    try read_below_limit(words, reported.figures_shown_with_loq(), reported.unit, mark)
+  } else {
+    read(reported, mark)
+  }
+
+  :measured(stated) | :below_detection(stated) | :below_loq(stated) | :below_unstated_loq(stated) =
+    found else return none
+  stated
 }
 
 // Returns true if the cell would be read as a result, with either decimal mark.
@@ -492,7 +512,7 @@ pub fn read_numeric_limit(
   mark: DecimalMark,
 ) -> (Bounds, Unit)? {
   for unit in [result_unit.written[..], theirs.unit[..]] {
-    :measured(stated) = read(Reported { ..theirs, unit }, mark) else continue
+    :measured(stated) = read(Reported { result: theirs.result, unit }, mark) else continue
     if stated.extent is :bounded(bounds) { return (bounds, stated.unit) }
   }
 
@@ -502,10 +522,10 @@ pub fn read_numeric_limit(
 // Returns "less than" the line's detection limit, if its result is a number, or has an upper edge,
 // that's below that limit. Returns none if the limit can't be read or converted.
 pub fn detection_bound_over(reported: Reported, mark: DecimalMark) -> Amount? {
-  if is_blank(reported.detection_limit) { return none }
+  if is_blank(reported.first_figure()) { return none }
 
   // The limit may have a unit of its own, which needn't be the one in the unit's cell.
-  var limit = try read_detection_limit(reported.detection_limit, "", mark)
+  var limit = try read_detection_limit(reported.first_figure(), "", mark)
   :measured(stated) = read(reported, mark) else return none
   if limit.unit.kind is :plain_number { limit.unit = stated.unit }
   level = limit.number.times_ten_to(try limit.unit.shift_to(stated.unit))

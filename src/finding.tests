@@ -1,5 +1,7 @@
+import ./figure { under_lod, under_loq }
+
 fn found(result: Str, unit: Str = "", detection_limit: Str = "") -> Finding {
-  read(Reported { result, unit, detection_limit }, :point)
+  read(Reported { result, unit, figures: under_lod(detection_limit) }, :point)
 }
 
 fn stated(text: Str) -> Amount { amount.read(text, :point) else panic("it's an amount") }
@@ -158,8 +160,8 @@ test "a unit that's in both cells is shown once" {
 }
 
 test "only words such as <LOQ show the LOQ column by that name, after an LOD that's before it" {
-  lod_first = Reported { result: "BLQ", detection_limit: "n/a", later_loq: "2" }
-  loq_first = Reported { result: "BLQ", detection_limit: "2", is_loq_first: true, later_lod: "1" }
+  lod_first = Reported { result: "BLQ", figures: under_lod("n/a") + under_loq("2") }
+  loq_first = Reported { result: "BLQ", figures: under_loq("2") + under_lod("1") }
   expect lod_first.shown() == "BLQ (LOD n/a) (LOQ 2)"
   expect loq_first.shown() == "BLQ (LOQ 2)"
   result = each("ND", "BDL", "<LOD", "5")

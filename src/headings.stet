@@ -1,4 +1,5 @@
 // Reads the row of headings that says which of a certificate's columns is which.
+import ./figure { FigureKind }
 import ./finding
 import ./lot_words { may_start_lot }
 import ./names
@@ -14,10 +15,12 @@ pub data LimitColumns {
   max: LimitColumn? = none,
 }
 
+pub data FigureColumn { position: Int, kind: FigureKind }
+
 // `count` is the number of columns. `width` also counts the blank cells that end the row of
 // headings, and is none if there's no such row.
 //
-// `detection_limit` is the first column for an LOD or an LOQ, and the `later_` ones come after it.
+// `figures` has the columns for an LOD or an LOQ that are read, starting with the first.
 //
 // A heading that spans two columns is written only over the first. So a column with no heading just
 // after the result's may hold a `second_result`. `is_limit_next` says whether that column is headed
@@ -29,32 +32,52 @@ pub data Columns {
   test: Int,
   result: Int,
   unit: Int?,
-  detection_limit: Int?,
-  is_loq_first: Bool = false,
-  later_lod: Int? = none,
-  later_loq: Int? = none,
+  figures: List<FigureColumn> = [],
   second_result: Int? = none,
   is_limit_next: Bool = false,
   supplier_limit: LimitColumns = LimitColumns {},
   is_ignored: List<Bool> = [],
 }
 
-pub const default_columns = Columns { count: 3, test: 0, result: 1, unit: 2, detection_limit: none }
+pub const default_columns = Columns { count: 3, test: 0, result: 1, unit: 2 }
 
-type Heading = test_name | result_value | unit | detection_limit
+type Heading = test_name | result_value | unit | figure(FigureKind)
 
 table heading_of(key: Str) -> Heading? {
   "test" or "tests" or "test name" or "parameter" or "analyte" => :test_name
   "result" or "results" or "test result" or "value" or "found" => :result_value
-  "unit" or "units" or "uom"                  => :unit
-  "lod" or "loq" or "dl" or "detection limit" => :detection_limit
-  else                                        => none
+  "unit" or "units" or "uom" => :unit
+  else                       => figure.kind_called(key).map(kind => Heading.figure(kind))
 }
 
 fn meaning_of(cell: Str) -> Heading? { heading_of(names.key(cell)) }
 
-fn heads_loq(cell: Str) -> Bool { names.key(cell) == "loq" }
-fn heads_lod(cell: Str) -> Bool { meaning_of(cell) is :detection_limit and not heads_loq(cell) }
+// Returns the first column of figures, and then the last of each kind if that's another one.
+fn figure_columns(meanings: [Heading?]) -> List<FigureColumn> {
+  claim every column in result {
+    0 <= column.position < meanings.size and meanings[column.position] == :figure(column.kind)
+  }
+
+  positions = [
+    meanings.find_where(meaning => meaning is :figure(_)),
+    meanings.find_last_where(meaning => meaning is :figure(:lod)),
+    meanings.find_last_where(meaning => meaning is :figure(:loq)),
+  ]
+
+  var chosen = List<FigureColumn>()
+  for found in positions {
+    position = found else continue
+    if meanings[position] is :figure(kind) { chosen.push_unique(FigureColumn { position, kind }) }
+  }
+
+  chosen
+}
+
+// An LOQ that went unread might be higher than the one that lets "<LOQ" pass.
+fn has_unread_loq(meanings: [Heading?]) -> Bool {
+  meanings.count(meaning => meaning is :figure(:loq))
+    > figure_columns(meanings).count(column => column.kind is :loq)
+}
 
 pub const lot_in_column = "a lot needs a header line, and can't be a column"
 
@@ -75,9 +98,7 @@ fn limit_meaning_of(cell: Str) -> LimitHeading? {
 
 fn is_limit_heading(cell: Str) -> Bool { limit_meaning_of(cell) is not none }
 
-fn heads_any_limit(cell: Str) -> Bool {
-  is_limit_heading(cell) or meaning_of(cell) is :detection_limit
-}
+fn heads_any_limit(cell: Str) -> Bool { is_limit_heading(cell) or meaning_of(cell) is :figure(_) }
 
 // Headings that offer two limits give none.
 fn limit_columns(row: Row) -> LimitColumns {
@@ -196,7 +217,9 @@ pub fn read_headings(row: Row, current: Columns) -> Columns? {
         (meaning is :test_name) == (column == columns.test)
           and (meaning is :result_value) == (column == columns.result)
           and (meaning is :unit) == (column == columns.unit)
-          and (if column == columns.detection_limit { meaning is :detection_limit })
+          and every taken in columns.figures {
+            if taken.position == column { meaning == :figure(taken.kind) }
+          }
       }
   }
 
@@ -219,29 +242,22 @@ pub fn read_headings(row: Row, current: Columns) -> Columns? {
 
   if may_start_lot(row.cells) { fail row.invalid(lot_in_column) }
 
-  detection_limit = meanings.find(:detection_limit)
-  is_loq_first = heads_loq(row.cell(detection_limit))
   if is_repeated(meanings, :test_name)
       or is_repeated(meanings, :result_value)
       or is_repeated(meanings, :unit)
       or row.cells.count(cell => heads_results(cell)) > 1
-      or row.cells.count(cell => heads_loq(cell)) > (if is_loq_first { 2 } else { 1 }) {
+      or has_unread_loq(meanings) {
     fail row.invalid("two columns have the same meaning")
   }
 
   next = row.cell(result + 1)
-  lod = row.cells.find_last_where(cell => heads_lod(cell))
-  loq = row.cells.find_last_where(cell => heads_loq(cell))
   Columns {
     count: row.cells.size,
     width: row.width,
     test,
     result,
     unit: meanings.find(:unit),
-    detection_limit,
-    is_loq_first,
-    later_lod: if lod == detection_limit { none } else { lod },
-    later_loq: if loq == detection_limit { none } else { loq },
+    figures: figure_columns(meanings),
     second_result: if next.is_empty() { result + 1 } else { none },
     is_limit_next: heads_any_limit(next),
     supplier_limit: limit_columns(row),
