@@ -1,6 +1,7 @@
 // Reads the row of headings that says which of a certificate's columns is which.
 import ./figure { FigureKind }
 import ./finding
+import ./heading_words { Heading, heads_results, is_short_heading_of_results, meaning_of }
 import ./lot_words { may_start_lot }
 import ./names
 import ./sheet { Row }
@@ -41,17 +42,6 @@ pub data Columns {
 
 pub const default_columns = Columns { count: 3, test: 0, result: 1, unit: 2 }
 
-type Heading = test_name | result_value | unit | figure(FigureKind)
-
-table heading_of(key: Str) -> Heading? {
-  "test" or "tests" or "test name" or "parameter" or "analyte" => :test_name
-  "result" or "results" or "test result" or "value" or "found" => :result_value
-  "unit" or "units" or "uom" => :unit
-  else                       => figure.kind_called(key).map(kind => Heading.figure(kind))
-}
-
-fn meaning_of(cell: Str) -> Heading? { heading_of(names.key(cell)) }
-
 // Returns the first column of figures, and then the last of each kind if that's another one.
 fn figure_columns(meanings: [Heading?]) -> List<FigureColumn> {
   claim every column in result {
@@ -81,34 +71,14 @@ fn has_unread_loq(meanings: [Heading?]) -> Bool {
 
 pub const lot_in_column = "a lot needs a header line, and can't be a column"
 
-type LimitHeading = whole | min | max | typical
-
-table limit_heading_of(key: Str) -> LimitHeading? {
-  "limit" or "specification" or "spec" or "specification limit" => :whole
-  "requirement" or "acceptance criteria" or "acceptance criterion" => :whole
-  "min" or "minimum"           => :min
-  "max" or "maximum"           => :max
-  "typical" or "typical value" => :typical
-  else                         => none
-}
-
-fn limit_meaning_of(cell: Str) -> LimitHeading? {
-  limit_heading_of(names.key(cell).trim_suffix(".").trim_suffix("s"))
-}
-
-fn is_limit_heading(cell: Str) -> Bool { limit_meaning_of(cell) is not none }
-
-fn heads_any_limit(cell: Str) -> Bool { is_limit_heading(cell) or meaning_of(cell) is :figure(_) }
-
 // Headings that offer two limits give none.
 fn limit_columns(row: Row) -> LimitColumns {
   var found = LimitColumns {}
   for position, cell in row.cells {
-    heading = limit_meaning_of(cell) else continue
-    next = row.cell(position + 1)
+    :limit(heading) = meaning_of(cell) else continue
     column = LimitColumn {
       position,
-      is_number_next: heads_any_limit(next) or meaning_of(next) is :result_value,
+      is_number_next: meaning_of(row.cell(position + 1)) is :limit(_) | :figure(_) | :result_value,
     }
 
     match heading {
@@ -123,54 +93,8 @@ fn limit_columns(row: Row) -> LimitColumns {
   found
 }
 
-fn is_result_word(word: Str) -> Bool {
-  word is "result" | "results" | "value" | "values" | "found" | "actual" | "observed"
-    | "observation" | "measured" | "retest" | "repeat" | "duplicate" | "replicate"
-}
-
-fn is_qualifier(word: Str) -> Bool {
-  word.size <= 1
-    or word is "st" | "nd" | "rd" | "th" | "first" | "second" | "initial" | "final" | "test"
-      | "mean" | "average"
-}
-
-// A heading that starts or ends with such a word is about the results, and has none of its own.
-fn is_topic_word(word: Str) -> Bool {
-  limit_heading_of(word.trim_suffix("s")) is not none
-    or word is "target" | "nominal" | "expected" | "reference" | "standard" | "lower" | "upper"
-      | "date" | "period" | "interval" | "due" | "next" | "expiry" | "by" | "on" | "method" | "unit"
-      | "units" | "status" | "type" | "comments" | "remarks" | "uncertainty" | "not" | "none"
-}
-
-const punctuation = ascii_set("0123456789 #()[].,:/-")
-
-// Returns a heading's words, without its numbers.
-fn words_of(heading: Str) -> List<Text> {
-  var key = names.key(names.without_footnote_marks(heading))
-  if key.contains("test") {
-    key = key.replace("re-test", "retest").replace("re test", "retest")
-  }
-
-  key.split_in(punctuation).filter(word => not word.is_empty()).map(word => "{word}")
-}
-
-// Returns true for "Retest (ppm)" or "Third result", but not for "Retest date" or "Typical value".
-fn heads_results(cell: Str) -> Bool {
-  if not words_of(cell).any(word => is_result_word(word)) { return false }
-  words = words_of(names.without_footnotes(cell))
-  not is_topic_word(words.first() else "") and not is_topic_word(words.last() else "")
-}
-
-// A line that may be only a remark can also have a sentence, or a cell such as "Retest: June".
-fn is_short_heading_of_results(cell: Str) -> Bool {
-  (label, value) = cell.trim_suffix(":").cut(':')
-  if value is not none and label.bytes.last() is some(byte) and byte.is_letter() { return false }
-  if not heads_results(cell) { return false }
-  words = words_of(names.without_footnotes(cell))
-  words.count(word => not is_result_word(word) and not is_qualifier(word)) <= 1
-}
-
-fn has_figure(cell: Str) -> Bool {
+// A digit in a heading such as "Result 2", or in brackets, doesn't count.
+fn has_digit(cell: Str) -> Bool {
   names.without_footnotes(cell).bytes.any(byte => byte.is_digit())
     and not is_short_heading_of_results(cell)
 }
@@ -178,10 +102,10 @@ fn has_figure(cell: Str) -> Bool {
 // Returns true if the row says that the results aren't in the column that we take them from.
 fn moves_results(row: Row, current: Columns) -> Bool {
   in_place = row.cell(current.result)
-  if is_limit_heading(names.without_footnotes(in_place)) { return true }
+  if meaning_of(names.without_footnotes(in_place)) is :limit(_) { return true }
 
   // A row such as `Made,2026,Retest,2028` isn't one of headings. The first cell may be any title.
-  if row.cells[1..].any(cell => has_figure(cell)) { return false }
+  if row.cells[1..].any(cell => has_digit(cell)) { return false }
   if is_short_heading_of_results(row.cell(current.unit)) { return true }
 
   for column in 1..row.cells.size {
@@ -192,12 +116,6 @@ fn moves_results(row: Row, current: Columns) -> Bool {
   }
 
   false
-}
-
-// Returns true for a heading such as "Max", "Specification (USP)" or "Limit of quantitation".
-fn is_about_limits(cell: Str) -> Bool {
-  heading = names.without_footnotes(cell)
-  heads_any_limit(heading) or words_of(heading).any(word => heads_any_limit(word))
 }
 
 fn is_repeated(meanings: [Heading?], heading: Heading) -> Bool {
@@ -259,10 +177,12 @@ pub fn read_headings(row: Row, current: Columns) -> Columns? {
     unit: meanings.find(:unit),
     figures: figure_columns(meanings),
     second_result: if next.is_empty() { result + 1 } else { none },
-    is_limit_next: heads_any_limit(next),
+    is_limit_next: meaning_of(next) is :limit(_) | :figure(_),
     supplier_limit: limit_columns(row),
     is_ignored: List.filled_by(row.cells.size, column => {
-      column > test and meanings[column] is none and not is_about_limits(row.cells[column])
+      column > test
+        and meanings[column] is none
+        and not heading_words.mentions_limit_or_figure(row.cells[column])
     }),
   }
 }
