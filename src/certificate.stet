@@ -4,9 +4,10 @@
 // results. So where the layout is in doubt, this refuses the certificate.
 import csv
 import ./amount
+import ./columns { Columns, default_columns }
 import ./figure { FigureCell }
 import ./finding { Caveat, Reported, read_caveat }
-import ./headings { Columns, LimitColumns, default_columns, lot_in_column, read_headings }
+import ./headings { lot_in_column, read_headings }
 import ./lot_words { is_lot_label, may_be_lot_number, may_name_lot, may_start_lot }
 import ./misplaced
 import ./sections { Sections }
@@ -71,9 +72,9 @@ fn has_stray_sign(row: Row, columns: Columns) -> Bool {
 }
 
 // Returns true if this cell and the next may be one number, such as an unquoted 1,500. The point in
-// "max. 1" isn't the number's.
-fn may_be_split(row: Row, column: Int, separator: csv.Separator) -> Bool {
-  if separator != ',' { return false }
+// "max. 1" isn't the number's, and digits that have a column of their own aren't either.
+fn may_be_split(row: Row, column: Int, columns: Columns, separator: csv.Separator) -> Bool {
+  if separator != ',' or columns.content_of(column + 1) is :numbers { return false }
   (first, rest) = (row.cell(column), row.cell(column + 1))
   not rest.is_empty()
     and rest.bytes.all(byte => byte.is_digit())
@@ -82,13 +83,13 @@ fn may_be_split(row: Row, column: Int, separator: csv.Separator) -> Bool {
 }
 
 fn has_split_number(row: Row, columns: Columns, separator: csv.Separator) -> Bool {
-  not columns.is_limit_next and may_be_split(row, columns.result, separator)
+  may_be_split(row, columns.result, columns, separator)
 }
 
 // Returns true if an unquoted comma may have pushed the line's later cells to the right.
 fn is_shifted(row: Row, columns: Columns, separator: csv.Separator) -> Bool {
   if separator != ',' { return false }
-  (columns.width is some(width) and row.width > width)
+  (columns.count_with_blanks is some(count) and row.count_with_blanks > count)
     or row.cell(columns.result).starts_with("000")
 }
 
@@ -97,7 +98,7 @@ fn is_shifted(row: Row, columns: Columns, separator: csv.Separator) -> Bool {
 fn has_slipped_result(row: Row, columns: Columns) -> Bool {
   if not finding.is_blank(row.cell(columns.result)) { return false }
   for column, cell in row.cells {
-    if columns.is_ignored.get(column) != true or read_caveat(cell) is :failed { continue }
+    if columns.content_of(column) is not :ignored or read_caveat(cell) is :failed { continue }
     if finding.is_result(cell) { return true }
   }
 
@@ -105,15 +106,15 @@ fn has_slipped_result(row: Row, columns: Columns) -> Bool {
 }
 
 // Returns the supplier's limit as one phrase, which is blank if a comma may have cut it short.
-fn supplier_limit_of(row: Row, columns: LimitColumns, separator: csv.Separator) -> Text {
-  for headed in [columns.whole, columns.min, columns.max] {
-    column = headed else continue
-    if not column.is_number_next and may_be_split(row, column.position, separator) { return "" }
+fn supplier_limit_of(row: Row, columns: Columns, separator: csv.Separator) -> Text {
+  limit = columns.supplier_limit
+  for headed in [limit.whole, limit.min, limit.max] {
+    if headed is some(column) and may_be_split(row, column, columns, separator) { return "" }
   }
 
-  (low, high) = (row.cell(columns.min?.position), row.cell(columns.max?.position))
+  (low, high) = (row.cell(limit.min), row.cell(limit.max))
   match (finding.is_blank(low), finding.is_blank(high)) {
-    (true, true) => row.cell(columns.whole?.position)
+    (true, true) => row.cell(limit.whole)
     (false, true) => "NLT {low}"
     (true, false) => "NMT {high}"
     (false, false) => "{low} to {high}"
@@ -156,7 +157,7 @@ fn read_line(row: Row, columns: Columns, separator: csv.Separator) -> Line {
         text: row.cell(column.position),
       }),
     },
-    supplier_limit: supplier_limit_of(row, columns.supplier_limit, separator),
+    supplier_limit: supplier_limit_of(row, columns, separator),
     are_clear: row.cells.size <= columns.count
       and not has_stray_sign(row, columns)
       and not has_split_number(row, columns, separator)
@@ -212,7 +213,7 @@ fn read_entry(row: Row, columns: Columns, separator: csv.Separator, names_test: 
         line.reported.figures[at].kind == column.kind
           and line.reported.figures[at].text == row.cell(column.position)
       })
-      and line.supplier_limit == supplier_limit_of(row, columns.supplier_limit, separator)
+      and line.supplier_limit == supplier_limit_of(row, columns, separator)
       and line.are_clear
         == (row.cells.size <= columns.count
           and not has_stray_sign(row, columns)

@@ -1,97 +1,12 @@
-// Reads the row of headings that says which of a certificate's columns is which.
-import ./figure { FigureKind }
+// Recognizes a row of headings, and refuses it if it leaves any doubt where the results are.
+import ./columns { Columns, figure_columns }
 import ./finding
 import ./heading_words { Heading, heads_results, is_short_heading_of_results, meaning_of }
 import ./lot_words { may_start_lot }
 import ./names
 import ./sheet { Row }
 
-// `is_number_next` says whether the next column is one of results, limits or detection limits.
-pub data LimitColumn { position: Int, is_number_next: Bool }
-
-// The supplier's limit is either `whole` in one column, or under Min, Max or both.
-pub data LimitColumns {
-  whole: LimitColumn? = none,
-  min: LimitColumn? = none,
-  max: LimitColumn? = none,
-}
-
-pub data FigureColumn { position: Int, kind: FigureKind }
-
-// `count` is the number of columns. `width` also counts the blank cells that end the row of
-// headings, and is none if there's no such row.
-//
-// `figures` has the columns for an LOD or an LOQ that are read, starting with the first.
-//
-// A heading that spans two columns is written only over the first. So a column with no heading just
-// after the result's may hold a `second_result`. `is_limit_next` says whether that column is headed
-// as a limit or a detection limit, and so has numbers of its own. `is_ignored` marks each column
-// after the test's that isn't for a result, its unit or any kind of limit.
-pub data Columns {
-  count: Int,
-  width: Int? = none,
-  test: Int,
-  result: Int,
-  unit: Int?,
-  figures: List<FigureColumn> = [],
-  second_result: Int? = none,
-  is_limit_next: Bool = false,
-  supplier_limit: LimitColumns = LimitColumns {},
-  is_ignored: List<Bool> = [],
-}
-
-pub const default_columns = Columns { count: 3, test: 0, result: 1, unit: 2 }
-
-// Returns the first column of figures, and then the last of each kind if that's another one.
-fn figure_columns(meanings: [Heading?]) -> List<FigureColumn> {
-  claim every column in result {
-    0 <= column.position < meanings.size and meanings[column.position] == :figure(column.kind)
-  }
-
-  positions = [
-    meanings.find_where(meaning => meaning is :figure(_)),
-    meanings.find_last_where(meaning => meaning is :figure(:lod)),
-    meanings.find_last_where(meaning => meaning is :figure(:loq)),
-  ]
-
-  var chosen = List<FigureColumn>()
-  for found in positions {
-    position = found else continue
-    if meanings[position] is :figure(kind) { chosen.push_unique(FigureColumn { position, kind }) }
-  }
-
-  chosen
-}
-
-// An LOQ that went unread might be higher than the one that lets "<LOQ" pass.
-fn has_unread_loq(meanings: [Heading?]) -> Bool {
-  meanings.count(meaning => meaning is :figure(:loq))
-    > figure_columns(meanings).count(column => column.kind is :loq)
-}
-
 pub const lot_in_column = "a lot needs a header line, and can't be a column"
-
-// Headings that offer two limits give none.
-fn limit_columns(row: Row) -> LimitColumns {
-  var found = LimitColumns {}
-  for position, cell in row.cells {
-    :limit(heading) = meaning_of(cell) else continue
-    column = LimitColumn {
-      position,
-      is_number_next: meaning_of(row.cell(position + 1)) is :limit(_) | :figure(_) | :result_value,
-    }
-
-    match heading {
-      :whole if found == LimitColumns {} => found.whole = column
-      :min if found.whole is none and found.min is none => found.min = column
-      :max if found.whole is none and found.max is none => found.max = column
-      :whole | :min | :max => return LimitColumns {}
-      :typical => {}
-    }
-  }
-
-  found
-}
 
 // A digit in a heading such as "Result 2", or in brackets, doesn't count.
 fn has_digit(cell: Str) -> Bool {
@@ -118,8 +33,40 @@ fn moves_results(row: Row, current: Columns) -> Bool {
   false
 }
 
+// A closing line such as `Result,Approved` isn't a row of headings. But one that we don't know
+// mustn't be passed over if it puts the supplier's limits where we look for results.
+fn is_row_of_headings(row: Row, meanings: [Heading?], current: Columns) -> Bool {
+  meanings.has(:test_name)
+    or meanings.find(:result_value) is not none | some(0)
+    or moves_results(row, current)
+}
+
 fn is_repeated(meanings: [Heading?], heading: Heading) -> Bool {
   meanings.find(heading) != meanings.find_last_where(meaning => meaning == heading)
+}
+
+// An LOQ that went unread might be higher than the one that lets "<LOQ" pass.
+fn has_unread_loq(meanings: [Heading?]) -> Bool {
+  meanings.count(meaning => meaning is :figure(:loq))
+    > figure_columns(meanings).count(column => column.kind is :loq)
+}
+
+fn has_rival_columns(row: Row, meanings: [Heading?]) -> Bool {
+  is_repeated(meanings, :test_name)
+    or is_repeated(meanings, :result_value)
+    or is_repeated(meanings, :unit)
+    or row.cells.count(cell => heads_results(cell)) > 1
+    or has_unread_loq(meanings)
+}
+
+// Returns the columns of the test and of its result, or refuses the headings if they're unclear.
+fn check_headings(row: Row, meanings: [Heading?]) -> (Int, Int) {
+  (some(test), some(result)) = (meanings.find(:test_name), meanings.find(:result_value))
+    else fail row.invalid("the headings must include both Test and Result")
+
+  if may_start_lot(row.cells) { fail row.invalid(lot_in_column) }
+  if has_rival_columns(row, meanings) { fail row.invalid("two columns have the same meaning") }
+  (test, result)
 }
 
 // Returns the columns, if the row has their headings. The `current` ones apply otherwise.
@@ -127,7 +74,7 @@ pub fn read_headings(row: Row, current: Columns) -> Columns? {
   // The test, the result and the unit are each in the one column that's headed so.
   claim if succeeds and result is some(columns) {
     columns.count == row.cells.size
-      and columns.width == row.width
+      and columns.count_with_blanks == row.count_with_blanks
       and 0 <= columns.test < columns.count
       and 0 <= columns.result < columns.count
       and every column, cell in row.cells {
@@ -147,42 +94,7 @@ pub fn read_headings(row: Row, current: Columns) -> Columns? {
   }
 
   meanings = row.cells.map(cell => meaning_of(cell))
-  (test_column, result_column) = (meanings.find(:test_name), meanings.find(:result_value))
-
-  // A closing line such as `Result,Approved` isn't a row of headings. But one that we don't know
-  // mustn't be passed over if it puts the supplier's limits where we look for results.
-  if test_column is none and result_column is none | some(0) and not moves_results(row, current) {
-    return none
-  }
-
-  (some(test), some(result)) = (test_column, result_column)
-    else fail row.invalid("the headings must include both Test and Result")
-
-  if may_start_lot(row.cells) { fail row.invalid(lot_in_column) }
-
-  if is_repeated(meanings, :test_name)
-      or is_repeated(meanings, :result_value)
-      or is_repeated(meanings, :unit)
-      or row.cells.count(cell => heads_results(cell)) > 1
-      or has_unread_loq(meanings) {
-    fail row.invalid("two columns have the same meaning")
-  }
-
-  next = row.cell(result + 1)
-  Columns {
-    count: row.cells.size,
-    width: row.width,
-    test,
-    result,
-    unit: meanings.find(:unit),
-    figures: figure_columns(meanings),
-    second_result: if next.is_empty() { result + 1 } else { none },
-    is_limit_next: meaning_of(next) is :limit(_) | :figure(_),
-    supplier_limit: limit_columns(row),
-    is_ignored: List.filled_by(row.cells.size, column => {
-      column > test
-        and meanings[column] is none
-        and not heading_words.mentions_limit_or_figure(row.cells[column])
-    }),
-  }
+  if not is_row_of_headings(row, meanings, current) { return none }
+  (test, result) = check_headings(row, meanings)
+  Columns(row, meanings, test, result)
 }

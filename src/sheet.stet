@@ -2,8 +2,8 @@
 import csv
 import ./names
 
-// `width` counts the blank cells at the end too, which `cells` leaves out.
-pub data Row { line: Int, cells: List<Text>, width: Int }
+// `cells` leaves out the blank ones at the end.
+pub data Row { line: Int, cells: List<Text>, count_with_blanks: Int }
 
 // Why a file was refused. There's no line if the fault is in the file as a whole.
 pub data Invalid { line: Int?, message: Text }
@@ -36,7 +36,7 @@ pub fn read(text: Str, separator: csv.Separator) -> List<Row> {
     rows.push(Row {
       line: reader.line,
       cells: reader.row[..last + 1].map(cell => names.tidy(cell)),
-      width: reader.row.size,
+      count_with_blanks: reader.row.size,
     })
   }
 }
