@@ -4,28 +4,30 @@
 // results. So where the layout is in doubt, this refuses the certificate.
 import csv
 import ./amount
+import ./caveat { Caveat, is_rejection_even_after_colon, read_whole_cell }
 import ./columns { Columns, default_columns }
 import ./figure { FigureCell }
-import ./finding { Caveat, Reported, read_caveat }
+import ./finding { Reported }
 import ./headings { lot_in_column, read_headings }
 import ./lot_words { is_lot_label, may_be_lot_number, may_name_lot, may_start_lot }
 import ./misplaced
 import ./sections { Sections }
 import ./sheet { Invalid, Row }
 
-// `text` is the whole line. If the cells `are_clear`, nothing else on it is part of its result.
-// A `caveat` is what the cells beside the test and its result say, while any cell at all counts for
-// `reports_failure`, since a line with no known test needn't keep to the columns. The
-// `supplier_limit` is blank if the line gives none.
 pub data Line {
   number: Int,
-  text: Text,
+  text: Text,  // All of its cells.
   test: Text,
   reported: Reported,
-  supplier_limit: Text,
-  are_clear: Bool,
-  caveat: Caveat?,
-  reports_failure: Bool,
+  supplier_limit: Text,  // This is blank if the line gives none.
+  are_clear: Bool,       // Nothing else on the line is part of its result.
+
+  // What the cells beside the test and its result say. This is weighed with that result.
+  whole_cell_caveat: Caveat?,
+
+  // This is for a header, or a line with no known test. Those needn't keep to the columns, so every
+  // cell counts.
+  has_rejection_even_after_colon: Bool,
 }
 
 // Returns the line's result with the supplier's limit in its place.
@@ -98,7 +100,7 @@ fn is_shifted(row: Row, columns: Columns, separator: csv.Separator) -> Bool {
 fn has_slipped_result(row: Row, columns: Columns) -> Bool {
   if not finding.is_blank(row.cell(columns.result)) { return false }
   for column, cell in row.cells {
-    if columns.content_of(column) is not :ignored or read_caveat(cell) is :failed { continue }
+    if columns.content_of(column) is not :ignored or read_whole_cell(cell) is :failed { continue }
     if finding.is_result(cell) { return true }
   }
 
@@ -121,10 +123,10 @@ fn supplier_limit_of(row: Row, columns: Columns, separator: csv.Separator) -> Te
   }
 }
 
-fn caveat_of(row: Row, columns: Columns) -> Caveat? {
+fn whole_cell_caveat_of(row: Row, columns: Columns) -> Caveat? {
   // No other cell's caveat is lost, and a failure comes first.
   claim every column, cell in row.cells {
-    if column != columns.test and column != columns.result and read_caveat(cell) is some(said) {
+    if column != columns.test and column != columns.result and read_whole_cell(cell) is some(said) {
       result == said or result is :failed
     }
   }
@@ -132,16 +134,10 @@ fn caveat_of(row: Row, columns: Columns) -> Caveat? {
   var worst: Caveat? = none
   for column, cell in row.cells {
     if column == columns.test or column == columns.result or worst is :failed { continue }
-    worst = read_caveat(cell) else worst
+    worst = read_whole_cell(cell) else worst
   }
 
   worst
-}
-
-// Returns true for a cell such as "Rejected" or "Conclusion: Does not comply".
-fn says_failed(cell: Str) -> Bool {
-  read_caveat(cell) is :failed
-    or (cell.cut(':').1 is some(rest) and read_caveat(rest.trim()) is :failed)
 }
 
 fn read_line(row: Row, columns: Columns, separator: csv.Separator) -> Line {
@@ -164,8 +160,8 @@ fn read_line(row: Row, columns: Columns, separator: csv.Separator) -> Line {
       and not is_shifted(row, columns, separator)
       and not has_slipped_result(row, columns)
       and finding.is_blank(row.cell(columns.second_result)),
-    caveat: caveat_of(row, columns),
-    reports_failure: row.cells.any(cell => says_failed(cell)),
+    whole_cell_caveat: whole_cell_caveat_of(row, columns),
+    has_rejection_even_after_colon: row.cells.any(cell => is_rejection_even_after_colon(cell)),
   }
 }
 
@@ -221,8 +217,9 @@ fn read_entry(row: Row, columns: Columns, separator: csv.Separator, names_test: 
           and not is_shifted(row, columns, separator)
           and not has_slipped_result(row, columns)
           and finding.is_blank(row.cell(columns.second_result)))
-      and line.caveat == caveat_of(row, columns)
-      and line.reports_failure == row.cells.any(cell => says_failed(cell))
+      and line.whole_cell_caveat == whole_cell_caveat_of(row, columns)
+      and line.has_rejection_even_after_colon
+        == row.cells.any(cell => is_rejection_even_after_colon(cell))
   }
 
   // No result is taken for anything else, and no mention of a lot goes unnoticed.
@@ -237,7 +234,9 @@ fn read_entry(row: Row, columns: Columns, separator: csv.Separator, names_test: 
   }
 
   // A header never reports a failure, which would stop no lot.
-  claim if succeeds and result is :header(_) { not row.cells.any(cell => says_failed(cell)) }
+  claim if succeeds and result is :header(_) {
+    not row.cells.any(cell => is_rejection_even_after_colon(cell))
+  }
 
   // No row of headings is passed over.
   claim if succeeds and result is not :result(_) | :headings(_) {
@@ -252,7 +251,7 @@ fn read_entry(row: Row, columns: Columns, separator: csv.Separator, names_test: 
 
   if read_headings(row, columns) is some(headed) { return :headings(headed) }
   if lot_header(row) is some(id) {
-    if line.reports_failure {
+    if line.has_rejection_even_after_colon {
       fail row.invalid("the supplier reports a failure in a lot header")
     }
 
@@ -302,7 +301,7 @@ fn read_entries(rows: [Row], separator: csv.Separator, is_test: fn(Str) -> Bool)
   // Each report of a failure has a header above it, or it would stop no lot.
   claim if succeeds {
     every at, entry in result {
-      if entry is :remark(line) | :doubtful(line) and line.reports_failure {
+      if entry is :remark(line) | :doubtful(line) and line.has_rejection_even_after_colon {
         lot_after(result[..at]) is not none
       }
     }
@@ -333,7 +332,7 @@ fn read_entries(rows: [Row], separator: csv.Separator, is_test: fn(Str) -> Bool)
       }
       :remark(line) | :doubtful(line) => {
         if entry is :doubtful(_) { doubtful_header = at }
-        if not is_in_lot and line.reports_failure {
+        if not is_in_lot and line.has_rejection_even_after_colon {
           fail row.invalid("the supplier reports a failure before any lot header")
         }
 

@@ -81,41 +81,6 @@ table plain_wording(key: Str) -> Finding? {
 // Returns what the result's own cell says, if it's just a word such as "Complies" or "n/a".
 pub fn Reported.word(self) -> Finding? { plain_wording(names.tidy(@result).lower_ascii()) }
 
-// What another cell, such as a status, says against a line's result.
-pub table Caveat | reason: Str {
-  failed         | "another cell says that it failed"
-  untested       | "another cell says that it wasn't tested"
-}
-
-table caveat_wording(key: Str) -> Caveat? {
-  "fail" or "fails" or "failed" or "failure" or "reject" or "rejected" or "tntc" => :failed
-  "doesnotcomply" or "noncompliant" or "notcompliant" => :failed
-  "doesnotconform" or "nonconforming" or "notconforming" => :failed
-  "oos" or "outofspec" or "doesnotmeetspec" or "doesnotconformtospec" => :failed
-  "nottested" or "notdetermined" or "pending" => :untested
-  else                                        => none
-}
-
-fn is_filler(char: Char) -> Bool {
-  char is ' ' | '-' | '\u{ad}' | '\u{2010}'..='\u{2015}' or names.is_footnote_mark(char)
-}
-
-// Reads the whole of a tidy cell, without its hyphens, spaces and footnote marks.
-pub fn read_caveat(cell: Str) -> Caveat? {
-  // Most cells are blank or have a digit, and this spares copying them.
-  if cell.is_empty() or cell.bytes.any(byte => byte.is_digit()) { return none }
-  var key = ""
-  for char in cell.chars {
-    if not is_filler(char) { key.push_char(char.lower_ascii()) }
-  }
-
-  if key.contains("spec") {
-    key = key.replace("specification", "spec").replace("specs", "spec")
-  }
-
-  caveat_wording(key.trim_suffix("."))
-}
-
 const absence_phrases: List<(Text, Finding)> = [
   ("not detected", :not_detected),
   ("none detected", :not_detected),

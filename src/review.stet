@@ -1,7 +1,8 @@
 // Judges a lot: each test in the specification, and then the lot as a whole.
+import ./caveat { Caveat }
 import ./certificate { Line, Lot }
 import ./criterion { Criterion, Judgment, Verdict, cannot_judge, reported_failure }
-import ./finding { Caveat, Reported }
+import ./finding { Reported }
 import ./number { DecimalMark }
 import ./specification { Requirement, Specification }
 
@@ -46,7 +47,7 @@ fn judge_line(requirement: Requirement, line: Line, settings: Settings) -> Judgm
   }
 
   claim if not line.are_clear { result.verdict is :unjudgeable }
-  claim if line.are_clear and (line.caveat is none or alone.verdict is :failing) {
+  claim if line.are_clear and (line.whole_cell_caveat is none or alone.verdict is :failing) {
     result == alone
       or (alone.verdict is :passing
         and (requirement.criterion.needs_finer_method(judged, settings.mark)
@@ -56,8 +57,8 @@ fn judge_line(requirement: Requirement, line: Line, settings: Settings) -> Judgm
   claim result == alone or result.verdict is :unjudgeable
 
   // A line that's marked as failed or untested never passes, and a failed one isn't just missing.
-  claim if line.caveat is not none { result.verdict is not :passing }
-  claim if line.caveat is :failed { result.verdict is not :missing }
+  claim if line.whole_cell_caveat is not none { result.verdict is not :passing }
+  claim if line.whole_cell_caveat is :failed { result.verdict is not :missing }
 
   // A result below its own detection limit passes only if all that the method would miss passes.
   claim if result.verdict is :passing
@@ -69,7 +70,8 @@ fn judge_line(requirement: Requirement, line: Line, settings: Settings) -> Judgm
   // `plain` takes no account of the supplier's limit. That can only release a word for compliance,
   // which never fails by itself, so it hides no failure.
   spec own = requirement.criterion.judge(line.reported, settings.mark)
-  spec plain = with_doubts(own, requirement.criterion, line.reported, line.caveat, settings.mark)
+  spec plain =
+    with_doubts(own, requirement.criterion, line.reported, line.whole_cell_caveat, settings.mark)
   spec is_word = line.reported.word() is :complies
   claim if line.are_clear and not settings.uses_supplier_limits { result == plain }
   claim if not is_word and line.are_clear and own.verdict is :failing { result == own }
@@ -98,11 +100,18 @@ fn judge_line(requirement: Requirement, line: Line, settings: Settings) -> Judgm
   (criterion, mark) = (requirement.criterion, settings.mark)
   if is_by_supplier_limit(requirement, line, settings) {
     theirs = line.limit_as_result()
-    return with_doubts(criterion.judge_by(theirs, mark), criterion, theirs, line.caveat, mark)
+    return with_doubts(
+      criterion.judge_by(theirs, mark),
+      criterion,
+      theirs,
+      line.whole_cell_caveat,
+      mark,
+    )
   }
 
   reported = line.reported
-  judgment = with_doubts(criterion.judge(reported, mark), criterion, reported, line.caveat, mark)
+  judgment =
+    with_doubts(criterion.judge(reported, mark), criterion, reported, line.whole_cell_caveat, mark)
   if judgment.verdict is :passing and is_outside_supplier_limit(criterion, line, settings) {
     return cannot_judge("outside the supplier's own limit")
   }
@@ -132,11 +141,13 @@ fn with_doubts(
 fn concern_about(standard: Specification, line: Line, settings: Settings) -> Text? {
   // It does just when it reports a failure, or a footnote hides a result that fails or is in doubt.
   claim (result is not none)
-    == (line.reports_failure or any position in standard.footnoted_positions_of(line.test) {
-      judge_line(standard.requirements[position], line, settings).verdict is :failing | :unjudgeable
-    })
+    == (line.has_rejection_even_after_colon
+      or any position in standard.footnoted_positions_of(line.test) {
+        judge_line(standard.requirements[position], line, settings).verdict is :failing
+          | :unjudgeable
+      })
 
-  if line.reports_failure { return reported_failure }
+  if line.has_rejection_even_after_colon { return reported_failure }
   for position in standard.footnoted_positions_of(line.test) {
     requirement = standard.requirements[position]
     match judge_line(requirement, line, settings).verdict {
