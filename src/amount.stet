@@ -155,3 +155,10 @@ pub fn read_trailing_bound(text: Str, line_unit: Str, mark: DecimalMark) -> Amou
 
   none
 }
+
+// The unit may be beside the number or in a column of its own. If it's in both, they must agree.
+pub fn with_unit_column(take stated: Amount, column: Str) -> Amount? {
+  unit = try units.read(column)
+  if stated.unit.kind is :plain_number { return Amount { ..stated, unit } }
+  if unit.kind is :plain_number or unit.is_same_as(stated.unit) { stated } else { none }
+}

@@ -98,7 +98,7 @@ fn is_shifted(row: Row, columns: Columns, separator: csv.Separator) -> Bool {
 // Returns true if the result is blank, and a column that we ignore has one. A word of failure there
 // holds the line anyway, with a note that says more.
 fn has_slipped_result(row: Row, columns: Columns) -> Bool {
-  if not finding.is_blank(row.cell(columns.result)) { return false }
+  if not sheet.is_blank(row.cell(columns.result)) { return false }
   for column, cell in row.cells {
     if columns.content_of(column) is not :ignored or read_whole_cell(cell) is :failed { continue }
     if finding.is_result(cell) { return true }
@@ -115,7 +115,7 @@ fn supplier_limit_of(row: Row, columns: Columns, separator: csv.Separator) -> Te
   }
 
   (low, high) = (row.cell(limit.min), row.cell(limit.max))
-  match (finding.is_blank(low), finding.is_blank(high)) {
+  match (sheet.is_blank(low), sheet.is_blank(high)) {
     (true, true) => row.cell(limit.whole)
     (false, true) => "NLT {low}"
     (true, false) => "NMT {high}"
@@ -159,7 +159,7 @@ fn read_line(row: Row, columns: Columns, separator: csv.Separator) -> Line {
       and not has_split_number(row, columns, separator)
       and not is_shifted(row, columns, separator)
       and not has_slipped_result(row, columns)
-      and finding.is_blank(row.cell(columns.second_result)),
+      and sheet.is_blank(row.cell(columns.second_result)),
     whole_cell_caveat: whole_cell_caveat_of(row, columns),
     has_rejection_even_after_colon: row.cells.any(cell => is_rejection_even_after_colon(cell)),
   }
@@ -216,7 +216,7 @@ fn read_entry(row: Row, columns: Columns, separator: csv.Separator, names_test: 
           and not has_split_number(row, columns, separator)
           and not is_shifted(row, columns, separator)
           and not has_slipped_result(row, columns)
-          and finding.is_blank(row.cell(columns.second_result)))
+          and sheet.is_blank(row.cell(columns.second_result)))
       and line.whole_cell_caveat == whole_cell_caveat_of(row, columns)
       and line.has_rejection_even_after_colon
         == row.cells.any(cell => is_rejection_even_after_colon(cell))

@@ -1,12 +1,14 @@
 // Judges one result against what the specification asks of its test, and says why.
 import big { Integer, exponents_add, power }
 import ./amount { Amount }
-import ./finding { DetectionLimit, Finding, Reported, Sample }
+import ./figure { Figure }
+import ./finding { Finding, Reported, Sample }
 import ./fraction { Fraction }
 import ./limit { Fit }
 import ./names
 import ./number { DecimalMark, Number }
 import ./numeric { NumericLimit, is_coarse }
+import ./sheet
 import ./supplier_limit
 import ./units { Unit }
 
@@ -242,12 +244,7 @@ proof fn below_is_transitive(a: Int, b: Int, c: Int, d: Int, e: Int, f: Int) {
   claim if a * d < c * b and c * f <= e * d { a * f < e * b }
 }
 
-proof fn higher_bound_allows_more(
-  rule: NumericLimit,
-  loq: DetectionLimit,
-  bound: Amount,
-  value: Fraction,
-) {
+proof fn higher_bound_allows_more(rule: NumericLimit, loq: Figure, bound: Amount, value: Fraction) {
   require loq.is_within(bound)
   claim if rule.allows(loq.bound(), value) { rule.allows(bound, value) }
 
@@ -273,7 +270,7 @@ pub proof fn all_below_loq_would_pass(
   rule: NumericLimit,
   reported: Reported,
   mark: DecimalMark,
-  loq: DetectionLimit,
+  loq: Figure,
   value: Fraction,
   rounded: Integer,
 ) {
@@ -343,10 +340,21 @@ pub fn Criterion.judge_by(self, theirs: Reported, mark: DecimalMark) -> Judgment
   @judge(theirs, mark)
 }
 
+// Returns "less than" the line's detection limit, if its result is below that limit. Returns none
+// if the limit can't be read or converted.
+pub fn detection_bound_over(reported: Reported, mark: DecimalMark) -> Amount? {
+  if sheet.is_blank(reported.first_figure()) { return none }
+
+  // The limit may have a unit of its own, which needn't be the one in the unit's cell.
+  detection_limit = try figure.read(reported.first_figure(), "", mark)
+  :measured(stated) = finding.read(reported, mark) else return none
+  detection_limit.bound_over(stated)
+}
+
 // Returns true if the result is below its own detection limit, and "less than" that wouldn't pass.
 pub fn Criterion.needs_finer_method(self, reported: Reported, mark: DecimalMark) -> Bool {
   :numeric(rule) = self else return false
-  unseen = finding.detection_bound_over(reported, mark) else return false
+  unseen = detection_bound_over(reported, mark) else return false
   rule.assess(unseen) is not :compared(:inside)
 }
 

@@ -1,7 +1,9 @@
 // Judges a lot: each test in the specification, and then the lot as a whole.
 import ./caveat { Caveat }
 import ./certificate { Line, Lot }
-import ./criterion { Criterion, Judgment, Verdict, cannot_judge, reported_failure }
+import ./criterion {
+  Criterion, Judgment, Verdict, cannot_judge, detection_bound_over, reported_failure,
+}
 import ./finding { Reported }
 import ./number { DecimalMark }
 import ./specification { Requirement, Specification }
@@ -63,7 +65,7 @@ fn judge_line(requirement: Requirement, line: Line, settings: Settings) -> Judgm
   // A result below its own detection limit passes only if all that the method would miss passes.
   claim if result.verdict is :passing
       and requirement.criterion is :numeric(rule)
-      and finding.detection_bound_over(judged, settings.mark) is some(unseen) {
+      and detection_bound_over(judged, settings.mark) is some(unseen) {
     rule.assess(unseen) is :compared(:inside)
   }
 

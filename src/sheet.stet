@@ -75,3 +75,11 @@ pub fn Table.cell(self, row: Row, column: Str) -> Str {
 
   row.cell(@columns.find(column))
 }
+
+pub fn is_blank(cell: Str) -> Bool { cell.trim() is "" | "-" | "–" }
+
+// Returns true for a blank, or for words that stand where there's no value. The key is in lower
+// case.
+pub fn is_placeholder(key: Str) -> Bool {
+  key is "" | "-" | "–" | "n/a" | "na" | "nt" | "pending" | "not tested" | "not determined"
+}
