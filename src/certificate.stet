@@ -7,10 +7,11 @@ import ./amount
 import ./caveat { Caveat, is_rejection_even_after_colon, read_whole_cell }
 import ./columns { Columns, default_columns }
 import ./figure { FigureCell }
-import ./finding { Reported }
+import ./finding
 import ./headings { lot_in_column, read_headings }
 import ./lot_words { is_lot_label, may_be_lot_number, may_name_lot, may_start_lot }
 import ./misplaced
+import ./reported { Reported }
 import ./sections { Sections }
 import ./sheet { Invalid, Row }
 

@@ -2,12 +2,13 @@
 import big { Integer, exponents_add, power }
 import ./amount { Amount }
 import ./figure { Figure }
-import ./finding { Finding, Reported, Sample }
+import ./finding { Finding, Sample }
 import ./fraction { Fraction }
 import ./limit { Fit }
 import ./names
 import ./number { DecimalMark, Number }
 import ./numeric { NumericLimit, is_coarse }
+import ./reported { Reported }
 import ./sheet
 import ./supplier_limit
 import ./units { Unit }
@@ -177,7 +178,7 @@ pub fn Criterion.judge(self, reported: Reported, mark: DecimalMark) -> Judgment 
   claim if said is :does_not_comply { result.verdict is :failing }
 
   // A word for compliance never fails.
-  claim if reported.word() is :complies { result.verdict is not :failing }
+  claim if finding.word_of(reported) is :complies { result.verdict is not :failing }
 
   // A numeric limit is only met by an amount that's assessed as inside it.
   claim if self is :numeric(rule) {
@@ -191,7 +192,9 @@ pub fn Criterion.judge(self, reported: Reported, mark: DecimalMark) -> Judgment 
 
   // Words such as "<LOQ" meet it only as a bound in a unit that converts. `finding.read` claims
   // that this bound is a figure on their line.
-  claim if self is :numeric(rule) and reported.says_below_limit() and result.verdict is :passing {
+  claim if self is :numeric(rule)
+      and finding.says_below_limit(reported)
+      and result.verdict is :passing {
     said is :below_detection(bound) | :below_loq(bound) and bound.unit.kind == rule.unit.kind
   }
 
@@ -204,7 +207,9 @@ pub fn Criterion.judge(self, reported: Reported, mark: DecimalMark) -> Judgment 
   }
 
   // "<LOQ" may be a trace that was found, so it never meets one.
-  claim if self is :absent(_) and reported.says_below_loq() { result.verdict is :unjudgeable }
+  claim if self is :absent(_) and finding.says_below_loq(reported) {
+    result.verdict is :unjudgeable
+  }
 
   // Anything that was found fails it.
   claim if self is :absent(_) {
@@ -274,17 +279,17 @@ pub proof fn all_below_loq_would_pass(
   value: Fraction,
   rounded: Integer,
 ) {
-  require reported.says_below_loq()
+  require finding.says_below_loq(reported)
   require Criterion.numeric(rule).judge(reported, mark).verdict is :passing
-  claim reported.has_loq(mark)
-  claim if reported.has_as_loq(loq, mark) {
+  claim finding.has_loq(reported, mark)
+  claim if finding.has_as_loq(reported, loq, mark) {
     loq.unit.kind == rule.unit.kind
       and if rule.allows(loq.bound(), value) and rule.limit.rounds_to(value, rounded.value()) {
         rule.limit.would_pass(value, rounded.value())
       }
   }
 
-  if finding.read(reported, mark) is :below_loq(bound) and reported.has_as_loq(loq, mark) {
+  if finding.read(reported, mark) is :below_loq(bound) and finding.has_as_loq(reported, loq, mark) {
     higher_bound_allows_more(rule, loq, bound, value)
   }
 }
@@ -295,7 +300,7 @@ pub fn Criterion.can_be_judged_by(self, theirs: Reported, mark: DecimalMark) -> 
   claim if result { self is not :complies and said is not :not_reported }
   claim if result and said is :measured(stated) { stated.extent is :bounded(_) }
 
-  if self is :complies or theirs.word() is :not_reported { return false }
+  if self is :complies or finding.word_of(theirs) is :not_reported { return false }
   match finding.read(theirs, mark) {
     :measured(stated) => stated.extent is :bounded(_)
     :below_detection(_) | :below_loq(_) | :below_unstated_loq(_) | :below_unstated_limit => true

@@ -1,53 +1,12 @@
 // Reads what a result line says, without regard to any specification.
 import ./amount { Amount, Bounds, after_phrase }
-import ./figure { Figure, FigureCell, FigureKind, Sources }
+import ./below_limit { BelowLimit }
+import ./figure { Figure, FigureCell, Sources }
 import ./names
 import ./number { DecimalMark, Number }
 import ./units { Unit }
+import ./reported { Reported }
 import ./sheet
-
-// The cells of a line that make up its result. All but the first may be blank. `figures` starts
-// with the first column for an LOD or an LOQ.
-pub data Reported { result: Text, unit: Text = "", figures: List<FigureCell> = [] }
-
-// Every result but "<LOQ" takes this cell as its detection limit, even if it's headed LOQ, and
-// reads no later one.
-pub fn Reported.first_figure(self) -> Str {
-  if @figures.is_empty() { "" } else { @figures[0].text }
-}
-
-// Returns the figures that are shown with "<LOQ", which are the first and any LOQ after it.
-fn Reported.figures_shown_with_loq(self) -> List<FigureCell> {
-  var shown = List<FigureCell>()
-  for at, cell in @figures {
-    if at == 0 or cell.kind is :loq { shown.push(cell) }
-  }
-
-  shown
-}
-
-// Returns the cells as one phrase. It calls the first figure an LOD, since that's how it's used. A
-// `text:` limit is compared with this, so the column's heading doesn't decide whether it's met.
-pub fn Reported.text(self) -> Text { @phrase([(FigureKind.lod, @first_figure())]) }
-
-// Returns that phrase for the report. Only an LOQ lets "<LOQ" pass, so beside those words the
-// reader needs each figure's own label.
-pub fn Reported.shown(self) -> Text {
-  if below_limit_wording(names.tidy(@result))?.kind is not :loq { return @text() }
-  figures = @figures_shown_with_loq()
-  @phrase(figures.map(cell => (cell.kind, cell.text[..])))
-}
-
-// Leaves out the cells that are blank, a dash or a repeated unit.
-fn Reported.phrase(self, figures: [(FigureKind, Str)]) -> Text {
-  var text = copy @result
-  if not sheet.is_blank(@unit) and not text.ends_with(" {@unit}") { text.add(" {@unit}") }
-  for (kind, cell) in figures {
-    if not sheet.is_blank(cell) { text.add(" ({kind.label} {cell})") }
-  }
-
-  names.tidy(text)
-}
 
 // How much material a test for absence used, such as 25 g.
 pub data Sample { size: Number, unit: Unit }
@@ -75,7 +34,9 @@ table plain_wording(key: Str) -> Finding? {
 }
 
 // Returns what the result's own cell says, if it's just a word such as "Complies" or "n/a".
-pub fn Reported.word(self) -> Finding? { plain_wording(names.tidy(@result).lower_ascii()) }
+pub fn word_of(reported: Reported) -> Finding? {
+  plain_wording(names.tidy(reported.result).lower_ascii())
+}
 
 const absence_phrases: List<(Text, Finding)> = [
   ("not detected", :not_detected),
@@ -85,27 +46,6 @@ const absence_phrases: List<(Text, Finding)> = [
   ("nd", :bare_nd),
   ("n.d.", :bare_nd),
 ]
-
-const below_phrases: List<Text> = ["< ", "<", "less than ", "below "]
-const below_abbreviations: List<(Text, FigureKind)> = [("blq", :loq), ("bql", :loq), ("bdl", :lod)]
-
-// Words such as "<LOQ" or "BDL", which name a `kind` of figure. `detail` is whatever follows them.
-data BelowLimit { kind: FigureKind, detail: Str }
-
-// Reads those words from the start of tidy text.
-fn below_limit_wording(text: Str) -> BelowLimit? {
-  lower = text.lower_ascii()
-  start = below_phrases.first_where(phrase => lower.starts_with(phrase))?.size else 0
-  for (name, kind) in if start == 0 { below_abbreviations } else { figure.labels } {
-    if not lower[start..].starts_with(name) { continue }
-    rest = text[start + name.size..]
-    if rest.is_empty() or not rest[0].is_letter() {
-      return BelowLimit { kind, detail: rest.trim() }
-    }
-  }
-
-  none
-}
 
 // Reads a sample such as "in 25 g", "per 10 mL" or "/g".
 fn read_sample(text: Str, mark: DecimalMark) -> Sample? {
@@ -147,11 +87,6 @@ fn read_absence(bare: Finding, detail: Str, reported: Reported, mark: DecimalMar
   :below_detection((try sources.highest()).bound())
 }
 
-// Returns every place on the line that may give these words a figure.
-spec fn BelowLimit.sources(self, figures: [FigureCell], unit: Str, mark: DecimalMark) -> Sources {
-  Sources { own: @detail, columns: figures, unit, mark }
-}
-
 fn read_below_limit(
   words: BelowLimit,
   figures: [FigureCell],
@@ -183,36 +118,14 @@ fn read_below_limit(
   if sources.gives_loq() { :below_loq(bound) } else { :below_unstated_loq(bound) }
 }
 
-// Whether the result's cell starts with words such as "<LOQ" or "BDL".
-pub spec fn Reported.says_below_limit(self) -> Bool {
-  @word() is none and below_limit_wording(names.tidy(@result)) is not none
-}
-
-// Whether those words are about the limit of quantitation, as "<LOQ", "BLQ" and "BQL" are.
-pub spec fn Reported.says_below_loq(self) -> Bool {
-  @word() is none and below_limit_wording(names.tidy(@result)) is some(words) and words.kind is :loq
-}
-
-// Whether the result is "<LOQ" or the like, and its line has an LOQ.
-pub spec fn Reported.has_loq(self, mark: DecimalMark) -> Bool {
-  below_limit_wording(names.tidy(@result)) is some(words)
-    and words.sources(@figures, @unit, mark).has_loq()
-}
-
-// Whether this is one of that line's LOQs.
-pub spec fn Reported.has_as_loq(self, loq: Figure, mark: DecimalMark) -> Bool {
-  below_limit_wording(names.tidy(@result)) is some(words)
-    and words.sources(@figures, @unit, mark).has_as_loq(loq)
-}
-
 pub fn read(reported: Reported, mark: DecimalMark) -> Finding {
-  claim if reported.word() is :complies { result is :complies | :unreadable }
+  claim if word_of(reported) is :complies { result is :complies | :unreadable }
 
   // Words such as "<LOQ" are less than a figure on their line, or else they say nothing.
-  claim if reported.says_below_limit() {
+  claim if says_below_limit(reported) {
     match result {
       :below_detection(bound) | :below_loq(bound) | :below_unstated_loq(bound) => {
-        below_limit_wording(names.tidy(reported.result)) is some(words)
+        below_limit.read(names.tidy(reported.result)) is some(words)
           and words.sources(reported.figures, reported.unit, mark).has_figure_of(bound)
       }
       else => result is :below_unstated_limit | :unreadable
@@ -220,12 +133,12 @@ pub fn read(reported: Reported, mark: DecimalMark) -> Finding {
   }
 
   // "<LOQ" is never taken for an absence. It's a bound only by its line's LOQ.
-  claim if reported.says_below_loq() {
+  claim if says_below_loq(reported) {
     result is :below_loq(_) | :below_unstated_loq(_) | :below_unstated_limit | :unreadable
   }
 
-  claim if reported.says_below_loq() and result is :below_loq(bound) {
-    below_limit_wording(names.tidy(reported.result)) is some(words)
+  claim if says_below_loq(reported) and result is :below_loq(bound) {
+    below_limit.read(names.tidy(reported.result)) is some(words)
       and words.sources(reported.figures, reported.unit, mark).has_loqs_within(bound)
   }
 
@@ -238,7 +151,7 @@ pub fn read(reported: Reported, mark: DecimalMark) -> Finding {
     }
   }
 
-  if below_limit_wording(text) is some(words) {
+  if below_limit.read(text) is some(words) {
     return read_below_limit(words, reported.figures, reported.unit, mark) else :unreadable
   }
 
@@ -256,7 +169,7 @@ pub fn read(reported: Reported, mark: DecimalMark) -> Finding {
 // Returns the values that the result allows, going by the figures that the report shows with it.
 pub fn amount_as_shown(reported: Reported, mark: DecimalMark) -> Amount? {
   text = names.tidy(reported.result)
-  found = if below_limit_wording(text) is some(words) and words.kind is :loq {
+  found = if below_limit.read(text) is some(words) and words.kind is :loq {
     try read_below_limit(words, reported.figures_shown_with_loq(), reported.unit, mark)
   } else {
     read(reported, mark)
@@ -285,4 +198,30 @@ pub fn read_numeric_limit(
   }
 
   none
+}
+
+// The rest is only for claims.
+
+// Whether the result's cell starts with words such as "<LOQ" or "BDL".
+pub spec fn says_below_limit(reported: Reported) -> Bool {
+  word_of(reported) is none and below_limit.read(names.tidy(reported.result)) is not none
+}
+
+// Whether those words are about the limit of quantitation, as "<LOQ", "BLQ" and "BQL" are.
+pub spec fn says_below_loq(reported: Reported) -> Bool {
+  word_of(reported) is none
+    and below_limit.read(names.tidy(reported.result)) is some(words)
+    and words.kind is :loq
+}
+
+// Whether the result is "<LOQ" or the like, and its line has an LOQ.
+pub spec fn has_loq(reported: Reported, mark: DecimalMark) -> Bool {
+  below_limit.read(names.tidy(reported.result)) is some(words)
+    and words.sources(reported.figures, reported.unit, mark).has_loq()
+}
+
+// Whether this is one of that line's LOQs.
+pub spec fn has_as_loq(reported: Reported, loq: Figure, mark: DecimalMark) -> Bool {
+  below_limit.read(names.tidy(reported.result)) is some(words)
+    and words.sources(reported.figures, reported.unit, mark).has_as_loq(loq)
 }

@@ -4,8 +4,9 @@ import ./certificate { Line, Lot }
 import ./criterion {
   Criterion, Judgment, Verdict, cannot_judge, detection_bound_over, reported_failure,
 }
-import ./finding { Reported }
+import ./finding
 import ./number { DecimalMark }
+import ./reported { Reported }
 import ./specification { Requirement, Specification }
 
 pub data Settings { mark: DecimalMark = :point, uses_supplier_limits: Bool = false }
@@ -30,7 +31,7 @@ pub data LotReview { id: Text, outcome: Outcome, tests: List<TestReview>, others
 fn is_by_supplier_limit(requirement: Requirement, line: Line, settings: Settings) -> Bool {
   settings.uses_supplier_limits
     and not requirement.needs_figure
-    and line.reported.word() is :complies
+    and finding.word_of(line.reported) is :complies
     and requirement.criterion.can_be_judged_by(line.limit_as_result(), settings.mark)
 }
 
@@ -74,7 +75,7 @@ fn judge_line(requirement: Requirement, line: Line, settings: Settings) -> Judgm
   spec own = requirement.criterion.judge(line.reported, settings.mark)
   spec plain =
     with_doubts(own, requirement.criterion, line.reported, line.whole_cell_caveat, settings.mark)
-  spec is_word = line.reported.word() is :complies
+  spec is_word = finding.word_of(line.reported) is :complies
   claim if line.are_clear and not settings.uses_supplier_limits { result == plain }
   claim if not is_word and line.are_clear and own.verdict is :failing { result == own }
   claim if result.verdict is :missing { own.verdict is :missing }

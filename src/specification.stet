@@ -1,9 +1,10 @@
 // Reads the buyer's specification for one material.
 import ./amount { after_phrase }
 import ./criterion { Criterion }
-import ./finding { Reported }
+import ./finding
 import ./names
 import ./numeric { NumericLimit }
+import ./reported { Reported }
 import ./sheet { Invalid, Row }
 
 // If a test `needs_figure`, the supplier's limit can't stand in for its result.
