@@ -1,7 +1,8 @@
 // Judges one result against what the specification asks of its test, and says why.
-import big { Integer, exponents_add, power }
+import big { Integer, power }
 import ./amount { Amount }
-import ./figure { Figure }
+import ./arithmetic { shared_powers_cancel }
+import ./figure { Figure, higher_bound_allows_more }
 import ./finding { Finding, Sample }
 import ./fraction { Fraction }
 import ./limit { Fit }
@@ -107,20 +108,6 @@ spec fn is_at_least(sample: Sample, other: Sample) -> Bool {
   gap = (sample.size.exponent + sample.unit.power) - (other.size.exponent + other.unit.power)
   sample.unit.kind == other.unit.kind
     and sample.size.digits.value() * power(10, gap) >= other.size.digits.value() * power(10, -gap)
-}
-
-// Two numbers compare the same once the powers of ten that they share are canceled.
-proof fn shared_powers_cancel(left: Int, m: Int, right: Int, n: Int) {
-  claim (left * power(10, m) * power(10, -n) >= right * power(10, n) * power(10, -m))
-    == (left * power(10, m - n) >= right * power(10, n - m))
-
-  shared = min(max(m, 0) + max(-n, 0), max(n, 0) + max(-m, 0))
-  exponents_add(10, max(m, 0), max(-n, 0))
-  exponents_add(10, max(n, 0), max(-m, 0))
-  exponents_add(10, max(m - n, 0), shared)
-  exponents_add(10, max(n - m, 0), shared)
-  prove power(10, m) * power(10, -n) == power(10, m - n) * power(10, shared)
-  prove power(10, n) * power(10, -m) == power(10, n - m) * power(10, shared)
 }
 
 fn covers(tested: Sample, needed: Sample) -> Bool {
@@ -243,57 +230,6 @@ pub fn Criterion.judge(self, reported: Reported, mark: DecimalMark) -> Judgment 
   }
 }
 
-// If a/b < c/d <= e/f, then a/b < e/f.
-proof fn below_is_transitive(a: Int, b: Int, c: Int, d: Int, e: Int, f: Int) {
-  require b > 0 and d > 0 and f > 0
-  claim if a * d < c * b and c * f <= e * d { a * f < e * b }
-}
-
-proof fn higher_bound_allows_more(rule: NumericLimit, loq: Figure, bound: Amount, value: Fraction) {
-  require loq.is_within(bound)
-  claim if rule.allows(loq.bound(), value) { rule.allows(bound, value) }
-
-  if bound.extent is :bounded(bounds) and bounds.high is some(edge) {
-    (low, m) = (loq.number.digits.value(), loq.number.exponent + loq.unit.power)
-    (high, n) = (edge.number.digits.value(), edge.number.exponent + bound.unit.power)
-    steps = rule.places - rule.unit.power
-    shared_powers_cancel(high, n, low, m)
-    shared_powers_cancel(high, n + steps, low, m + steps)
-    below_is_transitive(
-      value.numerator.value(),
-      value.denominator.value(),
-      low * power(10, m + steps),
-      power(10, -(m + steps)),
-      high * power(10, n + steps),
-      power(10, -(n + steps)),
-    )
-  }
-}
-
-// "<LOQ" meets a numeric limit only if its line has an LOQ, and every value below that would pass.
-pub proof fn all_below_loq_would_pass(
-  rule: NumericLimit,
-  reported: Reported,
-  mark: DecimalMark,
-  loq: Figure,
-  value: Fraction,
-  rounded: Integer,
-) {
-  require finding.says_below_loq(reported)
-  require Criterion.numeric(rule).judge(reported, mark).verdict is :passing
-  claim finding.has_loq(reported, mark)
-  claim if finding.has_as_loq(reported, loq, mark) {
-    loq.unit.kind == rule.unit.kind
-      and if rule.allows(loq.bound(), value) and rule.limit.rounds_to(value, rounded.value()) {
-        rule.limit.would_pass(value, rounded.value())
-      }
-  }
-
-  if finding.read(reported, mark) is :below_loq(bound) and finding.has_as_loq(reported, loq, mark) {
-    higher_bound_allows_more(rule, loq, bound, value)
-  }
-}
-
 // Returns true if a word for compliance can be judged by this limit of the supplier's.
 pub fn Criterion.can_be_judged_by(self, theirs: Reported, mark: DecimalMark) -> Bool {
   spec said = finding.read(theirs, mark)
@@ -375,4 +311,28 @@ pub fn Criterion.is_outside_theirs(
   (bounds, unit) = finding.read_numeric_limit(theirs, stated.unit, mark) else return false
   may_be_negative = if self is :numeric(rule) { rule.may_be_negative() } else { true }
   supplier_limit.rules_out(bounds, unit, stated, may_be_negative)
+}
+
+// "<LOQ" meets a numeric limit only if its line has an LOQ, and every value below that would pass.
+pub proof fn all_below_loq_would_pass(
+  rule: NumericLimit,
+  reported: Reported,
+  mark: DecimalMark,
+  loq: Figure,
+  value: Fraction,
+  rounded: Integer,
+) {
+  require finding.says_below_loq(reported)
+  require Criterion.numeric(rule).judge(reported, mark).verdict is :passing
+  claim finding.has_loq(reported, mark)
+  claim if finding.has_as_loq(reported, loq, mark) {
+    loq.unit.kind == rule.unit.kind
+      and if rule.allows(loq.bound(), value) and rule.limit.rounds_to(value, rounded.value()) {
+        rule.limit.would_pass(value, rounded.value())
+      }
+  }
+
+  if finding.read(reported, mark) is :below_loq(bound) and finding.has_as_loq(reported, loq, mark) {
+    higher_bound_allows_more(rule, loq, bound, value)
+  }
 }

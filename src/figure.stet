@@ -2,8 +2,11 @@
 // of detection (LOD), and can't measure anything below its limit of quantitation (LOQ).
 import big { power }
 import ./amount { Amount, Bounds, Edge, after_phrase }
+import ./arithmetic { below_is_transitive, shared_powers_cancel }
+import ./fraction { Fraction }
 import ./names
 import ./number { DecimalMark, Number }
+import ./numeric { NumericLimit }
 import ./sheet
 import ./units { Unit }
 
@@ -173,6 +176,32 @@ pub spec fn Figure.is_within(self, bound: Amount) -> Bool {
     and bounds.low is none
     and bounds.high is some(edge)
     and @is_at_most(edge.number, bound.unit)
+}
+
+pub proof fn higher_bound_allows_more(
+  rule: NumericLimit,
+  loq: Figure,
+  bound: Amount,
+  value: Fraction,
+) {
+  require loq.is_within(bound)
+  claim if rule.allows(loq.bound(), value) { rule.allows(bound, value) }
+
+  if bound.extent is :bounded(bounds) and bounds.high is some(edge) {
+    (low, m) = (loq.number.digits.value(), loq.number.exponent + loq.unit.power)
+    (high, n) = (edge.number.digits.value(), edge.number.exponent + bound.unit.power)
+    steps = rule.places - rule.unit.power
+    shared_powers_cancel(high, n, low, m)
+    shared_powers_cancel(high, n + steps, low, m + steps)
+    below_is_transitive(
+      value.numerator.value(),
+      value.denominator.value(),
+      low * power(10, m + steps),
+      power(10, -(m + steps)),
+      high * power(10, n + steps),
+      power(10, -(n + steps)),
+    )
+  }
 }
 
 // Whether the cell gives no figure, or one that converts to the highest one's unit and is no
