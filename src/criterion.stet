@@ -1,15 +1,15 @@
 // Judges one result against what the specification asks of its test, and says why.
-import big { Integer, power }
+import big { Integer }
 import ./amount { Amount }
-import ./arithmetic { shared_powers_cancel }
 import ./figure { Figure, higher_bound_allows_more }
-import ./finding { Finding, Sample }
+import ./finding { Finding }
 import ./fraction { Fraction }
 import ./limit { Fit }
 import ./names
 import ./number { DecimalMark, Number }
 import ./numeric { NumericLimit, is_coarse }
 import ./reported { Reported }
+import ./sample { Sample, covers, is_at_least }
 import ./sheet
 import ./supplier_limit
 import ./units { Unit }
@@ -101,26 +101,6 @@ fn is_above_zero(stated: Amount) -> Bool {
     :bounded(bounds) => bounds.low is some(low)
       and low.number.digits.sign() >= if low.is_included { 1 } else { 0 }
   }
-}
-
-// Whether the sample is of the same kind as the other, and no smaller.
-spec fn is_at_least(sample: Sample, other: Sample) -> Bool {
-  gap = (sample.size.exponent + sample.unit.power) - (other.size.exponent + other.unit.power)
-  sample.unit.kind == other.unit.kind
-    and sample.size.digits.value() * power(10, gap) >= other.size.digits.value() * power(10, -gap)
-}
-
-fn covers(tested: Sample, needed: Sample) -> Bool {
-  claim result == is_at_least(tested, needed)
-
-  shift = tested.unit.shift_to(needed.unit) else return false
-  proof shared_powers_cancel(
-    tested.size.digits.value(),
-    tested.size.exponent + shift,
-    needed.size.digits.value(),
-    needed.size.exponent,
-  )
-  tested.size.times_ten_to(shift).fraction().compare(needed.size.fraction()) >= 0
 }
 
 fn judge_absence(needed: Sample?, found: Finding) -> Judgment {
@@ -308,7 +288,7 @@ pub fn Criterion.is_outside_theirs(
 ) -> Bool {
   // An LOD that's above the LOQ before it isn't shown, and mustn't bring "<LOQ" within their limit.
   stated = finding.amount_as_shown(reported, mark) else return false
-  (bounds, unit) = finding.read_numeric_limit(theirs, stated.unit, mark) else return false
+  (bounds, unit) = supplier_limit.read(theirs, stated.unit, mark) else return false
   may_be_negative = if self is :numeric(rule) { rule.may_be_negative() } else { true }
   supplier_limit.rules_out(bounds, unit, stated, may_be_negative)
 }

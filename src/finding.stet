@@ -1,15 +1,13 @@
 // Reads what a result line says, without regard to any specification.
-import ./amount { Amount, Bounds, after_phrase }
+import ./amount { Amount, after_phrase }
 import ./below_limit { BelowLimit }
 import ./figure { Figure, FigureCell, Sources }
 import ./names
-import ./number { DecimalMark, Number }
-import ./units { Unit }
+import ./number { DecimalMark }
+import ./units
 import ./reported { Reported }
+import ./sample { Sample, read_sample }
 import ./sheet
-
-// How much material a test for absence used, such as 25 g.
-pub data Sample { size: Number, unit: Unit }
 
 pub type Finding =
   | measured(Amount)
@@ -46,18 +44,6 @@ const absence_phrases: List<(Text, Finding)> = [
   ("nd", :bare_nd),
   ("n.d.", :bare_nd),
 ]
-
-// Reads a sample such as "in 25 g", "per 10 mL" or "/g".
-fn read_sample(text: Str, mark: DecimalMark) -> Sample? {
-  rest =
-    try (after_phrase(text, "in ") else after_phrase(text, "per ") else after_phrase(text, "/"))
-  (size, unit) = try (amount.read_single(rest, mark) else amount.read_single("1 {rest}", mark))
-  if size.digits.sign() > 0 and unit.kind is :simple(:mass | :volume) {
-    Sample { size, unit }
-  } else {
-    none
-  }
-}
 
 // Beside a result in words, anything in the unit's cell but a unit may change what the words mean.
 fn is_plain_unit(column: Str) -> Bool {
@@ -183,21 +169,6 @@ pub fn amount_as_shown(reported: Reported, mark: DecimalMark) -> Amount? {
 // Returns true if the cell would be read as a result, with either decimal mark.
 pub fn is_result(cell: Str) -> Bool {
   read(Reported { result: cell.replace(",", ".") }, :point) is not :unreadable | :not_reported
-}
-
-// Reads a supplier's limit that's a bound or a range. Unless it gives a unit it has the result's,
-// which is tried first so that "98.0 min" isn't taken for minutes beside "99.2 %".
-pub fn read_numeric_limit(
-  theirs: Reported,
-  result_unit: Unit,
-  mark: DecimalMark,
-) -> (Bounds, Unit)? {
-  for unit in [result_unit.written[..], theirs.unit[..]] {
-    :measured(stated) = read(Reported { result: theirs.result, unit }, mark) else continue
-    if stated.extent is :bounded(bounds) { return (bounds, stated.unit) }
-  }
-
-  none
 }
 
 // The rest is only for claims.

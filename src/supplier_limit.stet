@@ -1,11 +1,25 @@
-// Works out which values a supplier's own numeric limit allows. Suppliers round before they
-// compare, so that's more than the limit says.
+// Reads a supplier's own numeric limit, and works out which values it allows. Suppliers round
+// before they compare, so that's more than the limit says.
 import big { Integer, is_rounded_quotient, power }
 import ./amount { Amount, Bounds, Edge }
+import ./finding
 import ./fraction { Fraction }
 import ./interval { Interval, comparisons_cover_every_value, point_is_inside_or_apart }
+import ./number { DecimalMark }
 import ./numeric { NumericLimit, excess, stated_values }
+import ./reported { Reported }
 import ./units { Unit }
+
+// Reads a limit that's a bound or a range. Unless it gives a unit it has the result's,
+// which is tried first so that "98.0 min" isn't taken for minutes beside "99.2 %".
+pub fn read(theirs: Reported, result_unit: Unit, mark: DecimalMark) -> (Bounds, Unit)? {
+  for unit in [result_unit.written[..], theirs.unit[..]] {
+    :measured(stated) = finding.read(Reported { result: theirs.result, unit }, mark) else continue
+    if stated.extent is :bounded(bounds) { return (bounds, stated.unit) }
+  }
+
+  none
+}
 
 // The direction in which an edge gives way.
 table Side | outward: Int {
