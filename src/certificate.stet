@@ -3,17 +3,16 @@
 // Results from two lots must never be pooled, and the supplier's own limits must never be read as
 // results. So where the layout is in doubt, this refuses the certificate.
 import csv
-import ./amount
 import ./caveat { Caveat, is_rejection_even_after_colon, read_whole_cell }
 import ./columns { Columns, default_columns }
 import ./figure { FigureCell }
-import ./finding
 import ./headings { lot_in_column, read_headings }
 import ./lot_words { is_lot_label, may_be_lot_number, may_name_lot, may_start_lot }
 import ./misplaced
 import ./reported { Reported }
 import ./sections { Sections }
 import ./sheet { Invalid, Row }
+import ./stray
 
 pub data Line {
   number: Int,
@@ -21,7 +20,7 @@ pub data Line {
   test: Text,
   reported: Reported,
   supplier_limit: Text,  // This is blank if the line gives none.
-  are_clear: Bool,       // Nothing else on the line is part of its result.
+  has_stray_cell: Bool,  // Something else on the line may be part of its result.
 
   // What the cells beside the test and its result say. This is weighed with that result.
   whole_cell_caveat: Caveat?,
@@ -64,55 +63,11 @@ fn names_own_lot(row: Row, columns: Columns) -> Bool {
 
 fn joined(cells: [Text]) -> Text { cells.filter(cell => not cell.is_empty()).join(" | ") }
 
-// A sign in a cell of its own would turn the result into a bound.
-fn has_stray_sign(row: Row, columns: Columns) -> Bool {
-  for column, cell in row.cells {
-    is_minutes = column == columns.unit and cell is "min" | "min."
-    if column != columns.test and not is_minutes and amount.is_bare_comparison(cell) { return true }
-  }
-
-  false
-}
-
-// Returns true if this cell and the next may be one number, such as an unquoted 1,500. The point in
-// "max. 1" isn't the number's, and digits that have a column of their own aren't either.
-fn may_be_split(row: Row, column: Int, columns: Columns, separator: csv.Separator) -> Bool {
-  if separator != ',' or columns.content_of(column + 1) is :numbers { return false }
-  (first, rest) = (row.cell(column), row.cell(column + 1))
-  not rest.is_empty()
-    and rest.bytes.all(byte => byte.is_digit())
-    and first.bytes.last() is some('0'..='9')
-    and not first.replace(". ", " ").has('.')
-}
-
-fn has_split_number(row: Row, columns: Columns, separator: csv.Separator) -> Bool {
-  may_be_split(row, columns.result, columns, separator)
-}
-
-// Returns true if an unquoted comma may have pushed the line's later cells to the right.
-fn is_shifted(row: Row, columns: Columns, separator: csv.Separator) -> Bool {
-  if separator != ',' { return false }
-  (columns.count_with_blanks is some(count) and row.count_with_blanks > count)
-    or row.cell(columns.result).starts_with("000")
-}
-
-// Returns true if the result is blank, and a column that we ignore has one. A word of failure there
-// holds the line anyway, with a note that says more.
-fn has_slipped_result(row: Row, columns: Columns) -> Bool {
-  if not sheet.is_blank(row.cell(columns.result)) { return false }
-  for column, cell in row.cells {
-    if columns.content_of(column) is not :ignored or read_whole_cell(cell) is :failed { continue }
-    if finding.is_result(cell) { return true }
-  }
-
-  false
-}
-
 // Returns the supplier's limit as one phrase, which is blank if a comma may have cut it short.
 fn supplier_limit_of(row: Row, columns: Columns, separator: csv.Separator) -> Text {
   limit = columns.supplier_limit
   for headed in [limit.whole, limit.min, limit.max] {
-    if headed is some(column) and may_be_split(row, column, columns, separator) { return "" }
+    if headed is some(column) and stray.may_be_split(row, column, columns, separator) { return "" }
   }
 
   (low, high) = (row.cell(limit.min), row.cell(limit.max))
@@ -155,12 +110,7 @@ fn read_line(row: Row, columns: Columns, separator: csv.Separator) -> Line {
       }),
     },
     supplier_limit: supplier_limit_of(row, columns, separator),
-    are_clear: row.cells.size <= columns.count
-      and not has_stray_sign(row, columns)
-      and not has_split_number(row, columns, separator)
-      and not is_shifted(row, columns, separator)
-      and not has_slipped_result(row, columns)
-      and sheet.is_blank(row.cell(columns.second_result)),
+    has_stray_cell: stray.is_on(row, columns, separator),
     whole_cell_caveat: whole_cell_caveat_of(row, columns),
     has_rejection_even_after_colon: row.cells.any(cell => is_rejection_even_after_colon(cell)),
   }
@@ -199,7 +149,7 @@ fn label_of(row: Row) -> Str { row.cell(0).cut(':').0 }
 fn has_lot_label(row: Row) -> Bool { is_lot_label(label_of(row)) }
 
 fn read_entry(row: Row, columns: Columns, separator: csv.Separator, names_test: Bool) -> Entry {
-  // A line's test and result are the cells in those columns, and it has no cell beyond the last.
+  // A line's test and result are the cells in those columns, and no stray cell is overlooked.
   claim if succeeds and result is :result(line) | :remark(line) | :doubtful(line) {
     line.number == row.line
       and line.test == row.cell(columns.test)
@@ -211,13 +161,7 @@ fn read_entry(row: Row, columns: Columns, separator: csv.Separator, names_test: 
           and line.reported.figures[at].text == row.cell(column.position)
       })
       and line.supplier_limit == supplier_limit_of(row, columns, separator)
-      and line.are_clear
-        == (row.cells.size <= columns.count
-          and not has_stray_sign(row, columns)
-          and not has_split_number(row, columns, separator)
-          and not is_shifted(row, columns, separator)
-          and not has_slipped_result(row, columns)
-          and sheet.is_blank(row.cell(columns.second_result)))
+      and line.has_stray_cell == stray.is_on(row, columns, separator)
       and line.whole_cell_caveat == whole_cell_caveat_of(row, columns)
       and line.has_rejection_even_after_colon
         == row.cells.any(cell => is_rejection_even_after_colon(cell))

@@ -10,7 +10,7 @@ fn outline(text: Str) -> Text {
   certificate.lots
     .map(lot => {
       lines = lot.lines.map(
-        line => "{line.test}={line.reported.text()}{if line.are_clear { "" } else { "?" }}"
+        line => "{line.test}={line.reported.text()}{if line.has_stray_cell { "?" } else { "" }}"
       )
       "{lot.id}: {lines.join(", ")}"
     })
@@ -168,7 +168,9 @@ test "a line with a cell too many, or a sign in its own cell, isn't clear" {
   expect outline("Lot,A\nTest,Sign,Result\nLead,>,1 ppm") == "A: Lead=1 ppm?"
 }
 
-fn is_clear(layout: Str) -> Bool { read_text("Lot: A\n{layout}").lots[0].lines[0].are_clear }
+fn is_clear(layout: Str) -> Bool {
+  not read_text("Lot: A\n{layout}").lots[0].lines[0].has_stray_cell
+}
 
 test "a number that a comma splits is never read as its first part" (first: u8, rest: u16) {
   number = "{each("", "< ", "max. ", "0 - ")}{first},{rest.zero_pad(each(1, 3))}"
@@ -274,7 +276,7 @@ test "no sign or word of comparison is overlooked in a cell of its own" {
     "Lead,5 ppm,{sign}",
   )
 
-  expect read_text("Lot,A\n{layout}").lots[0].lines.map(line => line.are_clear) == [false]
+  expect read_text("Lot,A\n{layout}").lots[0].lines.map(line => line.has_stray_cell) == [true]
 }
 
 test "a comparison isn't overlooked for its points, or as a laboratory system's code" {
@@ -514,7 +516,7 @@ test "any layout gives each lot its own lines, and each line its own cells" (
   lots = read_text(text).lots
   expect lots.map(lot => lot.id) == plan.lots.keys()
   for lot in lots {
-    expect lot.lines.all(line => line.are_clear)
+    expect lot.lines.all(line => not line.has_stray_cell)
     expect plan.lots.get(lot.id) == lot.lines.map(line => {
       cells = line.reported
       "{line.number}: {line.test}/{cells.result}/{cells.unit}/{cells.first_figure()}"

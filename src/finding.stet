@@ -4,10 +4,10 @@ import ./below_limit { BelowLimit }
 import ./figure { Figure, FigureCell, Sources }
 import ./names
 import ./number { DecimalMark }
-import ./units
 import ./reported { Reported }
 import ./sample { Sample, read_sample }
 import ./sheet
+import ./units
 
 pub type Finding =
   | measured(Amount)

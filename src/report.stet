@@ -12,7 +12,7 @@ fn Entry.cells(self) -> List<Text> { [@line, @test, @result, @limit, @verdict.la
 
 fn result_text(judged: JudgedLine) -> Text {
   line = judged.line
-  if not line.are_clear { return line.text }
+  if line.has_stray_cell { return line.text }
   if not judged.is_by_supplier_limit { return line.reported.shown() }
   "{line.reported.result} [{line.limit_as_result().shown()}]"
 }

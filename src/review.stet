@@ -49,8 +49,9 @@ fn judge_line(requirement: Requirement, line: Line, settings: Settings) -> Judgm
     requirement.criterion.judge(judged, settings.mark)
   }
 
-  claim if not line.are_clear { result.verdict is :unjudgeable }
-  claim if line.are_clear and (line.whole_cell_caveat is none or alone.verdict is :failing) {
+  claim if line.has_stray_cell { result.verdict is :unjudgeable }
+  claim if not line.has_stray_cell
+      and (line.whole_cell_caveat is none or alone.verdict is :failing) {
     result == alone
       or (alone.verdict is :passing
         and (requirement.criterion.needs_finer_method(judged, settings.mark)
@@ -76,10 +77,10 @@ fn judge_line(requirement: Requirement, line: Line, settings: Settings) -> Judgm
   spec plain =
     with_doubts(own, requirement.criterion, line.reported, line.whole_cell_caveat, settings.mark)
   spec is_word = finding.word_of(line.reported) is :complies
-  claim if line.are_clear and not settings.uses_supplier_limits { result == plain }
-  claim if not is_word and line.are_clear and own.verdict is :failing { result == own }
+  claim if not line.has_stray_cell and not settings.uses_supplier_limits { result == plain }
+  claim if not is_word and not line.has_stray_cell and own.verdict is :failing { result == own }
   claim if result.verdict is :missing { own.verdict is :missing }
-  claim if line.are_clear
+  claim if not line.has_stray_cell
       and (not is_word or requirement.needs_figure or requirement.criterion is :complies) {
     if plain.verdict is :passing
         and is_outside_supplier_limit(requirement.criterion, line, settings) {
@@ -98,7 +99,7 @@ fn judge_line(requirement: Requirement, line: Line, settings: Settings) -> Judgm
     }
   }
 
-  if not line.are_clear { return cannot_judge("the line has a stray cell") }
+  if line.has_stray_cell { return cannot_judge("the line has a stray cell") }
 
   (criterion, mark) = (requirement.criterion, settings.mark)
   if is_by_supplier_limit(requirement, line, settings) {
