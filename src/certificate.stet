@@ -3,35 +3,15 @@
 // Results from two lots must never be pooled, and the supplier's own limits must never be read as
 // results. So where the layout is in doubt, this refuses the certificate.
 import csv
-import ./caveat { Caveat, is_rejection_even_after_colon, read_whole_cell }
+import ./caveat { is_rejection_even_after_colon }
 import ./columns { Columns, default_columns }
-import ./figure { FigureCell }
 import ./headings { lot_in_column, read_headings }
+import ./line { Line, read_line }
 import ./lot_words { is_lot_label, may_be_lot_number, may_name_lot, may_start_lot }
 import ./misplaced
-import ./reported { Reported }
 import ./sections { Sections }
+import ./separator { guess_separator }
 import ./sheet { Invalid, Row }
-import ./stray
-
-pub data Line {
-  number: Int,
-  text: Text,  // All of its cells.
-  test: Text,
-  reported: Reported,
-  supplier_limit: Text,  // This is blank if the line gives none.
-  has_stray_cell: Bool,  // Something else on the line may be part of its result.
-
-  // What the cells beside the test and its result say. This is weighed with that result.
-  whole_cell_caveat: Caveat?,
-
-  // This is for a header, or a line with no known test. Those needn't keep to the columns, so every
-  // cell counts.
-  has_rejection_even_after_colon: Bool,
-}
-
-// Returns the line's result with the supplier's limit in its place.
-pub fn Line.limit_as_result(self) -> Reported { Reported { ..@reported, result: @supplier_limit } }
 
 pub data Lot { id: Text, lines: List<Line> }
 
@@ -49,7 +29,7 @@ fn lot_header(row: Row) -> Text? {
     fail row.invalid("the lot header has no lot number")
   }
 
-  joined(parts)
+  sheet.joined(parts)
 }
 
 // Returns true if a cell beside a result, such as a sample's name, may put it in another lot.
@@ -59,82 +39,6 @@ fn names_own_lot(row: Row, columns: Columns) -> Bool {
   }
 
   false
-}
-
-fn joined(cells: [Text]) -> Text { cells.filter(cell => not cell.is_empty()).join(" | ") }
-
-// Returns the supplier's limit as one phrase, which is blank if a comma may have cut it short.
-fn supplier_limit_of(row: Row, columns: Columns, separator: csv.Separator) -> Text {
-  limit = columns.supplier_limit
-  for headed in [limit.whole, limit.min, limit.max] {
-    if headed is some(column) and stray.may_be_split(row, column, columns, separator) { return "" }
-  }
-
-  (low, high) = (row.cell(limit.min), row.cell(limit.max))
-  match (sheet.is_blank(low), sheet.is_blank(high)) {
-    (true, true) => row.cell(limit.whole)
-    (false, true) => "NLT {low}"
-    (true, false) => "NMT {high}"
-    (false, false) => "{low} to {high}"
-  }
-}
-
-fn whole_cell_caveat_of(row: Row, columns: Columns) -> Caveat? {
-  // No other cell's caveat is lost, and a failure comes first.
-  claim every column, cell in row.cells {
-    if column != columns.test and column != columns.result and read_whole_cell(cell) is some(said) {
-      result == said or result is :failed
-    }
-  }
-
-  var worst: Caveat? = none
-  for column, cell in row.cells {
-    if column == columns.test or column == columns.result or worst is :failed { continue }
-    worst = read_whole_cell(cell) else worst
-  }
-
-  worst
-}
-
-fn read_line(row: Row, columns: Columns, separator: csv.Separator) -> Line {
-  Line {
-    number: row.line,
-    text: joined(row.cells),
-    test: row.cell(columns.test),
-    reported: Reported {
-      result: row.cell(columns.result),
-      unit: row.cell(columns.unit),
-      figures: columns.figures.map(column => FigureCell {
-        kind: column.kind,
-        text: row.cell(column.position),
-      }),
-    },
-    supplier_limit: supplier_limit_of(row, columns, separator),
-    has_stray_cell: stray.is_on(row, columns, separator),
-    whole_cell_caveat: whole_cell_caveat_of(row, columns),
-    has_rejection_even_after_colon: row.cells.any(cell => is_rejection_even_after_colon(cell)),
-  }
-}
-
-const separators: List<csv.Separator> = ['\t', ';', '|', ',']
-const lines_to_sample = 200
-
-// An address or a decimal comma can mislead a guess from the shape of the rows, so this looks for
-// the separator that sets off the most test names. A comma is the likeliest to be mere punctuation,
-// so it loses a tie.
-fn guess_separator(text: Str, is_test: fn(Str) -> Bool) -> csv.Separator {
-  sample = text.split('\n').list()
-  var best = csv.guess_separator(text), most = 0
-  for separator in separators {
-    found = sample.first_items(lines_to_sample).count(line => {
-      line.has(separator)
-        and line.split(separator).any(cell => is_test(cell.trim().trim_chars("\"")))
-    })
-
-    if found > most { (best, most) = (separator, found) }
-  }
-
-  best
 }
 
 // What a row turned out to be.
@@ -149,22 +53,9 @@ fn label_of(row: Row) -> Str { row.cell(0).cut(':').0 }
 fn has_lot_label(row: Row) -> Bool { is_lot_label(label_of(row)) }
 
 fn read_entry(row: Row, columns: Columns, separator: csv.Separator, names_test: Bool) -> Entry {
-  // A line's test and result are the cells in those columns, and no stray cell is overlooked.
+  // Each line is the one that its own row gives.
   claim if succeeds and result is :result(line) | :remark(line) | :doubtful(line) {
-    line.number == row.line
-      and line.test == row.cell(columns.test)
-      and line.reported.result == row.cell(columns.result)
-      and line.reported.unit == row.cell(columns.unit)
-      and line.reported.figures.size == columns.figures.size
-      and (every at, column in columns.figures {
-        line.reported.figures[at].kind == column.kind
-          and line.reported.figures[at].text == row.cell(column.position)
-      })
-      and line.supplier_limit == supplier_limit_of(row, columns, separator)
-      and line.has_stray_cell == stray.is_on(row, columns, separator)
-      and line.whole_cell_caveat == whole_cell_caveat_of(row, columns)
-      and line.has_rejection_even_after_colon
-        == row.cells.any(cell => is_rejection_even_after_colon(cell))
+    line.is_read_from(row, columns, separator)
   }
 
   // No result is taken for anything else, and no mention of a lot goes unnoticed.

@@ -1,10 +1,11 @@
 // Judges a lot: each test in the specification, and then the lot as a whole.
 import ./caveat { Caveat }
-import ./certificate { Line, Lot }
+import ./certificate { Lot }
 import ./criterion {
   Criterion, Judgment, Verdict, cannot_judge, detection_bound_over, reported_failure,
 }
 import ./finding
+import ./line { Line }
 import ./number { DecimalMark }
 import ./reported { Reported }
 import ./specification { Requirement, Specification }

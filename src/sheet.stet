@@ -21,6 +21,9 @@ pub fn Row.cell(self, column: Int?) -> Str {
 
 pub fn Row.invalid(self, message: Str) -> Invalid { Invalid { line: @line, message } }
 
+// Returns the cells as they're shown in a report.
+pub fn joined(cells: [Text]) -> Text { cells.filter(cell => not cell.is_empty()).join(" | ") }
+
 pub fn as_text(bytes: [u8]) -> Str {
   bytes.utf8() else fail Invalid { line: none, message: "the file isn't UTF-8 text" }
 }
