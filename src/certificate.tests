@@ -1,3 +1,4 @@
+import ./headings { lot_in_column }
 import ./names
 
 fn read_text(text: Str) -> Certificate {
