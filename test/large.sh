@@ -1,6 +1,7 @@
 #!/bin/sh
 # Runs the built program, $PROGRAM, on many lots, on a long specification and on huge numbers.
 set -eu
+. "$(dirname "$0")/helpers.sh"
 
 printf 'test,limit,rounding\nWater,NMT 15.0 %%,half up\nLead,NMT 2 ppm,half even\n' > spec.csv
 awk 'BEGIN {
@@ -10,28 +11,24 @@ awk 'BEGIN {
     if (lot % 3 != 1) print "Lead,less than 0.0001 percent"
   }
 }' > lots.csv
-code=0
-"$PROGRAM" --spec spec.csv lots.csv > out || code=$?
-test "$code" = 1
-test "$(tail -n 1 out)" = '30,000 lots: 10,000 PASS, 10,000 HOLD, 10,000 FAIL'
+expect_exit 1 "$PROGRAM" --spec spec.csv lots.csv
+expect_last_line '30,000 lots: 10,000 PASS, 10,000 HOLD, 10,000 FAIL'
 
 awk 'BEGIN { print "test,limit,rounding"; for (n = 0; n < 20000; n++) print "T" n ",NMT 1.0 %,none" }' > long.csv
 awk 'BEGIN { print "Lot,A"; for (n = 0; n < 20000; n++) print "T" n ",0.5 %" }' > results.csv
-"$PROGRAM" --spec long.csv results.csv > out
+expect_exit 0 "$PROGRAM" --spec long.csv results.csv
 
 # The 5,000 digits of this result are just under the tie.
 awk 'BEGIN { printf "Lot,A\nLead,1e-999 ppm\nWater,15.04"; for (n = 0; n < 4996; n++) printf "9"; print " %" }' > digits.csv
-"$PROGRAM" --spec spec.csv digits.csv > out
-grep -q 'rounds to 15.0 %' out
+expect_exit 0 "$PROGRAM" --spec spec.csv digits.csv
+expect_text out 'rounds to 15.0 %'
 
 # One long result doesn't make every row of the report as long.
 awk 'BEGIN {
   printf "Lot,A\nLead,"; for (n = 0; n < 10000; n++) printf "x"; print ""
   for (n = 0; n < 2500; n++) print "Lead,1 ppm"
 }' > wide.csv
-code=0
-"$PROGRAM" --spec spec.csv wide.csv > out || code=$?
-test "$code" = 3
+expect_exit 3 "$PROGRAM" --spec spec.csv wide.csv
 test "$(wc -c < out)" -lt 1000000
 
 # Every line has the supplier's own limit.
@@ -43,10 +40,8 @@ awk 'BEGIN {
     print "Lead,,1," (lot % 3 == 1 ? "1.5" : "1.49") ",ppm"
   }
 }' > limits.csv
-code=0
-"$PROGRAM" --spec spec.csv --supplier-limits limits.csv > out || code=$?
-test "$code" = 1
-test "$(tail -n 1 out)" = '30,000 lots: 10,000 PASS, 10,000 HOLD, 10,000 FAIL'
+expect_exit 1 "$PROGRAM" --spec spec.csv --supplier-limits limits.csv
+expect_last_line '30,000 lots: 10,000 PASS, 10,000 HOLD, 10,000 FAIL'
 
 # Their edge has 5,000 digits, and all that rounds to it is just under the tie.
 awk 'BEGIN {
@@ -54,7 +49,7 @@ awk 'BEGIN {
   for (n = 0; n < 4996; n++) printf "9"
   print " % max,Complies"
 }' > edges.csv
-"$PROGRAM" --spec spec.csv --supplier-limits edges.csv > out
+expect_exit 0 "$PROGRAM" --spec spec.csv --supplier-limits edges.csv
 
 # Every line is below a limit of the method, and the last lot's figures have 5,000 digits.
 awk 'BEGIN {
@@ -68,10 +63,8 @@ awk 'BEGIN {
   for (n = 0; n < 4996; n++) figure = figure "9"
   print "Lot,Last\nLead,BLQ (1 ppm)\nWater,<LOQ (" figure "),%," figure "," figure
 }' > below.csv
-code=0
-"$PROGRAM" --spec spec.csv below.csv > out || code=$?
-test "$code" = 3
-test "$(tail -n 1 out)" = '30,001 lots: 10,001 PASS, 20,000 HOLD, 0 FAIL'
+expect_exit 3 "$PROGRAM" --spec spec.csv below.csv
+expect_last_line '30,001 lots: 10,001 PASS, 20,000 HOLD, 0 FAIL'
 
 # Six lots of every seven are held: for a stray cell, a rejection, or "<LOQ" with no low LOQ.
 awk 'BEGIN {
@@ -85,10 +78,8 @@ awk 'BEGIN {
   fault[6] = "Lead,ICP,<LOQ,ppm,2,1\nOdor,Smell,Typical of starch"
   for (lot = 0; lot < 35000; lot++) print "Lot,L" lot "\nWater,KF,12.0,%\n" fault[lot % 7]
 }' > faults.csv
-code=0
-"$PROGRAM" --spec spec.csv faults.csv > out || code=$?
-test "$code" = 3
-test "$(tail -n 1 out)" = '35,000 lots: 5,000 PASS, 30,000 HOLD, 0 FAIL'
+expect_exit 3 "$PROGRAM" --spec spec.csv faults.csv
+expect_last_line '35,000 lots: 5,000 PASS, 30,000 HOLD, 0 FAIL'
 
 # Very wide headings don't slow the short lines under them, and later ones are read to their end.
 awk 'BEGIN {
@@ -96,7 +87,5 @@ awk 'BEGIN {
   for (n = 0; n < 20000; n++) print "Lead,"
   printf "Metals"; for (n = 0; n < 100000; n++) printf ",Note"; print ",Observed"
 }' > headings.csv
-code=0
-"$PROGRAM" --spec spec.csv headings.csv > out 2> err || code=$?
-test "$code" = 2
-grep -q 'headings.csv:20003: the headings must' err
+expect_exit 2 "$PROGRAM" --spec spec.csv headings.csv
+expect_text err 'headings.csv:20003: the headings must'
