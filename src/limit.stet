@@ -105,11 +105,6 @@ pub proof fn fit_holds_for_every_value(
   comparisons_cover_every_value(allowed, limit.accepted(), value)
 }
 
-// An exact result always gets an answer, so by the rule above it passes just when it should.
-pub proof fn exact_value_is_decided(limit: Limit, value: Fraction) {
-  claim limit.fit(Interval.point(value)) is :inside | :outside
-}
-
 proof fn accepts_what_would_pass(limit: Limit, value: Fraction, rounded: Int) {
   require limit.rounds_to(value, rounded)
   claim limit.accepted().has(value) == limit.would_pass(value, rounded)

@@ -114,7 +114,7 @@ fn starts_below_zero(extent: Extent) -> Bool {
 }
 
 // Returns the power of ten that turns a number in this unit into a count of steps.
-pub fn NumericLimit.shift_from(self, unit: Unit) -> Int? { (try unit.shift_to(@unit)) + @places }
+fn NumericLimit.shift_from(self, unit: Unit) -> Int? { (try unit.shift_to(@unit)) + @places }
 
 // Returns true if the number's last digit is worth more than a step.
 pub fn is_coarse(number: Number, shift: Int) -> Bool { number.exponent + shift > 0 }
@@ -185,12 +185,6 @@ pub spec fn NumericLimit.allows(self, stated: Amount, value: Fraction) -> Bool {
     and states(stated.extent, stated.unit.power - @unit.power + @places, value)
 }
 
-proof fn negative_value_has_a_cause(extent: Extent, shift: Int, value: Fraction) {
-  claim if states(extent, shift, value) and value.numerator.value() < 0 {
-    starts_below_zero(extent) or has_unwritten_low_end(extent)
-  }
-}
-
 // An amount is inside only if every value that it allows would pass, once that value is converted
 // exactly and rounded once. It's outside only if every such value would fail.
 pub fn NumericLimit.assess(self, stated: Amount) -> Assessment {
@@ -218,8 +212,6 @@ pub fn NumericLimit.assess(self, stated: Amount) -> Assessment {
 
   prove every value: Fraction {
     if @allows(stated, value) { allowed.has(value) }
-  } by {
-    negative_value_has_a_cause(stated.extent, shift, value)
   }
 
   fit = @limit.fit(allowed)

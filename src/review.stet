@@ -185,7 +185,7 @@ pub fn TestReview.verdict(self) -> Verdict {
 }
 
 // Returns true if this test is no obstacle to accepting the lot.
-pub fn TestReview.is_settled(self) -> Bool {
+fn TestReview.is_settled(self) -> Bool {
   match @verdict() {
     :passing => true
     :missing => not @requirement.is_required
