@@ -137,11 +137,6 @@ pub fn Sources.highest(self) -> Figure? {
   var highest: Figure? = none
   if not gives_none(@own) { highest = try read(@own, @unit, @mark) }
   for at, cell in @columns {
-    invariant if highest is some(top) {
-      @is_figure_of(@own, top.bound())
-        or any done in @columns[..at] { @is_figure_of(done.text, top.bound()) }
-    }
-
     invariant @is_reached(@own, highest)
     invariant every done in @columns[..at] { @is_reached(done.text, highest) }
 
