@@ -48,7 +48,8 @@ const comparisons: List<(Text, Comparison)> = [
 pub fn after_phrase(text: Str, phrase: Str) -> Str? {
   from text
 
-  if text.lower_ascii().starts_with(phrase) { text[phrase.size..].trim() } else { none }
+  if not text.first_bytes(phrase.size).equals_no_case_ascii(phrase) { return none }
+  text[phrase.size..].trim()
 }
 
 fn is_sign(char: Char) -> Bool {
