@@ -1,3 +1,4 @@
+import csv
 import ./amount
 import ./sheet { Invalid }
 
@@ -26,11 +27,38 @@ table Value  | text: Str {
   failed     | "fails"
 }
 
+// A lot with these lines passes.
+const complete = "Ash,0.2 %\nWater,0.2 %"
+
+// Reads a specification, its aliases and a certificate, and reviews each lot.
+fn reviews(
+  text: Str,
+  aliases: Str = "",
+  limits: Str = standard_text,
+  separator: csv.Separator? = ',',
+  settings: Settings = Settings {},
+) -> List<LotReview> {
+  var standard = specification.read(limits)
+  standard.add_aliases("alias,test\n{aliases}")
+  paper = certificate.read(text, separator, name => standard.position_of(name) is not none)
+  paper.lots.map(lot => review_lot(standard, lot, settings))
+}
+
+fn outcomes(text: Str, aliases: Str = "") -> List<Outcome> {
+  reviews(text, aliases).map(lot => lot.outcome)
+}
+
+// Judges the first result under these headings, by a specification that has just this row.
+fn judged_line(row: Str, layout: Str, settings: Settings = Settings {}) -> JudgedLine {
+  separator: csv.Separator = if layout.has(';') { ';' } else { ',' }
+  lots = reviews("Lot: A\n{layout}", "", "test,limit,rounding\n{row}", separator, settings)
+  lots[0].tests[0].results[0]
+}
+
+const with_their_limits = Settings { uses_supplier_limits: true }
+
 fn reviewed(lines: [(Name, Value)]) -> LotReview {
-  standard = specification.read(standard_text)
-  text = "Lot,A\n" + lines.map(((name, value)) => "{name.text},{value.text}\n").join("")
-  paper = certificate.read(text, ',', name => standard.position_of(name) is not none)
-  review_lot(standard, paper.lots[0], Settings {})
+  reviews("Lot,A\n" + lines.map(((name, value)) => "{name.text},{value.text}\n").join(""))[0]
 }
 
 test "a required test that's missing holds the lot, and an optional one doesn't" {
@@ -81,7 +109,6 @@ test "no lot passes beside a failing result, however that line is laid out" (
   is_among_dittos: Bool,
 ) {
   (separator, used) = (each(",", ";", "\t", "|"), each(",", ";", "\t", "|", ": "))
-  standard = specification.read(standard_text)
   start = "x{separator}".repeat(columns_before)
   ditto = if is_among_dittos { "{separator}\"" } else { "" }
   (quote, test) =
@@ -92,12 +119,12 @@ test "no lot passes beside a failing result, however that line is laid out" (
   )
     + "{start}{name.text}{separator}0.2 %{ditto}\n"
     + "{"y{used}".repeat(cells_before)}{quote}{test}{quote}{used}{each("0.6 %", "fails")}{ditto}\n"
-  paper = certificate.read(text, none, it => standard.position_of(it) is not none) catch _ {
+  lots = reviews(text, separator: none) catch _ {
     expect used != separator or cells_before != columns_before or is_among_dittos
     return
   }
 
-  expect review_lot(standard, paper.lots[0], Settings {}).outcome == :failing
+  expect lots[0].outcome == :failing
 }
 
 table Heading  | text: Str               | is_for_limits: Bool {
@@ -129,22 +156,16 @@ test "an optional test's result isn't lost in any column after its name, but tho
   (headings, cells) = (columns.map(it => it.0).join(";"), columns.map(it => it.1).join(";"))
   text = "Lot;A\nAsh;0.2 %\nWater;0.2 %\nTest;{headings};Note\n{each("Fat", "Fat*")};{cells}"
 
-  standard = specification.read(standard_text)
   for cell in ["50 %", "0,6", "> 1 %", "Present", "<LOQ (2 %)", "USP 233", "n/a"] {
-    paper =
-      certificate.read(text.replace("@", cell), ';', it => standard.position_of(it) is not none)
     is_harmless = chosen.is_for_limits or (cell is "USP 233" | "n/a" and not is_under_result)
-    expect review_lot(standard, paper.lots[0], Settings {}).outcome
+    expect reviews(text.replace("@", cell), separator: ';')[0].outcome
       == if is_harmless { :passing } else { :held }
   }
 }
 
 test "a word of failure or of no test counts in any column, and never softens a failure" {
-  (word, is_failure) = each(
-    (each("Fail", "FAILED", "fails", "Does not comply", "does not conform."), true),
-    (each("OOS", "Out of specification", "Rejected", "Non-conforming", "TNTC"), true),
-    (each("Not tested", "not determined", "Pending"), false),
-  )
+  (word, is_failure) =
+    each((each(rejections)[..], true), (each("Not tested", "not determined", "Pending"), false))
 
   (name, value) = (each(Name.ash, Name.fat), each(Value.good, Value.bad, Value.blank))
   layout = each(
@@ -152,35 +173,18 @@ test "a word of failure or of no test counts in any column, and never softens a 
     "Remark,Test,Result\n{word},{name.text},{value.text}",
   )
 
-  standard = specification.read(standard_text)
-  text = "Lot,A\nAsh,0.2 %\nWater,0.2 %\n{layout}"
-  paper = certificate.read(text, ',', it => standard.position_of(it) is not none)
   expected: Outcome = match value {
     :bad => :failing
     :blank if not is_failure and not name.is_required => :passing
     else => :held
   }
 
-  expect review_lot(standard, paper.lots[0], Settings {}).outcome == expected
-}
-
-const complete = "Ash,0.2 %\nWater,0.2 %"
-
-fn reviews(text: Str, aliases: Str = "") -> List<LotReview> {
-  var standard = specification.read(standard_text)
-  standard.add_aliases("alias,test\n{aliases}")
-  paper = certificate.read(text, ',', name => standard.position_of(name) is not none)
-  paper.lots.map(lot => review_lot(standard, lot, Settings {}))
-}
-
-fn outcomes(text: Str, aliases: Str = "") -> List<Outcome> {
-  reviews(text, aliases).map(lot => lot.outcome)
+  expect outcomes("Lot,A\n{complete}\n{layout}") == [expected]
 }
 
 test "a word of failure anywhere on a line with no known test stops just the lot that it's under" {
   (word, is_failure) = each(
-    (each("Fail", "FAILED", "fails", "Does not comply", "does not conform."), true),
-    (each("OOS", "Out of specification", "Rejected", "Non-conforming", "TNTC"), true),
+    (each(rejections)[..], true),
     (each("Approved", "Not tested", "Pending", "No test failed", "Key: F: fail"), false),
   )
 
@@ -218,6 +222,10 @@ const rejections: List<Text> = [
   "Does not meet specification",
   "Does not meet specifications",
   "Does not conform to specification",
+  "FAILED",
+  "fails",
+  "does not conform.",
+  "Non-conforming",
 ]
 
 table Filler    | text: Str {
@@ -290,15 +298,13 @@ test "the alias list clears a name only by giving it to a test outside the speci
 }
 
 fn concern(line: Str, aliases: Str = "") -> Text? {
-  var standard = specification.read("""
+  limits = """
     test,limit,rounding
     Lead (Pb),NMT 1 ppm,none
     Tin,NLT 5 ppm,none
     Tin (free),NMT 10 ppm,none
-    """)
-  standard.add_aliases("alias,test\n{aliases}")
-  paper = certificate.read("Lot,A\n{line}", ',', name => standard.position_of(name) is not none)
-  review_lot(standard, paper.lots[0], Settings {}).others[0].concern
+    """
+  reviews("Lot,A\n{line}", aliases, limits)[0].others[0].concern
 }
 
 test "a mark doesn't hide a test whose own name has brackets" {
@@ -317,10 +323,8 @@ test "a footnoted name that may be either of two tests is weighed as both" {
 }
 
 fn iron_judgment(limit: Str, cells: Str) -> Judgment {
-  standard = specification.read("test,limit,rounding\nIron,{limit},half up")
-  text = "Lot;A\nTest;Result;Unit;LOD;Status\nIron;{cells}"
-  paper = certificate.read(text, ';', name => name == "Iron")
-  review_lot(standard, paper.lots[0], Settings { mark: :comma }).tests[0].results[0].judgment
+  layout = "Test;Result;Unit;LOD;Status\nIron;{cells}"
+  judged_line("Iron,{limit},half up", layout, Settings { mark: :comma }).judgment
 }
 
 test "a result that the method couldn't have seen passes only if all that it misses would" {
@@ -355,11 +359,8 @@ test "a detection limit that can't be used changes nothing, and none replaces a 
 // The cells are the supplier's limit, the result, its unit, a detection limit and a status.
 fn judged_beside(ours: Str, cells: Str, uses_supplier_limits: Bool = true) -> JudgedLine {
   rounding = if amount.read(ours, :point) is none { "" } else { "half up" }
-  standard = specification.read("test,limit,rounding\nIron,{ours},{rounding}")
-  text = "Lot;A\nTest;Limit;Result;Unit;LOD;Status\nIron;{cells}"
-  paper = certificate.read(text, ';', name => name == "Iron")
-  settings = Settings { mark: :comma, uses_supplier_limits }
-  review_lot(standard, paper.lots[0], settings).tests[0].results[0]
+  layout = "Test;Limit;Result;Unit;LOD;Status\nIron;{cells}"
+  judged_line("Iron,{ours},{rounding}", layout, Settings { mark: :comma, uses_supplier_limits })
 }
 
 const our_limits: List<Text> = ["NMT 10 ppm", "absent", "absent in 10 g", "text: white"]
@@ -445,11 +446,10 @@ test "the option changes no other kind of result, except to hold one that passes
 }
 
 test "a test that needs a figure, or a footnoted one, is also held outside their limit" {
-  standard = specification.read("test,limit,rounding,figure\nIron,NMT 10 ppm,none,yes")
+  limits = "test,limit,rounding,figure\nIron,NMT 10 ppm,none,yes"
   text = "Lot,A\nTest,Limit,Result\nIron,,1 ppm\n{each("Iron", "Iron*")},NMT 5,7 ppm"
-  lot = certificate.read(text, ',', name => name == "Iron").lots[0]
-  expect review_lot(standard, lot, Settings { uses_supplier_limits: true }).outcome == :held
-  expect review_lot(standard, lot, Settings {}).outcome == :passing
+  expect reviews(text, limits: limits, settings: with_their_limits)[0].outcome == :held
+  expect reviews(text, limits: limits)[0].outcome == :passing
 }
 
 test "every other reason to hold a line applies to a result such as <LOQ" {
@@ -475,10 +475,7 @@ test "their limit of BDL is used as their ND is" {
 
 // The cells are the result, its unit, and the figures under LOD and LOQ.
 fn beside_lod_and_loq(limit: Str, cells: Str) -> Verdict {
-  standard = specification.read("test,limit,rounding\nLead,{limit},half up")
-  text = "Lot,A\nTest,Result,Unit,LOD,LOQ\nLead,{cells}"
-  paper = certificate.read(text, ',', name => name == "Lead")
-  review_lot(standard, paper.lots[0], Settings {}).tests[0].verdict()
+  judged_line("Lead,{limit},half up", "Test,Result,Unit,LOD,LOQ\nLead,{cells}").judgment.verdict
 }
 
 test "a lower LOD doesn't decide a result of <LOQ whose line gives its LOQ too" {
@@ -498,21 +495,17 @@ test "any other result reads just the first of two such columns, and a later one
   expect beside_lod_and_loq("NMT 0.5 ppm", "{each("ND", "BDL")},ppm,,0.2") == :unjudgeable
 }
 
-fn lead_judgment(limit: Str, layout: Str) -> Judgment {
-  standard = specification.read("test,limit,rounding\nLead,{limit},none")
-  lot = certificate.read("Lot,A\n{layout}", ',', name => name == "Lead").lots[0]
-  review_lot(standard, lot, Settings { uses_supplier_limits: true }).tests[0].results[0].judgment
-}
-
 test "showing the LOQ doesn't change which text limits are met" {
   layout = "Test,Result,LOD,LOQ\nLead,<LOQ,,2"
-  expect lead_judgment("text: <LOQ", layout).verdict == :passing
-  expect lead_judgment("text: <LOQ (LOQ 2)", layout).verdict == :unjudgeable
+  expect judged_line("Lead,text: <LOQ,none", layout, with_their_limits).judgment.verdict == :passing
+  expect judged_line("Lead,text: <LOQ (LOQ 2),none", layout, with_their_limits).judgment.verdict
+    == :unjudgeable
 }
 
 test "a detection limit doesn't release a <LOQ that's outside the supplier's own limit" {
   (limit, cells) = each(("NMT 10 ppm", "ppm,<LOQ,1,3"), ("text: <LOQ (LOD 1)", ",<LOQ (LOD 1)"))
-  expect lead_judgment(limit, "Test,Limit,Unit,Result,LOQ,LOD\nLead,2 to 8,{cells}")
+  layout = "Test,Limit,Unit,Result,LOQ,LOD\nLead,2 to 8,{cells}"
+  expect judged_line("Lead,{limit},none", layout, with_their_limits).judgment
     == cannot_judge("outside the supplier's own limit")
 }
 
@@ -562,11 +555,10 @@ test "<LOQ meets a numeric limit just when its line has an LOQ, and no figure th
   blank = each("", "-", "n/a")
   headings = columns.map(it => ";{it.0.text}").join("")
   cells = columns.map(it => ";{it.1.map(level => "{level}") else blank}").join("")
-  standard = specification.read("test,limit,rounding\nIron,NMT 10 ppm,none\nTin,not detected,")
+  limits = "test,limit,rounding\nIron,NMT 10 ppm,none\nTin,not detected,"
   said = each(";{words}", "{words};Complies")
   text = "Lot;A\nTest;Limit;Result;Unit{headings}\nIron;{said};ppm{cells}\nTin;{said};ppm{cells}"
-  lot = certificate.read(text, ';', name => name is "Iron" | "Tin").lots[0]
-  tests = review_lot(standard, lot, Settings { uses_supplier_limits: true }).tests
+  tests = reviews(text, "", limits, ';', with_their_limits)[0].tests
   expect tests[0].results[0].judgment == expected
   expect tests[1].results[0].judgment
     == if figures.is_empty() { expected } else { cannot_judge("doesn't say that none was found") }
