@@ -6,7 +6,7 @@ fn read_text(text: Str) -> Certificate {
 }
 
 // Returns each lot's results on one line, or why the certificate was refused.
-fn outline(text: Str) -> Text {
+pub fn outline(text: Str) -> Text {
   certificate = read_text(text) catch e { return "{e.line else 0}: {e.message}" }
   certificate.lots
     .map(lot => {
@@ -77,14 +77,6 @@ test "a heading or a placeholder isn't a lot's number" {
   header = each("Lot No.,Mfg date,Expiry", "Batch,Product", "Lot,No.", "Lot,n/a", "Lot: -")
   expect outline("{header}\nA1\npH,5\n{header}\nB2\nLead,1")
     == "1: the lot header has no lot number"
-}
-
-test "a header that reports a failure is refused, but headings may have such a word" {
-  word = each("Rejected", "FAIL", "OOS", "Does not comply.")
-  header = each("Lot,B,@", "Batch: @", "Lot,@", "Lot No.: B,drum 1,Status: @")
-  expect outline("Lot,A\npH,5\n{header.replace("@", word)}")
-    == "3: the supplier reports a failure in a lot header"
-  expect outline("Lot,A,Approved\nTest,Result,{word}\npH,5") == "A | Approved: pH=5"
 }
 
 test "headers that differ only in a later cell start different lots" {

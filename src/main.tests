@@ -9,7 +9,7 @@ const standard = """
   Salmonella,absent,,no
   """
 
-const metals = """
+pub const metals = """
   test,limit,rounding,required
   Iron,NMT 10 ppm,half up,yes
   Zinc,NMT 10 ppm,half up,yes
@@ -26,10 +26,10 @@ const starch = """
   Salmonella,absent in 10 g,,yes,
   """
 
-const iron = "test,limit,rounding\nIron,NMT 10 ppm,half up\n"
-const good = "Lot,A\nWater,15.04,%\nLead,less than 0.0001 percent\n"
+pub const iron = "test,limit,rounding\nIron,NMT 10 ppm,half up\n"
+pub const good = "Lot,A\nWater,15.04,%\nLead,less than 0.0001 percent\n"
 
-fn with_tool(scene: fn()) {
+pub fn with_tool(scene: fn()) {
   files = [
     ("spec", standard),
     ("aliases", "alias,test\nMoisture,Water\nPb,Lead\n"),
@@ -40,7 +40,7 @@ fn with_tool(scene: fn()) {
   scenarios.run(main, autostart: false, files: files.map(x => (x.0, x.1.bytes)), scene)
 }
 
-const lead = "test,limit,rounding\nLead,NMT 0.5 ppm,none\n"
+pub const lead = "test,limit,rounding\nLead,NMT 0.5 ppm,none\n"
 const rounded_lead = "test,limit,rounding\nLead,NMT 0.5 ppm,half up\n"
 
 const impurities = """
@@ -72,12 +72,12 @@ fn run_text(limits: Str, input: Str, options: Str = "") -> CommandResult {
   run_with_files(limits, "{options} -", [], input)
 }
 
-fn run_csv(limits: Str, input: Str, options: Str = "") -> CommandResult {
+pub fn run_csv(limits: Str, input: Str, options: Str = "") -> CommandResult {
   run_text(limits, input, "{options} --format csv")
 }
 
 // How a run ends if its CSV report has these rows, and it refuses certificates for these reasons.
-fn csv_report(exit_code: Int, rows: Str, refusals: [Str] = []) -> CommandResult {
+pub fn csv_report(exit_code: Int, rows: Str, refusals: [Str] = []) -> CommandResult {
   heading = "certificate,lot,outcome,line,test,result,limit,verdict,note"
   CommandResult {
     exit_code,
@@ -158,65 +158,6 @@ test "an invisible character in a test's name doesn't hide its failure" with sce
   with_tool(() => {
     expect run_command("-s spec -", input: "{good}Lead\u{200b},50 ppm").exit_code == 1
   })
-}
-
-test "a line that the supplier marks as failed or untested doesn't pass" with scenarios {
-  line = each("Lead,1 ppm,FAIL", "Salmonella,,Fail", "Lead,< 1 ppm,Not tested")
-  with_tool(() => {
-    ran = run_command("-s spec -", input: "{good}Test,Result,Status\n{line}")
-    expect ran.exit_code == 3
-    expect ran.stdout.contains("another cell says")
-  })
-}
-
-test "a lot that its supplier rejects is held, and a failing one still fails" with scenarios {
-  input = """
-    Lot,A
-    Iron,5,ppm
-    Zinc,5,ppm
-    Result,Rejected
-    Lot,B
-    Iron,5,ppm
-    Zinc,5,ppm
-    Result,Approved
-    No test failed
-    Lot,C
-    Iron,50,ppm
-    Zinc,5,ppm
-    Conclusion: Does not comply
-    """
-  expected = """
-    stdin,A,HOLD,2,Iron,5 ppm,NMT 10 ppm,pass,
-    stdin,A,HOLD,3,Zinc,5 ppm,NMT 10 ppm,pass,
-    stdin,A,HOLD,,Lead,,NMT 1 ppm,missing,not required
-    stdin,A,HOLD,4,Result,Rejected,,cannot judge,the supplier reports a failure
-    stdin,B,PASS,6,Iron,5 ppm,NMT 10 ppm,pass,
-    stdin,B,PASS,7,Zinc,5 ppm,NMT 10 ppm,pass,
-    stdin,B,PASS,,Lead,,NMT 1 ppm,missing,not required
-    stdin,B,PASS,8,Result,Approved,,,not in the specification
-    stdin,B,PASS,9,No test failed,,,,not in the specification
-    stdin,C,FAIL,11,Iron,50 ppm,NMT 10 ppm,FAIL,
-    stdin,C,FAIL,12,Zinc,5 ppm,NMT 10 ppm,pass,
-    stdin,C,FAIL,,Lead,,NMT 1 ppm,missing,not required
-    stdin,C,FAIL,13,Conclusion: Does not comply,,,cannot judge,the supplier reports a failure
-    """
-  expect run_csv(metals, input) == csv_report(1, expected)
-}
-
-test "a failure that's reported before any lot refuses the certificate" with scenarios {
-  input = """
-    Status,Rejected
-    Lot,A
-    Iron,5,ppm
-    Zinc,5,ppm
-    """
-  expect run_csv(metals, input)
-    == csv_report(2, "", ["stdin:1: the supplier reports a failure before any lot header"])
-}
-
-test "a failure that's reported as a lot header refuses the certificate" with scenarios {
-  expect run_csv(iron, "Lot,A\nIron,5,ppm\nBatch: Rejected\n")
-    == csv_report(2, "", ["stdin:3: the supplier reports a failure in a lot header"])
 }
 
 test "the text report says why an unknown line holds its lot" with scenarios {
@@ -852,50 +793,6 @@ test "an unquoted comma before the result doesn't put another cell in its place"
   expect run_with_files(limits, "--format csv a.csv b.csv c.csv", files) == csv_report(3, expected)
 }
 
-test "a lot is held however its supplier words the rejection" with scenarios {
-  input = """
-    Lot,A
-    Test,Result,Status
-    Lead,0.1 ppm,OK
-    Conclusion,Nonconforming
-    Conclusion,Non-compliant
-    Conclusion,Not compliant
-    Conclusion,Not conforming
-    Conclusion,Out of spec
-    Conclusion,Out-of-specification
-    Conclusion,Reject
-    Conclusion,Failure
-    Conclusion,FAIL*
-    Conclusion,Does not meet specification
-    Conclusion,Does not conform to specification
-    Lot,B
-    Lead,0.1 ppm,non compliant
-    Lot,C
-    Lead,0.1 ppm,Compliant
-    Reject if the seal is broken
-    Conclusion,Conforming
-    """
-  expected = """
-    stdin,A,HOLD,3,Lead,0.1 ppm,NMT 0.5 ppm,pass,
-    stdin,A,HOLD,4,Conclusion,Nonconforming,,cannot judge,the supplier reports a failure
-    stdin,A,HOLD,5,Conclusion,Non-compliant,,cannot judge,the supplier reports a failure
-    stdin,A,HOLD,6,Conclusion,Not compliant,,cannot judge,the supplier reports a failure
-    stdin,A,HOLD,7,Conclusion,Not conforming,,cannot judge,the supplier reports a failure
-    stdin,A,HOLD,8,Conclusion,Out of spec,,cannot judge,the supplier reports a failure
-    stdin,A,HOLD,9,Conclusion,Out-of-specification,,cannot judge,the supplier reports a failure
-    stdin,A,HOLD,10,Conclusion,Reject,,cannot judge,the supplier reports a failure
-    stdin,A,HOLD,11,Conclusion,Failure,,cannot judge,the supplier reports a failure
-    stdin,A,HOLD,12,Conclusion,FAIL*,,cannot judge,the supplier reports a failure
-    stdin,A,HOLD,13,Conclusion,Does not meet specification,,cannot judge,the supplier reports a failure
-    stdin,A,HOLD,14,Conclusion,Does not conform to specification,,cannot judge,the supplier reports a failure
-    stdin,B,HOLD,16,Lead,0.1 ppm,NMT 0.5 ppm,cannot judge,another cell says that it failed
-    stdin,C,PASS,18,Lead,0.1 ppm,NMT 0.5 ppm,pass,
-    stdin,C,PASS,19,Reject if the seal is broken,,,,not in the specification
-    stdin,C,PASS,20,Conclusion,Conforming,,,not in the specification
-    """
-  expect run_csv(lead, input) == csv_report(3, expected)
-}
-
 test "an optional test isn't just missing if its result is in a column that we ignore"
     with scenarios {
   limits = """
@@ -1072,43 +969,6 @@ test "a figure is shown, compared with their limit and read by a text limit, by 
     stdin,C,HOLD,11,Tin,BLQ (LOD 2),text: BLQ,cannot judge,not the wording that the limit asks for
     """
   expect run_csv(limits, input, "--supplier-limits") == csv_report(3, expected)
-}
-
-test "not tested isn't a blank result, and FAIL* is held where FAIL fails" with scenarios {
-  limits = """
-    test,limit,rounding,required
-    pH,4.0 to 7.0,half up,yes
-    Lead,NMT 0.5 ppm,none,no
-    """
-  input = """
-    Test,Result,Method
-    Lot,A
-    pH,5.6
-    Lead,Not tested,233
-    Lot,B
-    pH,5.6
-    Lead,-,233
-    Lot,C
-    pH,5.6
-    Lead,,Fail
-    Lot,D
-    pH,FAIL*
-    Lot,E
-    pH,FAIL
-    """
-  expected = """
-    stdin,A,PASS,3,pH,5.6,4.0 to 7.0,pass,
-    stdin,A,PASS,4,Lead,Not tested,NMT 0.5 ppm,missing,not required
-    stdin,B,HOLD,6,pH,5.6,4.0 to 7.0,pass,
-    stdin,B,HOLD,7,Lead,"Lead | - | 233","NMT 0.5 ppm","cannot judge","the line has a stray cell"
-    stdin,C,HOLD,9,pH,5.6,4.0 to 7.0,pass,
-    stdin,C,HOLD,10,Lead,,NMT 0.5 ppm,cannot judge,another cell says that it failed
-    stdin,D,HOLD,12,pH,FAIL*,4.0 to 7.0,cannot judge,can't read the result or its unit
-    stdin,D,HOLD,,Lead,,NMT 0.5 ppm,missing,not required
-    stdin,E,FAIL,14,pH,FAIL,4.0 to 7.0,FAIL,the supplier reports a failure
-    stdin,E,FAIL,,Lead,,NMT 0.5 ppm,missing,not required
-    """
-  expect run_csv(limits, input) == csv_report(1, expected)
 }
 
 test "three LOQ columns are refused, but remarks and headings that are only about results aren't"

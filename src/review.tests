@@ -1,6 +1,5 @@
 import csv
 import ./amount
-import ./sheet { Invalid }
 
 const standard_text = """
   test,limit,rounding,required
@@ -9,26 +8,26 @@ const standard_text = """
   Fat,NMT 0.5 %,half up,no
   """
 
-table Name | text: Str | is_required: Bool {
-  ash      | "ASH"     | true
-  water    | "water"   | true
-  fat      | "Fat"     | false
-  unknown  | "Color"   | false
-  marked   | "Ash*"    | false
+pub table Name | text: Str | is_required: Bool {
+  ash          | "ASH"     | true
+  water        | "water"   | true
+  fat          | "Fat"     | false
+  unknown      | "Color"   | false
+  marked       | "Ash*"    | false
 }
 
-table Value  | text: Str {
-  good       | "0.2 %"
-  good_bound | "< 100 ppm"
-  bad        | "0.6 %"
-  vague      | "< 1 %"
-  split      | "0,2,%"
-  blank      | "pending"
-  failed     | "fails"
+pub table Value | text: Str {
+  good          | "0.2 %"
+  good_bound    | "< 100 ppm"
+  bad           | "0.6 %"
+  vague         | "< 1 %"
+  split         | "0,2,%"
+  blank         | "pending"
+  failed        | "fails"
 }
 
 // A lot with these lines passes.
-const complete = "Ash,0.2 %\nWater,0.2 %"
+pub const complete = "Ash,0.2 %\nWater,0.2 %"
 
 // Reads a specification, its aliases and a certificate, and reviews each lot.
 fn reviews(
@@ -44,7 +43,7 @@ fn reviews(
   paper.lots.map(lot => review_lot(standard, lot, settings))
 }
 
-fn outcomes(text: Str, aliases: Str = "") -> List<Outcome> {
+pub fn outcomes(text: Str, aliases: Str = "") -> List<Outcome> {
   reviews(text, aliases).map(lot => lot.outcome)
 }
 
@@ -161,103 +160,6 @@ test "an optional test's result isn't lost in any column after its name, but tho
     expect reviews(text.replace("@", cell), separator: ';')[0].outcome
       == if is_harmless { :passing } else { :held }
   }
-}
-
-test "a word of failure or of no test counts in any column, and never softens a failure" {
-  (word, is_failure) =
-    each((each(rejections)[..], true), (each("Not tested", "not determined", "Pending"), false))
-
-  (name, value) = (each(Name.ash, Name.fat), each(Value.good, Value.bad, Value.blank))
-  layout = each(
-    "Test,Result,{each("Status", "LOD")}\n{name.text},{value.text},{word}",
-    "Remark,Test,Result\n{word},{name.text},{value.text}",
-  )
-
-  expected: Outcome = match value {
-    :bad => :failing
-    :blank if not is_failure and not name.is_required => :passing
-    else => :held
-  }
-
-  expect outcomes("Lot,A\n{complete}\n{layout}") == [expected]
-}
-
-test "a word of failure anywhere on a line with no known test stops just the lot that it's under" {
-  (word, is_failure) = each(
-    (each(rejections)[..], true),
-    (each("Approved", "Not tested", "Pending", "No test failed", "Key: F: fail"), false),
-  )
-
-  cell = "{each("", "Verdict: ", "Verdict :")}{word}"
-  line = each("@", "@,1", "Tin,@", ",,@", "Tin,1,%,x,@", "Lot status,@").replace("@", cell)
-  expected: Outcome = if is_failure { :held } else { :passing }
-  expect outcomes("Lot,A\n{complete}\n{line}\nLot,B\n{complete}\nLot,C\nAsh,0.6 %\n{line}")
-    == [expected, :passing, :failing]
-
-  early = "{line}\nLot,A\n{complete}"
-  if is_failure {
-    expect outcomes(early) fails Invalid { line: some(1), .. }
-  } else {
-    expect outcomes(early) == [:passing]
-  }
-}
-
-const rejections: List<Text> = [
-  "Rejected",
-  "Reject",
-  "Fail",
-  "Fails",
-  "Failed",
-  "Failure",
-  "OOS",
-  "TNTC",
-  "Nonconforming",
-  "Not conforming",
-  "Noncompliant",
-  "Not compliant",
-  "Does not comply",
-  "Does not conform",
-  "Out of spec",
-  "Out of specification",
-  "Does not meet specification",
-  "Does not meet specifications",
-  "Does not conform to specification",
-  "FAILED",
-  "fails",
-  "does not conform.",
-  "Non-conforming",
-]
-
-table Filler    | text: Str {
-  hyphen        | "-"
-  unbroken      | "\u{2011}"
-  space         | " "
-  star          | "*"
-  dagger        | "†"
-  double_dagger | "‡"
-}
-
-test "no hyphen, space or mark hides a rejection, wherever one counts" (
-  fillers: List<(u8, Filler)>,
-  is_closed_up: Bool,
-) {
-  wording = each(rejections)
-  var letters =
-    wording.replace(" ", if is_closed_up { "" } else { " " }).char_list().map(it => "{it}")
-  for (place, filler) in fillers {
-    letters.insert(Int(place) % (letters.size + 1), "{filler.text}")
-  }
-
-  word = letters.join("")
-
-  for line in ["@", "Conclusion,@", "Verdict: @", "Ash,0.2 %,%,@", "Fat,,%,@"] {
-    text = "Lot,A\nTest,Result,Unit,Status\n{complete}\n{line}"
-    expect outcomes(text.replace("@", word)) == [:held]
-    expect outcomes(text.replace("@", "{word} if the seal is broken")) == [:passing]
-  }
-
-  expect outcomes("Status,{word}\nLot,A\n{complete}") fails Invalid { line: some(1), .. }
-  expect outcomes("Lot,A,{word}\n{complete}") fails Invalid { line: some(1), .. }
 }
 
 test "a name with footnotes holds a lot just when the plain name would fail or be in doubt" {
