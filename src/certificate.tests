@@ -1,7 +1,7 @@
 import ./headings { lot_in_column }
 import ./names
 
-fn read_text(text: Str) -> Certificate {
+pub fn read_text(text: Str) -> Certificate {
   read(text, none, name => name is "pH" | "Lead" | "Batch uniformity")
 }
 
@@ -156,45 +156,6 @@ test "headings choose the columns, until there are new ones" {
   expect outline(text) == "A: Lead=ND ppm (LOD 0.1), pH=5, Result=OK"
 }
 
-test "a line with a cell too many, or a sign in its own cell, isn't clear" {
-  expect outline("Lot,A\nLead,1,5,ppm") == "A: Lead=1 5?"
-  expect outline("Lot,A\nTest,Sign,Result\nLead,>,1 ppm") == "A: Lead=1 ppm?"
-}
-
-fn is_clear(layout: Str) -> Bool {
-  not read_text("Lot: A\n{layout}").lots[0].lines[0].has_stray_cell
-}
-
-test "a number that a comma splits is never read as its first part" (first: u8, rest: u16) {
-  number = "{each("", "< ", "max. ", "0 - ")}{first},{rest.zero_pad(each(1, 3))}"
-  headed = each("", "Test,Result{each("", ",Remarks", ",Unit", ",Method,Max", ",,LOD")}")
-  expect not is_clear("{headed}\nLead,{number},")
-}
-
-test "digits after a result are harmless if they're a limit, or can't be the rest of it" {
-  limit = each("Specification", "MAX.", "Limits", "Typical", "LOD", "Detection limit")
-  expect is_clear("Test,{each("Unit", "LOQ")},Result,{limit}\nLead,,1,500")
-  expect is_clear(
-    "Test,Result,Method\nLead,{each("1.0,500", "1 ppm,500", "1,USP 232", "1,2.4", "1,")}"
-  )
-  expect is_clear("Result,Method,Test\n,500,Lead")
-  expect is_clear("Test,Result,Method\nLead,1,500".replace(",", each(";", "\t", "|")))
-}
-
-test "blank cells at the end only count against headings, and 000 only where commas separate" {
-  expect is_clear("Lead,1,ppm,,,")
-  expect not is_clear(each("Test,Result\nLead,1,", "Test,Result,,\nLead,1 ppm,,x", "Lead,000"))
-  layout = each("Test,Result\nLead,1,,", "Lead,000")
-  expect is_clear(layout.replace(",", each(";", "\t", "|")))
-}
-
-test "a result has only slipped if it comes after the name, and its own cell is blank" {
-  expect not is_clear("Test,Result,Method\nLead,{each("", "–")},{each("500", "Complies", "ND")}")
-  expect is_clear(
-    "No,Test,Result,Method\n1,Lead,{each(",USP 233", "1 ppm,50 ppm", "Not tested,233")}"
-  )
-}
-
 fn their_limit(layout: Str) -> Text {
   read_text("Lot: A\n{layout}").lots[0].lines[0].supplier_limit
 }
@@ -248,38 +209,6 @@ test "digits after a limit are harmless if they have their own column, or can't 
   limit = each("NMT 1.0", "NMT 1 ppm", "1 max")
   expect their_limit("Test,Result,Limit,Method\nLead,Pass,{limit},500") == limit
   expect their_limit("Test;Result;Limit;Method\nLead;Pass;NMT 1;500") == "NMT 1"
-}
-
-const signs = """
-  <,>,<=,>=,≤,≥,=<,=>,</=,> =,>>,(≥),(≤),≦,≧,⩽,⩾,＜,＞,≪,≫,less than,Greater Than,more than,below,above,
-  less than or equal to,greater than or equal to,NMT,NLT,not more than,not less than,no more than,
-  no less than,at most,at least,max,Max.,maximum,MIN,Min.,minimum,GT,LT,GTE,LTE,over,under,exceeds,
-  up to
-  """
-
-test "no sign or word of comparison is overlooked in a cell of its own" {
-  bare = each(signs.split(',').list()).trim()
-  dotted = bare.char_list().map(char => "{char}.").join("")
-  sign = each("{bare}", "({bare})", "{bare}:", dotted)
-  layout = each(
-    "Test,Sign,Result\nLead,{sign},5 ppm",
-    "Test,Result,Sign\nLead,5 ppm,{sign}",
-    "Sign,Test,Result\n{sign},Lead,5 ppm",
-    "Test,Result,LOD\nLead,5 ppm,{sign}",
-    "Lead,5 ppm,{sign}",
-  )
-
-  expect read_text("Lot,A\n{layout}").lots[0].lines.map(line => line.has_stray_cell) == [true]
-}
-
-test "a comparison isn't overlooked for its points, or as a laboratory system's code" {
-  expect outline("Lot,A\nTest,Sign,Result\nLead,{each("N.L.T.", "GT")},5 ppm") == "A: Lead=5 ppm?"
-}
-
-test "an equals sign, a supplier's limit and minutes aren't stray signs" {
-  cell = each("=", "-", "≤ 10 ppm", "NMT 10", "<LOQ")
-  expect outline("Lot,A\nTest,Remark,Result\nLead,{cell},1 ppm") == "A: Lead=1 ppm"
-  expect outline("Lot,A\nSetting time,5,min\nMaximum,7") == "A: Setting time=5 min, Maximum=7"
 }
 
 test "the supplier's limits aren't read as results under headings that we don't know" {
@@ -389,13 +318,13 @@ test "a layout that could be misread is refused" {
 
 // The rest writes a certificate from a plan, and checks that reading it gives the plan back. Each
 // cell holds its own line's number, so one that's taken from the wrong place can't go unnoticed.
-table Column | heading: Str | other_heading: Str {
-  name       | "Test"       | "PARAMETER"
-  value      | "Result"     | "found"
-  unit       | "Unit"       | "UoM"
-  detection  | "LOD"        | "Detection  limit"
-  limit      | "Limit"      | "Specification"
-  method     | "Method"     | "Remarks"
+pub table Column | heading: Str | other_heading: Str {
+  name           | "Test"       | "PARAMETER"
+  value          | "Result"     | "found"
+  unit           | "Unit"       | "UoM"
+  detection      | "LOD"        | "Detection  limit"
+  limit          | "Limit"      | "Specification"
+  method         | "Method"     | "Remarks"
 }
 
 table LotName | id: Str {
@@ -519,7 +448,7 @@ test "any layout gives each lot its own lines, and each line its own cells" (
 }
 
 // Returns the chosen columns in order, and then any of the needed ones that they lack.
-fn layout_of(chosen: [Column], needed: [Column]) -> List<Column> {
+pub fn layout_of(chosen: [Column], needed: [Column]) -> List<Column> {
   var columns = List<Column>()
   for column in chosen { columns.push_unique(column) }
   for column in needed { columns.push_unique(column) }
@@ -575,33 +504,6 @@ test "no word that we don't know hides a second column of results, wherever that
   var headings = layout_of(others, [:name, :value]).map(column => "{column.heading}")
   headings.insert(Int(place) % (headings.size + 1), form.replace("?", word).replace("@", noun))
   expect outline("Lot,A\n{headings.join(",")}") == "2: two columns have the same meaning"
-}
-
-type Padding = Int where 0 <= it <= 3
-
-test "a line that fills its columns is clear just when no comma has split a cell" (
-  others: List<Column>,
-  blanks: List<Column>,
-  padding: Padding,
-  split: Column?,
-) {
-  columns = layout_of([Column.name] + others, [:value])
-  cells = columns.map(column => {
-    if column is :name { return "Lead" }
-    if column == split { "a, b" } else if blanks.has(column) { "" } else { "c" }
-  })
-
-  end = ",".repeat(padding)
-  layout = "{columns.map(it => it.heading).join(",")}{end}\n{cells.join(",")}{end}"
-  expect is_clear(layout) == not cells.has("a, b")
-  expect is_clear(layout.replace("a, b", "\"a, b\""))
-}
-
-test "the end of a round number isn't a result, even on a line that leaves off its last cells" (
-  thousands: u8,
-) {
-  number = "{each("", "NMT ")}{thousands},000{each("", ",000", ".0")}{each("", " CFU/g")}"
-  expect not is_clear("Test,{each("Limit", "Typical", "Method")},Result,Max,Note\nLead,{number},5")
 }
 
 test "each heading names its column" {

@@ -51,7 +51,7 @@ const impurities = """
   """
 
 // Runs the command with `limits` as its specification, on a machine that also has these files.
-fn run_with_files(
+pub fn run_with_files(
   limits: Str,
   arguments: Str,
   files: [(Str, Str)],
@@ -234,28 +234,6 @@ test "a footnote doesn't hide a failure, or supply a result" with scenarios {
   files = [("aliases", "alias,test\nFe,Iron\nZinc (in liner),Liner zinc\n")]
   expect run_with_files(metals, "-a aliases --format csv -", files, input)
     == csv_report(3, expected)
-}
-
-test "an unquoted 1,500 isn't read as 1" with scenarios {
-  input = """
-    Test,Unit,Result,Remarks
-    Lot,A
-    Iron,ppm,1,500,
-    Zinc,ppm,5.0,241
-    Lot,B
-    Test,Unit,Result,Max
-    Iron,ppm,5,100
-    Zinc,ppm,5,10
-    """
-  expected = """
-    stdin,A,HOLD,3,Iron,Iron | ppm | 1 | 500,NMT 10 ppm,cannot judge,the line has a stray cell
-    stdin,A,HOLD,4,Zinc,5.0 ppm,NMT 10 ppm,pass,rounds to 5 ppm
-    stdin,A,HOLD,,Lead,,NMT 1 ppm,missing,not required
-    stdin,B,PASS,7,Iron,5 ppm,NMT 10 ppm,pass,
-    stdin,B,PASS,8,Zinc,5 ppm,NMT 10 ppm,pass,
-    stdin,B,PASS,,Lead,,NMT 1 ppm,missing,not required
-    """
-  expect run_csv(metals, input) == csv_report(3, expected)
 }
 
 test "a result below its own detection limit passes only if that limit would" with scenarios {
@@ -745,91 +723,6 @@ test "a second column of results refuses its certificate, but one that's only ab
     == csv_report(2, "i.csv,A,PASS,3,Lead,0.1 ppm,NMT 0.5 ppm,pass,", [
       "a.csv:2: two columns have the same meaning",
     ])
-}
-
-test "an unquoted comma before the result doesn't put another cell in its place" with scenarios {
-  limits = """
-    test,limit,rounding
-    Lead,NMT 0.5 ppm,none
-    TAMC,NMT 1000 CFU/g,none
-    """
-  first = """
-    Lot,A
-    Test,Method,Specification,Result,Remarks
-    Lead,ICP-MS, USP 233,NMT 0.5 ppm,50 ppm,
-    TAMC,USP 61,NMT 1,000 CFU/g,5000 CFU/g
-    Lot,B
-    Lead,"ICP-MS, USP 233",NMT 0.5 ppm,0.1 ppm,
-    TAMC,USP 61,NMT 1000,500 CFU/g
-    Lot,C
-    Test,Unit,Specification,Result,Method
-    Lead,ppm,NMT 0.5,0.1,
-    TAMC,CFU/g,NMT 10,000,Complies
-    """
-  second = """
-    Lot,D,,,
-    Test,Result,Unit,,
-    Lead,0.1,ppm,,
-    TAMC,0,CFU/g,,
-    """
-  third = """
-    Lot,E
-    Lead,0.1,ppm,,
-    TAMC,100,CFU/g,
-    """
-  expected = """
-    a.csv,A,HOLD,3,Lead,Lead | ICP-MS | USP 233 | NMT 0.5 ppm | 50 ppm,NMT 0.5 ppm,cannot judge,the line has a stray cell
-    a.csv,A,HOLD,4,TAMC,TAMC | USP 61 | NMT 1 | 000 CFU/g | 5000 CFU/g,NMT 1000 CFU/g,cannot judge,the line has a stray cell
-    a.csv,B,PASS,6,Lead,0.1 ppm,NMT 0.5 ppm,pass,
-    a.csv,B,PASS,7,TAMC,500 CFU/g,NMT 1000 CFU/g,pass,
-    a.csv,C,HOLD,10,Lead,0.1 ppm,NMT 0.5 ppm,pass,
-    a.csv,C,HOLD,11,TAMC,TAMC | CFU/g | NMT 10 | 000 | Complies,NMT 1000 CFU/g,cannot judge,the line has a stray cell
-    b.csv,D,PASS,3,Lead,0.1 ppm,NMT 0.5 ppm,pass,
-    b.csv,D,PASS,4,TAMC,0 CFU/g,NMT 1000 CFU/g,pass,
-    c.csv,E,PASS,2,Lead,0.1 ppm,NMT 0.5 ppm,pass,
-    c.csv,E,PASS,3,TAMC,100 CFU/g,NMT 1000 CFU/g,pass,
-    """
-  files = [("a.csv", first), ("b.csv", second), ("c.csv", third)]
-  expect run_with_files(limits, "--format csv a.csv b.csv c.csv", files) == csv_report(3, expected)
-}
-
-test "an optional test isn't just missing if its result is in a column that we ignore"
-    with scenarios {
-  limits = """
-    test,limit,rounding,required
-    pH,4.0 to 7.0,half up,yes
-    Lead,NMT 0.5 ppm,none,no
-    Salmonella,absent in 10 g,,no
-    """
-  input = """
-    Lot,A
-    Test,Method,Result
-    pH,USP 791,5.6
-    Lead,50 ppm
-    Salmonella,Present
-    Lot,B
-    Test,Result,Method
-    pH,5.6
-    Lead,,50 ppm
-    Salmonella,,USP 62
-    Lot,C
-    No,Test,Specification,Typical,LOD,Result
-    1,pH,4.0 to 7.0,5.5,,5.6
-    2,Lead,NMT 10 ppm,2 ppm,1 ppm,
-    3,Salmonella,Absent,,,
-    """
-  expected = """
-    stdin,A,HOLD,3,pH,5.6,4.0 to 7.0,pass,
-    stdin,A,HOLD,4,Lead,Lead | 50 ppm,NMT 0.5 ppm,cannot judge,the line has a stray cell
-    stdin,A,HOLD,5,Salmonella,Salmonella | Present,absent in 10 g,cannot judge,the line has a stray cell
-    stdin,B,HOLD,8,pH,5.6,4.0 to 7.0,pass,
-    stdin,B,HOLD,9,Lead,Lead | 50 ppm,NMT 0.5 ppm,cannot judge,the line has a stray cell
-    stdin,B,HOLD,10,Salmonella,,absent in 10 g,missing,not required
-    stdin,C,PASS,13,pH,5.6,4.0 to 7.0,pass,
-    stdin,C,PASS,14,Lead,"(LOD 1 ppm)","NMT 0.5 ppm","missing","not required"
-    stdin,C,PASS,15,Salmonella,,absent in 10 g,missing,not required
-    """
-  expect run_csv(limits, input) == csv_report(3, expected)
 }
 
 test "<LOQ isn't judged by a detection limit" with scenarios {

@@ -30,7 +30,7 @@ pub table Value | text: Str {
 pub const complete = "Ash,0.2 %\nWater,0.2 %"
 
 // Reads a specification, its aliases and a certificate, and reviews each lot.
-fn reviews(
+pub fn reviews(
   text: Str,
   aliases: Str = "",
   limits: Str = standard_text,
@@ -124,42 +124,6 @@ test "no lot passes beside a failing result, however that line is laid out" (
   }
 
   expect lots[0].outcome == :failing
-}
-
-table Heading  | text: Str               | is_for_limits: Bool {
-  method       | "Method"                | false
-  remarks      | "Remarks"               | false
-  unknown      | "Analyst"               | false
-  unheaded     | ""                      | false
-  limit        | "Acceptance criteria"   | true
-  sourced      | "Specification (USP)"   | true
-  max          | "Max."                  | true
-  typical      | "Typical values"        | true
-  detection    | "LOD"                   | true
-  quantitation | "Limit of quantitation" | true
-}
-
-test "an optional test's result isn't lost in any column after its name, but those for limits" (
-  before: List<Heading>,
-  chosen: Heading,
-  after: List<Heading>,
-  result_place: u8,
-) {
-  var columns = before.map(it => (it.text, "")) + [(chosen.text, "@")]
-  columns.extend(after.map(it => (it.text, "")))
-  place = Int(result_place) % (columns.size + 1)
-  columns.insert(place, ("Result", each("", "-")))
-
-  // Result may span a column that has no heading, so anything at all there holds the line.
-  is_under_result = chosen is :unheaded and place == before.size
-  (headings, cells) = (columns.map(it => it.0).join(";"), columns.map(it => it.1).join(";"))
-  text = "Lot;A\nAsh;0.2 %\nWater;0.2 %\nTest;{headings};Note\n{each("Fat", "Fat*")};{cells}"
-
-  for cell in ["50 %", "0,6", "> 1 %", "Present", "<LOQ (2 %)", "USP 233", "n/a"] {
-    is_harmless = chosen.is_for_limits or (cell is "USP 233" | "n/a" and not is_under_result)
-    expect reviews(text.replace("@", cell), separator: ';')[0].outcome
-      == if is_harmless { :passing } else { :held }
-  }
 }
 
 test "a name with footnotes holds a lot just when the plain name would fail or be in doubt" {
