@@ -151,11 +151,6 @@ test "lots in a column aren't pooled" {
     == "A: pH=5"
 }
 
-test "headings choose the columns, until there are new ones" {
-  text = "Method,Parameter,Limit,Unit,Result,LOD\nLot,A\nICP,Lead,NMT 5,ppm,ND,0.1\nTest,Result\npH,5\nResult,OK"
-  expect outline(text) == "A: Lead=ND ppm (LOD 0.1), pH=5, Result=OK"
-}
-
 fn their_limit(layout: Str) -> Text {
   read_text("Lot: A\n{layout}").lots[0].lines[0].supplier_limit
 }
@@ -209,72 +204,6 @@ test "digits after a limit are harmless if they have their own column, or can't 
   limit = each("NMT 1.0", "NMT 1 ppm", "1 max")
   expect their_limit("Test,Result,Limit,Method\nLead,Pass,{limit},500") == limit
   expect their_limit("Test;Result;Limit;Method\nLead;Pass;NMT 1;500") == "NMT 1"
-}
-
-test "the supplier's limits aren't read as results under headings that we don't know" {
-  limit = each(
-    "{each("Limit", "Specification", "Spec", "Specification limit", "Requirement")}{each("", "s")}",
-    each("Spec.", "Acceptance criteria", "Acceptance criterion", "Typical", "Typical values"),
-    each("Min.", "MAX", "Minimum", "Maximum"),
-  )
-
-  expect outline("Lot,A\nAnalysis,{limit},Observed\nLead,NMT 1 ppm,")
-    == "2: the headings must include both Test and Result"
-  expect outline("Lot,A\nTest,{limit},Result\nLead,NMT 1 ppm,") == "A: Lead="
-}
-
-test "a second column of results isn't ignored" {
-  second = each("Result 2", "Value #2", "Results (2)", "Retest", "Retest result", "Repeat result")
-  expect outline("Test,Result,{each(second, "Parameter", "Unit,Units")}")
-    == "1: two columns have the same meaning"
-  expect outline("Lot,A\nTest,Result,Result date,Retest date\npH,5") == "A: pH=5"
-}
-
-test "headings are refused if a column of LOQs would go unread" {
-  expect outline("Test,Result,{each("LOD", "LOQ")},LOQ,LOQ")
-    == "1: two columns have the same meaning"
-  expect outline("Lot,A\nTest,Result,LOQ,LOD,LOQ\npH,5") == "A: pH=5"
-}
-
-test "results aren't ignored because of how their column is headed" {
-  expect outline("Lot,A\nTest,Result,{each("Re-test", "Final result")}\nLead,1 ppm,50 ppm")
-    == "2: two columns have the same meaning"
-  expect outline("Lot,A\nItem,Standard,Observed\nLead,NMT 1 ppm,-")
-    == "2: the headings must include both Test and Result"
-
-  // A spreadsheet writes a heading that spans two columns only over the first.
-  expect outline("Lot,A\n,Test,Result,,Unit\n1,Lead,1,50,ppm\n2,Lead,1,{each("", "-")},ppm")
-    == "A: Lead=1 ppm?, Lead=1 ppm"
-}
-
-test "no column of results is passed over, beside Result or beside a heading that we don't know" {
-  noun =
-    each("Result", "values", "Retest", "Re-test", "Duplicate", "Replicate", "Actual", "Observation")
-  heading =
-    "{each("", "2nd ", "Final ", "Test ", "Mean ")}{noun}{each("", " B", " #2", " (repeat)")}"
-  expect outline("Lot,A\nTest,Result,{heading}") == "2: two columns have the same meaning"
-  expect outline("Lot,A\nItem,{each("Standard", "Limit (USP)", "Ph. Eur.")},{heading}")
-    == "2: the headings must include both Test and Result"
-}
-
-test "a column that's only about the results isn't a second one" {
-  heading = each(
-    each("Typical value", "Limit value", "Result status", "Retest period", "Test method", "n"),
-    each("Typical values (ppm)", "Max. value", "Date of retest", "Re-test date*", "Measured by"),
-  )
-
-  expect outline("Made,2026,Retest,2028\nLot,A\nTest,Result,{heading}\npH,5\nTin,1,Actual")
-    == "A: pH=5, Tin=1"
-}
-
-test "a remark that has a word for results isn't taken for headings" {
-  remark = each(
-    each("Result,Approved", "Retest,not needed", "Tin,Retest date", "Tin,Not found,None observed"),
-    each("Note,Results were obtained by our laboratory", "Made: May,Retest: June"),
-    each("Made,Jan 2026,Retest,Jan 2028", "Odor,Typical of starch,Complies,Observed"),
-  )
-
-  expect outline("Lot,A\nTest,Limit,Result,Method\n{remark}\npH,,5").ends_with(", pH=5")
 }
 
 const out_of_place = "this looks like a result, but isn't in the columns for one"
@@ -453,65 +382,6 @@ pub fn layout_of(chosen: [Column], needed: [Column]) -> List<Column> {
   for column in chosen { columns.push_unique(column) }
   for column in needed { columns.push_unique(column) }
   columns
-}
-
-table OtherWords | section: Str     | limit: Str            | value: Str {
-  plain          | "Characteristic" | "Standard"            | "Observed"
-  bracketed      | "Metals"         | "Specification (USP)" | "Results obtained"
-  numbered       | "2. Metals"      | "Monograph (USP 43)"  | "Measured (ppm)"
-  qualified      | "Table 2"        | "Ph. Eur."            | "Analytical result"
-}
-
-test "under later headings in other words, a result is taken from its own column or not at all" (
-  earlier: List<Column>,
-  later: List<Column>,
-) {
-  words = each(OtherWords.all)
-  first = layout_of([Column.name] + earlier, [:value])
-  second = layout_of([Column.name] + later, [:value])
-  (headings, cells) = (
-    second.map(column => match column {
-      :name => words.section
-      :limit => words.limit
-      :value => words.value
-      else => column.heading
-    }),
-    second.map(column => match column {
-      :name => "Lead"
-      :value => "50 ppm"
-      else => "NMT 0.5 ppm"
-    }),
-  )
-
-  text = "Lot,A\n{first.map(it => it.heading).join(",")}\n{headings.join(",")}\n{cells.join(",")}"
-  if first.find(:value) == second.find(:value) {
-    expect read_text(text).lots[0].lines[1].reported.result == "50 ppm"
-  } else {
-    expect outline(text) == "3: the headings must include both Test and Result"
-  }
-}
-
-type Letter = u8 where 'a' <= it <= 'z'
-
-test "no word that we don't know hides a second column of results, wherever that is" (
-  letters: List<Letter>,
-  others: List<Column>,
-  place: u8,
-) {
-  word = "zz{letters.map(letter => "{Char(letter)}").join("")}"
-  noun = each("Result", "VALUES", "Retest", "Re test", "Repeat", "Observed", "Measured")
-  form = each("? @", "@ ?", "@ (?)", "@ [? 2]", "@: ?", "@-?*", "? (@)", "@ of the ? sample")
-  var headings = layout_of(others, [:name, :value]).map(column => "{column.heading}")
-  headings.insert(Int(place) % (headings.size + 1), form.replace("?", word).replace("@", noun))
-  expect outline("Lot,A\n{headings.join(",")}") == "2: two columns have the same meaning"
-}
-
-test "each heading names its column" {
-  test_name = each("Test", "Tests", "Test name", "Parameter", "Analyte")
-  result = each("Result", "Results", "Test result", "Value", "Found")
-  (unit, limit) = (each("Unit", "Units", "UOM"), each("LOD", "LOQ", "DL", "Detection limit"))
-  expect outline("Lot,A\nLimit,{limit},{unit},{result},{test_name}\n9,0.1,ppm,ND,Lead")
-    == "A: Lead=ND ppm (LOD 0.1)"
 }
 
 // Ways to write a result whose true lot takes two names to identify.

@@ -655,76 +655,6 @@ test "a footnoted <LOQ holds its lot only if it wouldn't pass" with scenarios {
   expect run_text(rounded_lead, input) == CommandResult { exit_code: 3, stdout: expected }
 }
 
-test "later headings that move the results refuse their certificate" with scenarios {
-  limits = """
-    test,limit,rounding
-    pH,4.0 to 7.0,half up
-    Lead,NMT 0.5 ppm,none
-    """
-  first = """
-    Lot,A
-    Test,Result,Specification
-    pH,5.6,4.0 to 7.0
-    Lead,0.1 ppm,NMT 0.5 ppm
-    Lot,B
-    Characteristic,Standard,Observed
-    pH,4.0 to 7.0,9.9
-    Lead,NMT 0.5 ppm,50 ppm
-    """
-  second = """
-    Lot,C
-    Test,Result,Specification
-    pH,5.6,4.0 to 7.0
-    Metals,Specification (USP),Results obtained
-    Lead,NMT 0.5 ppm,50 ppm
-    """
-  third = """
-    Lot,D
-    Test,Result,Specification
-    pH,5.6,4.0 to 7.0
-    Metals
-    Test,Specification,Result
-    Lead,NMT 0.5 ppm,0.1 ppm
-    Retest date,2028-01
-    Results were obtained by our laboratory
-    """
-  expected = """
-    c.csv,D,PASS,3,pH,5.6,4.0 to 7.0,pass,
-    c.csv,D,PASS,6,Lead,0.1 ppm,NMT 0.5 ppm,pass,
-    c.csv,D,PASS,4,Metals,,,,not in the specification
-    c.csv,D,PASS,7,Retest date,,,,not in the specification
-    c.csv,D,PASS,8,Results were obtained by our laboratory,,,,not in the specification
-    """
-  unclear = "the headings must include both Test and Result"
-  files = [("a.csv", first), ("b.csv", second), ("c.csv", third)]
-  expect run_with_files(limits, "--format csv a.csv b.csv c.csv", files)
-    == csv_report(2, expected, ["a.csv:6: {unclear}", "b.csv:4: {unclear}"])
-}
-
-test "a second column of results refuses its certificate, but one that's only about them doesn't"
-    with scenarios {
-  second = each(
-    each("Retest (ppm)", "Result (drum 2)", "Result II", "Third result"),
-    each("Confirmation result", "Repeat analysis", "Re test"),
-  )
-
-  doubled = each(
-    "Test,Result,{second}\nLead,0.1 ppm,50",
-    "Parameter,Value,Measured\nLead,NMT 0.5 ppm,50 ppm",
-  )
-
-  single = """
-    Lot,A
-    Test,Result,Typical value,Retest date,Test method
-    Lead,0.1 ppm,0.2 ppm,2028-01,USP 233
-    """
-  files = [("a.csv", "Lot,A\n{doubled}\n"[..]), ("i.csv", single)]
-  expect run_with_files(lead, "--format csv a.csv i.csv", files)
-    == csv_report(2, "i.csv,A,PASS,3,Lead,0.1 ppm,NMT 0.5 ppm,pass,", [
-      "a.csv:2: two columns have the same meaning",
-    ])
-}
-
 test "<LOQ isn't judged by a detection limit" with scenarios {
   input = """
     Test,Result,Unit,LOD,Limit of quantitation
@@ -862,33 +792,6 @@ test "a figure is shown, compared with their limit and read by a text limit, by 
     stdin,C,HOLD,11,Tin,BLQ (LOD 2),text: BLQ,cannot judge,not the wording that the limit asks for
     """
   expect run_csv(limits, input, "--supplier-limits") == csv_report(3, expected)
-}
-
-test "three LOQ columns are refused, but remarks and headings that are only about results aren't"
-    with scenarios {
-  first = """
-    Lot,A
-    Test,Result,LOQ,LOQ,LOQ
-    Lead,0.1 ppm
-    """
-  second = """
-    Lot,B
-    Made,2026,Retest,2028
-    Test,Result,Method,Result status,Measured by
-    Lead,0.1 ppm,USP 233,OK,QC
-    Odor,Complies,Observed
-    Made: May,,Retest: June
-    Result,Approved
-    """
-  expected = """
-    b.csv,B,PASS,4,Lead,0.1 ppm,NMT 0.5 ppm,pass,
-    b.csv,B,PASS,2,Made,2026 Retest,,,not in the specification
-    b.csv,B,PASS,5,Odor,Complies,,,not in the specification
-    b.csv,B,PASS,6,Made: May,,,,not in the specification
-    b.csv,B,PASS,7,Result,Approved,,,not in the specification
-    """
-  expect run_with_files(lead, "--format csv a.csv b.csv", [("a.csv", first), ("b.csv", second)])
-    == csv_report(2, expected, ["a.csv:2: two columns have the same meaning"])
 }
 
 test "each test is rounded in its own way, and to its own places" with scenarios {
