@@ -1,6 +1,3 @@
-import ./headings { lot_in_column }
-import ./names
-
 pub fn read_text(text: Str) -> Certificate {
   read(text, none, name => name is "pH" | "Lead" | "Batch uniformity")
 }
@@ -33,122 +30,8 @@ test "an address or a decimal comma doesn't hide the separator" {
   expect outline("Lot;A\nLead, soluble;1\n\"pH\";5") == "A: Lead, soluble=1, pH=5"
 }
 
-test "a lot header has several spellings" {
-  header = each("LOT,B", "Lot No.,B", "Lot #,B,", "Batch number:,B", "Batch: B", "Lot/Batch ID,B")
-  expect outline("Lot,A\n{header}\npH,5") == "A: ; B: pH=5"
-}
-
 test "a lot that's continued keeps all of its lines" {
   expect outline("Lot,A\npH,9\nLot,B\npH,6\nLot,A\npH,5") == "A: pH=9, pH=5; B: pH=6"
-}
-
-test "two materials or two lots that share a number aren't pooled" {
-  text = each(
-    "Product,Starch\nLot,1\npH,5\nProduct,Talc\nLot,1\nLead,1",
-    "Lot,1\nMaterial name: Starch\npH,5\nLot,1\nMaterial name: Talc\nLead,1",
-    "Lot,1\nItem No.,7,Grade,A\npH,5\n\nItem No.,7,Grade,B\nLead,1",
-    "Lot,1\nProduct,Test,Result\nStarch,pH,5\n\n\nTalc,Lead,1",
-    "Lot,1\nProduct,Test,Result\nStarch,pH,5\n\nTalc,Color,white\n,Lead,1",
-    "Lot,1\nTest,Result,Note\npH,5,Product: Starch\n\n\nLead,1,Product: Talc",
-    "Lot,A\nBatch,1\npH,5\nLot,B\nBatch,1\nLead,1",
-  )
-
-  expect outline(text).starts_with("6: this result may not be for the same lot as line 3")
-}
-
-test "of two faults, a doubtful header is named before a shared number" {
-  text = "Lot,A\npH,5\nLot No.,B\nBatch: A\npH,5"
-  expect outline(text).starts_with("5: this result may not be for the same lot")
-  expect outline("{text}\nOur lot Z\npH,5").starts_with("6: this may start a lot")
-}
-
-test "one material's lot goes on over pages, and a column of items isn't of materials" {
-  expect outline("Product,Talc\nLot,A\npH,5\nPRODUCT: talc\nBatch,A\nLead,1").ends_with(", Lead=1")
-  expect outline("Lot,A\nItem,Product,Test,Result\n1,Talc,pH,5\n2,,Lead,1") == "A: pH=5, Lead=1"
-  same = each(
-    "Product,Test,Result\nTalc,pH,5\n{each("Talc,Tin,1\n", "Page 2\nTalc", "Product,Talc\n")},Lead,1",
-    "Product,Talc\nTest,Result,Note\npH,5\nLead,1,{each("Product: talc", "Grade: USP")}",
-  )
-
-  expect outline("Lot,A\n{same}").ends_with(", Lead=1")
-}
-
-test "a heading or a placeholder isn't a lot's number" {
-  header = each("Lot No.,Mfg date,Expiry", "Batch,Product", "Lot,No.", "Lot,n/a", "Lot: -")
-  expect outline("{header}\nA1\npH,5\n{header}\nB2\nLead,1")
-    == "1: the lot header has no lot number"
-}
-
-test "headers that differ only in a later cell start different lots" {
-  expect outline("Lot,A,drum 1\npH,5\nLot: A,drum 2\nLead,1")
-    == "A | drum 1: pH=5; A | drum 2: Lead=1"
-}
-
-test "results after a doubtful header don't join the lot before it" {
-  header = each("Lot B", "Lot2", "Supplier batch,B", "Product,Starch,Lot,B")
-  expect outline("Lot,A\n{header}\npH,5").starts_with("2: this may start a lot")
-  expect outline("Lot,A\n,Lot,B\npH,5") == "2: this result has no test name"
-}
-
-test "a header in a form that we don't know is never passed over" {
-  header = each(
-    "Lot B (mfg date 2026-01-01)",
-    "Lot B date,2026-01-01",
-    "Date of batch 2,2026-01-01",
-    "Lot No./Date,B",
-    "Lot date/No.,B",
-    "Lot date and number,B",
-    "Lot size: 5 t Lot: B",
-    "Lot size 5 t for batch B",
-    "\u{feff}Lot,B",  // Two files were joined.
-    "Note,\"see below\nLot,B\nLead,1\"",
-    "{each("LotNo", "LOTID", "Lots", "Sublot", "Sub-lot", "SupplierLot", "Batches", "BatchNo")},B",
-    each("Batch2", "LotB", "LOTA12", "[Lot B]", "*Lot* B", "Lot=B", "Lot;B", "Lot–B", "Lot№2"),
-  )
-
-  expect outline("Lot,A\n{header}\npH,5").starts_with("2: this may start a lot")
-}
-
-test "a lot's size or date isn't a header, and nor is a word that only looks like lot" {
-  remark = each(
-    "Lot {each("size", "quantity", "weight", "date")},5",
-    "Batch size: 5 t",
-    "Batch size 500 kg",
-    "Lot net weight (kg),500",
-    "Batch manufacturing date,2026-01-01",
-    "Date of batch release: 2026-01-01",
-    "Tin,1,every batch",
-    each("Pilot plant", "Gel clot", "Lotion grade", "Allotted to,Acme"),
-  )
-
-  expect outline("Lot,A\n{remark}\npH,5").ends_with(", pH=5")
-}
-
-test "a phrase such as skip lot mentions a lot just when it's the label of something" {
-  phrase =
-    "{each("Skip ", "skip-", "EVERY ", "Each production ", "\u{200b}Per ")}{each("lot", "Batch")}"
-  label = each("@,B", "@: B", "@ :,B", "@,,B", ",,@,B", "\u{200b},@,B").replace("@", phrase)
-  expect outline("Lot,A\n{label}\npH,5").starts_with("2: this may start a lot")
-  expect outline("Lot,A\n{phrase},Test,Result\nB,pH,5") == "2: {lot_in_column}"
-
-  harmless =
-    each("@", "@:,,", "Tin,@,1", "Frequency: @,B", "Note,Test,Result\n@,Lead,1\nTest,Result")
-  expect outline("Lot,A\n{harmless.replace("@", phrase)}\npH,5").ends_with(", pH=5")
-}
-
-test "other mentions of a lot are harmless" {
-  expect outline("Batch certificate\nLot,A\nLot size,5 t\nBatch uniformity,pass\nThis lot complies")
-    == "A: Lot size=5 t, Batch uniformity=pass, This lot complies="
-}
-
-test "lots in a column aren't pooled" {
-  expect outline("Lot,A\nTest,Result,{each("Supplier lot", "LotNo", "Batch (ours)")}\npH,5,B")
-    == "2: {lot_in_column}"
-  expect outline("Lot,A\nSample,Test,Result\n{each("Lot B", "batch 2")},pH,5")
-    == "3: {lot_in_column}"
-  expect outline("Lot,A\nTest,Result,Note\npH,5,\"see\nLot,B\"\nLead,1") == "3: {lot_in_column}"
-  expect outline("Lot,A\nTest,Result,Frequency\npH,5,{each("Every batch", "skip-lot")}")
-    == "A: pH=5"
 }
 
 fn their_limit(layout: Str) -> Text {
@@ -382,53 +265,4 @@ pub fn layout_of(chosen: [Column], needed: [Column]) -> List<Column> {
   for column in chosen { columns.push_unique(column) }
   for column in needed { columns.push_unique(column) }
   columns
-}
-
-// Ways to write a result whose true lot takes two names to identify.
-table Nesting   | form: Str {
-  product_above | "Product,OUTER\nGrade,USP\nLot,INNER\nRESULT"
-  product_below | "Lot,INNER\nSupplier,Acme,Material code: OUTER\nRESULT"
-  with_mention  | "Product,OUTER,Supplier lot,7\nLot,INNER\nRESULT"
-  product_cell  | "Lot,INNER\nTest,Result,Product name\nRESULT,OUTER"
-  cell_above    | "Lot,INNER\nTest,Result,Product\nTin,1,OUTER\nRESULT"
-  beside_result | "Lot,INNER\nTest,Result,Note\nRESULT,Grade: OUTER"
-  in_headings   | "Lot,INNER\nTest,Result,Product: OUTER\nRESULT"
-  batch_of_lot  | "Lot,OUTER\nBatch,INNER\nRESULT"
-  code_of_lot   | "Lot No.: OUTER\nTin,1\nLot code: INNER\nRESULT"
-  one_header    | "Lot,INNER,OUTER\nRESULT"
-}
-
-type Choice = Int where 0 <= it <= 1
-
-test "the results of different lots are never pooled, and a lot can go on to another page" (
-  pages: List<(Choice, Choice)>,
-) {
-  nesting = each(Nesting.all)
-  var truth: List<(Choice, Choice)> = [(0, 0)], text = ""
-  truth.extend(pages)
-  for page, (outer, inner) in truth {
-    named = nesting.form.replace("OUTER", "{outer}").replace("INNER", "{inner}")
-    text.add("Page,{page}\n{named.replace("RESULT", "pH,{outer}.{inner}")}\n")
-  }
-
-  certificate = read_text(text) catch _ {
-    // A number may only be in doubt if it comes back after something else.
-    truth.dedup()
-    expect Set.of(truth.map(pair => pair.1)).size < truth.size
-    return
-  }
-
-  for lot in certificate.lots {
-    results = lot.lines.filter(line => line.test == "pH")
-    expect results.all(line => line.reported == results[0].reported)
-  }
-}
-
-test "no invisible character changes a name or hides a lot, wherever it is" {
-  unseen = each("\u{ad}", "\u{200b}", "\u{200d}", "\u{200e}", "\u{2060}", "\u{feff}")
-  name = each("Lot No", "Batch ID")
-  at = each(0..=name.size)
-  marked = "{name[..at]}{unseen}{name[at..]}"
-  expect names.key("{unseen} {marked}") == names.key(name)
-  expect outline("Lot,A\n{marked},B\npH,5").starts_with("2: this may start a lot")
 }

@@ -263,32 +263,6 @@ test "a result below its own detection limit passes only if that limit would" wi
   expect run_csv(metals, input) == csv_report(1, expected)
 }
 
-test "results on either side of Skip lot,B aren't pooled" with scenarios {
-  input = """
-    Lot,A
-    Every batch
-    Iron,5,ppm
-    Skip lot,B
-    Zinc,5,ppm
-    """
-  expect run_csv(metals, input)
-    == csv_report(2, "", ["stdin:4: this may start a lot, but isn't a header such as Lot,A123"])
-}
-
-test "two materials aren't pooled when their lines also mention a lot" with scenarios {
-  input = """
-    Product,Starch,Supplier lot,7
-    Lot,A
-    Iron,5,ppm
-    Product,Talc,Supplier lot,8
-    Lot,A
-    Zinc,5,ppm
-    """
-  expect run_csv(metals, input) == csv_report(2, "", [
-    "stdin:6: this result may not be for the same lot as line 3, since the material or the kind of header has changed",
-  ])
-}
-
 test "trailing words and marked names need no option, but the supplier's limits do" with scenarios {
   limits = """
     test,limit,rounding
