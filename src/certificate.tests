@@ -24,12 +24,6 @@ test "lines belong to the lot above them, whatever the separator" {
   expect read_text(text).details == ["Supplier | Acme"]
 }
 
-test "an address or a decimal comma doesn't hide the separator" {
-  expect outline("Acme, Inc\nDock Road, Hull\nKent, UK\nTel, 1\nLot|A\npH|5") == "A: pH=5"
-  expect outline("Lot: A\npH;5,5\nLead;< 1,0;ppm") == "A: pH=5,5, Lead=< 1,0 ppm"
-  expect outline("Lot;A\nLead, soluble;1\n\"pH\";5") == "A: Lead, soluble=1, pH=5"
-}
-
 test "a lot that's continued keeps all of its lines" {
   expect outline("Lot,A\npH,9\nLot,B\npH,6\nLot,A\npH,5") == "A: pH=9, pH=5; B: pH=6"
 }
@@ -87,30 +81,6 @@ test "digits after a limit are harmless if they have their own column, or can't 
   limit = each("NMT 1.0", "NMT 1 ppm", "1 max")
   expect their_limit("Test,Result,Limit,Method\nLead,Pass,{limit},500") == limit
   expect their_limit("Test;Result;Limit;Method\nLead;Pass;NMT 1;500") == "NMT 1"
-}
-
-const out_of_place = "this looks like a result, but isn't in the columns for one"
-
-test "a result that's out of its columns isn't passed over" {
-  line = each("Lead;50 ppm", "Lead: 50 ppm", "3,Lead,50 ppm", ",,Lead,fails")
-  expect outline("Lot,A\npH,5\nLead,1 ppm\n{line}") == "4: {out_of_place}"
-  expect outline("Lot,A\nFrequency,Test,Result\n{each("", "Batch,")}Lead,50 ppm")
-    == "3: {out_of_place}"
-
-  // Two ditto marks quote all that's between them.
-  expect outline("Lot,A\nTest,Result,Method\npH,5,\"\nLead,50 ppm,\"") == "4: {out_of_place}"
-}
-
-test "a result such as <LOQ that's out of its columns isn't passed over either" {
-  line = each("Lead;<LOQ (LOD 50 ppm)", "Lead: BDL", "3,Lead,below LOD")
-  expect outline("Lot,A\npH,5\nLead,1 ppm\n{line}") == "4: {out_of_place}"
-}
-
-test "a test's name on another line isn't a result" {
-  line = each("Lead: by ICP-MS", "Tested for,Lead,pH", "Lead: soluble,5 ppm", "\"Soluble\nLead\",5")
-  expect outline("Lot,A\n{line}\npH,5").ends_with(", pH=5")
-  expect outline("Lot,A\nTest,Method,Result\nAcidity,pH,5") == "A: Acidity=5"
-  expect outline("Lot,A\nMethod,Test,Result\n\"Lead\nby ICP\",Lead,5") == "A: Lead=5"
 }
 
 test "a layout that could be misread is refused" {

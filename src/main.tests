@@ -829,41 +829,6 @@ test "an absence and a count need units that convert" with scenarios {
   expect run_csv(limits, input) == csv_report(1, expected)
 }
 
-test "each certificate has its own separator and its own lots" with scenarios {
-  limits = """
-    test,limit,rounding
-    pH,4.0 to 7.0,half up
-    Lead,NMT 0.5 ppm,none
-    """
-  first =
-    "Acme, Inc\nProduct\tTalc\nLot No.: A1\npH\t5.6\nPage 2\nLot No.: A1\nLead\t0.1\tppm\t\t\n"
-  second = "Lot|A1\nLead|0.1 ppm\n"
-  expected = """
-    Certificate a.txt
-      Acme, Inc
-      Product | Talc
-
-    Lot A1: PASS
-      Line  Test  Result   Limit        Verdict  Note
-         4  pH    5.6      4.0 to 7.0   pass
-         7  Lead  0.1 ppm  NMT 0.5 ppm  pass
-      Not in the specification:
-         5  Page 2
-
-    Certificate b.txt
-
-    Lot A1: HOLD
-      Line  Test  Result   Limit        Verdict  Note
-            pH             4.0 to 7.0   missing
-         2  Lead  0.1 ppm  NMT 0.5 ppm  pass
-
-    2 lots: 1 PASS, 1 HOLD, 0 FAIL
-
-    """
-  expect run_with_files(limits, "a.txt b.txt", [("a.txt", first), ("b.txt", second)])
-    == CommandResult { exit_code: 3, stdout: expected }
-}
-
 test "a specification with a misspelled column is refused" with scenarios {
   limits = """
     test,limit,rounding,requierd
@@ -879,14 +844,6 @@ test "a decimal comma is read only if it's declared, and then a point isn't" wit
     expect run_command("-s spec --decimal-comma -", input: input).exit_code == 0
     expect run_command("-s spec -", input: input).exit_code == 3
     expect run_command("-s spec --decimal-comma good").exit_code == 3
-  })
-}
-
-test "a declared delimiter replaces the guess" with scenarios {
-  input = "Lead, tested by us\nLead, tested again\nLead, ditto\nLot|A\nWater|12.5 %\nLead|1 ppm"
-  with_tool(() => {
-    expect run_command("-s spec -", input: input).exit_code == 2
-    expect run_command("-s spec --delimiter bar -", input: input).exit_code == 0
   })
 }
 

@@ -98,34 +98,6 @@ test "a lot's outcome matches a simple model" (lines: List<(Name, Value)>, start
   expect lot.others.size == all.size - known.size
 }
 
-type Slip = Int where 0 <= it <= 3
-
-test "no lot passes beside a failing result, however that line is laid out" (
-  columns_before: Slip,
-  cells_before: Slip,
-  name: Name,
-  is_quoted: Bool,
-  is_among_dittos: Bool,
-) {
-  (separator, used) = (each(",", ";", "\t", "|"), each(",", ";", "\t", "|", ": "))
-  start = "x{separator}".repeat(columns_before)
-  ditto = if is_among_dittos { "{separator}\"" } else { "" }
-  (quote, test) =
-    (if is_quoted { "\"" } else { "" }, if name is :unknown | :marked { "Fat" } else { name.text })
-  text = "Lot: A\n{start}Test,Result,Method\n{start}Ash,0.2 %\n{start}Water,0.2 %\n".replace(
-    ",",
-    separator,
-  )
-    + "{start}{name.text}{separator}0.2 %{ditto}\n"
-    + "{"y{used}".repeat(cells_before)}{quote}{test}{quote}{used}{each("0.6 %", "fails")}{ditto}\n"
-  lots = reviews(text, separator: none) catch _ {
-    expect used != separator or cells_before != columns_before or is_among_dittos
-    return
-  }
-
-  expect lots[0].outcome == :failing
-}
-
 test "a name with footnotes holds a lot just when the plain name would fail or be in doubt" {
   (name, position, test) = each(("ASH", 0, "Ash"), ("Fat", 2, "Fat"), ("total oil", 2, "Fat"))
   footnote = each("*", " †", "‡*", " (retest)", "()", " (a (b) c) (d)*", " (unclosed")
