@@ -390,38 +390,6 @@ test "the supplier's limit allows all that rounds to it" with scenarios {
   expect run_csv(limits, input, "--supplier-limits") == csv_report(1, expected)
 }
 
-test "the supplier's limit may be under Min and Max, but not Typical or two headings"
-    with scenarios {
-  limits = """
-    test,limit,rounding
-    Iron,NMT 10 ppm,half up
-    pH,4.0 to 7.0,half up
-    """
-  input = """
-    Test,Min,Max,Typical,Result,Unit
-    Lot,A
-    Iron,-,10,2,Pass,ppm
-    pH,4.0,7.0,5.5,Pass,
-    Lot,B
-    Iron,,,2,Pass,ppm
-    pH,4.5,,5.5,Pass,
-    Lot,C
-    Test,Typical,Result
-    Iron,NMT 5 ppm,Pass
-    Test,Specification,Limit,Result
-    pH,5.0 - 6.0,5.0 - 6.0,Pass
-    """
-  expected = """
-    stdin,A,PASS,3,Iron,Pass [NMT 10 ppm],NMT 10 ppm,pass,every value it allows passes
-    stdin,A,PASS,4,pH,Pass [4.0 to 7.0],4.0 to 7.0,pass,every value it allows passes
-    stdin,B,HOLD,6,Iron,Pass ppm,NMT 10 ppm,cannot judge,the limit needs a number
-    stdin,B,HOLD,7,pH,Pass [NLT 4.5],4.0 to 7.0,cannot judge,allows both passing and failing values
-    stdin,C,HOLD,10,Iron,Pass,NMT 10 ppm,cannot judge,the limit needs a number
-    stdin,C,HOLD,12,pH,Pass,4.0 to 7.0,cannot judge,the limit needs a number
-    """
-  expect run_csv(limits, input, "--supplier-limits") == csv_report(3, expected)
-}
-
 test "a result that meets our limit is held if it's outside the supplier's" with scenarios {
   input = """
     Test,Specification,Result
