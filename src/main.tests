@@ -2,7 +2,7 @@
 import decimal
 import server/scenarios { CommandResult, run_command, start_command, write_file }
 
-const standard = """
+pub const standard = """
   test,limit,rounding,required
   Water,NMT 15.0 %,half up,
   Lead,NMT 2 ppm,half up,
@@ -41,7 +41,7 @@ pub fn with_tool(scene: fn()) {
 }
 
 pub const lead = "test,limit,rounding\nLead,NMT 0.5 ppm,none\n"
-const rounded_lead = "test,limit,rounding\nLead,NMT 0.5 ppm,half up\n"
+pub const rounded_lead = "test,limit,rounding\nLead,NMT 0.5 ppm,half up\n"
 
 const impurities = """
   test,limit,rounding
@@ -68,7 +68,7 @@ pub fn run_with_files(
 }
 
 // Judges one certificate, which is given on standard input.
-fn run_text(limits: Str, input: Str, options: Str = "") -> CommandResult {
+pub fn run_text(limits: Str, input: Str, options: Str = "") -> CommandResult {
   run_with_files(limits, "{options} -", [], input)
 }
 
@@ -84,54 +84,6 @@ pub fn csv_report(exit_code: Int, rows: Str, refusals: [Str] = []) -> CommandRes
     stdout: if rows.is_empty() { "{heading}\n" } else { "{heading}\n{rows}\n" },
     stderr: refusals.map(refusal => "certcheck: {refusal}\n").join(""),
   }
-}
-
-test "the report shows each test of each lot" with scenarios {
-  input =
-    "Supplier,Acme\n{good}Color,white\nLot,B\nLead,3 ppm\nLead,not detected\nLot,C\nWater,1,5,%\n"
-  expected = """
-    Certificate stdin
-      Supplier | Acme
-
-    Lot A: PASS
-      Line  Test        Result                    Limit       Verdict  Note
-         3  Water       15.04 %                   NMT 15.0 %  pass     rounds to 15.0 %
-         4  Lead        less than 0.0001 percent  NMT 2 ppm   pass     every value it allows passes
-            Salmonella                            absent      missing  not required
-      Not in the specification:
-         5  Color | white
-
-    Lot B: FAIL
-      Line  Test        Result        Limit       Verdict       Note
-            Water                     NMT 15.0 %  missing
-         7  Lead        3 ppm         NMT 2 ppm   FAIL
-         8  Lead        not detected  NMT 2 ppm   cannot judge  no detection limit is given
-            Salmonella                absent      missing       not required
-
-    Lot C: HOLD
-      Line  Test        Result             Limit       Verdict       Note
-        10  Water       Water | 1 | 5 | %  NMT 15.0 %  cannot judge  the line has a stray cell
-            Lead                           NMT 2 ppm   missing
-            Salmonella                     absent      missing       not required
-
-    3 lots: 1 PASS, 1 HOLD, 1 FAIL
-
-    """
-  expect run_text(standard, input) == CommandResult { exit_code: 1, stdout: expected }
-}
-
-test "the CSV report has a row for each result, and no formula" with scenarios {
-  with_tool(() => {
-    ran = run_command("-s spec --format csv -", input: "Lot,A\nLead,2.5,ppm\nColor,=1+1")
-    expect ran.exit_code == 1
-    expect csv.rows(ran.stdout, ',').map(row => row.join("|")) == [
-      "certificate|lot|outcome|line|test|result|limit|verdict|note",
-      "stdin|A|FAIL||Water||NMT 15.0 %|missing|",
-      "stdin|A|FAIL|2|Lead|2.5 ppm|NMT 2 ppm|FAIL|rounds to 3 ppm",
-      "stdin|A|FAIL||Salmonella||absent|missing|not required",
-      "stdin|A|FAIL|3|Color|'=1+1|||not in the specification",
-    ]
-  })
 }
 
 test "the exit code is that of the worst lot" with scenarios {
@@ -158,82 +110,6 @@ test "an invisible character in a test's name doesn't hide its failure" with sce
   with_tool(() => {
     expect run_command("-s spec -", input: "{good}Lead\u{200b},50 ppm").exit_code == 1
   })
-}
-
-test "the text report says why an unknown line holds its lot" with scenarios {
-  input = """
-    Test,Result,Unit,Status
-    Lot,A
-    Iron,5,ppm,Pass
-    Zinc,5,ppm,Pass
-    Copper,99,ppm,FAIL
-    Lead*,50,ppm
-    Lead (Pb),50,ppm,OOS
-    Tin,1,ppm,Pass
-    """
-  expected = """
-    Certificate stdin
-
-    Lot A: HOLD
-      Line  Test  Result  Limit       Verdict  Note
-         3  Iron  5 ppm   NMT 10 ppm  pass
-         4  Zinc  5 ppm   NMT 10 ppm  pass
-            Lead          NMT 1 ppm   missing  not required
-      Not in the specification:
-         5  Copper | 99 | ppm | FAIL  [the supplier reports a failure]
-         6  Lead* | 50 | ppm  [may be a result for Lead]
-         7  Lead (Pb) | 50 | ppm | OOS  [the supplier reports a failure]
-         8  Tin | 1 | ppm | Pass
-
-    1 lot: 0 PASS, 1 HOLD, 0 FAIL
-
-    """
-  expect run_text(metals, input) == CommandResult { exit_code: 3, stdout: expected }
-}
-
-test "a footnote doesn't hide a failure, or supply a result" with scenarios {
-  input = """
-    Lot,A
-    Iron,5,ppm
-    Zinc,5,ppm
-    fe (retest),50,ppm
-    Lot,B
-    Iron,5,ppm
-    Zinc,5,ppm
-    Lead (Pb),0.2,ppm
-    Lead*,not tested
-    Zinc (in liner),50,ppm
-    Lot,C
-    Iron*,5,ppm
-    Zinc,5,ppm
-    Lot,D
-    Iron,5,ppm
-    Zinc,5,ppm
-    Lead †,ND
-    """
-  expected = """
-    stdin,A,HOLD,2,Iron,5 ppm,NMT 10 ppm,pass,
-    stdin,A,HOLD,3,Zinc,5 ppm,NMT 10 ppm,pass,
-    stdin,A,HOLD,,Lead,,NMT 1 ppm,missing,not required
-    stdin,A,HOLD,4,fe (retest),50 ppm,,cannot judge,may be a result for Iron
-    stdin,B,PASS,6,Iron,5 ppm,NMT 10 ppm,pass,
-    stdin,B,PASS,7,Zinc,5 ppm,NMT 10 ppm,pass,
-    stdin,B,PASS,,Lead,,NMT 1 ppm,missing,not required
-    stdin,B,PASS,8,Lead (Pb),0.2 ppm,,,not in the specification
-    stdin,B,PASS,9,Lead*,not tested,,,not in the specification
-    stdin,B,PASS,10,Zinc (in liner),50 ppm,,,not in the specification
-    stdin,C,HOLD,,Iron,,NMT 10 ppm,missing,
-    stdin,C,HOLD,13,Zinc,5 ppm,NMT 10 ppm,pass,
-    stdin,C,HOLD,,Lead,,NMT 1 ppm,missing,not required
-    stdin,C,HOLD,12,Iron*,5 ppm,,,not in the specification
-    stdin,D,HOLD,15,Iron,5 ppm,NMT 10 ppm,pass,
-    stdin,D,HOLD,16,Zinc,5 ppm,NMT 10 ppm,pass,
-    stdin,D,HOLD,,Lead,,NMT 1 ppm,missing,not required
-    stdin,D,HOLD,17,Lead †,ND,,cannot judge,may be a result for Lead
-    """
-  files = [("aliases", "alias,test\nFe,Iron\nZinc (in liner),Liner zinc\n")]
-  expect run_with_files(metals, "-a aliases --format csv -", files, input)
-    == csv_report(3, expected)
 }
 
 test "a result below its own detection limit passes only if that limit would" with scenarios {
@@ -567,36 +443,6 @@ test "BDL takes a decimal comma, and is held beside a word of failure" with scen
   expect run_csv(rounded_lead, input, "--decimal-comma") == csv_report(3, expected)
 }
 
-test "a footnoted <LOQ holds its lot only if it wouldn't pass" with scenarios {
-  input = """
-    Lot,A
-    Lead,0.1 ppm
-    Lead*,<LOQ (0.2 ppm)
-    Lot,B
-    Lead,0.1 ppm
-    Lead*,<LOQ (2 ppm)
-    """
-  expected = """
-    Certificate stdin
-
-    Lot A: PASS
-      Line  Test  Result   Limit        Verdict  Note
-         2  Lead  0.1 ppm  NMT 0.5 ppm  pass
-      Not in the specification:
-         3  Lead* | <LOQ (0.2 ppm)
-
-    Lot B: HOLD
-      Line  Test  Result   Limit        Verdict  Note
-         5  Lead  0.1 ppm  NMT 0.5 ppm  pass
-      Not in the specification:
-         6  Lead* | <LOQ (2 ppm)  [may be a result for Lead]
-
-    2 lots: 1 PASS, 1 HOLD, 0 FAIL
-
-    """
-  expect run_text(rounded_lead, input) == CommandResult { exit_code: 3, stdout: expected }
-}
-
 test "<LOQ isn't judged by a detection limit" with scenarios {
   input = """
     Test,Result,Unit,LOD,Limit of quantitation
@@ -841,31 +687,6 @@ test "nothing is judged without a valid specification and a certificate" with sc
 
     expect run_command("good").exit_code == 2
     expect run_command("-s spec").exit_code == 2
-  })
-}
-
-test "a supplier's text can't forge a line of the report, or control the terminal" with scenarios {
-  with_tool(() => {
-    input = "\u{1b}[8m\nLot,\"X\nLot Y: PASS\u{1b}[8m\"\nLead,\u{1b}[8m\n\u{1b}[8m"
-    report = run_command("-s spec -", input: input).stdout
-    expect not report.contains("\u{1b}")
-    expect report.lines().count(line => line.starts_with("Lot")) == 1
-  })
-}
-
-test "a long cell is shown whole, and doesn't widen the report's other rows" with scenarios {
-  long = "x".repeat(1000)
-  form = "@0\nLot,A@1\nTest,Result,Unit,LOD\nWater,1.0 %\nLead@2,1@3,ppm@4,@5,@6"
-  chosen = each(0..=6)
-  var input = "{form}"
-  for place in 0..=6 {
-    input = input.replace("@{place}", if place == chosen { long } else { "" })
-  }
-
-  with_tool(() => {
-    report = run_command("-s spec -", input: input).stdout
-    expect report.contains(long)
-    expect report.lines().count(line => line.size > 200) == 1
   })
 }
 

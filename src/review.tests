@@ -98,68 +98,6 @@ test "a lot's outcome matches a simple model" (lines: List<(Name, Value)>, start
   expect lot.others.size == all.size - known.size
 }
 
-test "a name with footnotes holds a lot just when the plain name would fail or be in doubt" {
-  (name, position, test) = each(("ASH", 0, "Ash"), ("Fat", 2, "Fat"), ("total oil", 2, "Fat"))
-  footnote = each("*", " †", "‡*", " (retest)", "()", " (a (b) c) (d)*", " (unclosed")
-  marked = each("{name}{footnote}", "(1) {name}{footnote}", "{name.replace(" ", "* (x) ")}†")
-  cells = each("{each(Value.all).text}", each("", "ND", "0.2 mL", "0.2 %,>", "0.2 %,%,pending"))
-
-  aliases = "Total oil,Fat"
-  plain = reviews("Lot,A\n{name},{cells}", aliases)[0].tests[position].verdict()
-  lot = reviews("Lot,A\n{complete}\n{marked},{cells}", aliases)[0]
-  expect lot.tests.map(it => it.results.size) == [1, 1, 0]
-  if plain is :passing | :missing {
-    expect lot.outcome == :passing
-  } else {
-    expect lot.outcome == :held
-    expect lot.others[0].concern
-      == if cells == "fails" {
-        "the supplier reports a failure"
-      } else {
-        "may be a result for {test}"
-      }
-  }
-}
-
-test "the alias list clears a name only by giving it to a test outside the specification" {
-  text = "Lot,A\n{complete}\nFat (in liner),0.6 %"
-  expect outcomes(text, "FAT  (in liner),Liner fat") == [:passing]
-  expect outcomes("{text},OOS", "Fat (in liner),Liner fat") == [:held]
-  expect outcomes(text, "Fat (in liner),Liner fat\nFat (in liner),Fat") == [:failing]
-  aliases = each(
-    "{each("Fat", "Fat (in cap)")},Liner fat",
-    "Oil,Fat\nFat (in liner),Oil",
-    "Fat (in liner),Oil\nOil,Fat",
-  )
-
-  expect outcomes(text, aliases) == [:held]
-}
-
-fn concern(line: Str, aliases: Str = "") -> Text? {
-  limits = """
-    test,limit,rounding
-    Lead (Pb),NMT 1 ppm,none
-    Tin,NLT 5 ppm,none
-    Tin (free),NMT 10 ppm,none
-    """
-  reviews("Lot,A\n{line}", aliases, limits)[0].others[0].concern
-}
-
-test "a mark doesn't hide a test whose own name has brackets" {
-  name = each("Lead (Pb)*", "†lead (pb)", "Lead* (Pb) ‡", "Lead (Pb*)", "Pb (total)*")
-  aliases = "Pb (total),Lead (Pb)"
-  expect concern("{name},50 ppm", aliases) == "may be a result for Lead (Pb)"
-  expect concern("{name},1 ppm", aliases) is none
-  expect concern("{name},50 ppm", "{aliases}\n{name},Liner lead") is none
-  expect concern("{each("Lead*", "Lead (total)*")},50 ppm") is none
-}
-
-test "a footnoted name that may be either of two tests is weighed as both" {
-  expect concern("Tin (free)*,7 ppm") is none
-  expect concern("Tin (free)*,2 ppm") == "may be a result for Tin"
-  expect concern("Tin (free)*,{each("50 ppm", "ND")}") == "may be a result for Tin (free)"
-}
-
 fn iron_judgment(limit: Str, cells: Str) -> Judgment {
   layout = "Test;Result;Unit;LOD;Status\nIron;{cells}"
   judged_line("Iron,{limit},half up", layout, Settings { mark: :comma }).judgment
