@@ -1,5 +1,5 @@
 import csv
-import ./amount
+import ./supplier_limit_option { judged_beside }
 
 const standard_text = """
   test,limit,rounding,required
@@ -48,13 +48,13 @@ pub fn outcomes(text: Str, aliases: Str = "") -> List<Outcome> {
 }
 
 // Judges the first result under these headings, by a specification that has just this row.
-fn judged_line(row: Str, layout: Str, settings: Settings = Settings {}) -> JudgedLine {
+pub fn judged_line(row: Str, layout: Str, settings: Settings = Settings {}) -> JudgedLine {
   separator: csv.Separator = if layout.has(';') { ';' } else { ',' }
   lots = reviews("Lot: A\n{layout}", "", "test,limit,rounding\n{row}", separator, settings)
   lots[0].tests[0].results[0]
 }
 
-const with_their_limits = Settings { uses_supplier_limits: true }
+pub const with_their_limits = Settings { uses_supplier_limits: true }
 
 fn reviewed(lines: [(Name, Value)]) -> LotReview {
   reviews("Lot,A\n" + lines.map(((name, value)) => "{name.text},{value.text}\n").join(""))[0]
@@ -132,102 +132,6 @@ test "a detection limit that can't be used changes nothing, and none replaces a 
   expect iron_judgment("NMT 10 ppm", "0;ppm;50;OOS").reason == "another cell says that it failed"
 }
 
-// The cells are the supplier's limit, the result, its unit, a detection limit and a status.
-fn judged_beside(ours: Str, cells: Str, uses_supplier_limits: Bool = true) -> JudgedLine {
-  rounding = if amount.read(ours, :point) is none { "" } else { "half up" }
-  layout = "Test;Limit;Result;Unit;LOD;Status\nIron;{cells}"
-  judged_line("Iron,{ours},{rounding}", layout, Settings { mark: :comma, uses_supplier_limits })
-}
-
-const our_limits: List<Text> = ["NMT 10 ppm", "absent", "absent in 10 g", "text: white"]
-
-test "any word for compliance is judged as a bound, a range or an absence of theirs would be" {
-  word = each("Complies", "CONFORMS", "pass", "Passes test")
-  theirs = each("NMT 0,5", "< 50", "2 - 3", "20 min", "Absent", "ND", "ND (LOD 1)", "Negative/25g")
-  (ours, rest) = (each(our_limits), each("", "ppm", "ppm;50", "ppm;;Pending"))
-  as_result = judged_beside(ours, ";{theirs};{rest}")
-  if finding.read(as_result.line.reported, :comma) is :unreadable { return }
-  judged = judged_beside(ours, "{theirs};{word};{rest}")
-  is_minutes = theirs == "20 min" and rest == ""
-  expect judged.is_by_supplier_limit == not is_minutes
-  expect is_minutes or judged.judgment == as_result.judgment
-}
-
-test "a limit that's blank or a single number changes nothing, and words only meet words" {
-  (ours, unit) = (each(our_limits), each("", "ppm", "/25 g"))
-  nothing = each("", "-", "n/a", "Not tested", if unit == "/25 g" { "" } else { "5" })
-  words = if ours == "text: white" { "" } else { each("Report", "Positive", "Complies", "NMT 0.5") }
-  cells = "{each(nothing, words)};Complies;{unit}"
-  expect judged_beside(ours, cells) == judged_beside(ours, cells, false)
-}
-
-test "a word for compliance meets a text limit if the supplier's has the same words" {
-  words = each("White to cream", "Positive", "NMT 5 %")
-  expect judged_beside("text: {words}", "{words};Conforms").judgment.verdict == :passing
-  expect judged_beside("text: {words}", "Off {words};Conforms").judgment.verdict == :unjudgeable
-}
-
-test "their limit in a unit that we don't know meets ours in the same unit" {
-  expect judged_beside("NMT 2 mg KOH/g", "2 max;Complies;mg KOH/g").judgment.verdict == :passing
-  expect judged_beside("NMT 2 mg KOH/g", "2 max;Complies;as oleic").judgment.verdict == :unjudgeable
-}
-
-test "our limit complies is judged as it is without the option" {
-  cells = "{each("NMT 5", "Absent", "Positive", "Fails")};Complies;{each("", "ppm", "/25 g")}"
-  expect judged_beside("complies", cells) == judged_beside("complies", cells, false)
-}
-
-fn is_outside(ours: Str, cells: Str) -> Bool {
-  (judged, before) = (judged_beside(ours, cells), judged_beside(ours, cells, false))
-  expect before.judgment.verdict == :passing
-  if judged == before { return false }
-  expect judged.judgment == cannot_judge("outside the supplier's own limit")
-  true
-}
-
-test "their limit has its own unit, the line's or the result's" {
-  expect is_outside("NLT 95.0 %", each("98,0 min;97,9;%", "98,0 min;97,9 %", "980 mg/g min;97,9 %"))
-  expect not is_outside("NLT 95.0 %", each("98,0 min;97,95 %", "980 mg/g min;97,95 %"))
-  expect not is_outside("NLT 95.0 %", each("NLT 98 min;97,9 %", "NLT 990 mg/g;97,9;%"))
-  expect not is_outside("NMT 15 min", "14 min;12 min")
-  expect is_outside("NMT 15 min", "10 max;12 min")
-}
-
-test "a coarse number is compared with their limit as it's written" {
-  expect is_outside("NMT 10.0 ppm", "NLT 5,3;5 ppm")
-  expect not is_outside("NMT 10.0 ppm", "NLT 5,0;5 ppm")
-}
-
-test "any amount may be outside their limit, but only a bound or a range is a limit" {
-  expect is_outside("NMT 10 ppm", "2 to 8;{each("< 1 ppm", "1 ppm max", "ND (LOD 1 ppm)")}")
-  expect is_outside("text: 5 %", "NMT 3;5 %")
-  expect is_outside("NMT 10 ppm", "{each("7 to 4", "-5 to -1")};< 9 ppm")
-  expect not is_outside(
-    "NMT 10 ppm",
-    "{each("", "2", "Report", "Not detected")};5;ppm;{each("", "1")}",
-  )
-}
-
-test "the option changes no other kind of result, except to hold one that passes" {
-  theirs = each("", "NMT 5", "NMT 50", "NLT 20", "Absent", "white", "Fails")
-  result = each("", "7", "15", "< 20", "ND", "Absent in 10 g", "Present", "white", "Fails", "OK")
-  cells = "{theirs};{result};{each("", "ppm", "ppm;50", "ppm;;OOS", "ppm;;>")}"
-  ours = each(our_limits)
-  before = judged_beside(ours, cells, false)
-  if before.judgment.verdict is :passing {
-    expect is_outside(ours, cells) == (result == "7" and theirs is "NMT 5" | "NLT 20")
-  } else {
-    expect judged_beside(ours, cells) == before
-  }
-}
-
-test "a test that needs a figure, or a footnoted one, is also held outside their limit" {
-  limits = "test,limit,rounding,figure\nIron,NMT 10 ppm,none,yes"
-  text = "Lot,A\nTest,Limit,Result\nIron,,1 ppm\n{each("Iron", "Iron*")},NMT 5,7 ppm"
-  expect reviews(text, limits: limits, settings: with_their_limits)[0].outcome == :held
-  expect reviews(text, limits: limits)[0].outcome == :passing
-}
-
 test "every other reason to hold a line applies to a result such as <LOQ" {
   (cells, reason) = each(
     (";<LOQ (1);ppm;1;OOS", "another cell says that it failed"),
@@ -236,17 +140,6 @@ test "every other reason to hold a line applies to a result such as <LOQ" {
     ("2 to 8;<LOQ (1);ppm;1", "outside the supplier's own limit"),
   )
   expect judged_beside("NMT 10 ppm", cells).judgment == cannot_judge(reason)
-}
-
-test "their limit of BDL is used as their ND is" {
-  (ours, rest) = (each(our_limits), each("ppm;1", "ppm;50", "mg/L;1"))
-  result = each("Complies", "5")
-  expect judged_beside(ours, "BDL;{result};{rest}").judgment
-    == judged_beside(ours, "ND;{result};{rest}").judgment
-  expect judged_beside("NMT 10 ppm", "{each("BDL", "<LOQ")};Complies;ppm").judgment
-    == cannot_judge("no detection limit is given")
-  expect judged_beside(ours, "<LOQ (1);5;{rest}").judgment
-    == judged_beside(ours, "ND;5;{rest}").judgment
 }
 
 // The cells are the result, its unit, and the figures under LOD and LOQ.
@@ -276,13 +169,6 @@ test "showing the LOQ doesn't change which text limits are met" {
   expect judged_line("Lead,text: <LOQ,none", layout, with_their_limits).judgment.verdict == :passing
   expect judged_line("Lead,text: <LOQ (LOQ 2),none", layout, with_their_limits).judgment.verdict
     == :unjudgeable
-}
-
-test "a detection limit doesn't release a <LOQ that's outside the supplier's own limit" {
-  (limit, cells) = each(("NMT 10 ppm", "ppm,<LOQ,1,3"), ("text: <LOQ (LOD 1)", ",<LOQ (LOD 1)"))
-  layout = "Test,Limit,Unit,Result,LOQ,LOD\nLead,2 to 8,{cells}"
-  expect judged_line("Lead,{limit},none", layout, with_their_limits).judgment
-    == cannot_judge("outside the supplier's own limit")
 }
 
 table OwnLabel | text: Str           | is_loq: Bool {
