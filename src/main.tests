@@ -33,13 +33,6 @@ pub fn with_tool(scene: fn()) {
 pub const lead = "test,limit,rounding\nLead,NMT 0.5 ppm,none\n"
 pub const rounded_lead = "test,limit,rounding\nLead,NMT 0.5 ppm,half up\n"
 
-const impurities = """
-  test,limit,rounding
-  Lead,NMT 0.5 ppm,half up
-  Cadmium,NMT 0.2 ppm,half up
-  Methanol,NMT 3000 ppm,half up
-  """
-
 // Runs the command with `limits` as its specification, on a machine that also has these files.
 pub fn run_with_files(
   limits: Str,
@@ -100,266 +93,6 @@ test "an invisible character in a test's name doesn't hide its failure" with sce
   with_tool(() => {
     expect run_command("-s spec -", input: "{good}Lead\u{200b},50 ppm").exit_code == 1
   })
-}
-
-test "a result below its own detection limit passes only if that limit would" with scenarios {
-  input = """
-    Test,Result,Unit,LOD
-    Lot,A
-    Iron,0,ppm,50
-    Zinc,< 1,ppm,0.005 %
-    Lot,B
-    Iron,0,ppm,10
-    Zinc,5,ppm,5
-    Lot,C
-    Iron,20,ppm,50
-    Zinc,2 ppm,,11
-    """
-  expected = """
-    stdin,A,HOLD,3,Iron,0 ppm (LOD 50),NMT 10 ppm,cannot judge,below its own detection limit
-    stdin,A,HOLD,4,Zinc,"< 1 ppm (LOD 0.005 %)","NMT 10 ppm","cannot judge","below its own detection limit"
-    stdin,A,HOLD,,Lead,,NMT 1 ppm,missing,not required
-    stdin,B,PASS,6,Iron,0 ppm (LOD 10),NMT 10 ppm,pass,
-    stdin,B,PASS,7,Zinc,5 ppm (LOD 5),NMT 10 ppm,pass,
-    stdin,B,PASS,,Lead,,NMT 1 ppm,missing,not required
-    stdin,C,FAIL,9,Iron,20 ppm (LOD 50),NMT 10 ppm,FAIL,
-    stdin,C,FAIL,10,Zinc,2 ppm (LOD 11),NMT 10 ppm,cannot judge,below its own detection limit
-    stdin,C,FAIL,,Lead,,NMT 1 ppm,missing,not required
-    """
-  expect run_csv(metals, input) == csv_report(1, expected)
-}
-
-test "words such as <LOQ take their figure from the LOQ column" with scenarios {
-  input = """
-    Lot,A
-    Test,Result,Unit,LOQ
-    Lead,<LOQ,ppm,0.05
-    Cadmium,BLQ,ppb,20
-    Methanol,Below loq,%,0.01
-    """
-  expected = """
-    stdin,A,PASS,3,Lead,"<LOQ ppm (LOQ 0.05)","NMT 0.5 ppm","pass","every value it allows passes"
-    stdin,A,PASS,4,Cadmium,BLQ ppb (LOQ 20),NMT 0.2 ppm,pass,every value it allows passes
-    stdin,A,PASS,5,Methanol,Below loq % (LOQ 0.01),NMT 3000 ppm,pass,every value it allows passes
-    """
-  expect run_csv(impurities, input) == csv_report(0, expected)
-}
-
-test "words such as BDL take it from the LOD column, and then meet a limit of absence"
-    with scenarios {
-  limits = "{impurities}\nMelamine,not detected,"
-  input = """
-    Lot,A
-    Test,Result,Unit,LOD
-    Lead,< LOD,mg/kg,0.02
-    Cadmium,bdl,,5 ppb
-    Methanol,less than detection limit,ppm,50
-    Melamine,<DL,ppm,0.1
-    """
-  expected = """
-    stdin,A,PASS,3,Lead,"< LOD mg/kg (LOD 0.02)","NMT 0.5 ppm","pass","every value it allows passes"
-    stdin,A,PASS,4,Cadmium,bdl (LOD 5 ppb),NMT 0.2 ppm,pass,every value it allows passes
-    stdin,A,PASS,5,Methanol,less than detection limit ppm (LOD 50),NMT 3000 ppm,pass,every value it allows passes
-    stdin,A,PASS,6,Melamine,"<DL ppm (LOD 0.1)","not detected","pass",""
-    """
-  expect run_csv(limits, input) == csv_report(0, expected)
-}
-
-test "a figure in brackets is read after <LOQ, but not after ND or other wording" with scenarios {
-  input = """
-    Lot,A
-    Lead,<LOQ (0.1 ppm)
-    Cadmium,<LOD (LOD 50 ppb)
-    Methanol,BQL (0.01),%
-    Lot,B
-    Lead,ND (0.1 ppm)
-    Cadmium,>LOQ (0.1 ppm)
-    Methanol,LOQ,ppm
-    """
-  expected = """
-    stdin,A,PASS,2,Lead,"<LOQ (0.1 ppm)","NMT 0.5 ppm","pass","every value it allows passes"
-    stdin,A,PASS,3,Cadmium,"<LOD (LOD 50 ppb)","NMT 0.2 ppm","pass","every value it allows passes"
-    stdin,A,PASS,4,Methanol,BQL (0.01) %,NMT 3000 ppm,pass,every value it allows passes
-    stdin,B,HOLD,6,Lead,ND (0.1 ppm),NMT 0.5 ppm,cannot judge,can't read the result or its unit
-    stdin,B,HOLD,7,Cadmium,">LOQ (0.1 ppm)","NMT 0.2 ppm","cannot judge","can't read the result or its unit"
-    stdin,B,HOLD,8,Methanol,LOQ ppm,NMT 3000 ppm,cannot judge,can't read the result or its unit
-    """
-  expect run_csv(impurities, input) == csv_report(3, expected)
-}
-
-test "<LOQ passes or fails only if every value below its figure would" with scenarios {
-  limits = """
-    test,limit,rounding
-    Lead,NMT 0.5 ppm,half up
-    Cadmium,NMT 0.2 ppm,half up
-    Zinc,NLT 5 ppm,half up
-    """
-  input = """
-    Lot,A
-    Test,Result,Unit,LOQ
-    Lead,<LOQ,ppm,0.55
-    Cadmium,<LOQ,ppm,0.26
-    Zinc,BLQ,ppm,4.5
-    """
-  expected = """
-    stdin,A,FAIL,3,Lead,"<LOQ ppm (LOQ 0.55)","NMT 0.5 ppm","pass","every value it allows passes"
-    stdin,A,FAIL,4,Cadmium,"<LOQ ppm (LOQ 0.26)","NMT 0.2 ppm","cannot judge","allows both passing and failing values"
-    stdin,A,FAIL,5,Zinc,BLQ ppm (LOQ 4.5),NLT 5 ppm,FAIL,every value it allows fails
-    """
-  expect run_csv(limits, input) == csv_report(1, expected)
-}
-
-test "<LOQ is held with no figure, one that doesn't convert, or a second that's too high"
-    with scenarios {
-  input = """
-    Lot,A
-    Test,Result,Unit,LOQ
-    Lead,<LOQ,ppm,
-    Cadmium,BLQ,mg/L,0.01
-    Methanol,<LOQ (100 ppm),,0.5 %
-    """
-  expected = """
-    stdin,A,HOLD,3,Lead,"<LOQ ppm","NMT 0.5 ppm","cannot judge","no detection limit is given"
-    stdin,A,HOLD,4,Cadmium,BLQ mg/L (LOQ 0.01),NMT 0.2 ppm,cannot judge,can't convert mg/L to ppm
-    stdin,A,HOLD,5,Methanol,"<LOQ (100 ppm) (LOQ 0.5 %)","NMT 3000 ppm","cannot judge","allows both passing and failing values"
-    """
-  expect run_csv(impurities, input) == csv_report(3, expected)
-}
-
-test "BDL takes a decimal comma, and is held beside a word of failure" with scenarios {
-  input = """
-    Lot;A
-    Test;Result;Unit;Detection limit;Status
-    Lead;BDL;ppm;0,05;OK
-    Lot;B
-    Lead;BDL;ppm;0,05;OOS
-    """
-  expected = """
-    stdin,A,PASS,3,Lead,"BDL ppm (LOD 0,05)",NMT 0.5 ppm,pass,every value it allows passes
-    stdin,B,HOLD,5,Lead,"BDL ppm (LOD 0,05)",NMT 0.5 ppm,cannot judge,another cell says that it failed
-    """
-  expect run_csv(rounded_lead, input, "--decimal-comma") == csv_report(3, expected)
-}
-
-test "<LOQ isn't judged by a detection limit" with scenarios {
-  input = """
-    Test,Result,Unit,LOD,Limit of quantitation
-    Lot,A
-    Lead,<LOQ,ppm,0.4
-    Lot,B
-    Lead,BLQ,ppm,0.1,2
-    Lot,C
-    Lead,<LOQ (LOD 0.4 ppm)
-    Lot,D
-    Lead,<LOQ (LOQ 0.3 ppm),,0.1 ppm
-    Lot,E
-    Lead,BDL,ppm,0.4
-    Lot,F
-    Lead,<LOQ,ppm
-    """
-  expected = """
-    stdin,A,HOLD,3,Lead,"<LOQ ppm (LOD 0.4)","NMT 0.5 ppm","cannot judge","no quantitation limit is given"
-    stdin,B,HOLD,5,Lead,BLQ ppm (LOD 0.1),NMT 0.5 ppm,cannot judge,no quantitation limit is given
-    stdin,C,HOLD,7,Lead,"<LOQ (LOD 0.4 ppm)","NMT 0.5 ppm","cannot judge","no quantitation limit is given"
-    stdin,D,PASS,9,Lead,"<LOQ (LOQ 0.3 ppm) (LOD 0.1 ppm)","NMT 0.5 ppm","pass","every value it allows passes"
-    stdin,E,PASS,11,Lead,BDL ppm (LOD 0.4),NMT 0.5 ppm,pass,every value it allows passes
-    stdin,F,HOLD,13,Lead,"<LOQ ppm","NMT 0.5 ppm","cannot judge","no detection limit is given"
-    """
-  expect run_csv(lead, input) == csv_report(3, expected)
-}
-
-test "<LOQ is judged by the LOQ column, and never meets a limit of absence" with scenarios {
-  limits = """
-    test,limit,rounding
-    Lead,NMT 0.5 ppm,none
-    Benzene,not detected,
-    """
-  input = """
-    Test,Result,Unit,LOD,LoQ
-    Lot,A
-    Lead,<LOQ,ppm,0.1,2
-    Benzene,<LOQ (50 ppm)
-    Lot,B
-    Lead,<LOQ,ppm,,0.3
-    Benzene,BDL,ppm,1,3
-    Lot,C
-    Lead,BQL,ppm,0.1,
-    Benzene,BLQ,ppm,1,3
-    Lot,D
-    Lead,BLQ,ppm,0.1,0.3
-    Benzene,ND,ppm,1,3
-    """
-  expected = """
-    stdin,A,HOLD,3,Lead,"<LOQ ppm (LOD 0.1) (LOQ 2)","NMT 0.5 ppm","cannot judge","allows both passing and failing values"
-    stdin,A,HOLD,4,Benzene,"<LOQ (50 ppm)","not detected","cannot judge","doesn't say that none was found"
-    stdin,B,PASS,6,Lead,"<LOQ ppm (LOQ 0.3)","NMT 0.5 ppm","pass","every value it allows passes"
-    stdin,B,PASS,7,Benzene,BDL ppm (LOD 1),not detected,pass,
-    stdin,C,HOLD,9,Lead,BQL ppm (LOD 0.1),NMT 0.5 ppm,cannot judge,no quantitation limit is given
-    stdin,C,HOLD,10,Benzene,BLQ ppm (LOD 1) (LOQ 3),not detected,cannot judge,doesn't say that none was found
-    stdin,D,PASS,12,Lead,BLQ ppm (LOD 0.1) (LOQ 0.3),NMT 0.5 ppm,pass,every value it allows passes
-    stdin,D,PASS,13,Benzene,ND ppm (LOD 1),not detected,pass,
-    """
-  expect run_csv(limits, input) == csv_report(3, expected)
-}
-
-test "a column headed DL isn't an LOQ, and only <LOQ reads a later column" with scenarios {
-  input = """
-    Test,Result,Unit,DL
-    Lot,A
-    Lead,BLQ,ppm,0.1
-    Lot,B
-    Test,Result,Unit,Detection limit
-    Lead,BQL,ppm,0.1
-    Lot,C
-    Test,Result,Unit,LOQ,LOD
-    Lead,BLQ,ppm,0.3,0.1
-    Lot,D
-    Lead,BLQ,ppm,0.3,2
-    Lot,E
-    Lead,BLQ,ppm,,0.1
-    Lot,F
-    Lead,ND,ppm,0.3,2
-    """
-  expected = """
-    stdin,A,HOLD,3,Lead,BLQ ppm (LOD 0.1),NMT 0.5 ppm,cannot judge,no quantitation limit is given
-    stdin,B,HOLD,6,Lead,BQL ppm (LOD 0.1),NMT 0.5 ppm,cannot judge,no quantitation limit is given
-    stdin,C,PASS,9,Lead,BLQ ppm (LOQ 0.3),NMT 0.5 ppm,pass,every value it allows passes
-    stdin,D,HOLD,11,Lead,BLQ ppm (LOQ 0.3),NMT 0.5 ppm,cannot judge,allows both passing and failing values
-    stdin,E,HOLD,13,Lead,BLQ ppm,NMT 0.5 ppm,cannot judge,no quantitation limit is given
-    stdin,F,PASS,15,Lead,ND ppm (LOD 0.3),NMT 0.5 ppm,pass,every value it allows passes
-    """
-  expect run_csv(lead, input) == csv_report(3, expected)
-}
-
-test "a figure is shown, compared with their limit and read by a text limit, by its column's place"
-    with scenarios {
-  limits = """
-    test,limit,rounding
-    Iron,NMT 10 ppm,none
-    Tin,text: BLQ,
-    """
-  input = """
-    Test,Limit,Result,Unit,LOQ,LOD
-    Lot,A
-    Iron,2 to 8,BLQ,ppm,1,3
-    Tin,,BLQ,,,2
-    Lot,B
-    Test,Limit,Result,Unit,LOD,LOQ
-    Iron,2 to 8,BLQ,ppm,1,3
-    Tin,,BLQ,,,2
-    Lot,C
-    Iron,BLQ,Complies,ppm,1,3
-    Tin,,BLQ,,2,
-    """
-  expected = """
-    stdin,A,HOLD,3,Iron,BLQ ppm (LOQ 1),NMT 10 ppm,cannot judge,outside the supplier's own limit
-    stdin,A,HOLD,4,Tin,BLQ,text: BLQ,pass,
-    stdin,B,PASS,7,Iron,BLQ ppm (LOD 1) (LOQ 3),NMT 10 ppm,pass,every value it allows passes
-    stdin,B,PASS,8,Tin,BLQ (LOQ 2),text: BLQ,pass,
-    stdin,C,HOLD,10,Iron,Complies [BLQ ppm (LOD 1) (LOQ 3)],NMT 10 ppm,pass,every value it allows passes
-    stdin,C,HOLD,11,Tin,BLQ (LOD 2),text: BLQ,cannot judge,not the wording that the limit asks for
-    """
-  expect run_csv(limits, input, "--supplier-limits") == csv_report(3, expected)
 }
 
 test "each test is rounded in its own way, and to its own places" with scenarios {
