@@ -1,3 +1,5 @@
+// Other tests of reading a certificate use these helpers too.
+
 pub fn read_text(text: Str) -> Certificate {
   read(text, none, name => name is "pH" | "Lead" | "Batch uniformity")
 }
@@ -13,6 +15,23 @@ pub fn outline(text: Str) -> Text {
       "{lot.id}: {lines.join(", ")}"
     })
     .join("; ")
+}
+
+pub table Column | heading: Str | other_heading: Str {
+  name           | "Test"       | "PARAMETER"
+  value          | "Result"     | "found"
+  unit           | "Unit"       | "UoM"
+  detection      | "LOD"        | "Detection  limit"
+  limit          | "Limit"      | "Specification"
+  method         | "Method"     | "Remarks"
+}
+
+// Returns the chosen columns in order, and then any of the needed ones that they lack.
+pub fn layout_of(chosen: [Column], needed: [Column]) -> List<Column> {
+  var columns = List<Column>()
+  for column in chosen { columns.push_unique(column) }
+  for column in needed { columns.push_unique(column) }
+  columns
 }
 
 test "lines belong to the lot above them, whatever the separator" {
@@ -45,15 +64,6 @@ test "a layout that could be misread is refused" {
 
 // The rest writes a certificate from a plan, and checks that reading it gives the plan back. Each
 // cell holds its own line's number, so one that's taken from the wrong place can't go unnoticed.
-pub table Column | heading: Str | other_heading: Str {
-  name           | "Test"       | "PARAMETER"
-  value          | "Result"     | "found"
-  unit           | "Unit"       | "UoM"
-  detection      | "LOD"        | "Detection  limit"
-  limit          | "Limit"      | "Specification"
-  method         | "Method"     | "Remarks"
-}
-
 table LotName | id: Str {
   first       | "A1"
   longer      | "A10"
@@ -172,12 +182,4 @@ test "any layout gives each lot its own lines, and each line its own cells" (
         + "/{line.supplier_limit}"
     })
   }
-}
-
-// Returns the chosen columns in order, and then any of the needed ones that they lack.
-pub fn layout_of(chosen: [Column], needed: [Column]) -> List<Column> {
-  var columns = List<Column>()
-  for column in chosen { columns.push_unique(column) }
-  for column in needed { columns.push_unique(column) }
-  columns
 }

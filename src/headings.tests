@@ -50,7 +50,7 @@ test "three LOQ columns are refused, but remarks and headings that are only abou
     == csv_report(2, expected, ["a.csv:2: two columns have the same meaning"])
 }
 
-// A second column of results is refused, however it is headed.
+// These are about a second column of results.
 
 test "a second column of results isn't ignored" {
   second = each("Result 2", "Value #2", "Results (2)", "Retest", "Retest result", "Repeat result")
@@ -129,7 +129,7 @@ test "a second column of results refuses its certificate, but one that's only ab
     ])
 }
 
-// So are headings in other words that move the results.
+// These are about headings in other words, which may move the results.
 
 test "the supplier's limits aren't read as results under headings that we don't know" {
   limit = each(

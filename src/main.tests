@@ -1,4 +1,5 @@
-// These tests run the real main on a simulated machine.
+// These tests run the real main on a simulated machine. So do those in other files that are marked
+// `with scenarios`, through the helpers here.
 import decimal
 import server/scenarios { CommandResult, run_command, start_command, write_file }
 
@@ -17,6 +18,9 @@ pub const metals = """
   """
 
 pub const iron = "test,limit,rounding\nIron,NMT 10 ppm,half up\n"
+pub const lead = "test,limit,rounding\nLead,NMT 0.5 ppm,none\n"
+pub const rounded_lead = "test,limit,rounding\nLead,NMT 0.5 ppm,half up\n"
+
 pub const good = "Lot,A\nWater,15.04,%\nLead,less than 0.0001 percent\n"
 
 pub fn with_tool(scene: fn()) {
@@ -29,9 +33,6 @@ pub fn with_tool(scene: fn()) {
   ]
   scenarios.run(main, autostart: false, files: files.map(x => (x.0, x.1.bytes)), scene)
 }
-
-pub const lead = "test,limit,rounding\nLead,NMT 0.5 ppm,none\n"
-pub const rounded_lead = "test,limit,rounding\nLead,NMT 0.5 ppm,half up\n"
 
 // Runs the command with `limits` as its specification, on a machine that also has these files.
 pub fn run_with_files(

@@ -1,3 +1,4 @@
+// Other tests of a lot's outcome use these helpers too.
 import csv
 
 const standard_text = """
