@@ -1,17 +1,87 @@
 # certcheck
 
-Reads suppliers' test certificates and judges each lot against the buyer's specification. Each test
-**passes**, **fails**, is **missing** or **can't be judged**. A lot is FAIL if any result fails, HOLD
-if a result can't be judged or a required test is missing, and otherwise PASS. A line that names no
-known test also holds its lot if it reports a failure, as `Result,Rejected` does, or if it may be a bad
-result behind a footnote, such as `Lead*,50,ppm`.
+Before a drugmaker accepts a drum of starch, someone has to check the supplier's certificate of test
+results against the buyer's own specification. certcheck does that for certificates in CSV or a
+similar form. It converts units, rounds as the specification says, and tells you whether to accept
+each lot, which is one batch of the material.
+
+Laboratories write in a shorthand, which this page uses too:
+
+| They write | It means |
+|-|-|
+| NMT, NLT | Not more than, and not less than. |
+| LOD, DL | The limit of detection, which is the least that the method can notice. |
+| LOQ | The limit of quantitation, which is the least that the method can measure. |
+| ND, BDL | Not detected, and below the detection limit. |
+| <LOQ, BLQ, BQL | Below the limit of quantitation, so there may be a trace. |
+| OOS | Out of specification. |
+
+## An example
+You write a specification for each material. This one is examples/starch-spec.csv:
+
+```
+test,limit,rounding,required
+Identification,complies,,yes
+pH,4.0 to 7.0,half up,yes
+Loss on drying,NMT 15.0 %,half up,yes
+Sulfated ash,NMT 0.6 %,half up,yes
+Iron,NMT 10 ppm,half up,yes
+Salmonella,absent in 10 g,,yes
+Lead,NMT 0.5 ppm,none,no
+```
+
+Suppliers have their own names for tests, so examples/aliases.csv says which of yours they mean:
+
+```
+alias,test
+Moisture,Loss on drying
+Residue on ignition,Sulfated ash
+Fe,Iron
+```
+
+The supplier sends examples/certificate.csv, which covers two lots:
+
+```
+Supplier,Northfield Starch
+Test,Result,Unit
+Lot,MS-2611
+Identification,Conforms
+pH,5.6
+Moisture,15.04,%
+Residue on ignition,less than 0.05 percent
+Fe,0.0004,%
+Salmonella,Absent in 25 g
+Lead,not detected (LOD 0.1 mg/kg)
+Lot,MS-2612
+Identification,Conforms
+pH,7
+Moisture,12.1,%
+Residue on ignition,0.2,%
+Fe,< 0.002,%
+Whiteness,94
+```
+
+Build the program and run it, from this folder:
 
     stet build -o tmp/certcheck
     tmp/certcheck --spec examples/starch-spec.csv --aliases examples/aliases.csv examples/certificate.csv
 
-That report ends:
+It prints this report, and exits with 3:
 
 ```
+Certificate examples/certificate.csv
+  Supplier | Northfield Starch
+
+Lot MS-2611: PASS
+  Line  Test            Result                        Limit           Verdict  Note
+     4  Identification  Conforms                      complies        pass
+     5  pH              5.6                           4.0 to 7.0      pass
+     6  Loss on drying  15.04 %                       NMT 15.0 %      pass     rounds to 15.0 %
+     7  Sulfated ash    less than 0.05 percent        NMT 0.6 %       pass     every value it allows passes
+     8  Iron            0.0004 %                      NMT 10 ppm      pass     is 4 ppm
+     9  Salmonella      Absent in 25 g                absent in 10 g  pass
+    10  Lead            not detected (LOD 0.1 mg/kg)  NMT 0.5 ppm     pass     every value it allows passes
+
 Lot MS-2612: HOLD
   Line  Test            Result     Limit           Verdict       Note
     12  Identification  Conforms   complies        pass
@@ -27,23 +97,22 @@ Lot MS-2612: HOLD
 2 lots: 1 PASS, 1 HOLD, 0 FAIL
 ```
 
+The second lot is held for three reasons. A pH of 7 may have been 7.4 before the supplier rounded it.
+Less than 0.002 % of iron may be nearly 20 ppm, which is twice the limit. And it has no test for Salmonella.
+
+## Reading the report
+Each test **passes**, **fails**, is **missing** or **can't be judged**. A lot is FAIL if any result fails.
+It's HOLD, which means that a person should look at it, if a result can't be judged or a required test is
+missing. A line that names no known test also holds its lot if it reports a failure, as `Result,Rejected`
+does, or if it may be a bad result behind a footnote, such as `Lead*,50,ppm`. Any other lot is PASS, but
+read the [limits](#limits) before you rely on that.
+
 Name any number of certificates, or `-` for standard input. `--format csv` writes the report for a
 spreadsheet. The exit code is 2 if a file or an option is refused, or else 1 if any lot fails, 3 if
 any is held, and 0 if all pass.
 
-## The supplier's own limits
-With `--supplier-limits`, a certificate's column of limits is used too. That's Specification, Limit,
-Requirement or the like, or Min and Max, but never Typical.
-
-- A word for compliance is judged as if their limit were the result, and is shown with it, as in
-  `Complies [NMT 10 ppm]`. That doesn't apply to our limit `complies`, or to a test that needs a `figure`.
-- A result that meets our limit can't be judged if it's outside theirs.
-
-Suppliers round before they compare, so their `NMT 10` allows anything below 10.5. It meets our
-`NMT 10 ppm` rounded half up, but not our `NMT 10.0 ppm`.
-
 ## The files
-All are UTF-8, with commas, semicolons, tabs or bars between cells. examples/ has one of each.
+All of the files are UTF-8, with commas, semicolons, tabs or bars between cells.
 
 **A specification** covers one material, and has these columns:
 
@@ -64,24 +133,34 @@ as in `Zinc (in liner),Liner zinc`.
 **A certificate** has a header for each lot, such as `Lot,A123` or `Batch No.: A123`, and then its
 lines of test, result and optional unit. For any other order, or more columns, it needs a row of
 headings with `Test` and `Result`, and perhaps `Unit` and `LOD`. Use `--decimal-comma` if it writes
-0,05, and `--delimiter` if its separator is guessed wrongly. A result may be:
+0,05, and `--delimiter` if its separator is guessed wrongly. A result has one of these forms:
 
-- a number: `12.4 %`, `-52.5`, `1.2 x 10^2 CFU/g`
-- a bound or a range: `less than 0.05 percent`, `≤ 5 ppm`, `NLT 98.0 %`, `0.1 max`, `98.0 % min`,
-  `5.2 - 5.6`. But min is minutes, unless the number has a unit that converts.
-- an absence: `not detected`, `ND (LOD 0.1 ppm)`, `absent in 25 g`. It can meet a numeric limit only
-  if it gives a detection limit, and then counts as less than that.
-- below a limit of the method: `<LOQ`, `less than LOD`, `below detection limit`, `<DL`, `BLQ`, `BQL`, `BDL`.
-  It counts as less than its line's figure, which is in the LOD or LOQ column or follows the words, as in
-  `<LOQ (0.1 ppm)` or `<LOD (LOD 50 ppb)`. The highest counts, and with none it can't be judged. `<LOQ`, `BLQ`
-  and `BQL` need an LOQ, in their own cell or under the heading `LOQ`, and never meet a limit of absence.
-- a word: `complies`, `does not comply`, `present`, `not tested`
+- It may be a number, such as `12.4 %`, `-52.5` or `1.2 x 10^2 CFU/g`.
+- It may be a bound or a range, such as `less than 0.05 percent`, `≤ 5 ppm`, `NLT 98.0 %`, `0.1 max`,
+  `98.0 % min` or `5.2 - 5.6`. But min means minutes, unless the number has a unit that converts.
+- It may be an absence, such as `not detected`, `ND (LOD 0.1 ppm)` or `absent in 25 g`. That can meet a
+  numeric limit only if its line gives a detection limit, and then counts as less than that.
+- It may be below a limit of the method, as `<LOQ`, `less than LOD`, `below detection limit` and `BDL` are.
+  That counts as less than the figure in the LOD or LOQ column, or after the words, as in `<LOQ (0.1 ppm)`.
+  `<LOQ`, `BLQ` and `BQL` need an LOQ, and never meet a limit of absence.
+- It may be a word, such as `complies`, `does not comply`, `present` or `not tested`.
 
 **Units** convert within one kind: %, ppm, ppb, mg/kg and the like; mass per volume; metric masses,
 volumes and lengths; CFU or EU per mass or volume; viscosity; conductivity; and molarity. Any other
 unit, such as `mg KOH/g`, has to be spelled just as in the specification.
 
 NOTES.md has the finer rules.
+
+## The supplier's own limits
+With `--supplier-limits`, a certificate's column of limits is used too. That's Specification, Limit,
+Requirement or the like, or Min and Max, but never Typical.
+
+- A word for compliance is judged as if their limit were the result, and is shown with it, as in
+  `Complies [NMT 10 ppm]`. That doesn't apply to our limit `complies`, or to a test that needs a `figure`.
+- A result that meets our limit can't be judged if it's outside theirs.
+
+Suppliers round before they compare, so their `NMT 10` allows anything below 10.5. It meets our
+`NMT 10 ppm` rounded half up, but not our `NMT 10.0 ppm`.
 
 ## What's proved
 Each step below is proved for any input, given what the step before it read. The few lines that pass
