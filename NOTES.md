@@ -21,7 +21,8 @@
 12. A result such as "<LOQ" or "BDL" meets a numeric limit only by a figure on its line, in a unit that
     converts. "<LOQ" needs an LOQ, below which every value would pass, and never meets a limit of absence.
 
-Rules 4, 7 and 9 are known to break. The [limits in README.md](README.md#limits) say where.
+Rules 4, 7 and 9 are known to break. The [limits in README.md](README.md#limits) say where: numbers 4, 5 and
+8 to 14 for rule 4, numbers 1, 5 and 12 for rule 7, and numbers 2 and 3 for rule 9.
 
 ## Other rules
 **Numbers and units**
@@ -50,13 +51,13 @@ Rules 4, 7 and 9 are known to break. The [limits in README.md](README.md#limits)
   unit and its first column for an LOD or an LOQ, which is written as `(LOD 2)` whatever its heading.
 - A blank, a dash, "n/a", "pending" or "not tested" is missing, even beside a passing result. But if the
   unit's cell then holds a number or a failure, the line can't be judged.
-- The worst of a test's results counts, and an optional test that's reported counts as any other does.
+- The worst of a test's results counts. An optional test stops a lot if it fails or can't be judged.
 - A rejection is a whole cell such as "fail", "OOS" or "rejected". Hyphens, dashes, spaces, *, † and ‡ don't
   matter in it, and "specification" may be "spec" or plural.
 - Beside a rejection, a passing or blank result can't be judged, with the note "another cell says that it
   failed". Nor can a passing one beside "not tested" or "pending". A failing one fails.
 - In a lot header, or on a line with no known test, all that follows a cell's first colon may be a rejection
-  too. One in a header, or before the first header, refuses the certificate.
+  too. One in a header, or before the first header, refuses the certificate. One in a row of headings doesn't.
 
 **Figures, which are a line's LOD and LOQ**
 - A figure is above zero, and a blank or "n/a" is none. It's in a column headed LOD, LOQ, DL or "detection

@@ -156,105 +156,43 @@ With `--supplier-limits`, a certificate's column of limits is used too. That's S
 Requirement or the like, or Min and Max, but never Typical.
 
 - A word for compliance is judged as if their limit were the result, and is shown with it, as in
-  `Complies [NMT 10 ppm]`. That doesn't apply to our limit `complies`, or to a test that needs a `figure`.
-- A result that meets our limit can't be judged if it's outside theirs.
+  `Complies [NMT 10 ppm]`. That doesn't apply to your limit `complies`, or to a test that needs a `figure`.
+- A result that meets your limit can't be judged if it's outside theirs.
 
-Suppliers round before they compare, so their `NMT 10` allows anything below 10.5. It meets our
-`NMT 10 ppm` rounded half up, but not our `NMT 10.0 ppm`.
+Suppliers round before they compare, so their `NMT 10` allows anything below 10.5. It meets your
+`NMT 10 ppm` rounded half up, but not your `NMT 10.0 ppm`.
 
-## What's proved
-Each step below is proved for any input, given what the step before it read. The few lines that pass
-one step's answer to the next are only tested. No proof says that a run ends without a panic.
+## What's proved, and what's only tested
+A proof covers every possible input, and a test covers only the inputs that it tries. Here **the judging is
+proved, and the reading is only tested.** Once the program has read a certificate, these are proved:
 
-**From a certificate's rows to lots**
-- A lot has all of the lines whose nearest header above names it, and no others.
-- A line's test, result and unit are taken from the columns of the last headings that were recognized.
-  Those headings name each of the three at most once. A row that heads a Test column is always
-  recognized or refused, unless it's the result of a known test.
-- A certificate is refused if a result has no header above it, or if a remark between the two is read as
-  mentioning a lot.
-- It's also refused if a header, or a remark before the first one, is read as reporting a failure.
-- *The proofs stop at the words.* Which ones make a header, a heading, a mention of a lot, a failure
-  or a stray sign is only tested. So is finding the supplier's limit, and noticing that two lots or
-  materials share a header.
-- *It isn't proved that the cell taken is really the result.* After headings in other words, or a comma
-  that splits a cell, it can be the supplier's limit. Noticing such a slip is only tested.
+- A lot passes only if it has a passing result for every required test, and no result that fails or can't
+  be judged.
+- A result meets a numeric limit only if every value that it allows would, after that value is converted
+  exactly and rounded once.
+- A result counts only for the lot that it's listed under, and only for the test that it names.
 
-**From a specification's rows to limits**
-- Every row becomes the requirement for its own test, and is required unless it says no. It needs a
-  figure just when it says yes to that.
-- A numeric limit is compared with exactly the edges, unit, places and rounding that were read from
-  its row. A limit of absence keeps its sample.
-- An alias stands only for the test on its own row, and never takes over a name that's already in use.
-  That none is left out is only tested.
-- *The proofs stop at the cells.* Finding each by its heading, and reading its text, is only tested.
+No proof says that it took the right cell for the result, understood a supplier's words or noticed where a
+new lot or material began. It can get each of those wrong, as the [limits](#limits) show.
 
-**From a result to a verdict**
-- Against a numeric limit, a result passes only if every value that it allows would pass, once that
-  value is converted exactly and rounded once. A number, a bound or a range fails only if every such
-  value would fail.
-- A coarse number, which has fewer places than the limit, allows half of its last digit either way. If a
-  quantity can't be negative, "< 5" and a coarse 0 are taken to start at zero.
-- A number that isn't coarse, in a unit that converts, passes or fails, unless it's negative where it
-  can't be, or the rest of its line holds it.
-- A result in a different kind of unit never passes a numeric limit.
-- A result that's read as `<LOQ`, `BDL` or the like meets a numeric limit only as "less than" a figure
-  that was read from its line, in a unit that converts.
-- One that's read as `<LOQ`, `BLQ` or `BQL` meets a numeric limit only if an LOQ was read from its line, and
-  every value below each such LOQ would pass. It can't be judged against a limit of absence. Knowing those
-  words, and telling an LOQ from a detection limit by its label or its heading, are only tested.
-- A result that's found to be below its line's detection limit meets a numeric limit only if "less
-  than" that detection limit would. Finding that it's below is only tested.
-- A limit of absence is met just by a result that's read as absent or not detected, or as ND, `BDL` or
-  the like with a figure, however high. If the limit names a sample, the result must name one at least as
-  large. "Detected" or an amount above zero fails it.
-- `complies` is met just by a word for compliance, and a `text:` limit only by the same words.
-- A result that's read as "does not comply" fails any limit. "OOS" and "rejected" aren't read so, and
-  are held. A result is missing just when it's read as not given.
-- The rest of a line can overrule all of these. One that's found to have a stray cell can't be judged.
-  If another cell is read as "failed" or "not tested", the line never passes. With "failed", it isn't
-  merely missing either.
-- *The proofs stop at the text.* They take the numbers, words and units as they were read.
+### In more detail
+Each step is proved for what the step before it read. The lines that pass one step's answer to the next are
+only tested, and no proof rules out a crash. `stet prove --list-claims` prints the exact claims.
 
-**With the supplier's limits**
-- Where their limit stands in for a word for compliance, the rules above hold with it as the result.
-- Such a word meets our numeric limit only by a bound, a range, an LOD or an LOQ of theirs. Every
-  value that their bound or range allows, as written or rounded half up, would then pass ours. It fails
-  ours only if every such value would fail.
-- Their limit never changes a failing result, or makes one missing. It can't make anything pass but a word
-  for compliance, nor even that for a test that needs a figure. Without the option, it changes no verdict.
-- A result that's found to be outside their limit doesn't pass. Once both are read, in units that convert,
-  it's found so only if they share no value, and always if it's a number that their limit doesn't allow.
-  That a bound or a range is always caught is only tested. So is reading their limit, which isn't used
-  if it can't be read, as when its unit differs from the one in the Unit column.
+| Step | What's proved | What's only tested |
+|-|-|-|
+| Finding lots | A lot has just the lines whose nearest header names it. A result with no header, or after a remark that's read as mentioning a lot, refuses the certificate. So does a rejection in a header or before the first. | Splitting a file into cells, knowing a header or a rejection by its words, and telling materials apart. |
+| Finding cells | The test, result and unit come from the columns of the last headings that were recognized, which name each at most once. | Knowing headings by their words, the columns if there are none, and noticing a stray or misplaced cell. |
+| Your files | Each row sets the requirement for its own test, with the edges, unit, places and rounding that were read. An alias stands only for the test on its row. | Reading those cells, when two names are the same, and that no alias is left out. |
+| Numbers | A number, a bound or a range fails only if every value that it allows would. Another kind of unit never passes. A possible number with enough places, in a unit that converts, passes or fails unless the rest of its line holds it. | Reading numbers, each unit's size, what can be negative, and that a bound or a coarser number which should pass does. |
+| LOD and LOQ | `BDL` and the like meet a numeric limit only by a figure on their line. `<LOQ` does only if an LOQ was read and every value below it would pass, and never meets a limit of absence. A number below its own LOD passes only if "less than" that LOD would. | Knowing those words, telling an LOQ from an LOD, and finding that a number is below its own LOD. |
+| Words | Absence is met only by a result that's read as none found, in a large enough sample. `complies` and `text:` are met only by their own words. "Does not comply" fails any limit. | What each word means. |
+| The rest of a line | A line that's found to have a stray cell can't be judged, whatever its result. One with another cell that's read as "failed" or "not tested" never passes. | Finding those cells. |
+| The supplier's limits | Where their limit stands in for "Complies", the rows above apply to it. That word meets your numeric limit by their bound or range only if every value that it allows would pass. Their limit makes no other kind of result pass, and never hides a failure. | Finding and reading their limit, and that a bound or a range outside it is always held. |
+| The outcome | A lot fails just when a result does, and is never held without a cause. A line with no known test never supplies a result, and stops its lot if it's read as a rejection or a bad footnoted result. | Matching a footnoted name to a test, and that a valid file is accepted. |
+| The report | The exit code is 0 just when no certificate was refused and every lot passed. | Collecting those outcomes, and all that the report prints. |
 
-**From verdicts to a lot's outcome**
-- A lot passes only if it has a passing result for every required test.
-- A result counts only for the test that its name stands for.
-- A line that names no known test never supplies a result, and never makes a lot fail. It holds its
-  lot just when it's read as reporting a failure, or when it would fail or couldn't be judged as a
-  test that its footnoted name was matched to. That matching, and which names the alias list clears, are
-  only tested.
-- A lot fails just when one of its results does. It's held just when none fails, and a result can't be
-  judged, a required test is missing or blank, or an unknown line holds it.
-
-## What's only tested
-- Splitting a file into rows and cells, guessing its separator, and when two names are the same.
-- Each word for a result, against each kind of limit. No other phrase of up to three words from a
-  laboratory's vocabulary passes.
-- Each unit's kind and size, by comparing pairs of units with a separate table, and which quantities
-  can be negative.
-- Reading numbers, bounds, ranges, samples and detection limits, and that `BDL` and the like are judged
-  as ND is with the same figure. `<LOQ` is compared with a simple model.
-- The words of headers and headings, signs and words of failure in a cell of their own, shifted and
-  slipped results, and the columns of a certificate that has no headings.
-- That a valid file is accepted, and that a bound, a coarse number or a word for compliance which should
-  pass or fail does. Tests compare generated layouts, amounts, suppliers' limits and lots with simple models.
-- The reports. The exit code is proved to be 0 just when no certificate was refused and every lot
-  passed, but collecting those is only tested.
-
-## What's checked as it runs
-- A specification has a required test. One that doesn't is refused.
+One rule is checked on every run instead: a specification with no required test is refused.
 
 ## Limits
 The program goes by the words that it knows, so read a new supplier's certificate beside its report.
@@ -306,3 +244,14 @@ These are the known bugs and gaps, worst first.
 23. **Nothing checks that the specification is for the certificate's material.** The text report shows the
     material, but the CSV report leaves out all above the first lot, and any remark outside its columns.
 24. **One lot can be both PASS and FAIL** if one of its headers has more cells than another, such as a date.
+
+## Working on it
+`stet test --scripts` runs the tests, and `stet prove` checks the proofs. Each module in src/ starts by
+saying what it does, and the tests are in files named for their subjects.
+
+| To change how it | Start in |
+|-|-|
+| Splits a certificate into lots and lines | certificate.stet, then entry, headings, columns, line and stray |
+| Reads a result | finding.stet, then amount, figure and below_limit |
+| Judges a result | criterion.stet, then numeric, limit and supplier_limit |
+| Judges a lot, and reports it | review.stet and report.stet |
