@@ -16,8 +16,7 @@ pub type Content =
 
 pub data Columns {
   count: Int,
-  // With the blank cells that end the headings, if there are any headings.
-  count_with_blanks: Int? = none,
+  count_with_blanks: Int? = none,  // That of the row of headings, if there is one.
   test: Int,
   result: Int,
   unit: Int?,

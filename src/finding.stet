@@ -24,11 +24,15 @@ pub type Finding =
   | bare_nd  // This may mean "not detected" or "not determined".
   | unreadable
 
-table plain_wording(key: Str) -> Finding? {
+table verdict_wording(key: Str) -> Finding? {
   "detected" or "present" or "positive" => :detected
   "complies" or "conforms" or "pass" or "passes" or "passed" or "passes test" => :complies
   "does not comply" or "does not conform" or "fail" or "fails" or "failed" => :does_not_comply
-  else                                  => if sheet.is_placeholder(key) { :not_reported } else { none }
+  else                                  => none
+}
+
+fn plain_wording(key: Str) -> Finding? {
+  if sheet.is_placeholder(key) { :not_reported } else { verdict_wording(key) }
 }
 
 // Returns what the result's own cell says, if it's just a word such as "Complies" or "n/a".
