@@ -92,7 +92,12 @@ test "no word that we don't know hides a second column of results, wherever that
   form = each("? @", "@ ?", "@ (?)", "@ [? 2]", "@: ?", "@-?*", "? (@)", "@ of the ? sample")
   var headings = layout_of(others, [:name, :value]).map(column => "{column.heading}")
   headings.insert(Int(place) % (headings.size + 1), form.replace("?", word).replace("@", noun))
-  expect outline("Lot,A\n{headings.join(",")}") == "2: two columns have the same meaning"
+  reason = if word.contains("batch") { lot_in_column } else { "two columns have the same meaning" }
+  expect outline("Lot,A\n{headings.join(",")}") == "2: {reason}"
+}
+
+test "a second column of results that mentions a batch is refused as lots in a column" {
+  expect outline("Lot,A\nzzbatch Result,Test,Result") == "2: {lot_in_column}"
 }
 
 test "a column that's only about the results isn't a second one" {
