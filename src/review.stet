@@ -194,6 +194,13 @@ fn TestReview.is_settled(self) -> Bool {
 }
 
 fn outcome_of(tests: [TestReview], others: [OtherLine]) -> Outcome {
+  // Without this, the proof of `review_lot` needs a long search.
+  claim every test in tests {
+    if result is :passing and test.requirement.is_required {
+      every judged in test.results { judged.judgment.verdict is :passing }
+    }
+  }
+
   if tests.any(test => test.verdict() is :failing) { return :failing }
   if others.any(other => other.concern is not none) { return :held }
   if tests.all(test => test.is_settled()) { :passing } else { :held }
